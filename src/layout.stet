@@ -1,0 +1,143 @@
+// Divides a chapter into paragraphs and scene breaks.
+import unicode
+import ./letters
+
+// What ends a paragraph: every line break, or a blank line or an indent in text that's wrapped.
+pub type Style = lines | wrapped
+
+pub type Kind = paragraph | scene_break
+
+// `text` includes the whitespace that follows. It's empty for a scene break that's only a gap.
+pub data Block { kind: Kind, text: Str, line: Int }
+
+// A line that isn't blank. `gap` counts the blank lines above it.
+data Line { number: Int, start: Int, text: Str, indent: Int, gap: Int }
+
+data BlockStart { kind: Kind, at: Int, line: Int, gap: Int }
+
+// Guesses the style if it's none.
+pub fn blocks(chapter: Str, style: Style? = none) -> List<Block> {
+  // The blocks hold the whole chapter, in order.
+  claim result.flat_map(block => block.text.bytes) == chapter.bytes
+
+  lines = filled_lines(chapter)
+  starts = with_gaps_as_breaks(block_starts(lines, style else guess_style(lines)))
+  first = starts.first() else return [Block { kind: :paragraph, text: chapter, line: 1 }]
+
+  var found = List<Block>(), open = BlockStart { ..first, at: 0, line: 1 }
+  for next in starts[1..] {
+    found.push(Block { kind: open.kind, text: chapter[open.at..next.at], line: open.line })
+    open = next
+  }
+
+  found.push(Block { kind: open.kind, text: chapter[open.at..], line: open.line })
+  found
+}
+
+fn filled_lines(chapter: Str) -> List<Line> {
+  var lines = List<Line>(), start = 0, gap = 0
+  for index, whole in chapter.split_inclusive('\n') {
+    text = unicode.trim(whole)
+    if text.is_empty() {
+      gap += 1
+    } else {
+      indent = unicode.split_prefix_where(whole, c => c.is_space()).0.size
+      lines.push(Line { number: index + 1, start, text, indent, gap })
+      gap = 0
+    }
+
+    start += whole.size
+  }
+
+  lines
+}
+
+// Most of wrapped text's lines break in the middle of a sentence. In other text, only verse does.
+fn guess_style(lines: [Line]) -> Style {
+  var breaks = 0, mid_sentence = 0
+  for at, below in lines {
+    if at == 0 or below.gap > 0 { continue }
+    above = lines[at - 1].text
+    if is_ornament(above) or is_ornament(below.text) { continue }
+    runs_on = letters.starts_in_lower_case(below.text)
+    if not runs_on and (is_heading(above) or is_heading(below.text)) { continue }
+
+    breaks += 1
+    is_unfinished = letters.last_char(above) is some(c) and (c == ',' or letters.is_word_char(c))
+    if is_unfinished or runs_on { mid_sentence += 1 }
+  }
+
+  if mid_sentence * 3 > breaks { :wrapped } else { :lines }
+}
+
+fn block_starts(lines: [Line], style: Style) -> List<BlockStart> {
+  var starts = List<BlockStart>()
+  for at, line in lines {
+    follows_break = starts.last()?.kind != :paragraph
+    is_new = follows_break or style is :lines or line.gap > 0 or line.indent > lines[at - 1].indent
+    is_break = is_ornament(line.text) or (is_new and is_heading(line.text))
+    if is_new or is_break {
+      kind: Kind = if is_break { :scene_break } else { :paragraph }
+      starts.push(BlockStart { kind, at: line.start, line: line.number, gap: line.gap })
+    }
+  }
+
+  starts
+}
+
+// Many books mark a new scene with nothing but a wider gap than they leave between paragraphs.
+fn with_gaps_as_breaks(starts: [BlockStart]) -> List<BlockStart> {
+  var gaps = List<Int>()
+  for at, start in starts {
+    if is_between_paragraphs(starts, at) { gaps.push(start.gap) }
+  }
+
+  // The smallest gap could be a typing slip, and in a run of short scenes the commonest is a break.
+  usual_gap = gaps.sorted().get((gaps.size - 1) / 3) else return copy starts
+
+  var all = List<BlockStart>()
+  for at, start in starts {
+    if is_between_paragraphs(starts, at) and start.gap > usual_gap {
+      all.push(BlockStart { ..start, kind: :scene_break })
+    }
+
+    all.push(start)
+  }
+
+  all
+}
+
+fn is_between_paragraphs(starts: [BlockStart], at: Int) -> Bool {
+  at > 0 and starts[at - 1].kind is :paragraph and starts[at].kind is :paragraph
+}
+
+// A line such as "* * *", "---" or "oOo".
+fn is_ornament(line: Str) -> Bool {
+  chars = line.char_list()
+  if chars.any(c => letters.is_quotation_mark(c)) { return false }
+  spelled = chars.filter(c => letters.is_word_char(c))
+  spelled.is_empty() or (spelled.size >= 3 and spelled.all(c => c is 'x' | 'X' | 'o' | 'O' | '0'))
+}
+
+const divisions: List<Text> = ["chapter", "part", "book", "scene", "prologue", "epilogue"]
+
+// A line such as "# The Market", "Chapter Two", "IV" or "THREE YEARS LATER".
+fn is_heading(line: Str) -> Bool {
+  if line.starts_with("#") and line.trim_start_chars("#").starts_with(" ") { return true }
+
+  chars = line.char_list()
+  if letters.is_quotation_mark(chars[0]) { return false }
+  words = unicode.words(line)
+  ends_like_prose = letters.last_char(line) is some(c)
+    and (letters.ends_sentence(c) or letters.is_quotation_mark(c) or c is ',' | ':' | ';')
+  if divisions.has(words[0].trim_end_chars(ascii_set(".:")).lower_ascii()) {
+    // This leaves out "Part of her wanted to stay".
+    is_numbered = words.size > 2 and not letters.starts_in_lower_case(words[1])
+    return words.size <= 2 or (is_numbered and (not ends_like_prose or line.contains(":")))
+  }
+
+  is_number = line.trim_suffix(".").to_int() is not none
+  has_speech = chars.any(c => c is '"' | '“' | '‘' | '«')
+  is_in_capitals = chars.any(c => unicode.is_upper(c)) and not chars.any(c => unicode.is_lower(c))
+  is_number or (is_in_capitals and not ends_like_prose and not has_speech)
+}

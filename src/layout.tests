@@ -1,0 +1,52 @@
+// Each paragraph's words, with "/" before a scene break's.
+fn outline(chapter: Str, style: Style? = none) -> List<Text> {
+  blocks(chapter, style).map(block => {
+    (if block.kind is :scene_break { "/" } else { "" }) + unicode.words(block.text).join(" ")
+  })
+}
+
+test "wrapped paragraphs end at a blank line or an indent" {
+  expect outline("It was\nlate.\n\nShe left.\n") == ["It was late.", "She left."]
+  expect outline("  It was\nlate.\n  She\nleft.") == ["It was late.", "She left."]
+  expect outline("It was\nlate.\n\u{a0}\nShe left.") == ["It was late.", "She left."]
+}
+
+test "lines that are whole sentences are paragraphs" {
+  expect outline("It was late.\nShe left.") == ["It was late.", "She left."]
+  expect outline("Chapter One\nIt was late.\nShe left.")
+    == ["/Chapter One", "It was late.", "She left."]
+}
+
+test "a given style outranks the guess" {
+  expect outline("It was late.\nShe left.", :wrapped) == ["It was late. She left."]
+  expect outline("It was\nlate.", :lines) == ["It was", "late."]
+}
+
+test "an ornament is a scene break, even with no blank line around it" {
+  mark = each("***", "* * *", "---", "#", "⁂", "~", "oOo", "x x x")
+  expect outline("It was\nlate.\n{mark}\nShe left.") == ["It was late.", "/{mark}", "She left."]
+}
+
+test "a heading is a scene break" {
+  heading =
+    each("## The Market", "Chapter two", "Part 2: “Home”", "Epilogue", "IV", "3.", "AT DAWN")
+  expect outline("One.\n\n{heading}\n\nTwo.") == ["One.", "/{heading}", "Two."]
+}
+
+test "prose isn't taken for a heading" {
+  line = each("Part of her stayed.", "“…”", "“NO!”", "BANG!", "#Lagos was trending.", "Oo.")
+  expect outline("One.\n\n{line}\n\nTwo.") == ["One.", line, "Two."]
+  expect outline("She was born in\n1960\nin Aba.") == ["She was born in 1960 in Aba."]
+}
+
+test "a gap that's wider than usual is a scene break" {
+  expect outline("One.\n\nTwo.\n\n\nThree.") == ["One.", "Two.", "/", "Three."]
+  expect outline("One.\nTwo.\n\nThree.") == ["One.", "Two.", "/", "Three."]
+  expect outline("One.\n\n\nTwo.\n\n\nThree.") == ["One.", "Two.", "Three."]
+}
+
+test "blocks know their lines" {
+  expect blocks("One.\n\n***\n\nTwo\nmore.\n\nThree.").map(block => block.line) == [1, 3, 5, 8]
+}
+
+expect outline("") == [""]
