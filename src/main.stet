@@ -1,17 +1,21 @@
 import cli
 import io
 import system
+import ./cast
 import ./input { Mistake }
 import ./layout
 import ./script
 
 // Writes a chapter as a script for an audiobook's cast, saying who speaks each line and why.
 data Options {
-  chapter: cli.File?,         // the chapter as UTF-8 text, or else standard input
+  cast: cli.File,  // the cast list, with lines such as: Adaeze Okafor (she): Ada, Dr. Okafor
+  chapter: cli.File?,  // the chapter as UTF-8 text, or else standard input
   paragraphs: layout.Style?,  // whether each line is a paragraph, if the guess is wrong
 }
 
-Options is cli.Cli { chapter as "CHAPTER", paragraphs as "--paragraphs" }
+Options is cli.Cli {
+  cast as "CAST", chapter as "CHAPTER", paragraphs as "--paragraphs"
+}
 
 data Failure { exit_code: u8, message: Text }
 
@@ -29,6 +33,7 @@ fn read_text(file: cli.File?) -> Text {
 }
 
 fn run(options: Options) {
+  _ = cast.parse(read_text(options.cast)) catch Mistake(e) { fail mistake_in(options.cast, e) }
   chapter = read_text(options.chapter)
   page = script.text(layout.blocks(chapter, options.paragraphs))
   io.with_stdout(add => add(page)) catch e {

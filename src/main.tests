@@ -5,7 +5,7 @@ fn with_tool(scene: fn()) {
   scenarios.run(
     main,
     autostart: false,
-    files: [("chapter", "It rained.\n***\nIt stopped.\n")],
+    files: [("cast", "Ada\nEmeka\n"), ("chapter", "It rained.\n***\nIt stopped.\n")],
     scene,
   )
 }
@@ -13,23 +13,29 @@ fn with_tool(scene: fn()) {
 test "prints the script of a file" with scenarios {
   expected = "NARRATOR\n    It rained.\n\nSCENE BREAK\n    ***\n\nNARRATOR\n    It stopped.\n"
   with_tool(() => {
-    expect run_command("chapter") == CommandResult { stdout: expected }
+    expect run_command("cast chapter") == CommandResult { stdout: expected }
   })
 }
 
 test "reads standard input, in the style that's asked for" with scenarios {
   with_tool(() => {
-    expect run_command("--paragraphs wrapped", input: "One.\r\nTwo.").stdout
+    expect run_command("cast --paragraphs wrapped", input: "One.\r\nTwo.").stdout
       == "NARRATOR\n    One. Two.\n"
-    expect run_command("", input: "") == CommandResult {}
+    expect run_command("cast", input: "") == CommandResult {}
   })
 }
 
 test "reports a file that can't be used" with scenarios {
   with_tool(() => {
-    expect run_command("x")
+    expect run_command("chapter") == CommandResult {
+      exit_code: 1,
+      stderr: "who-says: chapter, line 1: \"It rained.\" isn't a name; "
+        + "write a line as NAME (she): NICKNAME, TITLE\n",
+    }
+
+    expect run_command("cast x")
       == CommandResult { exit_code: 2, stderr: "who-says: \"x\": no such file or folder\n" }
-    expect run_command("", input: [0xff]) == CommandResult {
+    expect run_command("cast", input: [0xff]) == CommandResult {
       exit_code: 1,
       stderr: "who-says: standard input, line 1: this isn't UTF-8 text\n",
     }
@@ -38,7 +44,7 @@ test "reports a file that can't be used" with scenarios {
 
 test "a reader that goes away ends the tool with 141" with scenarios {
   with_tool(() => {
-    process = start_command("chapter")
+    process = start_command("cast chapter")
     process.close_output()
     expect process.wait_for_exit(1m) == 141
   })

@@ -20,7 +20,8 @@ expect_text() {
 
 printf 'It rained.\n' > in
 printf 'NARRATOR\n    It rained.\n' > expected
-expect_exit 0 "$PROGRAM" in
+echo Ada > cast
+expect_exit 0 "$PROGRAM" cast in
 diff expected out
 
 expect_exit 2 "$PROGRAM" missing

@@ -1,0 +1,76 @@
+// Reads prose as words and punctuation.
+import unicode
+import ./letters
+
+pub type Kind =
+  | word
+  | stop  // the end of a sentence
+  | comma
+  | pause  // a dash, a colon, a semicolon or a bracket
+
+// `key` is for comparing: it's in lower case, with one spelling of each accent and apostrophe.
+pub data Word { kind: Kind, key: Text, is_capitalized: Bool, start: Int, end: Int }
+
+// A full stop after one of these doesn't end a sentence.
+const abbreviations = set_of("""
+  mr mrs ms dr prof rev revd fr sr st engr barr hon alh arc pst capt col gen lt maj sgt insp sen gov
+  """)
+
+pub fn set_of(list: Str) -> Set<Text> { Set.of(list.words().map(word => copy word)) }
+
+// Leaves out quotation marks, and symbols such as the stars around emphasis.
+pub fn split(text: Str) -> List<Word> {
+  var found = List<Word>(), done = 0
+  for (start, c) in unicode.char_indices(text) {
+    if start < done { continue }
+
+    if letters.is_word_char(c) {
+      end = word_end(text, start)
+      key = key_of(text[start..end])
+      is_capitalized = unicode.is_upper(c)
+      found.push(Word { kind: :word, key, is_capitalized, start, end })
+
+      is_initial = is_capitalized and key.size == 1 and key != "i" and key != "o"
+      is_short_form = is_initial or (is_capitalized and abbreviations.has(key))
+      done = if is_short_form and text.get(end) == '.' { end + 1 } else { end }
+    } else if punctuation(c) is some(kind) {
+      end = start + c.utf8_size()
+      found.push(Word { kind, key: text[start..end], is_capitalized: false, start, end })
+    }
+  }
+
+  found
+}
+
+table punctuation(c: Char) -> Kind? {
+  '.' or '?' or '!' or '…' => :stop
+  ','                      => :comma
+  ':' or ';' or '—' or '–' or '-' or '(' or ')' => :pause
+  else                     => none
+}
+
+// A hyphen or an apostrophe between letters is part of the word, so "Ada's" isn't "Ada".
+fn word_end(text: Str, start: Int) -> Int {
+  var rest = text[start..]
+  loop {
+    rest = unicode.split_prefix_where(rest, c => letters.is_word_char(c)).1
+    var ahead = rest
+    is_joined = ahead.next_char() is some('-' | '\'' | '’')
+      and letters.first_char(ahead) is some(c)
+      and letters.is_word_char(c)
+    if not is_joined { return text.size - rest.size }
+    rest = ahead
+  }
+}
+
+fn key_of(word: Str) -> Text {
+  if word.is_ascii() { word.lower_ascii() } else { unicode.name_key(word).replace("’", "'") }
+}
+
+fn keys(text: Str) -> Text { split(text).map(word => word.key).join(" ") }
+
+expect keys("“Dr. Obi’s *well-fed* goat,” J. Ade said—twice.")
+  == "dr obi's well-fed goat , j ade said — twice ."
+
+expect keys("Ọ\u{300}ṢUN") == keys("o\u{323}\u{300}s\u{323}un")
+expect keys("So do I. Come o.") == "so do i . come o ."
