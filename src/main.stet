@@ -4,6 +4,7 @@ import system
 import ./cast
 import ./input { Mistake }
 import ./layout
+import ./pieces
 import ./script
 
 // Writes a chapter as a script for an audiobook's cast, saying who speaks each line and why.
@@ -35,7 +36,7 @@ fn read_text(file: cli.File?) -> Text {
 fn run(options: Options) {
   _ = cast.parse(read_text(options.cast)) catch Mistake(e) { fail mistake_in(options.cast, e) }
   chapter = read_text(options.chapter)
-  page = script.text(layout.blocks(chapter, options.paragraphs))
+  page = script.text(pieces.split(layout.blocks(chapter, options.paragraphs)))
   io.with_stdout(add => add(page)) catch e {
     fail Failure { exit_code: 3, message: "the script is incomplete: {e}" }
   }

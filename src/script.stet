@@ -1,19 +1,25 @@
 // Makes the script, and lays it out for the cast.
 import unicode
-import ./layout { Block }
+import ./pieces { Piece }
 
 const indent = "    "
 const page_width = 80
 
 // Only the chapter's own words are indented.
-pub fn text(blocks: [Block]) -> Text {
-  var page = ""
-  for block in blocks {
-    words = unicode.words(block.text)
-    if block.kind is :paragraph and words.is_empty() { continue }
+pub fn text(pieces: [Piece]) -> Text {
+  var page = "", paragraph: Int? = none
+  for piece in pieces {
+    words = unicode.words(piece.text)
+    if piece.kind is :narration and words.is_empty() { continue }
 
-    if not page.is_empty() { page.add("\n") }
-    page.add(if block.kind is :scene_break { "SCENE BREAK\n" } else { "NARRATOR\n" })
+    if paragraph is some(last) and last != piece.paragraph { page.add("\n") }
+    paragraph = piece.paragraph
+    page.add(match piece.kind {
+      :narration => "NARRATOR\n"
+      :speech(_) => "UNKNOWN\n"
+      :scene_break => "SCENE BREAK\n"
+    })
+
     add_wrapped(edit page, words)
   }
 

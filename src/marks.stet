@@ -1,0 +1,116 @@
+// Finds where quotations open and close. Manuscripts mix straight and curly marks, and word
+// processors curl some the wrong way, so a mark is judged by its neighbors more than by its shape.
+import unicode
+import ./english
+import ./letters
+import ./words
+
+pub type Family = double | single | angle
+
+pub type Role =
+  | opens
+  | closes
+  | may_close  // straight after a word, where it could be an apostrophe or stand for inches
+
+pub data Mark { family: Family, role: Role }
+
+pub type Ending =
+  | closed
+  | open    // It runs to the end of its paragraph, and the next one may continue it.
+  | broken  // It's still open after another like it began, so a closing mark must be missing.
+
+pub data Extent { end: Int, ending: Ending }
+
+table family_of(c: Char) -> Family? {
+  '"' or '“' or '”'  => :double
+  '\'' or '‘' or '’' => :single
+  '«' or '»'         => :angle
+  else               => none
+}
+
+const clipped_words = words.set_of("em tis twas cause cos til till n bout round im")
+
+// Returns none unless the character at `at` is a quotation mark, which an apostrophe isn't.
+pub fn mark_at(paragraph: Str, at: Int) -> Mark? {
+  var rest = paragraph[at..]
+  c = try rest.next_char()
+  family = try family_of(c)
+  if family is :angle {
+    return Mark { family, role: if c == '«' { :opens } else { :closes } }
+  }
+
+  before = letters.last_char(paragraph[..at]) else ' '
+  after = letters.first_char(rest) else ' '
+  if letters.is_word_char(before) {
+    if family is :single and letters.is_word_char(after) { return none }
+    return Mark { family, role: :may_close }
+  }
+
+  if family is :single and letters.is_word_char(after) and (c == '’' or is_clipped(rest)) {
+    return none
+  }
+
+  // The last test is for a mark with no space on either side, as in `said,"Go` and `Go,"said`.
+  opens = letters.is_blank(paragraph[..at])
+    or (c is '“' | '‘' and before.is_space())
+    or (not after.is_space() and (before.is_space() or before is '(' | '[' | ']' | ':'))
+    or (letters.is_word_char(after) and opens_without_space(c, before, after))
+  Mark { family, role: if opens { :opens } else { :closes } }
+}
+
+fn opens_without_space(c: Char, before: Char, after: Char) -> Bool {
+  c is '“' | '‘' or (c != '”' and (unicode.is_upper(after) or before is '—' | '–' | '*' | '_'))
+}
+
+// Whether an apostrophe belongs before this text, as in 'em and '90s.
+fn is_clipped(text: Str) -> Bool {
+  word = unicode.split_prefix_where(text, c => letters.is_word_char(c)).0
+  clipped_words.has(word) or (word.size == 3 and word[0].is_digit() and word.ends_with("0s"))
+}
+
+// Finds the end of the quotation that opens at `start`.
+pub fn extent(paragraph: Str, start: Int, family: Family) -> Extent {
+  var depth = 1, ending = Ending.open
+
+  // In ‘the boys’ ball,’ the first ’ only closes the quotation if no better mark follows.
+  var fallback: Int? = none
+  for (offset, c) in unicode.char_indices(paragraph[start..]) {
+    if offset == 0 or family_of(c) != family { continue }
+    mark = mark_at(paragraph, start + offset) else continue
+    end = start + offset + c.utf8_size()
+    if mark.role is :opens {
+      if fallback is not none { break }
+      depth += 1
+      ending = :broken
+    } else if depth > 1 {
+      depth -= 1
+    } else if mark.role is :closes or family is not :single {
+      return Extent { end, ending: :closed }
+    } else if fallback is none and not is_possessive(paragraph, start, end) {
+      fallback = end
+    }
+  }
+
+  if fallback is some(end) {
+    Extent { end, ending: :closed }
+  } else {
+    Extent { end: paragraph.size, ending }
+  }
+}
+
+// Whether a speech that begins its paragraph has only come to a word such as boys’ or goin’.
+fn is_possessive(paragraph: Str, start: Int, end: Int) -> Bool {
+  word = paragraph[..end].trim_suffix("’").trim_suffix("'")
+  letters.is_blank(paragraph[..start])
+    and (word.ends_with("s") or word.ends_with("in"))
+    and carries_on(paragraph[end..])
+}
+
+// Whether the text after a mark goes on with its sentence, and isn't a tag such as "she said".
+pub fn carries_on(after: Str) -> Bool {
+  next = unicode.trim(after)
+  letters.starts_in_lower_case(next)
+    and not words.split(next.first_chars(60))
+      .first_items(3)
+      .any(word => english.speech_verbs.has(word.key))
+}

@@ -1,0 +1,142 @@
+// Separates narration from speech.
+import unicode
+import ./english
+import ./layout { Block }
+import ./letters
+import ./marks { Ending, Family }
+import ./words
+
+pub type Opening =
+  | normal
+  | continued     // It carries on the speech that the paragraph above left open.
+  | mid_sentence  // Nothing introduces it, as in: They called him "Professor."
+  | missing
+
+pub data Quotation { family: Family, opening: Opening, ending: Ending }
+
+pub type Kind = narration | speech(Quotation) | scene_break
+
+// `paragraph` is the same for the pieces of one paragraph. Narration can be blank.
+pub data Piece { kind: Kind, text: Str, line: Int, paragraph: Int }
+
+// A part of a paragraph that isn't narration.
+data Span { kind: Kind, start: Int, end: Int }
+
+pub fn split(blocks: [Block]) -> List<Piece> {
+  // The pieces hold all the text of the blocks, in order.
+  claim result.flat_map(piece => piece.text.bytes) == blocks.flat_map(block => block.text.bytes)
+
+  var found = List<Piece>(), left_open: Family? = none
+  for paragraph, block in blocks {
+    spans: List<Span> = match block.kind {
+      :scene_break => [Span { kind: :scene_break, start: 0, end: block.text.size }]
+      :paragraph => find_spans(block, left_open)
+    }
+
+    left_open = if spans.last()?.kind is some(:speech(last)) and last.ending is :open {
+      last.family
+    } else {
+      none
+    }
+
+    found.append(cut(block, paragraph, spans))
+  }
+
+  found
+}
+
+// Whatever the spans leave out is narration, so no mistake in finding them can lose a word.
+fn cut(block: Block, paragraph: Int, spans: [Span]) -> List<Piece> {
+  claim result.flat_map(piece => piece.text.bytes) == block.text.bytes
+
+  var found = List<Piece>(), done = 0, line = block.line
+  for span in spans {
+    before = block.text[done..span.start]
+    if not before.is_empty() {
+      found.push(Piece { kind: :narration, text: before, line, paragraph })
+    }
+
+    line += before.count("\n")
+
+    text = block.text[span.start..span.end]
+    found.push(Piece { kind: span.kind, text, line, paragraph })
+    line += text.count("\n")
+    done = span.end
+  }
+
+  rest = block.text[done..]
+  if not rest.is_empty() {
+    found.push(Piece { kind: :narration, text: rest, line, paragraph })
+  }
+
+  found
+}
+
+fn find_spans(block: Block, left_open: Family?) -> List<Span> {
+  text = block.text
+  var spans = List<Span>(), done = 0
+  for (at, c) in unicode.char_indices(text) {
+    if at < done { continue }
+    mark = marks.mark_at(text, at) else continue
+    family = mark.family
+    may_continue = done == 0 and left_open == family
+
+    if mark.role is :opens {
+      extent = marks.extent(text, at, family)
+      before = text[done..at]
+      done = extent.end
+      opening: Opening = if may_continue and letters.is_blank(before) {
+        :continued
+      } else if is_mid_sentence(before) {
+        :mid_sentence
+      } else {
+        :normal
+      }
+
+      quotation = Quotation { family, opening, ending: extent.ending }
+      if is_phrase(quotation, before, text[at..done], text[done..]) { continue }
+      spans.push(Span { kind: :speech(quotation), start: at, end: done })
+    } else if mark.role is :closes and (may_continue or ends_like_speech(text[done..at])) {
+      opening: Opening = if may_continue { :continued } else { :missing }
+      end = at + c.utf8_size()
+      spans.push(Span {
+        kind: :speech(Quotation { family, opening, ending: :closed }),
+        start: done,
+        end,
+      })
+
+      done = end
+    }
+  }
+
+  spans
+}
+
+fn is_mid_sentence(before: Str) -> Bool {
+  letters.last_char(unicode.trim_where(before, c => c.is_space() or c is '*' | '_')) is some(c)
+    and letters.is_word_char(c)
+    and not introduces_speech(before)
+}
+
+// "Called" is left out, since it introduces a nickname as often as a speech.
+fn introduces_speech(before: Str) -> Bool {
+  last_words = words.split(unicode.trim(before).last_bytes(60))
+  last_words.last_items(3)
+    .any(word => english.speech_verbs.has(word.key) and not word.key.starts_with("call"))
+}
+
+// Whether a quotation is only a word or a title in the narrator's sentence: the so-called "big
+// men".
+fn is_phrase(quotation: Quotation, before: Str, quoted: Str, after: Str) -> Bool {
+  if quotation.ending is not :closed or quotation.opening is :continued { return false }
+  inside = unicode.trim_where(quoted, c => letters.is_quotation_mark(c) or c.is_space())
+  if quotation.opening is :mid_sentence {
+    letters.starts_in_lower_case(inside) or not ends_like_speech(inside)
+  } else {
+    not ends_like_speech(inside) and marks.carries_on(after) and not introduces_speech(before)
+  }
+}
+
+fn ends_like_speech(text: Str) -> Bool {
+  letters.last_char(text) is some(c) and (letters.ends_sentence(c) or c is ',' | '—' | '–' | '-')
+}
