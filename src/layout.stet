@@ -1,5 +1,6 @@
 // Divides a chapter into paragraphs and scene breaks.
 import unicode
+import ./labels
 import ./letters
 
 // What ends a paragraph: every line break, or a blank line or an indent in text that's wrapped.
@@ -75,7 +76,8 @@ fn block_starts(lines: [Line], style: Style) -> List<BlockStart> {
   for at, line in lines {
     follows_break = starts.last()?.kind != :paragraph
     is_new = follows_break or style is :lines or line.gap > 0 or line.indent > lines[at - 1].indent
-    is_break = is_ornament(line.text) or (is_new and is_heading(line.text))
+    is_break = (is_ornament(line.text) or (is_new and is_heading(line.text)))
+      and not line.text.contains(labels.opener)
     if is_new or is_break {
       kind: Kind = if is_break { :scene_break } else { :paragraph }
       starts.push(BlockStart { kind, at: line.start, line: line.number, gap: line.gap })

@@ -4,7 +4,7 @@ import system
 import ./cast
 import ./input { Mistake }
 import ./layout
-import ./pieces
+import ./page
 import ./script
 
 // Writes a chapter as a script for an audiobook's cast, saying who speaks each line and why.
@@ -34,10 +34,13 @@ fn read_text(file: cli.File?) -> Text {
 }
 
 fn run(options: Options) {
-  _ = cast.parse(read_text(options.cast)) catch Mistake(e) { fail mistake_in(options.cast, e) }
+  people = cast.parse(read_text(options.cast)) catch Mistake(e) { fail mistake_in(options.cast, e) }
   chapter = read_text(options.chapter)
-  page = script.text(pieces.split(layout.blocks(chapter, options.paragraphs)))
-  io.with_stdout(add => add(page)) catch e {
+  cues = script.make(chapter, people, options.paragraphs) catch e {
+    fail mistake_in(options.chapter, e)
+  }
+
+  io.with_stdout(add => add(page.text(cues, people))) catch e {
     fail Failure { exit_code: 3, message: "the script is incomplete: {e}" }
   }
 }

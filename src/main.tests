@@ -42,6 +42,17 @@ test "reports a file that can't be used" with scenarios {
   })
 }
 
+test "a label is left out of the script, and a wrong one stops it" with scenarios {
+  with_tool(() => {
+    expect run_command("cast", input: "[[Ada]] “Go.”").stdout
+      == "ADA  (line 1: editor's label)\n    “Go.”\n"
+    expect run_command("cast", input: "It rained.\n[[Bola]] “Go.”") == CommandResult {
+      exit_code: 1,
+      stderr: "who-says: standard input, line 2: [[Bola]] isn't in the cast list\n",
+    }
+  })
+}
+
 test "a reader that goes away ends the tool with 141" with scenarios {
   with_tool(() => {
     process = start_command("cast chapter")

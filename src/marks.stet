@@ -58,6 +58,11 @@ pub fn mark_at(paragraph: Str, at: Int) -> Mark? {
   Mark { family, role: if opens { :opens } else { :closes } }
 }
 
+// Takes any mark at `at` for an opening one, as it is after a label.
+pub fn opener_at(paragraph: Str, at: Int) -> Mark? {
+  Mark { family: try family_of(try letters.first_char(paragraph[at..])), role: :opens }
+}
+
 fn opens_without_space(c: Char, before: Char, after: Char) -> Bool {
   c is '“' | '‘' or (c != '”' and (unicode.is_upper(after) or before is '—' | '–' | '*' | '_'))
 }

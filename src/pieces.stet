@@ -1,6 +1,8 @@
 // Separates narration from speech.
 import unicode
+import ./cast { Cast, Voice }
 import ./english
+import ./labels
 import ./layout { Block }
 import ./letters
 import ./marks { Ending, Family }
@@ -14,7 +16,8 @@ pub type Opening =
 
 pub data Quotation { family: Family, opening: Opening, ending: Ending }
 
-pub type Kind = narration | speech(Quotation) | scene_break
+// A label comes straight before the speech that it's about.
+pub type Kind = narration | speech(Quotation) | label(Voice) | scene_break
 
 // `paragraph` is the same for the pieces of one paragraph. Narration can be blank.
 pub data Piece { kind: Kind, text: Str, line: Int, paragraph: Int }
@@ -22,15 +25,19 @@ pub data Piece { kind: Kind, text: Str, line: Int, paragraph: Int }
 // A part of a paragraph that isn't narration.
 data Span { kind: Kind, start: Int, end: Int }
 
-pub fn split(blocks: [Block]) -> List<Piece> {
+pub fn split(blocks: [Block], cast: Cast) -> List<Piece> {
+  from blocks
+
   // The pieces hold all the text of the blocks, in order.
-  claim result.flat_map(piece => piece.text.bytes) == blocks.flat_map(block => block.text.bytes)
+  claim if succeeds {
+    result.flat_map(piece => piece.text.bytes) == blocks.flat_map(block => block.text.bytes)
+  }
 
   var found = List<Piece>(), left_open: Family? = none
   for paragraph, block in blocks {
     spans: List<Span> = match block.kind {
       :scene_break => [Span { kind: :scene_break, start: 0, end: block.text.size }]
-      :paragraph => find_spans(block, left_open)
+      :paragraph => find_spans(block, left_open, cast)
     }
 
     left_open = if spans.last()?.kind is some(:speech(last)) and last.ending is :open {
@@ -72,39 +79,52 @@ fn cut(block: Block, paragraph: Int, spans: [Span]) -> List<Piece> {
   found
 }
 
-fn find_spans(block: Block, left_open: Family?) -> List<Span> {
+fn find_spans(block: Block, left_open: Family?, cast: Cast) -> List<Span> {
   text = block.text
-  var spans = List<Span>(), done = 0
+  var spans = List<Span>(), done = 0, line = block.line
   for (at, c) in unicode.char_indices(text) {
+    if c == '\n' { line += 1 }
     if at < done { continue }
-    mark = marks.mark_at(text, at) else continue
+
+    label = if text[at..].starts_with(labels.opener) {
+      labels.parse(text[at..], cast, line)
+    } else {
+      none
+    }
+
+    start = at + (label?.size else 0)
+    mark = (if label is none { marks.mark_at(text, at) } else { marks.opener_at(text, start) })
+      else continue
     family = mark.family
+    before = text[done..at]
     may_continue = done == 0 and left_open == family
 
     if mark.role is :opens {
-      extent = marks.extent(text, at, family)
-      before = text[done..at]
+      extent = marks.extent(text, start, family)
       done = extent.end
-      opening: Opening = if may_continue and letters.is_blank(before) {
-        :continued
-      } else if is_mid_sentence(before) {
-        :mid_sentence
-      } else {
-        :normal
+      labels.refuse_inside(text[start..done], line + text[at..start].count("\n"))
+      quotation = Quotation {
+        family,
+        opening: opening_after(before, may_continue),
+        ending: extent.ending,
       }
 
-      quotation = Quotation { family, opening, ending: extent.ending }
-      if is_phrase(quotation, before, text[at..done], text[done..]) { continue }
-      spans.push(Span { kind: :speech(quotation), start: at, end: done })
-    } else if mark.role is :closes and (may_continue or ends_like_speech(text[done..at])) {
-      opening: Opening = if may_continue { :continued } else { :missing }
-      end = at + c.utf8_size()
-      spans.push(Span {
-        kind: :speech(Quotation { family, opening, ending: :closed }),
-        start: done,
-        end,
-      })
+      if label is some(found) {
+        spans.push(Span { kind: :label(found.voice), start: at, end: start })
+      } else if is_phrase(quotation, before, text[start..done], text[done..]) {
+        continue
+      }
 
+      spans.push(Span { kind: :speech(quotation), start, end: done })
+    } else if mark.role is :closes and (may_continue or ends_like_speech(before)) {
+      quotation = Quotation {
+        family,
+        opening: if may_continue { :continued } else { :missing },
+        ending: :closed,
+      }
+
+      end = at + c.utf8_size()
+      spans.push(Span { kind: :speech(quotation), start: done, end })
       done = end
     }
   }
@@ -112,10 +132,12 @@ fn find_spans(block: Block, left_open: Family?) -> List<Span> {
   spans
 }
 
-fn is_mid_sentence(before: Str) -> Bool {
-  letters.last_char(unicode.trim_where(before, c => c.is_space() or c is '*' | '_')) is some(c)
-    and letters.is_word_char(c)
-    and not introduces_speech(before)
+fn opening_after(before: Str, may_continue: Bool) -> Opening {
+  if may_continue and letters.is_blank(before) { return :continued }
+  is_mid_sentence = letters.last_char(
+    unicode.trim_where(before, c => c.is_space() or c is '*' | '_')
+  ) is some(c) and letters.is_word_char(c)
+  if is_mid_sentence and not introduces_speech(before) { :mid_sentence } else { :normal }
 }
 
 // "Called" is left out, since it introduces a nickname as often as a speech.

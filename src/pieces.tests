@@ -1,7 +1,7 @@
 // The chapter with each speech in angle brackets. A + marks one that's continued from above, a ?
 // one that opens oddly, and a ~ one that isn't closed.
 fn marked(chapter: Str) -> Text {
-  split(layout.blocks(chapter))
+  split(layout.blocks(chapter), cast.parse("Ada"))
     .map(piece => {
       :speech(quotation) = piece.kind else return copy piece.text
       head = match quotation.opening {
@@ -67,6 +67,9 @@ expect marked("Come here,” said Ada.") == "?<Come here,”> said Ada."
 expect marked("“I was—“ Ada stopped.") == "<“I was—“> Ada stopped."
 
 test "a piece knows its line in a wrapped paragraph" {
-  found = split(layout.blocks("\nShe came in and\nsaid, “Sit\ndown,” and then, “Eat.”"))
+  found = split(
+    layout.blocks("\nShe came in and\nsaid, “Sit\ndown,” and then, “Eat.”"),
+    cast.parse("Ada"),
+  )
   expect found.filter(piece => piece.kind is :speech(_)).map(piece => piece.line) == [3, 4]
 }

@@ -1,45 +1,18 @@
-// Makes the script, and lays it out for the cast.
-import unicode
+// Puts the steps together: a chapter goes in, and each piece of it comes out with its voice.
+import ./cast { Cast }
+import ./clues
+import ./layout
 import ./pieces { Piece }
+import ./speakers { Verdict }
 
-const indent = "    "
-const page_width = 80
+pub data Cue { piece: Piece, verdict: Verdict }
 
-// Only the chapter's own words are indented.
-pub fn text(pieces: [Piece]) -> Text {
-  var page = "", paragraph: Int? = none
-  for piece in pieces {
-    words = unicode.words(piece.text)
-    if piece.kind is :narration and words.is_empty() { continue }
+pub fn make(chapter: Str, cast: Cast, style: layout.Style? = none) -> List<Cue> {
+  from chapter
 
-    if paragraph is some(last) and last != piece.paragraph { page.add("\n") }
-    paragraph = piece.paragraph
-    page.add(match piece.kind {
-      :narration => "NARRATOR\n"
-      :speech(_) => "UNKNOWN\n"
-      :scene_break => "SCENE BREAK\n"
-    })
-
-    add_wrapped(edit page, words)
-  }
-
-  page
-}
-
-fn add_wrapped(edit page: Text, words: [Str]) {
-  var column = 0
-  for word in words {
-    width = unicode.display_width(word)
-    if column > 0 and column + 1 + width > page_width {
-      page.add("\n")
-      column = 0
-    }
-
-    space = if column == 0 { indent } else { " " }
-    page.add(space)
-    page.add(word)
-    column += space.size + width
-  }
-
-  if column > 0 { page.add("\n") }
+  found = pieces.split(layout.blocks(chapter, style), cast)
+  verdicts = speakers.assign(clues.gather(found))
+  var cues = List<Cue>()
+  for at, piece in found { cues.push(Cue { piece, verdict: verdicts[at] }) }
+  cues
 }

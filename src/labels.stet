@@ -1,0 +1,46 @@
+// An editor's corrections, which are written before a quotation: [[Ada]] “Come in.”
+import unicode
+import ./cast { Cast, Voice }
+import ./input { Mistake }
+import ./letters
+
+pub const opener = "[["
+
+// `size` includes the space between the label and its quotation.
+pub data Label { voice: Voice, size: Int }
+
+// Reads the label that `text` begins with. A label that can't be followed is refused, since an
+// editor who isn't told will think that the line is corrected.
+pub fn parse(text: Str, cast: Cast, line: Int) -> Label {
+  (name, some(after)) = text.trim_prefix(opener).cut_text("]]")
+    else fail Mistake { line, message: "a label begins with [[ but doesn't end with ]]" }
+  quotation = unicode.split_prefix_where(after, c => c.is_space()).1
+  if not (letters.first_char(quotation) is some(c) and letters.is_quotation_mark(c)) {
+    fail Mistake { line, message: "[[{name}]] has to be just before an opening quotation mark" }
+  }
+
+  Label { voice: voice_called(unicode.trim(name), cast, line), size: text.size - quotation.size }
+}
+
+fn voice_called(name: Str, cast: Cast, line: Int) -> Voice {
+  if name.lower_ascii() == "narrator" { return :narrator }
+  if name.lower_ascii() == "unknown" { return :unknown }
+
+  match cast.called(name) {
+    [owner] => :member(owner)
+    [] => fail Mistake { line, message: "[[{name}]] isn't in the cast list" }
+    owners => {
+      choices = owners.map(owner => cast.members[owner].name).join(" or ")
+      fail Mistake { line, message: "[[{name}]] could be {choices}; use the full name" }
+    }
+  }
+}
+
+// `line` is where the quotation begins.
+pub fn refuse_inside(quoted: Str, line: Int) {
+  (before, some(_)) = quoted.cut_text(opener) else return
+  fail Mistake {
+    line: line + before.count("\n"),
+    message: "a label is inside a quotation; put it before the opening mark, or add a missing closing mark",
+  }
+}

@@ -1,0 +1,60 @@
+// Lays a script out for the cast to read.
+import unicode
+import ./cast { Cast }
+import ./script { Cue }
+import ./speakers { Reason }
+
+const indent = "    "
+const page_width = 80
+
+// Only the chapter's own words are indented.
+pub fn text(cues: [Cue], cast: Cast) -> Text {
+  var page = "", paragraph: Int? = none
+  for cue in cues {
+    piece = cue.piece
+    words = unicode.words(piece.text)
+    heading: Text = match piece.kind {
+      :label(_) => continue
+      :narration if words.is_empty() => continue
+      :narration => "NARRATOR"
+      :scene_break => "SCENE BREAK"
+      :speech(_) => {
+        name = unicode.upper(cast.name_of(cue.verdict.voice))
+        "{name}  (line {piece.line}: {explain(cue.verdict.reason)})"
+      }
+    }
+
+    if paragraph is some(last) and last != piece.paragraph { page.add("\n") }
+    paragraph = piece.paragraph
+    page.add("{heading}\n")
+    add_wrapped(edit page, words)
+  }
+
+  page
+}
+
+pub fn explain(reason: Reason) -> Text {
+  match reason {
+    :narration => "narration"
+    :editor => "editor's label"
+    :no_clue => "nothing says who speaks"
+  }
+}
+
+fn add_wrapped(edit page: Text, words: [Str]) {
+  var column = 0
+  for word in words {
+    width = unicode.display_width(word)
+    if column > 0 and column + 1 + width > page_width {
+      page.add("\n")
+      column = 0
+    }
+
+    space = if column == 0 { indent } else { " " }
+    page.add(space)
+    page.add(word)
+    column += space.size + width
+  }
+
+  if column > 0 { page.add("\n") }
+}
