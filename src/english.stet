@@ -15,3 +15,39 @@ pub const speech_verbs = set_of("""
   stammered stated stuttered suggested swore teased thought threatened thundered urged ventured
   volunteered wailed warned wondered
   """)
+
+// These only make a tag when a comma ties them to the speech: “Go on,” Ada smiled.
+pub const gesture_verbs = set_of("""
+  smiled grinned laughed chuckled giggled sighed nodded shrugged frowned sobbed wept hissed spat
+  sneered scoffed snorted gasped breathed groaned moaned grunted panted beamed
+  """)
+
+// What may come between a subject and its verb, besides an adverb that ends in "ly".
+pub const fillers =
+  set_of("had has would then again now also just always often once soon later still")
+
+// What may follow the verb of a tag. This leaves out "Ada said nothing" and "Ada thought about it".
+pub const after_tag = set_of("""
+  him her them me us to at as with in from and but when while over back out before after through
+  """)
+
+pub const clause_openers = set_of("and but then so when as while until because yet now last")
+
+pub const determiners = set_of("the a an his her my our your their that this one another some")
+
+pub const other_pronouns = set_of("i we you they someone somebody everyone everybody")
+
+pub const person_nouns = set_of("""
+  man woman boy girl child lady gentleman stranger visitor guest friend neighbor neighbour voice
+  mother father son daughter brother sister wife husband uncle aunt cousin grandmother grandfather
+  driver conductor guard gateman maid houseboy housegirl trader nurse doctor teacher pastor priest
+  officer policeman soldier waiter waitress clerk customer boss
+  """)
+
+// Mama Ada is Ada's mother.
+pub const parent_titles = set_of("mama papa iya baba nne nna maman baban")
+
+pub const titles = set_of("""
+  mr mrs ms miss dr doctor prof professor chief oga madam sir lady aunty auntie aunt uncle brother
+  sister pastor father rev alhaji alhaja hajiya mallam malam mazi lolo oba igwe engr barrister pa ma
+  """)

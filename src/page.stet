@@ -37,6 +37,8 @@ pub fn explain(reason: Reason) -> Text {
   match reason {
     :narration => "narration"
     :editor => "editor's label"
+    :tag(words) => "speech tag \"{words}\""
+    :unclear_tag(words) => "\"{words}\" doesn't name one member of the cast"
     :no_clue => "nothing says who speaks"
   }
 }

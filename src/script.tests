@@ -58,3 +58,72 @@ test "a label that can't be followed is refused" {
 }
 
 expect voices(["It was\nlate and [[Bola]] “Go.”"]) fails Mistake { line: 2, .. }
+
+test "a tag names the speaker" {
+  paragraph = each(
+    "“Go,” said Ada.",
+    "“Go,” Ada said to Emeka.",
+    "“Go”, said Dr. Okafor, and left.",
+    "“Go!” the doctor quickly added.",
+    "“Why?” Adaeze asked Emeka.",
+    "“Go.” Ada said softly.",
+    "“Go,” Ada smiled.",
+    "“Go,” said *Ada* and left.",
+    "Ada told Emeka, “Go.”",
+    "Emeka sat. Then Ada said: “Go.”",
+    "Turning to Emeka, Ada said, “Go.”",
+    "Ada turned to Emeka and said, “Go.”",
+    "When Emeka came in, Ada said “go” and left.",
+    "Ada said:\n\n“Go.”",
+  )
+  expect last([paragraph]).starts_with("Ada: speech tag")
+}
+
+expect last(["“Go,” said\nDr. Okafor crossly."]) == "Ada: speech tag \"said Dr. Okafor\""
+expect last(["“Go,” said Chief Obi."]) == "Emeka: speech tag \"said Chief Obi\""
+expect voices(["“Go,” said Mama Ada."]) == "Ngozi"
+
+test "a tag that's about somebody else doesn't give a line to a name in it" {
+  paragraph = each(
+    "“Go,” said Bola.",
+    "“Go!” Bola shouted at Ada.",
+    "“Go!” The driver shouted.",
+    "“Go,” said Mama.",
+    "“Go,” said Mama Emeka.",
+    "“Go,” Mrs. Obi said.",
+    "“Go,” said Obi Nwosu.",
+    "“Go,” said Ada’s mother.",
+    "“Go,” said Ada and Emeka.",
+    "“Go,” Ada and Emeka said.",
+    "“Go,” Ada was told.",
+    "“Go,” Ada heard him say.",
+    "Emeka and Ada said, “Go.”",
+    "The man beside Ada said, “Go.”",
+    "Ada looked at Emeka, who said, “Go.”",
+    "Ada knocked, and a woman came out and said, “Go.”",
+    "Ada said, “Go,” said Emeka.",
+  )
+  expect last([paragraph]).ends_with("doesn't name one member of the cast")
+}
+
+test "a sentence that isn't about the speech isn't its tag" {
+  narration =
+    each("Ada said nothing.", "Ada thought about it.", "Ada began to cry.", "Ada laughed.")
+  expect not last(["“Go!” {narration}"]).contains("speech tag")
+}
+
+test "narration between two speeches tags the right one" {
+  expect voices(["“Go!” Emeka replied, “Never.”"]) == "unknown Emeka"
+  expect voices(["“Go!” Emeka replied:", "“Never.”"]) == "unknown Emeka"
+  expect voices(["“Go,” said Ada, and Emeka replied, “Never.”"]) == "Ada Emeka"
+}
+
+test "a label outranks a tag" {
+  expect last(["[[Emeka]] “Go,” said Ada."]) == "Emeka: editor's label"
+  expect last(["Ada said, [[unknown]] “Go.”"]) == "unknown: editor's label"
+}
+
+test "a first-person narrator is listed as I" {
+  people = cast.parse("Kambili: I")
+  expect make("“Go,” I said.", people)[0].verdict.reason == :tag("I said")
+}

@@ -2,7 +2,8 @@
 import ./cast { Voice }
 import ./clues { Passage, Speech }
 
-pub type Reason = narration | editor | no_clue
+// Each Text is the author's words.
+pub type Reason = narration | editor | tag(Text) | unclear_tag(Text) | no_clue
 
 pub data Verdict { voice: Voice, reason: Reason }
 
@@ -16,5 +17,12 @@ pub fn assign(passages: [Passage]) -> List<Verdict> {
 
 fn decide(speech: Speech) -> Verdict {
   if speech.label is some(voice) { return Verdict { voice, reason: :editor } }
-  Verdict { voice: :unknown, reason: :no_clue }
+  tag = speech.tag else return unknown(:no_clue)
+  match tag.subject {
+    :member(id) => Verdict { voice: :member(id), reason: :tag(tag.words) }
+    :pronoun(_) => unknown(:no_clue)
+    :other => unknown(:unclear_tag(tag.words))
+  }
 }
+
+fn unknown(take reason: Reason) -> Verdict { Verdict { voice: :unknown, reason } }

@@ -1,0 +1,130 @@
+// Finds speech tags, such as "said Ada".
+import unicode
+import ./cast { Cast }
+import ./english
+import ./letters
+import ./tokens { Subject, Token }
+
+// `words` are the author's, to show in the script.
+pub data Tag { subject: Subject, words: Text }
+
+// The tags in one stretch of narration: one for the speech before it, and one for the speech after.
+pub data Tags { closing: Tag? = none, leading: Tag? = none }
+
+// A tag, and the position of the token after it.
+data Found { tag: Tag, end: Int }
+
+pub fn find(narration: Str, people: Cast, speech_before: Str?, has_speech_after: Bool) -> Tags {
+  all = tokens.split(narration, people)
+  closing = if speech_before is some(speech) {
+    closing_tag(narration, all, speech, has_speech_after)
+  } else {
+    none
+  }
+
+  leading = if has_speech_after { leading_tag(narration, all, closing?.end else 0) } else { none }
+  Tags { closing: closing?.tag, leading }
+}
+
+fn closing_tag(narration: Str, all: [Token], speech: Str, has_speech_after: Bool) -> Found? {
+  start = try all.find_where(token => not token.is_punctuation())
+  sentence = tokens.first_sentence(all[start..])
+  is_tied =
+    ends_in_comma(speech) or all[0].word.kind is :comma or not all[start].word.is_capitalized
+
+  // In “Go!” Emeka replied, “Never.” the tag belongs to the second speech.
+  if not is_tied and has_speech_after and start + sentence.size == all.size { return none }
+
+  (subject, size) = try if is_tied { tied_tag(sentence) } else { loose_tag(sentence) }
+  Found { tag: Tag { subject, words: quote(narration, sentence[..size]) }, end: start + size }
+}
+
+fn ends_in_comma(speech: Str) -> Bool {
+  unicode.trim_where(speech, c => letters.is_quotation_mark(c) or c.is_space()).ends_with(",")
+}
+
+// Reads narration that carries on the speech's own sentence. Returns the tag's subject and size.
+fn tied_tag(sentence: [Token]) -> (Subject, Int)? {
+  clause = sentence[..sentence.find_where(token => token.is_punctuation()) else sentence.size]
+  if is_inverted(clause) { return (clause[1].subject(), 2) }
+
+  subject = clause[0].subject()
+  verb = skip_adverbs(clause, 1)
+  if clause.get(verb) is some(token) and is_verb(token) { return (subject, verb + 1) }
+
+  // "Ada rose" isn't a tag. "Ada heard him say" and "came the reply" are, but don't say whose.
+  is_action = subject is not :other and not clause.any(token => token.is_in(english.speech_verbs))
+  if is_action { none } else { (:other, clause.size) }
+}
+
+// Whether a clause begins like "said Ada", and not like "said Ada and Emeka" or "telling Ada".
+fn is_inverted(clause: [Token]) -> Bool {
+  [verb, subject, ..] = clause else return false
+  is_shared = clause.size > 3 and clause[2].is_word("and") and clause[3].looks_like_name()
+  is_verb(verb)
+    and not verb.word.key.ends_with("ing")
+    and not verb.is_word("told")
+    and subject.subject() is not :other
+    and not is_shared
+}
+
+// Reads a new sentence, which is only a tag if it's about speaking and little else.
+fn loose_tag(sentence: [Token]) -> (Subject, Int)? {
+  if sentence[0].is_word("said") or sentence[0].is_word("asked") { return tied_tag(sentence) }
+
+  verb = try sentence.first_items(5).find_where(token => token.is_in(english.speech_verbs))
+  if verb == 0 or sentence[verb].word.key.ends_with("ing") { return none }
+  if sentence[..verb].any(token => token.is_punctuation()) { return none }
+  if sentence.get(skip_adverbs(sentence, verb + 1)) is some(next) {
+    is_other_sense = next.is_word("to") and sentence[verb].word.key[..] is "began" | "continued"
+    fits = next.is_punctuation() or next.is_name() or next.is_in(english.after_tag)
+    if is_other_sense or not fits { return none }
+  }
+
+  (if skip_adverbs(sentence, 1) == verb { sentence[0].subject() } else { :other }, verb + 1)
+}
+
+// Reads an unfinished sentence that leads into a speech. The first `used` tokens were a closing
+// tag.
+fn leading_tag(narration: Str, all: [Token], used: Int) -> Tag? {
+  start = tokens.last_sentence_start(all)
+  sentence = all[start..]
+  verb = try sentence.find_last_where(token => is_verb(token))
+  subjects = tokens.subjects(sentence)
+  at = subjects.last() else 0
+
+  // In “Go,” said Ada, and added, “now.” both halves rest on the one tag.
+  if verb < at or start + at < used { return none }
+
+  is_sure = if skip_adverbs(sentence, at + 1) == verb {
+    not (at >= 2 and sentence[at - 1].is_word("and") and subjects.has(at - 2))
+  } else {
+    subjects.size == 1 and is_second_verb(sentence[at..verb])
+  }
+
+  Tag {
+    subject: if is_sure { sentence[at].subject() } else { :other },
+    words: quote(narration, sentence[at..verb + 1]),
+  }
+}
+
+// Whether a verb that follows these words has their subject, as in "Ada turned to Emeka and said".
+fn is_second_verb(before: [Token]) -> Bool {
+  link = before.last_where(token => not token.is_adverb()) else return false
+  link.word.kind is :comma or link.is_word("and") or link.is_word("but") or link.is_word("before")
+}
+
+fn is_verb(token: Token) -> Bool {
+  token.is_in(english.speech_verbs) or token.is_in(english.gesture_verbs)
+}
+
+fn skip_adverbs(sentence: [Token], start: Int) -> Int {
+  start + (sentence[start..].find_where(token => not token.is_adverb()) else sentence.size - start)
+}
+
+// Returns the author's words for some tokens, on one line, with the middle of a long run left out.
+pub fn quote(narration: Str, run: [Token]) -> Text {
+  found = unicode.words(narration[run[0].word.start..run[run.size - 1].word.end])
+  if found.size <= 6 { return found.join(" ") }
+  "{found.first_items(3).join(" ")} … {found.last_items(2).join(" ")}"
+}

@@ -1,0 +1,127 @@
+// Reads prose with the cast's names picked out.
+import ./cast { Cast, Id, Pronoun }
+import ./english
+import ./words { Word }
+
+// `owners` is empty unless this is a name, and then `word` stretches over all of it.
+pub data Token { word: Word, owners: List<Id> }
+
+pub type Subject =
+  | member(Id)
+  | pronoun(Pronoun)
+  | other  // anyone or anything else, including a name that several of the cast share
+
+pub fn split(text: Str, people: Cast) -> List<Token> {
+  all = words.split(text)
+  var found = List<Token>(), at = 0
+  while at < all.size {
+    name = whole_name(all, at, people) else cast.Match { size: 1, owners: [] }
+    found.push(Token {
+      word: Word { ..all[at], end: all[at + name.size - 1].end },
+      owners: name.owners,
+    })
+
+    at += name.size
+  }
+
+  found
+}
+
+// A part of a longer name is somebody else: Mrs. Obi isn't Obi, and nor is Obi Nwosu.
+fn whole_name(all: [Word], at: Int, people: Cast) -> cast.Match? {
+  var name = try people.name_at(all[at..])
+  if all[at].key == "i" { return name }
+  if at > 0 and is_name_part(all[at - 1]) {
+    starts_sentence = at == 1 or all[at - 2].kind is :stop | :pause
+    if not starts_sentence or is_title(all[at - 1].key) { return none }
+  }
+
+  // Two names of one person make a third, as in Chief Obi.
+  while all.get(at + name.size) is some(next) and is_name_part(next) {
+    if english.parent_titles.has(all[at + name.size - 1].key) { return none }
+    more = try people.name_at(all[at + name.size..])
+    name.owners.retain(owner => more.owners.has(owner))
+    name.size += more.size
+    if name.owners.is_empty() { return none }
+  }
+
+  name
+}
+
+fn is_name_part(word: Word) -> Bool {
+  word.is_capitalized and word.key != "i" and not word.key.starts_with("i'")
+}
+
+fn is_title(key: Str) -> Bool { english.titles.has(key) or english.parent_titles.has(key) }
+
+pub fn Token.is_name(self) -> Bool { not @owners.is_empty() }
+
+// A name, whether or not it's in the cast list, unless it's only the start of a sentence.
+pub fn Token.looks_like_name(self) -> Bool { @is_name() or is_name_part(@word) }
+
+pub fn Token.is_punctuation(self) -> Bool { @word.kind is not :word }
+
+pub fn Token.is_in(self, keys: Set<Text>) -> Bool { not @is_name() and keys.has(@word.key) }
+
+pub fn Token.is_word(self, key: Str) -> Bool { not @is_name() and @word.key == key }
+
+pub fn Token.is_adverb(self) -> Bool {
+  @is_in(english.fillers) or (not @is_name() and @word.key.ends_with("ly") and @word.key != "reply")
+}
+
+pub fn Token.subject(self) -> Subject {
+  match @owners {
+    [owner] => :member(owner)
+    [] if Pronoun.from_name(@word.key) is some(pronoun) => :pronoun(pronoun)
+    else => :other
+  }
+}
+
+// Returns the positions of the subjects of a sentence's clauses, as far as word order can tell.
+pub fn subjects(sentence: [Token]) -> List<Int> {
+  var found = List<Int>()
+  for at, token in sentence {
+    is_subject = if at == 0 {
+      not is_lead_in(token)
+    } else {
+      opens_clause(sentence, at) and is_person(sentence[at..])
+    }
+
+    if is_subject { found.push(at) }
+  }
+
+  found
+}
+
+// A first word that leaves the subject for later, as in "Then", "Slowly" and "Turning to Ada,".
+fn is_lead_in(token: Token) -> Bool {
+  token.is_punctuation()
+    or token.is_in(english.clause_openers)
+    or token.is_adverb()
+    or (not token.is_name() and token.word.key.ends_with("ing"))
+}
+
+fn opens_clause(sentence: [Token], at: Int) -> Bool {
+  before = sentence[at - 1]
+  before.is_punctuation()
+    or before.is_in(english.clause_openers)
+    or (at == 1 and before.is_adverb())
+}
+
+fn is_person(phrase: [Token]) -> Bool {
+  first = phrase[0]
+  first.looks_like_name()
+    or first.subject() is :pronoun(_)
+    or first.is_in(english.other_pronouns)
+    or (first.is_in(english.determiners)
+      and phrase.first_items(3).any(token => token.is_in(english.person_nouns)))
+}
+
+pub fn first_sentence(all: [Token]) -> [Token] {
+  all[..all.find_where(token => token.word.kind is :stop) else all.size]
+}
+
+// Returns where the last sentence begins, which is the end if that sentence has its full stop.
+pub fn last_sentence_start(all: [Token]) -> Int {
+  if all.find_last_where(token => token.word.kind is :stop) is some(stop) { stop + 1 } else { 0 }
+}
