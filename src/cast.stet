@@ -118,6 +118,11 @@ fn Cast.with_full_name(self, name: Str) -> Id? {
   Id.at(@members, try @members.find_where(member => key_of(member.name) == key))
 }
 
+// A member whose pronoun isn't listed could be either.
+pub fn Cast.may_be(self, id: Id, pronoun: Pronoun) -> Bool {
+  (@members[id].pronoun else pronoun) == pronoun
+}
+
 pub fn Cast.name_of(self, voice: Voice) -> Str {
   match voice {
     :narrator => "narrator"

@@ -4,47 +4,115 @@ import ./cast { Cast, Voice }
 import ./letters
 import ./pieces { Piece }
 import ./tags { Tag, Tags }
+import ./tokens { Subject }
 
-pub data Speech { label: Voice?, tag: Tag? }
+// The clues for a quotation, along with any paragraphs that continue it.
+pub data Speech { label: Voice?, tag: Tag?, flaw: Flaw?, follows: Link? }
+
+// Why a quotation may not be one whole speech.
+pub type Flaw = no_opening_mark | no_closing_mark | mid_sentence
+
+// The speech before this one in its paragraph, and the people who do something between the two.
+pub data Link { at: Int, doers: List<Subject> }
 
 pub type Passage =
   | speech(Speech)
+  | continuation(Int)  // a later paragraph of the speech at this position
   | scene_break
   | aside  // narration or a label
 
 // Returns a passage for each piece.
 pub fn gather(pieces: [Piece], people: Cast) -> List<Passage> {
-  var passages = List<Passage>()
+  var passages = List<Passage>(), latest: Int? = none
   for at, piece in pieces {
-    passages.push(match piece.kind {
-      :speech(_) => :speech(Speech { label: label_of(pieces, at), tag: tag_of(pieces, at, people) })
-      :scene_break => :scene_break
-      :narration | :label(_) => :aside
-    })
+    match piece.kind {
+      :speech(_) if latest is some(start) and is_continuation(pieces, at) =>
+        passages.push(:continuation(start))
+      :speech(_) => {
+        passages.push(:speech(read_speech(pieces, at, latest, people)))
+        latest = at
+      }
+      :scene_break => {
+        passages.push(:scene_break)
+        latest = none
+      }
+      :narration | :label(_) => passages.push(:aside)
+    }
   }
 
   passages
+}
+
+fn read_speech(pieces: [Piece], at: Int, latest: Int?, people: Cast) -> Speech {
+  parts = parts_of(pieces, at)
+  last = parts[parts.size - 1]
+  Speech {
+    label: label_of(pieces, at),
+    tag: agreed(leading_tag(pieces, at, people), closing_tag(pieces, last, people)),
+    flaw: flaw_of(pieces, at, last),
+    follows: link_to(latest, pieces, at, people),
+  }
+}
+
+fn is_continued(piece: Piece) -> Bool {
+  piece.kind is :speech(quotation) and quotation.opening is :continued
+}
+
+// A label begins a new speech, so that an editor can say where one voice stops.
+fn is_continuation(pieces: [Piece], at: Int) -> Bool {
+  is_continued(pieces[at]) and label_of(pieces, at) is none
+}
+
+// Returns the positions of the quotation at `at` and of those that continue it.
+fn parts_of(pieces: [Piece], at: Int) -> List<Int> {
+  var parts: List<Int> = [at]
+  while next_printed(pieces, parts[parts.size - 1]) is some(next)
+      and is_continuation(pieces, next) {
+    parts.push(next)
+  }
+
+  parts
+}
+
+fn next_printed(pieces: [Piece], at: Int) -> Int? {
+  at
+    + 1
+    + try pieces[at + 1..].find_where(
+      piece => is_narration(piece) or piece.kind is :speech(_) | :scene_break
+    )
+}
+
+fn flaw_of(pieces: [Piece], first: Int, last: Int) -> Flaw? {
+  :speech(head) = pieces[first].kind else panic("a speech begins with a quotation")
+  :speech(tail) = pieces[last].kind else panic("a speech ends with a quotation")
+  goes_on = next_printed(pieces, last) is some(next) and is_continued(pieces[next])
+  if tail.ending is not :closed and not goes_on { return :no_closing_mark }
+
+  match head.opening {
+    :missing => :no_opening_mark
+    :mid_sentence => :mid_sentence
+    :normal | :continued => none
+  }
+}
+
+// Two quotations with no narration between them aren't linked, as that's how a reply is written.
+fn link_to(latest: Int?, pieces: [Piece], at: Int, people: Cast) -> Link? {
+  between = try neighbor(pieces, at, -1)
+  if not is_narration(pieces[between]) or neighbor(pieces, between, -1) is none { return none }
+  Link { at: try latest, doers: tags_in(pieces, between, people).doers }
 }
 
 fn label_of(pieces: [Piece], at: Int) -> Voice? {
   if at > 0 and pieces[at - 1].kind is :label(voice) { voice } else { none }
 }
 
-fn tag_of(pieces: [Piece], at: Int, people: Cast) -> Tag? {
-  is_introduced = pieces[at].kind is :speech(quotation) and quotation.opening is :normal
-  leading = if is_introduced and narration_before(pieces, at) is some(before) {
-    tags_in(pieces, before, people).leading
-  } else {
-    none
-  }
+fn leading_tag(pieces: [Piece], at: Int, people: Cast) -> Tag? {
+  if not (pieces[at].kind is :speech(quotation) and quotation.opening is :normal) { return none }
+  tags_in(pieces, try narration_before(pieces, at), people).leading
+}
 
-  closing = if narration_after(pieces, at) is some(after) {
-    tags_in(pieces, after, people).closing
-  } else {
-    none
-  }
-
-  agreed(leading, closing)
+fn closing_tag(pieces: [Piece], at: Int, people: Cast) -> Tag? {
+  tags_in(pieces, try narration_after(pieces, at), people).closing
 }
 
 fn tags_in(pieces: [Piece], at: Int, people: Cast) -> Tags {

@@ -20,7 +20,7 @@ pub fn text(cues: [Cue], cast: Cast) -> Text {
       :scene_break => "SCENE BREAK"
       :speech(_) => {
         name = unicode.upper(cast.name_of(cue.verdict.voice))
-        "{name}  (line {piece.line}: {explain(cue.verdict.reason)})"
+        "{name}  (line {piece.line}: {explain(cue.verdict.reason, cues)})"
       }
     }
 
@@ -33,11 +33,16 @@ pub fn text(cues: [Cue], cast: Cast) -> Text {
   page
 }
 
-pub fn explain(reason: Reason) -> Text {
+pub fn explain(reason: Reason, cues: [Cue]) -> Text {
   match reason {
     :narration => "narration"
     :editor => "editor's label"
     :tag(words) => "speech tag \"{words}\""
+    :continues(at) => "continues the speech on line {cues[at].piece.line}"
+    :same_paragraph(at) => "same paragraph as the speech on line {cues[at].piece.line}"
+    :flawed(:no_opening_mark) => "an opening quotation mark is missing"
+    :flawed(:no_closing_mark) => "a closing quotation mark is missing"
+    :flawed(:mid_sentence) => "quoted in mid-sentence, so it may not be speech"
     :unclear_tag(words) => "\"{words}\" doesn't name one member of the cast"
     :no_clue => "nothing says who speaks"
   }

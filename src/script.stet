@@ -11,7 +11,7 @@ pub fn make(chapter: Str, cast: Cast, style: layout.Style? = none) -> List<Cue> 
   from chapter
 
   found = pieces.split(layout.blocks(chapter, style), cast)
-  verdicts = speakers.assign(clues.gather(found, cast))
+  verdicts = speakers.assign(clues.gather(found, cast), cast)
   var cues = List<Cue>()
   for at, piece in found { cues.push(Cue { piece, verdict: verdicts[at] }) }
   cues

@@ -16,7 +16,7 @@ fn speeches(paragraphs: [Str], show: fn(Text, Text) -> Text) -> List<Text> {
   cues = make(chapter, people)
   cues
     .filter(cue => cue.piece.kind is :speech(_))
-    .map(cue => show(people.name_of(cue.verdict.voice), page.explain(cue.verdict.reason)))
+    .map(cue => show(people.name_of(cue.verdict.voice), page.explain(cue.verdict.reason, cues)))
 }
 
 fn voices(paragraphs: [Str]) -> Text { speeches(paragraphs, (voice, _) => voice).join(" ") }
@@ -126,4 +126,53 @@ test "a label outranks a tag" {
 test "a first-person narrator is listed as I" {
   people = cast.parse("Kambili: I")
   expect make("“Go,” I said.", people)[0].verdict.reason == :tag("I said")
+}
+
+test "a speaker is carried over continued paragraphs, from a tag at either end" {
+  expect voices(["Ada said, “One.", "“Two.", "  “Three.”", "“Four.”"]) == "Ada Ada Ada unknown"
+  expect voices(["“One.", "“Two.", "“Three,” said Emeka."]) == "Emeka Emeka Emeka"
+  expect last(["“Listen,” said Ada. “One.", "“Two.”"]) == "Ada: continues the speech on line 1"
+}
+
+test "a label covers the paragraphs that continue its speech, up to the next label" {
+  expect voices(["[[Chidi]] “One.", "“Two,” said Emeka."]) == "Chidi Chidi"
+  expect voices(["Ada said, “One.", "[[Emeka]] “Two.", "“Three.”"]) == "Ada Emeka Emeka"
+}
+
+test "a speech with a mark missing is unknown" {
+  expect last(["Ada said, “Go. Emeka said, “No.”"])
+    == "unknown: a closing quotation mark is missing"
+  expect last(["She rose. Go,” said Ada."]) == "unknown: an opening quotation mark is missing"
+  expect voices(["Ada said, “Go.", "“No,” said Emeka."]) == "unknown unknown"
+  expect voices(["Ada said, “One.", "***", "“Two.”"]) == "unknown unknown"
+}
+
+expect last(["Ada called him “Professor.”"])
+  == "unknown: quoted in mid-sentence, so it may not be speech"
+
+test "a paragraph keeps its speaker" {
+  middle = each(
+    "said Ada,",
+    "Ada said, then added,",
+    "said Ada. The door banged.",
+    "said Ada. Her voice shook. She sat.",
+  )
+  expect last(["“Come,” {middle} “Eat.”"]) == "Ada: same paragraph as the speech on line 1"
+}
+
+test "a label on half of a speech corrects the tag that the halves share" {
+  middle = each("said Ada,", "Ada said,", "Ada said, then added,", "said Ada.")
+  expect voices(["[[Emeka]] “Come,” {middle} “and eat.”"]) == "Emeka Emeka"
+}
+
+test "a paragraph loses its speaker when somebody else comes in" {
+  rest = each(
+    "Emeka frowned. “No.”",
+    "Bola frowned. “No.”",
+    "The driver sat up. “No.”",
+    "He sat up. “No.”",
+    "“No,” he said.",
+  )
+  expect not last(["“Come,” said Ada. {rest}"]).starts_with("Ada")
+  expect voices(["Ada said, “Come.” “No.”"]) == "Ada unknown"
 }

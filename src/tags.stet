@@ -9,7 +9,8 @@ import ./tokens { Subject, Token }
 pub data Tag { subject: Subject, words: Text }
 
 // The tags in one stretch of narration: one for the speech before it, and one for the speech after.
-pub data Tags { closing: Tag? = none, leading: Tag? = none }
+// `doers` are the people who do something in it, apart from the closing tag's subject.
+pub data Tags { closing: Tag?, leading: Tag?, doers: List<Subject> }
 
 // A tag, and the position of the token after it.
 data Found { tag: Tag, end: Int }
@@ -22,8 +23,9 @@ pub fn find(narration: Str, people: Cast, speech_before: Str?, has_speech_after:
     none
   }
 
-  leading = if has_speech_after { leading_tag(narration, all, closing?.end else 0) } else { none }
-  Tags { closing: closing?.tag, leading }
+  used = closing?.end else 0
+  leading = if has_speech_after { leading_tag(narration, all, used) } else { none }
+  Tags { closing: closing?.tag, leading, doers: tokens.doers(all, used) }
 }
 
 fn closing_tag(narration: Str, all: [Token], speech: Str, has_speech_after: Bool) -> Found? {

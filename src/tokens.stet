@@ -108,13 +108,49 @@ fn opens_clause(sentence: [Token], at: Int) -> Bool {
     or (at == 1 and before.is_adverb())
 }
 
-fn is_person(phrase: [Token]) -> Bool {
+fn is_person(phrase: [Token]) -> Bool { phrase[0].looks_like_name() or is_plainly_person(phrase) }
+
+fn is_plainly_person(phrase: [Token]) -> Bool {
   first = phrase[0]
-  first.looks_like_name()
+  first.is_name()
     or first.subject() is :pronoun(_)
     or first.is_in(english.other_pronouns)
-    or (first.is_in(english.determiners)
-      and phrase.first_items(3).any(token => token.is_in(english.person_nouns)))
+    or describes_person(phrase)
+}
+
+// Whether a phrase begins like "a tall woman". "Her voice" isn't a second person, but "a voice" is.
+fn describes_person(phrase: [Token]) -> Bool {
+  is_own = phrase[0].is_word("his") or phrase[0].is_word("her") or phrase[0].is_word("my")
+  phrase[0].is_in(english.determiners)
+    and phrase.first_items(3)
+      .any(token => token.is_in(english.person_nouns) and not (is_own and token.is_word("voice")))
+}
+
+// Returns the people who are the subjects of clauses, from the token at `first` on.
+pub fn doers(all: [Token], first: Int) -> List<Subject> {
+  var found = List<Subject>(), start = 0
+  for sentence in all.split_where(token => token.word.kind is :stop) {
+    for at in subjects(sentence) {
+      if start + at >= first and (at > 0 or begins_with_person(sentence)) {
+        found.push(sentence[at].subject())
+      }
+    }
+
+    start += sentence.size + 1
+  }
+
+  found
+}
+
+// Every sentence begins with a capital, so "Bola frowned" is only told from "Rain fell" by its
+// verb.
+fn begins_with_person(sentence: [Token]) -> Bool {
+  if is_plainly_person(sentence) { return true }
+  [first, second, ..] = sentence else return false
+  is_title(first.word.key)
+    or (not first.is_in(english.determiners)
+      and not first.is_word("it")
+      and second.word.key.ends_with("ed"))
 }
 
 pub fn first_sentence(all: [Token]) -> [Token] {
