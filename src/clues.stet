@@ -4,10 +4,17 @@ import ./cast { Cast, Voice }
 import ./letters
 import ./pieces { Piece }
 import ./tags { Tag, Tags }
-import ./tokens { Subject }
+import ./tokens { Company, Subject }
 
 // The clues for a quotation, along with any paragraphs that continue it.
-pub data Speech { label: Voice?, tag: Tag?, flaw: Flaw?, follows: Link? }
+pub data Speech {
+  label: Voice?,
+  tag: Tag?,
+  flaw: Flaw?,
+  follows: Link?,
+  company: Company,  // who is in the narration on either side
+  has_narration_before: Bool,
+}
 
 // Why a quotation may not be one whole speech.
 pub type Flaw = no_opening_mark | no_closing_mark | mid_sentence
@@ -17,9 +24,10 @@ pub data Link { at: Int, doers: List<Subject> }
 
 pub type Passage =
   | speech(Speech)
-  | continuation(Int)  // a later paragraph of the speech at this position
+  | continuation(Int)   // a later paragraph of the speech at this position
+  | interlude(Company)  // a paragraph with no speech in it
   | scene_break
-  | aside  // narration or a label
+  | aside  // a label, or narration beside a speech
 
 // Returns a passage for each piece.
 pub fn gather(pieces: [Piece], people: Cast) -> List<Passage> {
@@ -36,6 +44,8 @@ pub fn gather(pieces: [Piece], people: Cast) -> List<Passage> {
         passages.push(:scene_break)
         latest = none
       }
+      :narration if neighbor(pieces, at, -1) is none and neighbor(pieces, at, 1) is none =>
+        passages.push(:interlude(tags_in(pieces, at, people).company))
       :narration | :label(_) => passages.push(:aside)
     }
   }
@@ -46,11 +56,24 @@ pub fn gather(pieces: [Piece], people: Cast) -> List<Passage> {
 fn read_speech(pieces: [Piece], at: Int, latest: Int?, people: Cast) -> Speech {
   parts = parts_of(pieces, at)
   last = parts[parts.size - 1]
+  before = narration_before(pieces, at).map(narration => tags_in(pieces, narration, people))
+  after = narration_after(pieces, last).map(narration => tags_in(pieces, narration, people))
+  flaw = flaw_of(pieces, at, last)
+
+  var company = before?.company else Company {}
+  if after is some(found) { company.add(found.company) }
+
   Speech {
     label: label_of(pieces, at),
-    tag: agreed(leading_tag(pieces, at, people), closing_tag(pieces, last, people)),
-    flaw: flaw_of(pieces, at, last),
-    follows: link_to(latest, pieces, at, people),
+    tag: agreed(if flaw is none { before?.leading } else { none }, after?.closing),
+    flaw,
+    follows: if before is some(found) and latest is some(earlier) and is_linked(pieces, at) {
+      Link { at: earlier, doers: found.doers }
+    } else {
+      none
+    },
+    company,
+    has_narration_before: before is not none,
   }
 }
 
@@ -96,23 +119,13 @@ fn flaw_of(pieces: [Piece], first: Int, last: Int) -> Flaw? {
 }
 
 // Two quotations with no narration between them aren't linked, as that's how a reply is written.
-fn link_to(latest: Int?, pieces: [Piece], at: Int, people: Cast) -> Link? {
-  between = try neighbor(pieces, at, -1)
-  if not is_narration(pieces[between]) or neighbor(pieces, between, -1) is none { return none }
-  Link { at: try latest, doers: tags_in(pieces, between, people).doers }
+fn is_linked(pieces: [Piece], at: Int) -> Bool {
+  between = neighbor(pieces, at, -1) else return false
+  is_narration(pieces[between]) and neighbor(pieces, between, -1) is not none
 }
 
 fn label_of(pieces: [Piece], at: Int) -> Voice? {
   if at > 0 and pieces[at - 1].kind is :label(voice) { voice } else { none }
-}
-
-fn leading_tag(pieces: [Piece], at: Int, people: Cast) -> Tag? {
-  if not (pieces[at].kind is :speech(quotation) and quotation.opening is :normal) { return none }
-  tags_in(pieces, try narration_before(pieces, at), people).leading
-}
-
-fn closing_tag(pieces: [Piece], at: Int, people: Cast) -> Tag? {
-  tags_in(pieces, try narration_after(pieces, at), people).closing
 }
 
 fn tags_in(pieces: [Piece], at: Int, people: Cast) -> Tags {

@@ -40,6 +40,9 @@ pub fn explain(reason: Reason, cues: [Cue]) -> Text {
     :tag(words) => "speech tag \"{words}\""
     :continues(at) => "continues the speech on line {cues[at].piece.line}"
     :same_paragraph(at) => "same paragraph as the speech on line {cues[at].piece.line}"
+    :turn_taking(earlier, latest) =>
+      "taking turns, after lines {cues[earlier].piece.line} and {cues[latest].piece.line}"
+    :crowded => "more than two people could be speaking"
     :flawed(:no_opening_mark) => "an opening quotation mark is missing"
     :flawed(:no_closing_mark) => "a closing quotation mark is missing"
     :flawed(:mid_sentence) => "quoted in mid-sentence, so it may not be speech"

@@ -176,3 +176,49 @@ test "a paragraph loses its speaker when somebody else comes in" {
   expect not last(["“Come,” said Ada. {rest}"]).starts_with("Ada")
   expect voices(["Ada said, “Come.” “No.”"]) == "Ada unknown"
 }
+
+const two_turns = "“One,” said Ada.\n\n“Two,” said Emeka."
+
+test "two people take turns" {
+  expect voices([two_turns, "“Three.”", "“Four,” he said.", "“Five.”"]) == "Ada Emeka Ada Emeka Ada"
+  expect last([two_turns, "“Three.”"]) == "Ada: taking turns, after lines 1 and 3"
+  expect voices([two_turns, "“Three.” “Four.”"]) == "Ada Emeka Ada Emeka"
+}
+
+test "a split or continued speech is one turn" {
+  expect voices([
+    "“One,” said Ada.",
+    "“Two,” said Emeka. “Yes,” Emeka added. “More.",
+    "“More.”",
+    "“Three.”",
+  ]) == "Ada Emeka Emeka Emeka Emeka Ada"
+}
+
+test "turns follow on from an editor's labels" {
+  expect voices(["[[Ada]] “One,” said the nurse.", "[[Chidi]] “Two,” said Emeka.", "“Three.”"])
+    == "Ada Chidi Ada"
+  expect voices([two_turns, "[[Emeka]] “Three.”", "“Four.”"]) == "Ada Emeka Emeka unknown"
+}
+
+test "turns aren't taken across a scene break or a paragraph of narration" {
+  between = each("***", "Chapter Two", "", "It rained for an hour.")
+  expect voices([two_turns, between, "“Three.”", "“Four.”"]) == "Ada Emeka unknown unknown"
+  expect voices(["“One,” said Ada.", between, "“Two,” said Emeka.", "“Three.”"])
+    == "Ada Emeka unknown"
+}
+
+test "turns need two known speakers" {
+  expect voices(["“One,” said Ada.", "“Two.”", "“Three.”"]) == "Ada unknown unknown"
+  expect voices([two_turns, "“Three,” said Bola.", "“Four.”"]) == "Ada Emeka unknown unknown"
+}
+
+test "turns aren't taken while a third person is about" {
+  crowded = "unknown: more than two people could be speaking"
+  third = each("“Hello,” said Chidi.", "“Hello,” said Bola.")
+  expect last([third, two_turns, "“Three.”"]) == crowded
+  expect last([third, two_turns, two_turns, "“Five.”"]).starts_with("Ada: taking turns")
+  expect last(["{two_turns} {each("Chidi came in.", "A tall man came in.")}", "“Three.”"])
+    == crowded
+}
+
+expect voices([two_turns, "The door opened. “Three.”"]) == "Ada Emeka unknown"

@@ -1,6 +1,7 @@
 // Weighs the clues, and decides who speaks.
 import ./cast { Cast, Id, Voice }
 import ./clues { Flaw, Passage, Speech }
+import ./exchange { Exchange, Turn }
 import ./tokens { Subject }
 
 // Each Text is the author's words, and each Int is the position of an earlier speech.
@@ -10,6 +11,8 @@ pub type Reason =
   | tag(Text)
   | continues(Int)
   | same_paragraph(Int)
+  | turn_taking(earlier: Int, latest: Int)
+  | crowded
   | unclear_tag(Text)
   | flawed(Flaw)
   | no_clue
@@ -18,19 +21,40 @@ pub data Verdict { voice: Voice, reason: Reason }
 
 // Returns a verdict for each passage.
 pub fn assign(passages: [Passage], people: Cast) -> List<Verdict> {
-  var verdicts = List<Verdict>()
-  for passage in passages {
+  var verdicts = List<Verdict>(), talk = Exchange()
+  for at, passage in passages {
     verdict = match passage {
       :speech(speech) =>
-        stated(speech) else carried(speech, verdicts, people) else unknown(:no_clue)
+        stated(speech) else carried(speech, verdicts, people) else inferred(speech, talk, people)
       :continuation(start) => Verdict { voice: verdicts[start].voice, reason: :continues(start) }
-      :scene_break | :aside => Verdict { voice: :narrator, reason: :narration }
+      :interlude(_) | :scene_break | :aside => Verdict { voice: :narrator, reason: :narration }
+    }
+
+    match passage {
+      :speech(speech) => {
+        turn = turn_of(speech, at, verdict)
+        is_same_turn = speech.follows is some(link) and verdicts[link.at].voice == verdict.voice
+        if is_same_turn { talk.extend(turn) } else { talk.add(turn) }
+      }
+      :interlude(company) => talk.add(Turn { at, speaker: none, company })
+      :scene_break => talk = Exchange()
+      :continuation(_) | :aside => {}
     }
 
     verdicts.push(verdict)
   }
 
   verdicts
+}
+
+fn turn_of(speech: Speech, at: Int, verdict: Verdict) -> Turn {
+  Turn {
+    at,
+    speaker: if verdict.voice is :member(id) { id } else { none },
+    company: speech.company,
+    is_outsider: verdict.reason is :unclear_tag(_)
+      or verdict == Verdict { voice: :unknown, reason: :editor },
+  }
 }
 
 // Returns the verdict if the editor or the author has settled it, with no need to look back.
@@ -63,6 +87,20 @@ fn carried(speech: Speech, verdicts: [Verdict], people: Cast) -> Verdict? {
   }
 
   if is_same { Verdict { voice, reason: :same_paragraph(link.at) } } else { none }
+}
+
+// Works the speaker out from the conversation so far.
+fn inferred(speech: Speech, talk: Exchange, people: Cast) -> Verdict {
+  pair = talk.pair() else return unknown(:no_clue)
+  if talk.is_crowded(pair, speech.company) { return unknown(:crowded) }
+  if speech.has_narration_before or not tag_allows(speech, pair.next, people) {
+    return unknown(:no_clue)
+  }
+
+  Verdict {
+    voice: :member(pair.next),
+    reason: :turn_taking(pair.next_spoke_at, pair.last_spoke_at),
+  }
 }
 
 fn tag_allows(speech: Speech, id: Id, people: Cast) -> Bool {

@@ -3,14 +3,14 @@ import unicode
 import ./cast { Cast }
 import ./english
 import ./letters
-import ./tokens { Subject, Token }
+import ./tokens { Company, Subject, Token }
 
 // `words` are the author's, to show in the script.
 pub data Tag { subject: Subject, words: Text }
 
 // The tags in one stretch of narration: one for the speech before it, and one for the speech after.
-// `doers` are the people who do something in it, apart from the closing tag's subject.
-pub data Tags { closing: Tag?, leading: Tag?, doers: List<Subject> }
+// `doers` do something in it, and `company` is everyone in it. Both leave out the closing tag.
+pub data Tags { closing: Tag?, leading: Tag?, doers: List<Subject>, company: Company }
 
 // A tag, and the position of the token after it.
 data Found { tag: Tag, end: Int }
@@ -25,7 +25,12 @@ pub fn find(narration: Str, people: Cast, speech_before: Str?, has_speech_after:
 
   used = closing?.end else 0
   leading = if has_speech_after { leading_tag(narration, all, used) } else { none }
-  Tags { closing: closing?.tag, leading, doers: tokens.doers(all, used) }
+  Tags {
+    closing: closing?.tag,
+    leading,
+    doers: tokens.doers(all, used),
+    company: tokens.company(all, used),
+  }
 }
 
 fn closing_tag(narration: Str, all: [Token], speech: Str, has_speech_after: Bool) -> Found? {

@@ -11,6 +11,18 @@ pub type Subject =
   | pronoun(Pronoun)
   | other  // anyone or anything else, including a name that several of the cast share
 
+// The people in some narration. An outsider is somebody who isn't in the cast list.
+pub data Company { members: List<Id> = [], has_outsider: Bool = false }
+
+pub fn Company.add(edit self, more: Company) {
+  for id in more.members { @members.push_unique(id) }
+  if more.has_outsider { @has_outsider = true }
+}
+
+pub fn Company.is_within(self, ids: [Id]) -> Bool {
+  not @has_outsider and @members.all(id => ids.has(id))
+}
+
 pub fn split(text: Str, people: Cast) -> List<Token> {
   all = words.split(text)
   var found = List<Token>(), at = 0
@@ -137,6 +149,21 @@ pub fn doers(all: [Token], first: Int) -> List<Subject> {
     }
 
     start += sentence.size + 1
+  }
+
+  found
+}
+
+// Returns who is named or comes in, from the token at `first` on.
+pub fn company(all: [Token], first: Int) -> Company {
+  var found = Company { has_outsider: doers(all, first).has(:other) }
+  for at in first..all.size {
+    token = all[at]
+    is_new = token.is_word("a") or token.is_word("an") or token.is_word("another")
+    found.add(Company {
+      members: token.owners,
+      has_outsider: is_new and describes_person(all[at..]),
+    })
   }
 
   found

@@ -1,0 +1,43 @@
+// Remembers the last few turns of a scene's conversation.
+import ./cast { Id }
+import ./tokens { Company }
+
+// Somebody who hasn't been heard of for this many turns has dropped out of the conversation.
+const remembered_turns = 4
+
+// A run of speech by one voice, or a paragraph of narration, which has no speaker. `at` is the
+// position of its first passage, and `company` is who its narration brings in.
+pub data Turn { at: Int, speaker: Id?, company: Company, is_outsider: Bool = false }
+
+pub type Exchange { pub readonly turns: List<Turn> = [] }
+
+// Two people have just spoken in turn, and `next` spoke first.
+pub data Pair { next: Id, next_spoke_at: Int, last: Id, last_spoke_at: Int }
+
+pub fn Exchange.new() -> Exchange { Exchange {} }
+
+pub fn Exchange.add(edit self, take turn: Turn) {
+  @turns.push(turn)
+  if @turns.size > remembered_turns { _ = @turns.remove(0) }
+}
+
+// Adds more of the latest turn.
+pub fn Exchange.extend(edit self, more: Turn) {
+  edit turn = @turns.last() else panic("a turn is added before it's extended")
+  turn.company.add(more.company)
+}
+
+pub fn Exchange.pair(self) -> Pair? {
+  [.., earlier, latest] = @turns[..] else return none
+  (next, last) = (try earlier.speaker, try latest.speaker)
+  if next == last { return none }
+  Pair { next, next_spoke_at: earlier.at, last, last_spoke_at: latest.at }
+}
+
+// Whether a third person has spoken lately, or has come into the pair's paragraphs or this one.
+pub fn Exchange.is_crowded(self, pair: Pair, here: Company) -> Bool {
+  two = [pair.next, pair.last]
+  @turns.any(turn => turn.is_outsider or (turn.speaker is some(id) and not two.has(id)))
+    or @turns.last_items(2).any(turn => not turn.company.is_within(two))
+    or not here.is_within(two)
+}
