@@ -10,10 +10,10 @@ import ./tokens { Company, Subject }
 pub data Speech {
   label: Voice?,
   tag: Tag?,
+  action: Tag?,  // the sentence before it, or else the one after it
   flaw: Flaw?,
   follows: Link?,
   company: Company,  // who is in the narration on either side
-  has_narration_before: Bool,
 }
 
 // Why a quotation may not be one whole speech.
@@ -66,6 +66,7 @@ fn read_speech(pieces: [Piece], at: Int, latest: Int?, people: Cast) -> Speech {
   Speech {
     label: label_of(pieces, at),
     tag: agreed(if flaw is none { before?.leading } else { none }, after?.closing),
+    action: before?.last_action else after?.first_action,
     flaw,
     follows: if before is some(found) and latest is some(earlier) and is_linked(pieces, at) {
       Link { at: earlier, doers: found.doers }
@@ -73,7 +74,6 @@ fn read_speech(pieces: [Piece], at: Int, latest: Int?, people: Cast) -> Speech {
       none
     },
     company,
-    has_narration_before: before is not none,
   }
 }
 

@@ -51,3 +51,17 @@ pub const titles = set_of("""
   mr mrs ms miss dr doctor prof professor chief oga madam sir lady aunty auntie aunt uncle brother
   sister pastor father rev alhaji alhaja hajiya mallam malam mazi lolo oba igwe engr barrister pa ma
   """)
+
+// Common verbs whose past tense doesn't end in "ed".
+pub const irregular_verbs = set_of("""
+  came went stood sat rose ran took gave got put held shook spoke knelt bent drew threw left met
+  saw heard knew felt kept brought found made lay woke swung slid was had did
+  """)
+
+// Words that begin a sentence in place of a person.
+pub const impersonal = set_of("it there here that what nothing nobody everything something then")
+
+// A sentence with one of these is about somebody who isn't speaking.
+pub const listening = set_of("nothing silent silence heard hears overheard listened listens")
+
+pub const negations = set_of("not no never didn't couldn't wouldn't")

@@ -41,3 +41,15 @@ pub fn Exchange.is_crowded(self, pair: Pair, here: Company) -> Bool {
     or @turns.last_items(2).any(turn => not turn.company.is_within(two))
     or not here.is_within(two)
 }
+
+// Returns everyone who has spoken or been named lately, along with those who are `here`.
+pub fn Exchange.everyone(self, here: Company) -> Company {
+  var all = copy here
+  for turn in @turns {
+    all.add(turn.company)
+    if turn.speaker is some(id) { all.members.push_unique(id) }
+    if turn.is_outsider { all.has_outsider = true }
+  }
+
+  all
+}

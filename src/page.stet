@@ -42,6 +42,9 @@ pub fn explain(reason: Reason, cues: [Cue]) -> Text {
     :same_paragraph(at) => "same paragraph as the speech on line {cues[at].piece.line}"
     :turn_taking(earlier, latest) =>
       "taking turns, after lines {cues[earlier].piece.line} and {cues[latest].piece.line}"
+    :action(words) => "action beside it, \"{words}\""
+    :pronoun(pronoun) => "the only \"{pronoun.name}\" nearby"
+    :clues_disagree => "the clues disagree"
     :crowded => "more than two people could be speaking"
     :flawed(:no_opening_mark) => "an opening quotation mark is missing"
     :flawed(:no_closing_mark) => "a closing quotation mark is missing"

@@ -222,3 +222,44 @@ test "turns aren't taken while a third person is about" {
 }
 
 expect voices([two_turns, "The door opened. “Three.”"]) == "Ada Emeka unknown"
+
+test "an action in the same paragraph stands in for a tag" {
+  expect last(["Ada put down her cup. “No.”"]) == "Ada: action beside it, \"Ada put down her cup\""
+  paragraph = each(
+    "“No.” Ada shook her head.",
+    "“No,” Ada turned away.",
+    "Emeka sat. Then Ada looked at Emeka. “No,” she said.",
+    "“Come,” said Emeka. Ada frowned as she rose. “No.”",
+  )
+  expect last([paragraph]).starts_with("Ada: action")
+  expect voices([two_turns, "Chidi came in. “Three.”"]) == "Ada Emeka Chidi"
+}
+
+test "an action isn't evidence unless it's one person's, who could be speaking" {
+  narration = each(
+    "Ada and Emeka came in.",
+    "Ada looked at Emeka and he smiled.",
+    "Ada opened the door to a woman.",
+    "Ada turned. The radio was on.",
+    "Ada said nothing.",
+    "Ada did not answer.",
+    "Ada’s mother sat down.",
+  )
+  expect voices(["{narration} “No.”"]) == "unknown"
+}
+
+test "clues that disagree give unknown" {
+  paragraph = each("“Three.” Emeka flinched.", "“Three,” he said.", "Ada rose. “Three,” he said.")
+  expect last([two_turns, paragraph]) == "unknown: the clues disagree"
+}
+
+test "a pronoun picks the one person nearby whom it fits" {
+  expect last([two_turns, "It rained.", "“Three,” he said."]) == "Emeka: the only \"he\" nearby"
+  expect voices(["Ada came home. She sat down. “At last.”"]) == "Ada"
+}
+
+test "a pronoun that could be two people, or nobody, is unknown" {
+  between = each("Ngozi came in.", "Chidi came in.", "Bola came in.", "There stood a woman.", "***")
+  expect voices([two_turns, between, "“Three,” she said."]) == "Ada Emeka unknown"
+  expect voices(["Chidi came home.", "“At last,” he said."]) == "unknown"
+}

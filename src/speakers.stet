@@ -1,8 +1,8 @@
 // Weighs the clues, and decides who speaks.
-import ./cast { Cast, Id, Voice }
+import ./cast { Cast, Id, Pronoun, Voice }
 import ./clues { Flaw, Passage, Speech }
 import ./exchange { Exchange, Turn }
-import ./tokens { Subject }
+import ./tokens { Company, Subject }
 
 // Each Text is the author's words, and each Int is the position of an earlier speech.
 pub type Reason =
@@ -12,7 +12,10 @@ pub type Reason =
   | continues(Int)
   | same_paragraph(Int)
   | turn_taking(earlier: Int, latest: Int)
+  | action(Text)
+  | pronoun(Pronoun)
   | crowded
+  | clues_disagree
   | unclear_tag(Text)
   | flawed(Flaw)
   | no_clue
@@ -89,18 +92,54 @@ fn carried(speech: Speech, verdicts: [Verdict], people: Cast) -> Verdict? {
   if is_same { Verdict { voice, reason: :same_paragraph(link.at) } } else { none }
 }
 
-// Works the speaker out from the conversation so far.
+// Works the speaker out from the narration and the conversation so far.
 fn inferred(speech: Speech, talk: Exchange, people: Cast) -> Verdict {
-  pair = talk.pair() else return unknown(:no_clue)
-  if talk.is_crowded(pair, speech.company) { return unknown(:crowded) }
-  if speech.has_narration_before or not tag_allows(speech, pair.next, people) {
-    return unknown(:no_clue)
+  verdict = best_guess(speech, talk, people)
+  :member(id) = verdict.voice else return verdict
+
+  // An action by the last speaker may only be their reaction to the other's reply.
+  is_out_of_turn =
+    talk.pair() is some(pair) and id == pair.last and not talk.is_crowded(pair, speech.company)
+  fits_pronouns = pronouns_of(speech).all(pronoun => people.may_be(id, pronoun))
+  if is_out_of_turn or not fits_pronouns { unknown(:clues_disagree) } else { verdict }
+}
+
+// Follows the strongest clue.
+fn best_guess(speech: Speech, talk: Exchange, people: Cast) -> Verdict {
+  if speech.action is some(action) {
+    match action.subject {
+      :member(_) if speech.company.has_outsider => return unknown(:crowded)
+      :member(id) => return Verdict { voice: :member(id), reason: :action(action.words) }
+      :other => return unknown(:no_clue)
+      :pronoun(_) => {}
+    }
   }
 
-  Verdict {
-    voice: :member(pair.next),
-    reason: :turn_taking(pair.next_spoke_at, pair.last_spoke_at),
+  if talk.pair() is some(pair) and not talk.is_crowded(pair, speech.company) {
+    return Verdict {
+      voice: :member(pair.next),
+      reason: :turn_taking(pair.next_spoke_at, pair.last_spoke_at),
+    }
   }
+
+  if pronouns_of(speech).first() is some(pronoun)
+      and only_one(pronoun, talk.everyone(speech.company), people) is some(id) {
+    return Verdict { voice: :member(id), reason: :pronoun(pronoun) }
+  }
+
+  unknown(if talk.pair() is none { :no_clue } else { :crowded })
+}
+
+fn pronouns_of(speech: Speech) -> List<Pronoun> {
+  [speech.tag?.subject, speech.action?.subject].filter_map(
+    subject => if subject is some(:pronoun(pronoun)) { pronoun } else { none }
+  )
+}
+
+// Returns the member who is listed with a pronoun, if it can't mean anybody else who is nearby.
+fn only_one(pronoun: Pronoun, nearby: Company, people: Cast) -> Id? {
+  [id] = nearby.members.filter(member => people.may_be(member, pronoun))[..] else return none
+  if not nearby.has_outsider and people.members[id].pronoun == pronoun { id } else { none }
 }
 
 fn tag_allows(speech: Speech, id: Id, people: Cast) -> Bool {

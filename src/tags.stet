@@ -1,5 +1,6 @@
-// Finds speech tags, such as "said Ada".
+// Finds speech tags, such as "said Ada", and the actions that stand in for them.
 import unicode
+import ./actions
 import ./cast { Cast }
 import ./english
 import ./letters
@@ -8,9 +9,16 @@ import ./tokens { Company, Subject, Token }
 // `words` are the author's, to show in the script.
 pub data Tag { subject: Subject, words: Text }
 
-// The tags in one stretch of narration: one for the speech before it, and one for the speech after.
-// `doers` do something in it, and `company` is everyone in it. Both leave out the closing tag.
-pub data Tags { closing: Tag?, leading: Tag?, doers: List<Subject>, company: Company }
+// What a stretch of narration says about the speech before it and the speech after it.
+pub data Tags {
+  closing: Tag?,
+  leading: Tag?,
+  // none unless it's about one person, and is free to go with the speech before
+  first_action: Tag?,
+  last_action: Tag,
+  doers: List<Subject>,  // who does something in it, after the closing tag
+  company: Company,      // who is in it at all, after the closing tag
+}
 
 // A tag, and the position of the token after it.
 data Found { tag: Tag, end: Int }
@@ -25,11 +33,26 @@ pub fn find(narration: Str, people: Cast, speech_before: Str?, has_speech_after:
 
   used = closing?.end else 0
   leading = if has_speech_after { leading_tag(narration, all, used) } else { none }
+
+  start = all.find_where(token => not token.is_punctuation()) else all.size
+  first = tokens.first_sentence(all[start..])
+  is_free = closing is none and (leading is none or start + first.size < all.size)
+  first_action = action(narration, first)
+
   Tags {
     closing: closing?.tag,
     leading,
+    first_action: if is_free and first_action.subject is not :other { first_action } else { none },
+    last_action: action(narration, actions.last_sentence(all)),
     doers: tokens.doers(all, used),
     company: tokens.company(all, used),
+  }
+}
+
+fn action(narration: Str, sentence: [Token]) -> Tag {
+  Tag {
+    subject: actions.doer(sentence),
+    words: if sentence.is_empty() { "" } else { quote(narration, sentence) },
   }
 }
 
@@ -130,7 +153,7 @@ fn skip_adverbs(sentence: [Token], start: Int) -> Int {
 }
 
 // Returns the author's words for some tokens, on one line, with the middle of a long run left out.
-pub fn quote(narration: Str, run: [Token]) -> Text {
+fn quote(narration: Str, run: [Token]) -> Text {
   found = unicode.words(narration[run[0].word.start..run[run.size - 1].word.end])
   if found.size <= 6 { return found.join(" ") }
   "{found.first_items(3).join(" ")} … {found.last_items(2).join(" ")}"

@@ -169,15 +169,17 @@ pub fn company(all: [Token], first: Int) -> Company {
   found
 }
 
-// Every sentence begins with a capital, so "Bola frowned" is only told from "Rain fell" by its
-// verb.
+// Every sentence begins with a capital, so a name that isn't in the cast list, as in "Bola
+// frowned", is only known by the verb after it. That takes in "Night came" too, which errs toward
+// unknown.
 fn begins_with_person(sentence: [Token]) -> Bool {
   if is_plainly_person(sentence) { return true }
   [first, second, ..] = sentence else return false
+  if first.is_in(english.determiners) or first.is_in(english.impersonal) { return false }
   is_title(first.word.key)
-    or (not first.is_in(english.determiners)
-      and not first.is_word("it")
-      and second.word.key.ends_with("ed"))
+    or second.word.key.ends_with("ed")
+    or second.is_in(english.irregular_verbs)
+    or second.is_in(english.speech_verbs)
 }
 
 pub fn first_sentence(all: [Token]) -> [Token] {
