@@ -1,6 +1,7 @@
 // Reads what the text says about each speech. What to make of it is left to the speakers module.
 import unicode
-import ./cast { Cast, Voice }
+import ./addresses { Addressed }
+import ./cast { Cast, Id, Voice }
 import ./letters
 import ./pieces { Piece }
 import ./tags { Tag, Tags }
@@ -11,10 +12,20 @@ pub data Speech {
   label: Voice?,
   tag: Tag?,
   action: Tag?,  // the sentence before it, or else the one after it
+  addressed: Addressed,
   flaw: Flaw?,
   follows: Link?,
   company: Company,  // who is in the narration on either side
 }
+
+// Everyone whom a speech or its narration brings in.
+pub fn Speech.everyone(self) -> Company {
+  var all = copy @company
+  all.add(@addressed.company)
+  all
+}
+
+pub fn Speech.addresses(self, id: Id) -> Bool { @addressed.company.members.has(id) }
 
 // Why a quotation may not be one whole speech.
 pub type Flaw = no_opening_mark | no_closing_mark | mid_sentence
@@ -67,6 +78,7 @@ fn read_speech(pieces: [Piece], at: Int, latest: Int?, people: Cast) -> Speech {
     label: label_of(pieces, at),
     tag: agreed(if flaw is none { before?.leading } else { none }, after?.closing),
     action: before?.last_action else after?.first_action,
+    addressed: addresses.find(parts.map(part => pieces[part].text), people),
     flaw,
     follows: if before is some(found) and latest is some(earlier) and is_linked(pieces, at) {
       Link { at: earlier, doers: found.doers }

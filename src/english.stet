@@ -65,3 +65,14 @@ pub const impersonal = set_of("it there here that what nothing nobody everything
 pub const listening = set_of("nothing silent silence heard hears overheard listened listens")
 
 pub const negations = set_of("not no never didn't couldn't wouldn't")
+
+// What can stand between a comma and a name that's used to address someone: "Abeg Emeka, come o."
+pub const before_address = set_of("""
+  please abeg biko oh ah haba hey hello hi dear yes no thanks sorry welcome morning afternoon evening
+  goodnight goodbye bye
+  """)
+
+pub const after_address = set_of("o oo ooo please abeg biko dear sir ma jare")
+
+// These have a capital after a comma, but bring nobody new into the conversation.
+pub const exclamations = set_of("god lord jesus allah chineke ok sah mum mummy mom dad daddy")

@@ -6,8 +6,14 @@ import ./tokens { Company }
 const remembered_turns = 4
 
 // A run of speech by one voice, or a paragraph of narration, which has no speaker. `at` is the
-// position of its first passage, and `company` is who its narration brings in.
-pub data Turn { at: Int, speaker: Id?, company: Company, is_outsider: Bool = false }
+// position of its first passage, and `company` is whom it addresses or its narration brings in.
+pub data Turn {
+  at: Int,
+  speaker: Id?,
+  company: Company,
+  called: Id? = none,
+  is_outsider: Bool = false,
+}
 
 pub type Exchange { pub readonly turns: List<Turn> = [] }
 
@@ -25,6 +31,7 @@ pub fn Exchange.add(edit self, take turn: Turn) {
 pub fn Exchange.extend(edit self, more: Turn) {
   edit turn = @turns.last() else panic("a turn is added before it's extended")
   turn.company.add(more.company)
+  turn.called = more.called else turn.called
 }
 
 pub fn Exchange.pair(self) -> Pair? {
@@ -52,4 +59,23 @@ pub fn Exchange.everyone(self, here: Company) -> Company {
   }
 
   all
+}
+
+// Returns whom the latest turn addressed, and where, if nobody else has come in who could answer.
+pub fn Exchange.awaited(self, here: Company) -> (Id, Int)? {
+  latest = try @turns.last()
+  called = try latest.called
+  two = [called, latest.speaker else called]
+  if latest.speaker == called or not (latest.company.is_within(two) and here.is_within(two)) {
+    return none
+  }
+
+  (called, latest.at)
+}
+
+// Returns the only other person nearby, if they've been speaking.
+pub fn Exchange.partner_of(self, id: Id, here: Company) -> Id? {
+  other =
+    try (try @turns.last_where(turn => turn.speaker is some(speaker) and speaker != id)).speaker
+  if @everyone(here).is_within([id, other]) { other } else { none }
 }

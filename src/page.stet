@@ -20,7 +20,7 @@ pub fn text(cues: [Cue], cast: Cast) -> Text {
       :scene_break => "SCENE BREAK"
       :speech(_) => {
         name = unicode.upper(cast.name_of(cue.verdict.voice))
-        "{name}  (line {piece.line}: {explain(cue.verdict.reason, cues)})"
+        "{name}  (line {piece.line}: {explain(cue.verdict.reason, cues, cast)})"
       }
     }
 
@@ -33,7 +33,7 @@ pub fn text(cues: [Cue], cast: Cast) -> Text {
   page
 }
 
-pub fn explain(reason: Reason, cues: [Cue]) -> Text {
+pub fn explain(reason: Reason, cues: [Cue], cast: Cast) -> Text {
   match reason {
     :narration => "narration"
     :editor => "editor's label"
@@ -45,6 +45,9 @@ pub fn explain(reason: Reason, cues: [Cue]) -> Text {
     :action(words) => "action beside it, \"{words}\""
     :pronoun(pronoun) => "the only \"{pronoun.name}\" nearby"
     :clues_disagree => "the clues disagree"
+    :answers(at) => "addressed by name in the turn on line {cues[at].piece.line}"
+    :speaks_to(id) => "addresses {cast.members[id].name}, and nobody else is nearby"
+    :rules_out(id) => "the clues point to {cast.members[id].name}, whom it addresses"
     :crowded => "more than two people could be speaking"
     :flawed(:no_opening_mark) => "an opening quotation mark is missing"
     :flawed(:no_closing_mark) => "a closing quotation mark is missing"

@@ -16,7 +16,9 @@ fn speeches(paragraphs: [Str], show: fn(Text, Text) -> Text) -> List<Text> {
   cues = make(chapter, people)
   cues
     .filter(cue => cue.piece.kind is :speech(_))
-    .map(cue => show(people.name_of(cue.verdict.voice), page.explain(cue.verdict.reason, cues)))
+    .map(
+      cue => show(people.name_of(cue.verdict.voice), page.explain(cue.verdict.reason, cues, people))
+    )
 }
 
 fn voices(paragraphs: [Str]) -> Text { speeches(paragraphs, (voice, _) => voice).join(" ") }
@@ -262,4 +264,53 @@ test "a pronoun that could be two people, or nobody, is unknown" {
   between = each("Ngozi came in.", "Chidi came in.", "Bola came in.", "There stood a woman.", "***")
   expect voices([two_turns, between, "“Three,” she said."]) == "Ada Emeka unknown"
   expect voices(["Chidi came home.", "“At last,” he said."]) == "unknown"
+}
+
+test "whoever is addressed gives the answer" {
+  call = each(
+    "Emeka, come.",
+    "Where were you, Chief?",
+    "Emeka!",
+    "Abeg Emeka, come.",
+    "Emeka o!",
+    "Good morning Obi.",
+  )
+  expect last(["“{call}” said Ada.", "“Yes?”"]) == "Emeka: addressed by name in the turn on line 1"
+  expect voices(["“{call}”", "“Yes?”"]) == "unknown Emeka"
+  expect voices(["“{call}”", each("***", "It rained."), "“Yes?”"]) == "unknown unknown"
+}
+
+test "a name that's only talked about isn't addressed" {
+  speech = each(
+    "Emeka is late.",
+    "Have you seen Emeka?",
+    "Emeka.",
+    "It’s me, Emeka.",
+    "This is my brother, Emeka.",
+    "Emeka, who is late, has the key.",
+    "I saw Chidi, Emeka, and Ngozi.",
+    "She said, ‘Emeka, go.’",
+    "Mama, come.",
+  )
+  expect voices(["“{speech}” said Ada.", "“Yes?”"]) == "Ada unknown"
+}
+
+test "addressing a third person takes the turn away from the second" {
+  expect voices([two_turns, "“And you, Chidi?” said Ada.", "“No.”"]) == "Ada Emeka Ada Chidi"
+  expect voices([two_turns, "“And you, Bola?” said Ada.", "“No.”"]) == "Ada Emeka Ada unknown"
+  expect voices([two_turns, "“Yes, Sir.”", "“Sit, Ada.”", "“Oh, God.”"])
+    == "Ada Emeka Ada Emeka Ada"
+}
+
+test "nobody is guessed to be addressing themselves" {
+  expect last([two_turns, "“Listen, Ada.”"]) == "unknown: the clues point to Ada, whom it addresses"
+  expect voices(["“Ada, sit down.” Ada looked up."]) == "unknown"
+  expect voices(["“One,” said Ada. “Ada, sit down.”"]) == "Ada unknown"
+  expect voices(["“Ada, you fool,” said Ada."]) == "Ada"
+}
+
+test "when two are talking, a speech to one is the other's" {
+  expect last([two_turns, "It rained.", "“Listen, Ada.”"])
+    == "Emeka: addresses Ada, and nobody else is nearby"
+  expect voices([two_turns, each("Chidi came in.", "***"), "“Listen, Ada.”"]) == "Ada Emeka unknown"
 }

@@ -14,6 +14,9 @@ pub type Reason =
   | turn_taking(earlier: Int, latest: Int)
   | action(Text)
   | pronoun(Pronoun)
+  | answers(Int)
+  | speaks_to(Id)
+  | rules_out(Id)
   | crowded
   | clues_disagree
   | unclear_tag(Text)
@@ -54,7 +57,8 @@ fn turn_of(speech: Speech, at: Int, verdict: Verdict) -> Turn {
   Turn {
     at,
     speaker: if verdict.voice is :member(id) { id } else { none },
-    company: speech.company,
+    company: speech.everyone(),
+    called: speech.addressed.called,
     is_outsider: verdict.reason is :unclear_tag(_)
       or verdict == Verdict { voice: :unknown, reason: :editor },
   }
@@ -83,8 +87,9 @@ fn carried(speech: Speech, verdicts: [Verdict], people: Cast) -> Verdict? {
   link = try speech.follows
   voice = verdicts[link.at].voice
   is_same = match voice {
-    :member(id) =>
-      link.doers.all(doer => may_be(doer, id, people)) and tag_allows(speech, id, people)
+    :member(id) => link.doers.all(doer => may_be(doer, id, people))
+      and tag_allows(speech, id, people)
+      and not speech.addresses(id)
     :unknown => link.doers.all(doer => doer is :pronoun(_))
     :narrator => false
   }
@@ -96,10 +101,11 @@ fn carried(speech: Speech, verdicts: [Verdict], people: Cast) -> Verdict? {
 fn inferred(speech: Speech, talk: Exchange, people: Cast) -> Verdict {
   verdict = best_guess(speech, talk, people)
   :member(id) = verdict.voice else return verdict
+  if speech.addresses(id) { return unknown(:rules_out(id)) }
 
   // An action by the last speaker may only be their reaction to the other's reply.
   is_out_of_turn =
-    talk.pair() is some(pair) and id == pair.last and not talk.is_crowded(pair, speech.company)
+    talk.pair() is some(pair) and id == pair.last and not talk.is_crowded(pair, speech.everyone())
   fits_pronouns = pronouns_of(speech).all(pronoun => people.may_be(id, pronoun))
   if is_out_of_turn or not fits_pronouns { unknown(:clues_disagree) } else { verdict }
 }
@@ -115,15 +121,24 @@ fn best_guess(speech: Speech, talk: Exchange, people: Cast) -> Verdict {
     }
   }
 
-  if talk.pair() is some(pair) and not talk.is_crowded(pair, speech.company) {
+  if talk.pair() is some(pair) and not talk.is_crowded(pair, speech.everyone()) {
     return Verdict {
       voice: :member(pair.next),
       reason: :turn_taking(pair.next_spoke_at, pair.last_spoke_at),
     }
   }
 
+  if talk.awaited(speech.everyone()) is some((id, at)) {
+    return Verdict { voice: :member(id), reason: :answers(at) }
+  }
+
+  if speech.addressed.called is some(hearer)
+      and talk.partner_of(hearer, speech.everyone()) is some(id) {
+    return Verdict { voice: :member(id), reason: :speaks_to(hearer) }
+  }
+
   if pronouns_of(speech).first() is some(pronoun)
-      and only_one(pronoun, talk.everyone(speech.company), people) is some(id) {
+      and only_one(pronoun, talk.everyone(speech.everyone()), people) is some(id) {
     return Verdict { voice: :member(id), reason: :pronoun(pronoun) }
   }
 

@@ -64,7 +64,7 @@ fn is_name_part(word: Word) -> Bool {
   word.is_capitalized and word.key != "i" and not word.key.starts_with("i'")
 }
 
-fn is_title(key: Str) -> Bool { english.titles.has(key) or english.parent_titles.has(key) }
+pub fn is_title(key: Str) -> Bool { english.titles.has(key) or english.parent_titles.has(key) }
 
 pub fn Token.is_name(self) -> Bool { not @owners.is_empty() }
 
@@ -131,7 +131,7 @@ fn is_plainly_person(phrase: [Token]) -> Bool {
 }
 
 // Whether a phrase begins like "a tall woman". "Her voice" isn't a second person, but "a voice" is.
-fn describes_person(phrase: [Token]) -> Bool {
+pub fn describes_person(phrase: [Token]) -> Bool {
   is_own = phrase[0].is_word("his") or phrase[0].is_word("her") or phrase[0].is_word("my")
   phrase[0].is_in(english.determiners)
     and phrase.first_items(3)

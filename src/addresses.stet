@@ -1,0 +1,85 @@
+// Finds the names that a speech uses to address someone: “Emeka, come here.”
+import unicode
+import ./cast { Cast, Id }
+import ./english
+import ./marks
+import ./tokens { Company, Token }
+
+// `company` is everyone who may be addressed. `called` is who surely is, if that's just one member.
+pub data Addressed { company: Company = Company {}, called: Id? = none }
+
+// `parts` are the paragraphs of one speech.
+pub fn find(parts: [Str], people: Cast) -> Addressed {
+  var company = Company {}, called: Id? = none
+  for part in parts {
+    all = tokens.split(without_inner_quotations(part), people)
+    for at, token in all {
+      if token.is_name() and token.word.key != "i" and is_set_apart(all, at) {
+        company.add(Company { members: token.owners })
+        if is_sure(all, at) { called = token.owners[0] }
+      } else if is_unlisted_name(all, at) {
+        company.has_outsider = true
+      }
+    }
+  }
+
+  Addressed {
+    called: if called is some(id) and company.is_within([id]) { id } else { none },
+    company,
+  }
+}
+
+// In “She said, ‘Emeka, go.’” nobody is addressing Emeka now.
+fn without_inner_quotations(speech: Str) -> Text {
+  var kept = "", done = 0
+  for (at, _) in unicode.char_indices(speech) {
+    if at == 0 or at < done { continue }
+    if marks.mark_at(speech, at) is some(mark) and mark.role is :opens {
+      kept.add("{speech[done..at]} quotation ")
+      done = marks.extent(speech, at, mark.family).end
+    }
+  }
+
+  kept + speech[done..]
+}
+
+fn is_boundary(all: [Token], at: Int) -> Bool { all.get(at)?.is_punctuation() else true }
+
+// Whether a name stands outside the grammar of its sentence.
+fn is_set_apart(all: [Token], at: Int) -> Bool {
+  is_own_name =
+    at >= 2 and all[at - 1].word.kind is :comma and all[at - 2].word.key[..] is "me" | "i"
+  starts = is_boundary(all, at - 1) or all[at - 1].is_in(english.before_address)
+  ends = is_boundary(all, at + 1)
+    or (all[at + 1].is_in(english.after_address) and is_boundary(all, at + 2))
+  starts and ends and not is_own_name
+}
+
+// A name that's set apart can also be an answer (“Chidi.”), one of a list, or a gloss (“my
+// brother, Chidi”).
+fn is_sure(all: [Token], at: Int) -> Bool {
+  starts_sentence = at == 0 or all[at - 1].word.kind is :stop
+  if starts_sentence and (all.get(at + 1)?.word.kind else :stop) is :stop {
+    return all.get(at + 1) is some(stop) and stop.is_word("!")
+  }
+
+  if not starts_sentence and all[at - 1].word.kind is :pause { return false }
+  is_gloss = at >= 2 and all[at - 1].word.kind is :comma and all[at - 2].is_in(english.person_nouns)
+  is_subject = all.get(at + 1)?.word.kind == :comma
+    and all.get(at + 2) is some(next)
+    and (next.looks_like_name()
+      or next.is_word("and")
+      or next.is_word("who")
+      or tokens.describes_person(all[at + 2..]))
+  not is_gloss and not is_subject
+}
+
+// Only a name after a comma can be told from an ordinary word, as in “What do you say, Bola?”
+fn is_unlisted_name(all: [Token], at: Int) -> Bool {
+  if at < 2 or all[at - 1].word.kind is not :comma { return false }
+  size =
+    all[at..].find_where(token => token.is_name() or not token.looks_like_name()) else all.size - at
+  is_courtesy =
+    size == 1 and (tokens.is_title(all[at].word.key) or all[at].is_in(english.exclamations))
+  size > 0 and is_boundary(all, at + size) and not is_courtesy
+}
