@@ -43,6 +43,8 @@ fn run(options: Options) {
   io.with_stdout(add => add(page.text(cues, people))) catch e {
     fail Failure { exit_code: 3, message: "the script is incomplete: {e}" }
   }
+
+  if page.summary(cues) is some(summary) { io.print_error("who-says: {summary}") }
 }
 
 fn main() -> u8 {

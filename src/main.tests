@@ -53,6 +53,14 @@ test "a label is left out of the script, and a wrong one stops it" with scenario
   })
 }
 
+test "lists the lines that need a label" with scenarios {
+  with_tool(() => {
+    result = run_command("cast", input: "“One.” “Two.”\n“Three,” said Ada.\n“Four.”")
+    expect result.exit_code == 0
+      and result.stderr == "who-says: the speaker is unknown on lines 1, 3\n"
+  })
+}
+
 test "a reader that goes away ends the tool with 141" with scenarios {
   with_tool(() => {
     process = start_command("cast chapter")

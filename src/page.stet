@@ -57,6 +57,14 @@ pub fn explain(reason: Reason, cues: [Cue], cast: Cast) -> Text {
   }
 }
 
+// Tells the editor where a label is needed. Returns none if nothing is unknown.
+pub fn summary(cues: [Cue]) -> Text? {
+  var lines = cues.filter(cue => cue.verdict.voice is :unknown).map(cue => "{cue.piece.line}")
+  lines.dedup()
+  if lines.is_empty() { return none }
+  "the speaker is unknown on {if lines.size == 1 { "line" } else { "lines" }} {lines.join(", ")}"
+}
+
 fn add_wrapped(edit page: Text, words: [Str]) {
   var column = 0
   for word in words {
