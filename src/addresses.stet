@@ -2,6 +2,7 @@
 import unicode
 import ./cast { Cast, Id }
 import ./english
+import ./letters
 import ./marks
 import ./tokens { Company, Token }
 
@@ -12,7 +13,7 @@ pub data Addressed { company: Company = Company {}, called: Id? = none }
 pub fn find(parts: [Str], people: Cast) -> Addressed {
   var company = Company {}, called: Id? = none
   for part in parts {
-    all = tokens.split(without_inner_quotations(part), people)
+    all = tokens.split(without_inner_quotations(part.trim_chars(letters.emphasis)), people)
     for at, token in all {
       if token.is_name() and token.word.key != "i" and is_set_apart(all, at) {
         company.add(Company { members: token.owners })

@@ -1,6 +1,8 @@
 // The kinds of character that prose is made of.
 import unicode
 
+pub const emphasis = ascii_set("*_")
+
 // Marks count, because some letters of Yoruba and Igbo, such as ọ̀, have no single character.
 pub fn is_word_char(c: Char) -> Bool {
   unicode.is_letter(c) or c.is_digit() or unicode.category(c) is :nonspacing_mark

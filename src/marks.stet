@@ -10,6 +10,7 @@ pub type Family = double | single | angle
 pub type Role =
   | opens
   | closes
+  | adrift     // with a space on each side, so it opens a quotation unless one is open
   | may_close  // straight after a word, where it could be an apostrophe or stand for inches
 
 pub data Mark { family: Family, role: Role }
@@ -55,7 +56,8 @@ pub fn mark_at(paragraph: Str, at: Int) -> Mark? {
     or (c is '“' | '‘' and before.is_space())
     or (not after.is_space() and (before.is_space() or before is '(' | '[' | ']' | ':'))
     or (letters.is_word_char(after) and opens_without_space(c, before, after))
-  Mark { family, role: if opens { :opens } else { :closes } }
+  is_adrift = family is :double and before.is_space() and after.is_space()
+  Mark { family, role: if opens { :opens } else if is_adrift { :adrift } else { :closes } }
 }
 
 // Takes any mark at `at` for an opening one, as it is after a label.
@@ -89,7 +91,7 @@ pub fn extent(paragraph: Str, start: Int, family: Family) -> Extent {
       ending = :broken
     } else if depth > 1 {
       depth -= 1
-    } else if mark.role is :closes or family is not :single {
+    } else if mark.role is not :may_close or family is not :single {
       return Extent { end, ending: :closed }
     } else if fallback is none and not is_possessive(paragraph, start, end) {
       fallback = end

@@ -25,6 +25,9 @@ pub data Piece { kind: Kind, text: Str, line: Int, paragraph: Int }
 // A part of a paragraph that isn't narration.
 data Span { kind: Kind, start: Int, end: Int }
 
+// These stay with the speech that they touch, so that the narrator isn't handed a lone full stop.
+const trailing_marks = ascii_set("*_.,")
+
 pub fn split(blocks: [Block], cast: Cast) -> List<Piece> {
   from blocks
 
@@ -86,36 +89,34 @@ fn find_spans(block: Block, left_open: Family?, cast: Cast) -> List<Span> {
     if c == '\n' { line += 1 }
     if at < done { continue }
 
-    label = if text[at..].starts_with(labels.opener) {
-      labels.parse(text[at..], cast, line)
-    } else {
-      none
-    }
-
-    start = at + (label?.size else 0)
-    mark = (if label is none { marks.mark_at(text, at) } else { marks.opener_at(text, start) })
+    is_label = text[at..].starts_with(labels.opener)
+    label = if is_label { labels.parse(text[at..], cast, line) } else { none }
+    mark_start = at + (label?.size else 0)
+    mark = (if is_label { marks.opener_at(text, mark_start) } else { marks.mark_at(text, at) })
       else continue
     family = mark.family
-    before = text[done..at]
+    before = text[done..at].trim_end_chars(letters.emphasis)
     may_continue = done == 0 and left_open == family
 
-    if mark.role is :opens {
-      extent = marks.extent(text, start, family)
-      done = extent.end
-      labels.refuse_inside(text[start..done], line + text[at..start].count("\n"))
+    if mark.role is :opens | :adrift {
+      extent = marks.extent(text, mark_start, family)
+      quoted = text[mark_start..extent.end]
+      labels.refuse_inside(quoted, line + text[at..mark_start].count("\n"))
       quotation = Quotation {
         family,
         opening: opening_after(before, may_continue),
         ending: extent.ending,
       }
 
+      start = if is_label { mark_start } else { done + before.size }
+      done = text.bytes.skip(extent.end, trailing_marks)
       if label is some(found) {
         spans.push(Span { kind: :label(found.voice), start: at, end: start })
-      } else if is_phrase(quotation, before, text[start..done], text[done..]) {
-        continue
       }
 
-      spans.push(Span { kind: :speech(quotation), start, end: done })
+      if is_label or not is_phrase(quotation, before, quoted, text[extent.end..]) {
+        spans.push(Span { kind: :speech(quotation), start, end: done })
+      }
     } else if mark.role is :closes and (may_continue or ends_like_speech(before)) {
       quotation = Quotation {
         family,
@@ -134,9 +135,7 @@ fn find_spans(block: Block, left_open: Family?, cast: Cast) -> List<Span> {
 
 fn opening_after(before: Str, may_continue: Bool) -> Opening {
   if may_continue and letters.is_blank(before) { return :continued }
-  is_mid_sentence = letters.last_char(
-    unicode.trim_where(before, c => c.is_space() or c is '*' | '_')
-  ) is some(c) and letters.is_word_char(c)
+  is_mid_sentence = letters.last_char(unicode.trim(before)) is some(c) and letters.is_word_char(c)
   if is_mid_sentence and not introduces_speech(before) { :mid_sentence } else { :normal }
 }
 

@@ -20,7 +20,7 @@ test "finds speech in every style of mark" {
   expect marked("{a}Come,{z} said Ada, {a}and eat.{z}")
     == "<{a}Come,{z}> said Ada, <{a}and eat.{z}>"
   expect marked("{a}Yes{z} said Ada. {a}Go{z}, she said.")
-    == "<{a}Yes{z}> said Ada. <{a}Go{z}>, she said."
+    == "<{a}Yes{z}> said Ada. <{a}Go{z},> she said."
   expect marked("{a}Wait{z}—she rose—{a}for me.{z}") == "<{a}Wait{z}>—she rose—<{a}for me.{z}>"
   expect marked("{a}I was—{z} Ada said,{a}Go.{z}") == "<{a}I was—{z}> Ada said,<{a}Go.{z}>"
 }
@@ -73,3 +73,6 @@ test "a piece knows its line in a wrapped paragraph" {
   )
   expect found.filter(piece => piece.kind is :speech(_)).map(piece => piece.line) == [3, 4]
 }
+
+expect marked("*“Go,”* she said. She said “Go”.") == "<*“Go,”*> she said. She said <“Go”.>"
+expect marked("Ada sat. \" Yes \" said Emeka.") == "Ada sat. <\" Yes \"> said Emeka."

@@ -314,3 +314,5 @@ test "when two are talking, a speech to one is the other's" {
     == "Emeka: addresses Ada, and nobody else is nearby"
   expect voices([two_turns, each("Chidi came in.", "***"), "“Listen, Ada.”"]) == "Ada Emeka unknown"
 }
+
+expect voices(["*“Emeka, come,”* Ada smiled.", "_“No.”_"]) == "Ada Emeka"

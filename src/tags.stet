@@ -59,8 +59,7 @@ fn action(narration: Str, sentence: [Token]) -> Tag {
 fn closing_tag(narration: Str, all: [Token], speech: Str, has_speech_after: Bool) -> Found? {
   start = try all.find_where(token => not token.is_punctuation())
   sentence = tokens.first_sentence(all[start..])
-  is_tied =
-    ends_in_comma(speech) or all[0].word.kind is :comma or not all[start].word.is_capitalized
+  is_tied = ends_in_comma(speech) or not all[start].word.is_capitalized
 
   // In “Go!” Emeka replied, “Never.” the tag belongs to the second speech.
   if not is_tied and has_speech_after and start + sentence.size == all.size { return none }
@@ -70,7 +69,12 @@ fn closing_tag(narration: Str, all: [Token], speech: Str, has_speech_after: Bool
 }
 
 fn ends_in_comma(speech: Str) -> Bool {
-  unicode.trim_where(speech, c => letters.is_quotation_mark(c) or c.is_space()).ends_with(",")
+  unicode
+    .trim_where(
+      speech.trim_end_chars(letters.emphasis),
+      c => letters.is_quotation_mark(c) or c.is_space(),
+    )
+    .ends_with(",")
 }
 
 // Reads narration that carries on the speech's own sentence. Returns the tag's subject and size.
