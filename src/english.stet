@@ -19,7 +19,7 @@ pub const speech_verbs = set_of("""
 // These only make a tag when a comma ties them to the speech: “Go on,” Ada smiled.
 pub const gesture_verbs = set_of("""
   smiled grinned laughed chuckled giggled sighed nodded shrugged frowned sobbed wept hissed spat
-  sneered scoffed snorted gasped breathed groaned moaned grunted panted beamed
+  sneered scoffed snorted gasped breathed groaned moaned grunted panted beamed returned
   """)
 
 // What may come between a subject and its verb, besides an adverb that ends in "ly".
@@ -76,3 +76,6 @@ pub const after_address = set_of("o oo ooo please abeg biko dear sir ma jare")
 
 // These have a capital after a comma, but bring nobody new into the conversation.
 pub const exclamations = set_of("god lord jesus allah chineke ok sah mum mummy mom dad daddy")
+
+// "Ada's voice shook" is about Ada, as "Ada's mother shook" isn't.
+pub const features = set_of("voice tone eyes face lips mouth jaw smile laugh expression gaze")

@@ -73,9 +73,10 @@ pub fn Exchange.awaited(self, here: Company) -> (Id, Int)? {
   (called, latest.at)
 }
 
-// Returns the only other person nearby, if they've been speaking.
+// Returns the only other person nearby, if they've been speaking or `id` has just spoken.
 pub fn Exchange.partner_of(self, id: Id, here: Company) -> Id? {
-  other =
-    try (try @turns.last_where(turn => turn.speaker is some(speaker) and speaker != id)).speaker
-  if @everyone(here).is_within([id, other]) { other } else { none }
+  nearby = @everyone(here)
+  other = try nearby.members.first_where(member => member != id)
+  is_talking = @turns.last()?.speaker == id or @turns.any(turn => turn.speaker == other)
+  if is_talking and nearby.is_within([id, other]) { other } else { none }
 }

@@ -316,3 +316,16 @@ test "when two are talking, a speech to one is the other's" {
 }
 
 expect voices(["*“Emeka, come,”* Ada smiled.", "_“No.”_"]) == "Ada Emeka"
+
+test "an answer to someone by name is from the only other person there" {
+  expect voices(["Ada came home.", "“Late,” said Emeka.", "“Sorry, Chief.”"]) == "Emeka Ada"
+  expect voices(["Emeka thought of Ada.", "“Sorry, Chief.”"]) == "unknown"
+}
+
+test "a voice or a face stands for its owner" {
+  expect voices([two_turns, "“Three.” Chidi’s voice was flat."]) == "Ada Emeka Chidi"
+  expect voices([two_turns, "Her eyes narrowed. “Three.”"]) == "Ada Emeka Ada"
+  expect voices([two_turns, "“Three.” Ada’s mother looked up."]) == "Ada Emeka unknown"
+}
+
+expect voices(["“Come,” Ada told Emeka, who said, “No.”"]) == "Ada unknown"

@@ -127,6 +127,10 @@ fn leading_tag(narration: Str, all: [Token], used: Int) -> Tag? {
   subjects = tokens.subjects(sentence)
   at = subjects.last() else 0
 
+  if verb > 0 and sentence[verb - 1].is_word("who") {
+    return Tag { subject: :other, words: quote(narration, sentence[verb - 1..verb + 1]) }
+  }
+
   // In “Go,” said Ada, and added, “now.” both halves rest on the one tag.
   if verb < at or start + at < used { return none }
 

@@ -24,7 +24,7 @@ pub fn Company.is_within(self, ids: [Id]) -> Bool {
 }
 
 pub fn split(text: Str, people: Cast) -> List<Token> {
-  all = words.split(text)
+  all = with_features_as_owners(words.split(text))
   var found = List<Token>(), at = 0
   while at < all.size {
     name = whole_name(all, at, people) else cast.Match { size: 1, owners: [] }
@@ -37,6 +37,32 @@ pub fn split(text: Str, people: Cast) -> List<Token> {
   }
 
   found
+}
+
+// Reads "Ada's voice" as "Ada", and "her eyes" as "she".
+fn with_features_as_owners(all: [Word]) -> List<Word> {
+  var found = List<Word>()
+  for word in all {
+    if english.features.has(word.key)
+        and edit found.last() is some(last)
+        and owner_of(last.key) is some(key) {
+      last.key = key
+      last.end = word.end
+    } else {
+      found.push(word)
+    }
+  }
+
+  found
+}
+
+fn owner_of(possessive: Str) -> Text? {
+  match possessive {
+    "her" => "she"
+    "his" => "he"
+    "my" => "i"
+    else => copy try possessive.strip_suffix("'s")
+  }
 }
 
 // A part of a longer name is somebody else: Mrs. Obi isn't Obi, and nor is Obi Nwosu.
@@ -130,12 +156,10 @@ fn is_plainly_person(phrase: [Token]) -> Bool {
     or describes_person(phrase)
 }
 
-// Whether a phrase begins like "a tall woman". "Her voice" isn't a second person, but "a voice" is.
+// Whether a phrase begins like "a tall woman" or "Ada's mother".
 pub fn describes_person(phrase: [Token]) -> Bool {
-  is_own = phrase[0].is_word("his") or phrase[0].is_word("her") or phrase[0].is_word("my")
-  phrase[0].is_in(english.determiners)
-    and phrase.first_items(3)
-      .any(token => token.is_in(english.person_nouns) and not (is_own and token.is_word("voice")))
+  (phrase[0].is_in(english.determiners) or phrase[0].word.key.ends_with("'s"))
+    and phrase.first_items(3).any(token => token.is_in(english.person_nouns))
 }
 
 // Returns the people who are the subjects of clauses, from the token at `first` on.
