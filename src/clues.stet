@@ -40,8 +40,21 @@ pub type Passage =
   | scene_break
   | aside  // a label, or narration beside a speech
 
+// Whether a passage keeps its piece's scene break, or the label that's before it.
+pub spec fn is_faithful(pieces: [Piece], at: Int, passage: Passage) -> Bool {
+  match pieces.get(at)?.kind {
+    some(:scene_break) => passage is :scene_break
+    some(:speech(_)) if pieces.get(at - 1)?.kind is some(:label(voice)) =>
+      passage is :speech(speech) and speech.label == voice
+    else => true
+  }
+}
+
 // Returns a passage for each piece.
 pub fn gather(pieces: [Piece], people: Cast) -> List<Passage> {
+  claim result.size == pieces.size
+  claim every at in 0..pieces.size { is_faithful(pieces, at, result[at]) }
+
   var passages = List<Passage>(), latest: Int? = none
   for at, piece in pieces {
     match piece.kind {

@@ -25,10 +25,75 @@ pub type Reason =
 
 pub data Verdict { voice: Voice, reason: Reason }
 
+// Whether a passage comes before another, with no scene break from the one to the other.
+pub spec fn is_same_scene(passages: [Passage], earlier: Int, at: Int) -> Bool {
+  0 <= earlier < at <= passages.size
+    and every between in earlier..at { passages[between] is not :scene_break }
+}
+
+// The rules that every verdict keeps.
+pub spec fn is_sound(passages: [Passage], verdicts: [Verdict], at: Int) -> Bool {
+  if not 0 <= at < min(passages.size, verdicts.size) { return false }
+  verdict = verdicts[at]
+  match passages[at] {
+    :speech(speech) => {
+      // The editor's label always wins.
+      if speech.label is some(voice) { return verdict.voice == voice and verdict.reason is :editor }
+
+      :member(id) = verdict.voice
+        else return verdict.voice is :unknown and verdict.reason is not :turn_taking(_, _)
+      has_evidence(passages, verdicts, at, speech, id)
+        // Only the author can say that somebody is addressing themselves.
+        and (verdict.reason is :tag(_) or not speech.addresses(id))
+    }
+    :continuation(start) =>
+      0 <= start < at and verdict.voice == verdicts[start].voice and verdict.reason is :continues(_)
+    :interlude(_) | :scene_break | :aside =>
+      verdict.voice is :narrator and verdict.reason is :narration
+  }
+}
+
+// Whether the reason for giving a speech to `id` is borne out by the clues.
+spec fn has_evidence(
+  passages: [Passage],
+  verdicts: [Verdict],
+  at: Int,
+  speech: Speech,
+  id: Id,
+) -> Bool {
+  if not 0 <= at < verdicts.size { return false }
+  match verdicts[at].reason {
+    :tag(_) => speech.tag?.subject == :member(id)
+    :action(_) => speech.action?.subject == :member(id)
+    :same_paragraph(earlier) =>
+      speech.follows?.at == earlier and 0 <= earlier < at and verdicts[earlier].voice == :member(id)
+    :turn_taking(earlier, latest) => is_same_scene(passages, earlier, at)
+      and is_same_scene(passages, latest, at)
+      and verdicts[earlier].voice == :member(id)
+      and verdicts[latest].voice is :member(other)
+      and other != id
+    :answers(earlier) => is_same_scene(passages, earlier, at)
+    :speaks_to(hearer) => speech.addressed.called == hearer
+    :pronoun(pronoun) =>
+      speech.tag?.subject == :pronoun(pronoun) or speech.action?.subject == :pronoun(pronoun)
+    else => false
+  }
+}
+
 // Returns a verdict for each passage.
 pub fn assign(passages: [Passage], people: Cast) -> List<Verdict> {
+  claim result.size == passages.size
+  claim every at in 0..passages.size { is_sound(passages, result, at) }
+
   var verdicts = List<Verdict>(), talk = Exchange()
   for at, passage in passages {
+    invariant verdicts.size == at
+    invariant every done in 0..at { is_sound(passages, verdicts, done) }
+    invariant every turn in talk.turns {
+      is_same_scene(passages, turn.at, at)
+        and (turn.speaker is not some(id) or verdicts[turn.at].voice == :member(id))
+    }
+
     verdict = match passage {
       :speech(speech) =>
         stated(speech) else carried(speech, verdicts, people) else inferred(speech, talk, people)
