@@ -57,8 +57,9 @@ fn Cast.add_member(edit self, text: Str, line: Int) {
 }
 
 fn parse_member(head: Str, line: Int) -> Member {
-  (name, some(bracketed)) = head.cut('(') else return Member { name: head, pronoun: none }
-  pronoun = Pronoun.from_name(bracketed.trim_suffix(")").trim().lower_ascii())
+  if not head.ends_with(")") { return Member { name: head, pronoun: none } }
+  (name, bracketed) = head.cut_last('(')
+  pronoun = Pronoun.from_name((bracketed else "").trim_suffix(")").trim().lower_ascii())
     else fail Mistake { line, message: "only (she) or (he) can follow a name" }
   Member { name: unicode.trim(name), pronoun }
 }

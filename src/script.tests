@@ -329,3 +329,10 @@ test "a voice or a face stands for its owner" {
 }
 
 expect voices(["“Come,” Ada told Emeka, who said, “No.”"]) == "Ada unknown"
+
+test "a title in brackets is part of a name" {
+  people = cast.parse("Chief (Mrs.) Obi (she)\nChief (Dr.) Obi: Chief")
+  speaker = make("“Go,” said Chief (Mrs) Obi.", people)[0].verdict.voice
+  expect people.name_of(speaker) == "Chief (Mrs.) Obi"
+  expect voices(["“Go,” said Chief (Mrs.) Obi."]) == "unknown"
+}

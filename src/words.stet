@@ -14,6 +14,7 @@ pub data Word { kind: Kind, key: Text, is_capitalized: Bool, start: Int, end: In
 // A full stop after one of these doesn't end a sentence.
 const abbreviations = set_of("""
   mr mrs ms dr prof rev revd fr sr st engr barr hon alh arc pst capt col gen lt maj sgt insp sen gov
+  jr jnr snr
   """)
 
 pub fn set_of(list: Str) -> Set<Text> { Set.of(list.words().map(word => copy word)) }
@@ -23,6 +24,8 @@ pub fn split(text: Str) -> List<Word> {
   var found = List<Word>(), done = 0
   for (start, c) in unicode.char_indices(text) {
     if start < done { continue }
+
+    if c is '(' | ')' and is_title_bracket(text, start) { continue }
 
     if letters.is_word_char(c) {
       end = word_end(text, start)
@@ -40,6 +43,18 @@ pub fn split(text: Str) -> List<Word> {
   }
 
   found
+}
+
+// The brackets in "Chief (Mrs.) Obi" don't interrupt the name.
+fn is_title_bracket(text: Str, at: Int) -> Bool {
+  nearby = "(Revd.)".size
+  inside = if text[at] == '(' {
+    text[at + 1..].first_bytes(nearby).cut(')').0
+  } else {
+    text[..at].last_bytes(nearby).cut_last('(').1 else ""
+  }
+
+  abbreviations.has(inside.trim_suffix(".").lower_ascii())
 }
 
 table punctuation(c: Char) -> Kind? {
@@ -74,3 +89,4 @@ expect keys("“Dr. Obi’s *well-fed* goat,” J. Ade said—twice.")
 
 expect keys("Ọ\u{300}ṢUN") == keys("o\u{323}\u{300}s\u{323}un")
 expect keys("So do I. Come o.") == "so do i . come o ."
+expect keys("Chief (Mrs.) Obi (who else?)") == "chief mrs obi ( who else ? )"
