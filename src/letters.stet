@@ -22,7 +22,10 @@ pub fn last_char(text: Str) -> Char? {
   rest.next_back()
 }
 
-pub fn is_blank(text: Str) -> Bool { unicode.trim(text).is_empty() }
+// This reads from the end, since it's asked of ever longer beginnings of one paragraph.
+pub fn is_blank(text: Str) -> Bool {
+  unicode.split_suffix_where(text, c => c.is_space()).0.is_empty()
+}
 
 pub fn starts_in_lower_case(text: Str) -> Bool {
   first_char(text) is some(c) and unicode.is_lower(c)

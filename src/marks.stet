@@ -115,7 +115,7 @@ fn is_possessive(paragraph: Str, start: Int, end: Int) -> Bool {
 
 // Whether the text after a mark goes on with its sentence, and isn't a tag such as "she said".
 pub fn carries_on(after: Str) -> Bool {
-  next = unicode.trim(after)
+  next = unicode.split_prefix_where(after, c => c.is_space()).1
   letters.starts_in_lower_case(next)
     and not words.split(next.first_chars(60))
       .first_items(3)

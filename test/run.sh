@@ -18,11 +18,25 @@ expect_text() {
   grep -qF -- "$2" "$1" || { echo "expected '$2' in $1, but got: $(cat "$1")"; exit 1; }
 }
 
-printf 'It rained.\n' > in
-printf 'NARRATOR\n    It rained.\n' > expected
-echo Ada > cast
-expect_exit 0 "$PROGRAM" cast in
-diff expected out
+sample=$(dirname "$0")/../sample
+expect_exit 0 "$PROGRAM" "$sample/cast.txt" "$sample/chapter.txt"
+diff "$sample/script.txt" out
+expect_text err 'the speaker is unknown on line 32'
+
+# About 4 MB, which is longer than any one novel. Every word has to come out, in order.
+awk '{ text = text $0 "\n" } END { for (i = 0; i < 4000; i++) print text }' "$sample/chapter.txt" > novel
+expect_exit 0 "$PROGRAM" "$sample/cast.txt" novel
+sed 's/\[\[Ada\]\]//' novel | tr -s ' \n' '\n\n' > expected
+grep '^ ' out | sed 's/^ *//' | tr ' ' '\n' > printed
+cmp expected printed
+
+# One huge, padded paragraph of speeches once took minutes.
+awk 'BEGIN { for (i = 0; i < 200000; i++) printf " "; for (i = 0; i < 100000; i++) printf "\"a\" " }' > padded
+expect_exit 0 timeout 30 "$PROGRAM" "$sample/cast.txt" padded
+
+printf '[[Bola]] "Go."\n' > mislabeled
+expect_exit 1 "$PROGRAM" "$sample/cast.txt" mislabeled
+expect_text err "line 1: [[Bola]] isn't in the cast list"
 
 expect_exit 2 "$PROGRAM" missing
 expect_text err 'no such file or folder'
