@@ -123,11 +123,10 @@ fn parts_of(pieces: [Piece], at: Int) -> List<Int> {
 }
 
 fn next_printed(pieces: [Piece], at: Int) -> Int? {
-  at
-    + 1
-    + try pieces[at + 1..].find_where(
-      piece => is_narration(piece) or piece.kind is :speech(_) | :scene_break
-    )
+  rest = pieces[at + 1..]
+  skipped =
+    try rest.find_where(piece => is_narration(piece) or piece.kind is :speech(_) | :scene_break)
+  at + 1 + skipped
 }
 
 fn flaw_of(pieces: [Piece], first: Int, last: Int) -> Flaw? {

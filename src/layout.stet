@@ -3,7 +3,8 @@ import unicode
 import ./labels
 import ./letters
 
-// What ends a paragraph: every line break, or a blank line or an indent in text that's wrapped.
+// What ends a paragraph: every line break, or in wrapped text a blank line, an indent or a short
+// line.
 pub type Style = lines | wrapped
 
 pub type Kind = paragraph | scene_break
@@ -72,10 +73,15 @@ fn guess_style(lines: [Line]) -> Style {
 }
 
 fn block_starts(lines: [Line], style: Style) -> List<BlockStart> {
+  unmarked = unmarked_starts(lines)
   var starts = List<BlockStart>()
   for at, line in lines {
     follows_break = starts.last()?.kind != :paragraph
-    is_new = follows_break or style is :lines or line.gap > 0 or line.indent > lines[at - 1].indent
+    is_new = follows_break
+      or style is :lines
+      or line.gap > 0
+      or line.indent > lines[at - 1].indent
+      or unmarked.has(at)
     is_break = (is_ornament(line.text) or (is_new and is_heading(line.text)))
       and not line.text.contains(labels.opener)
     if is_new or is_break {
@@ -85,6 +91,31 @@ fn block_starts(lines: [Line], style: Style) -> List<BlockStart> {
   }
 
   starts
+}
+
+// Text that's copied from a page often has no blank lines or indents. There a paragraph begins
+// after a finished sentence, if that line stops short or the next opens a speech.
+fn unmarked_starts(lines: [Line]) -> Set<Int> {
+  width = lines.map(line => line.text.size).max() else return Set()
+  var found = Set<Int>(), marked = 0
+  for at in 1..lines.size {
+    (above, line) = (lines[at - 1], lines[at])
+    if line.gap > 0 or line.indent > above.indent {
+      marked += 1
+      continue
+    }
+
+    ending = unicode.trim_where(above.text, c => letters.is_quotation_mark(c))
+    is_finished = letters.last_char(ending) is some(c) and letters.ends_sentence(c)
+    opens_speech = line.text.starts_with(labels.opener)
+      or (letters.first_char(line.text) is some(c) and letters.is_quotation_mark(c))
+    is_short = above.text.size * 4 < width * 3
+    if is_finished and (is_short or opens_speech) and not letters.starts_in_lower_case(line.text) {
+      found.add(at)
+    }
+  }
+
+  if found.size > marked { found } else { Set() }
 }
 
 // Many books mark a new scene with nothing but a wider gap than they leave between paragraphs.

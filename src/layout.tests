@@ -11,6 +11,19 @@ test "wrapped paragraphs end at a blank line or an indent" {
   expect outline("It was\nlate.\n\u{a0}\nShe left.") == ["It was late.", "She left."]
 }
 
+test "wrapped text with no blank lines or indents has paragraphs too" {
+  expect outline(
+    "It was late, and the\nrain had not stopped.\nAda came in and sat\ndown.\nHe rose and then he\nturned from the door.\n“Go.”"
+  )
+    == [
+      "It was late, and the rain had not stopped. Ada came in and sat down.",
+      "He rose and then he turned from the door.",
+      "“Go.”",
+    ]
+  expect outline("It was late, and the\nrain fell.\n“Go.”\n\nHe rose.")
+    == ["It was late, and the rain fell. “Go.”", "He rose."]
+}
+
 test "lines that are whole sentences are paragraphs" {
   expect outline("It was late.\nShe left.") == ["It was late.", "She left."]
   expect outline("Chapter One\nIt was late.\nShe left.")
