@@ -11,3 +11,17 @@
 4. A speech without enough evidence is labeled unknown, and every choice has its reason.
 5. Nobody is guessed to be the speaker of a line that addresses them.
 6. An editor's label is never silently ignored.
+
+## Other rules
+- A scene break is a line of ornament (`* * *`, `---`, `oOo`), a heading (`# …`, `Chapter Two`, `3`, or a line of capitals), or a wider gap than the chapter usually leaves between paragraphs.
+- A paragraph of narration ends turn-taking until two people have spoken in turn again. So does an unknown speech. Turns are never worked out backward.
+- Turn-taking stops while a third person has spoken in the last four turns, or is addressed or named in the narration of the last two or the present one. "Nearby" means the last four turns, and a paragraph of narration counts as one.
+- A tag for somebody who isn't in the cast list, or with a name that two characters share, gives unknown. No weaker clue is tried.
+- Only listed names count. "Okafor" isn't taken from "Ada Okafor", and "Mrs. Obi" and "Mama Obi" aren't Obi. Two names of one character can be joined, as in "Chief Obi".
+- A name's capitals and accents have to be in the text: "patience" isn't Patience, and "Ade" isn't Adé. A label can be in any case.
+- Two quotations with no narration between them are two turns, even in one paragraph.
+- A quoted word or title inside the narrator's sentence stays narration, unless it has a label. A quotation inside a speech is part of that speech.
+- A speech whose opening or closing mark is missing is unknown, even with a tag. Dialogue that's set with dashes and no quotation marks is narration.
+- A label doesn't reach back to earlier quotations, or override a later quotation's own tag, except in a paragraph that continues its speech.
+- `[[` always begins a label, so a chapter can't use it for anything else. Single brackets are ordinary text.
+- The script keeps quotation marks and emphasis, turns each run of whitespace into one space, and wraps at 80 columns.
