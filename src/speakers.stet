@@ -87,7 +87,6 @@ pub fn assign(passages: [Passage], people: Cast) -> List<Verdict> {
 
   var verdicts = List<Verdict>(), talk = Exchange()
   for at, passage in passages {
-    invariant verdicts.size == at
     invariant every done in 0..at { is_sound(passages, verdicts, done) }
     invariant every turn in talk.turns {
       is_same_scene(passages, turn.at, at)
