@@ -336,3 +336,32 @@ test "a title in brackets is part of a name" {
   expect people.name_of(speaker) == "Chief (Mrs.) Obi"
   expect voices(["“Go,” said Chief (Mrs.) Obi."]) == "unknown"
 }
+
+test "speech with no comma before its tag is still speech" {
+  expect speeches(
+    ["“Come here” hissed Ada.", "“I am coming” said Emeka.", "“Then hurry” she sighed."],
+    (voice, reason) => "{voice}: {reason}",
+  )
+    == [
+      "Ada: speech tag \"hissed Ada\"",
+      "Emeka: speech tag \"said Emeka\"",
+      "Ada: taking turns, after lines 1 and 3",
+    ]
+}
+
+test "a quotation with no comma needs to begin a sentence, and to have a person and a verb" {
+  narration = each(
+    "“Professor” laughed and sat down.",
+    "“Professor” smiled at Ada.",
+    "“Professor” returned the book.",
+    "“Professor” returned Ada’s book.",
+    "“Home” she had never seen.",
+    "The word “sorry” she sighed twice.",
+    "Of all words, “sorry” she sighed most.",
+    "To Mr. “Big” she nodded.",
+  )
+  expect voices([narration]) == ""
+
+  paragraph = each("“Go” Then Ada sighed.", "“Go” Ada rose.", "“*Go!*” Ada sighed.")
+  expect last([paragraph]).starts_with("Ada: action")
+}
