@@ -1,0 +1,70 @@
+// How a chapter is typed doesn't change who speaks. Each test writes one scene in two ways, and
+// compares the scripts.
+import sim
+import ./cast
+import ./english
+import ./page
+import ./script
+
+const people = cast.parse("Ada (she): Dr. Okafor\nEmeka (he): the tortoise\nTunde (he)\nKambili: I")
+
+// Each speech's voice and reason.
+fn verdicts(chapter: Str) -> List<Text> {
+  cues = script.make(chapter, people)
+  cues
+    .filter(cue => cue.piece.kind is :speech(_))
+    .map(
+      cue => "{people.name_of(cue.verdict.voice)}: {page.explain(cue.verdict.reason, cues, people)}"
+    )
+}
+
+fn one_of(choices: [Str]) -> Text { copy choices[Sim.below(choices.size)] }
+
+table Marks       | open: Str | close: Str {
+  double          | "“"       | "”"
+  straight_double | "\""      | "\""
+  single          | "‘"       | "’"
+  straight_single | "'"       | "'"
+  angle           | "«"       | "»"
+  emphasized      | "*“"      | "”*"
+}
+
+// Up to two turns, for the speech that's being tried to follow on from.
+fn opening_turns() -> Text {
+  one_of(["", "“One,” said Emeka.\n\n", "“One,” said Ada.\n\n“Two,” said Emeka.\n\n"])
+}
+
+fn any_tag() -> Text {
+  verbs = sim.one_of([english.speech_verbs.keys(), english.gesture_verbs.keys()])
+  verb = sim.one_of(verbs.filter(verb => not verb.ends_with("ing")))
+  person = one_of([
+    "Ada",
+    "Dr. Okafor",
+    "the tortoise",
+    "I",
+    "she",
+    "he",
+    "they",
+    "her voice",
+    "Bola",
+    "Mrs. Obi",
+    "the tall driver",
+    "Ada’s mother",
+    "Ada and Emeka",
+  ])
+  one_of(["{verb} {person}", "{person} {verb}", "{person} then softly {verb}"])
+}
+
+test "a tag counts the same with or without the comma before it" (marks: Marks) {
+  for _ in 0..20 {
+    lead = one_of(["", "It rained. ", "Tunde sat! ", "“Wait.” ", "[[Tunde]] ", "“Wait.\n\n"])
+    words = one_of(["Come here", "Come in", "Yes", "Sit, boys", "Emeka", "Stop. Go, Ada"])
+    head = "{opening_turns()}{lead}{marks.open}{words}"
+    rest = one_of([".", " at Tunde.", ", “and sit.”", ". “Now.”"])
+    tail = "{marks.close} {any_tag()}{rest}\n\n“Why?”"
+
+    // Emphasis can't come between a label and its mark.
+    if lead.starts_with("[[") and marks is :emphasized { continue }
+    expect (head + tail, verdicts(head + tail)) == (head + tail, verdicts("{head},{tail}"))
+  }
+}
