@@ -21,6 +21,7 @@
 - A name's capitals and accents have to be in the text: "patience" isn't Patience, and "Ade" isn't Adé. A label can be in any case.
 - Two quotations with no narration between them are two turns, even in one paragraph.
 - A quoted word or title inside the narrator's sentence stays narration, unless it has a label. A quotation inside a speech is part of that speech.
+- A quotation begins a sentence if it follows a full stop, `?`, `!`, `…`, a colon or another speech, or begins its paragraph. If it only lacks the comma before its tag, a name in it addresses someone just as it would with the comma.
 - A speech whose opening or closing mark is missing is unknown, even with a tag. Dialogue that's set with dashes and no quotation marks is narration.
 - A label doesn't reach back to earlier quotations, or override a later quotation's own tag, except in a paragraph that continues its speech.
 - `[[` always begins a label, so a chapter can't use it for anything else. Single brackets are ordinary text.

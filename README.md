@@ -48,6 +48,9 @@ A label takes any of a character's names, `[[narrator]]` for a quotation that is
 
 These are the conventions of fiction, and an author can break them, so read the script before recording.
 
+## Where the text is unclear
+**A missing comma.** A quotation that begins a sentence is read as if it had its comma when a person and a known verb follow at once, in either order: `“Come here” hissed Ada.` The verbs, and the words for people such as *the driver*, are those in [src/english.stet](src/english.stet). With other words, as in `“Come here” bleated Ada.`, it can be taken for a quoted phrase, which is narration and isn't listed. A comma or a label mends that. The rule also makes speech of `“Home” she returned to every year.`, which needs `[[narrator]]`.
+
 ## How it's checked
 Proved, for every chapter that gets a script:
 - The pieces that the chapter is cut into, labels included, hold all of its text once and in order.
@@ -59,5 +62,6 @@ Proved, for every chapter that gets a script:
 Only tested, by examples and on generated chapters:
 - Finding the quotations, labels, scene breaks, tags, actions and addresses in the prose, and refusing bad labels.
 - That the printed page has every word of the pieces, in order, and leaves out only the labels.
+- That a tag counts the same without its comma.
 - That no other clue reaches across a scene break.
 - That no input makes it crash. A 4 MB text takes under a second.

@@ -10,10 +10,10 @@ import ./tokens { Company, Token }
 pub data Addressed { company: Company = Company {}, called: Id? = none }
 
 // `parts` are the paragraphs of one speech.
-pub fn find(parts: [Str], people: Cast) -> Addressed {
+pub fn find(parts: [Text], people: Cast) -> Addressed {
   var company = Company {}, called: Id? = none
   for part in parts {
-    all = tokens.split(without_inner_quotations(part.trim_chars(letters.emphasis)), people)
+    all = tokens.split(without_inner_quotations(part.trim_chars(letters.emphasis), people), people)
     for at, token in all {
       if token.is_name() and token.word.key != "i" and is_set_apart(all, at) {
         company.add(Company { members: token.owners })
@@ -31,13 +31,13 @@ pub fn find(parts: [Str], people: Cast) -> Addressed {
 }
 
 // In “She said, ‘Emeka, go.’” nobody is addressing Emeka now.
-fn without_inner_quotations(speech: Str) -> Text {
+fn without_inner_quotations(speech: Str, people: Cast) -> Text {
   var kept = "", done = 0
   for (at, _) in unicode.char_indices(speech) {
     if at == 0 or at < done { continue }
     if marks.mark_at(speech, at) is some(mark) and mark.role is :opens {
       kept.add("{speech[done..at]} quotation ")
-      done = marks.extent(speech, at, mark.family).end
+      done = marks.extent(speech, at, mark.family, people).end
     }
   }
 

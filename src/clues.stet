@@ -91,7 +91,7 @@ fn read_speech(pieces: [Piece], at: Int, latest: Int?, people: Cast) -> Speech {
     label: label_of(pieces, at),
     tag: agreed(if flaw is none { before?.leading } else { none }, after?.closing),
     action: before?.last_action else after?.first_action,
-    addressed: addresses.find(parts.map(part => pieces[part].text), people),
+    addressed: addresses.find(parts.map(part => punctuated(pieces[part])), people),
     flaw,
     follows: if before is some(found) and latest is some(earlier) and is_linked(pieces, at) {
       Link { at: earlier, doers: found.doers }
@@ -99,6 +99,15 @@ fn read_speech(pieces: [Piece], at: Int, latest: Int?, people: Cast) -> Speech {
       none
     },
     company,
+  }
+}
+
+// Clues are read with the comma that the author left out before a tag.
+fn punctuated(piece: Piece) -> Text {
+  if piece.kind is :speech(quotation) and quotation.lacks_comma {
+    "{piece.text},"
+  } else {
+    copy piece.text
   }
 }
 
@@ -154,7 +163,7 @@ fn label_of(pieces: [Piece], at: Int) -> Voice? {
 
 fn tags_in(pieces: [Piece], at: Int, people: Cast) -> Tags {
   has_speech_after = neighbor(pieces, at, 1) is not none or ends_in_colon(pieces[at])
-  speech_before = neighbor(pieces, at, -1).map(before => pieces[before].text)
+  speech_before = neighbor(pieces, at, -1).map(before => punctuated(pieces[before]))
   tags.find(pieces[at].text, people, speech_before, has_speech_after)
 }
 

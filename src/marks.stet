@@ -1,8 +1,12 @@
 // Finds where quotations open and close. Manuscripts mix straight and curly marks, and word
 // processors curl some the wrong way, so a mark is judged by its neighbors more than by its shape.
 import unicode
+import ./cast { Cast }
 import ./english
+import ./labels
 import ./letters
+import ./tags
+import ./tokens { Token }
 import ./words
 
 pub type Family = double | single | angle
@@ -76,7 +80,7 @@ fn is_clipped(text: Str) -> Bool {
 }
 
 // Finds the end of the quotation that opens at `start`.
-pub fn extent(paragraph: Str, start: Int, family: Family) -> Extent {
+pub fn extent(paragraph: Str, start: Int, family: Family, people: Cast) -> Extent {
   var depth = 1, ending = Ending.open
 
   // In ‘the boys’ ball,’ the first ’ only closes the quotation if no better mark follows.
@@ -93,7 +97,7 @@ pub fn extent(paragraph: Str, start: Int, family: Family) -> Extent {
       depth -= 1
     } else if mark.role is not :may_close or family is not :single {
       return Extent { end, ending: :closed }
-    } else if fallback is none and not is_possessive(paragraph, start, end) {
+    } else if fallback is none and not is_possessive(paragraph, start, end, people) {
       fallback = end
     }
   }
@@ -106,11 +110,22 @@ pub fn extent(paragraph: Str, start: Int, family: Family) -> Extent {
 }
 
 // Whether a speech that begins its paragraph has only come to a word such as boys’ or goin’.
-fn is_possessive(paragraph: Str, start: Int, end: Int) -> Bool {
+fn is_possessive(paragraph: Str, start: Int, end: Int, people: Cast) -> Bool {
   word = paragraph[..end].trim_suffix("’").trim_suffix("'")
   letters.is_blank(paragraph[..start])
     and (word.ends_with("s") or word.ends_with("in"))
     and carries_on(paragraph[end..])
+    and not tags.begins_with_tag(clause_after(paragraph[end..], people))
+}
+
+// Returns the words that follow a mark, as far as any punctuation, label or quotation. It only
+// reads as much as a tag could need, since it's asked at every mark of a paragraph.
+pub fn clause_after(after: Str, people: Cast) -> List<Token> {
+  nearby = after.first_chars(100).cut_text(labels.opener).0
+  end = unicode.char_indices(nearby).first_where(((at, _)) => mark_at(nearby, at)?.role == :opens)
+  var clause = tokens.split(nearby[..end?.0 else nearby.size], people)
+  clause.truncate(clause.find_where(token => token.is_punctuation()) else clause.size)
+  clause
 }
 
 // Whether the text after a mark goes on with its sentence, and isn't a tag such as "she said".

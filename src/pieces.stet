@@ -6,6 +6,7 @@ import ./labels
 import ./layout { Block }
 import ./letters
 import ./marks { Ending, Family }
+import ./tags
 import ./words
 
 pub type Opening =
@@ -14,7 +15,12 @@ pub type Opening =
   | mid_sentence  // Nothing introduces it, as in: They called him "Professor."
   | missing
 
-pub data Quotation { family: Family, opening: Opening, ending: Ending }
+pub data Quotation {
+  family: Family,
+  opening: Opening,
+  ending: Ending,
+  lacks_comma: Bool = false,  // as in: “Come here” hissed Ada.
+}
 
 // A label comes straight before the speech that it's about.
 pub type Kind = narration | speech(Quotation) | label(Voice) | scene_break
@@ -99,13 +105,19 @@ fn find_spans(block: Block, left_open: Family?, cast: Cast) -> List<Span> {
     may_continue = done == 0 and left_open == family
 
     if mark.role is :opens | :adrift {
-      extent = marks.extent(text, mark_start, family)
+      extent = marks.extent(text, mark_start, family, cast)
       quoted = text[mark_start..extent.end]
       labels.refuse_inside(quoted, line + text[at..mark_start].count("\n"))
+      after = text[extent.end..]
+      follows_speech = spans.last()?.end == done and letters.is_blank(before)
+      is_tagged = not ends_like_speech(inside(quoted))
+        and (follows_speech or begins_sentence(text[..at]))
+        and tags.begins_with_tag(marks.clause_after(after, cast))
       quotation = Quotation {
         family,
         opening: opening_after(before, may_continue),
         ending: extent.ending,
+        lacks_comma: is_tagged and not ends_like_speech(without_marks_at_end(quoted)),
       }
 
       start = if is_label { mark_start } else { done + before.size }
@@ -114,7 +126,7 @@ fn find_spans(block: Block, left_open: Family?, cast: Cast) -> List<Span> {
         spans.push(Span { kind: :label(found.voice), start: at, end: start })
       }
 
-      if is_label or not is_phrase(quotation, before, quoted, text[extent.end..]) {
+      if is_label or is_tagged or not is_phrase(quotation, before, quoted, after) {
         spans.push(Span { kind: :speech(quotation), start, end: done })
       }
     } else if mark.role is :closes and (may_continue or ends_like_speech(before)) {
@@ -139,6 +151,19 @@ fn opening_after(before: Str, may_continue: Bool) -> Opening {
   if is_mid_sentence and not introduces_speech(before) { :mid_sentence } else { :normal }
 }
 
+// Whether a new sentence begins after this much of a paragraph.
+fn begins_sentence(before: Str) -> Bool {
+  last = words.split(without_marks_at_end(before).last_bytes(60)).last() else return true
+  last.kind is :stop or last.key == ":"
+}
+
+fn without_marks_at_end(text: Str) -> Str {
+  unicode.split_suffix_where(
+    text,
+    c => c.is_space() or c is '*' | '_' or letters.is_quotation_mark(c),
+  ).0
+}
+
 // "Called" is left out, since it introduces a nickname as often as a speech.
 fn introduces_speech(before: Str) -> Bool {
   last_words = words.split(unicode.trim(before).last_bytes(60))
@@ -150,12 +175,16 @@ fn introduces_speech(before: Str) -> Bool {
 // men".
 fn is_phrase(quotation: Quotation, before: Str, quoted: Str, after: Str) -> Bool {
   if quotation.ending is not :closed or quotation.opening is :continued { return false }
-  inside = unicode.trim_where(quoted, c => letters.is_quotation_mark(c) or c.is_space())
+  said = inside(quoted)
   if quotation.opening is :mid_sentence {
-    letters.starts_in_lower_case(inside) or not ends_like_speech(inside)
+    letters.starts_in_lower_case(said) or not ends_like_speech(said)
   } else {
-    not ends_like_speech(inside) and marks.carries_on(after) and not introduces_speech(before)
+    not ends_like_speech(said) and marks.carries_on(after) and not introduces_speech(before)
   }
+}
+
+fn inside(quoted: Str) -> Str {
+  unicode.trim_where(quoted, c => letters.is_quotation_mark(c) or c.is_space())
 }
 
 fn ends_like_speech(text: Str) -> Bool {

@@ -68,6 +68,18 @@ fn closing_tag(narration: Str, all: [Token], speech: Str, has_speech_after: Bool
   Found { tag: Tag { subject, words: quote(narration, sentence[..size]) }, end: start + size }
 }
 
+// Whether a clause begins with a person and a known verb, in either order. That's enough to make a
+// tag without a comma. Whose it is, is left to `find`.
+pub fn begins_with_tag(clause: [Token]) -> Bool {
+  verb = clause.find_where(token => is_verb(token)) else return false
+  if verb == 0 {
+    return not clause[0].word.key.ends_with("ing") and tokens.begins_with_somebody(clause[1..])
+  }
+
+  last = clause[..verb].find_last_where(token => not token.is_adverb()) else 0
+  tokens.is_somebody(clause[..last + 1])
+}
+
 fn ends_in_comma(speech: Str) -> Bool {
   unicode
     .trim_where(

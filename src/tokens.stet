@@ -156,6 +156,28 @@ fn is_plainly_person(phrase: [Token]) -> Bool {
     or describes_person(phrase)
 }
 
+// Whether a phrase begins with somebody, and not with something of theirs such as "Ada's book".
+pub fn begins_with_somebody(phrase: [Token]) -> Bool {
+  first = phrase.first() else return false
+  is_plainly_person(phrase) or (first.looks_like_name() and not first.word.key.ends_with("'s"))
+}
+
+// Whether a phrase is a subject and nothing more, like "she", "Mrs. Obi" or "the man at the gate".
+pub fn is_somebody(phrase: [Token]) -> Bool {
+  if phrase.is_empty() { return false }
+  if describes_person(phrase) { return not phrase.any(token => token.is_word("and")) }
+  if phrase.size == 1 and is_plainly_person(phrase) { return true }
+  not is_ordinary_start(phrase[0])
+    and phrase.all(token => token.looks_like_name() or token.is_word("and"))
+}
+
+// A word that only has a capital because it begins a sentence.
+fn is_ordinary_start(token: Token) -> Bool {
+  token.is_in(english.determiners)
+    or token.is_in(english.impersonal)
+    or token.is_in(english.clause_openers)
+}
+
 // Whether a phrase begins like "a tall woman" or "Ada's mother".
 pub fn describes_person(phrase: [Token]) -> Bool {
   (phrase[0].is_in(english.determiners) or phrase[0].word.key.ends_with("'s"))
