@@ -76,3 +76,34 @@ test "a piece knows its line in a wrapped paragraph" {
 
 expect marked("*“Go,”* she said. She said “Go”.") == "<*“Go,”*> she said. She said <“Go”.>"
 expect marked("Ada sat. \" Yes \" said Emeka.") == "Ada sat. <\" Yes \"> said Emeka."
+
+test "a quoted phrase that ends in s is narration" {
+  narration = each(
+    "Emeka called them ‘big boys’ and left.",
+    "The ‘Lagos boys’ club met.",
+    "She read ‘Great Expectations’ twice.",
+    "She read ‘Emma’, ‘Great Expectations’ and more.",
+    "They (‘big boys’ to their friends) left.",
+    "Ada sat. ‘Success’ was a strange word.",
+  )
+  expect marked("{narration}\n\n‘Go.’") == "{narration}\n\n<‘Go.’>"
+}
+
+test "a short speech that ends in s still closes" {
+  (before, speech, after) = each(
+    ("Ada said ", "‘yes’", " and left."),
+    ("Ada said, ", "‘Yes’", " quietly."),
+    ("Ada said, ", "‘Come in’", " and sat."),
+    ("Ada said ", "‘good night, boys’", " and left."),
+    ("[[Ada]] ", "‘Yes’", " bleated Ada."),
+    ("Ada rose. ", "‘Sit, boys’", " said the parrot."),
+    ("Ada rose. ", "‘Sit, boys’", " the parrot shouted."),
+    ("Ada rose. ", "‘Sit, boys’", " came the reply."),
+    ("Ada rose. ", "‘Sit, boys’", " Bola turned away."),
+    ("Ada rose. ", "‘Sit, boys’", " The door banged."),
+    ("Ada rose. ", "‘Sit, boys’", ""),
+  )
+  expect marked("{before}{speech}{after}\n\n‘Go.’") == "{before}<{speech}>{after}\n\n<‘Go.’>"
+}
+
+expect marked("The [[Ada]] ‘big boys’ ate.") == "The [[Ada]] ?<‘big boys’> ate."

@@ -23,11 +23,12 @@ fn speeches(paragraphs: [Str], show: fn(Text, Text) -> Text) -> List<Text> {
 
 fn voices(paragraphs: [Str]) -> Text { speeches(paragraphs, (voice, _) => voice).join(" ") }
 
-// The verdict on the last speech.
-fn last(paragraphs: [Str]) -> Text {
-  speeches(paragraphs, (voice, reason) => "{voice}: {reason}").last()
-    else panic("there's no speech")
+fn explained(paragraphs: [Str]) -> List<Text> {
+  speeches(paragraphs, (voice, reason) => "{voice}: {reason}")
 }
+
+// The verdict on the last speech.
+fn last(paragraphs: [Str]) -> Text { explained(paragraphs).last() else panic("there's no speech") }
 
 expect last(["“Who is there?”"]) == "unknown: nothing says who speaks"
 
@@ -338,10 +339,11 @@ test "a title in brackets is part of a name" {
 }
 
 test "speech with no comma before its tag is still speech" {
-  expect speeches(
-    ["“Come here” hissed Ada.", "“I am coming” said Emeka.", "“Then hurry” she sighed."],
-    (voice, reason) => "{voice}: {reason}",
-  )
+  expect explained([
+    "“Come here” hissed Ada.",
+    "“I am coming” said Emeka.",
+    "“Then hurry” she sighed.",
+  ])
     == [
       "Ada: speech tag \"hissed Ada\"",
       "Emeka: speech tag \"said Emeka\"",
@@ -364,4 +366,26 @@ test "a quotation with no comma needs to begin a sentence, and to have a person 
 
   paragraph = each("“Go” Then Ada sighed.", "“Go” Ada rose.", "“*Go!*” Ada sighed.")
   expect last([paragraph]).starts_with("Ada: action")
+}
+
+test "a possessive doesn't end a speech that runs on" {
+  (speech, more) = ("‘Take it to the boys’ quarters.", "‘And come back.’")
+  expect explained(["Ada sighed. {speech}", more])
+    == ["Ada: action beside it, \"Ada sighed\"", "Ada: continues the speech on line 1"]
+  expect explained(["[[Ada]] {speech}", more])
+    == ["Ada: editor's label", "Ada: continues the speech on line 1"]
+  expect explained([
+    "‘Listen,’ Ada said. ‘Take it to the boys’ quarters and wait there.",
+    "‘Then come back.’",
+    "‘Yes, ma,’ said Emeka.",
+    "‘Go.’",
+  ])
+    == [
+      "Ada: speech tag \"Ada said\"",
+      "Ada: same paragraph as the speech on line 1",
+      "Ada: continues the speech on line 1",
+      "Emeka: speech tag \"said Emeka\"",
+      "Ada: taking turns, after lines 1 and 5",
+    ]
+  expect last(["Ada sighed. {speech}"]) == "unknown: a closing quotation mark is missing"
 }
