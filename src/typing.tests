@@ -1,8 +1,10 @@
 // How a chapter is typed doesn't change who speaks. Each test writes one scene in two ways, and
 // compares the scripts.
 import sim
+import unicode
 import ./cast
 import ./english
+import ./letters
 import ./page
 import ./script
 
@@ -66,5 +68,67 @@ test "a tag counts the same with or without the comma before it" (marks: Marks) 
     // Emphasis can't come between a label and its mark.
     if lead.starts_with("[[") and marks is :emphasized { continue }
     expect (head + tail, verdicts(head + tail)) == (head + tail, verdicts("{head},{tail}"))
+  }
+}
+
+// The text of each speech, without quotation marks or apostrophes.
+fn spoken(chapter: Str) -> List<Text> {
+  script.make(chapter, people)
+    .filter(cue => cue.piece.kind is :speech(_))
+    .map(cue => unicode.split_where(cue.piece.text, c => letters.is_quotation_mark(c)).join(""))
+}
+
+// A sentence with an apostrophe at the end of a word.
+fn with_apostrophe() -> Text {
+  word = one_of(["the boys’", "James’", "the boys’ and girls’", "our BOYS’", "the boss’"])
+  rest = one_of([
+    "quarters",
+    "quarters and tell them",
+    "quarters. Ask there",
+    "mother, said the note",
+    "teacher called Bola",
+    "answers",
+    "Sunday school",
+    "2nd room",
+    "*own* room",
+    "“den”",
+  ])
+  one_of(["Go to {word} {rest}.", "{word} {rest}.", "It is {word} and so.", "I am goin’ to ask."])
+}
+
+test "a speech in single marks is read as it is in double ones" (is_straight: Bool) {
+  for _ in 0..20 {
+    // The speech's own marks are written as < and >.
+    lead = one_of([
+      "",
+      "Ada sighed. ",
+      "Ada said, ",
+      "Ada put down her cup: ",
+      "Ada said <Well. ",
+      "Ada said:\n\n",
+      "<Listen,> Ada said. ",
+      "<Listen,> Ada sighed, ",
+      "<Listen>—she rose—",
+      "They were <big men>. ",
+      "[[Ada]] ",
+      "[[narrator]] ",
+      "It rained. [[Tunde]]",
+      "She turned and [[Ada]] <Well. ",
+    ])
+    rest = one_of([
+      "",
+      ">",
+      "> said Tunde.",
+      " Go> hissed Tunde.",
+      "\n\n<Come back.>",
+      "\n\n<{with_apostrophe()}\n\n<Come back,> said Ada.",
+    ])
+    opener = if lead.ends_with("<Well. ") { "" } else { "<" }
+    scene = "<One,> said Emeka.\n\n{lead}{opener}{with_apostrophe()}{rest}\n\n<Why?>"
+
+    double = scene.replace("<", "“").replace(">", "”")
+    curly = scene.replace("<", "‘").replace(">", "’")
+    single = if is_straight { curly.replace("‘", "'").replace("’", "'") } else { curly }
+    expect (single, spoken(single), verdicts(single)) == (single, spoken(double), verdicts(double))
   }
 }
