@@ -51,6 +51,10 @@ These are the conventions of fiction, and an author can break them, so read the 
 ## Where the text is unclear
 **A missing comma.** A quotation that begins a sentence is read as if it had its comma when a person and a known verb follow at once, in either order: `“Come here” hissed Ada.` The verbs, and the words for people such as *the driver*, are those in [src/english.stet](src/english.stet). With other words, as in `“Come here” bleated Ada.`, it can be taken for a quoted phrase, which is narration and isn't listed. A comma or a label mends that. The rule also makes speech of `“Home” she returned to every year.`, which needs `[[narrator]]`.
 
+**An apostrophe or a closing mark.** In a speech in single marks, a `’` after a word that ends in *s* or *in* is an apostrophe if the sentence goes on with no tag: `‘Take it to the boys’ quarters.` The speech then runs on, and is unknown unless it closes later or the next paragraph continues it. The text can't always settle this, so there are limits both ways, and double marks around that quotation mend either.
+- The mark closes before punctuation (`‘It is the boys’.`), before *was* or *meant*, and after any other word (`o’`) or one such as *yes* that never has an apostrophe. It also closes a phrase in mid-sentence, as in `called them ‘big boys’ and left`. A speech with no punctuation before it looks like such a phrase, unless it has a capital and follows a tag or a label. The narrator reads what's left, and that isn't listed.
+- `Ada said, ‘Sit, boys’ and left.` and `‘Big boys’ never paid.` run on, though they shouldn't. They're listed as unknown, unless the next paragraph opens with a single mark, which is taken to continue them.
+
 ## How it's checked
 Proved, for every chapter that gets a script:
 - The pieces that the chapter is cut into, labels included, hold all of its text once and in order.
@@ -62,6 +66,6 @@ Proved, for every chapter that gets a script:
 Only tested, by examples and on generated chapters:
 - Finding the quotations, labels, scene breaks, tags, actions and addresses in the prose, and refusing bad labels.
 - That the printed page has every word of the pieces, in order, and leaves out only the labels.
-- That a tag counts the same without its comma.
+- That a tag counts the same without its comma, and that a speech with a possessive is read the same in single marks as in double ones.
 - That no other clue reaches across a scene break.
 - That no input makes it crash. A 4 MB text takes under a second.

@@ -66,6 +66,14 @@ pub const listening = set_of("nothing silent silence heard hears overheard liste
 
 pub const negations = set_of("not no never didn't couldn't wouldn't")
 
+// These end like boys’ and goin’, but a single mark after one closes a quotation: Ada said, ‘Yes’.
+pub const never_with_apostrophe = set_of("""
+  yes thanks us this is was has does his hers ours yours theirs always perhaps in again
+  """)
+
+// A single mark before one of these closes a quotation: ‘Success’ was a strange word.
+pub const never_after_apostrophe = set_of("was meant said asked")
+
 // What can stand between a comma and a name that's used to address someone: "Abeg Emeka, come o."
 pub const before_address = set_of("""
   please abeg biko oh ah haba hey hello hi dear yes no thanks sorry welcome morning afternoon evening

@@ -79,8 +79,15 @@ fn is_clipped(text: Str) -> Bool {
   clipped_words.has(word) or (word.size == 3 and word[0].is_digit() and word.ends_with("0s"))
 }
 
-// Finds the end of the quotation that opens at `start`.
-pub fn extent(paragraph: Str, start: Int, family: Family, people: Cast) -> Extent {
+// Finds the end of the quotation that opens at `start`. Unless it `may_run_on`, it's taken to close
+// within its paragraph, even if the only mark for that looks like an apostrophe.
+pub fn extent(
+  paragraph: Str,
+  start: Int,
+  family: Family,
+  may_run_on: Bool,
+  people: Cast,
+) -> Extent {
   var depth = 1, ending = Ending.open
 
   // In ‘the boys’ ball,’ the first ’ only closes the quotation if no better mark follows.
@@ -97,7 +104,11 @@ pub fn extent(paragraph: Str, start: Int, family: Family, people: Cast) -> Exten
       depth -= 1
     } else if mark.role is not :may_close or family is not :single {
       return Extent { end, ending: :closed }
-    } else if fallback is none and not is_possessive(paragraph, start, end, people) {
+    } else if fallback is none {
+      if may_run_on and is_apostrophe(paragraph[..start + offset], paragraph[end..], people) {
+        continue
+      }
+
       fallback = end
     }
   }
@@ -109,13 +120,32 @@ pub fn extent(paragraph: Str, start: Int, family: Family, people: Cast) -> Exten
   }
 }
 
-// Whether a speech that begins its paragraph has only come to a word such as boys’ or goin’.
-fn is_possessive(paragraph: Str, start: Int, end: Int, people: Cast) -> Bool {
-  word = paragraph[..end].trim_suffix("’").trim_suffix("'")
-  letters.is_blank(paragraph[..start])
-    and (word.ends_with("s") or word.ends_with("in"))
-    and carries_on(paragraph[end..])
-    and not tags.begins_with_tag(clause_after(paragraph[end..], people))
+// Whether the mark between two texts is part of a word such as boys’ or goin’.
+fn is_apostrophe(before: Str, after: Str, people: Cast) -> Bool {
+  word = unicode.split_suffix_where(before, c => letters.is_word_char(c)).1.lower_ascii()
+  if not (word.ends_with("s") or word.ends_with("in")) or english.never_with_apostrophe.has(word) {
+    return false
+  }
+
+  (space, next) = unicode.split_prefix_where(after, c => c.is_space())
+  bare = unicode.split_prefix_where(next, c => c is '*' | '_' | '“' | '"').1
+  not space.is_empty()
+    and letters.first_char(bare) is some(c)
+    and letters.is_word_char(c)
+    and not is_narrators(clause_after(bare, people))
+}
+
+// Whether the clause after a mark is plainly the narrator's.
+fn is_narrators(clause: [Token]) -> Bool {
+  first = clause.first() else return false
+
+  // A tag needn't name a person, as in "cried the parrot" and "came the reply".
+  is_loose_tag = clause.first_items(2).any(token => token.is_in(english.determiners))
+    and clause.first_items(3).any(token => token.is_in(english.speech_verbs))
+  tags.begins_with_tag(clause)
+    or is_loose_tag
+    or first.is_in(english.never_after_apostrophe)
+    or tokens.is_new_sentence(clause)
 }
 
 // Returns the words that follow a mark, as far as any punctuation, label or quotation. It only
@@ -126,13 +156,4 @@ pub fn clause_after(after: Str, people: Cast) -> List<Token> {
   var clause = tokens.split(nearby[..end?.0 else nearby.size], people)
   clause.truncate(clause.find_where(token => token.is_punctuation()) else clause.size)
   clause
-}
-
-// Whether the text after a mark goes on with its sentence, and isn't a tag such as "she said".
-pub fn carries_on(after: Str) -> Bool {
-  next = unicode.split_prefix_where(after, c => c.is_space()).1
-  letters.starts_in_lower_case(next)
-    and not words.split(next.first_chars(60))
-      .first_items(3)
-      .any(word => english.speech_verbs.has(word.key))
 }

@@ -105,13 +105,15 @@ fn find_spans(block: Block, left_open: Family?, cast: Cast) -> List<Span> {
     may_continue = done == 0 and left_open == family
 
     if mark.role is :opens | :adrift {
-      extent = marks.extent(text, mark_start, family, cast)
+      follows_speech = spans.last()?.end == done and letters.is_blank(before)
+      starts_sentence = follows_speech or begins_sentence(text[..at])
+      may_run_on = starts_sentence or is_set_off(before, text[mark_start..], is_label)
+      extent = marks.extent(text, mark_start, family, may_run_on, cast)
       quoted = text[mark_start..extent.end]
       labels.refuse_inside(quoted, line + text[at..mark_start].count("\n"))
       after = text[extent.end..]
-      follows_speech = spans.last()?.end == done and letters.is_blank(before)
-      is_tagged = not ends_like_speech(inside(quoted))
-        and (follows_speech or begins_sentence(text[..at]))
+      is_tagged = starts_sentence
+        and not ends_like_speech(inside(quoted))
         and tags.begins_with_tag(marks.clause_after(after, cast))
       quotation = Quotation {
         family,
@@ -157,6 +159,15 @@ fn begins_sentence(before: Str) -> Bool {
   last.kind is :stop or last.key == ":"
 }
 
+// Whether a quotation inside a sentence is set off as a speech would be: by punctuation, or else by
+// a capital along with a tag or a label. `before` is blank if it follows a quoted phrase.
+fn is_set_off(before: Str, from_mark: Str, is_label: Bool) -> Bool {
+  last = letters.last_char(unicode.trim(before))
+  if last is some(c) and c != '(' and not letters.is_word_char(c) { return true }
+  said = unicode.split_prefix_where(from_mark, c => letters.is_quotation_mark(c)).1
+  not letters.starts_in_lower_case(said) and (is_label or introduces_speech(before))
+}
+
 fn without_marks_at_end(text: Str) -> Str {
   unicode.split_suffix_where(
     text,
@@ -179,8 +190,17 @@ fn is_phrase(quotation: Quotation, before: Str, quoted: Str, after: Str) -> Bool
   if quotation.opening is :mid_sentence {
     letters.starts_in_lower_case(said) or not ends_like_speech(said)
   } else {
-    not ends_like_speech(said) and marks.carries_on(after) and not introduces_speech(before)
+    not ends_like_speech(said) and carries_on(after) and not introduces_speech(before)
   }
+}
+
+// Whether the text after a mark goes on with its sentence, and isn't a tag such as "she said".
+fn carries_on(after: Str) -> Bool {
+  next = unicode.split_prefix_where(after, c => c.is_space()).1
+  letters.starts_in_lower_case(next)
+    and not words.split(next.first_chars(60))
+      .first_items(3)
+      .any(word => english.speech_verbs.has(word.key))
 }
 
 fn inside(quoted: Str) -> Str {

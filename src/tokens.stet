@@ -171,6 +171,11 @@ pub fn is_somebody(phrase: [Token]) -> Bool {
     and phrase.all(token => token.looks_like_name() or token.is_word("and"))
 }
 
+// Whether a capital is the start of a sentence, and not just of a name such as "Sunday school".
+pub fn is_new_sentence(clause: [Token]) -> Bool {
+  clause[0].word.is_capitalized and (is_ordinary_start(clause[0]) or begins_with_person(clause))
+}
+
 // A word that only has a capital because it begins a sentence.
 fn is_ordinary_start(token: Token) -> Bool {
   token.is_in(english.determiners)

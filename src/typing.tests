@@ -126,7 +126,7 @@ test "a speech in single marks is read as it is in double ones" (is_straight: Bo
     opener = if lead.ends_with("<Well. ") { "" } else { "<" }
     scene = "<One,> said Emeka.\n\n{lead}{opener}{with_apostrophe()}{rest}\n\n<Why?>"
 
-    double = scene.replace("<", "“").replace(">", "”")
+    double = scene.replace("“den”", "‘den’").replace("<", "“").replace(">", "”")
     curly = scene.replace("<", "‘").replace(">", "’")
     single = if is_straight { curly.replace("‘", "'").replace("’", "'") } else { curly }
     expect (single, spoken(single), verdicts(single)) == (single, spoken(double), verdicts(double))
