@@ -389,3 +389,24 @@ test "a possessive doesn't end a speech that runs on" {
     ]
   expect last(["Ada sighed. {speech}"]) == "unknown: a closing quotation mark is missing"
 }
+
+test "a label that confirms a speaker leaves the next line as it was" {
+  question = "“Who left the gate open?” asked Ada."
+  label = each("", "[[Emeka]] ")
+  expect last([question, "Emeka turned to Chidi. {label}“Answer her.”", "“It was me.”"])
+    == "unknown: more than two people could be speaking"
+  expect last([question, "Emeka turned to her. {label}“I did.”", "“Then shut it.”"])
+    == "Ada: taking turns, after lines 1 and 3"
+  expect last([question, "“One,” said Emeka. {label}“Two.”", "“Go on.”"])
+    == "Ada: taking turns, after lines 1 and 3"
+}
+
+test "a label that corrects a tag doesn't leave the tag's subject as a third person" {
+  tag = each("The nurse said,", "A tall woman said:\n\n", "Chidi said,")
+  expect voices(["{tag} [[Ada]] “One.”", "“Two,” said Emeka.", "“Three.”"]) == "Ada Emeka Ada"
+}
+
+test "an unknown label brings in a third person, even partway through a paragraph" {
+  expect last(["“Well.” It rained. [[unknown]] “Hello.”", two_turns, "“Three.”"])
+    == "unknown: more than two people could be speaking"
+}
