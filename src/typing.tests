@@ -4,6 +4,7 @@ import sim
 import unicode
 import ./cast
 import ./english
+import ./input { Mistake }
 import ./letters
 import ./page
 import ./script
@@ -131,4 +132,80 @@ test "a speech in single marks is read as it is in double ones" (is_straight: Bo
     single = if is_straight { curly.replace("‘", "'").replace("’", "'") } else { curly }
     expect (single, spoken(single), verdicts(single)) == (single, spoken(double), verdicts(double))
   }
+}
+
+// Scenes are made of these, so that a speech meets every kind of clue on either side.
+table Scrap  | text: Str {
+  paragraph  | "\n\n"
+  line       | "\n"
+  by_ada     | "\n\n“One,” said Ada. "
+  by_emeka   | "\n\n“Two,” said Emeka. "
+  reply      | "\n\n“Three.” "
+  plain      | "“Four.” "
+  calling    | "“Tell me, Tunde.” "
+  emphasized | "*“Five.”* "
+  left_open  | "“Six.\n\n"
+  no_comma   | "“Seven” Ada hissed. "
+  possessive | "‘The boys’ ball.\n\n‘Eight.’ "
+  phrase     | "“Home” and then "
+  labeled    | "[[Tunde]] “Nine.” "
+  said_ada   | "said Ada. "
+  she_said   | "she said, "
+  emeka_said | "Emeka said, "
+  nurse_said | "The nurse said, "
+  colon      | "Ada told Tunde:\n\n"
+  turned     | "Emeka turned to Tunde. "
+  sat        | "Ada sat. "
+  stranger   | "A tall man came in. "
+  rain       | "It rained. "
+}
+
+// Labels each speech in turn with the character whom it already has.
+fn expect_labels_change_nothing(chapter: Str) {
+  cues = script.make(chapter, people) catch Mistake(mistake) {
+    expect mistake.message.starts_with("a label is inside a quotation")
+    return
+  }
+
+  unlabeled = verdicts(chapter)
+  var offset = 0, count = 0
+  for cue in cues {
+    text = cue.piece.text
+    at = offset + text.bytes.skip(0, letters.emphasis)
+    offset += text.size
+    if cue.piece.kind is not :speech(_) { continue }
+    count += 1
+
+    // A label partway through a continued speech begins a new one.
+    if cue.verdict.voice is not :member(_) or cue.verdict.reason is :continues(_) | :editor {
+      continue
+    }
+
+    name = people.name_of(cue.verdict.voice)
+    labeled = "{chapter[..at]}[[{name}]] {chapter[at..]}"
+    var expected = copy unlabeled
+    expected[count - 1] = "{name}: editor's label"
+    expect (labeled, verdicts(labeled)) == (labeled, expected)
+  }
+}
+
+test "a label that confirms a speaker changes no other voice or reason" (scraps: List<Scrap>) {
+  for scene in scraps.chunks(12) {
+    expect_labels_change_nothing(scene.map(scrap => scrap.text).join("") + "\n\n“Why?”")
+  }
+}
+
+test "a label doesn't move the paragraphs of wrapped text" (widths: [u8; 3]) {
+  (first, second, third) =
+    ("o".repeat(widths[0] % 32), "o".repeat(widths[1] % 32), "o".repeat(widths[2] % 32))
+  expect_labels_change_nothing("""
+    “We waited for a l{first}ng, long
+    time,” said Emeka, and he
+    sat down.
+    “N{second},” said Ada.
+    Then she took off her sh{third}es.
+    She sat. “Go on and
+    tell me.”
+    “Why?”
+    """)
 }
