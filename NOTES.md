@@ -6,11 +6,12 @@
 
 ## Rules that must always hold
 1. Every word of the chapter is in the script once, in order.
-2. A speech that the editor has labeled goes to that voice, whatever the clues say.
+2. A speech that the editor has labeled goes to that voice, whatever the clues say, from its opening mark to its end and with the paragraphs that continue it.
 3. Nobody is given a line because of who spoke before a scene break.
 4. A speech without enough evidence is labeled unknown, and every choice has its reason.
 5. Nobody is guessed to be the speaker of a line that addresses them.
 6. An editor's label is never silently ignored.
+7. A label that only confirms the character whom a speech already had changes no other speech's voice, except that a label partway through a continued speech begins a new one.
 
 ## Other rules
 - A scene break is a line of ornament (`* * *`, `---`, `oOo`), a heading (`# …`, `Chapter Two`, `3`, or a line of capitals), or a wider gap than the chapter usually leaves between paragraphs.
@@ -24,5 +25,6 @@
 - A quotation begins a sentence if it follows a full stop, `?`, `!`, `…`, a colon or another speech, or begins its paragraph. If it only lacks the comma before its tag, a name in it addresses someone just as it would with the comma.
 - A speech whose opening or closing mark is missing is unknown, even with a tag. Dialogue that's set with dashes and no quotation marks is narration.
 - A label doesn't reach back to earlier quotations, or override a later quotation's own tag, except in a paragraph that continues its speech.
+- Whoever is in the narration beside a labeled speech counts as being there, except the subject of a tag that the label overrules. So `The nurse said, [[Ada]] “Go.”` brings in no third person, and `The nurse smiled. [[Ada]] “Go.”` does.
 - `[[` always begins a label, so a chapter can't use it for anything else. Single brackets are ordinary text.
 - The script keeps quotation marks and emphasis, turns each run of whitespace into one space, and wraps at 80 columns.

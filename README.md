@@ -35,7 +35,7 @@ Put a label in the chapter, just before the opening quotation mark, and run it a
 
     echo '[[Papa]] "Sit down," said Ada.' | tmp/who-says sample/cast.txt
 
-A label takes any of a character's names, `[[narrator]]` for a quotation that isn't speech, or `[[unknown]]`. It covers the paragraphs that continue the speech, and later turns follow on from it, so one label often settles a whole exchange. Labels aren't printed. One that's misplaced, or doesn't name exactly one voice, stops the run.
+A label takes any of a character's names, `[[narrator]]` for a quotation that isn't speech, or `[[unknown]]`. It covers the paragraphs that continue the speech, and later turns follow on from it, so one label often settles a whole exchange. A label that only confirms a speaker changes no other speech, except that one partway through a continued speech begins a new one. Labels aren't printed. One that's misplaced, or doesn't name exactly one voice, stops the run.
 
 ## The clues, strongest first
 1. An editor's label.
@@ -67,5 +67,6 @@ Only tested, by examples and on generated chapters:
 - Finding the quotations, labels, scene breaks, tags, actions and addresses in the prose, and refusing bad labels.
 - That the printed page has every word of the pieces, in order, and leaves out only the labels.
 - That a tag counts the same without its comma, and that a speech with a possessive is read the same in single marks as in double ones.
+- That a label which confirms a speaker changes no other speech.
 - That no other clue reaches across a scene break.
-- That no input makes it crash. A 4 MB text takes under a second.
+- That no input makes it crash. A 4 MB novel takes under a second.

@@ -84,12 +84,17 @@ fn read_speech(pieces: [Piece], at: Int, latest: Int?, people: Cast) -> Speech {
   after = narration_after(pieces, last).map(narration => tags_in(pieces, narration, people))
   flaw = flaw_of(pieces, at, last)
 
-  var company = before?.company else Company {}
+  label = label_of(pieces, at)
+  tag = agreed(if flaw is none { before?.leading } else { none }, after?.closing)
+
+  // In: The nurse said, [[Ada]] “Go.” the label says who the nurse is, so she isn't a third person.
+  var company = (if overrules(label, tag) { before?.bystanders } else { before?.company })
+    else Company {}
   if after is some(found) { company.add(found.company) }
 
   Speech {
-    label: label_of(pieces, at),
-    tag: agreed(if flaw is none { before?.leading } else { none }, after?.closing),
+    label,
+    tag,
     action: before?.last_action else after?.first_action,
     addressed: addresses.find(parts.map(part => punctuated(pieces[part])), people),
     flaw,
@@ -99,6 +104,15 @@ fn read_speech(pieces: [Piece], at: Int, latest: Int?, people: Cast) -> Speech {
       none
     },
     company,
+  }
+}
+
+fn overrules(label: Voice?, tag: Tag?) -> Bool {
+  voice = label else return false
+  match tag?.subject {
+    some(:member(id)) => voice != :member(id)
+    some(:other) => true
+    some(:pronoun(_)) | none => false
   }
 }
 
@@ -133,8 +147,7 @@ fn parts_of(pieces: [Piece], at: Int) -> List<Int> {
 
 fn next_printed(pieces: [Piece], at: Int) -> Int? {
   rest = pieces[at + 1..]
-  skipped =
-    try rest.find_where(piece => is_narration(piece) or piece.kind is :speech(_) | :scene_break)
+  skipped = try rest.find_where(piece => is_printed(piece))
   at + 1 + skipped
 }
 
@@ -179,13 +192,20 @@ fn agreed(first: Tag?, second: Tag?) -> Tag? {
   }
 }
 
-// Returns the piece that's `step` away from the one at `at`, if they're in the same paragraph.
+// Returns the piece before the one at `at` or after it, as `step` is -1 or 1, if they're in the
+// same paragraph. It looks past a label, which mustn't hide any clue.
 fn neighbor(pieces: [Piece], at: Int, step: Int) -> Int? {
-  if pieces.get(at + step)?.paragraph == pieces[at].paragraph { at + step } else { none }
+  next = if pieces.get(at + step)?.kind is some(:label(_)) { at + 2 * step } else { at + step }
+  if pieces.get(next)?.paragraph == pieces[at].paragraph { next } else { none }
 }
 
+// A label cuts a speech off from the emphasis before it, which doesn't make that narration.
 fn is_narration(piece: Piece) -> Bool {
-  piece.kind is :narration and not letters.is_blank(piece.text)
+  piece.kind is :narration and not letters.is_blank(piece.text.trim_end_chars(letters.emphasis))
+}
+
+fn is_printed(piece: Piece) -> Bool {
+  is_narration(piece) or piece.kind is :speech(_) | :scene_break
 }
 
 fn ends_in_colon(piece: Piece) -> Bool { unicode.trim(piece.text).ends_with(":") }
@@ -193,8 +213,7 @@ fn ends_in_colon(piece: Piece) -> Bool { unicode.trim(piece.text).ends_with(":")
 // A paragraph that ends in a colon introduces the speech that begins the next one.
 fn narration_before(pieces: [Piece], at: Int) -> Int? {
   if neighbor(pieces, at, -1) is some(before) and is_narration(pieces[before]) { return before }
-  above =
-    try pieces[..at].find_last_where(piece => piece.kind is not :narration or is_narration(piece))
+  above = try pieces[..at].find_last_where(piece => is_printed(piece))
   if is_narration(pieces[above]) and ends_in_colon(pieces[above]) { above } else { none }
 }
 

@@ -36,6 +36,17 @@ fn voice_called(name: Str, cast: Cast, line: Int) -> Voice {
   }
 }
 
+// Returns some text as it was before an editor labeled it, for rules that count words or letters.
+pub fn removed(text: Str) -> Text {
+  var kept = "", rest = text
+  while rest.cut_text(opener) is (before, some(label)) {
+    kept.add(before)
+    rest = (label.cut_text("]]").1 else "").trim_start()
+  }
+
+  kept + rest
+}
+
 // `line` is where the quotation begins.
 pub fn refuse_inside(quoted: Str, line: Int) {
   (before, some(_)) = quoted.cut_text(opener) else return

@@ -15,6 +15,8 @@ pub data Block { kind: Kind, text: Str, line: Int }
 // A line that isn't blank. `gap` counts the blank lines above it.
 data Line { number: Int, start: Int, text: Str, indent: Int, gap: Int }
 
+fn Line.width(self) -> Int { labels.removed(@text).size }
+
 data BlockStart { kind: Kind, at: Int, line: Int, gap: Int }
 
 // Guesses the style if it's none.
@@ -96,7 +98,7 @@ fn block_starts(lines: [Line], style: Style) -> List<BlockStart> {
 // Text that's copied from a page often has no blank lines or indents. There a paragraph begins
 // after a finished sentence, if that line stops short or the next opens a speech.
 fn unmarked_starts(lines: [Line]) -> Set<Int> {
-  width = lines.map(line => line.text.size).max() else return Set()
+  width = lines.map(line => line.width()).max() else return Set()
   var found = Set<Int>(), marked = 0
   for at in 1..lines.size {
     (above, line) = (lines[at - 1], lines[at])
@@ -109,7 +111,7 @@ fn unmarked_starts(lines: [Line]) -> Set<Int> {
     is_finished = letters.last_char(ending) is some(c) and letters.ends_sentence(c)
     opens_speech = line.text.starts_with(labels.opener)
       or (letters.first_char(line.text) is some(c) and letters.is_quotation_mark(c))
-    is_short = above.text.size * 4 < width * 3
+    is_short = above.width() * 4 < width * 3
     if is_finished and (is_short or opens_speech) and not letters.starts_in_lower_case(line.text) {
       found.add(at)
     }

@@ -198,7 +198,7 @@ fn is_phrase(quotation: Quotation, before: Str, quoted: Str, after: Str) -> Bool
 fn carries_on(after: Str) -> Bool {
   next = unicode.split_prefix_where(after, c => c.is_space()).1
   letters.starts_in_lower_case(next)
-    and not words.split(next.first_chars(60))
+    and not words.split(labels.removed(next.first_chars(60)))
       .first_items(3)
       .any(word => english.speech_verbs.has(word.key))
 }

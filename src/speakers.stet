@@ -103,7 +103,11 @@ pub fn assign(passages: [Passage], people: Cast) -> List<Verdict> {
     match passage {
       :speech(speech) => {
         turn = turn_of(speech, at, verdict)
-        is_same_turn = speech.follows is some(link) and verdicts[link.at].voice == verdict.voice
+
+        // A label that doesn't name a character doesn't say that the speaker is the same.
+        is_same_turn = speech.follows is some(link)
+          and verdicts[link.at].voice == verdict.voice
+          and speech.label is not some(:unknown | :narrator)
         if is_same_turn { talk.extend(turn) } else { talk.add(turn) }
       }
       :interlude(company) => talk.add(Turn { at, speaker: none, company })

@@ -18,6 +18,7 @@ pub data Tags {
   last_action: Tag,
   doers: List<Subject>,  // who does something in it, after the closing tag
   company: Company,      // who is in it at all, after the closing tag
+  bystanders: Company,   // the same, without the subject of the leading tag
 }
 
 // A tag, and the position of the token after it.
@@ -39,14 +40,30 @@ pub fn find(narration: Str, people: Cast, speech_before: Str?, has_speech_after:
   is_free = closing is none and (leading is none or start + first.size < all.size)
   first_action = action(narration, first)
 
+  company = tokens.company(all, used)
   Tags {
     closing: closing?.tag,
     leading,
     first_action: if is_free and first_action.subject is not :other { first_action } else { none },
     last_action: action(narration, actions.last_sentence(all)),
     doers: tokens.doers(all, used),
-    company: tokens.company(all, used),
+    bystanders: if leading is some(tag) {
+      bystanders(all, used, tag) else company
+    } else {
+      company
+    },
+    company,
   }
+}
+
+// Returns who is in some narration besides the subject of its leading tag, if that has one.
+fn bystanders(all: [Token], used: Int, leading: Tag) -> Company? {
+  start = tokens.last_sentence_start(all)
+  at = start + try tokens.subjects(all[start..]).last()
+  if at < used or all[at].subject() != leading.subject { return none }
+  var found = tokens.company(all[..at], used)
+  found.add(tokens.company(all, at + 1))
+  found
 }
 
 fn action(narration: Str, sentence: [Token]) -> Tag {
