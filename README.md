@@ -53,7 +53,8 @@ These are the conventions of fiction, and an author can break them, so read the 
 
 **An apostrophe or a closing mark.** In a speech in single marks, a `’` after a word that ends in *s* or *in* is an apostrophe if the sentence goes on with no tag: `‘Take it to the boys’ quarters.` The speech then runs on, and is unknown unless it closes later or the next paragraph continues it. The text can't always settle this, so there are limits both ways, and double marks around that quotation mend either.
 - The mark closes before punctuation (`‘It is the boys’.`), before *was* or *meant*, and after any other word (`o’`) or one such as *yes* that never has an apostrophe. It also closes a phrase in mid-sentence, as in `called them ‘big boys’ and left`. A speech with no punctuation before it looks like such a phrase, unless it has a capital and follows a tag or a label. The narrator reads what's left, and that isn't listed.
-- `Ada said, ‘Sit, boys’ and left.` and `‘Big boys’ never paid.` run on, though they shouldn't. They're listed as unknown, unless the next paragraph opens with a single mark, which is taken to continue them.
+- It closes a title or a phrase that shows two of these three signs, as `She had two books, ‘Great Expectations’ and a Bible.` does. It stands after a comma, a dash or a semicolon in a sentence with no tag. It has a title's capitals, or begins in lower case. The next word is one such as *and*, *by* or *lay*, which seldom follows a possessive. A speech that shows two is cut short in the same way, if no later mark in its paragraph closes it.
+- `Ada said, ‘Sit, boys’ and left.` and `‘Big boys’ never paid.` show only one sign, so they run on, though they shouldn't, even with a label. They're listed as unknown, unless the next paragraph opens with a single mark, which is taken to continue them.
 
 ## How it's checked
 Proved, for every chapter that gets a script:

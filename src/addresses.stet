@@ -37,7 +37,7 @@ fn without_inner_quotations(speech: Str, people: Cast) -> Text {
     if at == 0 or at < done { continue }
     if marks.mark_at(speech, at) is some(mark) and mark.role is :opens {
       kept.add("{speech[done..at]} quotation ")
-      done = marks.extent(speech, at, mark.family, may_run_on: false, people: people).end
+      done = marks.extent(speech, at, mark.family, :like_phrase, people).end
     }
   }
 

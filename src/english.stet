@@ -74,6 +74,14 @@ pub const never_with_apostrophe = set_of("""
 // A single mark before one of these closes a quotation: ‘Success’ was a strange word.
 pub const never_after_apostrophe = set_of("was meant said asked")
 
+// Nothing that's owned begins with one of these, so they seldom follow a possessive.
+pub const never_owned = set_of("""
+  about after again aloud among as at before beside but by for from in into is has never nor of on
+  over than to too twice under were when which while with without would
+  """)
+
+pub const lower_case_in_titles = set_of("a an and at by for from in of on or the to with")
+
 // What can stand between a comma and a name that's used to address someone: "Abeg Emeka, come o."
 pub const before_address = set_of("""
   please abeg biko oh ah haba hey hello hi dear yes no thanks sorry welcome morning afternoon evening

@@ -6,6 +6,7 @@ import ./english
 import ./labels
 import ./letters
 import ./tags
+import ./titles
 import ./tokens { Token }
 import ./words
 
@@ -23,6 +24,12 @@ pub type Ending =
   | closed
   | open    // It runs to the end of its paragraph, and the next one may continue it.
   | broken  // It's still open after another like it began, so a closing mark must be missing.
+
+// Where a quotation stands, which is a clue to whether it's a speech that may run on.
+pub type Setting =
+  | like_speech  // It begins a sentence, or follows a tag, a label or its speaker's last words.
+  | after_pause  // Only punctuation sets it off from the narrator's sentence.
+  | like_phrase  // Nothing sets it off, so it's taken to close within its paragraph.
 
 pub data Extent { end: Int, ending: Ending }
 
@@ -79,13 +86,12 @@ fn is_clipped(text: Str) -> Bool {
   clipped_words.has(word) or (word.size == 3 and word[0].is_digit() and word.ends_with("0s"))
 }
 
-// Finds the end of the quotation that opens at `start`. Unless it `may_run_on`, it's taken to close
-// within its paragraph, even if the only mark for that looks like an apostrophe.
+// Finds the end of the quotation that opens at `start`.
 pub fn extent(
   paragraph: Str,
   start: Int,
   family: Family,
-  may_run_on: Bool,
+  setting: Setting,
   people: Cast,
 ) -> Extent {
   var depth = 1, ending = Ending.open
@@ -105,7 +111,7 @@ pub fn extent(
     } else if mark.role is not :may_close or family is not :single {
       return Extent { end, ending: :closed }
     } else if fallback is none {
-      if may_run_on and is_apostrophe(paragraph[..start + offset], paragraph[end..], people) {
+      if is_apostrophe(paragraph[start..start + offset], paragraph[end..], setting, people) {
         continue
       }
 
@@ -120,8 +126,9 @@ pub fn extent(
   }
 }
 
-// Whether the mark between two texts is part of a word such as boys’ or goin’.
-fn is_apostrophe(before: Str, after: Str, people: Cast) -> Bool {
+// Whether a mark is part of a word such as boys’ or goin’. `before` is the quotation so far.
+fn is_apostrophe(before: Str, after: Str, setting: Setting, people: Cast) -> Bool {
+  if setting is :like_phrase { return false }
   word = unicode.split_suffix_where(before, c => letters.is_word_char(c)).1.lower_ascii()
   if not (word.ends_with("s") or word.ends_with("in")) or english.never_with_apostrophe.has(word) {
     return false
@@ -129,10 +136,19 @@ fn is_apostrophe(before: Str, after: Str, people: Cast) -> Bool {
 
   (space, next) = unicode.split_prefix_where(after, c => c.is_space())
   bare = unicode.split_prefix_where(next, c => c is '*' | '_' | '“' | '"').1
-  not space.is_empty()
-    and letters.first_char(bare) is some(c)
-    and letters.is_word_char(c)
-    and not is_narrators(clause_after(bare, people))
+  if space.is_empty() or not (letters.first_char(bare) is some(c) and letters.is_word_char(c)) {
+    return false
+  }
+
+  // A speech can have any one of the signs of a title, so it takes two to close a quotation.
+  clause = clause_after(bare, people)
+  said = unicode.split_prefix_where(before, c => letters.is_quotation_mark(c)).1
+  signs = [
+    setting is :after_pause,
+    titles.looks_like_one(said),
+    titles.is_followed_like_one(said, bare, clause),
+  ]
+  signs.count(sign => sign) < 2 and not is_narrators(clause)
 }
 
 // Whether the clause after a mark is plainly the narrator's.

@@ -5,7 +5,7 @@ import ./english
 import ./labels
 import ./layout { Block }
 import ./letters
-import ./marks { Ending, Family }
+import ./marks { Ending, Family, Setting }
 import ./tags
 import ./words
 
@@ -105,10 +105,16 @@ fn find_spans(block: Block, left_open: Family?, cast: Cast) -> List<Span> {
     may_continue = done == 0 and left_open == family
 
     if mark.role is :opens | :adrift {
-      follows_speech = spans.last()?.end == done and letters.is_blank(before)
-      starts_sentence = follows_speech or begins_sentence(text[..at])
-      may_run_on = starts_sentence or is_set_off(before, text[mark_start..], is_label)
-      extent = marks.extent(text, mark_start, family, may_run_on, cast)
+      has_speech_before = spans.last()?.end == done
+      starts_sentence =
+        (has_speech_before and letters.is_blank(before)) or begins_sentence(text[..at])
+      setting: Setting = if starts_sentence {
+        :like_speech
+      } else {
+        setting_in_sentence(before, text[mark_start..], label?.voice, has_speech_before)
+      }
+
+      extent = marks.extent(text, mark_start, family, setting, cast)
       quoted = text[mark_start..extent.end]
       labels.refuse_inside(quoted, line + text[at..mark_start].count("\n"))
       after = text[extent.end..]
@@ -159,13 +165,38 @@ fn begins_sentence(before: Str) -> Bool {
   last.kind is :stop or last.key == ":"
 }
 
-// Whether a quotation inside a sentence is set off as a speech would be: by punctuation, or else by
-// a capital along with a tag or a label. `before` is blank if it follows a quoted phrase.
-fn is_set_off(before: Str, from_mark: Str, is_label: Bool) -> Bool {
+// `before` is the narration since the last quotation, so it's blank after a quoted phrase.
+fn setting_in_sentence(
+  before: Str,
+  from_mark: Str,
+  label: Voice?,
+  has_speech_before: Bool,
+) -> Setting {
+  // [[narrator]] says that a quotation isn't speech.
+  has_speaker = label is some(:member(_) | :unknown)
+
   last = letters.last_char(unicode.trim(before))
-  if last is some(c) and c != '(' and not letters.is_word_char(c) { return true }
+  if last is some(c) and c != '(' and not letters.is_word_char(c) {
+    return if has_speaker or leads_to_speech(before, has_speech_before) {
+      :like_speech
+    } else {
+      :after_pause
+    }
+  }
+
   said = unicode.split_prefix_where(from_mark, c => letters.is_quotation_mark(c)).1
-  not letters.starts_in_lower_case(said) and (is_label or introduces_speech(before))
+  is_speech = not letters.starts_in_lower_case(said) and (has_speaker or introduces_speech(before))
+  if is_speech { :like_speech } else { :like_phrase }
+}
+
+// Whether the last sentence of some narration has the verb of a tag, or only interrupts a speech.
+fn leads_to_speech(before: Str, has_speech_before: Bool) -> Bool {
+  all = words.split(before)
+  stop = all.find_last_where(word => word.kind is :stop)
+  (has_speech_before and stop is none)
+    or all[(stop else 0)..].any(
+      word => english.speech_verbs.has(word.key) or english.gesture_verbs.has(word.key)
+    )
 }
 
 fn without_marks_at_end(text: Str) -> Str {

@@ -89,6 +89,29 @@ test "a quoted phrase that ends in s is narration" {
   expect marked("{narration}\n\n‘Go.’") == "{narration}\n\n<‘Go.’>"
 }
 
+test "a possible apostrophe closes a quotation on any two signs of a title" {
+  narration = each(
+    "Of her books, ‘Great Expectations’ weighs most.",
+    "She had two books, ‘Great expectations’ and a Bible.",
+    "‘Great Expectations’ lay on the table.",
+  )
+  expect marked("{narration}\n\n‘Go.’") == "{narration}\n\n<‘Go.’>"
+}
+
+test "one sign of a title doesn't end a speech" {
+  (before, speech) = each(
+    ("Ada turned, ", "‘Take it to the boys’ quarters."),
+    ("Ada turned, ", "‘I am goin’ to town."),
+    ("Ada turned, [[Ada]] ", "‘Take James’ bag."),
+    ("Ada said to the man at the gate, ", "‘Take James’ bag."),
+    ("Ada sat. ", "‘James’ and Obi’s bags are here."),
+    ("Ada sat. ", "‘James’ bed is here."),
+    ("Ada sat. ", "‘Goin’ to town."),
+    ("Ada sat. ", "‘It is the boys’ by right."),
+  )
+  expect marked("{before}{speech}\n\n‘Go.’") == "{before}<{speech}\n\n>~+<‘Go.’>"
+}
+
 test "a short speech that ends in s still closes" {
   (before, speech, after) = each(
     ("Ada said ", "‘yes’", " and left."),

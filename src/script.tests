@@ -390,6 +390,13 @@ test "a possessive doesn't end a speech that runs on" {
   expect last(["Ada sighed. {speech}"]) == "unknown: a closing quotation mark is missing"
 }
 
+test "a title that ends like a possessive doesn't run on into the next speech" {
+  (title, reply) = ("‘Great Expectations’ and a Bible.", "‘Read one,’ said Emeka.")
+  expect explained(["She had two books, {title}", reply]) == ["Emeka: speech tag \"said Emeka\""]
+  expect explained(["She had two books, [[narrator]] {title}", reply])
+    == ["narrator: editor's label", "Emeka: speech tag \"said Emeka\""]
+}
+
 test "a label that confirms a speaker leaves the next line as it was" {
   question = "“Who left the gate open?” asked Ada."
   label = each("", "[[Emeka]] ")
