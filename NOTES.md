@@ -21,7 +21,7 @@
 - Only listed names count. "Okafor" isn't taken from "Ada Okafor", and "Mrs. Obi" and "Mama Obi" aren't Obi. Two names of one character can be joined, as in "Chief Obi".
 - A name's capitals and accents have to be in the text: "patience" isn't Patience, and "Ade" isn't Adé. A label can be in any case.
 - Two quotations with no narration between them are two turns, even in one paragraph.
-- A quoted word or title inside the narrator's sentence stays narration, unless it has a label. A quotation inside a speech is part of that speech.
+- A quoted word or title inside the narrator's sentence stays narration, unless it has a label. Where it could as well be a short speech, as in `Ada lent him her favourite, “Emma”.`, it's unknown. A quotation inside a speech is part of that speech.
 - A quotation begins a sentence if it follows a full stop, `?`, `!`, `…`, a colon or another speech, or begins its paragraph. If it only lacks the comma before its tag, a name in it addresses someone just as it would with the comma.
 - A speech whose opening or closing mark is missing is unknown, even with a tag. Dialogue that's set with dashes and no quotation marks is narration.
 - A label doesn't reach back to earlier quotations, or override a later quotation's own tag, except in a paragraph that continues its speech.

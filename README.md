@@ -51,6 +51,8 @@ These are the conventions of fiction, and an author can break them, so read the 
 ## Where the text is unclear
 **A missing comma.** A quotation that begins a sentence is read as if it had its comma when a person and a known verb follow at once, in either order: `“Come here” hissed Ada.` The verbs, and the words for people such as *the driver*, are those in [src/english.stet](src/english.stet). With other words, as in `“Come here” bleated Ada.`, it can be taken for a quoted phrase, which is narration and isn't listed. A comma or a label mends that. The rule also makes speech of `“Home” she returned to every year.`, which needs `[[narrator]]`.
 
+**A title or a short speech.** A title is taken for a speech if it's written just as one would be: straight after a verb of speaking (`Ada thought “Emma” dull.`), at the end of a sentence after a colon, or after a comma with the punctuation inside its marks (`Ada had one book, “Emma.”`). It then needs `[[narrator]]`.
+
 **An apostrophe or a closing mark.** In a speech in single marks, a `’` after a word that ends in *s* or *in* is an apostrophe if the sentence goes on with no tag: `‘Take it to the boys’ quarters.` The speech then runs on, and is unknown unless it closes later or the next paragraph continues it. The text can't always settle this, so there are limits both ways, and double marks around that quotation mend either.
 - The mark closes before punctuation (`‘It is the boys’.`), before *was* or *meant*, and after any other word (`o’`) or one such as *yes* that never has an apostrophe. It also closes a phrase in mid-sentence, as in `called them ‘big boys’ and left`. A speech with no punctuation before it looks like such a phrase, unless it has a capital and follows a tag or a label. The narrator reads what's left, and that isn't listed.
 - It closes a title or a phrase that shows two of these three signs, as `She had two books, ‘Great Expectations’ and a Bible.` does. It stands after a comma, a dash or a semicolon in a sentence with no tag. It has a title's capitals, or begins in lower case. The next word is one such as *and*, *by* or *lay*, which seldom follows a possessive. A speech that shows two is cut short in the same way, if no later mark in its paragraph closes it.

@@ -80,6 +80,9 @@ pub const never_owned = set_of("""
   over than to too twice under were when which while with without would
   """)
 
+// A verb of speaking doesn't introduce a quotation that follows one of these: asked for “Emma”.
+pub const before_title = set_of("about for of from the")
+
 pub const lower_case_in_titles = set_of("a an and at by for from in of on or the to with")
 
 // What can stand between a comma and a name that's used to address someone: "Abeg Emeka, come o."

@@ -7,6 +7,7 @@ import ./layout { Block }
 import ./letters
 import ./marks { Ending, Family, Setting }
 import ./tags
+import ./titles
 import ./words
 
 pub type Opening =
@@ -121,7 +122,7 @@ fn find_spans(block: Block, left_open: Family?, cast: Cast) -> List<Span> {
       is_tagged = starts_sentence
         and not ends_like_speech(inside(quoted))
         and tags.begins_with_tag(marks.clause_after(after, cast))
-      quotation = Quotation {
+      var quotation = Quotation {
         family,
         opening: opening_after(before, may_continue),
         ending: extent.ending,
@@ -135,6 +136,10 @@ fn find_spans(block: Block, left_open: Family?, cast: Cast) -> List<Span> {
       }
 
       if is_label or is_tagged or not is_phrase(quotation, before, quoted, after) {
+        if setting is :after_pause and may_be_title(quoted, after, cast) {
+          quotation.opening = :mid_sentence
+        }
+
         spans.push(Span { kind: :speech(quotation), start, end: done })
       }
     } else if mark.role is :closes and (may_continue or ends_like_speech(before)) {
@@ -209,8 +214,17 @@ fn without_marks_at_end(text: Str) -> Str {
 // "Called" is left out, since it introduces a nickname as often as a speech.
 fn introduces_speech(before: Str) -> Bool {
   last_words = words.split(unicode.trim(before).last_bytes(60))
+  if last_words.last() is some(last) and english.before_title.has(last.key) { return false }
   last_words.last_items(3)
     .any(word => english.speech_verbs.has(word.key) and not word.key.starts_with("call"))
+}
+
+// Whether a quotation after a pause could as well be a title: He lent her his favorite, “Emma”.
+fn may_be_title(quoted: Str, after: Str, cast: Cast) -> Bool {
+  said = inside(quoted)
+  not ends_like_speech(said)
+    and titles.looks_like_one(said)
+    and not tags.begins_with_tag(marks.clause_after(after.trim_prefix(","), cast))
 }
 
 // Whether a quotation is only a word or a title in the narrator's sentence: the so-called "big

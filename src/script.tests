@@ -397,6 +397,26 @@ test "a title that ends like a possessive doesn't run on into the next speech" {
     == ["narrator: editor's label", "Emeka: speech tag \"said Emeka\""]
 }
 
+test "a title after a verb of speaking isn't what was said" {
+  (a, z) = each(("“", "”"), ("‘", "’"))
+  lead = each("Ada told him about", "Ada asked for", "Ada thought of", "Ada ordered the")
+  expect voices(["{lead} {a}Great Expectations{z} and left."]) == ""
+  expect voices(["Ada said to him {a}Go{z} and left."]) == "Ada"
+}
+
+test "a title that could be a short speech is unknown, and not the sentence's subject's" {
+  (a, z) = each(("“", "”"), ("‘", "’"))
+  title = each("Great Expectations", "Emma", "wahala")
+  sentence = "Ada lent him her favourite, {a}{title}{z}"
+  expect explained(["{sentence}."]) == ["unknown: quoted in mid-sentence, so it may not be speech"]
+  expect voices(["{sentence}, and a Bible."]) == "unknown"
+}
+
+test "a short speech after a comma needs only a tag or its own punctuation" {
+  speech = each("“Go.”", "“Go away”.", "“Go”, she said.", "“Go” she said.")
+  expect voices(["Ada turned, {speech}"]) == "Ada"
+}
+
 test "a label that confirms a speaker leaves the next line as it was" {
   question = "“Who left the gate open?” asked Ada."
   label = each("", "[[Emeka]] ")
