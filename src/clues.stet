@@ -50,10 +50,45 @@ pub spec fn is_faithful(pieces: [Piece], at: Int, passage: Passage) -> Bool {
   }
 }
 
+// Whether a whole speech ends in a comma and has narration after it, with no label or narration
+// before it that could name somebody else.
+pub spec fn awaits_tag(pieces: [Piece], at: Int) -> Bool {
+  if not 0 <= at < pieces.size - 1 { return false }
+  :speech(quotation) = pieces[at].kind else return false
+  quotation.opening is :normal
+    and quotation.ending is :closed
+    and not quotation.lacks_comma
+    and tags.ends_in_comma(pieces[at].text)
+    and is_narration(pieces[at + 1])
+    and pieces[at + 1].paragraph == pieces[at].paragraph
+    and pieces.get(at - 1)?.kind is not some(:label(_))
+    and every before in 0..at { not leads_into(pieces, before, at) }
+}
+
+spec fn leads_into(pieces: [Piece], before: Int, at: Int) -> Bool {
+  0 <= before < at < pieces.size
+    and is_narration(pieces[before])
+    and (pieces[before].paragraph == pieces[at].paragraph or ends_in_colon(pieces[before]))
+    and every between in before + 1..at { not is_printed(pieces[between]) }
+}
+
+pub spec fn is_tagged_for(speech: Speech, id: Id) -> Bool {
+  speech.tag?.subject == :member(id) and speech.label is none and speech.flaw is none
+}
+
 // Returns a passage for each piece.
 pub fn gather(pieces: [Piece], people: Cast) -> List<Passage> {
   claim result.size == pieces.size
   claim every at in 0..pieces.size { is_faithful(pieces, at, result[at]) }
+  claim every at in 0..pieces.size {
+    if awaits_tag(pieces, at) and tokens.split(pieces[at + 1].text, people) returns after {
+      every id: Id {
+        if tags.is_plain_tag(after, id) {
+          result[at] is :speech(speech) and is_tagged_for(speech, id)
+        }
+      }
+    }
+  }
 
   var passages = List<Passage>(), latest: Int? = none
   for at, piece in pieces {
@@ -78,11 +113,19 @@ pub fn gather(pieces: [Piece], people: Cast) -> List<Passage> {
 }
 
 fn read_speech(pieces: [Piece], at: Int, latest: Int?, people: Cast) -> Speech {
+  claim if awaits_tag(pieces, at) and tokens.split(pieces[at + 1].text, people) returns after {
+    every id: Id {
+      if tags.is_plain_tag(after, id) { is_tagged_for(result, id) }
+    }
+  }
+
   parts = parts_of(pieces, at)
   last = parts[parts.size - 1]
   before = narration_before(pieces, at).map(narration => tags_in(pieces, narration, people))
   after = narration_after(pieces, last).map(narration => tags_in(pieces, narration, people))
   flaw = flaw_of(pieces, at, last)
+  prove if awaits_tag(pieces, at) { before is none }
+  prove if awaits_tag(pieces, at) { flaw is none }
 
   label = label_of(pieces, at)
   tag = agreed(if flaw is none { before?.leading } else { none }, after?.closing)
@@ -136,9 +179,13 @@ fn is_continuation(pieces: [Piece], at: Int) -> Bool {
 
 // Returns the positions of the quotation at `at` and of those that continue it.
 fn parts_of(pieces: [Piece], at: Int) -> List<Int> {
+  claim if awaits_tag(pieces, at) { result == [at] }
+
   var parts: List<Int> = [at]
   while next_printed(pieces, parts[parts.size - 1]) is some(next)
       and is_continuation(pieces, next) {
+    invariant if awaits_tag(pieces, at) { parts == [at] }
+
     parts.push(next)
   }
 
@@ -175,6 +222,12 @@ fn label_of(pieces: [Piece], at: Int) -> Voice? {
 }
 
 fn tags_in(pieces: [Piece], at: Int, people: Cast) -> Tags {
+  claim if awaits_tag(pieces, at - 1) and tokens.split(pieces[at].text, people) returns all {
+    every id: Id {
+      if tags.is_plain_tag(all, id) { result.closing?.subject == :member(id) }
+    }
+  }
+
   has_speech_after = neighbor(pieces, at, 1) is not none or ends_in_colon(pieces[at])
   speech_before = neighbor(pieces, at, -1).map(before => punctuated(pieces[before]))
   tags.find(pieces[at].text, people, speech_before, has_speech_after)
@@ -212,6 +265,8 @@ fn ends_in_colon(piece: Piece) -> Bool { unicode.trim(piece.text).ends_with(":")
 
 // A paragraph that ends in a colon introduces the speech that begins the next one.
 fn narration_before(pieces: [Piece], at: Int) -> Int? {
+  claim if result is some(before) { leads_into(pieces, before, at) }
+
   if neighbor(pieces, at, -1) is some(before) and is_narration(pieces[before]) { return before }
   above = try pieces[..at].find_last_where(piece => is_printed(piece))
   if is_narration(pieces[above]) and ends_in_colon(pieces[above]) { above } else { none }

@@ -1,9 +1,11 @@
 // Puts the steps together: a chapter goes in, and each piece of it comes out with its voice.
-import ./cast { Cast }
+import ./cast { Cast, Id }
 import ./clues
 import ./layout
 import ./pieces { Piece }
 import ./speakers { Verdict }
+import ./tags
+import ./tokens
 
 pub data Cue { piece: Piece, verdict: Verdict }
 
@@ -20,6 +22,26 @@ pub fn make(chapter: Str, cast: Cast, style: layout.Style? = none) -> List<Cue> 
     every at in 1..result.size {
       if result[at - 1].piece.kind is :label(voice) and result[at].piece.kind is :speech(_) {
         result[at].verdict.voice == voice
+      }
+    }
+  }
+
+  // Each verdict keeps the rules, given the clues that were found.
+  claim if succeeds and clues.gather(result.map(cue => cue.piece), cast) returns passages {
+    every at in 0..result.size {
+      speakers.is_sound(passages, result.map(cue => cue.verdict), at)
+        and speakers.follows_tag(passages[at], result[at].verdict)
+    }
+  }
+
+  // The plainest tags are found as well as followed, as in: “Go,” said Ada.
+  claim if succeeds {
+    every at in 0..result.size {
+      if clues.awaits_tag(result.map(cue => cue.piece), at)
+          and tokens.split(result[at + 1].piece.text, cast) returns after {
+        every id: Id {
+          if tags.is_plain_tag(after, id) { result[at].verdict.voice == :member(id) }
+        }
       }
     }
   }
@@ -42,5 +64,7 @@ pub fn make(chapter: Str, cast: Cast, style: layout.Style? = none) -> List<Cue> 
   verdicts = speakers.assign(clues.gather(found, cast), cast)
   var cues = List<Cue>()
   for at, piece in found { cues.push(Cue { piece, verdict: verdicts[at] }) }
+  prove cues.map(cue => cue.piece) == found
+  prove cues.map(cue => cue.verdict) == verdicts
   cues
 }

@@ -80,14 +80,31 @@ spec fn has_evidence(
   }
 }
 
+// Whether a verdict follows the author, where a whole speech has a tag that names someone.
+pub spec fn follows_tag(passage: Passage, verdict: Verdict) -> Bool {
+  :speech(speech) = passage else return true
+  tag = speech.tag else return true
+  if speech.label is not none or speech.flaw is some(:no_opening_mark | :no_closing_mark) {
+    return true
+  }
+
+  match tag.subject {
+    :member(id) => verdict.voice == :member(id) and verdict.reason == :tag(tag.words)
+    :other => verdict.voice is :unknown
+    :pronoun(_) => true
+  }
+}
+
 // Returns a verdict for each passage.
 pub fn assign(passages: [Passage], people: Cast) -> List<Verdict> {
   claim result.size == passages.size
   claim every at in 0..passages.size { is_sound(passages, result, at) }
+  claim every at in 0..passages.size { follows_tag(passages[at], result[at]) }
 
   var verdicts = List<Verdict>(), talk = Exchange()
   for at, passage in passages {
     invariant every done in 0..at { is_sound(passages, verdicts, done) }
+    invariant every done in 0..at { follows_tag(passages[done], verdicts[done]) }
     invariant every turn in talk.turns {
       is_same_scene(passages, turn.at, at)
         and (turn.speaker is not some(id) or verdicts[turn.at].voice == :member(id))

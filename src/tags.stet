@@ -1,7 +1,7 @@
 // Finds speech tags, such as "said Ada", and the actions that stand in for them.
 import unicode
 import ./actions
-import ./cast { Cast }
+import ./cast { Cast, Id }
 import ./english
 import ./letters
 import ./tokens { Company, Subject, Token }
@@ -24,7 +24,50 @@ pub data Tags {
 // A tag, and the position of the token after it.
 data Found { tag: Tag, end: Int }
 
+// Whether narration begins with the plainest of tags for `id`, as in "said Ada" or "Ada asked".
+pub spec fn is_plain_tag(all: [Token], id: Id) -> Bool {
+  [first, second, ..] = all else return false
+  is_shared = all.size > 2 and all[2].word.key == "and"
+  (is_name_of(first, id) and is_plain_verb(second))
+    or (is_plain_verb(first) and is_name_of(second, id) and not is_shared)
+}
+
+spec fn is_name_of(token: Token, id: Id) -> Bool {
+  token.word.kind is :word and token.owners == [id]
+}
+
+spec fn is_plain_verb(token: Token) -> Bool {
+  token.word.kind is :word
+    and token.owners.size == 0
+    and (token.word.key == "said" or token.word.key == "asked" or token.word.key == "replied")
+}
+
+// The build works this out, since a proof can't look inside the word lists.
+const knows_plain_verbs = is_only_verb("said") and is_only_verb("asked") and is_only_verb("replied")
+
+fn is_only_verb(key: Str) -> Bool {
+  english.speech_verbs.has(key) and not english.fillers.has(key)
+}
+
+proof fn reads_as_verb(token: Token) {
+  claim if is_plain_verb(token) {
+    is_verb(token) and not token.is_adverb() and not token.word.key.ends_with("ing")
+  }
+
+  prove knows_plain_verbs
+  prove is_only_verb("said") and is_only_verb("asked") and is_only_verb("replied")
+}
+
 pub fn find(narration: Str, people: Cast, speech_before: Str?, has_speech_after: Bool) -> Tags {
+  // A plain tag after a comma is always found.
+  claim if speech_before is some(speech)
+      and ends_in_comma(speech)
+      and tokens.split(narration, people) returns all {
+    every id: Id {
+      if is_plain_tag(all, id) { result.closing?.subject == :member(id) }
+    }
+  }
+
   all = tokens.split(narration, people)
   closing = if speech_before is some(speech) {
     closing_tag(narration, all, speech, has_speech_after)
@@ -74,6 +117,10 @@ fn action(narration: Str, sentence: [Token]) -> Tag {
 }
 
 fn closing_tag(narration: Str, all: [Token], speech: Str, has_speech_after: Bool) -> Found? {
+  claim every id: Id {
+    if ends_in_comma(speech) and is_plain_tag(all, id) { result?.tag.subject == :member(id) }
+  }
+
   start = try all.find_where(token => not token.is_punctuation())
   sentence = tokens.first_sentence(all[start..])
   is_tied = ends_in_comma(speech) or not all[start].word.is_capitalized
@@ -97,7 +144,7 @@ pub fn begins_with_tag(clause: [Token]) -> Bool {
   tokens.is_somebody(clause[..last + 1])
 }
 
-fn ends_in_comma(speech: Str) -> Bool {
+pub fn ends_in_comma(speech: Str) -> Bool {
   unicode
     .trim_where(
       speech.trim_end_chars(letters.emphasis),
@@ -108,6 +155,15 @@ fn ends_in_comma(speech: Str) -> Bool {
 
 // Reads narration that carries on the speech's own sentence. Returns the tag's subject and size.
 fn tied_tag(sentence: [Token]) -> (Subject, Int)? {
+  claim every id: Id {
+    if is_plain_tag(sentence, id) { result?.0 == :member(id) }
+  }
+
+  proof if sentence.size >= 2 {
+    reads_as_verb(sentence[0])
+    reads_as_verb(sentence[1])
+  }
+
   clause = sentence[..sentence.find_where(token => token.is_punctuation()) else sentence.size]
   if is_inverted(clause) { return (clause[1].subject(), 2) }
 
