@@ -9,12 +9,23 @@ pub const opener = "[["
 // `size` includes the space between the label and its quotation.
 pub data Label { voice: Voice, size: Int }
 
+// Whether some text is one label, with nothing after it but whitespace.
+pub spec fn is_label(text: [u8]) -> Bool {
+  close = text.find_bytes("]]") else return false
+  text.starts_with("[[") and utf8_chars(text[close + 2..]).all(code => letters.is_space_code(code))
+}
+
 // Reads the label that `text` begins with. A label that can't be followed is refused, since an
 // editor who isn't told will think that the line is corrected.
 pub fn parse(text: Str, cast: Cast, line: Int) -> Label {
+  require text.starts_with(opener)
+  claim if succeeds {
+    0 <= result.size <= text.size and is_label(text.bytes[..result.size])
+  }
+
   (name, some(after)) = text.trim_prefix(opener).cut_text("]]")
     else fail Mistake { line, message: "a label begins with [[ but doesn't end with ]]" }
-  quotation = unicode.split_prefix_where(after, c => c.is_space()).1
+  quotation = after[letters.leading_space(after)..]
   if not (letters.first_char(quotation) is some(c) and letters.is_quotation_mark(c)) {
     fail Mistake { line, message: "[[{name}]] has to be just before an opening quotation mark" }
   }
@@ -47,9 +58,11 @@ pub fn removed(text: Str) -> Text {
   kept + rest
 }
 
-// `line` is where the quotation begins.
-pub fn refuse_inside(quoted: Str, line: Int) {
-  (before, some(_)) = quoted.cut_text(opener) else return
+// Refuses a label in text that's to be printed, which begins on `line`. Only a quotation hides one.
+pub fn refuse_inside(text: Str, line: Int) {
+  claim fails == text.contains("[[")
+
+  (before, some(_)) = text.cut_text(opener) else return
   fail Mistake {
     line: line + before.count("\n"),
     message: "a label is inside a quotation; put it before the opening mark, or add a missing closing mark",

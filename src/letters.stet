@@ -30,3 +30,28 @@ pub fn is_blank(text: Str) -> Bool {
 pub fn starts_in_lower_case(text: Str) -> Bool {
   first_char(text) is some(c) and unicode.is_lower(c)
 }
+
+// Unicode's White_Space, for claims.
+pub spec fn is_space_code(code: Int) -> Bool {
+  code is 9..=13 | 32 | 0x85 | 0xa0 | 0x1680 | 0x2000..=0x200a | 0x2028 | 0x2029 | 0x202f | 0x205f
+    | 0x3000
+}
+
+// Returns the size of the whitespace that `text` begins with.
+pub fn leading_space(text: Str) -> Int {
+  claim 0 <= result <= text.size
+    and utf8_chars(text.bytes[..result]).all(code => is_space_code(code))
+
+  var size = 0, rest = text
+  while rest.next_char() is some(c) and c.is_space() {
+    invariant 0 <= size <= text.size and rest == text.bytes[size..] and text.is_boundary(size)
+    invariant utf8_chars(text.bytes[..size]).all(code => is_space_code(code))
+
+    next = text.size - rest.size
+    proof utf8_chars_cut(text.bytes[..next], size)
+    prove utf8_chars(text.bytes[size..next]) == [Int(c)]
+    size = next
+  }
+
+  size
+}

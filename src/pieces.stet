@@ -35,12 +35,40 @@ data Span { kind: Kind, start: Int, end: Int }
 // These stay with the speech that they touch, so that the narrator isn't handed a lone full stop.
 const trailing_marks = ascii_set("*_.,")
 
+// Whether each label is a piece to itself, and has a speech straight after it.
+pub spec fn has_whole_labels(pieces: [Piece]) -> Bool {
+  every at, piece in pieces {
+    if piece.kind is :label(_) {
+      labels.is_label(piece.text) and pieces.get(at + 1)?.kind is some(:speech(_))
+    }
+  }
+}
+
+spec fn has_whole_label_spans(text: [u8], spans: [Span]) -> Bool {
+  every at, span in spans {
+    if span.kind is :label(_) {
+      0 <= span.start <= span.end <= text.size
+        and labels.is_label(text[span.start..span.end])
+        and at + 1 < spans.size
+        and spans[at + 1].kind is :speech(_)
+        and spans[at + 1].start == span.end
+    }
+  }
+}
+
 pub fn split(blocks: [Block], cast: Cast) -> List<Piece> {
   from blocks
 
   // The pieces hold all the text of the blocks, in order.
   claim if succeeds {
     result.flat_map(piece => piece.text.bytes) == blocks.flat_map(block => block.text.bytes)
+  }
+
+  claim if succeeds { has_whole_labels(result) }
+
+  // No label is passed over.
+  claim if succeeds {
+    every piece in result { piece.kind is :label(_) or not piece.text.contains("[[") }
   }
 
   var found = List<Piece>(), left_open: Family? = none
@@ -56,7 +84,12 @@ pub fn split(blocks: [Block], cast: Cast) -> List<Piece> {
       none
     }
 
-    found.append(cut(block, paragraph, spans))
+    parts = cut(block, paragraph, spans)
+    for part in parts {
+      if part.kind is not :label(_) { labels.refuse_inside(part.text, part.line) }
+    }
+
+    found.append(parts)
   }
 
   found
@@ -65,9 +98,22 @@ pub fn split(blocks: [Block], cast: Cast) -> List<Piece> {
 // Whatever the spans leave out is narration, so no mistake in finding them can lose a word.
 fn cut(block: Block, paragraph: Int, spans: [Span]) -> List<Piece> {
   claim result.flat_map(piece => piece.text.bytes) == block.text.bytes
+  claim if has_whole_label_spans(block.text, spans) { has_whole_labels(result) }
 
   var found = List<Piece>(), done = 0, line = block.line
-  for span in spans {
+  for at, span in spans {
+    // A label that has just been cut is still waiting for its speech.
+    invariant if has_whole_label_spans(block.text, spans) {
+      if at > 0 and spans[at - 1].kind is :label(_) {
+        found.size > 0
+          and has_whole_labels(found[..found.size - 1])
+          and labels.is_label(found[found.size - 1].text)
+          and done == spans[at - 1].end
+      } else {
+        has_whole_labels(found)
+      }
+    }
+
     before = block.text[done..span.start]
     if not before.is_empty() {
       found.push(Piece { kind: :narration, text: before, line, paragraph })
@@ -90,6 +136,8 @@ fn cut(block: Block, paragraph: Int, spans: [Span]) -> List<Piece> {
 }
 
 fn find_spans(block: Block, left_open: Family?, cast: Cast) -> List<Span> {
+  claim if succeeds { has_whole_label_spans(block.text, result) }
+
   text = block.text
   var spans = List<Span>(), done = 0, line = block.line
   for (at, c) in unicode.char_indices(text) {
@@ -117,7 +165,6 @@ fn find_spans(block: Block, left_open: Family?, cast: Cast) -> List<Span> {
 
       extent = marks.extent(text, mark_start, family, setting, cast)
       quoted = text[mark_start..extent.end]
-      labels.refuse_inside(quoted, line + text[at..mark_start].count("\n"))
       after = text[extent.end..]
       is_tagged = starts_sentence
         and not ends_like_speech(inside(quoted))

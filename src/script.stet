@@ -1,6 +1,7 @@
 // Puts the steps together: a chapter goes in, and each piece of it comes out with its voice.
 import ./cast { Cast, Id }
 import ./clues
+import ./labels
 import ./layout
 import ./pieces { Piece }
 import ./speakers { Verdict }
@@ -17,11 +18,24 @@ pub fn make(chapter: Str, cast: Cast, style: layout.Style? = none) -> List<Cue> 
     result.flat_map(cue => cue.piece.text.bytes) == chapter.bytes
   }
 
-  // A speech goes to the voice in the label before it.
+  // Every [[ begins a label, and a label's cue has none of the chapter's words.
   claim if succeeds {
-    every at in 1..result.size {
-      if result[at - 1].piece.kind is :label(voice) and result[at].piece.kind is :speech(_) {
-        result[at].verdict.voice == voice
+    every cue in result {
+      if cue.piece.kind is :label(_) {
+        labels.is_label(cue.piece.text)
+      } else {
+        not cue.piece.text.contains("[[")
+      }
+    }
+  }
+
+  // A label always has a speech after it, which goes to the label's voice.
+  claim if succeeds {
+    every at in 0..result.size {
+      if result[at].piece.kind is :label(voice) {
+        at + 1 < result.size
+          and result[at + 1].piece.kind is :speech(_)
+          and result[at + 1].verdict == Verdict { voice, reason: :editor }
       }
     }
   }

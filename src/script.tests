@@ -61,6 +61,7 @@ test "a label that can't be followed is refused" {
 }
 
 expect voices(["It was\nlate and [[Bola]] “Go.”"]) fails Mistake { line: 2, .. }
+expect voices(["It was\nlate. “Go and\ntell [[Ada]] now.”"]) fails Mistake { line: 3, .. }
 
 test "a tag names the speaker" {
   paragraph = each(
