@@ -61,7 +61,7 @@ These are the conventions of fiction, and an author can break them, so read the 
 ## How it's checked
 Proved, for every chapter that gets a script:
 - The pieces that the chapter is cut into, labels included, hold all of its text once and in order.
-- No label is passed over: every `[[` begins one, a speech always follows it, and that speech goes to the label's voice.
+- No label is passed over: every `[[` begins one, a speech always follows it, and that speech goes to the label's voice. So do the paragraphs that were found to continue it.
 - A tag that was found is followed: an unlabeled speech with both its marks goes to the character whom its tag names, or is unknown if the tag names somebody else.
 - The plainest tags are always found: *said Ada* or *Ada said*, or the same with *asked* or *replied*, after a speech that ends in a comma and has no narration leading into it.
 - Turn-taking only looks back at speeches in the same scene, and repeats a voice from one of them.

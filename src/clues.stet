@@ -40,14 +40,54 @@ pub type Passage =
   | scene_break
   | aside  // a label, or narration beside a speech
 
-// Whether a passage keeps its piece's scene break, or the label that's before it.
+// Whether a passage is of its piece's kind, and keeps the label that's before it.
 pub spec fn is_faithful(pieces: [Piece], at: Int, passage: Passage) -> Bool {
-  match pieces.get(at)?.kind {
-    some(:scene_break) => passage is :scene_break
-    some(:speech(_)) if pieces.get(at - 1)?.kind is some(:label(voice)) =>
+  piece = pieces.get(at) else return false
+  match piece.kind {
+    :scene_break => passage is :scene_break
+    :speech(_) if pieces.get(at - 1)?.kind is some(:label(voice)) =>
       passage is :speech(speech) and speech.label == voice
+    :speech(_) =>
+      passage is :continuation(_) or (passage is :speech(speech) and speech.label is none)
+    :narration if is_indent(pieces, at) => passage is :aside
+    :narration | :label(_) => passage is :interlude(_) | :aside
+  }
+}
+
+// Whether the speech at `start` is the latest before `at`, with no scene break or paragraph of
+// narration since.
+pub spec fn is_latest_speech(passages: [Passage], start: Int, at: Int) -> Bool {
+  0 <= start < at <= passages.size
+    and passages[start] is :speech(_)
+    and every between in start + 1..at { passages[between] is :continuation(_) | :aside }
+}
+
+// Whether a passage that carries on from an earlier speech carries on from the latest.
+pub spec fn is_well_linked(passages: [Passage], at: Int) -> Bool {
+  match passages.get(at) {
+    some(:continuation(start)) => is_latest_speech(passages, start, at)
+    some(:speech(speech)) =>
+      speech.follows is not some(link) or is_latest_speech(passages, link.at, at)
     else => true
   }
+}
+
+// Whether the pieces after `first`, as far as `last`, are only the paragraphs that continue it.
+pub spec fn is_one_speech(pieces: [Piece], first: Int, last: Int) -> Bool {
+  0 <= first < last < pieces.size
+    and pieces[first].kind is :speech(_)
+    and is_continued(pieces[last])
+    and every between in first + 1..last {
+      is_continued(pieces[between]) or is_indent(pieces, between)
+    }
+}
+
+// Narration before a quotation that continues a speech, which can only be blank.
+spec fn is_indent(pieces: [Piece], at: Int) -> Bool {
+  0 <= at < pieces.size - 1
+    and pieces[at].kind is :narration
+    and is_continued(pieces[at + 1])
+    and pieces[at].paragraph == pieces[at + 1].paragraph
 }
 
 // Whether a whole speech ends in a comma and has narration after it, with no label or narration
@@ -80,6 +120,16 @@ pub spec fn is_tagged_for(speech: Speech, id: Id) -> Bool {
 pub fn gather(pieces: [Piece], people: Cast) -> List<Passage> {
   claim result.size == pieces.size
   claim every at in 0..pieces.size { is_faithful(pieces, at, result[at]) }
+  claim every at in 0..pieces.size { is_well_linked(result, at) }
+  claim every first in 0..pieces.size {
+    every last in first + 1..pieces.size {
+      if is_one_speech(pieces, first, last) {
+        result[last] is :continuation(start)
+          and (start == first or result[first] is :continuation(earlier) and earlier == start)
+      }
+    }
+  }
+
   claim every at in 0..pieces.size {
     if awaits_tag(pieces, at) and tokens.split(pieces[at + 1].text, people) returns after {
       every id: Id {
@@ -92,6 +142,18 @@ pub fn gather(pieces: [Piece], people: Cast) -> List<Passage> {
 
   var passages = List<Passage>(), latest: Int? = none
   for at, piece in pieces {
+    invariant every done in 0..at { is_faithful(pieces, done, passages[done]) }
+    invariant every done in 0..at { is_well_linked(passages, done) }
+    invariant if latest is some(start) { is_latest_speech(passages, start, at) }
+    invariant every first in 0..at {
+      if pieces[first].kind is :speech(_) and every between in first + 1..at {
+        is_continued(pieces[between]) or is_indent(pieces, between)
+      } {
+        latest is some(start)
+          and (start == first or passages[first] is :continuation(earlier) and earlier == start)
+      }
+    }
+
     match piece.kind {
       :speech(_) if latest is some(start) and is_continuation(pieces, at) =>
         passages.push(:continuation(start))
@@ -103,8 +165,10 @@ pub fn gather(pieces: [Piece], people: Cast) -> List<Passage> {
         passages.push(:scene_break)
         latest = none
       }
-      :narration if neighbor(pieces, at, -1) is none and neighbor(pieces, at, 1) is none =>
+      :narration if neighbor(pieces, at, -1) is none and neighbor(pieces, at, 1) is none => {
         passages.push(:interlude(tags_in(pieces, at, people).company))
+        latest = none
+      }
       :narration | :label(_) => passages.push(:aside)
     }
   }
@@ -113,6 +177,8 @@ pub fn gather(pieces: [Piece], people: Cast) -> List<Passage> {
 }
 
 fn read_speech(pieces: [Piece], at: Int, latest: Int?, people: Cast) -> Speech {
+  claim is_faithful(pieces, at, :speech(result)) or pieces.get(at)?.kind is not some(:speech(_))
+  claim if result.follows is some(link) { latest == link.at }
   claim if awaits_tag(pieces, at) and tokens.split(pieces[at + 1].text, people) returns after {
     every id: Id {
       if tags.is_plain_tag(after, id) { is_tagged_for(result, id) }

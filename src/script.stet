@@ -40,6 +40,17 @@ pub fn make(chapter: Str, cast: Cast, style: layout.Style? = none) -> List<Cue> 
     }
   }
 
+  // The paragraphs that continue a speech have its voice, so they keep its label too.
+  claim if succeeds {
+    every first in 0..result.size {
+      every last in first + 1..result.size {
+        if clues.is_one_speech(result.map(cue => cue.piece), first, last) {
+          result[last].verdict.voice == result[first].verdict.voice
+        }
+      }
+    }
+  }
+
   // Each verdict keeps the rules, given the clues that were found.
   claim if succeeds and clues.gather(result.map(cue => cue.piece), cast) returns passages {
     every at in 0..result.size {

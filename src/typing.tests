@@ -188,6 +188,32 @@ test "a title stays narration in any marks, and the next speech keeps its tag" (
   }
 }
 
+test "a label covers its speech to the end, whatever the clues say" (marks: Marks) {
+  if marks is :emphasized { return }
+  for _ in 0..20 {
+    (label, voice) = sim.one_of([
+      ("Tunde", "Tunde"),
+      ("dr okafor", "Ada"),
+      ("narrator", "narrator"),
+      ("unknown", "unknown"),
+    ])
+    lead = opening_turns() + one_of(["", "Emeka said, ", "Emeka sat. ", "Emeka said:\n\n"])
+    var parts = List<Text>()
+    for _ in 0..=Sim.below(4) {
+      parts.push("<" + one_of(["Go.", "Tunde, Ada, come.", "I’m late.", "Go to the boys’ room."]))
+    }
+
+    speech = in_marks(parts.join(one_of(["\n\n", "\n\n    "])) + " Now,>", marks)
+    chapter = "{lead}[[{label}]] {speech} said Emeka."
+    cues = script.make(chapter, people)
+    start = cues.find_where(cue => cue.piece.kind is :label(_)) else panic("the label was found")
+    read = cues[start + 1..cues.size - 1].filter(cue => not cue.piece.text.is_blank())
+    expect (chapter, read.map(cue => copy people.name_of(cue.verdict.voice)))
+      == (chapter, List.filled(parts.size, copy voice))
+    expect cues[cues.size - 1].piece.text == " said Emeka."
+  }
+}
+
 // Scenes are made of these, so that a speech meets every kind of clue on either side.
 table Scrap  | text: Str {
   paragraph  | "\n\n"
