@@ -32,6 +32,7 @@ pub fn Exchange.extend(edit self, more: Turn) {
   edit turn = @turns.last() else panic("a turn is added before it's extended")
   turn.company.add(more.company)
   turn.called = more.called else turn.called
+  turn.is_outsider = turn.is_outsider or more.is_outsider
 }
 
 pub fn Exchange.pair(self) -> Pair? {

@@ -438,3 +438,10 @@ test "an unknown label brings in a third person, even partway through a paragrap
   expect last(["“Well.” It rained. [[unknown]] “Hello.”", two_turns, "“Three.”"])
     == "unknown: more than two people could be speaking"
 }
+
+test "a stranger's tag brings in a third person, even partway through a paragraph" {
+  stranger = "“Well.” It rained. “Hello,” said Bola."
+  expect last([stranger, two_turns, "“Three.”"])
+    == "unknown: more than two people could be speaking"
+  expect voices(["“One,” said Ada.", stranger, "“Two,” she said."]) == "Ada unknown unknown unknown"
+}
