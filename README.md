@@ -64,8 +64,12 @@ Proved, for every chapter that gets a script:
 - No label is passed over: every `[[` begins one, a speech always follows it, and that speech goes to the label's voice. So do the paragraphs that were found to continue it.
 - A tag that was found is followed: an unlabeled speech with both its marks goes to the character whom its tag names, or is unknown if the tag names somebody else.
 - The plainest tags are always found: *said Ada* or *Ada said*, or the same with *asked* or *replied*, after a speech that ends in a comma and has no narration leading into it.
-- Turn-taking only looks back at speeches in the same scene, and repeats a voice from one of them.
-- A character only gets a speech with one of the reasons above. A tag or an action has to name that character. For the last two clues, which character they pick is only tested.
+- A character only gets a speech for one of the reasons above, and every speech or paragraph that the reason looks back at is in the same scene.
+  - A tag or an action has to name that character.
+  - Turn-taking gives the voice of the last turn but one. No third person has spoken in the last four turns, or been named in the last two or the present one.
+  - Whoever answers was called in the last turn, by somebody else, and no other character has been named since that turn began.
+  - A speech that calls someone goes to the only other person nearby.
+  - *She* or *he* goes to a character who is nearby and listed with it, when everyone else there is listed with the other.
 - Unless a label or a tag says so, a speech never goes to someone whom it was found to address.
 
 Only tested, by examples and on generated chapters:

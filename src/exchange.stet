@@ -20,6 +20,10 @@ pub type Exchange { pub readonly turns: List<Turn> = [] }
 // Two people have just spoken in turn, and `next` spoke first.
 pub data Pair { next: Id, next_spoke_at: Int, last: Id, last_spoke_at: Int }
 
+pub spec fn Pair.holds(self, company: Company) -> Bool {
+  not company.has_outsider and every id in company.members { id == @next or id == @last }
+}
+
 pub fn Exchange.new() -> Exchange { Exchange {} }
 
 pub fn Exchange.add(edit self, take turn: Turn) {
@@ -44,6 +48,16 @@ pub fn Exchange.pair(self) -> Pair? {
 
 // Whether a third person has spoken lately, or has come into the pair's paragraphs or this one.
 pub fn Exchange.is_crowded(self, pair: Pair, here: Company) -> Bool {
+  require @turns.size >= 2
+  claim result
+    == not (pair.holds(here)
+      and pair.holds(@turns[@turns.size - 1].company)
+      and pair.holds(@turns[@turns.size - 2].company)
+      and every turn in @turns {
+        not turn.is_outsider
+          and (turn.speaker is not some(id) or id == pair.next or id == pair.last)
+      })
+
   two = [pair.next, pair.last]
   @turns.any(turn => turn.is_outsider or (turn.speaker is some(id) and not two.has(id)))
     or @turns.last_items(2).any(turn => not turn.company.is_within(two))
@@ -52,6 +66,15 @@ pub fn Exchange.is_crowded(self, pair: Pair, here: Company) -> Bool {
 
 // Returns everyone who has spoken or been named lately, along with those who are `here`.
 pub fn Exchange.everyone(self, here: Company) -> Company {
+  claim every id: Id {
+    result.members.has(id)
+      == (here.members.has(id)
+        or any turn in @turns { turn.speaker == id or turn.company.members.has(id) })
+  }
+
+  claim result.has_outsider
+    == (here.has_outsider or any turn in @turns { turn.is_outsider or turn.company.has_outsider })
+
   var all = copy here
   for turn in @turns {
     all.add(turn.company)

@@ -1,7 +1,10 @@
 // Weighs the clues, and decides who speaks.
+part proofs/speakers
+
 import ./cast { Cast, Id, Pronoun, Voice }
 import ./clues { Flaw, Passage, Speech }
 import ./exchange { Exchange, Turn }
+import ./nearby { is_same_scene }
 import ./tokens { Company, Subject }
 
 // Each Text is the author's words, and each Int is the position of an earlier speech.
@@ -25,57 +28,55 @@ pub type Reason =
 
 pub data Verdict { voice: Voice, reason: Reason }
 
-// Whether a passage comes before another, with no scene break from the one to the other.
-pub spec fn is_same_scene(passages: [Passage], earlier: Int, at: Int) -> Bool {
-  0 <= earlier < at <= passages.size
-    and every between in earlier..at { passages[between] is not :scene_break }
-}
-
-// The rules that every verdict keeps.
-pub spec fn is_sound(passages: [Passage], verdicts: [Verdict], at: Int) -> Bool {
-  if not 0 <= at < min(passages.size, verdicts.size) { return false }
-  verdict = verdicts[at]
-  match passages[at] {
+// The rules that every verdict keeps. It's for the passage after those that `before` is for.
+pub spec fn is_sound(
+  passages: [Passage],
+  before: [Verdict],
+  verdict: Verdict,
+  people: Cast,
+) -> Bool {
+  passage = passages.get(before.size) else return false
+  match passage {
     :speech(speech) => {
       // The editor's label always wins.
       if speech.label is some(voice) { return verdict.voice == voice and verdict.reason is :editor }
 
       :member(id) = verdict.voice
         else return verdict.voice is :unknown and verdict.reason is not :turn_taking(_, _)
-      has_evidence(passages, verdicts, at, speech, id)
+      has_evidence(passages, before, speech, id, verdict.reason, people)
         // Only the author can say that somebody is addressing themselves.
-        and (verdict.reason is :tag(_) or not speech.addresses(id))
+        and (verdict.reason is :tag(_) or not speech.addressed.company.members.has(id))
     }
-    :continuation(start) =>
-      0 <= start < at and verdict.voice == verdicts[start].voice and verdict.reason is :continues(_)
+    :continuation(start) => is_same_scene(passages, start, before.size)
+      and verdict.voice == before[start].voice
+      and verdict.reason == :continues(start)
     :interlude(_) | :scene_break | :aside =>
       verdict.voice is :narrator and verdict.reason is :narration
   }
 }
 
-// Whether the reason for giving a speech to `id` is borne out by the clues.
+// Whether the reason for giving a speech to `id` is borne out by the clues of its own scene.
 spec fn has_evidence(
   passages: [Passage],
-  verdicts: [Verdict],
-  at: Int,
+  before: [Verdict],
   speech: Speech,
   id: Id,
+  reason: Reason,
+  people: Cast,
 ) -> Bool {
-  if not 0 <= at < verdicts.size { return false }
-  match verdicts[at].reason {
+  match reason {
     :tag(_) => speech.tag?.subject == :member(id)
     :action(_) => speech.action?.subject == :member(id)
-    :same_paragraph(earlier) =>
-      speech.follows?.at == earlier and 0 <= earlier < at and verdicts[earlier].voice == :member(id)
-    :turn_taking(earlier, latest) => is_same_scene(passages, earlier, at)
-      and is_same_scene(passages, latest, at)
-      and verdicts[earlier].voice == :member(id)
-      and verdicts[latest].voice is :member(other)
-      and other != id
-    :answers(earlier) => is_same_scene(passages, earlier, at)
-    :speaks_to(hearer) => speech.addressed.called == hearer
-    :pronoun(pronoun) =>
-      speech.tag?.subject == :pronoun(pronoun) or speech.action?.subject == :pronoun(pronoun)
+    :same_paragraph(earlier) => speech.follows?.at == earlier
+      and is_same_scene(passages, earlier, before.size)
+      and before[earlier].voice == :member(id)
+    :turn_taking(earlier, latest) => nearby.has_turn(passages, before, id, earlier, latest)
+    :answers(latest) => nearby.is_awaited(passages, before, id, latest)
+    :speaks_to(hearer) =>
+      speech.addressed.called == hearer and nearby.is_only_other(passages, before, id, hearer)
+    :pronoun(pronoun) => (speech.tag?.subject == :pronoun(pronoun)
+        or speech.action?.subject == :pronoun(pronoun))
+      and nearby.is_only_one(passages, before, id, pronoun, people)
     else => false
   }
 }
@@ -97,45 +98,76 @@ pub spec fn follows_tag(passage: Passage, verdict: Verdict) -> Bool {
 
 // Returns a verdict for each passage.
 pub fn assign(passages: [Passage], people: Cast) -> List<Verdict> {
+  proved require every at in 0..passages.size { clues.is_well_linked(passages, at) }
   claim result.size == passages.size
-  claim every at in 0..passages.size { is_sound(passages, result, at) }
+  claim every at in 0..passages.size { is_sound(passages, result[..at], result[at], people) }
   claim every at in 0..passages.size { follows_tag(passages[at], result[at]) }
 
   var verdicts = List<Verdict>(), talk = Exchange()
-  for at, passage in passages {
-    invariant every done in 0..at { is_sound(passages, verdicts, done) }
+  for at in 0..passages.size {
+    invariant every done in 0..at { is_sound(passages, verdicts[..done], verdicts[done], people) }
     invariant every done in 0..at { follows_tag(passages[done], verdicts[done]) }
-    invariant every turn in talk.turns {
-      is_same_scene(passages, turn.at, at)
-        and (turn.speaker is not some(id) or verdicts[turn.at].voice == :member(id))
-    }
+    invariant remembers(talk.turns, passages, verdicts)
 
-    verdict = match passage {
-      :speech(speech) =>
-        stated(speech) else carried(speech, verdicts, people) else inferred(speech, talk, people)
-      :continuation(start) => Verdict { voice: verdicts[start].voice, reason: :continues(start) }
-      :interlude(_) | :scene_break | :aside => Verdict { voice: :narrator, reason: :narration }
-    }
-
-    match passage {
-      :speech(speech) => {
-        turn = turn_of(speech, at, verdict)
-
-        // A label that doesn't name a character doesn't say that the speaker is the same.
-        is_same_turn = speech.follows is some(link)
-          and verdicts[link.at].voice == verdict.voice
-          and speech.label is not some(:unknown | :narrator)
-        if is_same_turn { talk.extend(turn) } else { talk.add(turn) }
-      }
-      :interlude(company) => talk.add(Turn { at, speaker: none, company })
-      :scene_break => talk = Exchange()
-      :continuation(_) | :aside => {}
-    }
-
+    verdict = decide(passages, verdicts, talk, people)
+    remember(edit talk, passages, verdicts, verdict)
     verdicts.push(verdict)
   }
 
   verdicts
+}
+
+// Returns the verdict on the passage that comes after `before`.
+fn decide(passages: [Passage], before: [Verdict], talk: Exchange, people: Cast) -> Verdict {
+  proved require before.size < passages.size and clues.is_well_linked(passages, before.size)
+  proved require remembers(talk.turns, passages, before)
+  claim is_sound(passages, before, result, people)
+  claim follows_tag(passages[before.size], result)
+
+  proof if passages[before.size] is :speech(speech) {
+    here = speech.everyone()
+    pair_has_turn(talk, passages, before, here)
+    awaited_was_called(talk, passages, before, here)
+    everyone_is_nearby(talk, passages, before, here)
+    if speech.addressed.called is some(hearer) {
+      partner_is_only_other(talk, passages, before, here, hearer)
+    }
+
+    pronoun_fits_only_one(talk.everyone(here), passages, before, :she, people)
+    pronoun_fits_only_one(talk.everyone(here), passages, before, :he, people)
+  }
+
+  match passages[before.size] {
+    :speech(speech) =>
+      stated(speech) else carried(speech, before, people) else inferred(speech, talk, people)
+    :continuation(start) => Verdict { voice: before[start].voice, reason: :continues(start) }
+    :interlude(_) | :scene_break | :aside => Verdict { voice: :narrator, reason: :narration }
+  }
+}
+
+// Adds the passage that comes after `before` to the conversation.
+fn remember(edit talk: Exchange, passages: [Passage], before: [Verdict], verdict: Verdict) {
+  proved require before.size < passages.size and clues.is_well_linked(passages, before.size)
+  proved require passages[before.size] is :speech(_) or not nearby.is_outsiders(verdict)
+  proved require passages[before.size] is not :interlude(_) or verdict.voice is :narrator
+  proved require remembers(talk.turns, passages, before)
+  claim remembers(talk.turns, passages, before + [verdict])
+
+  at = before.size
+  match passages[at] {
+    :speech(speech) => {
+      turn = turn_of(speech, at, verdict)
+
+      // A label that doesn't name a character doesn't say that the speaker is the same.
+      is_same_turn = speech.follows is some(link)
+        and before[link.at].voice == verdict.voice
+        and speech.label is not some(:unknown | :narrator)
+      if is_same_turn { talk.extend(turn) } else { talk.add(turn) }
+    }
+    :interlude(company) => talk.add(Turn { at, speaker: none, company })
+    :scene_break => talk = Exchange()
+    :continuation(_) | :aside => {}
+  }
 }
 
 fn turn_of(speech: Speech, at: Int, verdict: Verdict) -> Turn {
@@ -237,9 +269,9 @@ fn pronouns_of(speech: Speech) -> List<Pronoun> {
 }
 
 // Returns the member who is listed with a pronoun, if it can't mean anybody else who is nearby.
-fn only_one(pronoun: Pronoun, nearby: Company, people: Cast) -> Id? {
-  [id] = nearby.members.filter(member => people.may_be(member, pronoun))[..] else return none
-  if not nearby.has_outsider and people.members[id].pronoun == pronoun { id } else { none }
+fn only_one(pronoun: Pronoun, all: Company, people: Cast) -> Id? {
+  [id] = all.members.filter(member => people.may_be(member, pronoun))[..] else return none
+  if not all.has_outsider and people.members[id].pronoun == pronoun { id } else { none }
 }
 
 fn tag_allows(speech: Speech, id: Id, people: Cast) -> Bool {

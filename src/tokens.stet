@@ -15,6 +15,12 @@ pub type Subject =
 pub data Company { members: List<Id> = [], has_outsider: Bool = false }
 
 pub fn Company.add(edit self, more: Company) {
+  claim every id: Id {
+    @members.has(id) == ((old @members).has(id) or more.members.has(id))
+  }
+
+  claim @has_outsider == (old @has_outsider or more.has_outsider)
+
   for id in more.members { @members.push_unique(id) }
   if more.has_outsider { @has_outsider = true }
 }
