@@ -64,6 +64,7 @@ Proved, for every chapter that gets a script:
 - No label is passed over: every `[[` begins one, a speech always follows it, and that speech goes to the label's voice. So do the paragraphs that were found to continue it.
 - A tag that was found is followed: an unlabeled speech with both its marks goes to the character whom its tag names, or is unknown if the tag names somebody else.
 - The plainest tags are always found: *said Ada* or *Ada said*, or the same with *asked* or *replied*, after a speech that ends in a comma and has no narration leading into it.
+- An untagged speech isn't given up on when the clues are clear. If it has both its marks and follows no other speech's narration in its paragraph, it goes to the character whose action is beside it, or with no action to the one whose turn it is. That leaves out a character whom it addresses, and an action that's the last speaker's or has a stranger near it.
 - A character only gets a speech for one of the reasons above, and every speech or paragraph that the reason looks back at is in the same scene.
   - A tag or an action has to name that character.
   - Turn-taking gives the voice of the last turn but one. No third person has spoken in the last four turns, or been named in the last two or the present one.

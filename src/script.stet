@@ -54,8 +54,10 @@ pub fn make(chapter: Str, cast: Cast, style: layout.Style? = none) -> List<Cue> 
   // Each verdict keeps the rules, given the clues that were found.
   claim if succeeds and clues.gather(result.map(cue => cue.piece), cast) returns passages {
     every at in 0..result.size {
-      speakers.is_sound(passages, result.map(cue => cue.verdict)[..at], result[at].verdict, cast)
+      before = result.map(cue => cue.verdict)[..at]
+      speakers.is_sound(passages, before, result[at].verdict, cast)
         and speakers.follows_tag(passages[at], result[at].verdict)
+        and speakers.follows_clues(passages, before, result[at].verdict)
     }
   }
 

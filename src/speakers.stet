@@ -41,8 +41,8 @@ pub spec fn is_sound(
       // The editor's label always wins.
       if speech.label is some(voice) { return verdict.voice == voice and verdict.reason is :editor }
 
-      :member(id) = verdict.voice
-        else return verdict.voice is :unknown and verdict.reason is not :turn_taking(_, _)
+      :member(id) =
+        verdict.voice else return verdict.voice is :unknown and explains_unknown(verdict.reason)
       has_evidence(passages, before, speech, id, verdict.reason, people)
         // Only the author can say that somebody is addressing themselves.
         and (verdict.reason is :tag(_) or not speech.addressed.company.members.has(id))
@@ -53,6 +53,16 @@ pub spec fn is_sound(
     :interlude(_) | :scene_break | :aside =>
       verdict.voice is :narrator and verdict.reason is :narration
   }
+}
+
+spec fn explains_unknown(reason: Reason) -> Bool {
+  reason is :same_paragraph(_)
+    | :rules_out(_)
+    | :crowded
+    | :clues_disagree
+    | :unclear_tag(_)
+    | :flawed(_)
+    | :no_clue
 }
 
 // Whether the reason for giving a speech to `id` is borne out by the clues of its own scene.
@@ -96,17 +106,49 @@ pub spec fn follows_tag(passage: Passage, verdict: Verdict) -> Bool {
   }
 }
 
+// Whether a verdict follows the weaker clues, for a whole speech that has no label or tag and isn't
+// the second in its paragraph. Code that gave up on such speeches would still be sound.
+pub spec fn follows_clues(passages: [Passage], before: [Verdict], verdict: Verdict) -> Bool {
+  some(:speech(speech)) = passages.get(before.size) else return true
+  if speech.label is not none
+      or speech.tag is not none
+      or speech.flaw is not none
+      or speech.follows is not none {
+    return true
+  }
+
+  every id: Id {
+    if not speech.addressed.company.members.has(id)
+        and is_clearly_speaker(passages, before, speech, id) {
+      verdict.voice == :member(id)
+    }
+  }
+}
+
+spec fn is_clearly_speaker(passages: [Passage], before: [Verdict], speech: Speech, id: Id) -> Bool {
+  turns = nearby.turns(passages, before)
+  if speech.action is some(action) {
+    has_just_spoken = turns.last() is some(latest) and before[latest].voice == :member(id)
+    return action.subject == :member(id) and not speech.company.has_outsider and not has_just_spoken
+  }
+
+  [.., earlier, latest] = turns else return false
+  nearby.has_turn(passages, before, id, earlier, latest)
+}
+
 // Returns a verdict for each passage.
 pub fn assign(passages: [Passage], people: Cast) -> List<Verdict> {
   proved require every at in 0..passages.size { clues.is_well_linked(passages, at) }
   claim result.size == passages.size
   claim every at in 0..passages.size { is_sound(passages, result[..at], result[at], people) }
   claim every at in 0..passages.size { follows_tag(passages[at], result[at]) }
+  claim every at in 0..passages.size { follows_clues(passages, result[..at], result[at]) }
 
   var verdicts = List<Verdict>(), talk = Exchange()
   for at in 0..passages.size {
     invariant every done in 0..at { is_sound(passages, verdicts[..done], verdicts[done], people) }
     invariant every done in 0..at { follows_tag(passages[done], verdicts[done]) }
+    invariant every done in 0..at { follows_clues(passages, verdicts[..done], verdicts[done]) }
     invariant remembers(talk.turns, passages, verdicts)
 
     verdict = decide(passages, verdicts, talk, people)
@@ -123,10 +165,12 @@ fn decide(passages: [Passage], before: [Verdict], talk: Exchange, people: Cast) 
   proved require remembers(talk.turns, passages, before)
   claim is_sound(passages, before, result, people)
   claim follows_tag(passages[before.size], result)
+  claim follows_clues(passages, before, result)
 
   proof if passages[before.size] is :speech(speech) {
     here = speech.everyone()
     pair_has_turn(talk, passages, before, here)
+    pair_is_last_two_turns(talk, passages, before)
     awaited_was_called(talk, passages, before, here)
     everyone_is_nearby(talk, passages, before, here)
     if speech.addressed.called is some(hearer) {

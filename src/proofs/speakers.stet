@@ -85,6 +85,25 @@ proof fn turns_hold_who_is_present(
   turns_leave_no_gap(turns, passages, before, first)
 }
 
+proof fn pair_is_last_two_turns(talk: Exchange, passages: [Passage], before: [Verdict]) {
+  require remembers(talk.turns, passages, before)
+  claim if talk.pair() is some(pair) {
+    nearby.turns(passages, before).last() == pair.last_spoke_at
+      and before[pair.last_spoke_at].voice == :member(pair.last)
+  }
+
+  claim if nearby.turns(passages, before) is [.., earlier, latest] {
+    every id: Id {
+      if nearby.has_turn(passages, before, id, earlier, latest) {
+        talk.pair() is some(pair)
+          and pair.next == id
+          and pair.next_spoke_at == earlier
+          and pair.last_spoke_at == latest
+      }
+    }
+  }
+}
+
 proof fn pair_has_turn(talk: Exchange, passages: [Passage], before: [Verdict], here: Company) {
   require remembers(talk.turns, passages, before), before.size < passages.size
   require is_company_of(here, passages[before.size])
