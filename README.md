@@ -60,7 +60,7 @@ These are the conventions of fiction, and an author can break them, so read the 
 
 ## How it's checked
 Proved, for every chapter that gets a script:
-- The pieces that the chapter is cut into, labels included, hold all of its text once and in order.
+- The pieces that the chapter is cut into, labels included, hold all of its text once and in order. The indented lines that are printed have exactly the words of those pieces, in order, without the labels. That no heading looks like such a line is checked on every call.
 - No label is passed over: every `[[` begins one, a speech always follows it, and that speech goes to the label's voice. So do the paragraphs that were found to continue it.
 - A tag that was found is followed: an unlabeled speech with both its marks goes to the character whom its tag names, or is unknown if the tag names somebody else.
 - The plainest tags are always found: *said Ada* or *Ada said*, or the same with *asked* or *replied*, after a speech that ends in a comma and has no narration leading into it.
@@ -75,7 +75,7 @@ Proved, for every chapter that gets a script:
 
 Only tested, by examples and on generated chapters:
 - Finding the quotations, labels, scene breaks, tags, actions and addresses in the prose, and refusing bad labels.
-- That the printed page has every word of the pieces, in order, and leaves out only the labels.
+- That no piece begins in the middle of a word, and that each is printed under its own voice and reason.
 - That a tag counts the same without its comma, and that a speech with a possessive is read the same in single marks as in double ones.
 - That a label which confirms a speaker changes no other speech.
 - That no other clue reaches across a scene break.

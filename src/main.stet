@@ -34,6 +34,15 @@ fn read_text(file: cli.File?) -> Text {
 }
 
 fn run(options: Options) {
+  // What's printed has the words of the chapter's cues.
+  claim if succeeds {
+    any script.make(chapter, _, _) returned cues {
+      (any read_text(file) returned text { file == options.chapter and text == chapter })
+        and io.printed() is some(out)
+        and page.read_out(out) == page.words_of(cues)
+    }
+  }
+
   people = cast.parse(read_text(options.cast)) catch Mistake(e) { fail mistake_in(options.cast, e) }
   chapter = read_text(options.chapter)
   cues = script.make(chapter, people, options.paragraphs) catch e {

@@ -1,4 +1,6 @@
 // Lays a script out for the cast to read.
+part proofs/page
+
 import unicode
 import ./cast { Cast }
 import ./script { Cue }
@@ -7,15 +9,42 @@ import ./speakers { Reason }
 const indent = "    "
 const page_width = 80
 
+// The words on a page's indented lines, which are the ones that the cast reads out.
+pub spec fn read_out(page: [u8]) -> [[u8]] {
+  page.parts('\n').flat_map(line => indented_words(line))
+}
+
+spec fn indented_words(line: [u8]) -> [[u8]] {
+  if line.size > 0 and line[0] == ' ' { line.word_list() } else { [] }
+}
+
+// The words of the cues, leaving out the labels.
+pub spec fn words_of(cues: [Cue]) -> [[u8]] {
+  cues.flat_map(cue => if cue.piece.kind is :label(_) {
+    []
+  } else {
+    spaced(cue.piece.text).word_list()
+  })
+}
+
+// The same text, with an ordinary space for any kind of whitespace.
+spec fn spaced(prose: Str) -> [u8] {
+  prose.chars.remaining().flat_map(c => if c.is_space() { " ".bytes } else { "{c}".bytes })
+}
+
 // Only the chapter's own words are indented.
 pub fn text(cues: [Cue], cast: Cast) -> Text {
+  claim read_out(result) == words_of(cues)
+
   var page = "", paragraph: Int? = none
-  for cue in cues {
+  for at, cue in cues {
+    invariant is_whole_lines(page) and read_out(page) == words_of(cues[..at])
+
     piece = cue.piece
-    words = unicode.words(piece.text)
+    prose = with_plain_spaces(piece.text)
     heading: Text = match piece.kind {
       :label(_) => continue
-      :narration if words.is_empty() => continue
+      :narration if prose.words().count() == 0 => continue
       :narration => "NARRATOR"
       :scene_break => "SCENE BREAK"
       :speech(_) => {
@@ -24,13 +53,36 @@ pub fn text(cues: [Cue], cast: Cast) -> Text {
       }
     }
 
-    if paragraph is some(last) and last != piece.paragraph { page.add("\n") }
+    if paragraph is some(last) and last != piece.paragraph { add_heading(edit page, "") }
     paragraph = piece.paragraph
-    page.add("{heading}\n")
-    add_wrapped(edit page, words)
+    add_heading(edit page, heading)
+    proof words_are_whole(prose)
+    add_wrapped(edit page, prose.words().list())
   }
 
   page
+}
+
+// This is used in place of unicode.words, about which nothing can be proved.
+fn with_plain_spaces(prose: Str) -> Text {
+  claim result == spaced(prose)
+
+  var plain = ""
+  for c in prose.chars {
+    if c.is_space() { plain.push(' ') } else { plain.push_char(c) }
+  }
+
+  plain
+}
+
+fn add_heading(edit page: Text, heading: Str) {
+  require not heading.has('\n') and not heading.starts_with(" ")
+  proved require is_whole_lines(page)
+  claim is_whole_lines(page) and read_out(page) == read_out(old page)
+
+  proof reads_one_more_line(page, heading)
+  page.add(heading)
+  page.push('\n')
 }
 
 pub fn explain(reason: Reason, cues: [Cue], cast: Cast) -> Text {
@@ -66,19 +118,35 @@ pub fn summary(cues: [Cue]) -> Text? {
 }
 
 fn add_wrapped(edit page: Text, words: [Str]) {
-  var column = 0
-  for word in words {
+  proved require is_whole_lines(page) and every word in words { is_word(word) }
+  claim is_whole_lines(page)
+    and read_out(page) == read_out(old page) + words.map(word => word.bytes)
+
+  var line = "", column = 0
+  for at, word in words {
+    invariant is_whole_lines(page) and not line.has('\n') and (line.size == 0 or line[0] == ' ')
+    invariant read_out(page) + line.bytes.word_list()
+      == read_out(old page) + words[..at].map(done => done.bytes)
+
     width = unicode.display_width(word)
-    if column > 0 and column + 1 + width > page_width {
-      page.add("\n")
+    if not line.is_empty() and column + 1 + width > page_width {
+      proof reads_one_more_line(page, line)
+      page.add(line)
+      page.push('\n')
+      line = ""
       column = 0
     }
 
-    space = if column == 0 { indent } else { " " }
-    page.add(space)
-    page.add(word)
+    proof has_one_more_word(line, word)
+    space = if line.is_empty() { indent } else { " " }
+    line.add(space)
+    line.add(word)
     column += space.size + width
   }
 
-  if column > 0 { page.add("\n") }
+  if not line.is_empty() {
+    proof reads_one_more_line(page, line)
+    page.add(line)
+    page.push('\n')
+  }
 }
