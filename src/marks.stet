@@ -142,7 +142,7 @@ fn is_apostrophe(before: Str, after: Str, setting: Setting, people: Cast) -> Boo
 
   // A speech can have any one of the signs of a title, so it takes two to close a quotation.
   clause = clause_after(bare, people)
-  said = unicode.split_prefix_where(before, c => letters.is_quotation_mark(c)).1
+  said = before[before.first_chars(1).size..]
   signs = [
     setting is :after_pause,
     titles.looks_like_one(said),

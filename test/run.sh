@@ -34,6 +34,10 @@ cmp expected printed
 awk 'BEGIN { for (i = 0; i < 200000; i++) printf " "; for (i = 0; i < 100000; i++) printf "\"a\" " }' > padded
 expect_exit 0 timeout 30 "$PROGRAM" "$sample/cast.txt" padded
 
+# So did a speech with a long run of marks before many possessives.
+awk 'BEGIN { printf "‘"; for (i = 0; i < 400000; i++) printf "“"; for (i = 0; i < 100000; i++) printf "boys’ x " }' > possessives
+expect_exit 0 timeout 30 "$PROGRAM" "$sample/cast.txt" possessives
+
 printf '[[Bola]] "Go."\n' > mislabeled
 expect_exit 1 "$PROGRAM" "$sample/cast.txt" mislabeled
 expect_text err "line 1: [[Bola]] isn't in the cast list"
