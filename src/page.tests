@@ -64,6 +64,52 @@ test "every word is printed once and in order, and every label is followed" (scr
     == scraps.count(scrap => scrap is :labeled)
 }
 
+// Each heading of a page as far as its reason, and then the words under it.
+fn passages(page: Str) -> List<Text> {
+  var found = List<Text>()
+  for line in page.lines() {
+    if line.starts_with(" ") {
+      found[found.size - 1].add(" {line.trim()}")
+    } else if not line.is_empty() {
+      found.push("{line.cut(':').0}:")
+    }
+  }
+
+  found
+}
+
+test "each piece is under its own voice, and each unknown line is listed" (scraps: List<Scrap>) {
+  // The start has every kind of clue that the scraps seldom make.
+  chapter = "Ada sat. “Well,” she said. “Go.”\n\nIt rained.\n\n“Emeka!” she said.\n\n“Yes?”\n\n"
+    + "It rained.\n\n“No, Ada.”\n\n"
+    + joined(scraps.filter(scrap => scrap is not :labeled))
+  cues = script.make(chapter, people)
+  var expected = List<Text>(), unknown = List<Text>(), line = 1
+  for cue in cues {
+    said = unicode.words(cue.piece.text).map(word => " {word}").join("")
+    match cue.piece.kind {
+      :speech(_) => {
+        name = people.name_of(cue.verdict.voice).upper_ascii()
+        expected.push("{name}  (line {line}:{said}")
+        if name == "UNKNOWN" { unknown.push_unique("{line}") }
+      }
+      :scene_break => expected.push("SCENE BREAK:{said}")
+      :narration | :label(_) => if not said.is_empty() { expected.push("NARRATOR:{said}") }
+    }
+
+    line += cue.piece.text.count("\n")
+  }
+
+  expect passages(text(cues, people)) == expected
+  listed = (summary(cues) else "").words().map(word => copy word.trim_suffix(","))
+  expect listed.filter(word => word.to_int() is not none) == unknown
+}
+
+test "a name in the cast list can't pass for the chapter's words" (name: Text) {
+  list = cast.parse("{name}: Ada") catch Mistake(_) { return }
+  expect spoken(text(script.make("“Go,” said Ada.", list), list)) == "    “Go,”\n    said Ada."
+}
+
 test "any text at all is printed whole" (chapter: Text) {
   page = printed(chapter) catch Mistake(_) {
     expect chapter.contains("[[")
@@ -90,6 +136,20 @@ test "nothing before a scene break changes who speaks after it" (
 ) {
   after = "“Six.”\n\n{scene(second)}"
   expect voices("{scene(first)}\n\n***\n\n{after}") == voices(scene(first)) + voices(after)
+}
+
+test "no clue that ends a scene reaches the first speech of the next" {
+  ending = each(
+    "“One,” said Ada.\n\n“Two,” said Emeka.",
+    "“Emeka, come,” said Ada.",
+    "Ada said, “One.",
+    "Ada said:",
+    "Ada sat down.",
+    "[[Ada]] “One.",
+  )
+  between = each("***", "# The Market", "Chapter Two", "3", "AT DAWN", "")
+  opening = each("“Go.”", "“Go,” she said.", "She sat. “Go.”", "“Go, Emeka.”", "Go.”")
+  expect voices("It began.\n\n{ending}\n\n{between}\n\n{opening}").last() == :unknown
 }
 
 test "long passages are wrapped, and each stays under its heading" {

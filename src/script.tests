@@ -445,3 +445,30 @@ test "a stranger's tag brings in a third person, even partway through a paragrap
     == "unknown: more than two people could be speaking"
   expect voices(["“One,” said Ada.", stranger, "“Two,” she said."]) == "Ada unknown unknown unknown"
 }
+
+test "a speech addresses someone in any of its paragraphs" {
+  expect voices([two_turns, "“Three.", "“Listen, Ada.”"]) == "Ada Emeka unknown unknown"
+  expect voices(["Ada sat. “One.", "“Two.", "“Listen, Ada.”"]) == "unknown unknown unknown"
+}
+
+test "a first-person narrator isn't addressed by the word I" {
+  people = cast.parse("Kambili: I")
+  expect make("I sat. “Not you. I, and nobody else.”", people)[1].verdict.reason == :action("I sat")
+}
+
+test "a quotation that's labeled as narration doesn't take the next speech with it" {
+  expect voices(["She read [[narrator]] “Emma” twice. “Go.”"]) == "narrator unknown"
+}
+
+test "only a mark of the same kind continues a speech" {
+  expect voices(["[[Ada]] “One.", "‘Two,’ said Emeka."]) == "Ada Emeka"
+}
+
+test "a pronoun's voice or face stands for that person" {
+  expect last([two_turns, "It rained.", "His eyes narrowed. “Three.”"])
+    == "Emeka: the only \"he\" nearby"
+  expect make("My voice shook. “Go.”", cast.parse("Kambili: I"))[1].verdict.reason
+    == :action("My voice shook")
+}
+
+expect last(["“Go!” {each("Said", "Asked")} Ada."]).starts_with("Ada: speech tag")

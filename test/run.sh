@@ -45,5 +45,12 @@ expect_text err "line 1: [[Bola]] isn't in the cast list"
 expect_exit 2 "$PROGRAM" missing
 expect_text err 'no such file or folder'
 
+expect_exit 2 "$PROGRAM" "$sample/cast.txt" --paragraphs neither
+
+if [ -w /dev/full ]; then
+  expect_exit 3 sh -c '"$@" > /dev/full' sh "$PROGRAM" "$sample/cast.txt" "$sample/chapter.txt"
+  expect_text err 'the script is incomplete'
+fi
+
 expect_exit 0 "$PROGRAM" --help
 expect_text out usage
