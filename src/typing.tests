@@ -228,6 +228,10 @@ table Scrap  | text: Str {
   no_comma   | "“Seven” Ada hissed. "
   possessive | "‘The boys’ ball.\n\n‘Eight.’ "
   phrase     | "“Home” and then "
+  title      | "‘Roots’ and more. "
+  short      | "“Emma”. "
+  paused     | "Ada turned, "
+  asked_for  | "Ada asked for "
   labeled    | "[[Tunde]] “Nine.” "
   said_ada   | "said Ada. "
   she_said   | "she said, "
