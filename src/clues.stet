@@ -250,8 +250,6 @@ fn parts_of(pieces: [Piece], at: Int) -> List<Int> {
   var parts: List<Int> = [at]
   while next_printed(pieces, parts[parts.size - 1]) is some(next)
       and is_continuation(pieces, next) {
-    invariant if awaits_tag(pieces, at) { parts == [at] }
-
     parts.push(next)
   }
 

@@ -45,11 +45,9 @@ pub fn leading_space(text: Str) -> Int {
   var size = 0, rest = text
   while rest.next_char() is some(c) and c.is_space() {
     invariant 0 <= size <= text.size and rest == text.bytes[size..] and text.is_boundary(size)
-    invariant utf8_chars(text.bytes[..size]).all(code => is_space_code(code))
 
     next = text.size - rest.size
     proof utf8_chars_cut(text.bytes[..next], size)
-    prove utf8_chars(text.bytes[size..next]) == [Int(c)]
     size = next
   }
 

@@ -110,6 +110,13 @@ pub spec fn has_turn(
   latest: Int,
 ) -> Bool {
   opaque
+
+  claim if result {
+    is_same_scene(passages, earlier, before.size)
+      and is_same_scene(passages, latest, before.size)
+      and before[earlier].voice == :member(id)
+  }
+
   [.., first, second] = turns(passages, before) else return false
   first == earlier
     and second == latest

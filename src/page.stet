@@ -56,7 +56,6 @@ pub fn text(cues: [Cue], cast: Cast) -> Text {
     if paragraph is some(last) and last != piece.paragraph { add_heading(edit page, "") }
     paragraph = piece.paragraph
     add_heading(edit page, heading)
-    proof words_are_whole(prose)
     add_wrapped(edit page, prose.words().list())
   }
 

@@ -3,6 +3,7 @@ import ./cast { Cast, Id }
 import ./clues
 import ./labels
 import ./layout
+import ./nearby
 import ./pieces { Piece }
 import ./speakers { Verdict }
 import ./tags
@@ -88,10 +89,21 @@ pub fn make(chapter: Str, cast: Cast, style: layout.Style? = none) -> List<Cue> 
   }
 
   found = pieces.split(layout.blocks(chapter, style), cast)
-  verdicts = speakers.assign(clues.gather(found, cast), cast)
+  passages = clues.gather(found, cast)
+  verdicts = speakers.assign(passages, cast)
   var cues = List<Cue>()
   for at, piece in found { cues.push(Cue { piece, verdict: verdicts[at] }) }
   prove cues.map(cue => cue.piece) == found
   prove cues.map(cue => cue.verdict) == verdicts
+
+  // Without this step, the claim about turns needs a long search.
+  prove every at in 0..verdicts.size {
+    if verdicts[at].reason is :turn_taking(earlier, latest) {
+      nearby.is_same_scene(passages, earlier, at)
+        and nearby.is_same_scene(passages, latest, at)
+        and verdicts[earlier].voice == verdicts[at].voice
+    }
+  }
+
   cues
 }

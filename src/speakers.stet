@@ -146,9 +146,7 @@ pub fn assign(passages: [Passage], people: Cast) -> List<Verdict> {
 
   var verdicts = List<Verdict>(), talk = Exchange()
   for at in 0..passages.size {
-    invariant every done in 0..at { is_sound(passages, verdicts[..done], verdicts[done], people) }
-    invariant every done in 0..at { follows_tag(passages[done], verdicts[done]) }
-    invariant every done in 0..at { follows_clues(passages, verdicts[..done], verdicts[done]) }
+    // This is what lets a clue that's read from `talk` be claimed of the passages themselves.
     invariant remembers(talk.turns, passages, verdicts)
 
     verdict = decide(passages, verdicts, talk, people)
@@ -177,6 +175,7 @@ fn decide(passages: [Passage], before: [Verdict], talk: Exchange, people: Cast) 
       partner_is_only_other(talk, passages, before, here, hearer)
     }
 
+    // Each pronoun is named, so that the proof doesn't have to search for the other.
     pronoun_fits_only_one(talk.everyone(here), passages, before, :she, people)
     pronoun_fits_only_one(talk.everyone(here), passages, before, :he, people)
   }

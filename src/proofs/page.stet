@@ -18,21 +18,8 @@ proof fn reads_one_more_line(page: [u8], line: [u8]) {
   }
 }
 
-proof fn space_divides_words(a: [u8], b: [u8]) {
-  claim (a + [' '] + b).word_list() == a.word_list() + b.word_list()
-}
-
 proof fn has_one_more_word(line: [u8], word: [u8]) {
   require is_word(word)
   claim (line + " ".bytes + word).word_list() == line.word_list() + [word]
   claim (indent.bytes + word).word_list() == [word]
-
-  prove word.word_list() == [word]
-
-  space_divides_words(line, word)
-  space_divides_words("   ".bytes, word)
-}
-
-proof fn words_are_whole(prose: [u8]) {
-  claim every word in prose.word_list() { is_word(word) }
 }

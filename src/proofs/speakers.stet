@@ -118,15 +118,10 @@ proof fn pair_has_turn(talk: Exchange, passages: [Passage], before: [Verdict], h
     if talk.pair() is some(pair) {
       prove before[pair.next_spoke_at].voice == :member(pair.next)
       prove before[pair.last_spoke_at].voice == :member(pair.last)
-      prove nearby.start(passages, before) == talk.turns[0].at
       prove nearby.are_alone(passages, before, pair.next_spoke_at, pair.next, pair.last)
         == (pair.holds(here) and every index in talk.turns.size - 2..talk.turns.size {
           pair.holds(talk.turns[index].company) and not talk.turns[index].is_outsider
         })
-
-      prove talk.is_crowded(pair, here)
-        != (nearby.are_alone(passages, before, pair.next_spoke_at, pair.next, pair.last)
-          and nearby.are_only_speakers(passages, before, talk.turns[0].at, pair.next, pair.last))
     }
   }
 }
