@@ -54,29 +54,44 @@ These are the conventions of fiction, and an author can break them, so read the 
 **A title or a short speech.** A title is taken for a speech if it's written just as one would be: straight after a verb of speaking (`Ada thought “Emma” dull.`), at the end of a sentence after a colon, or after a comma with the punctuation inside its marks (`Ada had one book, “Emma.”`). It then needs `[[narrator]]`.
 
 **An apostrophe or a closing mark.** In a speech in single marks, a `’` after a word that ends in *s* or *in* is an apostrophe if the sentence goes on with no tag: `‘Take it to the boys’ quarters.` The speech then runs on, and is unknown unless it closes later or the next paragraph continues it. The text can't always settle this, so there are limits both ways, and double marks around that quotation mend either.
-- The mark closes before punctuation (`‘It is the boys’.`), before *was* or *meant*, and after any other word (`o’`) or one such as *yes* that never has an apostrophe. It also closes a phrase in mid-sentence, as in `called them ‘big boys’ and left`. A speech with no punctuation before it looks like such a phrase, unless it has a capital and follows a tag or a label. The narrator reads what's left, and that isn't listed.
+- The mark closes before punctuation (`‘It is the boys’.`), before *was* or *meant*, and after any other word (`o’`) or one such as *yes* that never has an apostrophe. It also closes a phrase in mid-sentence, as in `called them ‘big boys’ and left`. A speech with no punctuation before it looks like such a phrase, unless it has a capital and follows a tag or a label other than `[[narrator]]`. The narrator reads what's left, and that isn't listed.
 - It closes a title or a phrase that shows two of these three signs, as `She had two books, ‘Great Expectations’ and a Bible.` does. It stands after a comma, a dash or a semicolon in a sentence with no tag. It has a title's capitals, or begins in lower case. The next word is one such as *and*, *by* or *lay*, which seldom follows a possessive. A speech that shows two is cut short in the same way, if no later mark in its paragraph closes it.
-- `Ada said, ‘Sit, boys’ and left.` and `‘Big boys’ never paid.` show only one sign, so they run on, though they shouldn't, even with a label. They're listed as unknown, unless the next paragraph opens with a single mark, which is taken to continue them.
+- `Ada said, ‘Sit, boys’ and left.` and `‘Big boys’ never paid.` show only one sign, so they run on, though they shouldn't. They're listed as unknown, unless they have a label or the next paragraph opens with a single mark, which is taken to continue them.
 
 ## How it's checked
-Proved, for every chapter that gets a script:
-- The pieces that the chapter is cut into, labels included, hold all of its text once and in order. The indented lines that are printed have exactly the words of those pieces, in order, without the labels. That no heading looks like such a line is checked on every call.
+The proofs hold for every chapter that gets a script. They mostly begin once the quotations and clues have been found, and finding those in the prose is only tested.
+
+**Proved of the words**
+- The pieces that the chapter is cut into, labels included, hold all of its text once and in order. Decoding the file changes only whitespace and a byte-order mark.
+- The indented lines that are printed have exactly the words of those pieces, in order, without the labels. A label's piece is only `[[…]]` and whitespace.
+
+**Proved of labels**
 - No label is passed over: every `[[` begins one, a speech always follows it, and that speech goes to the label's voice. So do the paragraphs that were found to continue it.
-- A tag that was found is followed: an unlabeled speech with both its marks goes to the character whom its tag names, or is unknown if the tag names somebody else.
-- The plainest tags are always found: *said Ada* or *Ada said*, or the same with *asked* or *replied*, after a speech that ends in a comma and has no narration leading into it.
-- An untagged speech isn't given up on when the clues are clear. If it has both its marks and follows no other speech's narration in its paragraph, it goes to the character whose action is beside it, or with no action to the one whose turn it is. That leaves out a character whom it addresses, and an action that's the last speaker's or has a stranger near it.
-- A character only gets a speech for one of the reasons above, and every speech or paragraph that the reason looks back at is in the same scene.
-  - A tag or an action has to name that character.
+
+**Proved of clear clues,** for a speech with no label and both its marks
+- It goes to the character whom its tag names, or is unknown if the tag names somebody else.
+- The plainest tags are always found, given the narration's words and names: *said Ada* or *Ada said*, or the same with *asked* or *replied*, after a one-paragraph speech that ends in a comma and has no narration leading into it. That leaves out *said Ada and …*.
+- If it has no tag, is the first in its paragraph and isn't quoted in mid-sentence, it goes to the character whose action is beside it, or with no action to the one whose turn it is. That leaves out a character whom it addresses, and an action that's the last speaker's or has a stranger near it.
+
+**Proved of every choice**
+- An unknown speech has a reason for being unknown. A character only gets a speech by one of the seven clues, and every speech or paragraph that a clue looks back at is in the same scene.
+  - A tag or an action has to name that character. A speech that carries on from an earlier one has that one's voice.
   - Turn-taking gives the voice of the last turn but one. No third person has spoken in the last four turns, or been named in the last two or the present one.
-  - Whoever answers was called in the last turn, by somebody else, and no other character has been named since that turn began.
-  - A speech that calls someone goes to the only other person nearby.
-  - *She* or *he* goes to a character who is nearby and listed with it, when everyone else there is listed with the other.
+  - Whoever answers was called by somebody else in the last turn, and no third character has been named since that turn began.
+  - A speech that calls someone goes to the only other person nearby, which means in the last four turns or the present one.
+  - *She* or *he* goes to a character who is nearby and is listed with it, when everyone else there is listed with the other.
 - Unless a label or a tag says so, a speech never goes to someone whom it was found to address.
 
-Only tested, by examples and on generated chapters:
-- Finding the quotations, labels, scene breaks, tags, actions and addresses in the prose, and refusing bad labels.
-- That no piece begins in the middle of a word, and that each is printed under its own voice and reason.
+**Checked on every call**
+- That no `[[` is left in a piece to be printed. The proof about labels rests on this, and the run stops with the line's number.
+- That a heading is one unindented line, so that it can't pass for the chapter's words.
+
+**Only tested,** by examples and on generated chapters
+- Finding words, names, quotations and their ends, continued paragraphs, scene breaks, other tags, actions and addresses, and that those clues are read from the speech's own scene.
+- That a quoted title stays narration, in any marks and within the limits above.
+- Looking up a label's name, refusing bad labels, and accepting a chapter that has none.
+- That a paragraph keeps its speaker, and that clues 6 and 7 are followed when they fit.
+- That no piece begins in the middle of a word, that each is printed under its own voice and line, that its reason is worded rightly, and that every unknown line is listed.
 - That a tag counts the same without its comma, and that a speech with a possessive is read the same in single marks as in double ones.
 - That a label which confirms a speaker changes no other speech.
-- That no other clue reaches across a scene break.
 - That no input makes it crash. A 4 MB novel takes under a second.
