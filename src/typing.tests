@@ -3,6 +3,7 @@
 import sim
 import unicode
 import ./cast
+import ./drawing { Marks, in_marks, one_of }
 import ./english
 import ./input { Mistake }
 import ./letters
@@ -19,17 +20,6 @@ fn verdicts(chapter: Str) -> List<Text> {
     .map(
       cue => "{people.name_of(cue.verdict.voice)}: {page.explain(cue.verdict.reason, cues, people)}"
     )
-}
-
-fn one_of(choices: [Str]) -> Text { copy choices[Sim.below(choices.size)] }
-
-table Marks       | open: Str | close: Str {
-  double          | "“"       | "”"
-  straight_double | "\""      | "\""
-  single          | "‘"       | "’"
-  straight_single | "'"       | "'"
-  angle           | "«"       | "»"
-  emphasized      | "*“"      | "”*"
 }
 
 // Up to two turns, for the speech that's being tried to follow on from.
@@ -169,10 +159,6 @@ fn with_title(label: Str) -> Text {
     "among the boys’ things",
   ])
   "{lead}{label}<{title}> {rest}."
-}
-
-fn in_marks(scene: Str, marks: Marks) -> Text {
-  scene.replace("<", marks.open).replace(">", marks.close)
 }
 
 test "a title stays narration in any marks, and the next speech keeps its tag" (marks: Marks) {
