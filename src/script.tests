@@ -7,6 +7,7 @@ const cast_list = """
   Ngozi (she): Mama, Mama Ada
   Patience (she): Mama
   Chidi
+  Moses (he)
   """
 
 // Each argument is a paragraph.
@@ -472,3 +473,13 @@ test "a pronoun's voice or face stands for that person" {
 }
 
 expect last(["“Go!” {each("Said", "Asked")} Ada."]).starts_with("Ada: speech tag")
+
+test "a name isn't found at the start of a longer word or a possessive" {
+  paragraph = each(
+    "“Go,” said Moses’ mother.",
+    "Moses' mother turned and said, “Go.”",
+    "Moses’ mother sat down. “Go.”",
+    "“Go,” said Ada\u{ad}obi.",
+  )
+  expect voices([paragraph]) == "unknown"
+}
