@@ -10,7 +10,13 @@ import ./letters
 import ./page
 import ./script
 
-const people = cast.parse("Ada (she): Dr. Okafor\nEmeka (he): the tortoise\nTunde (he)\nKambili: I")
+const people = cast.parse("""
+  Ada (she): Dr. Okafor
+  Emeka (he): the tortoise
+  Tunde (he): Moses, Felix, Aziz, the boss
+  Ngozi (she): Felix’s aunt
+  Kambili: I
+  """)
 
 // Each speech's voice and reason.
 fn verdicts(chapter: Str) -> List<Text> {
@@ -21,6 +27,8 @@ fn verdicts(chapter: Str) -> List<Text> {
       cue => "{people.name_of(cue.verdict.voice)}: {page.explain(cue.verdict.reason, cues, people)}"
     )
 }
+
+fn voices(chapter: Str) -> List<Text> { verdicts(chapter).map(verdict => copy verdict.cut(':').0) }
 
 // Up to two turns, for the speech that's being tried to follow on from.
 fn opening_turns() -> Text {
@@ -278,4 +286,43 @@ test "a label doesn't move the paragraphs of wrapped text" (widths: [u8; 3]) {
     tell me.”
     “Why?”
     """)
+}
+
+// A paragraph in which `person` is the subject of a tag or an action, or is addressed.
+fn with_person(person: Str) -> Text {
+  one_of([
+    "“Go,” said {person}.",
+    "“Go,” {person} whispered.",
+    "Then {person} turned and said, “Go.”",
+    "Then {person} sat down. “Go.”",
+    "“Go,” said Ada. Then {person} frowned. “No.”",
+    "“Go, {person}.”",
+  ])
+}
+
+test "a possessive is read the same with or without its last s" {
+  owner = each("Moses", "Felix", "Aziz", "the boss", "James")
+  owned = each("mother", "aunt", "voice", "*own* son", "goat")
+  apostrophe = each("’", "'")
+  for _ in 0..10 {
+    scene = "{opening_turns()}{with_person("{owner}{apostrophe}# {owned}")}\n\n“Why?”"
+    short = scene.replace("#", "")
+    expect (short, voices(short)) == (short, voices(scene.replace("#", "s")))
+  }
+}
+
+test "soft hyphens inside words change nobody's voice" {
+  person = each("Ada", "Adaobi", "Dr. Okafor", "the tortoise", "Moses’ mother", "she")
+  for _ in 0..20 {
+    plain = "{opening_turns()}{with_person(person)}\n\n“Why?”"
+    var hyphenated = "", is_in_word = false
+    for c in plain.chars {
+      is_letter = unicode.is_letter(c)
+      if is_in_word and is_letter and Sim.below(3) == 0 { hyphenated.add("\u{ad}") }
+      hyphenated.push_char(c)
+      is_in_word = is_letter
+    }
+
+    expect (hyphenated, voices(hyphenated)) == (hyphenated, voices(plain))
+  }
 }
