@@ -8,7 +8,8 @@ pub type Kind =
   | comma
   | pause  // a dash, a colon, a semicolon or a bracket
 
-// `key` is for comparing: it's in lower case, with one spelling of each accent and apostrophe.
+// `key` is for comparing: it's in lower case, with one spelling of each accent, apostrophe and
+// possessive.
 pub data Word { kind: Kind, key: Text, is_capitalized: Bool, start: Int, end: Int }
 
 // A full stop after one of these doesn't end a sentence.
@@ -30,6 +31,7 @@ pub fn split(text: Str) -> List<Word> {
     if letters.is_word_char(c) {
       end = word_end(text, start)
       key = key_of(text[start..end])
+        + (if is_bare_possessive(text, start, end) { "'s" } else { "" })
       is_capitalized = unicode.is_upper(c)
       found.push(Word { kind: :word, key, is_capitalized, start, end })
 
@@ -43,6 +45,16 @@ pub fn split(text: Str) -> List<Word> {
   }
 
   found
+}
+
+// Whether a word is like the first of "Moses’ mother", and isn't just a quoted one.
+fn is_bare_possessive(text: Str, start: Int, end: Int) -> Bool {
+  var rest = text[end..]
+  text[end - 1].lower_ascii() is 's' | 'x' | 'z'
+    and rest.next_char() is some('’' | '\'')
+    and rest.next_char() is some(c)
+    and c.is_space()
+    and letters.last_char(text[..start]) is not some('‘' | '\'')
 }
 
 // The brackets in "Chief (Mrs.) Obi" don't interrupt the name.
@@ -64,13 +76,14 @@ table punctuation(c: Char) -> Kind? {
   else                     => none
 }
 
-// A hyphen or an apostrophe between letters is part of the word, so "Ada's" isn't "Ada".
+// A hyphen, even a soft one, or an apostrophe between letters is part of the word, so "Ada's" isn't
+// "Ada".
 fn word_end(text: Str, start: Int) -> Int {
   var rest = text[start..]
   loop {
     rest = unicode.split_prefix_where(rest, c => letters.is_word_char(c)).1
     var ahead = rest
-    is_joined = ahead.next_char() is some('-' | '\'' | '’')
+    is_joined = ahead.next_char() is some('-' | '\u{ad}' | '\'' | '’')
       and letters.first_char(ahead) is some(c)
       and letters.is_word_char(c)
     if not is_joined { return text.size - rest.size }
@@ -79,7 +92,8 @@ fn word_end(text: Str, start: Int) -> Int {
 }
 
 fn key_of(word: Str) -> Text {
-  if word.is_ascii() { word.lower_ascii() } else { unicode.name_key(word).replace("’", "'") }
+  if word.is_ascii() { return word.lower_ascii() }
+  unicode.name_key(word).replace("’", "'").replace("\u{ad}", "")
 }
 
 fn keys(text: Str) -> Text { split(text).map(word => word.key).join(" ") }
@@ -90,3 +104,4 @@ expect keys("“Dr. Obi’s *well-fed* goat,” J. Ade said—twice.")
 expect keys("Ọ\u{300}ṢUN") == keys("o\u{323}\u{300}s\u{323}un")
 expect keys("So do I. Come o.") == "so do i . come o ."
 expect keys("Chief (Mrs.) Obi (who else?)") == "chief mrs obi ( who else ? )"
+expect keys("Moses’ son met ‘Moses’ there") == "moses's son met moses there"
