@@ -483,3 +483,10 @@ test "a name isn't found at the start of a longer word or a possessive" {
   )
   expect voices([paragraph]) == "unknown"
 }
+
+test "a tag isn't missed because it has a capital, or shares a sentence with another speech" {
+  expect voices([two_turns, "“Three?” Shouted Emeka."]) == "Ada Emeka Emeka"
+  expect voices([two_turns, "“Three!” Cried the nurse."]) == "Ada Emeka unknown"
+  expect voices(["Ada said “Hello,” and Emeka said “Bye.”"]) == "Ada Emeka"
+  expect voices(["Ada said “Hello,” and then added “Bye.”"]) == "Ada Ada"
+}
