@@ -126,10 +126,25 @@ fn closing_tag(narration: Str, all: [Token], speech: Str, has_speech_after: Bool
   is_tied = ends_in_comma(speech) or not all[start].word.is_capitalized
 
   // In “Go!” Emeka replied, “Never.” the tag belongs to the second speech.
-  if not is_tied and has_speech_after and start + sentence.size == all.size { return none }
+  leads_on = has_speech_after and start + sentence.size == all.size
+  if leads_on and not is_tied { return none }
 
   (subject, size) = try if is_tied { tied_tag(sentence) } else { loose_tag(sentence) }
+
+  // So it does in: “Go,” and Emeka replied, “Never.”
+  if leads_on and subject is :other and is_new_clause(sentence) { return none }
+
   Found { tag: Tag { subject, words: quote(narration, sentence[..size]) }, end: start + size }
+}
+
+// Whether a phrase begins like "and then Emeka".
+fn is_new_clause(phrase: [Token]) -> Bool {
+  subject = phrase.find_where(token => not token.is_in(english.clause_openers)) else return false
+  subject > 0 and may_be_subject(phrase[subject..])
+}
+
+fn may_be_subject(phrase: [Token]) -> Bool {
+  tokens.begins_with_somebody(phrase) or (phrase.first()?.is_in(english.determiners) else false)
 }
 
 // Whether a clause begins with a person and a known verb, in either order. That's enough to make a
@@ -189,7 +204,12 @@ fn is_inverted(clause: [Token]) -> Bool {
 
 // Reads a new sentence, which is only a tag if it's about speaking and little else.
 fn loose_tag(sentence: [Token]) -> (Subject, Int)? {
-  if sentence[0].is_word("said") or sentence[0].is_word("asked") { return tied_tag(sentence) }
+  // A word processor gives a capital to whatever follows ? or !, as in: “Go!” Shouted Ada.
+  first = sentence[0]
+  is_tag_with_capital = first.is_word("said")
+    or first.is_word("asked")
+    or (is_verb(first) and not first.word.key.ends_with("ing") and may_be_subject(sentence[1..]))
+  if is_tag_with_capital { return tied_tag(sentence) }
 
   verb = try sentence.first_items(5).find_where(token => token.is_in(english.speech_verbs))
   if verb == 0 or sentence[verb].word.key.ends_with("ing") { return none }
