@@ -490,3 +490,23 @@ test "a tag isn't missed because it has a capital, or shares a sentence with ano
   expect voices(["Ada said “Hello,” and Emeka said “Bye.”"]) == "Ada Emeka"
   expect voices(["Ada said “Hello,” and then added “Bye.”"]) == "Ada Ada"
 }
+
+test "somebody who acts isn't overlooked for the way that their sentence begins" {
+  action = each(
+    "At the door Emeka shook his head.",
+    "Emeka’s hand shook.",
+    "Blessing frowned.",
+    "Emily frowned.",
+    "Bola Ade slowly shook her head.",
+  )
+  expect not last(["“Come,” said Ada. {action} “No.”"]).starts_with("Ada")
+}
+
+test "a tag's verb isn't taken past somebody else to the sentence's first subject" {
+  tag = each(
+    "Ada greeted Emeka, who smiled and said,",
+    "When Ada came in Emeka looked up and said,",
+    "Ada knocked and the mechanic came out and said,",
+  )
+  expect voices(["{tag} “No.”"]) == "unknown"
+}
