@@ -37,3 +37,46 @@ test "a tag is followed wherever it stands, with any verb of speaking" {
     }
   }
 }
+
+// A sentence in which somebody other than Ada does something. It has no full stop.
+fn somebody_elses_action() -> Text {
+  listed = one_of(["Emeka", "Tunde", "Ngozi"])
+  unlisted = one_of(["Bola", "Blessing", "Emily", "Bola Ade", "Mrs. Obi", "Sunny Kelly"])
+  deed = one_of(["", "slowly ", "just "]) + one_of(["frowned", "stood up", "had come in"])
+  opening = one_of([
+    "At the door",
+    "A moment later",
+    "Behind her",
+    "Old",
+    "When Ada sat down",
+    "As Ada left",
+    "Ada had barely sat down before",
+  ])
+  one_of([
+    "{one_of([listed, unlisted])} {deed}",
+    "{opening} {listed} {deed}",
+    "Ada greeted {listed}{one_of(["", ","])} who {deed}",
+    "{listed}’s {one_of(["hand", "head", "shoulders", "eyes"])} moved",
+  ])
+}
+
+test "a speech isn't Ada's when it follows what somebody else does" {
+  for _ in 0..400 {
+    lead = one_of(["", adas_turn, "“Come,” said Ada. "])
+    ending = one_of([". “No.”", " and said, “No.”", ", saying, “No.”"])
+    chapter = lead + somebody_elses_action() + ending
+    expect (chapter, last_voice(chapter)) != (chapter, "Ada")
+  }
+}
+
+test "a speech stays Ada's when she only mentions or meets somebody" {
+  action = each(
+    "Ada looked at Emeka",
+    "Ada knew Emeka was lying",
+    "Looking worried, Ada sat down",
+    "Ada, who loved Emeka, sat down",
+    "Ada stood before Emeka",
+    "Ada took the cup and the plate",
+  )
+  expect last_voice(action + each(". “No.”", " and said, “No.”")) == "Ada"
+}
