@@ -10,8 +10,9 @@ pub fn last_sentence(all: [Token]) -> [Token] {
 
 // Returns the one person whom a sentence is about. It's `other` if they're plainly not speaking.
 pub fn doer(sentence: [Token]) -> Subject {
-  subjects = tokens.subjects(sentence).map(at => sentence[at].subject())
-  first = subjects.first() else return :other
+  marked = tokens.subjects(sentence)
+  first = sentence[marked.first() else return :other].subject()
+  subjects = (marked + tokens.unmarked_subjects(sentence)).map(at => sentence[at].subject())
 
   // A later pronoun is taken for the same person only if there's nobody else for it to be.
   is_alone = sentence.count(token => token.is_name()) <= 1

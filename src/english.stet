@@ -33,6 +33,9 @@ pub const after_tag = set_of("""
 
 pub const clause_openers = set_of("and but then so when as while until because yet now last")
 
+// These only open a clause if a verb follows its subject: "before Ada spoke", but not "before Ada".
+pub const loose_clause_openers = set_of("before after since once till though although")
+
 pub const determiners = set_of("the a an his her my our your their that this one another some")
 
 pub const other_pronouns = set_of("i we you they someone somebody everyone everybody")
@@ -55,7 +58,7 @@ pub const titles = set_of("""
 // Common verbs whose past tense doesn't end in "ed".
 pub const irregular_verbs = set_of("""
   came went stood sat rose ran took gave got put held shook spoke knelt bent drew threw left met
-  saw heard knew felt kept brought found made lay woke swung slid was had did
+  saw heard knew felt kept brought found made lay woke swung slid bit was had did
   """)
 
 // Words that begin a sentence in place of a person.
@@ -97,4 +100,7 @@ pub const after_address = set_of("o oo ooo please abeg biko dear sir ma jare")
 pub const exclamations = set_of("god lord jesus allah chineke ok sah mum mummy mom dad daddy")
 
 // "Ada's voice shook" is about Ada, as "Ada's mother shook" isn't.
-pub const features = set_of("voice tone eyes face lips mouth jaw smile laugh expression gaze")
+pub const features = set_of("""
+  voice tone eyes face lips mouth jaw smile laugh expression gaze head brow shoulders hand hands
+  fingers
+  """)

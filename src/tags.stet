@@ -242,7 +242,9 @@ fn leading_tag(narration: Str, all: [Token], used: Int) -> Tag? {
   is_sure = if skip_adverbs(sentence, at + 1) == verb {
     not (at >= 2 and sentence[at - 1].is_word("and") and subjects.has(at - 2))
   } else {
-    subjects.size == 1 and is_second_verb(sentence[at..verb])
+    subjects.size == 1
+      and is_second_verb(sentence[at..verb])
+      and not has_other_subject(sentence[..verb], at)
   }
 
   Tag {
@@ -255,6 +257,20 @@ fn leading_tag(narration: Str, all: [Token], used: Int) -> Tag? {
 fn is_second_verb(before: [Token]) -> Bool {
   link = before.last_where(token => not token.is_adverb()) else return false
   link.word.kind is :comma or link.is_word("and") or link.is_word("but") or link.is_word("before")
+}
+
+// Whether anybody or anything does something after the subject at `first`, as in "Ada knocked and
+// the mechanic came out".
+fn has_other_subject(sentence: [Token], first: Int) -> Bool {
+  for at in first + 1..sentence.size {
+    if sentence[at - 1].is_in(english.clause_openers)
+        and sentence[at].is_in(english.determiners)
+        and tokens.begins_with_verb(sentence[min(at + 2, sentence.size)..]) {
+      return true
+    }
+  }
+
+  tokens.unmarked_subjects(sentence).any(at => at > first)
 }
 
 fn is_verb(token: Token) -> Bool {

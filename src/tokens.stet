@@ -124,9 +124,9 @@ pub fn Token.subject(self) -> Subject {
 // Returns the positions of the subjects of a sentence's clauses, as far as word order can tell.
 pub fn subjects(sentence: [Token]) -> List<Int> {
   var found = List<Int>()
-  for at, token in sentence {
+  for at in 0..sentence.size {
     is_subject = if at == 0 {
-      not is_lead_in(token)
+      not is_lead_in(sentence)
     } else {
       opens_clause(sentence, at) and is_person(sentence[at..])
     }
@@ -138,11 +138,60 @@ pub fn subjects(sentence: [Token]) -> List<Int> {
 }
 
 // A first word that leaves the subject for later, as in "Then", "Slowly" and "Turning to Ada,".
-fn is_lead_in(token: Token) -> Bool {
-  token.is_punctuation()
-    or token.is_in(english.clause_openers)
-    or token.is_adverb()
-    or (not token.is_name() and token.word.key.ends_with("ing"))
+fn is_lead_in(sentence: [Token]) -> Bool {
+  first = sentence[0]
+  if first.is_punctuation() or first.is_in(english.clause_openers) or first.is_in(english.fillers) {
+    return true
+  }
+
+  if first.is_name() or not (first.is_adverb() or first.word.key.ends_with("ing")) { return false }
+
+  // "Blessing frowned" and "Emily frowned" begin with a name, but "Looking worried, Ada" doesn't.
+  not has_verb_after_name(sentence) or subject_follows_comma(sentence)
+}
+
+fn subject_follows_comma(sentence: [Token]) -> Bool {
+  comma = sentence.find_where(token => token.word.kind is :comma) else return false
+  comma + 1 < sentence.size and is_person(sentence[comma + 1..])
+}
+
+// Returns the positions of the people who do something, though no comma or conjunction marks them
+// as subjects: "At the door Ada turned", or Emeka in "Ada greeted Emeka, who smiled". Word order
+// can't be sure of these, so they only cast doubt on other people.
+pub fn unmarked_subjects(sentence: [Token]) -> List<Int> {
+  marked = Set.of(subjects(sentence))
+
+  // In "Ada knew Emeka was lying", the sentence already has its person.
+  has_person = marked.has(0) and begins_with_person(sentence)
+  var found = List<Int>()
+  for at, token in sentence {
+    if marked.has(at) or not (token.is_name() or token.subject() is :pronoun(_)) { continue }
+    may_begin_clause = not has_person or sentence[at - 1].is_in(english.loose_clause_openers)
+    who = if sentence.get(at + 1)?.word.kind == :comma { at + 2 } else { at + 1 }
+    has_who = sentence.get(who) is some(next) and next.is_word("who")
+    if (may_begin_clause and begins_with_verb(sentence[at + 1..]))
+        or (has_who and begins_with_verb(sentence[who + 1..])) {
+      found.push(at)
+    }
+  }
+
+  found
+}
+
+// Whether a phrase begins with a verb in the past tense, or one of speaking, after any adverbs.
+pub fn begins_with_verb(phrase: [Token]) -> Bool {
+  verb =
+    phrase.first_where(token => not token.is_adverb() or token.is_word("had")) else return false
+  (not verb.is_name() and verb.word.key.ends_with("ed"))
+    or verb.is_in(english.irregular_verbs)
+    or verb.is_in(english.speech_verbs)
+}
+
+// Whether a sentence goes on like "Bola frowned" or "Bola Ade slowly frowned".
+fn has_verb_after_name(sentence: [Token]) -> Bool {
+  rest = sentence[1..]
+  surnames = rest.find_where(token => token.is_name() or not token.looks_like_name()) else rest.size
+  begins_with_verb(rest[surnames..])
 }
 
 fn opens_clause(sentence: [Token], at: Int) -> Bool {
@@ -205,6 +254,10 @@ pub fn doers(all: [Token], first: Int) -> List<Subject> {
       }
     }
 
+    for at in unmarked_subjects(sentence) {
+      if start + at >= first { found.push(sentence[at].subject()) }
+    }
+
     start += sentence.size + 1
   }
 
@@ -231,12 +284,9 @@ pub fn company(all: [Token], first: Int) -> Company {
 // unknown.
 fn begins_with_person(sentence: [Token]) -> Bool {
   if is_plainly_person(sentence) { return true }
-  [first, second, ..] = sentence else return false
+  [first, _, ..] = sentence else return false
   if first.is_in(english.determiners) or first.is_in(english.impersonal) { return false }
-  is_title(first.word.key)
-    or second.word.key.ends_with("ed")
-    or second.is_in(english.irregular_verbs)
-    or second.is_in(english.speech_verbs)
+  is_title(first.word.key) or has_verb_after_name(sentence)
 }
 
 pub fn first_sentence(all: [Token]) -> [Token] {
