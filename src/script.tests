@@ -510,3 +510,16 @@ test "a tag's verb isn't taken past somebody else to the sentence's first subjec
   )
   expect voices(["{tag} “No.”"]) == "unknown"
 }
+
+test "she or he isn't taken for somebody whom it can't mean" {
+  people = cast.parse("Kambili (she): I\nAda (she)\nEmeka (he)")
+  chapter = each(
+    "“One,” I said. She frowned. “Go away.”",
+    "I sat.\n\n“Go,” she said.",
+    "Emeka came in and she stood up. “Go.”",
+    "Ada came home.\n\n“Hello,” she said to Ada.",
+    "Ada came home.\n\nShe turned to Ada. “Hello.”",
+  )
+  speech = make(chapter, people).last_where(cue => cue.piece.kind is :speech(_))
+  expect speech?.verdict.voice == :unknown
+}
