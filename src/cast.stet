@@ -5,7 +5,9 @@ import ./words { Word }
 
 pub type Id = index of Cast.members
 pub type Pronoun = she | he
-pub data Member { name: Text, pronoun: Pronoun? }
+
+// A first-person narrator is the member who goes by "I".
+pub data Member { name: Text, pronoun: Pronoun?, is_first_person: Bool = false }
 
 // Who reads a passage.
 pub type Voice = narrator | member(Id) | unknown
@@ -77,6 +79,7 @@ fn Cast.add_name(edit self, owner: Id, name: Str, line: Int) {
     fail Mistake { line, message: "\"{name}\" goes in brackets, before the colon" }
   }
 
+  if key_of(name) == "i" { @members[owner].is_first_person = true }
   @by_first_word.get_or_insert(parts[0].key, []).push(Name { owner, words: parts })
 }
 

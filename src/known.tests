@@ -5,7 +5,7 @@ import ./drawing { one_of }
 import ./english
 import ./script
 
-const people = cast.parse("Ada (she)\nEmeka (he)\nTunde (he): the tortoise\nNgozi (she)")
+const people = cast.parse("Ada (she)\nEmeka (he)\nTunde (he): the tortoise\nNgozi (she): I")
 
 // Whoever would get a speech after this by taking turns is Ada.
 const adas_turn = "“One,” said Ada.\n\n“Two,” said Emeka.\n\n"
@@ -79,4 +79,34 @@ test "a speech stays Ada's when she only mentions or meets somebody" {
     "Ada took the cup and the plate",
   )
   expect last_voice(action + each(". “No.”", " and said, “No.”")) == "Ada"
+}
+
+test "she or he is never somebody whom the same clause names, or the narrator" {
+  (pronoun, name, voice) = each(("she", "Ada", "Ada"), ("he", "Emeka", "Emeka"))
+  lead = each(
+    "",
+    "{name} came home.\n\n",
+    "“One,” said {name}.\n\n“Two,” said Tunde.\n\n",
+    "“{name}, come,” said Tunde.\n\n",
+    "“One,” said {name}. ",
+  )
+  paragraph = each(
+    "“Go,” {pronoun} said to {name}.",
+    "“Go!” {pronoun} told {name}.",
+    "Then {pronoun} asked {name}, “Why?”",
+    "Then {pronoun} turned to {name} and said, “Go.”",
+    "Then {pronoun} looked hard at {name}. “Go.”",
+  )
+  expect last_voice(lead + paragraph) != voice
+  expect last_voice(lead.replace(name, "I") + paragraph.replace(name, "Bola")) != "Ngozi"
+}
+
+test "an action isn't one person's when a pronoun in it must be another's" {
+  (name, pronoun) = each(("Ada", "he"), ("Emeka", "she"), ("I", "she"), ("I", "he"))
+  action = each(
+    "{name} came in and {pronoun} stood up",
+    "{name} looked up as {pronoun} came in",
+    "When {name} left {pronoun} sighed",
+  )
+  expect last_voice(each("{action}. “Go.”", "“Go.” {action}.")) == "unknown"
 }

@@ -44,6 +44,7 @@ pub spec fn is_sound(
       :member(id) =
         verdict.voice else return verdict.voice is :unknown and explains_unknown(verdict.reason)
       has_evidence(passages, before, speech, id, verdict.reason, people)
+        and respects_pronouns(speech, id, verdict.reason, people)
         // Only the author can say that somebody is addressing themselves.
         and (verdict.reason is :tag(_) or not speech.addressed.company.members.has(id))
     }
@@ -53,6 +54,22 @@ pub spec fn is_sound(
     :interlude(_) | :scene_break | :aside =>
       verdict.voice is :narrator and verdict.reason is :narration
   }
+}
+
+// Whether every "she" or "he" that a choice rests on could mean the member who was chosen.
+spec fn respects_pronouns(speech: Speech, id: Id, reason: Reason, people: Cast) -> Bool {
+  if reason is :tag(_) { return true }
+  could_mean(speech.tag?.subject, id, people) and if reason is :same_paragraph(_) {
+    speech.follows is some(link) and every doer in link.doers { could_mean(doer, id, people) }
+  } else {
+    could_mean(speech.action?.subject, id, people)
+  }
+}
+
+spec fn could_mean(subject: Subject?, id: Id, people: Cast) -> Bool {
+  some(:pronoun(pronoun)) = subject else return true
+  member = people.members.get(Int(id)) else return false
+  not member.is_first_person and (member.pronoun is none or member.pronoun == pronoun)
 }
 
 spec fn explains_unknown(reason: Reason) -> Bool {
