@@ -1,4 +1,5 @@
 // Finds the action that stands in for a tag, as in: Ada put down her cup. “No.”
+import ./cast { Cast }
 import ./english
 import ./tokens { Subject, Token }
 
@@ -9,15 +10,19 @@ pub fn last_sentence(all: [Token]) -> [Token] {
 }
 
 // Returns the one person whom a sentence is about. It's `other` if they're plainly not speaking.
-pub fn doer(sentence: [Token]) -> Subject {
+pub fn doer(sentence: [Token], people: Cast) -> Subject {
   marked = tokens.subjects(sentence)
   first = sentence[marked.first() else return :other].subject()
   subjects = (marked + tokens.unmarked_subjects(sentence)).map(at => sentence[at].subject())
 
-  // A later pronoun is taken for the same person only if there's nobody else for it to be.
+  // A later pronoun is taken for the same person only if it fits, and nobody else is named.
   is_alone = sentence.count(token => token.is_name()) <= 1
   is_one_person = subjects.all(
-    each => each == first or (each is :pronoun(_) and first is :member(_) and is_alone)
+    each => each == first
+      or (is_alone
+        and each is :pronoun(pronoun)
+        and first is :member(id)
+        and people.may_be(id, pronoun))
   )
   if is_one_person and not is_listening(sentence) { first } else { :other }
 }

@@ -123,8 +123,13 @@ fn Cast.with_full_name(self, name: Str) -> Id? {
 }
 
 // A member whose pronoun isn't listed could be either.
-pub fn Cast.may_be(self, id: Id, pronoun: Pronoun) -> Bool {
+pub fn Cast.shares_pronoun(self, id: Id, pronoun: Pronoun) -> Bool {
   (@members[id].pronoun else pronoun) == pronoun
+}
+
+// Whether the narration could mean this member by "she" or "he".
+pub fn Cast.may_be(self, id: Id, pronoun: Pronoun) -> Bool {
+  @shares_pronoun(id, pronoun) and not @members[id].is_first_person
 }
 
 pub fn Cast.name_of(self, voice: Voice) -> Str {

@@ -59,11 +59,12 @@ pub spec fn is_sound(
 // Whether every "she" or "he" that a choice rests on could mean the member who was chosen.
 spec fn respects_pronouns(speech: Speech, id: Id, reason: Reason, people: Cast) -> Bool {
   if reason is :tag(_) { return true }
-  could_mean(speech.tag?.subject, id, people) and if reason is :same_paragraph(_) {
-    speech.follows is some(link) and every doer in link.doers { could_mean(doer, id, people) }
-  } else {
-    could_mean(speech.action?.subject, id, people)
-  }
+  could_mean(speech.tag?.subject, id, people)
+    and if reason is :same_paragraph(_) {
+      speech.follows is some(link) and every doer in link.doers { could_mean(doer, id, people) }
+    } else {
+      could_mean(speech.action?.subject, id, people)
+    }
 }
 
 spec fn could_mean(subject: Subject?, id: Id, people: Cast) -> Bool {
@@ -267,6 +268,7 @@ fn carried(speech: Speech, verdicts: [Verdict], people: Cast) -> Verdict? {
     :member(id) => link.doers.all(doer => may_be(doer, id, people))
       and tag_allows(speech, id, people)
       and not speech.addresses(id)
+      and not is_named_beside_pronoun(speech, id)
     :unknown => link.doers.all(doer => doer is :pronoun(_))
     :narrator => false
   }
@@ -284,6 +286,7 @@ fn inferred(speech: Speech, talk: Exchange, people: Cast) -> Verdict {
   is_out_of_turn =
     talk.pair() is some(pair) and id == pair.last and not talk.is_crowded(pair, speech.everyone())
   fits_pronouns = pronouns_of(speech).all(pronoun => people.may_be(id, pronoun))
+    and not is_named_beside_pronoun(speech, id)
   if is_out_of_turn or not fits_pronouns { unknown(:clues_disagree) } else { verdict }
 }
 
@@ -328,9 +331,17 @@ fn pronouns_of(speech: Speech) -> List<Pronoun> {
   )
 }
 
+// In "she said to Ada" and "She turned to Ada", she isn't Ada.
+fn is_named_beside_pronoun(speech: Speech, id: Id) -> Bool {
+  [speech.tag, speech.action].any(
+    clue => clue is some(found) and found.subject is :pronoun(_) and found.named.has(id)
+  )
+}
+
 // Returns the member who is listed with a pronoun, if it can't mean anybody else who is nearby.
 fn only_one(pronoun: Pronoun, all: Company, people: Cast) -> Id? {
-  [id] = all.members.filter(member => people.may_be(member, pronoun))[..] else return none
+  // A first-person narrator is a rival too, as another chapter may be told by somebody else.
+  [id] = all.members.filter(member => people.shares_pronoun(member, pronoun))[..] else return none
   if not all.has_outsider and people.members[id].pronoun == pronoun { id } else { none }
 }
 

@@ -6,8 +6,8 @@ import ./english
 import ./letters
 import ./tokens { Company, Subject, Token }
 
-// `words` are the author's, to show in the script.
-pub data Tag { subject: Subject, words: Text }
+// `words` are the author's, to show in the script. `named` is whom their sentence names.
+pub data Tag { subject: Subject, words: Text, named: List<Id> = [] }
 
 // What a stretch of narration says about the speech before it and the speech after it.
 pub data Tags {
@@ -81,14 +81,14 @@ pub fn find(narration: Str, people: Cast, speech_before: Str?, has_speech_after:
   start = all.find_where(token => not token.is_punctuation()) else all.size
   first = tokens.first_sentence(all[start..])
   is_free = closing is none and (leading is none or start + first.size < all.size)
-  first_action = action(narration, first)
+  first_action = action(narration, first, people)
 
   company = tokens.company(all, used)
   Tags {
     closing: closing?.tag,
     leading,
     first_action: if is_free and first_action.subject is not :other { first_action } else { none },
-    last_action: action(narration, actions.last_sentence(all)),
+    last_action: action(narration, actions.last_sentence(all), people),
     doers: tokens.doers(all, used),
     bystanders: if leading is some(tag) {
       bystanders(all, used, tag) else company
@@ -109,12 +109,15 @@ fn bystanders(all: [Token], used: Int, leading: Tag) -> Company? {
   found
 }
 
-fn action(narration: Str, sentence: [Token]) -> Tag {
+fn action(narration: Str, sentence: [Token], people: Cast) -> Tag {
   Tag {
-    subject: actions.doer(sentence),
+    subject: actions.doer(sentence, people),
     words: if sentence.is_empty() { "" } else { quote(narration, sentence) },
+    named: names_in(sentence),
   }
 }
+
+fn names_in(sentence: [Token]) -> List<Id> { sentence.flat_map(token => token.owners) }
 
 fn closing_tag(narration: Str, all: [Token], speech: Str, has_speech_after: Bool) -> Found? {
   claim every id: Id {
@@ -134,7 +137,8 @@ fn closing_tag(narration: Str, all: [Token], speech: Str, has_speech_after: Bool
   // So it does in: “Go,” and Emeka replied, “Never.”
   if leads_on and subject is :other and is_new_clause(sentence) { return none }
 
-  Found { tag: Tag { subject, words: quote(narration, sentence[..size]) }, end: start + size }
+  tag = Tag { subject, words: quote(narration, sentence[..size]), named: names_in(sentence) }
+  Found { tag, end: start + size }
 }
 
 // Whether a phrase begins like "and then Emeka".
@@ -250,6 +254,7 @@ fn leading_tag(narration: Str, all: [Token], used: Int) -> Tag? {
   Tag {
     subject: if is_sure { sentence[at].subject() } else { :other },
     words: quote(narration, sentence[at..verb + 1]),
+    named: names_in(sentence[at..]),
   }
 }
 
