@@ -523,3 +523,9 @@ test "she or he isn't taken for somebody whom it can't mean" {
   speech = make(chapter, people).last_where(cue => cue.piece.kind is :speech(_))
   expect speech?.verdict.voice == :unknown
 }
+
+test "a name is an address after me, you or but" {
+  speech = each("Listen to me, Ada.", "Nor do I, Ada.", "Thank you Ada.", "But Ada, why?")
+  expect last([two_turns, "“{speech}”"]) == "unknown: the clues point to Ada, whom it addresses"
+  expect voices([two_turns, "“Tell me, Chidi,” said Ada.", "“No.”"]) == "Ada Emeka Ada Chidi"
+}
