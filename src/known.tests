@@ -110,3 +110,23 @@ test "an action isn't one person's when a pronoun in it must be another's" {
   )
   expect last_voice(each("{action}. “Go.”", "“Go.” {action}.")) == "unknown"
 }
+
+test "a name is an address after any ordinary sentence, or the words that lead up to one" {
+  var speeches: List<Text> = ["But Ada, why?", "Now Ada, sit.", "Listen Ada.", "How are you Ada?"]
+  for verb in ["Tell", "Believe", "Look at", "Is it for", "They saw"] {
+    for object in ["me", "us", "him", "her", "them", "it", "you", "him and I", "this", "the goat"] {
+      speeches.push("{verb} {object}, Ada{one_of([".", "?", ", and go.", " dear."])}")
+    }
+  }
+
+  for speech in speeches {
+    expect (speech, last_voice("{adas_turn}“{speech}”")) == (speech, "unknown")
+    expect (speech, last_voice("“{speech}” said Tunde.\n\n“Yes?”")) == (speech, "Ada")
+  }
+}
+
+test "a speaker can give their own name, and can ask about somebody" {
+  speech =
+    each("It’s me, Ada.", "It is I, Ada.", "It’s only me, Ada.", "I, Ada, swear.", "And Ada?")
+  expect last_voice("{adas_turn}“{speech}”") == "Ada"
+}
