@@ -48,12 +48,27 @@ fn is_boundary(all: [Token], at: Int) -> Bool { all.get(at)?.is_punctuation() el
 
 // Whether a name stands outside the grammar of its sentence.
 fn is_set_apart(all: [Token], at: Int) -> Bool {
-  is_own_name =
-    at >= 2 and all[at - 1].word.kind is :comma and all[at - 2].word.key[..] is "me" | "i"
-  starts = is_boundary(all, at - 1) or all[at - 1].is_in(english.before_address)
+  starts = is_boundary(all, at - 1)
+    or all[at - 1].is_in(english.before_address)
+    or follows_first_word(all, at)
   ends = is_boundary(all, at + 1)
     or (all[at + 1].is_in(english.after_address) and is_boundary(all, at + 2))
-  starts and ends and not is_own_name
+  starts and ends and not is_own_name(all, at)
+}
+
+// As in “But Ada, why?” Without the comma, “And Ada?” only asks about her.
+fn follows_first_word(all: [Token], at: Int) -> Bool {
+  is_boundary(all, at - 2)
+    and all[at - 1].is_in(english.first_before_address)
+    and all.get(at + 1)?.word.kind == :comma
+}
+
+// As in “It's me, Ada” and “I, Ada, swear”, but not “Tell me, Ada”.
+fn is_own_name(all: [Token], at: Int) -> Bool {
+  at >= 2
+    and all[at - 1].word.kind is :comma
+    and all[at - 2].word.key[..] is "me" | "i"
+    and (is_boundary(all, at - 3) or all[at - 3].is_in(english.before_own_name))
 }
 
 // A name that's set apart can also be an answer (“Chidi.”), one of a list, or a gloss (“my

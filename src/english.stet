@@ -91,8 +91,14 @@ pub const lower_case_in_titles = set_of("a an and at by for from in of on or the
 // What can stand between a comma and a name that's used to address someone: "Abeg Emeka, come o."
 pub const before_address = set_of("""
   please abeg biko oh ah haba hey hello hi dear yes no thanks sorry welcome morning afternoon evening
-  goodnight goodbye bye
+  goodnight goodbye bye listen look you
   """)
+
+// These can too, if they begin the clause: "But Emeka, why?"
+pub const first_before_address = set_of("but so now then well")
+
+// What comes before "me" or "I" when speakers give their own names: "It's only me, Emeka."
+pub const before_own_name = set_of("is was it's that's only just na")
 
 pub const after_address = set_of("o oo ooo please abeg biko dear sir ma jare")
 

@@ -121,7 +121,10 @@ test "a name is an address after any ordinary sentence, or the words that lead u
 
   for speech in speeches {
     expect (speech, last_voice("{adas_turn}“{speech}”")) == (speech, "unknown")
-    expect (speech, last_voice("“{speech}” said Tunde.\n\n“Yes?”")) == (speech, "Ada")
+
+    // Before "and", the name could be one of a list, so she isn't sure to answer.
+    answerer = if speech.contains("Ada, and") { "unknown" } else { "Ada" }
+    expect (speech, last_voice("“{speech}” said Tunde.\n\n“Yes?”")) == (speech, answerer)
   }
 }
 
