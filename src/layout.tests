@@ -63,3 +63,13 @@ test "blocks know their lines" {
 }
 
 expect outline("") == [""]
+
+test "a heading is a scene break in emphasis, with a full stop, or with its number in words" {
+  heading = each("**Chapter Two**", "IV.", "Chapter 2. The Market.", "Chapter twenty one", "Two")
+  expect outline("One.\n\n{heading}\n\nTwo.") == ["One.", "/{heading}", "Two."]
+}
+
+test "a paragraph with speech in it isn't a heading" {
+  line = each("Book Club was at six. “Come at 5:30,” said Ada.", "Scene One ended. Ada said: “Go.”")
+  expect outline("One.\n\n{line}\n\nTwo.") == ["One.", line, "Two."]
+}

@@ -68,3 +68,10 @@ test "a reader that goes away ends the tool with 141" with scenarios {
     expect process.wait_for_exit(1m) == 141
   })
 }
+
+test "a word processor's line breaks end lines too" with scenarios {
+  with_tool(() => {
+    expect run_command("cast", input: "It rained.\u{2028}***\u{b}It stopped.").stdout
+      == run_command("cast chapter").stdout
+  })
+}
