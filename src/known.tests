@@ -3,6 +3,7 @@
 import ./cast
 import ./drawing { one_of }
 import ./english
+import ./input
 import ./script
 
 const people = cast.parse("Ada (she)\nEmeka (he)\nTunde (he): the tortoise\nNgozi (she): I")
@@ -132,4 +133,44 @@ test "a speaker can give their own name, and can ask about somebody" {
   speech =
     each("It’s me, Ada.", "It is I, Ada.", "It’s only me, Ada.", "I, Ada, swear.", "And Ada?")
   expect last_voice("{adas_turn}“{speech}”") == "Ada"
+}
+
+fn any_division() -> Text { one_of(["Chapter", "CHAPTER", "Part", "Book", "Scene"]) }
+
+fn any_number() -> Text {
+  one_of(["2", "14", "IV", "V", "Two", "Twenty-One", "Thirty Six"])
+}
+
+fn any_heading() -> Text {
+  title = one_of(["The Market", "The end.", "Who Is There?", "“Home”", "Call Me “Chief”"])
+  separator = one_of([": ", ". ", " — ", " - "])
+  words = one_of([
+    "{any_division()} {any_number()}",
+    "{any_division()} {any_number().lower_ascii()}",
+    "{any_division()} {any_number()}{separator}{title}",
+    "Epilogue{separator}{title}",
+    "{any_number()}",
+    "{one_of(["3", "IX", "V"])}.",
+  ])
+  emphasis = one_of(["", "*", "**", "_"])
+  "{emphasis}{words}{emphasis}"
+}
+
+test "nobody from before a heading gets the line after it, however lines end" {
+  for _ in 0..200 {
+    ending = one_of(["\n", "\r\n", "\r", "\u{b}", "\u{85}", "\u{2028}", "\u{2029}"])
+    speech = one_of(["“Go.”", "“Go,” she said.", "“Go, Ada.”"])
+    chapter = "{adas_turn}{any_heading()}\n\n{speech}".replace("\n", ending)
+    expect (chapter, last_voice(input.decode(chapter))) == (chapter, "unknown")
+  }
+}
+
+test "a tagged speech keeps its voice, even if its paragraph begins like a heading" {
+  for _ in 0..200 {
+    start = "{any_division()} {one_of([any_number(), "Club", "of it"])}"
+    rest = one_of([" was over. ", ": it was over. ", ". ", " began at 5:30. "])
+    speech = one_of(["“Go,” said Ada.", "Ada said: “Go.”", "‘Go,’ Ada said", "Ada said, 'Go.'"])
+    chapter = start + rest + speech
+    expect (chapter, last_voice(chapter)) == (chapter, "Ada")
+  }
 }
