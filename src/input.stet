@@ -22,7 +22,7 @@ pub fn decode(bytes: [u8]) -> Text {
 
   var lines = copy text.trim_prefix("\u{feff}")
   proof utf8_chars_join("\u{feff}", lines)
-  for ending in ["\r\n", "\r", "\u{2029}"] {
+  for ending in ["\r\n", "\r", "\u{b}", "\u{85}", "\u{2028}", "\u{2029}"] {
     invariant visible(lines) == visible(bytes)
 
     proof utf8_chars_replaced(lines, ending, "\n", code => is_visible(code))

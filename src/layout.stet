@@ -1,5 +1,6 @@
 // Divides a chapter into paragraphs and scene breaks.
 import unicode
+import ./headings
 import ./labels
 import ./letters
 
@@ -64,7 +65,7 @@ fn guess_style(lines: [Line]) -> Style {
     above = lines[at - 1].text
     if is_ornament(above) or is_ornament(below.text) { continue }
     runs_on = letters.starts_in_lower_case(below.text)
-    if not runs_on and (is_heading(above) or is_heading(below.text)) { continue }
+    if not runs_on and (headings.is_heading(above) or headings.is_heading(below.text)) { continue }
 
     breaks += 1
     is_unfinished = letters.last_char(above) is some(c) and (c == ',' or letters.is_word_char(c))
@@ -84,7 +85,12 @@ fn block_starts(lines: [Line], style: Style) -> List<BlockStart> {
       or line.gap > 0
       or line.indent > lines[at - 1].indent
       or unmarked.has(at)
-    is_break = (is_ornament(line.text) or (is_new and is_heading(line.text)))
+    runs_on = style is :wrapped
+      and lines.get(at + 1) is some(below)
+      and below.gap == 0
+      and letters.starts_in_lower_case(below.text)
+    is_break = (is_ornament(line.text)
+        or (is_new and not runs_on and headings.is_heading(line.text)))
       and not line.text.contains(labels.opener)
     if is_new or is_break {
       kind: Kind = if is_break { :scene_break } else { :paragraph }
@@ -152,27 +158,4 @@ fn is_ornament(line: Str) -> Bool {
   if chars.any(c => letters.is_quotation_mark(c)) { return false }
   spelled = chars.filter(c => letters.is_word_char(c))
   spelled.is_empty() or (spelled.size >= 3 and spelled.all(c => c is 'x' | 'X' | 'o' | 'O' | '0'))
-}
-
-const divisions: List<Text> = ["chapter", "part", "book", "scene", "prologue", "epilogue"]
-
-// A line such as "# The Market", "Chapter Two", "IV" or "THREE YEARS LATER".
-fn is_heading(line: Str) -> Bool {
-  if line.starts_with("#") and line.trim_start_chars("#").starts_with(" ") { return true }
-
-  chars = line.char_list()
-  if letters.is_quotation_mark(chars[0]) { return false }
-  words = unicode.words(line)
-  ends_like_prose = letters.last_char(line) is some(c)
-    and (letters.ends_sentence(c) or letters.is_quotation_mark(c) or c is ',' | ':' | ';')
-  if divisions.has(words[0].trim_end_chars(ascii_set(".:")).lower_ascii()) {
-    // This leaves out "Part of her wanted to stay".
-    is_numbered = words.size > 2 and not letters.starts_in_lower_case(words[1])
-    return words.size <= 2 or (is_numbered and (not ends_like_prose or line.contains(":")))
-  }
-
-  is_number = line.trim_suffix(".").to_int() is not none
-  has_speech = chars.any(c => c is '"' | '“' | '‘' | '«')
-  is_in_capitals = chars.any(c => unicode.is_upper(c)) and not chars.any(c => unicode.is_lower(c))
-  is_number or (is_in_capitals and not ends_like_prose and not has_speech)
 }
