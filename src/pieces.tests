@@ -130,3 +130,9 @@ test "a short speech that ends in s still closes" {
 }
 
 expect marked("The [[Ada]] ‘big boys’ ate.") == "The [[Ada]] ?<‘big boys’> ate."
+
+test "a speech can begin with a word like till, and can have inches in it" {
+  expect marked("‘Wait,’ said Ada, ‘till I call.’") == "<‘Wait,’> said Ada, <‘till I call.’>"
+  expect marked("“Get the 32\" screen,” said Ada.") == "<“Get the 32\" screen,”> said Ada."
+  expect marked("[[Ada]] \"He is 6'2\" tall.\"") == "[[Ada]] <\"He is 6'2\" tall.\">"
+}
