@@ -326,3 +326,20 @@ test "soft hyphens inside words change nobody's voice" {
     expect (hyphenated, voices(hyphenated)) == (hyphenated, voices(plain))
   }
 }
+
+test "a speech is read whole in any marks, whatever it begins with or measures" (marks: Marks) {
+  if marks is :emphasized { return }
+  for _ in 0..40 {
+    lead = one_of(["", "Ada said, ", "Ada sat. ", "<Wait,> said Ada, ", "<Wait>—Ada rose—"])
+    first = one_of(["till", "til", "round", "cause", "cos", "bout", "em", "tis", "90s", "and"])
+    rest = one_of(["I call", "the 32\" screen", "he is 6'2\" tall", "a 5” nail", "we get ’em"])
+    end = one_of([".>", ",> Ada said.", ".> Ada sat. <Go.>", " at 5> said Ada. <Go.>"])
+    scene = "{lead}<{first} {rest}{end}"
+    expected = scene.split('<').list()[1..].map(part => "<{part.cut('>').0}>")
+    chapter = in_marks(scene, marks)
+    read = script.make(chapter, people)
+      .filter(cue => cue.piece.kind is :speech(_))
+      .map(cue => copy cue.piece.text)
+    expect (chapter, read) == (chapter, expected.map(speech => in_marks(speech, marks)))
+  }
+}
