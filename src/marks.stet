@@ -15,7 +15,8 @@ pub type Family = double | single | angle
 pub type Role =
   | opens
   | closes
-  | adrift     // with a space on each side, so it opens a quotation unless one is open
+  | adrift  // with a space on each side, so it opens a quotation unless one is open
+  | may_open  // after punctuation and before a word such as 'cause, where it could be an apostrophe
   | may_close  // straight after a word, where it could be an apostrophe or stand for inches
 
 pub data Mark { family: Family, role: Role }
@@ -59,7 +60,9 @@ pub fn mark_at(paragraph: Str, at: Int) -> Mark? {
   }
 
   if family is :single and letters.is_word_char(after) and (c == '’' or is_clipped(rest)) {
-    return none
+    last = letters.last_char(unicode.split_suffix_where(paragraph[..at], each => each.is_space()).0)
+    if c == '’' or letters.is_word_char(last else ' ') { return none }
+    return Mark { family, role: :may_open }
   }
 
   // The last test is for a mark with no space on either side, as in `said,"Go` and `Go,"said`.
@@ -96,18 +99,24 @@ pub fn extent(
 ) -> Extent {
   var depth = 1, ending = Ending.open
 
-  // In ‘the boys’ ball,’ the first ’ only closes the quotation if no better mark follows.
+  // In ‘the boys’ ball,’ the first ’ only closes the quotation if no better mark follows. So it
+  // is with the " in “the 32" screen.”
   var fallback: Int? = none
   for (offset, c) in unicode.char_indices(paragraph[start..]) {
     if offset == 0 or family_of(c) != family { continue }
     mark = mark_at(paragraph, start + offset) else continue
+    if mark.role is :may_open and fallback is none { continue }
+
     end = start + offset + c.utf8_size()
-    if mark.role is :opens {
+    may_be_inches = family is :double and paragraph[start + offset - 1].is_digit()
+    if mark.role is :opens | :may_open {
       if fallback is not none { break }
       depth += 1
       ending = :broken
     } else if depth > 1 {
       depth -= 1
+    } else if may_be_inches and not is_narrators(clause_after(paragraph[end..], people)) {
+      fallback = end
     } else if mark.role is not :may_close or family is not :single {
       return Extent { end, ending: :closed }
     } else if fallback is none {

@@ -139,7 +139,7 @@ fn find_spans(block: Block, left_open: Family?, cast: Cast) -> List<Span> {
   claim if succeeds { has_whole_label_spans(block.text, result) }
 
   text = block.text
-  var spans = List<Span>(), done = 0, line = block.line
+  var spans = List<Span>(), done = 0, line = block.line, has_clipped_words = false
   for (at, c) in unicode.char_indices(text) {
     if c == '\n' { line += 1 }
     if at < done { continue }
@@ -153,7 +153,7 @@ fn find_spans(block: Block, left_open: Family?, cast: Cast) -> List<Span> {
     before = text[done..at].trim_end_chars(letters.emphasis)
     may_continue = done == 0 and left_open == family
 
-    if mark.role is :opens | :adrift {
+    if mark.role is :opens | :adrift or (mark.role is :may_open and not has_clipped_words) {
       has_speech_before = spans.last()?.end == done
       starts_sentence =
         (has_speech_before and letters.is_blank(before)) or begins_sentence(text[..at])
@@ -164,6 +164,13 @@ fn find_spans(block: Block, left_open: Family?, cast: Cast) -> List<Span> {
       }
 
       extent = marks.extent(text, mark_start, family, setting, cast)
+
+      // Nothing closes it, so it's an apostrophe, and so are the others like it in this paragraph.
+      if mark.role is :may_open and extent.ending is not :closed {
+        has_clipped_words = true
+        continue
+      }
+
       quoted = text[mark_start..extent.end]
       after = text[extent.end..]
       is_tagged = starts_sentence

@@ -136,3 +136,9 @@ test "a speech can begin with a word like till, and can have inches in it" {
   expect marked("“Get the 32\" screen,” said Ada.") == "<“Get the 32\" screen,”> said Ada."
   expect marked("[[Ada]] \"He is 6'2\" tall.\"") == "[[Ada]] <\"He is 6'2\" tall.\">"
 }
+
+test "an apostrophe after a comma opens nothing unless a mark closes it" {
+  narration = "Ada said nothing, 'cause it was late."
+  expect marked("{narration} 'Go.'\n\n'No.'") == "{narration} <'Go.'>\n\n<'No.'>"
+  expect marked("{narration}\n\n'No.'") == "{narration}\n\n<'No.'>"
+}
