@@ -529,3 +529,9 @@ test "a name is an address after me, you or but" {
   expect last([two_turns, "“{speech}”"]) == "unknown: the clues point to Ada, whom it addresses"
   expect voices([two_turns, "“Tell me, Chidi,” said Ada.", "“No.”"]) == "Ada Emeka Ada Chidi"
 }
+
+test "a dropped closing mark doesn't hand a speech to the next paragraph's speaker" {
+  reply = "“No,” said Emeka."
+  expect voices(["“Go away,” said Ada. “Now.", reply]) == "Ada unknown unknown"
+  expect voices(["Ada sighed. “Go away.", reply]) == "unknown unknown"
+}
