@@ -177,3 +177,19 @@ test "a tagged speech keeps its voice, even if its paragraph begins like a headi
     expect (chapter, last_voice(chapter)) == (chapter, voice)
   }
 }
+
+test "a speech that's left open never goes to anybody but the person whom its paragraph gives it" {
+  lead = adas_turn + each(
+    "Ada said, ",
+    "Ada sighed. ",
+    "Emeka sat. Ada sighed. ",
+    "“Go,” said Ada. ",
+    "“Go,” Ada said, ",
+    "“Go!” cried Ada. She sat. ",
+    "“Go,” said Ada. The door banged. ",
+    "“Go,” said Emeka. Ada frowned. ",
+  )
+  speech = each("“Now.\n\n“No,”", "“Now.\n\n“Well.\n\n“No,”")
+  expect last_voice("{lead}{speech} {each("said Emeka", "Tunde replied")}.") == "unknown"
+  expect last_voice("{lead}{speech} said Ada.") == "Ada"
+}
