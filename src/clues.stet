@@ -194,7 +194,14 @@ fn read_speech(pieces: [Piece], at: Int, latest: Int?, people: Cast) -> Speech {
   prove if awaits_tag(pieces, at) { flaw is none }
 
   label = label_of(pieces, at)
-  tag = agreed(if flaw is none { before?.leading } else { none }, after?.closing)
+  leading = if flaw is none { before?.leading } else { none }
+  closing = if last > at {
+    unless_contradicted(after?.closing, before)
+  } else {
+    copy after?.closing
+  }
+
+  tag = agreed(leading, closing)
 
   // In: The nurse said, [[Ada]] “Go.” the label says who the nurse is, so she isn't a third person.
   var company = (if overrules(label, tag) { before?.bystanders } else { before?.company })
@@ -307,6 +314,17 @@ fn agreed(first: Tag?, second: Tag?) -> Tag? {
     (_, :member(_)) => b
     else => a
   }
+}
+
+// A dropped closing mark makes a reply look like more of the same speech. So a tag in a later
+// paragraph names nobody if the narration `before` the first gives the speech to somebody else.
+fn unless_contradicted(closing: Tag?, before: Tags?) -> Tag? {
+  tag = try closing
+  found = before else return tag
+  if found.leading?.subject is some(:member(_)) or tag.subject is not :member(_) { return tag }
+
+  first = if found.last_action.subject is :member(_) { found.last_action } else { found.closing }
+  if first?.subject == tag.subject { tag } else { agreed(first, tag) }
 }
 
 // Returns the piece before the one at `at` or after it, as `step` is -1 or 1, if they're in the
