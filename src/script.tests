@@ -535,3 +535,8 @@ test "a dropped closing mark doesn't hand a speech to the next paragraph's speak
   expect voices(["“Go away,” said Ada. “Now.", reply]) == "Ada unknown unknown"
   expect voices(["Ada sighed. “Go away.", reply]) == "unknown unknown"
 }
+
+test "a speech with no comma and a rare verb is listed, and not left to the narrator" {
+  paragraph = each("“Come here” bleated Ada.", "“Are you well” he wanted to know.")
+  expect voices([paragraph]) == "unknown"
+}
