@@ -193,3 +193,13 @@ test "a speech that's left open never goes to anybody but the person whom its pa
   expect last_voice("{lead}{speech} {each("said Emeka", "Tunde replied")}.") == "unknown"
   expect last_voice("{lead}{speech} said Ada.") == "Ada"
 }
+
+test "a quotation before a person and any regular verb is never narration" {
+  verb = each("bleated", "beckoned", "rasped", "intoned", "quipped")
+  person = each("Ada", "she", "he", "the tortoise", "the nurse", "Bola", "I")
+  for tag in ["{verb} {person}", "{person} {verb}", "{person} softly {verb}"] {
+    speech = one_of(["“Come here”", "‘Come here’", "“Wait. Do not be afraid”"])
+    chapter = "{one_of(["", "It rained. "])}{speech} {tag}{one_of([".", " at the door."])}"
+    expect (chapter, last_voice(chapter)) != (chapter, "nobody")
+  }
+}
