@@ -195,6 +195,9 @@ fn find_spans(block: Block, left_open: Family?, cast: Cast) -> List<Span> {
         }
 
         spans.push(Span { kind: :speech(quotation), start, end: done })
+      } else if starts_sentence and tags.may_begin_with_tag(marks.clause_after(after, cast)) {
+        quotation.opening = :mid_sentence
+        spans.push(Span { kind: :speech(quotation), start, end: done })
       }
     } else if mark.role is :closes and (may_continue or ends_like_speech(before)) {
       quotation = Quotation {

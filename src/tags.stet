@@ -154,7 +154,17 @@ fn may_be_subject(phrase: [Token]) -> Bool {
 // Whether a clause begins with a person and a known verb, in either order. That's enough to make a
 // tag without a comma. Whose it is, is left to `find`.
 pub fn begins_with_tag(clause: [Token]) -> Bool {
-  verb = clause.find_where(token => is_verb(token)) else return false
+  clause.find_where(token => is_verb(token)) is some(verb) and has_person_at_start(clause, verb)
+}
+
+// The same with any regular verb, which may be a tag's ("bleated Ada") or not ("bored Ada").
+pub fn may_begin_with_tag(clause: [Token]) -> Bool {
+  clause.find_where(token => token.is_regular_verb()) is some(verb)
+    and has_person_at_start(clause, verb)
+}
+
+// Whether a clause begins with a person and the verb at `verb`, in either order.
+fn has_person_at_start(clause: [Token], verb: Int) -> Bool {
   if verb == 0 {
     return not clause[0].word.key.ends_with("ing") and tokens.begins_with_somebody(clause[1..])
   }

@@ -113,6 +113,8 @@ pub fn Token.is_adverb(self) -> Bool {
   @is_in(english.fillers) or (not @is_name() and @word.key.ends_with("ly") and @word.key != "reply")
 }
 
+pub fn Token.is_regular_verb(self) -> Bool { not @is_name() and @word.key.ends_with("ed") }
+
 pub fn Token.subject(self) -> Subject {
   match @owners {
     [owner] => :member(owner)
@@ -182,9 +184,7 @@ pub fn unmarked_subjects(sentence: [Token]) -> List<Int> {
 pub fn begins_with_verb(phrase: [Token]) -> Bool {
   verb =
     phrase.first_where(token => not token.is_adverb() or token.is_word("had")) else return false
-  (not verb.is_name() and verb.word.key.ends_with("ed"))
-    or verb.is_in(english.irregular_verbs)
-    or verb.is_in(english.speech_verbs)
+  verb.is_regular_verb() or verb.is_in(english.irregular_verbs) or verb.is_in(english.speech_verbs)
 }
 
 // Whether a sentence goes on like "Bola frowned" or "Bola Ade slowly frowned".
