@@ -33,6 +33,9 @@ pub const after_tag = set_of("""
 
 pub const clause_openers = set_of("and but then so when as while until because yet now last")
 
+// A sentence that begins with one of these has its main clause later.
+pub const subordinators = set_of("when as while until because")
+
 // These only open a clause if a verb follows its subject: "before Ada spoke", but not "before Ada".
 pub const loose_clause_openers = set_of("before after since once till though although")
 

@@ -1,5 +1,6 @@
 // Tells a heading from a line of prose.
 import unicode
+import ./english
 import ./letters
 import ./words { Word }
 
@@ -23,7 +24,7 @@ pub fn is_heading(whole: Str) -> Bool {
   is_in_capitals =
     line.chars.any(c => unicode.is_upper(c)) and not line.chars.any(c => unicode.is_lower(c))
   is_in_figures(line.trim_suffix("."))
-    or (first.is_capitalized and all.all(word => is_number(word)))
+    or (first.is_capitalized and all.all(word => is_spelled_number(word)))
     or (is_in_capitals and not ends_like_prose(line) and not has_quotation(line))
 }
 
@@ -34,7 +35,8 @@ fn is_division(line: Str, all: [Word]) -> Bool {
 
   // A title can be quoted, but `Scene One. Ada said, “Go.”` is more than a title.
   is_broken_up = title.size > 2 and title[1..title.size - 1].any(word => word.kind is not :word)
-  if has_quotation(line) and is_broken_up { return false }
+  has_tag = title.any(word => not word.is_capitalized and english.speech_verbs.has(word.key))
+  if has_quotation(line) and (is_broken_up or has_tag) { return false }
 
   after_number = letters.first_char(unicode.trim(line[all[numbers].end..])) else return true
 
@@ -46,15 +48,14 @@ fn is_division(line: Str, all: [Word]) -> Bool {
 }
 
 fn is_number(word: Word) -> Bool {
-  number_words.has(word.key.cut('-').0)
-    or word.key.to_int() is not none
-    or is_roman(word.key.upper_ascii())
+  is_spelled_number(word) or is_in_figures(word.key.upper_ascii())
 }
 
-fn is_in_figures(text: Str) -> Bool { text.to_int() is not none or is_roman(text) }
+fn is_spelled_number(word: Word) -> Bool { number_words.has(word.key.cut('-').0) }
 
-fn is_roman(text: Str) -> Bool {
-  not text.is_empty() and text.bytes.all(c => c is 'I' | 'V' | 'X' | 'L')
+fn is_in_figures(text: Str) -> Bool {
+  is_roman = not text.is_empty() and text.bytes.all(c => c is 'I' | 'V' | 'X' | 'L')
+  is_roman or text.to_int() is not none
 }
 
 fn ends_like_prose(line: Str) -> Bool {

@@ -74,6 +74,7 @@ test "a speech stays Ada's when she only mentions or meets somebody" {
   action = each(
     "Ada looked at Emeka",
     "Ada knew Emeka was lying",
+    "Then Ada knew Emeka was lying",
     "Looking worried, Ada sat down",
     "Ada, who loved Emeka, sat down",
     "Ada stood before Emeka",
@@ -169,7 +170,9 @@ test "a tagged speech keeps its voice, even if its paragraph begins like a headi
   for _ in 0..200 {
     start = "{any_division()} {one_of([any_number(), "Club", "of it"])}"
     rest = one_of([" was over. ", ": it was over. ", ". ", " began at 5:30. "])
-    speech = one_of(["“Go,” said Ada.", "Ada said: “Go.”", "‘Go,’ Ada said", "Ada said, 'Go.'"])
+    speech = one_of([
+      "“Go,” said Ada.", "Ada said: “Go.”", "‘Go,’ Ada said", "Ada said, 'Go.'", "Ada said “Go.”",
+    ])
     chapter = start + rest + speech
 
     // An initial makes her somebody else.

@@ -47,7 +47,7 @@ test "a heading is a scene break" {
 }
 
 test "prose isn't taken for a heading" {
-  line = each("Part of her stayed.", "“…”", "“NO!”", "BANG!", "#Lagos was trending.", "Oo.")
+  line = each("Part of her stayed.", "“…”", "“NO!”", "BANG!", "#Lagos was trending.", "Oo.", "Lil")
   expect outline("One.\n\n{line}\n\nTwo.") == ["One.", line, "Two."]
   expect outline("She was born in\n1960\nin Aba.") == ["She was born in 1960 in Aba."]
 }

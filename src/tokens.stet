@@ -161,14 +161,23 @@ fn subject_follows_comma(sentence: [Token]) -> Bool {
 // as subjects: "At the door Ada turned", or Emeka in "Ada greeted Emeka, who smiled". Word order
 // can't be sure of these, so they only cast doubt on other people.
 pub fn unmarked_subjects(sentence: [Token]) -> List<Int> {
-  marked = Set.of(subjects(sentence))
+  marked = subjects(sentence)
+  first = marked.first() else sentence.size
 
-  // In "Ada knew Emeka was lying", the sentence already has its person.
-  has_person = marked.has(0) and begins_with_person(sentence)
+  // In "Then Ada knew Emeka was lying", the main clause already has its person.
+  has_person = not marked.is_empty()
+    and (if first == 0 {
+      begins_with_person(sentence)
+    } else {
+      not sentence[0].is_in(english.subordinators)
+    })
+
   var found = List<Int>()
   for at, token in sentence {
-    if marked.has(at) or not (token.is_name() or token.subject() is :pronoun(_)) { continue }
-    may_begin_clause = not has_person or sentence[at - 1].is_in(english.loose_clause_openers)
+    if not (token.is_name() or token.subject() is :pronoun(_)) { continue }
+    if marked.get(marked.partition_point(subject => subject < at)) == at { continue }
+    may_begin_clause =
+      not has_person or at < first or sentence[at - 1].is_in(english.loose_clause_openers)
     who = if sentence.get(at + 1)?.word.kind == :comma { at + 2 } else { at + 1 }
     has_who = sentence.get(who) is some(next) and next.is_word("who")
     if (may_begin_clause and begins_with_verb(sentence[at + 1..]))
