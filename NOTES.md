@@ -3,6 +3,11 @@
 ## Open questions about the spec
 - **Where does an editor write a correction?** The spec only says "inline". Here it goes in the chapter, as `[[Ada]]` before the quotation, so that it survives the next run. A script is never read back.
 - **How much evidence is enough?** The spec doesn't say. A wrong voice costs a retake and an unknown one costs a label, so clues that disagree give unknown.
+- **Must the cast list have everybody in the room?** Here it needn't, but a stranger isn't always noticed. `“Come,” said Ada. The mechanic shook his head. “No.”` gives Ada both lines, and turns go on after `said Emeka to Bola` or `“Bola, come.”` Taking every noun or capital for a person would make many more lines unknown.
+- **Should a quotation that may be a title always be unknown?** Here it's read the likelier way, and the cases in README.md under "Where the text is unclear" can get a wrong voice unlisted. The worst is `‘Big boys’ never paid.`, which joins the next paragraph's speech. Listing them would list good speeches too.
+- **Does a speech run over lines that have no opening mark, as a song does?** Here it doesn't, even with a label. Its first and last lines are speeches, and the narrator reads those between. Running on would let one dropped mark swallow narration.
+- **In wrapped text with blank lines between paragraphs, does a line that begins with a quotation begin a new one?** Here it doesn't, so a reply that's typed straight under a tagged line goes to the same speaker, unlisted. The other way would cut good paragraphs.
+- **Who reads a line that two people say?** `said Ada and Emeka` is unknown, but `said Ada and her mother` and `said Ada, Tunde and Ngozi` go to Ada, since another clause could begin that way.
 
 ## Rules that must always hold
 1. Every word of the chapter is in the script once, in order.
@@ -14,16 +19,19 @@
 7. A label that only confirms the character whom a speech already had changes no other speech's voice, except that a label partway through a continued speech begins a new one.
 
 ## Other rules
-- A scene break is a line of ornament (`* * *`, `---`, `oOo`), a heading (`# …`, `Chapter Two`, `3`, or a line of capitals), or a wider gap than the chapter usually leaves between paragraphs.
+- A scene break is a line of ornament (`* * *`, `---`, `oOo`), a heading (`# …`, `Chapter Two` with any title, `3`, `IV.`, `Two`, or a line of capitals that doesn't end like a sentence), or a wider gap than the chapter usually leaves between paragraphs. A heading can be in emphasis. A title by itself, such as `The Market`, needs a `#`.
 - A paragraph of narration ends turn-taking until two people have spoken in turn again. So does an unknown speech. Turns are never worked out backward.
 - Turn-taking stops while a third person has spoken in the last four turns, or is addressed or named in the narration of the last two or the present one. "Nearby" means the last four turns, and a paragraph of narration counts as one.
 - A tag for somebody who isn't in the cast list, or with a name that two characters share, gives unknown. No weaker clue is tried.
-- Only listed names count. "Okafor" isn't taken from "Ada Okafor", and "Mrs. Obi" and "Mama Obi" aren't Obi. Two names of one character can be joined, as in "Chief Obi".
+- Only listed names count. "Okafor" isn't taken from "Ada Okafor", and "Mrs. Obi", "Mama Obi" and "Moses’ mother" aren't Obi or Moses. Two names of one character can be joined, as in "Chief Obi".
 - A name's capitals and accents have to be in the text: "patience" isn't Patience, and "Ade" isn't Adé. A label can be in any case.
+- *She* or *he* never means the first-person narrator, or somebody who is named in the same sentence, as in `she said to Ada`. A narrator who shares the pronoun still keeps it from picking anybody else.
+- A name addresses someone when punctuation sets it apart, or it follows a word such as *please*, *listen* or *you*. `“Ada come here.”` doesn't address her, and nor does `“It’s me, Ada.”`
+- Somebody who acts partway through a clause, as in `At the door Emeka shook his head`, isn't given the next speech for that. It's unknown, unless it has a tag or he was already the paragraph's speaker.
 - Two quotations with no narration between them are two turns, even in one paragraph.
 - A quoted word or title inside the narrator's sentence stays narration, unless it has a label. Where it could as well be a short speech, as in `Ada lent him her favourite, “Emma”.`, it's unknown. A quotation inside a speech is part of that speech.
 - A quotation begins a sentence if it follows a full stop, `?`, `!`, `…`, a colon or another speech, or begins its paragraph. If it only lacks the comma before its tag, a name in it addresses someone just as it would with the comma.
-- A speech whose opening or closing mark is missing is unknown, even with a tag. Dialogue that's set with dashes and no quotation marks is narration.
+- A speech whose opening or closing mark is missing is unknown, even with a tag. A missing closing mark can't be seen if the next paragraph opens a speech, so the two are read as one, which is unknown if they point to two characters. Dialogue that's set with dashes and no quotation marks is narration.
 - A label doesn't reach back to earlier quotations, or override a later quotation's own tag, except in a paragraph that continues its speech.
 - Whoever is in the narration beside a labeled speech counts as being there, except the subject of a tag that the label overrules. So `The nurse said, [[Ada]] “Go.”` brings in no third person, and `The nurse smiled. [[Ada]] “Go.”` does.
 - `[[` always begins a label, so a chapter can't use it for anything else. Single brackets are ordinary text.

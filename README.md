@@ -49,7 +49,9 @@ A label takes any of a character's names, `[[narrator]]` for a quotation that is
 These are the conventions of fiction, and an author can break them, so read the script before recording.
 
 ## Where the text is unclear
-**A missing comma.** A quotation that begins a sentence is read as if it had its comma when a person and a known verb follow at once, in either order: `“Come here” hissed Ada.` The verbs, and the words for people such as *the driver*, are those in [src/english.stet](src/english.stet). With other words, as in `“Come here” bleated Ada.`, it can be taken for a quoted phrase, which is narration and isn't listed. A comma or a label mends that. The rule also makes speech of `“Home” she returned to every year.`, which needs `[[narrator]]`.
+**A missing comma.** A quotation that begins a sentence is read as if it had its comma when a person and a known verb follow at once, in either order: `“Come here” hissed Ada.` The verbs, and the words for people such as *the driver*, are those in [src/english.stet](src/english.stet). With another verb that ends in *ed*, as in `“Come here” bleated Ada.`, it's unknown. With other words, as in `“Come here” was all Ada said.`, it can be taken for a quoted phrase, which is narration and isn't listed. So can a speech with no comma before it that's far from its verb: `Ada said to the tall man “come here.”` A comma or a label mends these. The rule also makes speech of `“Home” she returned to every year.`, which needs `[[narrator]]`.
+
+**Somebody who isn't in the cast list.** A stranger is noticed in a tag, or where a clause begins with a name or a common word for a person: *Bola frowned*, *the nurse sat*. Others can be missed, as in `The mechanic shook his head.`, and then their line can go to a character without being listed. So list everybody who speaks.
 
 **A title or a short speech.** A title is taken for a speech if it's written just as one would be: straight after a verb of speaking (`Ada thought “Emma” dull.`), at the end of a sentence after a colon, or after a comma with the punctuation inside its marks (`Ada had one book, “Emma.”`). It then needs `[[narrator]]`.
 
@@ -69,7 +71,7 @@ The proofs hold for every chapter that gets a script. They mostly begin once the
 - No label is passed over: every `[[` begins one, a speech always follows it, and that speech goes to the label's voice. So do the paragraphs that were found to continue it.
 
 **Proved of clear clues,** for a speech with no label and both its marks
-- It goes to the character whom its tag names, or is unknown if the tag names somebody else.
+- Once its tag is found, it goes to the character whom the tag names, or is unknown if the tag names somebody else.
 - The plainest tags are always found, given the narration's words and names: *said Ada* or *Ada said*, or the same with *asked* or *replied*, after a one-paragraph speech that ends in a comma and has no narration leading into it. That leaves out *said Ada and …*.
 - If it has no tag, is the first in its paragraph and isn't quoted in mid-sentence, it goes to the character whose action is beside it, or with no action to the one whose turn it is. That leaves out a character whom it addresses, and an action that's the last speaker's or has a stranger near it.
 
@@ -80,7 +82,7 @@ The proofs hold for every chapter that gets a script. They mostly begin once the
   - Whoever answers was called by somebody else in the last turn, and no third character has been named since that turn began.
   - A speech that calls someone goes to the only other person nearby, which means in the last four turns or the present one.
   - *She* or *he* goes to a character who is nearby and is listed with it, when everyone else there is listed with the other.
-- Unless a label or a tag says so, a speech never goes to someone whom it was found to address.
+- Unless a label or a tag names them, a speech never goes to someone whom it was found to address. Nor does one with *she* or *he* as the subject of its tag go to the first-person narrator, or to someone who is listed with the other pronoun.
 
 **Checked on every call**
 - That no `[[` is left in a piece to be printed. The proof about labels rests on this, and the run stops with the line's number.
@@ -90,7 +92,8 @@ The proofs hold for every chapter that gets a script. They mostly begin once the
 - Finding words, names, quotations and their ends, continued paragraphs, scene breaks, other tags, actions and addresses, and that those clues are read from the speech's own scene.
 - That a quoted title stays narration, in any marks and within the limits above.
 - Looking up a label's name, refusing bad labels, and accepting a chapter that has none.
-- That a paragraph keeps its speaker, and that clues 6 and 7 are followed when they fit.
+- That a pronoun isn't taken for somebody whom its own sentence names.
+- That a paragraph keeps its speaker until somebody else acts in it, and that clues 6 and 7 are followed when they fit.
 - That no piece begins in the middle of a word, that each is printed under its own voice and line, that its reason is worded rightly, and that every unknown line is listed.
 - That a tag counts the same without its comma, and that a speech with a possessive is read the same in single marks as in double ones.
 - That a label which confirms a speaker changes no other speech.
