@@ -37,6 +37,8 @@ Put a label in the chapter, just before the opening quotation mark, and run it a
 
 A label takes any of a character's names, `[[narrator]]` for a quotation that isn't speech, or `[[unknown]]`. It covers the paragraphs that continue the speech, and later turns follow on from it, so one label often settles a whole exchange. A label that only confirms a speaker changes no other speech, except that one partway through a continued speech begins a new one. Labels aren't printed. One that's misplaced, or doesn't name exactly one voice, stops the run.
 
+A song with a paragraph to a line, and marks only at its two ends, needs a label. When a labeled speech is left open, and the next quotation mark of its kind is a closing one, everything up to that mark is that speech, and one turn. With no label, or a scene break or another label on the way, the narrator reads the middle lines.
+
 ## The clues, strongest first
 1. An editor's label.
 2. A tag: *said Ada*, *Ada turned to him and asked*.
@@ -59,6 +61,8 @@ These are the conventions of fiction, and an author can break them, so read the 
 - The mark closes before punctuation (`‘It is the boys’.`), before *was* or *meant*, and after any other word (`o’`) or one such as *yes* that never has an apostrophe. It also closes a phrase in mid-sentence, as in `called them ‘big boys’ and left`. A speech with no punctuation before it looks like such a phrase, unless it has a capital and follows a tag or a label other than `[[narrator]]`. The narrator reads what's left, and that isn't listed.
 - It closes a title or a phrase that shows two of these three signs, as `She had two books, ‘Great Expectations’ and a Bible.` does. It stands after a comma, a dash or a semicolon in a sentence with no tag. It has a title's capitals, or begins in lower case. The next word is one such as *and*, *by* or *lay*, which seldom follows a possessive. A speech that shows two is cut short in the same way, if no later mark in its paragraph closes it.
 - `Ada said, ‘Sit, boys’ and left.` and `‘Big boys’ never paid.` show only one sign, so they run on, though they shouldn't. They're listed as unknown, unless they have a label or the next paragraph opens with a single mark, which is taken to continue them.
+
+**An apostrophe in a song.** A song in single marks runs on past `boys’`, `thro’` or `'Twas` in its middle lines. Its first line is read as any speech is, so `rollin’` at the end of that one closes it. A last line that begins `'Tis` or `‘Tis` is taken for a speech of its own, as one with `’Tis` isn't. Double marks mend both.
 
 ## How it's checked
 The proofs hold for every chapter that gets a script. They mostly begin once the quotations and clues have been found, and finding those in the prose is only tested.
@@ -89,7 +93,7 @@ The proofs hold for every chapter that gets a script. They mostly begin once the
 - That a heading is one unindented line, so that it can't pass for the chapter's words.
 
 **Only tested,** by examples and on generated chapters
-- Finding words, names, quotations and their ends, continued paragraphs, scene breaks, other tags, actions and addresses, and that those clues are read from the speech's own scene.
+- Finding words, names, quotations and their ends, continued paragraphs, songs, scene breaks, other tags, actions and addresses, and that those clues are read from the speech's own scene.
 - That a quoted title stays narration, in any marks and within the limits above.
 - Looking up a label's name, refusing bad labels, and accepting a chapter that has none.
 - That a pronoun isn't taken for somebody whom its own sentence names.

@@ -3,17 +3,18 @@ import unicode
 import ./cast { Cast, Id }
 import ./english
 import ./letters
-import ./marks
+import ./marks { Family }
 import ./tokens { Company, Token }
 
 // `company` is everyone who may be addressed. `called` is who surely is, if that's just one member.
 pub data Addressed { company: Company = Company {}, called: Id? = none }
 
-// `parts` are the paragraphs of one speech.
-pub fn find(parts: [Text], people: Cast) -> Addressed {
+// `parts` are the paragraphs of one speech, whose own marks are of `family`.
+pub fn find(parts: [Text], family: Family, people: Cast) -> Addressed {
   var company = Company {}, called: Id? = none
   for part in parts {
-    all = tokens.split(without_inner_quotations(part.trim_chars(letters.emphasis), people), people)
+    own_words = without_inner_quotations(part.trim_chars(letters.emphasis), family, people)
+    all = tokens.split(own_words, people)
     for at, token in all {
       if token.is_name() and token.word.key != "i" and is_set_apart(all, at) {
         company.add(Company { members: token.owners })
@@ -31,11 +32,13 @@ pub fn find(parts: [Text], people: Cast) -> Addressed {
 }
 
 // In “She said, ‘Emeka, go.’” nobody is addressing Emeka now.
-fn without_inner_quotations(speech: Str, people: Cast) -> Text {
+fn without_inner_quotations(speech: Str, family: Family, people: Cast) -> Text {
   var kept = "", done = 0
   for (at, _) in unicode.char_indices(speech) {
-    if at == 0 or at < done { continue }
-    if marks.mark_at(speech, at) is some(mark) and mark.role is :opens {
+    if at < done { continue }
+    if marks.mark_at(speech, at) is some(mark)
+        and mark.role is :opens
+        and (at > 0 or mark.family != family) {
       kept.add("{speech[done..at]} quotation ")
       done = marks.extent(speech, at, mark.family, :like_phrase, people).end
     }

@@ -185,6 +185,7 @@ fn read_speech(pieces: [Piece], at: Int, latest: Int?, people: Cast) -> Speech {
     }
   }
 
+  :speech(quotation) = pieces[at].kind else panic("a speech begins with a quotation")
   parts = parts_of(pieces, at)
   last = parts[parts.size - 1]
   before = narration_before(pieces, at).map(narration => tags_in(pieces, narration, people))
@@ -212,7 +213,11 @@ fn read_speech(pieces: [Piece], at: Int, latest: Int?, people: Cast) -> Speech {
     label,
     tag,
     action: before?.last_action else after?.first_action,
-    addressed: addresses.find(parts.map(part => punctuated(pieces[part])), people),
+    addressed: addresses.find(
+      parts.map(part => punctuated(pieces[part])),
+      quotation.family,
+      people,
+    ),
     flaw,
     follows: if before is some(found) and latest is some(earlier) and is_linked(pieces, at) {
       Link { at: earlier, doers: found.doers }

@@ -77,6 +77,9 @@ pub const never_with_apostrophe = set_of("""
   yes thanks us this is was has does his hers ours yours theirs always perhaps in again
   """)
 
+// Songs have these with an apostrophe after them: thro’ the night.
+pub const cut_short_in_verse = set_of("an n o th tho thro")
+
 // A single mark before one of these closes a quotation: ‘Success’ was a strange word.
 pub const never_after_apostrophe = set_of("was meant said asked")
 

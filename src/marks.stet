@@ -84,7 +84,7 @@ fn opens_without_space(c: Char, before: Char, after: Char) -> Bool {
 }
 
 // Whether an apostrophe belongs before this text, as in 'em and '90s.
-fn is_clipped(text: Str) -> Bool {
+pub fn is_clipped(text: Str) -> Bool {
   word = unicode.split_prefix_where(text, c => letters.is_word_char(c)).0
   clipped_words.has(word) or (word.size == 3 and word[0].is_digit() and word.ends_with("0s"))
 }
@@ -139,9 +139,7 @@ pub fn extent(
 fn is_apostrophe(before: Str, after: Str, setting: Setting, people: Cast) -> Bool {
   if setting is :like_phrase { return false }
   word = unicode.split_suffix_where(before, c => letters.is_word_char(c)).1.lower_ascii()
-  if not (word.ends_with("s") or word.ends_with("in")) or english.never_with_apostrophe.has(word) {
-    return false
-  }
+  if not may_end_in_apostrophe(word) { return false }
 
   (space, next) = unicode.split_prefix_where(after, c => c.is_space())
   bare = unicode.split_prefix_where(next, c => c is '*' | '_' | '“' | '"').1
@@ -160,8 +158,13 @@ fn is_apostrophe(before: Str, after: Str, setting: Setting, people: Cast) -> Boo
   signs.count(sign => sign) < 2 and not is_narrators(clause)
 }
 
+// `word` is in lower case.
+pub fn may_end_in_apostrophe(word: Str) -> Bool {
+  (word.ends_with("s") or word.ends_with("in")) and not english.never_with_apostrophe.has(word)
+}
+
 // Whether the clause after a mark is plainly the narrator's.
-fn is_narrators(clause: [Token]) -> Bool {
+pub fn is_narrators(clause: [Token]) -> Bool {
   first = clause.first() else return false
 
   // A tag needn't name a person, as in "cried the parrot" and "came the reply".

@@ -6,6 +6,7 @@ import ./labels
 import ./layout { Block }
 import ./letters
 import ./marks { Ending, Family, Setting }
+import ./songs
 import ./tags
 import ./titles
 import ./words
@@ -31,6 +32,9 @@ pub data Piece { kind: Kind, text: Str, line: Int, paragraph: Int }
 
 // A part of a paragraph that isn't narration.
 data Span { kind: Kind, start: Int, end: Int }
+
+// A speech that the paragraph above didn't close.
+data OpenSpeech { quotation: Quotation, is_labeled: Bool, song_end: songs.End? = none }
 
 // These stay with the speech that they touch, so that the narrator isn't handed a lone full stop.
 const trailing_marks = ascii_set("*_.,")
@@ -71,19 +75,14 @@ pub fn split(blocks: [Block], cast: Cast) -> List<Piece> {
     every piece in result { piece.kind is :label(_) or not piece.text.contains("[[") }
   }
 
-  var found = List<Piece>(), left_open: Family? = none
+  var found = List<Piece>(), left_open: OpenSpeech? = none
   for paragraph, block in blocks {
     spans: List<Span> = match block.kind {
       :scene_break => [Span { kind: :scene_break, start: 0, end: block.text.size }]
-      :paragraph => find_spans(block, left_open, cast)
+      :paragraph => paragraph_spans(blocks, paragraph, edit left_open, cast)
     }
 
-    left_open = if spans.last()?.kind is some(:speech(last)) and last.ending is :open {
-      last.family
-    } else {
-      none
-    }
-
+    left_open = open_after(spans, left_open)
     parts = cut(block, paragraph, spans)
     for part in parts {
       if part.kind is not :label(_) { labels.refuse_inside(part.text, part.line) }
@@ -93,6 +92,49 @@ pub fn split(blocks: [Block], cast: Cast) -> List<Piece> {
   }
 
   found
+}
+
+// Returns the speech that's open after a block, given the one that was open above it.
+fn open_after(spans: [Span], above: OpenSpeech?) -> OpenSpeech? {
+  some(:speech(quotation)) = spans.last()?.kind else return none
+  if quotation.ending is :closed { return none }
+
+  is_labeled = spans.get(spans.size - 2)?.kind is some(:label(_))
+  if not is_labeled and quotation.opening is :continued and above is some(speech) {
+    return OpenSpeech { ..speech, quotation }
+  }
+
+  OpenSpeech { quotation, is_labeled }
+}
+
+// Notes in `left_open` where its song ends, if this paragraph shows that it's one.
+fn paragraph_spans(
+  blocks: [Block],
+  paragraph: Int,
+  edit left_open: OpenSpeech?,
+  cast: Cast,
+) -> List<Span> {
+  claim if succeeds { has_whole_label_spans(blocks[paragraph].text, result) }
+
+  block = blocks[paragraph]
+  edit speech = left_open else return find_spans(block, none, cast)
+  family = speech.quotation.family
+  if speech.song_end is none {
+    // A paragraph that continues the speech anyway is read the same with a label as without.
+    spans = find_spans(block, if speech.quotation.ending is :open { family } else { none }, cast)
+    continues = spans.first()?.kind is some(:speech(first)) and first.opening is :continued
+    if continues or not speech.is_labeled { return spans }
+    speech.song_end = songs.find_end(blocks, paragraph, family, cast) else return spans
+  }
+
+  sung = Quotation { family, opening: :continued, ending: :open }
+  if speech.song_end is some(end) and end.paragraph == paragraph {
+    done = block.text.bytes.skip(end.at, trailing_marks)
+    last_line = Span { kind: :speech(Quotation { ..sung, ending: :closed }), start: 0, end: done }
+    return [last_line] + find_spans(block, none, cast, skipped: done)
+  }
+
+  [Span { kind: :speech(sung), start: 0, end: block.text.size }]
 }
 
 // Whatever the spans leave out is narration, so no mistake in finding them can lose a word.
@@ -135,11 +177,12 @@ fn cut(block: Block, paragraph: Int, spans: [Span]) -> List<Piece> {
   found
 }
 
-fn find_spans(block: Block, left_open: Family?, cast: Cast) -> List<Span> {
+// The first `skipped` bytes already have a span.
+fn find_spans(block: Block, left_open: Family?, cast: Cast, skipped: Int = 0) -> List<Span> {
   claim if succeeds { has_whole_label_spans(block.text, result) }
 
   text = block.text
-  var spans = List<Span>(), done = 0, line = block.line, has_clipped_words = false
+  var spans = List<Span>(), done = skipped, line = block.line, has_clipped_words = false
   for (at, c) in unicode.char_indices(text) {
     if c == '\n' { line += 1 }
     if at < done { continue }
@@ -154,7 +197,7 @@ fn find_spans(block: Block, left_open: Family?, cast: Cast) -> List<Span> {
     may_continue = done == 0 and left_open == family
 
     if mark.role is :opens | :adrift or (mark.role is :may_open and not has_clipped_words) {
-      has_speech_before = spans.last()?.end == done
+      has_speech_before = done > 0 and (spans.last()?.end else skipped) == done
       starts_sentence =
         (has_speech_before and letters.is_blank(before)) or begins_sentence(text[..at])
       setting: Setting = if starts_sentence {
