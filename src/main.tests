@@ -75,3 +75,11 @@ test "a word processor's line breaks end lines too" with scenarios {
       == run_command("cast chapter").stdout
   })
 }
+
+test "lists a speech that only an apostrophe carries into the next paragraph" with scenarios {
+  with_tool(() => {
+    result = run_command("cast", input: "‘Big boys’ never paid.\n\n‘Read one,’ said Emeka.")
+    expect result.stdout.starts_with("EMEKA  (line 1:")
+    expect (result.exit_code, result.stderr) == (0, "who-says: check the apostrophe on line 1\n")
+  })
+}

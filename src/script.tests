@@ -578,3 +578,22 @@ test "a labeled speech doesn't run on to a scene break or an opening mark" {
       "Emeka: speech tag \"said Emeka\"",
     ]
 }
+
+test "an apostrophe closes a quotation that's labeled as narration" {
+  expect explained(["[[narrator]] ‘Big boys’ never paid.", "‘Read one,’ said Emeka."])
+    == ["narrator: editor's label", "Emeka: speech tag \"said Emeka\""]
+}
+
+test "the mark in '99 or 'am opens no speech" {
+  expect explained([
+    "He left in '99 and never wrote.",
+    "'Why?' asked Ada.",
+    "‘Give ‘am the money,’ said Chidi.",
+    "‘25 naira,’ said Emeka.",
+  ])
+    == [
+      "Ada: speech tag \"asked Ada\"",
+      "Chidi: speech tag \"said Chidi\"",
+      "Emeka: speech tag \"said Emeka\"",
+    ]
+}
