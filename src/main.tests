@@ -1,5 +1,6 @@
 // These tests run the real main on a simulated machine.
 import server/scenarios { CommandResult, run_command, start_command }
+import ./drawing { one_of }
 
 fn with_tool(scene: fn()) {
   scenarios.run(
@@ -81,5 +82,47 @@ test "lists a speech that only an apostrophe carries into the next paragraph" wi
     result = run_command("cast", input: "‘Big boys’ never paid.\n\n‘Read one,’ said Emeka.")
     expect result.stdout.starts_with("EMEKA  (line 1:")
     expect (result.exit_code, result.stderr) == (0, "who-says: check the apostrophe on line 1\n")
+  })
+}
+
+test "lists just the unlabeled speeches that would have closed at an apostrophe" with scenarios {
+  with_tool(() => {
+    for _ in 0..60 {
+      // A % marks each line that has to be listed.
+      var chapter = ""
+      for _ in 0..4 {
+        chapter.add(one_of([
+          "%‘Big boys’ never paid.\n\n‘Read one,’ said Emeka.",
+          "%'Big boys' never paid.\n\n[[Emeka]] 'Read one.'",
+          "Ada sat and\nsaid, %‘Go to\nthe boys’ room.\n\nAnd wait.’",
+          "Ada said, ‘Go.\n\n%‘I am goin’ home.\n\n%‘So is James’ son.\n\n‘Go.’",
+          "[[Ada]] ‘Go.’ She sat. %‘It is the boys’ turn.\n\n‘Go.’",
+          "[[Ada]] ‘Go to the boys’ room.\n\n‘Then the girls’ room.\n\n‘Go.’",
+          "[[narrator]] ‘Big boys’ never paid.\n\n‘Read one,’ said Emeka.",
+          "‘It is the boys’ turn.’\n\n‘Go.’",
+          "‘It is the boys’ turn.\n\nIt rained.",
+          "‘It is the boys’ turn.\n\n“Go.”",
+          "“It is the boys’ turn.\n\n“Go.”",
+          "‘Don’t get ’em.\n\n‘Go.’",
+        ]))
+        chapter.add("\n\n")
+      }
+
+      var lines = List<Text>()
+      for index, line in chapter.lines() {
+        if line.has('%') { lines.push("{index + 1}") }
+      }
+
+      expected: List<Text> = match lines.size {
+        0 => []
+        1 => ["who-says: check the apostrophe on line {lines[0]}"]
+        else => ["who-says: check the apostrophe on lines {lines.join(", ")}"]
+      }
+
+      result = run_command("cast --paragraphs wrapped", input: chapter.replace("%", ""))
+      listed =
+        result.stderr.lines().filter(line => not line.contains("unknown")).map(line => copy line)
+      expect (chapter, result.exit_code, listed) == (chapter, 0, expected)
+    }
   })
 }

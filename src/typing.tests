@@ -415,3 +415,50 @@ test "a quotation inside a song addresses nobody" {
   line = each("‘Emeka, come,’ she cried,", "She cried, ‘Emeka, come,’")
   expect voices("[[Ada]] “One,\n\n{line}\n\nTwo.”\n\n“Yes?”") == ["Ada", "Ada", "Ada", "unknown"]
 }
+
+test "a phrase that's labeled as narration never takes the next speech" (marks: Marks) {
+  if marks is :emphasized { return }
+  for _ in 0..40 {
+    lead = one_of(["", "It rained. ", "Ada said, ", "Ada turned, "])
+    phrase = in_marks("<{one_of(["Big boys", "Old James", "Original sin", "The club"])}>", marks)
+    rest = one_of(["never paid.", "money ran out.", "never paid the girls’ fees."])
+    reply = in_marks("<{one_of(["Read one", "90s music", "The boys’ turn"])},>", marks)
+    gap = one_of([" ", "\n\n"]) + one_of(["", "[[Emeka]] "])
+    end = one_of(["", " It was the girls’."])
+    chapter = "{lead}[[narrator]] {phrase} {rest}{gap}{reply} said Emeka.{end}"
+    expect (chapter, read_by("narrator", chapter), read_by("Emeka", chapter))
+      == (chapter, phrase, reply)
+  }
+}
+
+test "a later mark in its paragraph closes what's labeled as narration" {
+  quotation = each("‘The boys’ club’", "‘The boys’ club is shut.’", "‘The boys’ song ‘Go’ is out.’")
+  expect read_by("narrator", "[[narrator]] {quotation} hung there.\n\n‘Go.’") == quotation
+}
+
+test "a clipped word or a year changes nobody's voice, whichever way its mark curls" (
+  marks: Marks,
+) {
+  for _ in 0..20 {
+    word = one_of(["am", "em", "90s", Sim.below(100).zero_pad(2)])
+    paragraph = one_of([
+      "He left # and never wrote.",
+      "He left #, and the boys’ father wept.",
+      "He left, # or not.",
+      "# was the end.",
+      "Ada knew #. <Go.>",
+      "<Give # the money,> said Tunde.",
+      "Tunde said, <Leave #.>",
+      "Tunde said, <Leave #.",
+      "[[Tunde]] <Sing,\n\nMake we carry # go,\n\nSing.>",
+    ])
+    scene = in_marks("{paragraph}\n\n<Why?> asked Ada.", marks)
+    chapter = scene.replace("#", one_of(["'", "‘", "’"]) + word)
+    expect (chapter, voices(chapter)) == (chapter, voices(scene.replace("#", word)))
+  }
+}
+
+test "a longer number can begin a speech in mid-sentence" {
+  number = each("250", "25,000", "10.30", "10:30", "25th", "5")
+  expect voices("Ada said ‘{number} will do.’") == ["Ada"]
+}
