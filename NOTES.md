@@ -4,7 +4,6 @@
 - **Where does an editor write a correction?** The spec only says "inline". Here it goes in the chapter, as `[[Ada]]` before the quotation, so that it survives the next run. A script is never read back.
 - **How much evidence is enough?** The spec doesn't say. A wrong voice costs a retake and an unknown one costs a label, so clues that disagree give unknown.
 - **Must the cast list have everybody in the room?** Here it needn't, but a stranger isn't always noticed. `“Come,” said Ada. The mechanic shook his head. “No.”` gives Ada both lines, and turns go on after `said Emeka to Bola` or `“Bola, come.”` Taking every noun or capital for a person would make many more lines unknown.
-- **Should a quotation that may be a title always be unknown?** Here it's read the likelier way, and the cases in README.md under "Where the text is unclear" can get a wrong voice unlisted. The worst is `‘Big boys’ never paid.`, which joins the next paragraph's speech. Listing them would list good speeches too.
 - **In wrapped text with blank lines between paragraphs, does a line that begins with a quotation begin a new one?** Here it doesn't, so a reply that's typed straight under a tagged line goes to the same speaker, unlisted. The other way would cut good paragraphs.
 - **Who reads a line that two people say?** `said Ada and Emeka` is unknown, but `said Ada and her mother` and `said Ada, Tunde and Ngozi` go to Ada, since another clause could begin that way.
 
@@ -31,6 +30,7 @@
 - A quoted word or title inside the narrator's sentence stays narration, unless it has a label. Where it could as well be a short speech, as in `Ada lent him her favourite, “Emma”.`, it's unknown. A quotation inside a speech is part of that speech.
 - A quotation begins a sentence if it follows a full stop, `?`, `!`, `…`, a colon or another speech, or begins its paragraph. If it only lacks the comma before its tag, a name in it addresses someone just as it would with the comma.
 - A speech whose opening or closing mark is missing is unknown, even with a tag. A missing closing mark can't be seen if the next paragraph opens a speech, so the two are read as one, which is unknown if they point to two characters. Dialogue that's set with dashes and no quotation marks is narration.
+- An apostrophe that keeps a speech open is listed for checking even if the speech is unknown, or the next paragraph has a label of its own. `‘25,000` and `‘10.30` have more than two digits, so their mark opens a quotation.
 - A song's label can be any voice, and can be on an earlier paragraph of the same speech. A quotation in other marks inside a song is part of it.
 - A label doesn't reach back to earlier quotations, or override a later quotation's own tag, except in a paragraph that continues its speech.
 - Whoever is in the narration beside a labeled speech counts as being there, except the subject of a tag that the label overrules. So `The nurse said, [[Ada]] “Go.”` brings in no third person, and `The nurse smiled. [[Ada]] “Go.”` does.

@@ -20,7 +20,7 @@ That prints [sample/script.txt](sample/script.txt), which has passages like this
 
 The chapter is UTF-8 text in English, with single, double or «angle» quotation marks. With no chapter file, it's read from standard input. Whether each line is a paragraph is guessed, and `--paragraphs lines` or `--paragraphs wrapped` settles it.
 
-The lines that are unknown are listed on standard error. The exit code is 0 when a script is written, 1 for a mistake in the cast list or the chapter, 2 for a wrong option or a file that can't be read, and 3 if the script couldn't all be written.
+The lines that are unknown are listed on standard error, and then any whose apostrophe needs checking. The exit code is 0 when a script is written, 1 for a mistake in the cast list or the chapter, 2 for a wrong option or a file that can't be read, and 3 if the script couldn't all be written.
 
 ## The cast list
 Write a line for each character: the name for the script, `(she)` or `(he)` if you like, and then everything else that the book calls them. A first-person narrator is listed as `I`.
@@ -61,6 +61,9 @@ These are the conventions of fiction, and an author can break them, so read the 
 - The mark closes before punctuation (`‘It is the boys’.`), before *was* or *meant*, and after any other word (`o’`) or one such as *yes* that never has an apostrophe. It also closes a phrase in mid-sentence, as in `called them ‘big boys’ and left`. A speech with no punctuation before it looks like such a phrase, unless it has a capital and follows a tag or a label other than `[[narrator]]`. The narrator reads what's left, and that isn't listed.
 - It closes a title or a phrase that shows two of these three signs, as `She had two books, ‘Great Expectations’ and a Bible.` does. It stands after a comma, a dash or a semicolon in a sentence with no tag. It has a title's capitals, or begins in lower case. The next word is one such as *and*, *by* or *lay*, which seldom follows a possessive. A speech that shows two is cut short in the same way, if no later mark in its paragraph closes it.
 - `Ada said, ‘Sit, boys’ and left.` and `‘Big boys’ never paid.` show only one sign, so they run on, though they shouldn't. They're listed as unknown, unless they have a label or the next paragraph opens with a single mark, which is taken to continue them.
+- When such an apostrophe is all that carries a speech with no label into the next paragraph, standard error has `who-says: check the apostrophe on line 1`. If it's narration, label it `[[narrator]]`. The first such `’` then closes it, unless a later mark in its paragraph does.
+
+**An apostrophe or an opening mark.** A single mark before a word such as `'em`, `'am`, `'90s` or `'99` is an apostrophe, unless it follows punctuation or begins its paragraph, and a later mark in that paragraph closes it. So `Ada said ‘25 naira’ and left.` is narration, and so is a paragraph that begins `‘25 naira` and is left open. They aren't listed, and a label mends them.
 
 **An apostrophe in a song.** A song in single marks runs on past `boys’`, `thro’` or `'Twas` in its middle lines. Its first line is read as any speech is, so `rollin’` at the end of that one closes it. A last line that begins `'Tis` or `‘Tis` is taken for a speech of its own, as one with `’Tis` isn't. Double marks mend both.
 

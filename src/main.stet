@@ -54,6 +54,7 @@ fn run(options: Options) {
   }
 
   if page.summary(cues) is some(summary) { io.print_error("who-says: {summary}") }
+  if page.apostrophe_warning(cues) is some(warning) { io.print_error("who-says: {warning}") }
 }
 
 fn main() -> u8 {

@@ -32,7 +32,8 @@ pub type Setting =
   | after_pause  // Only punctuation sets it off from the narrator's sentence.
   | like_phrase  // Nothing sets it off, so it's taken to close within its paragraph.
 
-pub data Extent { end: Int, ending: Ending }
+// `may_have_closed` says that it's only open because a mark was taken for an apostrophe.
+pub data Extent { end: Int, ending: Ending, may_have_closed: Bool = false }
 
 table family_of(c: Char) -> Family? {
   '"' or '“' or '”'  => :double
@@ -41,7 +42,7 @@ table family_of(c: Char) -> Family? {
   else               => none
 }
 
-const clipped_words = words.set_of("em tis twas cause cos til till n bout round im")
+const clipped_words = words.set_of("em tis twas cause cos til till n bout round im am")
 
 // Returns none unless the character at `at` is a quotation mark, which an apostrophe isn't.
 pub fn mark_at(paragraph: Str, at: Int) -> Mark? {
@@ -83,55 +84,72 @@ fn opens_without_space(c: Char, before: Char, after: Char) -> Bool {
   c is '“' | '‘' or (c != '”' and (unicode.is_upper(after) or before is '—' | '–' | '*' | '_'))
 }
 
-// Whether an apostrophe belongs before this text, as in 'em and '90s.
+// Whether an apostrophe belongs before this text, as in 'em, '90s and '99.
 pub fn is_clipped(text: Str) -> Bool {
-  word = unicode.split_prefix_where(text, c => letters.is_word_char(c)).0
-  clipped_words.has(word) or (word.size == 3 and word[0].is_digit() and word.ends_with("0s"))
+  (word, rest) = unicode.split_prefix_where(text, c => letters.is_word_char(c))
+  is_decade = word.size == 3 and word[0].is_digit() and word.ends_with("0s")
+
+  // As in 25,000 and 10.30.
+  has_more_digits = rest.size > 1 and rest[0] is ',' | '.' | ':' and rest[1].is_digit()
+  is_year = word.size == 2 and word.bytes.all(c => c.is_digit()) and not has_more_digits
+  clipped_words.has(word) or is_decade or is_year
 }
 
-// Finds the end of the quotation that opens at `start`.
+// Finds the end of the quotation that opens at `start`. One that's labeled as narration never runs
+// on past a mark that could close it.
 pub fn extent(
   paragraph: Str,
   start: Int,
   family: Family,
   setting: Setting,
   people: Cast,
+  is_narration: Bool = false,
 ) -> Extent {
-  var depth = 1, ending = Ending.open
+  var depth = 1, inner_start = start, ending = Ending.open
 
   // In ‘the boys’ ball,’ the first ’ only closes the quotation if no better mark follows. So it
   // is with the " in “the 32" screen.”
-  var fallback: Int? = none
+  var fallback: Int? = none, apostrophe: Int? = none
   for (offset, c) in unicode.char_indices(paragraph[start..]) {
     if offset == 0 or family_of(c) != family { continue }
     mark = mark_at(paragraph, start + offset) else continue
-    if mark.role is :may_open and fallback is none { continue }
+    can_end_earlier = fallback is not none or (is_narration and apostrophe is not none)
+    if mark.role is :may_open and not can_end_earlier { continue }
 
     end = start + offset + c.utf8_size()
     may_be_inches = family is :double and paragraph[start + offset - 1].is_digit()
     if mark.role is :opens | :may_open {
       if fallback is not none { break }
       depth += 1
+      inner_start = start + offset
       ending = :broken
     } else if depth > 1 {
-      depth -= 1
+      // If an apostrophe ended the next speech, its own closing mark would go to the narration.
+      is_inner_apostrophe = can_end_earlier
+        and is_apostrophe(paragraph[inner_start..start + offset], paragraph[end..], setting, people)
+      if not is_inner_apostrophe { depth -= 1 }
     } else if may_be_inches and not is_narrators(clause_after(paragraph[end..], people)) {
       fallback = end
     } else if mark.role is not :may_close or family is not :single {
       return Extent { end, ending: :closed }
     } else if fallback is none {
       if is_apostrophe(paragraph[start..start + offset], paragraph[end..], setting, people) {
-        continue
+        apostrophe = apostrophe else end
+      } else {
+        fallback = end
       }
-
-      fallback = end
     }
+  }
+
+  // A fallback that's beyond another quotation would take that in too.
+  if is_narration and (fallback is none or ending is :broken) {
+    fallback = apostrophe else fallback
   }
 
   if fallback is some(end) {
     Extent { end, ending: :closed }
   } else {
-    Extent { end: paragraph.size, ending }
+    Extent { end: paragraph.size, ending, may_have_closed: apostrophe is not none }
   }
 }
 

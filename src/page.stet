@@ -110,10 +110,28 @@ pub fn explain(reason: Reason, cues: [Cue], cast: Cast) -> Text {
 
 // Tells the editor where a label is needed. Returns none if nothing is unknown.
 pub fn summary(cues: [Cue]) -> Text? {
-  var lines = cues.filter(cue => cue.verdict.voice is :unknown).map(cue => "{cue.piece.line}")
+  var lines = cues.filter(cue => cue.verdict.voice is :unknown).map(cue => cue.piece.line)
   lines.dedup()
+  "the speaker is unknown on {try line_list(lines)}"
+}
+
+// Tells the editor where only an apostrophe carries a speech with no label into the next paragraph.
+pub fn apostrophe_warning(cues: [Cue]) -> Text? {
+  var lines = List<Int>(), is_labeled = false, doubtful_line: Int? = none
+  for cue in cues {
+    :speech(quotation) = cue.piece.kind else continue
+    if quotation.opening is :continued and doubtful_line is some(line) { lines.push(line) }
+    if cue.verdict.reason is not :continues(_) { is_labeled = cue.verdict.reason is :editor }
+    doubtful_line = if quotation.may_have_closed and not is_labeled { cue.piece.line } else { none }
+  }
+
+  "check the apostrophe on {try line_list(lines)}"
+}
+
+fn line_list(lines: [Int]) -> Text? {
   if lines.is_empty() { return none }
-  "the speaker is unknown on {if lines.size == 1 { "line" } else { "lines" }} {lines.join(", ")}"
+  numbers = lines.map(line => "{line}").join(", ")
+  "{if lines.size == 1 { "line" } else { "lines" }} {numbers}"
 }
 
 fn add_wrapped(edit page: Text, words: [Str]) {

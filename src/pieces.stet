@@ -21,7 +21,8 @@ pub data Quotation {
   family: Family,
   opening: Opening,
   ending: Ending,
-  lacks_comma: Bool = false,  // as in: “Come here” hissed Ada.
+  lacks_comma: Bool = false,      // as in: “Come here” hissed Ada.
+  may_have_closed: Bool = false,  // as in: ‘Big boys’ never paid.
 }
 
 // A label comes straight before the speech that it's about.
@@ -206,7 +207,14 @@ fn find_spans(block: Block, left_open: Family?, cast: Cast, skipped: Int = 0) ->
         setting_in_sentence(before, text[mark_start..], label?.voice, has_speech_before)
       }
 
-      extent = marks.extent(text, mark_start, family, setting, cast)
+      extent = marks.extent(
+        text,
+        mark_start,
+        family,
+        setting,
+        cast,
+        is_narration: label?.voice == :narrator,
+      )
 
       // Nothing closes it, so it's an apostrophe, and so are the others like it in this paragraph.
       if mark.role is :may_open and extent.ending is not :closed {
@@ -224,6 +232,7 @@ fn find_spans(block: Block, left_open: Family?, cast: Cast, skipped: Int = 0) ->
         opening: opening_after(before, may_continue),
         ending: extent.ending,
         lacks_comma: is_tagged and not ends_like_speech(without_marks_at_end(quoted)),
+        may_have_closed: extent.may_have_closed,
       }
 
       start = if is_label { mark_start } else { done + before.size }
