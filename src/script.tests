@@ -597,3 +597,9 @@ test "the mark in '99 or 'am opens no speech" {
       "Emeka: speech tag \"said Emeka\"",
     ]
 }
+
+test "a stranger is noticed by a verb whose past tense is its present" {
+  deed = each("frowned", "cut in", "shut the door", "set down her cup", "let out a sigh")
+  expect last([two_turns, "“Three?” Bola {deed}."])
+    == "unknown: more than two people could be speaking"
+}
