@@ -206,3 +206,30 @@ test "a quotation before a person and any regular verb is never narration" {
     expect (chapter, last_voice(chapter)) != (chapter, "nobody")
   }
 }
+
+test "an irregular verb shows who acts as well as a regular one does" {
+  deeds = """
+    hit the table, read the note, burst out laughing, spread her hands, beat the drum, quit the room,
+    cast a look, split the kola, thrust it back, shed a tear, broke in, fell back, drank, ate, spun round,
+    strode in, leapt up, sprang up, sank down, wept, spat, hung up, blew her nose, caught her breath,
+    tore it up, flung it down, struck a match, swept the floor, wrote it down, paid, hid, froze, leant in
+    """
+  for deed in deeds.split(',') {
+    action = one_of(["Bola", "Emily", "Bola Ade", "Blessing just", "At the door Tunde"])
+    for scene in ["{adas_turn}“Three?” {action} #.", "“Come,” said Ada. {action} #. “No.”"] {
+      chapter = scene.replace("#", deed.trim())
+      expect (chapter, last_voice(chapter)) == (chapter, "unknown")
+    }
+  }
+}
+
+test "a thing isn't taken for a stranger because of such a verb" {
+  chapter = each(
+    "“Come,” said Ada. Rain fell. “Now.”",
+    "“Come,” said Ada. The door shut. “Now.”",
+    "“Come,” said Ada. Eyes shut, she waited. “Now.”",
+    "Ada took the cup and the tea set and said, “Now.”",
+    "Ada said, ‘James’ set is here.\n\n‘Take it.’",
+  )
+  expect last_voice(chapter) == "Ada"
+}
