@@ -3,7 +3,6 @@
 ## Open questions about the spec
 - **Where does an editor write a correction?** The spec only says "inline". Here it goes in the chapter, as `[[Ada]]` before the quotation, so that it survives the next run. A script is never read back.
 - **How much evidence is enough?** The spec doesn't say. A wrong voice costs a retake and an unknown one costs a label, so clues that disagree give unknown.
-- **Must the cast list have everybody in the room?** Here it needn't, but a stranger isn't always noticed. `“Come,” said Ada. The mechanic shook his head. “No.”` gives Ada both lines, and turns go on after `said Emeka to Bola` or `“Bola, come.”` Taking every noun or capital for a person would make many more lines unknown.
 - **In wrapped text with blank lines between paragraphs, does a line that begins with a quotation begin a new one?** Here it doesn't, so a reply that's typed straight under a tagged line goes to the same speaker, unlisted. The other way would cut good paragraphs.
 - **Who reads a line that two people say?** `said Ada and Emeka` is unknown, but `said Ada and her mother` and `said Ada, Tunde and Ngozi` go to Ada, since another clause could begin that way.
 

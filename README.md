@@ -53,7 +53,7 @@ These are the conventions of fiction, and an author can break them, so read the 
 ## Where the text is unclear
 **A missing comma.** A quotation that begins a sentence is read as if it had its comma when a person and a known verb follow at once, in either order: `“Come here” hissed Ada.` The verbs, and the words for people such as *the driver*, are those in [src/english.stet](src/english.stet). With another verb that ends in *ed*, as in `“Come here” bleated Ada.`, it's unknown. With other words, as in `“Come here” was all Ada said.`, it can be taken for a quoted phrase, which is narration and isn't listed. So can a speech with no comma before it that's far from its verb: `Ada said to the tall man “come here.”` A comma or a label mends these. The rule also makes speech of `“Home” she returned to every year.`, which needs `[[narrator]]`.
 
-**Somebody who isn't in the cast list.** A stranger is noticed in a tag, or where a clause begins with a name or a common word for a person: *Bola frowned*, *the nurse sat*. Others can be missed, as in `The mechanic shook his head.`, and then their line can go to a character without being listed. So list everybody who speaks.
+**Somebody who isn't in the cast list.** A stranger is noticed in a tag, or where a clause begins with a name or a common word for a person: *Bola frowned*, *Bola cut in*, *the nurse sat*. A name that begins a sentence needs a verb that ends in *ed* or is in src/english.stet, so a thing can pass for one, as in `Night came.`, and make a line unknown. Others can be missed, as in `The mechanic shook his head.`, `said Emeka to Bola` or `“Bola, come.”`, and then their line can go to a character without being listed. So list everybody who speaks.
 
 **A title or a short speech.** A title is taken for a speech if it's written just as one would be: straight after a verb of speaking (`Ada thought “Emma” dull.`), at the end of a sentence after a colon, or after a comma with the punctuation inside its marks (`Ada had one book, “Emma.”`). It then needs `[[narrator]]`.
 

@@ -64,6 +64,25 @@ pub const irregular_verbs = set_of("""
   saw heard knew felt kept brought found made lay woke swung slid bit was had did
   """)
 
+// These only count after a pronoun or what may be a name, since many have another use, as in "the
+// tea set" and "James’ lost bag".
+pub const verbs_after_name = set_of("""
+  arose ate awoke bade beat became beheld bet bled blew bore bought bound broke built burnt burst
+  cast caught chose clung crept cut dealt dove drank dreamt drove dug fed fell fled flew flung
+  forbade forgave forgot fought froze grew ground hid hit hung hurt laid leant leapt learnt led lent
+  let lit lost meant mistook overheard overtook paid quit rang read rode sank sent set shone shot
+  shrank shut slept slit slung slunk smelt snuck sold sought spat spelt spent spilt split sprang
+  spread spun stole strode strove struck stuck swam swept taught thrust tore trod understood undid
+  upset wept wet withdrew withheld won wore wound wove wrote wrung
+  """)
+
+// These often begin a sentence before such a verb, and aren't names: "Rain fell."
+pub const things = set_of("""
+  rain thunder lightning wind sun sunlight moonlight light dawn day morning evening dusk night
+  darkness shadows silence laughter applause tears sweat blood water smoke dust heat fire fear panic
+  anger pain time word news bells doors
+  """)
+
 // Words that begin a sentence in place of a person.
 pub const impersonal = set_of("it there here that what nothing nobody everything something then")
 

@@ -180,8 +180,8 @@ pub fn unmarked_subjects(sentence: [Token]) -> List<Int> {
       not has_person or at < first or sentence[at - 1].is_in(english.loose_clause_openers)
     who = if sentence.get(at + 1)?.word.kind == :comma { at + 2 } else { at + 1 }
     has_who = sentence.get(who) is some(next) and next.is_word("who")
-    if (may_begin_clause and begins_with_verb(sentence[at + 1..]))
-        or (has_who and begins_with_verb(sentence[who + 1..])) {
+    if (may_begin_clause and begins_with_deed(sentence[at + 1..]))
+        or (has_who and begins_with_deed(sentence[who + 1..])) {
       found.push(at)
     }
   }
@@ -191,16 +191,27 @@ pub fn unmarked_subjects(sentence: [Token]) -> List<Int> {
 
 // Whether a phrase begins with a verb in the past tense, or one of speaking, after any adverbs.
 pub fn begins_with_verb(phrase: [Token]) -> Bool {
-  verb =
-    phrase.first_where(token => not token.is_adverb() or token.is_word("had")) else return false
+  verb = after_adverbs(phrase).first() else return false
   verb.is_regular_verb() or verb.is_in(english.irregular_verbs) or verb.is_in(english.speech_verbs)
+}
+
+// The same, for a phrase that follows a person.
+fn begins_with_deed(phrase: [Token]) -> Bool {
+  begins_with_verb(phrase) or after_adverbs(phrase).first()?.is_in(english.verbs_after_name) == true
+}
+
+fn after_adverbs(phrase: [Token]) -> [Token] {
+  phrase[
+    phrase.find_where(token => not token.is_adverb() or token.is_word("had")) else phrase.size..
+  ]
 }
 
 // Whether a sentence goes on like "Bola frowned" or "Bola Ade slowly frowned".
 fn has_verb_after_name(sentence: [Token]) -> Bool {
   rest = sentence[1..]
   surnames = rest.find_where(token => token.is_name() or not token.looks_like_name()) else rest.size
-  begins_with_verb(rest[surnames..])
+  is_thing = sentence[0].is_in(english.things) or sentence[0].is_in(english.features)
+  if is_thing { begins_with_verb(rest[surnames..]) } else { begins_with_deed(rest[surnames..]) }
 }
 
 fn opens_clause(sentence: [Token], at: Int) -> Bool {
