@@ -603,3 +603,15 @@ test "a stranger is noticed by a verb whose past tense is its present" {
   expect last([two_turns, "“Three?” Bola {deed}."])
     == "unknown: more than two people could be speaking"
 }
+
+test "no clue crosses a heading that has no colon before its title" {
+  no_clue = "unknown: nothing says who speaks"
+  expect explained([
+    "“Go,” said Ada.",
+    "Chapter 2 “Home”",
+    "“Who is there?” she asked.",
+    "“Me,” said Emeka.",
+    "Chapter 3 Who Is There?",
+    "“Open,” he said.",
+  ]) == ["Ada: speech tag \"said Ada\"", no_clue, "Emeka: speech tag \"said Emeka\"", no_clue]
+}
