@@ -143,8 +143,12 @@ fn any_number() -> Text {
 }
 
 fn any_heading() -> Text {
-  title = one_of(["The Market", "The end.", "Who Is There?", "“Home”", "Call Me “Chief”"])
-  separator = one_of([": ", ". ", " — ", " - "])
+  title = one_of([
+    "The Market", "The end.", "Who Is There?", "“Home”", "Call Me “Chief”", "‘Going home’",
+    "\"Why?\"", "“Home, Sweet Home”", "“I am here”", "I am here!", "Who is there?", "And Then…",
+    "Ada Goes Home.", "The Boys’",
+  ])
+  separator = one_of([" ", " ", ": ", ". ", " — ", " - "])
   words = one_of([
     "{any_division()} {any_number()}",
     "{any_division()} {any_number().lower_ascii()}",

@@ -73,3 +73,18 @@ test "a paragraph with speech in it isn't a heading" {
   line = each("Book Club was at six. “Come at 5:30,” said Ada.", "Scene One ended. Ada said: “Go.”")
   expect outline("One.\n\n{line}\n\nTwo.") == ["One.", line, "Two."]
 }
+
+test "a sentence that begins with a chapter's number isn't a heading" {
+  line = each("Chapter 2", "Book Two", "Part Twenty One", "Prologue") + each(
+    " was long.",
+    " of what?",
+    " Ada had read twice.",
+    ", Ada thought, was dull!",
+    " was called “Home”",
+    " “Home” was her favourite.",
+    " “Go,” said Ada.",
+    " Ada hissed “Go!”",
+    " Ada said,",
+  )
+  expect outline("One.\n\n{line}\n\nTwo.") == ["One.", line, "Two."]
+}
