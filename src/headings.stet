@@ -33,6 +33,9 @@ fn is_division(line: Str, all: [Word]) -> Bool {
   numbers = all[1..].find_where(word => not is_number(word)) else all.size - 1
   title = all[1 + numbers..]
 
+  rest = after_division(line, all) else ""
+  if quoted(rest) is some(said) and not ends_like_prose(said) { return true }
+
   // A title can be quoted, but `Scene One. Ada said, “Go.”` is more than a title.
   is_broken_up = title.size > 2 and title[1..title.size - 1].any(word => word.kind is not :word)
   has_tag = title.any(word => not word.is_capitalized and english.speech_verbs.has(word.key))
@@ -42,9 +45,59 @@ fn is_division(line: Str, all: [Word]) -> Bool {
 
   // This leaves out "Part of her wanted to stay".
   is_labeled = numbers > 0 or all.get(1)?.is_capitalized == true
-  after_number is ':' | '.' | '—' | '–' | '-'
+  is_separator(after_number)
     or unicode.words(line).size <= 2
     or (is_labeled and (not ends_like_prose(line) or line.contains(":")))
+    or is_title(rest)
+}
+
+// Returns what follows "Chapter 2" or "Epilogue", and none for a line such as "Book Club met."
+fn after_division(line: Str, all: [Word]) -> Str? {
+  var size = 1
+  if all[0].key[..] is not "prologue" | "epilogue" {
+    if not is_number(try all.get(1)) { return none }
+    size = 2
+    while all.get(size) is some(next)
+        and is_spelled_number(all[size - 1])
+        and is_spelled_number(next)
+        and letters.is_blank(line[all[size - 1].end..next.start]) {
+      size += 1
+    }
+  }
+
+  unicode.split_prefix_where(
+    line[all[size - 1].end..],
+    c => c.is_space() or c is '*' | '_' or is_separator(c),
+  ).1
+}
+
+fn is_separator(c: Char) -> Bool { c is ':' | '.' | '—' | '–' | '-' }
+
+// Whether the text after a number is a title, and not more of a sentence: Book Two Ada had read.
+fn is_title(text: Str) -> Bool {
+  if quoted(text) is not none { return true }
+
+  all = words.split(text)
+  first = all.first() else return false
+  if first.kind is not :word or letters.starts_in_lower_case(text) { return false }
+
+  has_capitals = all.all(
+    word => not letters.starts_in_lower_case(text[word.start..])
+      or english.lower_case_in_titles.has(word.key)
+  )
+  is_statement = all[all.size - 1].key[..] is "." | "," | ";" and not text.ends_with("...")
+
+  // "The" wouldn't have a capital in mid-sentence.
+  has_capitals
+    or (not has_quotation(text) and (not is_statement or english.determiners.has(first.key)))
+}
+
+// Returns what's between the marks, if some text is one quotation and nothing more.
+fn quoted(text: Str) -> Str? {
+  var said = text
+  is_in_marks = letters.is_quotation_mark(try said.next_char())
+    and letters.is_quotation_mark(try said.next_back())
+  if is_in_marks and not has_quotation(said) { said } else { none }
 }
 
 fn is_number(word: Word) -> Bool {
