@@ -615,3 +615,12 @@ test "no clue crosses a heading that has no colon before its title" {
     "“Open,” he said.",
   ]) == ["Ada: speech tag \"said Ada\"", no_clue, "Emeka: speech tag \"said Emeka\"", no_clue]
 }
+
+test "a pronoun that only fits the sentence's subject doesn't make a line unknown" {
+  expect last(["Ada looked at Emeka, her hands shaking. “Go.”"])
+    == "Ada: action beside it, \"Ada looked at … hands shaking\""
+  expect last(["Ada looked at Emeka, his hands shaking. “Stay.”"])
+    == "unknown: nothing says who speaks"
+  expect last(["Ada waited before she turned and said, “Now.”"])
+    == "Ada: speech tag \"Ada waited before … and said\""
+}
