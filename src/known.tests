@@ -237,3 +237,39 @@ test "a thing isn't taken for a stranger because of such a verb" {
   )
   expect last_voice(chapter) == "Ada"
 }
+
+test "a pronoun is its sentence's subject just when it fits nobody else there" {
+  (subject, other, pronoun, voice) = each(
+    ("Ada", "Emeka", "she", "Ada"),
+    ("Ada", "the door", "she", "Ada"),
+    ("Ada", "her brother Emeka", "she", "Ada"),
+    ("Emeka", "Ada", "he", "Emeka"),
+    ("Ada", "Emeka", "he", "unknown"),
+    ("Ada", "Ngozi", "she", "unknown"),
+    ("Emeka", "the tortoise", "he", "unknown"),
+    ("Ada", "Emeka with Bola", "she", "unknown"),
+    ("Ada", "Emeka with the nurse", "she", "unknown"),
+    ("I", "Emeka", "she", "unknown"),
+  )
+  own = if pronoun == "she" { "her" } else { "his" }
+  sentence = "{subject} looked at {other}" + each(
+    ", {own} hands shaking",
+    ", {own} eyes wide",
+    " before {pronoun} turned",
+    " after {pronoun} shut the door",
+    " as {pronoun} rose",
+  )
+  expect last_voice(
+    each(
+      "{sentence}. “Go.”",
+      "“Go.” {sentence}.",
+      "{sentence} and said, “Go.”",
+      "{sentence}, and said, “Go.”",
+    )
+  ) == voice
+}
+
+test "the halves of a speech share their tag past its subject's own pronoun" {
+  tag = each("said Ada", "Ada said")
+  expect last_voice("“Go,” {tag}, her hands shaking, and added, “now.”") == "Ada"
+}
