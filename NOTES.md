@@ -22,7 +22,8 @@
 - A tag for somebody who isn't in the cast list, or with a name that two characters share, gives unknown. No weaker clue is tried.
 - Only listed names count. "Okafor" isn't taken from "Ada Okafor", and "Mrs. Obi", "Mama Obi" and "Moses’ mother" aren't Obi or Moses. Two names of one character can be joined, as in "Chief Obi".
 - A name's capitals and accents have to be in the text: "patience" isn't Patience, and "Ade" isn't Adé. A label can be in any case.
-- *She* or *he* never means the first-person narrator, or somebody who is named in the same sentence, as in `she said to Ada`. A narrator who shares the pronoun still keeps it from picking anybody else.
+- As the subject of a tag or an action, *she* or *he* never means the first-person narrator, or somebody who is named in the same sentence, as in `she said to Ada`. A narrator who shares the pronoun still keeps it from picking anybody else.
+- A later *she* or *her hands* in an action or a tag is its subject again, if it fits the subject and nobody else whom the sentence names.
 - A name addresses someone when punctuation sets it apart, or it follows a word such as *please*, *listen* or *you*. `“Ada come here.”` doesn't address her, and nor does `“It’s me, Ada.”`
 - Somebody who acts partway through a clause, as in `At the door Emeka shook his head`, isn't given the next speech for that. It's unknown, unless it has a tag or he was already the paragraph's speaker.
 - Two quotations with no narration between them are two turns, even in one paragraph.

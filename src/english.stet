@@ -50,6 +50,15 @@ pub const person_nouns = set_of("""
   officer policeman soldier waiter waitress clerk customer boss
   """)
 
+// The words for people that only one pronoun fits.
+pub const women = set_of("""
+  woman girl lady mother daughter sister wife aunt grandmother maid housegirl waitress
+  """)
+
+pub const men = set_of("""
+  man boy gentleman father son brother husband uncle grandfather gateman houseboy policeman
+  """)
+
 // Mama Ada is Ada's mother.
 pub const parent_titles = set_of("mama papa iya baba nne nna maman baban")
 

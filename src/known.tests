@@ -249,6 +249,8 @@ test "a pronoun is its sentence's subject just when it fits nobody else there" {
     ("Emeka", "the tortoise", "he", "unknown"),
     ("Ada", "Emeka with Bola", "she", "unknown"),
     ("Ada", "Emeka with the nurse", "she", "unknown"),
+    ("Ada", "Emeka with her", "she", "unknown"),
+    ("Emeka", "Ada with him", "he", "unknown"),
     ("I", "Emeka", "she", "unknown"),
   )
   own = if pronoun == "she" { "her" } else { "his" }

@@ -507,6 +507,7 @@ test "a tag's verb isn't taken past somebody else to the sentence's first subjec
     "Ada greeted Emeka, who smiled and said,",
     "When Ada came in Emeka looked up and said,",
     "Ada knocked and the mechanic came out and said,",
+    "Ada greeted the mechanic and she smiled and said,",
   )
   expect voices(["{tag} “No.”"]) == "unknown"
 }

@@ -76,7 +76,7 @@ pub fn find(narration: Str, people: Cast, speech_before: Str?, has_speech_after:
   }
 
   used = closing?.end else 0
-  leading = if has_speech_after { leading_tag(narration, all, used) } else { none }
+  leading = if has_speech_after { leading_tag(narration, all, used, people) } else { none }
 
   start = all.find_where(token => not token.is_punctuation()) else all.size
   first = tokens.first_sentence(all[start..])
@@ -91,7 +91,7 @@ pub fn find(narration: Str, people: Cast, speech_before: Str?, has_speech_after:
     last_action: action(narration, actions.last_sentence(all), people),
     doers: tokens.doers(all, used),
     bystanders: if leading is some(tag) {
-      bystanders(all, used, tag) else company
+      bystanders(all, used, tag, people) else company
     } else {
       company
     },
@@ -100,9 +100,9 @@ pub fn find(narration: Str, people: Cast, speech_before: Str?, has_speech_after:
 }
 
 // Returns who is in some narration besides the subject of its leading tag, if that has one.
-fn bystanders(all: [Token], used: Int, leading: Tag) -> Company? {
+fn bystanders(all: [Token], used: Int, leading: Tag, people: Cast) -> Company? {
   start = tokens.last_sentence_start(all)
-  at = start + try tokens.subjects(all[start..]).last()
+  at = start + try tag_subjects(all[start..], people).last()
   if at < used or all[at].subject() != leading.subject { return none }
   var found = tokens.company(all[..at], used)
   found.add(tokens.company(all, at + 1))
@@ -239,11 +239,11 @@ fn loose_tag(sentence: [Token]) -> (Subject, Int)? {
 
 // Reads an unfinished sentence that leads into a speech. The first `used` tokens were a closing
 // tag.
-fn leading_tag(narration: Str, all: [Token], used: Int) -> Tag? {
+fn leading_tag(narration: Str, all: [Token], used: Int, people: Cast) -> Tag? {
   start = tokens.last_sentence_start(all)
   sentence = all[start..]
   verb = try sentence.find_last_where(token => is_verb(token))
-  subjects = tokens.subjects(sentence)
+  subjects = tag_subjects(sentence, people)
   at = subjects.last() else 0
 
   if verb > 0 and sentence[verb - 1].is_word("who") {
@@ -256,9 +256,10 @@ fn leading_tag(narration: Str, all: [Token], used: Int) -> Tag? {
   is_sure = if skip_adverbs(sentence, at + 1) == verb {
     not (at >= 2 and sentence[at - 1].is_word("and") and subjects.has(at - 2))
   } else {
+    own = actions.own_pronouns(sentence, sentence[at].subject(), people)
     subjects.size == 1
       and is_second_verb(sentence[at..verb])
-      and not has_other_subject(sentence[..verb], at)
+      and not has_other_subject(sentence[..verb], at, own)
   }
 
   Tag {
@@ -268,6 +269,27 @@ fn leading_tag(narration: Str, all: [Token], used: Int) -> Tag? {
   }
 }
 
+// Returns the positions of the subjects in a leading tag's sentence. It leaves out a pronoun that
+// only stands for the first, as in "Ada rose, her hands shaking, and said".
+fn tag_subjects(sentence: [Token], people: Cast) -> List<Int> {
+  all = tokens.subjects(sentence)
+  [first, .., last] = all[..] else return all
+  if sentence.find_last_where(token => is_verb(token)) == skip_adverbs(sentence, last + 1) {
+    return all
+  }
+
+  subject = sentence[if is_inverted(sentence) { 1 } else { first }].subject()
+  own = actions.own_pronouns(sentence, subject, people)
+  all.filter(
+    at => at == first or begins_main_clause(sentence, at) or not own.has(sentence[at].subject())
+  )
+}
+
+// As "she" does in "Ada greeted the mechanic and she smiled".
+fn begins_main_clause(sentence: [Token], at: Int) -> Bool {
+  not (sentence[at - 1].is_punctuation() or sentence[at - 1].is_in(english.subordinators))
+}
+
 // Whether a verb that follows these words has their subject, as in "Ada turned to Emeka and said".
 fn is_second_verb(before: [Token]) -> Bool {
   link = before.last_where(token => not token.is_adverb()) else return false
@@ -275,8 +297,8 @@ fn is_second_verb(before: [Token]) -> Bool {
 }
 
 // Whether anybody or anything does something after the subject at `first`, as in "Ada knocked and
-// the mechanic came out".
-fn has_other_subject(sentence: [Token], first: Int) -> Bool {
+// the mechanic came out". `own` is the pronouns that can only mean that subject.
+fn has_other_subject(sentence: [Token], first: Int, own: [Subject]) -> Bool {
   for at in first + 1..sentence.size {
     if sentence[at - 1].is_in(english.clause_openers)
         and sentence[at].is_in(english.determiners)
@@ -285,7 +307,7 @@ fn has_other_subject(sentence: [Token], first: Int) -> Bool {
     }
   }
 
-  tokens.unmarked_subjects(sentence).any(at => at > first)
+  tokens.unmarked_subjects(sentence).any(at => at > first and not own.has(sentence[at].subject()))
 }
 
 fn is_verb(token: Token) -> Bool {
