@@ -625,3 +625,9 @@ test "a pronoun that only fits the sentence's subject doesn't make a line unknow
   expect last(["Ada waited before she turned and said, “Now.”"])
     == "Ada: speech tag \"Ada waited before … and said\""
 }
+
+test "a line that several people say isn't the first one's" {
+  tag = each("said Ada and her mother", "said Ada, Chidi and Emeka")
+  expect last(["“Amen,” {tag}."]) == "unknown: \"{tag}\" doesn't name one member of the cast"
+  expect last(["“Sit,” said Ada and her mother sat."]) == "Ada: speech tag \"said Ada\""
+}
