@@ -4,7 +4,6 @@
 - **Where does an editor write a correction?** The spec only says "inline". Here it goes in the chapter, as `[[Ada]]` before the quotation, so that it survives the next run. A script is never read back.
 - **How much evidence is enough?** The spec doesn't say. A wrong voice costs a retake and an unknown one costs a label, so clues that disagree give unknown.
 - **In wrapped text with blank lines between paragraphs, does a line that begins with a quotation begin a new one?** Here it doesn't, so a reply that's typed straight under a tagged line goes to the same speaker, unlisted. The other way would cut good paragraphs.
-- **Who reads a line that two people say?** `said Ada and Emeka` is unknown, but `said Ada and her mother` and `said Ada, Tunde and Ngozi` go to Ada, since another clause could begin that way.
 
 ## Rules that must always hold
 1. Every word of the chapter is in the script once, in order.

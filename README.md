@@ -55,6 +55,8 @@ These are the conventions of fiction, and an author can break them, so read the 
 
 **Somebody who isn't in the cast list.** A stranger is noticed in a tag, or where a clause begins with a name or a common word for a person: *Bola frowned*, *Bola cut in*, *the nurse sat*. A name that begins a sentence needs a verb that ends in *ed* or is in src/english.stet, so a thing can pass for one, as in `Night came.`, and make a line unknown. Others can be missed, as in `The mechanic shook his head.`, `said Emeka to Bola` or `“Bola, come.”`, and then their line can go to a character without being listed. So list everybody who speaks.
 
+**A line that several people say** is unknown when its tag's sentence ends with a list of them: `said Ada and her mother.` or `said Ada, Tunde and Emeka.` If the sentence goes on it's Ada's, unlisted, which is right for `said Ada and her mother sat.` and wrong for `said Ada and her mother together.` A rare description, such as `and the tall mechanic`, is missed too. `said Ada and Emeka` is unknown whatever follows.
+
 **A title or a short speech.** A title is taken for a speech if it's written just as one would be: straight after a verb of speaking (`Ada thought “Emma” dull.`), at the end of a sentence after a colon, or after a comma with the punctuation inside its marks (`Ada had one book, “Emma.”`). It then needs `[[narrator]]`.
 
 **An apostrophe or a closing mark.** In a speech in single marks, a `’` after a word that ends in *s* or *in* is an apostrophe if the sentence goes on with no tag: `‘Take it to the boys’ quarters.` The speech then runs on, and is unknown unless it closes later or the next paragraph continues it. The text can't always settle this, so there are limits both ways, and double marks around that quotation mend either.
@@ -79,7 +81,7 @@ The proofs hold for every chapter that gets a script. They mostly begin once the
 
 **Proved of clear clues,** for a speech with no label and both its marks
 - Once its tag is found, it goes to the character whom the tag names, or is unknown if the tag names somebody else.
-- The plainest tags are always found, given the narration's words and names: *said Ada* or *Ada said*, or the same with *asked* or *replied*, after a one-paragraph speech that ends in a comma and has no narration leading into it. That leaves out *said Ada and …*.
+- The plainest tags are always found, given the narration's words and names: *said Ada* or *Ada said*, or the same with *asked* or *replied*, after a one-paragraph speech that ends in a comma and has no narration leading into it. That leaves out *said Ada and …*, and *said Ada, …* where the rest of the sentence is found to be a list of people.
 - If it has no tag, is the first in its paragraph and isn't quoted in mid-sentence, it goes to the character whose action is beside it, or with no action to the one whose turn it is. That leaves out a character whom it addresses, and an action that's the last speaker's or has a stranger near it.
 
 **Proved of every choice**
@@ -96,7 +98,7 @@ The proofs hold for every chapter that gets a script. They mostly begin once the
 - That a heading is one unindented line, so that it can't pass for the chapter's words.
 
 **Only tested,** by examples and on generated chapters
-- Finding words, names, quotations and their ends, continued paragraphs, songs, scene breaks, other tags, actions and addresses, and that those clues are read from the speech's own scene.
+- Finding words, names, quotations and their ends, continued paragraphs, songs, scene breaks, other tags, lists of speakers, actions and addresses, and that those clues are read from the speech's own scene.
 - That a quoted title stays narration, in any marks and within the limits above.
 - Looking up a label's name, refusing bad labels, and accepting a chapter that has none.
 - That a pronoun isn't taken for somebody whom its own sentence names.

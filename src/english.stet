@@ -50,6 +50,18 @@ pub const person_nouns = set_of("""
   officer policeman soldier waiter waitress clerk customer boss
   """)
 
+// Several people, where that isn't one of the words above with an s.
+pub const group_nouns = set_of("""
+  men women children ladies gentlemen wives policemen people others rest parents twins elders family
+  crowd choir congregation class students pupils villagers
+  """)
+
+pub const amounts =
+  set_of("all both many other several two three four five six seven eight nine ten")
+
+// What says which person is meant: "the man at the gate".
+pub const after_person = set_of("at beside from in of")
+
 // The words for people that only one pronoun fits.
 pub const women = set_of("""
   woman girl lady mother daughter sister wife aunt grandmother maid housegirl waitress

@@ -3,6 +3,7 @@ import unicode
 import ./actions
 import ./cast { Cast, Id }
 import ./english
+import ./groups
 import ./letters
 import ./tokens { Company, Subject, Token }
 
@@ -27,9 +28,19 @@ data Found { tag: Tag, end: Int }
 // Whether narration begins with the plainest of tags for `id`, as in "said Ada" or "Ada asked".
 pub spec fn is_plain_tag(all: [Token], id: Id) -> Bool {
   [first, second, ..] = all else return false
-  is_shared = all.size > 2 and all[2].word.key == "and"
+  is_shared = all.size > 2
+    and (all[2].word.key == "and" or (all[2].word.kind is :comma and ends_with_list(all)))
   (is_name_of(first, id) and is_plain_verb(second))
     or (is_plain_verb(first) and is_name_of(second, id) and not is_shared)
+}
+
+// Whether a list of people is found after "said Ada,". Whatever the groups module says, that takes
+// a name next, or "and" later in the sentence.
+spec fn ends_with_list(all: [Token]) -> Bool {
+  end = all.find_where(token => token.word.kind is :stop) else all.size
+  end > 3
+    and (all[3].owners.size > 0 or any at in 3..end { all[at].word.key == "and" })
+    and groups.adds_people(all[2..end])
 }
 
 spec fn is_name_of(token: Token, id: Id) -> Bool {
@@ -184,6 +195,7 @@ pub fn ends_in_comma(speech: Str) -> Bool {
 
 // Reads narration that carries on the speech's own sentence. Returns the tag's subject and size.
 fn tied_tag(sentence: [Token]) -> (Subject, Int)? {
+  proved require every token in sentence { token.word.kind is not :stop }
   claim every id: Id {
     if is_plain_tag(sentence, id) { result?.0 == :member(id) }
   }
@@ -194,7 +206,10 @@ fn tied_tag(sentence: [Token]) -> (Subject, Int)? {
   }
 
   clause = sentence[..sentence.find_where(token => token.is_punctuation()) else sentence.size]
-  if is_inverted(clause) { return (clause[1].subject(), 2) }
+  if is_inverted(clause) {
+    if groups.adds_people(sentence[2..]) { return (:other, sentence.size) }
+    return (clause[1].subject(), 2)
+  }
 
   subject = clause[0].subject()
   verb = skip_adverbs(clause, 1)
@@ -218,6 +233,8 @@ fn is_inverted(clause: [Token]) -> Bool {
 
 // Reads a new sentence, which is only a tag if it's about speaking and little else.
 fn loose_tag(sentence: [Token]) -> (Subject, Int)? {
+  proved require every token in sentence { token.word.kind is not :stop }
+
   // A word processor gives a capital to whatever follows ? or !, as in: “Go!” Shouted Ada.
   first = sentence[0]
   is_tag_with_capital = first.is_word("said")

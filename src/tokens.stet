@@ -196,7 +196,7 @@ pub fn begins_with_verb(phrase: [Token]) -> Bool {
 }
 
 // The same, for a phrase that follows a person.
-fn begins_with_deed(phrase: [Token]) -> Bool {
+pub fn begins_with_deed(phrase: [Token]) -> Bool {
   begins_with_verb(phrase) or after_adverbs(phrase).first()?.is_in(english.verbs_after_name) == true
 }
 
