@@ -46,3 +46,5 @@ test "refuses a line that can't be meant" {
 }
 
 expect parse("# nobody\n") fails Mistake { line: 1, .. }
+
+expect parse("Emeka (he)\nAda (she): Adaeze / Nne") fails Mistake { line: 2, .. }
