@@ -48,3 +48,9 @@ test "refuses a line that can't be meant" {
 expect parse("# nobody\n") fails Mistake { line: 1, .. }
 
 expect parse("Emeka (he)\nAda (she): Adaeze / Nne") fails Mistake { line: 2, .. }
+
+test "two names are refused wherever a semicolon, a slash or a bar parts them" {
+  two = "Adaeze{each("", " ")}{each(";", "/", "|")}{each("", " ")}Nne"
+  line = each("{two}", "{two} (she)", "Ada: {two}", "Ada (she): Dr. Okafor, {two}, Mama")
+  expect parse("# he/him | she/her\n{line}") fails Mistake { line: 2, .. }
+}
