@@ -23,7 +23,7 @@ The chapter is UTF-8 text in English, with single, double or «angle» quotation
 The lines that are unknown are listed on standard error, and then any whose apostrophe needs checking. The exit code is 0 when a script is written, 1 for a mistake in the cast list or the chapter, 2 for a wrong option or a file that can't be read, and 3 if the script couldn't all be written.
 
 ## The cast list
-Write a line for each character: the name for the script, `(she)` or `(he)` if you like, and then everything else that the book calls them. A first-person narrator is listed as `I`.
+Write a line for each character: the name for the script, `(she)` or `(he)` if you like, and then everything else that the book calls them. A first-person narrator is listed as `I`. Put commas between names, since one with `;`, `/` or `|` in it is refused.
 
     # Lines like this are ignored.
     Chief Okafor (he): Papa, Chief, the old man

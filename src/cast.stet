@@ -68,7 +68,10 @@ fn parse_member(head: Str, line: Int) -> Member {
 
 fn Cast.add_name(edit self, owner: Id, name: Str, line: Int) {
   parts = words.split(name)
-  if parts.is_empty() or parts.any(part => part.kind is not :word) {
+  if parts.is_empty()
+      or parts.any(part => part.kind is not :word)
+      or name.has('/')
+      or name.has('|') {
     fail Mistake {
       line,
       message: "\"{name}\" isn't a name; write a line as NAME (she): NICKNAME, TITLE",
