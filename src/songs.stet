@@ -70,11 +70,15 @@ fn effect_at(text: Str, at: Int, family: Family, people: Cast) -> Effect {
 fn effect_after_word(before: Str, after: Str, family: Family, people: Cast) -> Effect {
   word = unicode.split_suffix_where(before, c => letters.is_word_char(c)).1.lower_ascii()
   is_number = word[word.size - 1].is_digit()
-  clause = marks.clause_after(after, people)
-  if (family is :double and not is_number) or marks.is_narrators(clause) { return :ends }
+  if family is :double and not is_number { return :ends }
 
-  fits_word = is_number or marks.may_end_in_apostrophe(word) or english.cut_short_in_verse.has(word)
-  match (fits_word, not clause.is_empty()) {
+  fits_word = is_number
+    or marks.may_end_in_apostrophe(word)
+    or word[word.size - 1] is 'x' | 'z'
+    or english.cut_short_in_verse.has(word)
+  clause = marks.clause_after(after, people)
+  goes_on = not clause.is_empty() and not marks.is_narrators(clause)
+  match (fits_word, goes_on) {
     (true, true) => :nothing
     (false, false) => :ends
     else => :may_end

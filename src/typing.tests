@@ -382,7 +382,7 @@ test "a label covers a song in any marks, from end to end and no further" (marks
     voice = one_of(["Tunde", "narrator", "unknown"])
     var lines: List<Text> = [one_of(["<Abide with me,", "<Listen.\n\n<Abide with me,"])]
     for _ in 0..Sim.below(4) {
-      doubtful = one_of(["Thro’ the night,", "Keep on rollin’", "'Twas grace,"])
+      doubtful = one_of(["Thro’ the night,", "Keep on rollin’", "Rollin’ I sang,", "'Twas grace,"])
       lines.push(one_of([song_line(marks), doubtful]))
     }
 
@@ -413,6 +413,7 @@ test "narration after an open speech stays narration, unless it's a labeled song
     ("[[Ada]] ", "Emeka sat. \" Yes \" he said."),
     ("[[Ada]] ", "[[Emeka]] «No.» [[Emeka]] “No.”\n\nAbide.>"),
     ("[[Ada]] ", "Then [[Emeka]] «No.» Abide.>"),
+    ("[[Ada]] ", "Felix’ father sat."),
     ("[[Ada]] ", "He took the boys’ 32\" screen."),
   )
   chapter = in_marks("{label}<I am going.\n\nThe door closed.\n\n{rest}", marks)
