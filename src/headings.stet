@@ -34,7 +34,7 @@ fn is_division(line: Str, all: [Word]) -> Bool {
   title = all[1 + numbers..]
 
   rest = after_division(line, all) else ""
-  if quoted(rest) is some(said) and not ends_like_prose(said) { return true }
+  if quoted(rest) is some(said) and letters.last_char(said) is not some('.' | ',') { return true }
 
   // A title can be quoted, but `Scene One. Ada said, “Go.”` is more than a title.
   is_broken_up = title.size > 2 and title[1..title.size - 1].any(word => word.kind is not :word)

@@ -144,9 +144,21 @@ fn any_number() -> Text {
 
 fn any_heading() -> Text {
   title = one_of([
-    "The Market", "The end.", "Who Is There?", "“Home”", "Call Me “Chief”", "‘Going home’",
-    "\"Why?\"", "“Home, Sweet Home”", "“I am here”", "I am here!", "Who is there?", "And Then…",
-    "Ada Goes Home.", "The Boys’",
+    "The Market",
+    "The end.",
+    "Who Is There?",
+    "“Home”",
+    "Call Me “Chief”",
+    "‘Going home’",
+    "\"Why?\"",
+    "“Home, Sweet Home”",
+    "“Ada, Who Is There?”",
+    "“I am here”",
+    "I am here!",
+    "Who is there?",
+    "And Then…",
+    "Ada Goes Home.",
+    "The Boys’",
   ])
   separator = one_of([" ", " ", ": ", ". ", " — ", " - "])
   words = one_of([
