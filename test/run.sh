@@ -38,6 +38,13 @@ expect_exit 0 timeout 30 "$PROGRAM" "$sample/cast.txt" padded
 awk 'BEGIN { printf "‘"; for (i = 0; i < 400000; i++) printf "“"; for (i = 0; i < 100000; i++) printf "boys’ x " }' > possessives
 expect_exit 0 timeout 30 "$PROGRAM" "$sample/cast.txt" possessives
 
+# The search for a song's end mustn't start again at each line, whether or not it finds one.
+awk 'BEGIN { print "[[Ada]] ‘Abide,"; for (i = 0; i < 100000; i++) print "\nThe boys’ song," }' > song
+expect_exit 0 timeout 30 "$PROGRAM" "$sample/cast.txt" song
+printf '\nAmen.’\n' >> song
+expect_exit 0 timeout 30 "$PROGRAM" "$sample/cast.txt" song
+expect_text out 'line 200003: continues the speech on line 1'
+
 printf '[[Bola]] "Go."\n' > mislabeled
 expect_exit 1 "$PROGRAM" "$sample/cast.txt" mislabeled
 expect_text err "line 1: [[Bola]] isn't in the cast list"
