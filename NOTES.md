@@ -1,14 +1,13 @@
 # Notes
 
 ## Open questions about the spec
-- **Where does an editor write a correction?** The spec only says "inline". Here it goes in the chapter, as `[[Ada]]` before the quotation, so that it survives the next run. A script is never read back.
-- **How much evidence is enough?** The spec doesn't say. A wrong voice costs a retake and an unknown one costs a label, so clues that disagree give unknown.
-- **In wrapped text with blank lines between paragraphs, does a line that begins with a quotation begin a new one?** Here it doesn't, so a reply that's typed straight under a tagged line goes to the same speaker, unlisted. The other way would cut good paragraphs.
+- **Should a speech that begins with two digits be listed when its mark is taken for an apostrophe?** Here `‘25` is treated just as `‘90s` is. So `Ada said ‘25 naira’ and left.` is narration, unlisted, and so is the first paragraph of a longer speech that begins `‘25 naira`.
+- **Is a line shared when its sentence goes on after the list of people?** Here it isn't, so `said Ada and her mother together.` goes to Ada, unlisted.
 
 ## Rules that must always hold
 1. Every word of the chapter is in the script once, in order.
 2. A speech that the editor has labeled goes to that voice, whatever the clues say, from its opening mark to its end and with the paragraphs that continue it, and never past a scene break.
-3. Nobody is given a line because of who spoke before a scene break.
+3. Nobody is given a line because of who spoke before a scene break or a chapter heading.
 4. A speech without enough evidence is labeled unknown, and every choice has its reason.
 5. Nobody is guessed to be the speaker of a line that addresses them.
 6. An editor's label is never silently ignored.

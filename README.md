@@ -48,7 +48,7 @@ A song with a paragraph to a line, and marks only at its two ends, needs a label
 6. A name that addresses someone. They probably answer, and aren't the speaker.
 7. *She* or *he*, when it fits only one person nearby.
 
-These are the conventions of fiction, and an author can break them, so read the script before recording.
+Clues that disagree give unknown. These are the conventions of fiction, and an author can break them, so read the script before recording.
 
 ## Where the text is unclear
 **A missing comma.** A quotation that begins a sentence is read as if it had its comma when a person and a known verb follow at once, in either order: `“Come here” hissed Ada.` The verbs, and the words for people such as *the driver*, are those in [src/english.stet](src/english.stet). With another verb that ends in *ed*, as in `“Come here” bleated Ada.`, it's unknown. With other words, as in `“Come here” was all Ada said.`, it can be taken for a quoted phrase, which is narration and isn't listed. So can a speech with no comma before it that's far from its verb: `Ada said to the tall man “come here.”` A comma or a label mends these. The rule also makes speech of `“Home” she returned to every year.`, which needs `[[narrator]]`.
@@ -56,6 +56,8 @@ These are the conventions of fiction, and an author can break them, so read the 
 **Somebody who isn't in the cast list.** A stranger is noticed in a tag, or where a clause begins with a name or a common word for a person: *Bola frowned*, *Bola cut in*, *the nurse sat*. A name that begins a sentence needs a verb that ends in *ed* or is in src/english.stet, so a thing can pass for one, as in `Night came.`, and make a line unknown. Others can be missed, as in `The mechanic shook his head.`, `said Emeka to Bola` or `“Bola, come.”`, and then their line can go to a character without being listed. So list everybody who speaks.
 
 **A line that several people say** is unknown when its tag's sentence ends with a list of them: `said Ada and her mother.` or `said Ada, Tunde and Emeka.` If the sentence goes on it's Ada's, unlisted, which is right for `said Ada and her mother sat.` and wrong for `said Ada and her mother together.` A rare description, such as `and the tall mechanic`, is missed too. `said Ada and Emeka` is unknown whatever follows.
+
+**A reply in wrapped text.** Where blank lines part the paragraphs, a reply that's typed straight under a tagged line is in the same paragraph, so it goes to the same speaker, unlisted. A blank line or a label mends it.
 
 **A title or a short speech.** A title is taken for a speech if it's written just as one would be: straight after a verb of speaking (`Ada thought “Emma” dull.`), at the end of a sentence after a colon, or after a comma with the punctuation inside its marks (`Ada had one book, “Emma.”`). It then needs `[[narrator]]`.
 
@@ -77,7 +79,7 @@ The proofs hold for every chapter that gets a script. They mostly begin once the
 - The indented lines that are printed have exactly the words of those pieces, in order, without the labels. A label's piece is only `[[…]]` and whitespace.
 
 **Proved of labels**
-- No label is passed over: every `[[` begins one, a speech always follows it, and that speech goes to the label's voice. So do the paragraphs that were found to continue it.
+- No label is passed over: every `[[` begins one, a speech always follows it, and that speech goes to the label's voice. So do the paragraphs that were found to continue it, such as a song's lines.
 
 **Proved of clear clues,** for a speech with no label and both its marks
 - Once its tag is found, it goes to the character whom the tag names, or is unknown if the tag names somebody else.
@@ -101,9 +103,9 @@ The proofs hold for every chapter that gets a script. They mostly begin once the
 - Finding words, names, quotations and their ends, continued paragraphs, songs, scene breaks, other tags, lists of speakers, actions and addresses, and that those clues are read from the speech's own scene.
 - That a quoted title stays narration, in any marks and within the limits above.
 - Looking up a label's name, refusing bad labels, and accepting a chapter that has none.
-- That a pronoun isn't taken for somebody whom its own sentence names.
+- That the pronoun of *she said to Ada* isn't taken for Ada, and whether a later one stands for its sentence's subject.
 - That a paragraph keeps its speaker until somebody else acts in it, and that clues 6 and 7 are followed when they fit.
-- That no piece begins in the middle of a word, that each is printed under its own voice and line, that its reason is worded rightly, and that every unknown line is listed.
+- That no piece begins in the middle of a word, that each is printed under its own voice and line, that its reason is worded rightly, and that every unknown line and doubtful apostrophe is listed.
 - That a tag counts the same without its comma, and that a speech with a possessive is read the same in single marks as in double ones.
 - That a label which confirms a speaker changes no other speech.
 - That no input makes it crash. A 4 MB novel takes under a second.
