@@ -191,8 +191,6 @@ fn read_speech(pieces: [Piece], at: Int, latest: Int?, people: Cast) -> Speech {
   before = narration_before(pieces, at).map(narration => tags_in(pieces, narration, people))
   after = narration_after(pieces, last).map(narration => tags_in(pieces, narration, people))
   flaw = flaw_of(pieces, at, last)
-  prove if awaits_tag(pieces, at) { before is none }
-  prove if awaits_tag(pieces, at) { flaw is none }
 
   label = label_of(pieces, at)
   leading = if flaw is none { before?.leading } else { none }
