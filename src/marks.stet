@@ -111,9 +111,11 @@ pub fn extent(
   // is with the " in “the 32" screen.”
   var fallback: Int? = none, apostrophe: Int? = none
   for (offset, c) in unicode.char_indices(paragraph[start..]) {
+    may_end_at_apostrophe = is_narration and apostrophe is not none
+    if may_end_at_apostrophe and paragraph[start + offset..].starts_with(labels.opener) { break }
     if offset == 0 or family_of(c) != family { continue }
     mark = mark_at(paragraph, start + offset) else continue
-    can_end_earlier = fallback is not none or (is_narration and apostrophe is not none)
+    can_end_earlier = fallback is not none or may_end_at_apostrophe
     if mark.role is :may_open and not can_end_earlier { continue }
 
     end = start + offset + c.utf8_size()

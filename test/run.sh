@@ -38,6 +38,10 @@ expect_exit 0 timeout 30 "$PROGRAM" "$sample/cast.txt" padded
 awk 'BEGIN { printf "‘"; for (i = 0; i < 400000; i++) printf "“"; for (i = 0; i < 100000; i++) printf "boys’ x " }' > possessives
 expect_exit 0 timeout 30 "$PROGRAM" "$sample/cast.txt" possessives
 
+# And a paragraph of many labeled phrases that each close at an apostrophe.
+awk 'BEGIN { for (i = 0; i < 100000; i++) printf "[[narrator]] ‘Big boys’ never paid. " }' > phrases
+expect_exit 0 timeout 30 "$PROGRAM" "$sample/cast.txt" phrases
+
 # The search for a song's end mustn't start again at each line, whether or not it finds one.
 awk 'BEGIN { print "[[Ada]] ‘Abide,"; for (i = 0; i < 100000; i++) print "\nThe boys’ song," }' > song
 expect_exit 0 timeout 30 "$PROGRAM" "$sample/cast.txt" song
