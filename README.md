@@ -67,7 +67,7 @@ Clues that disagree give unknown. These are the conventions of fiction, and an a
 - `Ada said, ‘Sit, boys’ and left.` and `‘Big boys’ never paid.` show only one sign, so they run on, though they shouldn't. They're listed as unknown, unless they have a label or the next paragraph opens with a single mark, which is taken to continue them.
 - When such an apostrophe is all that carries a speech with no label into the next paragraph, standard error has `who-says: check the apostrophe on line 1`. If it's narration, label it `[[narrator]]`. The first such `’` then closes it, unless a later mark in its paragraph does.
 
-**An apostrophe or an opening mark.** A single mark before a word such as `'em`, `'am`, `'90s` or `'99` is an apostrophe, unless it follows punctuation or begins its paragraph, and a later mark in that paragraph closes it. So `Ada said ‘25 naira’ and left.` is narration, and so is a paragraph that begins `‘25 naira` and is left open. They aren't listed, and a label mends them.
+**An apostrophe or an opening mark.** A single mark before a word such as `'em`, `'am`, `'90s` or `'99` is an apostrophe, unless it follows punctuation or begins its paragraph, and a later mark in that paragraph closes it. So `Ada said ‘25 naira’ and left.` is narration, and so is a paragraph that begins `‘25 naira` and is left open. They aren't listed, and a label mends them, even one on the speech that such a paragraph continues.
 
 **An apostrophe in a song.** A song in single marks runs on past `boys’`, `thro’` or `'Twas` in its middle lines. Its first line is read as any speech is, so `rollin’` at the end of that one closes it. A last line that begins `'Tis` or `‘Tis` is taken for a speech of its own, as one with `’Tis` isn't. Double marks mend both.
 

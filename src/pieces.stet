@@ -122,7 +122,7 @@ fn paragraph_spans(
   family = speech.quotation.family
   if speech.song_end is none {
     // A paragraph that continues the speech anyway is read the same with a label as without.
-    spans = find_spans(block, if speech.quotation.ending is :open { family } else { none }, cast)
+    spans = find_spans(block, if speech.quotation.ending is :open { speech } else { none }, cast)
     continues = spans.first()?.kind is some(:speech(first)) and first.opening is :continued
     if continues or not speech.is_labeled { return spans }
     speech.song_end = songs.find_end(blocks, paragraph, family, cast) else return spans
@@ -179,7 +179,7 @@ fn cut(block: Block, paragraph: Int, spans: [Span]) -> List<Piece> {
 }
 
 // The first `skipped` bytes already have a span.
-fn find_spans(block: Block, left_open: Family?, cast: Cast, skipped: Int = 0) -> List<Span> {
+fn find_spans(block: Block, left_open: OpenSpeech?, cast: Cast, skipped: Int = 0) -> List<Span> {
   claim if succeeds { has_whole_label_spans(block.text, result) }
 
   text = block.text
@@ -195,7 +195,7 @@ fn find_spans(block: Block, left_open: Family?, cast: Cast, skipped: Int = 0) ->
       else continue
     family = mark.family
     before = text[done..at].trim_end_chars(letters.emphasis)
-    may_continue = done == 0 and left_open == family
+    may_continue = done == 0 and left_open?.quotation.family == family
 
     if mark.role is :opens | :adrift or (mark.role is :may_open and not has_clipped_words) {
       has_speech_before = done > 0 and (spans.last()?.end else skipped) == done
@@ -216,8 +216,12 @@ fn find_spans(block: Block, left_open: Family?, cast: Cast, skipped: Int = 0) ->
         is_narration: label?.voice == :narrator,
       )
 
+      opening = opening_after(before, may_continue)
+      continues_label =
+        opening is :continued and extent.ending is :open and left_open?.is_labeled == true
+
       // Nothing closes it, so it's an apostrophe, and so are the others like it in this paragraph.
-      if mark.role is :may_open and extent.ending is not :closed {
+      if mark.role is :may_open and extent.ending is not :closed and not continues_label {
         has_clipped_words = true
         continue
       }
@@ -229,7 +233,7 @@ fn find_spans(block: Block, left_open: Family?, cast: Cast, skipped: Int = 0) ->
         and tags.begins_with_tag(marks.clause_after(after, cast))
       var quotation = Quotation {
         family,
-        opening: opening_after(before, may_continue),
+        opening,
         ending: extent.ending,
         lacks_comma: is_tagged and not ends_like_speech(without_marks_at_end(quoted)),
         may_have_closed: extent.may_have_closed,

@@ -631,3 +631,8 @@ test "a line that several people say isn't the first one's" {
   expect last(["“Amen,” {tag}."]) == "unknown: \"{tag}\" doesn't name one member of the cast"
   expect last(["“Sit,” said Ada and her mother sat."]) == "Ada: speech tag \"said Ada\""
 }
+
+test "a label covers a later paragraph that begins like a year or a clipped word" {
+  middle = "‘{each("25", "am", "90s", "till")} is all."
+  expect voices(["[[Ada]] ‘One.", middle, "‘Three.’"]) == "Ada Ada Ada"
+}
