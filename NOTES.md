@@ -1,36 +1,47 @@
 # Notes
 
 ## Open questions about the spec
-- **Should a speech that begins with two digits be listed when its mark is taken for an apostrophe?** Here `‘25` is treated just as `‘90s` is. So `Ada said ‘25 naira’ and left.` is narration, unlisted, and so is the first paragraph of a longer speech that begins `‘25 naira`.
-- **Is a line shared when its sentence goes on after the list of people?** Here it isn't, so `said Ada and her mother together.` goes to Ada, unlisted.
+- **Is a turn still "just before" another when a paragraph of narration comes between?** Here it isn't, as with answering outside a conversation. So after `“Tunde, come!”` and a paragraph of narration, `“Coming,” he said.` goes to the only *he* of the two, unlisted.
+- **Should a line be counted to somebody who is said to be silent?** Here it is, since `Ada said nothing.` isn't an action and so isn't a clue. In `“Well?” said Emeka. Ada said nothing. “Answer me.”` the last line goes to Ada, unlisted.
 
 ## Rules that must always hold
 1. Every word of the chapter is in the script once, in order.
 2. A speech that the editor has labeled goes to that voice, whatever the clues say, from its opening mark to its end and with the paragraphs that continue it, and never past a scene break.
-3. Nobody is given a line because of who spoke before a scene break or a chapter heading.
+3. Nobody is given a line because of anything beyond a scene break or a chapter heading, before it or after it.
 4. A speech without enough evidence is labeled unknown, and every choice has its reason.
 5. Nobody is guessed to be the speaker of a line that addresses them.
 6. An editor's label is never silently ignored.
 7. A label that only confirms the character whom a speech already had changes no other speech's voice, except that a label partway through a continued speech begins a new one.
+8. A counted line goes to one of the two who are talking, and agrees with the nearest settled turn on each side of it in its run.
 
 ## Other rules
 - A scene break is a line of ornament (`* * *`, `---`, `oOo`), a heading (`# …`, `Chapter Two` with any title, `3`, `IV.`, `Two`, or a line of capitals that doesn't end like a sentence), or a wider gap than the chapter usually leaves between paragraphs. A heading can be in emphasis. A title needs no punctuation before it, unless it reads as more of a sentence, as in `Chapter 2 was long.` or `Book Two Ada had read.` A title by itself, such as `The Market`, needs a `#`.
-- A paragraph of narration ends turn-taking until two people have spoken in turn again. So does an unknown speech. Turns are never worked out backward.
-- Turn-taking stops while a third person has spoken in the last four turns, or is addressed or named in the narration of the last two or the present one. "Nearby" means the last four turns, and a paragraph of narration counts as one.
+- Outside a conversation, a paragraph of narration ends turn-taking until two people have spoken in turn again. So does an unknown speech. Turns are never worked out backward there.
+- Outside a conversation, turn-taking stops while a third person has spoken in the last four turns, or is addressed or named in the narration of the last two or the present one. "Nearby" means the last four turns, and a paragraph of narration counts as one.
 - A tag for somebody who isn't in the cast list, or with a name that two characters share, gives unknown. No weaker clue is tried.
 - Only listed names count. "Okafor" isn't taken from "Ada Okafor", and "Mrs. Obi", "Mama Obi" and "Moses’ mother" aren't Obi or Moses. Two names of one character can be joined, as in "Chief Obi".
 - A name's capitals and accents have to be in the text: "patience" isn't Patience, and "Ade" isn't Adé. A label can be in any case.
-- As the subject of a tag or an action, *she* or *he* never means the first-person narrator, or somebody who is named in the same sentence, as in `she said to Ada`. A narrator who shares the pronoun still keeps it from picking anybody else.
+- As the subject of a tag or an action, *she* or *he* never means the first-person narrator, or somebody who is named in the same sentence, as in `she said to Ada`. Outside a conversation, a narrator who shares the pronoun still keeps it from picking anybody else.
 - A later *she* or *her hands* in an action or a tag is its subject again, if it fits the subject and nobody else whom the sentence names.
 - A name addresses someone when punctuation sets it apart, or it follows a word such as *please*, *listen* or *you*. `“Ada come here.”` doesn't address her, and nor does `“It’s me, Ada.”`
-- Somebody who acts partway through a clause, as in `At the door Emeka shook his head`, isn't given the next speech for that. It's unknown, unless it has a tag or he was already the paragraph's speaker.
+- Somebody who acts partway through a clause, as in `At the door Emeka shook his head`, isn't given the next speech for that. It's unknown, or counted in a conversation, unless it has a tag or he was already the paragraph's speaker.
 - Two quotations with no narration between them are two turns, even in one paragraph.
 - A quoted word or title inside the narrator's sentence stays narration, unless it has a label. Where it could as well be a short speech, as in `Ada lent him her favourite, “Emma”.`, it's unknown. A quotation inside a speech is part of that speech.
 - A quotation begins a sentence if it follows a full stop, `?`, `!`, `…`, a colon or another speech, or begins its paragraph. If it only lacks the comma before its tag, a name in it addresses someone just as it would with the comma.
 - A speech whose opening or closing mark is missing is unknown, even with a tag. A missing closing mark can't be seen if the next paragraph opens a speech, so the two are read as one, which is unknown if they point to two characters. Dialogue that's set with dashes and no quotation marks is narration.
 - An apostrophe that keeps a speech open is listed for checking even if the speech is unknown, or the next paragraph has a label of its own. `‘25,000` and `‘10.30` have more than two digits, so their mark opens a quotation.
 - A song's label can be any voice, and can be on an earlier paragraph of the same speech. A quotation in other marks inside a song is part of it.
-- A label doesn't reach back to earlier quotations, or override a later quotation's own tag, except in a paragraph that continues its speech.
+- A label only reaches back to earlier quotations in a conversation. It doesn't override a later quotation's own tag, except in a paragraph that continues its speech.
 - Whoever is in the narration beside a labeled speech counts as being there, except the subject of a tag that the label overrules. So `The nurse said, [[Ada]] “Go.”` brings in no third person, and `The nurse smiled. [[Ada]] “Go.”` does.
 - `[[` always begins a label, so a chapter can't use it for anything else. Single brackets are ordinary text.
 - The script keeps quotation marks and emphasis, turns each run of whitespace into one space, and wraps at 80 columns.
+
+### In a conversation, which `[[talking: Ada, Emeka]]` begins
+- Paragraphs and scene breaks are found as if the label's line weren't there, with the wider of the gaps above and below it. If that gap is a scene break, the break is on that side of the label, or above it if they're equal. A tag that ends in a colon reaches past the label.
+- `talking` and `anyone` can be in any case. A quotation labeled `[[narrator]]` isn't speech, so a conversation needs more than that. The label can follow an open speech if the next paragraph has a label of its own.
+- A paragraph's speaker is carried forward before it's carried backward. It isn't carried back to a speech that has somebody else's action or pronoun, or that addresses the speaker, or past the tag of a reply, as in `“Go!” Emeka replied, “Never.”` A stranger's tag is carried back too, as unknown.
+- The speech that has the clue shows the turn's reason, and the turn's others say `same paragraph`. A counted turn shows it on its first speech.
+- The action is the sentence before the speech, or the one after it if nobody acts in that. It's somebody else's if a third person or a stranger does anything in it.
+- A character who is listed with no pronoun can be *she* or *he*. So *he* settles a turn between that character and a *she*.
+- A name that may not be an address, as in `“Ada.”` or `“my sister, Ada”`, settles nothing, but the line is unknown if it would go to Ada. A third person's name like that makes the next turn unknown, and so does addressing a stranger.
+- A turn is also unknown if the count gives it to one of the two, and the other does something between its speeches. The count goes on past both kinds of line.
