@@ -12,6 +12,9 @@ pub data Member { name: Text, pronoun: Pronoun?, is_first_person: Bool = false }
 // Who reads a passage.
 pub type Voice = narrator | member(Id) | unknown
 
+// The two people who an editor says are talking.
+pub data Two { first: Id, second: Id } where first != second
+
 type Name { owner: Id, words: List<Word> }
 
 pub type Cast {

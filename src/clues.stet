@@ -1,7 +1,7 @@
 // Reads what the text says about each speech. What to make of it is left to the speakers module.
 import unicode
 import ./addresses { Addressed }
-import ./cast { Cast, Id, Voice }
+import ./cast { Cast, Id, Two, Voice }
 import ./letters
 import ./pieces { Piece }
 import ./tags { Tag, Tags }
@@ -37,14 +37,16 @@ pub type Passage =
   | speech(Speech)
   | continuation(Int)   // a later paragraph of the speech at this position
   | interlude(Company)  // a paragraph with no speech in it
+  | talking(Two?)       // the label that begins or ends a conversation
   | scene_break
-  | aside  // a label, or narration beside a speech
+  | aside  // a speaker's label, or narration beside a speech
 
 // Whether a passage is of its piece's kind, and keeps the label that's before it.
 pub spec fn is_faithful(pieces: [Piece], at: Int, passage: Passage) -> Bool {
   piece = pieces.get(at) else return false
   match piece.kind {
     :scene_break => passage is :scene_break
+    :talking(two) => passage == :talking(two)
     :speech(_) if pieces.get(at - 1)?.kind is some(:label(voice)) =>
       passage is :speech(speech) and speech.label == voice
     :speech(_) =>
@@ -163,6 +165,10 @@ pub fn gather(pieces: [Piece], people: Cast) -> List<Passage> {
       }
       :scene_break => {
         passages.push(:scene_break)
+        latest = none
+      }
+      :talking(two) => {
+        passages.push(:talking(two))
         latest = none
       }
       :narration if neighbor(pieces, at, -1) is none and neighbor(pieces, at, 1) is none => {

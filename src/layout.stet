@@ -8,7 +8,10 @@ import ./letters
 // line.
 pub type Style = lines | wrapped
 
-pub type Kind = paragraph | scene_break
+pub type Kind =
+  | paragraph
+  | scene_break
+  | talking  // a line such as [[talking: Ada, Emeka]]
 
 // `text` includes the whitespace that follows. It's empty for a scene break that's only a gap.
 pub data Block { kind: Kind, text: Str, line: Int }
@@ -26,7 +29,9 @@ pub fn blocks(chapter: Str, style: Style? = none) -> List<Block> {
   claim result.flat_map(block => block.text.bytes) == chapter.bytes
 
   lines = filled_lines(chapter)
-  starts = with_gaps_as_breaks(block_starts(lines, style else guess_style(lines)))
+  prose = without_talking(lines)
+  prose_starts = with_gaps_as_breaks(block_starts(prose, style else guess_style(prose)))
+  starts = with_talking(prose_starts, lines)
   first = starts.first() else return [Block { kind: :paragraph, text: chapter, line: 1 }]
 
   var found = List<Block>(), open = BlockStart { ..first, at: 0, line: 1 }
@@ -55,6 +60,48 @@ fn filled_lines(chapter: Str) -> List<Line> {
   }
 
   lines
+}
+
+// Returns the lines as they were before an editor said who is talking. The editor may have added
+// blank lines on one side of the label, so the gap that was there is the widest and not their sum.
+fn without_talking(lines: [Line]) -> List<Line> {
+  var prose = List<Line>(), gap = 0
+  for line in lines {
+    gap = max(gap, line.gap)
+    if labels.is_talking_line(line.text) { continue }
+    prose.push(Line { ..line, gap })
+    gap = 0
+  }
+
+  prose
+}
+
+// Adds a start for each of those labels. One that's inside a paragraph stays there, to be refused.
+fn with_talking(starts: [BlockStart], lines: [Line]) -> List<BlockStart> {
+  var all = List<BlockStart>(), above = List<BlockStart>(), rest = starts
+  for line in lines {
+    if labels.is_talking_line(line.text) {
+      above.push(BlockStart { kind: :talking, at: line.start, line: line.number, gap: line.gap })
+      continue
+    }
+
+    // A scene break that's only a gap stays on its own side of a label.
+    if rest is [wide, next, ..] and next.at == line.start {
+      side = above.find_where(label => label.gap == wide.gap) else above.size
+      above.insert(side, BlockStart { ..(above.get(side) else wide), kind: :scene_break })
+      rest = rest[1..]
+    }
+
+    if rest is [start, ..] and start.at == line.start {
+      all.extend(above)
+      all.push(start)
+      rest = rest[1..]
+    }
+
+    above.clear()
+  }
+
+  all + above
 }
 
 // Most of wrapped text's lines break in the middle of a sentence. In other text, only verse does.

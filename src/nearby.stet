@@ -10,14 +10,14 @@ pub spec fn is_same_scene(passages: [Passage], earlier: Int, at: Int) -> Bool {
     and every between in earlier..at { passages[between] is not :scene_break }
 }
 
-// Returns where the last four turns of the scene began.
+// Returns where the last four turns of the scene began, since any [[talking: …]].
 pub spec fn turns(passages: [Passage], before: [Verdict]) -> [Int] {
   decreases before.size
   claim result.size <= 4
   claim every start in result { is_same_scene(passages, start, before.size) }
 
   at = before.size - 1
-  if not 0 <= at < passages.size or passages[at] is :scene_break { return [] }
+  if not 0 <= at < passages.size or passages[at] is :talking(_) | :scene_break { return [] }
   earlier = turns(passages, before[..at])
   if not begins_turn(passages[at], before) { return earlier }
   (if earlier.size == 4 { earlier[1..] } else { earlier }) + [at]
@@ -36,7 +36,7 @@ pub spec fn names(passage: Passage, id: Id) -> Bool {
   match passage {
     :speech(speech) => speech.company.members.has(id) or speech.addressed.company.members.has(id)
     :interlude(company) => company.members.has(id)
-    :continuation(_) | :scene_break | :aside => false
+    :continuation(_) | :talking(_) | :scene_break | :aside => false
   }
 }
 
@@ -45,7 +45,7 @@ pub spec fn names_outsider(passage: Passage) -> Bool {
   match passage {
     :speech(speech) => speech.company.has_outsider or speech.addressed.company.has_outsider
     :interlude(company) => company.has_outsider
-    :continuation(_) | :scene_break | :aside => false
+    :continuation(_) | :talking(_) | :scene_break | :aside => false
   }
 }
 

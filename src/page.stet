@@ -20,7 +20,7 @@ spec fn indented_words(line: [u8]) -> [[u8]] {
 
 // The words of the cues, leaving out the labels.
 pub spec fn words_of(cues: [Cue]) -> [[u8]] {
-  cues.flat_map(cue => if cue.piece.kind is :label(_) {
+  cues.flat_map(cue => if cue.piece.kind is :label(_) | :talking(_) {
     []
   } else {
     spaced(cue.piece.text).word_list()
@@ -43,7 +43,7 @@ pub fn text(cues: [Cue], cast: Cast) -> Text {
     piece = cue.piece
     prose = with_plain_spaces(piece.text)
     heading: Text = match piece.kind {
-      :label(_) => continue
+      :label(_) | :talking(_) => continue
       :narration if prose.words().count() == 0 => continue
       :narration => "NARRATOR"
       :scene_break => "SCENE BREAK"

@@ -94,7 +94,9 @@ test "each piece is under its own voice, and each unknown line is listed" (scrap
         if name == "UNKNOWN" { unknown.push_unique("{line}") }
       }
       :scene_break => expected.push("SCENE BREAK:{said}")
-      :narration | :label(_) => if not said.is_empty() { expected.push("NARRATOR:{said}") }
+      :narration | :label(_) | :talking(_) => if not said.is_empty() {
+        expected.push("NARRATOR:{said}")
+      }
     }
 
     line += cue.piece.text.count("\n")

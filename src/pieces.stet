@@ -1,7 +1,8 @@
 // Separates narration from speech.
 import unicode
-import ./cast { Cast, Voice }
+import ./cast { Cast, Two, Voice }
 import ./english
+import ./input { Mistake }
 import ./labels
 import ./layout { Block }
 import ./letters
@@ -25,8 +26,12 @@ pub data Quotation {
   may_have_closed: Bool = false,  // as in: ‘Big boys’ never paid.
 }
 
-// A label comes straight before the speech that it's about.
-pub type Kind = narration | speech(Quotation) | label(Voice) | scene_break
+pub type Kind =
+  | narration
+  | speech(Quotation)
+  | label(Voice)   // It comes straight before the speech that it's about.
+  | talking(Two?)  // a label that says who is talking, which is none for anyone
+  | scene_break
 
 // `paragraph` is the same for the pieces of one paragraph. Narration can be blank.
 pub data Piece { kind: Kind, text: Str, line: Int, paragraph: Int }
@@ -40,11 +45,13 @@ data OpenSpeech { quotation: Quotation, is_labeled: Bool, song_end: songs.End? =
 // These stay with the speech that they touch, so that the narrator isn't handed a lone full stop.
 const trailing_marks = ascii_set("*_.,")
 
-// Whether each label is a piece to itself, and has a speech straight after it.
+// Whether each label is a piece to itself, and a speaker's has a speech straight after it.
 pub spec fn has_whole_labels(pieces: [Piece]) -> Bool {
   every at, piece in pieces {
     if piece.kind is :label(_) {
       labels.is_label(piece.text) and pieces.get(at + 1)?.kind is some(:speech(_))
+    } else {
+      piece.kind is not :talking(_) or labels.is_label(piece.text)
     }
   }
 }
@@ -57,6 +64,10 @@ spec fn has_whole_label_spans(text: [u8], spans: [Span]) -> Bool {
         and at + 1 < spans.size
         and spans[at + 1].kind is :speech(_)
         and spans[at + 1].start == span.end
+    } else {
+      span.kind is not :talking(_)
+        or (0 <= span.start <= span.end <= text.size
+          and labels.is_label(text[span.start..span.end]))
     }
   }
 }
@@ -73,7 +84,9 @@ pub fn split(blocks: [Block], cast: Cast) -> List<Piece> {
 
   // No label is passed over.
   claim if succeeds {
-    every piece in result { piece.kind is :label(_) or not piece.text.contains("[[") }
+    every piece in result {
+      piece.kind is :label(_) | :talking(_) or not piece.text.contains("[[")
+    }
   }
 
   var found = List<Piece>(), left_open: OpenSpeech? = none
@@ -81,18 +94,41 @@ pub fn split(blocks: [Block], cast: Cast) -> List<Piece> {
     spans: List<Span> = match block.kind {
       :scene_break => [Span { kind: :scene_break, start: 0, end: block.text.size }]
       :paragraph => paragraph_spans(blocks, paragraph, edit left_open, cast)
+      :talking => [talking_span(block, cast)]
     }
 
-    left_open = open_after(spans, left_open)
+    if blocks.get(paragraph - 1) is some(above) and above.kind is :talking and continues(spans) {
+      fail Mistake {
+        line: above.line,
+        message: "[[talking: …]] is inside a speech or a song; move it, or add a missing closing mark",
+      }
+    }
+
+    if block.kind is not :talking { left_open = open_after(spans, left_open) }
     parts = cut(block, paragraph, spans)
     for part in parts {
-      if part.kind is not :label(_) { labels.refuse_inside(part.text, part.line) }
+      if part.kind is not :label(_) | :talking(_) { labels.refuse_inside(part.text, part.line) }
     }
 
     found.append(parts)
   }
 
   found
+}
+
+fn talking_span(block: Block, cast: Cast) -> Span {
+  start = letters.leading_space(block.text)
+  two = labels.parse_talking(
+    block.text[start..],
+    cast,
+    block.line + block.text[..start].count("\n"),
+  )
+  Span { kind: :talking(two), start, end: block.text.size }
+}
+
+// Whether a paragraph carries on the speech above it.
+fn continues(spans: [Span]) -> Bool {
+  spans.first()?.kind is some(:speech(first)) and first.opening is :continued
 }
 
 // Returns the speech that's open after a block, given the one that was open above it.
@@ -123,8 +159,7 @@ fn paragraph_spans(
   if speech.song_end is none {
     // A paragraph that continues the speech anyway is read the same with a label as without.
     spans = find_spans(block, if speech.quotation.ending is :open { speech } else { none }, cast)
-    continues = spans.first()?.kind is some(:speech(first)) and first.opening is :continued
-    if continues or not speech.is_labeled { return spans }
+    if continues(spans) or not speech.is_labeled { return spans }
     speech.song_end = songs.find_end(blocks, paragraph, family, cast) else return spans
   }
 

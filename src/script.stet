@@ -22,7 +22,7 @@ pub fn make(chapter: Str, cast: Cast, style: layout.Style? = none) -> List<Cue> 
   // Every [[ begins a label, and a label's cue has none of the chapter's words.
   claim if succeeds {
     every cue in result {
-      if cue.piece.kind is :label(_) {
+      if cue.piece.kind is :label(_) | :talking(_) {
         labels.is_label(cue.piece.text)
       } else {
         not cue.piece.text.contains("[[")

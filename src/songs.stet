@@ -20,11 +20,12 @@ type Effect =
   | nothing
 
 // Returns the next mark of `family` from the block at `first` on, if it's a closing one and no
-// scene break or label comes before it.
+// scene break or speaker's label comes before it.
 pub fn find_end(blocks: [Block], first: Int, family: Family, people: Cast) -> End? {
   var fallback: End? = none
   for paragraph in first..blocks.size {
     if blocks[paragraph].kind is :scene_break { break }
+    if blocks[paragraph].kind is :talking { continue }
 
     (text, label) = blocks[paragraph].text.cut_text(labels.opener)
     var may_be_open = false

@@ -51,7 +51,7 @@ pub spec fn is_sound(
     :continuation(start) => is_same_scene(passages, start, before.size)
       and verdict.voice == before[start].voice
       and verdict.reason == :continues(start)
-    :interlude(_) | :scene_break | :aside =>
+    :interlude(_) | :talking(_) | :scene_break | :aside =>
       verdict.voice is :narrator and verdict.reason is :narration
   }
 }
@@ -202,7 +202,10 @@ fn decide(passages: [Passage], before: [Verdict], talk: Exchange, people: Cast) 
     :speech(speech) =>
       stated(speech) else carried(speech, before, people) else inferred(speech, talk, people)
     :continuation(start) => Verdict { voice: before[start].voice, reason: :continues(start) }
-    :interlude(_) | :scene_break | :aside => Verdict { voice: :narrator, reason: :narration }
+    :interlude(_) | :talking(_) | :scene_break | :aside => Verdict {
+      voice: :narrator,
+      reason: :narration,
+    }
   }
 }
 
@@ -226,7 +229,7 @@ fn remember(edit talk: Exchange, passages: [Passage], before: [Verdict], verdict
       if is_same_turn { talk.extend(turn) } else { talk.add(turn) }
     }
     :interlude(company) => talk.add(Turn { at, speaker: none, company })
-    :scene_break => talk = Exchange()
+    :talking(_) | :scene_break => talk = Exchange()
     :continuation(_) | :aside => {}
   }
 }

@@ -1,0 +1,132 @@
+// Where [[talking: …]] can stand, and what it can say.
+import sim
+import ./cast
+import ./drawing { one_of }
+import ./input { Mistake }
+import ./layout
+import ./page
+import ./script
+
+const people = cast.parse("Ada (she): Dr. Okafor\nEmeka (he): Chief\nTunde (he): Chief")
+const label = "[[talking: Ada, Emeka]]"
+
+fn printed(chapter: Str, style: layout.Style? = none) -> Text {
+  page.text(script.make(chapter, people, style), people)
+}
+
+// The page without its line numbers and reasons.
+fn outline(chapter: Str) -> List<Text> {
+  printed(chapter).lines().map(line => copy line.cut('(').0)
+}
+
+test "the label takes any names in any case, and isn't printed" {
+  line = each(label, "  [[ Talking : dr okafor,EMEKA ]]\u{a0}", "[[TALKING:Tunde , Ada]]")
+  expect outline("{each("", "\n\n")}{line}\n\n“Go,” said Ada.\n\n[[talking: Anyone]]")
+    == outline("“Go,” said Ada.")
+}
+
+test "a label that doesn't name two different characters is refused" {
+  names = each(
+    "",
+    "Ada",
+    "Ada,",
+    "Ada, Ada",
+    "Ada, Dr. Okafor",
+    "Ada and Emeka",
+    "Ada, Emeka, Tunde",
+    "Ada, Bola",
+    "Ada, Chief",
+    "Ada, narrator",
+    "unknown, Ada",
+    "Ada, anyone",
+  )
+  above = each("\n\n", "It rained.\n\n")
+  expect printed("{above}[[talking: {names}]]\n\n“Go.”") fails Mistake { line: 3, .. }
+}
+
+test "a label that shares its line is refused" {
+  line = each(
+    "{label} “Go.”",
+    "“Go.” {label}",
+    "“Go {label} now.”",
+    "{label} It rained.",
+    "{label} {label}",
+    "{label}.",
+    "* * * {label}",
+    "# Two {label}",
+    "[[talking: Ada,\nEmeka]]",
+  )
+  _ = printed("It rained.\n\n{line}\n\n“Go.”") catch mistake {
+    expect mistake.line == 3 and mistake.message.contains("a line of its own")
+    return
+  }
+
+  expect false
+}
+
+test "a label inside a paragraph is refused" {
+  chapter =
+    each("It was late\nand the\n{label}\nrain fell.", "“It is late\nand the\n{label}\nrain falls.”")
+  expect printed("{chapter}\n\n“Go.”") fails Mistake { line: 3, .. }
+}
+
+test "the style decides whether a label between two lines is inside a paragraph" {
+  chapter = "“Go,” said Ada.\n{label}\n“No,” said Emeka.\n\nIt rained."
+  expect printed(chapter, :wrapped) fails Mistake { line: 2, .. }
+  expect printed(chapter, :lines).contains("EMEKA  (line 3:")
+}
+
+test "a label inside a continued speech or a song is refused" {
+  (start, end) = each(
+    ("It rained.\n\nAda said, “One.", "“Two.”"),
+    ("“One.\n\n“Two.", "  Three.”"),
+    ("It rained.\n\n[[Ada]] “Abide,", "Fast falls,\n\nAmen.”"),
+    ("[[Ada]] “Abide,\n\nFast falls,", "The darkness,\n\nAmen.”"),
+    ("[[Ada]] “Abide,\n\nFast falls,", "Amen.”"),
+  )
+  expect printed("{start}\n\n{label}\n\n{end}\n\n“Go.”") fails Mistake { line: 5, .. }
+}
+
+test "a label can follow an open speech that nothing continues, or a colon" {
+  (start, end) = each(
+    ("Ada said, “One.", "[[Emeka]] “Two.”"),
+    ("[[Ada]] “One.", "It rained.\n\n“Two,” said Emeka."),
+    ("Ada said:", "“Go.”"),
+  )
+  expect outline("{start}\n\n{label}\n\n{end}") == outline("{start}\n\n{end}")
+}
+
+test "a scene break that's only a gap stays on its side of a label" {
+  (above, below, is_break_first) =
+    each(("\n\n\n", "\n\n", true), ("\n\n\n", "\n\n\n", true), ("\n\n", "\n\n\n", false))
+  kinds = layout.blocks("One.\n\nTwo.{above}{label}{below}Three.").map(block => block.kind)
+  expect (kinds[2], kinds[3])
+    == if is_break_first { (:scene_break, :talking) } else { (:talking, :scene_break) }
+}
+
+test "labels never make or hide a scene break, or move a paragraph" {
+  for _ in 0..300 {
+    usual = 1 + Sim.below(3)
+    is_wrapped = usual > 1 and Sim.below(2) == 0
+    var plain = "It began.", labeled = "It began."
+    for _ in 0..=Sim.below(6) {
+      gap = "\n".repeat(usual + sim.one_of([0, 0, 0, 1, 2]))
+      other = one_of(["", "It rained.", "* * *", "Chapter Two"])
+      speech = if is_wrapped { "“Go to the\nmarket,” said Ada." } else { "“Go,” said Ada." }
+      before = if other.is_empty() { "" } else { "{gap}{other}" }
+      plain.add("{before}{gap}{speech}")
+
+      // The editor may put blank lines under the label, as far as the usual gap.
+      line = one_of(["", label + "\n".repeat(1 + Sim.below(usual))])
+      labeled.add("{before}{gap}{line}{speech}")
+    }
+
+    expect (labeled, outline(labeled)) == (labeled, outline(plain))
+  }
+}
+
+test "turns start afresh after a conversation" {
+  chapter = "{label}\n\n“One,” said Ada.\n\n“Two, Ada,” said Emeka.\n\n[[talking: anyone]]\n\n"
+  expect printed(chapter + each("“Go.”", "“Go,” she said.", "“Go, Ada.”"))
+    .contains("UNKNOWN  (line 9: nothing says who speaks)")
+}
