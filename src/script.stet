@@ -1,6 +1,7 @@
 // Puts the steps together: a chapter goes in, and each piece of it comes out with its voice.
 import ./cast { Cast, Id }
 import ./clues
+import ./conversations
 import ./labels
 import ./layout
 import ./nearby
@@ -90,6 +91,7 @@ pub fn make(chapter: Str, cast: Cast, style: layout.Style? = none) -> List<Cue> 
 
   found = pieces.split(layout.blocks(chapter, style), cast)
   passages = clues.gather(found, cast)
+  conversations.refuse_idle_labels(found, passages)
   verdicts = speakers.assign(passages, cast)
   var cues = List<Cue>()
   for at, piece in found { cues.push(Cue { piece, verdict: verdicts[at] }) }

@@ -130,3 +130,19 @@ test "turns start afresh after a conversation" {
   expect printed(chapter + each("“Go.”", "“Go,” she said.", "“Go, Ada.”"))
     .contains("UNKNOWN  (line 9: nothing says who speaks)")
 }
+
+test "a conversation with no speech in it is refused" {
+  inside = each("", "It rained.\n\n", "She read [[narrator]] “Emma” twice.\n\n")
+  end = each("* * *\n\n", "Chapter Two\n\n", "\n", "{label}\n\n", "[[talking: anyone]]\n\n")
+  rest = each("", "{end}“No,” said Emeka.\n\nOne.\n\nTwo.")
+  expect printed("“Go,” said Ada.\n\n{label}\n\n{inside}{rest}") fails Mistake { line: 3, .. }
+}
+
+test "anyone is refused with no conversation to end" {
+  above = each(
+    "One.\n\nTwo.\n\nThree.\n\n",
+    "{label}\n\n“Go.”\n\n* * *\n\n",
+    "{label}\n\n“Go.”\n\n[[talking: anyone]]\n\n",
+  )
+  expect printed("{above}[[talking: anyone]]\n\n“Go.”") fails Mistake { line: 7, .. }
+}
