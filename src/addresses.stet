@@ -7,7 +7,8 @@ import ./marks { Family }
 import ./tokens { Company, Token }
 
 // `company` is everyone who may be addressed. `called` is who surely is, if that's just one member.
-pub data Addressed { company: Company = Company {}, called: Id? = none }
+// `is_sure` says that at least one of them surely is.
+pub data Addressed { company: Company = Company {}, called: Id? = none, is_sure: Bool = false }
 
 // `parts` are the paragraphs of one speech, whose own marks are of `family`.
 pub fn find(parts: [Text], family: Family, people: Cast) -> Addressed {
@@ -28,6 +29,7 @@ pub fn find(parts: [Text], family: Family, people: Cast) -> Addressed {
   Addressed {
     called: if called is some(id) and company.is_within([id]) { id } else { none },
     company,
+    is_sure: called is not none,
   }
 }
 

@@ -16,6 +16,7 @@ pub data Speech {
   flaw: Flaw?,
   follows: Link?,
   company: Company,  // who is in the narration on either side
+  two: Two?,         // who is talking, if it's in a conversation
 }
 
 // Everyone whom a speech or its narration brings in.
@@ -142,7 +143,7 @@ pub fn gather(pieces: [Piece], people: Cast) -> List<Passage> {
     }
   }
 
-  var passages = List<Passage>(), latest: Int? = none
+  var passages = List<Passage>(), latest: Int? = none, talking: Two? = none
   for at, piece in pieces {
     invariant every done in 0..at { is_faithful(pieces, done, passages[done]) }
     invariant every done in 0..at { is_well_linked(passages, done) }
@@ -160,16 +161,18 @@ pub fn gather(pieces: [Piece], people: Cast) -> List<Passage> {
       :speech(_) if latest is some(start) and is_continuation(pieces, at) =>
         passages.push(:continuation(start))
       :speech(_) => {
-        passages.push(:speech(read_speech(pieces, at, latest, people)))
+        passages.push(:speech(read_speech(pieces, at, latest, talking, people)))
         latest = at
       }
       :scene_break => {
         passages.push(:scene_break)
         latest = none
+        talking = none
       }
       :talking(two) => {
         passages.push(:talking(two))
         latest = none
+        talking = two
       }
       :narration if neighbor(pieces, at, -1) is none and neighbor(pieces, at, 1) is none => {
         passages.push(:interlude(tags_in(pieces, at, people).company))
@@ -182,7 +185,7 @@ pub fn gather(pieces: [Piece], people: Cast) -> List<Passage> {
   passages
 }
 
-fn read_speech(pieces: [Piece], at: Int, latest: Int?, people: Cast) -> Speech {
+fn read_speech(pieces: [Piece], at: Int, latest: Int?, two: Two?, people: Cast) -> Speech {
   claim is_faithful(pieces, at, :speech(result)) or pieces.get(at)?.kind is not some(:speech(_))
   claim if result.follows is some(link) { latest == link.at }
   claim if awaits_tag(pieces, at) and tokens.split(pieces[at + 1].text, people) returns after {
@@ -216,7 +219,7 @@ fn read_speech(pieces: [Piece], at: Int, latest: Int?, people: Cast) -> Speech {
   Speech {
     label,
     tag,
-    action: before?.last_action else after?.first_action,
+    action: action_beside(before?.last_action, after?.first_action, two is not none),
     addressed: addresses.find(
       parts.map(part => punctuated(pieces[part])),
       quotation.family,
@@ -229,7 +232,17 @@ fn read_speech(pieces: [Piece], at: Int, latest: Int?, people: Cast) -> Speech {
       none
     },
     company,
+    two,
   }
+}
+
+// In a conversation, a sentence with nobody in it is passed over, and a stranger's isn't.
+fn action_beside(before: Tag?, after: Tag?, is_in_conversation: Bool) -> Tag? {
+  if is_in_conversation {
+    return if before?.has_person() == true { before } else { after }
+  }
+
+  before else (if after?.subject == :other { none } else { after })
 }
 
 fn overrules(label: Voice?, tag: Tag?) -> Bool {

@@ -1,7 +1,50 @@
 // A conversation runs from [[talking: Ada, Emeka]] to a scene break or the next such label.
+import ./cast { Cast, Two }
 import ./clues { Passage }
 import ./input { Mistake }
 import ./pieces { Piece }
+import ./speakers { Verdict }
+import ./turns { Turn }
+
+// Returns a verdict for each passage that's a speech in a conversation, and none for the others.
+pub fn settle(passages: [Passage], people: Cast) -> List<Verdict?> {
+  var verdicts = List<Verdict?>()
+  while verdicts.size < passages.size {
+    start = verdicts.size
+    if passages[start] is :speech(speech) and speech.two is some(two) {
+      size = passages[start..].find_where(passage => interrupts(passage)) else passages.size - start
+      add_stretch(edit verdicts, passages, start + size, two, people)
+    } else {
+      verdicts.push(none)
+    }
+  }
+
+  verdicts
+}
+
+fn interrupts(passage: Passage) -> Bool { passage is :interlude(_) | :talking(_) | :scene_break }
+
+// Adds the verdicts as far as `end`, for a stretch of a conversation that nothing interrupts.
+fn add_stretch(
+  edit verdicts: List<Verdict?>,
+  passages: [Passage],
+  end: Int,
+  two: Two,
+  people: Cast,
+) {
+  for turn in turns.find(passages, verdicts.size, end, two, people) {
+    verdict = turn.verdict else speakers.unknown(:no_clue)
+    for at in turn.start..turn.end { verdicts.push(share_of(passages, at, turn, verdict)) }
+  }
+}
+
+// Returns what the verdict on a turn means for one of its passages.
+fn share_of(passages: [Passage], at: Int, turn: Turn, verdict: Verdict) -> Verdict? {
+  :speech(speech) = passages[at] else return none
+  if at == turn.source { return verdict }
+  link = speech.follows else panic("a turn's speeches are linked")
+  Verdict { voice: verdict.voice, reason: :same_paragraph(link.at) }
+}
 
 // Refuses a label that would do nothing, since the editor will think that it has been followed.
 pub fn refuse_idle_labels(pieces: [Piece], passages: [Passage]) {

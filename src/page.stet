@@ -98,6 +98,8 @@ pub fn explain(reason: Reason, cues: [Cue], cast: Cast) -> Text {
     :clues_disagree => "the clues disagree"
     :answers(at) => "addressed by name in the turn on line {cues[at].piece.line}"
     :speaks_to(id) => "addresses {cast.members[id].name}, and nobody else is nearby"
+    :pronoun_of_two(pronoun) => "the only \"{pronoun.name}\" of the two"
+    :speaks_to_other(id) => "addresses {cast.members[id].name}, the other of the two"
     :rules_out(id) => "the clues point to {cast.members[id].name}, whom it addresses"
     :crowded => "more than two people could be speaking"
     :flawed(:no_opening_mark) => "an opening quotation mark is missing"

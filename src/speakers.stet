@@ -3,6 +3,7 @@ part proofs/speakers
 
 import ./cast { Cast, Id, Pronoun, Voice }
 import ./clues { Flaw, Passage, Speech }
+import ./conversations
 import ./exchange { Exchange, Turn }
 import ./nearby { is_same_scene }
 import ./tokens { Company, Subject }
@@ -19,6 +20,8 @@ pub type Reason =
   | pronoun(Pronoun)
   | answers(Int)
   | speaks_to(Id)
+  | pronoun_of_two(Pronoun)
+  | speaks_to_other(Id)
   | rules_out(Id)
   | crowded
   | clues_disagree
@@ -162,12 +165,13 @@ pub fn assign(passages: [Passage], people: Cast) -> List<Verdict> {
   claim every at in 0..passages.size { follows_tag(passages[at], result[at]) }
   claim every at in 0..passages.size { follows_clues(passages, result[..at], result[at]) }
 
+  in_conversation = conversations.settle(passages, people)
   var verdicts = List<Verdict>(), talk = Exchange()
   for at in 0..passages.size {
     // This is what lets a clue that's read from `talk` be claimed of the passages themselves.
     invariant remembers(talk.turns, passages, verdicts)
 
-    verdict = decide(passages, verdicts, talk, people)
+    verdict = in_conversation[at] else decide(passages, verdicts, talk, people)
     remember(edit talk, passages, verdicts, verdict)
     verdicts.push(verdict)
   }
@@ -246,7 +250,7 @@ fn turn_of(speech: Speech, at: Int, verdict: Verdict) -> Turn {
 }
 
 // Returns the verdict if the editor or the author has settled it, with no need to look back.
-fn stated(speech: Speech) -> Verdict? {
+pub fn stated(speech: Speech) -> Verdict? {
   if speech.label is some(voice) { return Verdict { voice, reason: :editor } }
 
   // With a mark missing, the quotation may have narration or a second speaker in it.
@@ -263,11 +267,20 @@ fn stated(speech: Speech) -> Verdict? {
   unknown(:flawed(try speech.flaw))
 }
 
-// A paragraph keeps its speaker until somebody else does something in it.
 fn carried(speech: Speech, verdicts: [Verdict], people: Cast) -> Verdict? {
   link = try speech.follows
   voice = verdicts[link.at].voice
-  is_same = match voice {
+  if keeps(speech, voice, people) {
+    Verdict { voice, reason: :same_paragraph(link.at) }
+  } else {
+    none
+  }
+}
+
+// A paragraph keeps its speaker until somebody else does something in it.
+pub fn keeps(speech: Speech, voice: Voice, people: Cast) -> Bool {
+  link = speech.follows else return false
+  match voice {
     :member(id) => link.doers.all(doer => may_be(doer, id, people))
       and tag_allows(speech, id, people)
       and not speech.addresses(id)
@@ -275,8 +288,6 @@ fn carried(speech: Speech, verdicts: [Verdict], people: Cast) -> Verdict? {
     :unknown => link.doers.all(doer => doer is :pronoun(_))
     :narrator => false
   }
-
-  if is_same { Verdict { voice, reason: :same_paragraph(link.at) } } else { none }
 }
 
 // Works the speaker out from the narration and the conversation so far.
@@ -353,7 +364,7 @@ fn tag_allows(speech: Speech, id: Id, people: Cast) -> Bool {
   may_be(tag.subject, id, people)
 }
 
-fn may_be(subject: Subject, id: Id, people: Cast) -> Bool {
+pub fn may_be(subject: Subject, id: Id, people: Cast) -> Bool {
   match subject {
     :member(named) => named == id
     :pronoun(pronoun) => people.may_be(id, pronoun)
@@ -361,4 +372,4 @@ fn may_be(subject: Subject, id: Id, people: Cast) -> Bool {
   }
 }
 
-fn unknown(take reason: Reason) -> Verdict { Verdict { voice: :unknown, reason } }
+pub fn unknown(take reason: Reason) -> Verdict { Verdict { voice: :unknown, reason } }

@@ -7,15 +7,17 @@ import ./groups
 import ./letters
 import ./tokens { Company, Subject, Token }
 
-// `words` are the author's, to show in the script. `named` is whom their sentence names.
-pub data Tag { subject: Subject, words: Text, named: List<Id> = [] }
+// `words` are the author's, to show in the script. `named` is whom their sentence names. For an
+// action that isn't plainly one person's, `doers` is whoever does something in it.
+pub data Tag { subject: Subject, words: Text, named: List<Id> = [], doers: List<Subject> = [] }
+
+pub fn Tag.has_person(self) -> Bool { @subject is not :other or not @doers.is_empty() }
 
 // What a stretch of narration says about the speech before it and the speech after it.
 pub data Tags {
   closing: Tag?,
   leading: Tag?,
-  // none unless it's about one person, and is free to go with the speech before
-  first_action: Tag?,
+  first_action: Tag?,  // none unless it's free to go with the speech before
   last_action: Tag,
   doers: List<Subject>,  // who does something in it, after the closing tag
   company: Company,      // who is in it at all, after the closing tag
@@ -92,13 +94,12 @@ pub fn find(narration: Str, people: Cast, speech_before: Str?, has_speech_after:
   start = all.find_where(token => not token.is_punctuation()) else all.size
   first = tokens.first_sentence(all[start..])
   is_free = closing is none and (leading is none or start + first.size < all.size)
-  first_action = action(narration, first, people)
 
   company = tokens.company(all, used)
   Tags {
     closing: closing?.tag,
     leading,
-    first_action: if is_free and first_action.subject is not :other { first_action } else { none },
+    first_action: if is_free { action(narration, first, people) } else { none },
     last_action: action(narration, actions.last_sentence(all), people),
     doers: tokens.doers(all, used),
     bystanders: if leading is some(tag) {
@@ -121,10 +122,12 @@ fn bystanders(all: [Token], used: Int, leading: Tag, people: Cast) -> Company? {
 }
 
 fn action(narration: Str, sentence: [Token], people: Cast) -> Tag {
+  subject = actions.doer(sentence, people)
   Tag {
-    subject: actions.doer(sentence, people),
+    subject,
     words: if sentence.is_empty() { "" } else { quote(narration, sentence) },
     named: names_in(sentence),
+    doers: if subject is :other { tokens.doers(sentence, 0) } else { [] },
   }
 }
 

@@ -1,0 +1,129 @@
+import ./page
+import ./script
+
+const people = cast.parse("""
+  Ada (she)
+  Emeka (he): Chief
+  Tunde (he)
+  Amaka (she)
+  Kambili (she): I
+  Chidi
+  """)
+
+// Each speech's voice and reason. The label is on line 1, and the paragraphs on 3, 5 and so on.
+fn explained(paragraphs: [Str], names: Str = "Ada, Emeka") -> List<Text> {
+  cues = script.make("[[talking: {names}]]\n\n{paragraphs.join("\n\n")}", people)
+  cues
+    .filter(cue => cue.piece.kind is :speech(_))
+    .map(
+      cue => "{people.name_of(cue.verdict.voice)}: {page.explain(cue.verdict.reason, cues, people)}"
+    )
+}
+
+fn voices(paragraphs: [Str], names: Str = "Ada, Emeka") -> Text {
+  explained(paragraphs, names).map(verdict => copy verdict.cut(':').0).join(" ")
+}
+
+fn last(paragraphs: [Str], names: Str = "Ada, Emeka") -> Text {
+  explained(paragraphs, names).last() else panic("there's no speech")
+}
+
+const crowded = "unknown: more than two people could be speaking"
+const no_clue = "unknown: nothing says who speaks"
+
+test "labels, tags, continued speeches and flaws work as ever, even for a third person" {
+  expect explained([
+    "[[Tunde]] “One, Tunde,” she said.",
+    "“Two,” said Amaka. “Three.",
+    "“Four.”",
+    "“Five,” said Bola. He sat. “Six.”",
+    "Ada called him “Professor.”",
+    "Ada said, “Seven.",
+  ])
+    == [
+      "Tunde: editor's label",
+      "Amaka: speech tag \"said Amaka\"",
+      "Amaka: same paragraph as the speech on line 5",
+      "Amaka: continues the speech on line 5",
+      "unknown: \"said Bola\" doesn't name one member of the cast",
+      "unknown: same paragraph as the speech on line 9",
+      "unknown: quoted in mid-sentence, so it may not be speech",
+      "unknown: a closing quotation mark is missing",
+    ]
+}
+
+test "a clue settles a turn whoever spoke last, and the first gives the reason" {
+  (paragraph, reason) = each(
+    ("Ada sat. “Go, Emeka,” she said.", "action beside it, \"Ada sat\""),
+    ("The fan turned. “Go.” Ada sat.", "action beside it, \"Ada sat\""),
+    ("A man came in. Ada sat. “Go.”", "action beside it, \"Ada sat\""),
+    ("“Go, Emeka,” she said.", "the only \"she\" of the two"),
+    ("She thought of Amaka. “Go.”", "the only \"she\" of the two"),
+    ("“Go, Chief.”", "addresses Emeka, the other of the two"),
+    ("“Sit, Emeka. Tunde, come!”", "addresses Emeka, the other of the two"),
+  )
+  above = each("It rained.", "“One,” said Emeka.\n\n“Two,” said Ada.", "“One,” said Amaka.")
+  expect last([above, paragraph]) == "Ada: {reason}"
+}
+
+test "a pronoun settles a turn just when it can mean one of the two" {
+  expect last(["“Go,” she said."], each("Ada, Amaka", "Ada, Chidi")) == no_clue
+  expect last(["“Go,” she said."], "I, Ada") == "Ada: the only \"she\" of the two"
+  expect last(["“Go,” she said to Amaka."], "Amaka, Ada") == "Ada: the only \"she\" of the two"
+  expect last(["“Go,” he said."], "Ada, Chidi") == "Chidi: the only \"he\" of the two"
+  expect last(["“Go,” she said."], each("I, Emeka", "Tunde, Emeka")) == crowded
+}
+
+test "clues that point to both people give unknown" {
+  paragraph = each(
+    "Ada sat. “Go,” he said.",
+    "She sat. “Go,” he said.",
+    "Ada sat. “Go, Ada.”",
+    "“Go, Ada,” she said.",
+    "“Sit, Ada. Go, Emeka.”",
+  )
+  expect last([paragraph]) == "unknown: the clues disagree"
+}
+
+test "anybody else's action outranks the other clues" {
+  action = each("Tunde sat.", "Bola frowned.", "The nurse sat.", "Ada rose as Tunde came in.")
+  speech = each("“Go.”", "“Go, Ada.”", "“Sit, Ada. Go, Emeka.”")
+  expect last([each("{action} {speech}", "{speech} {action}", "It rained. {speech} {action}")])
+    == crowded
+}
+
+test "a turn is unknown straight after one that addresses a third person" {
+  call = each(
+    "“Tunde, come!”",
+    "“Sit, Ada. Tunde, come!”",
+    "“Come, Bola.”",
+    "“Tunde!” said Amaka.",
+    "“Tunde!” said Ada. “Now,” Ada added.",
+    "“One.\n\n“Tunde, come!”",
+  )
+  expect last([call, each("“Yes.”", "Ada sat. “Yes.”", "“Yes, Ada,” he said.")]) == crowded
+  expect last([call, "“Yes,” said Emeka."]).starts_with("Emeka")
+  expect last([call, each("It rained.", "“Yes.”"), "“Go,” he said."]).starts_with("Emeka")
+}
+
+test "a name that may not be an address settles nothing" {
+  expect last([each("“Ada.”", "“It’s me, Ada.”", "“Ada is late.”")]) == no_clue
+}
+
+test "a paragraph keeps the speaker whom a clue gives it" {
+  expect explained(["“Go,” she said. “Now.” Emeka rose. “No.”"]) == [
+    "Ada: the only \"she\" of the two",
+    "Ada: same paragraph as the speech on line 3",
+    "Emeka: action beside it, \"Emeka rose\"",
+  ]
+}
+
+test "a conversation lasts through narration, and until a scene break or another label" {
+  (between, voice) = each(
+    ("It rained.", "Emeka"),
+    ("[[talking: Ada, Tunde]]", "Tunde"),
+    ("[[talking: anyone]]", "unknown"),
+    ("* * *", "unknown"),
+  )
+  expect voices(["“One,” she said.", between, "“Two,” he said."]) == "Ada {voice}"
+}
