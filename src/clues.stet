@@ -32,7 +32,7 @@ pub fn Speech.addresses(self, id: Id) -> Bool { @addressed.company.members.has(i
 pub type Flaw = no_opening_mark | no_closing_mark | mid_sentence
 
 // The speech before this one in its paragraph, and the people who do something between the two.
-pub data Link { at: Int, doers: List<Subject> }
+pub data Link { at: Int, doers: List<Subject>, is_reply: Bool }
 
 pub type Passage =
   | speech(Speech)
@@ -227,7 +227,7 @@ fn read_speech(pieces: [Piece], at: Int, latest: Int?, two: Two?, people: Cast) 
     ),
     flaw,
     follows: if before is some(found) and latest is some(earlier) and is_linked(pieces, at) {
-      Link { at: earlier, doers: found.doers }
+      Link { at: earlier, doers: found.doers, is_reply: found.is_reply }
     } else {
       none
     },

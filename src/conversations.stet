@@ -42,6 +42,10 @@ fn add_stretch(
 fn share_of(passages: [Passage], at: Int, turn: Turn, verdict: Verdict) -> Verdict? {
   :speech(speech) = passages[at] else return none
   if at == turn.source { return verdict }
+  if at < turn.source {
+    return Verdict { voice: verdict.voice, reason: :same_paragraph(turn.source) }
+  }
+
   link = speech.follows else panic("a turn's speeches are linked")
   Verdict { voice: verdict.voice, reason: :same_paragraph(link.at) }
 }

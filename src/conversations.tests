@@ -127,3 +127,51 @@ test "a conversation lasts through narration, and until a scene break or another
   )
   expect voices(["“One,” she said.", between, "“Two,” he said."]) == "Ada {voice}"
 }
+
+test "a paragraph keeps its speaker backward" {
+  start = each(
+    "“Go.” The fan turned.",
+    "“Go.” It rained. “Sit.” The fan turned.",
+    "“Go.\n\n“Sit.” It rained.",
+  )
+  (end, voice) = each(
+    ("“Now,” said Ada.", "Ada"),
+    ("“Now,” said Tunde.", "Tunde"),
+    ("[[Amaka]] “Now.”", "Amaka"),
+    ("Ada turned and said, “Now.”", "Ada"),
+    ("Emeka rose. “Now.”", "Emeka"),
+    ("“Now,” she said.", "Ada"),
+    ("“Now, Ada.”", "Emeka"),
+    ("“Now,” said the nurse.", "unknown"),
+  )
+  line = if start.has('\n') { 5 } else { 3 }
+  expect explained(["{start} {end}"])[0] == "{voice}: same paragraph as the speech on line {line}"
+}
+
+test "a later tag outranks the weaker clues that fit it" {
+  expect voices(["“Go,” he said. The fan turned. “Now,” said Tunde."]) == "Tunde Tunde"
+  expect voices(["“Go.” Tunde rose. “Now,” said Tunde."]) == "Tunde Tunde"
+  expect voices(["“Go,” she said. “Now,” said the nurse."]) == "unknown unknown"
+  expect voices(["“Tunde!”", "“Coming.” The door opened. “Yes?” said Tunde."])
+    == "unknown Tunde Tunde"
+}
+
+test "a speaker isn't carried back to what may be somebody else's" {
+  start = each(
+    "Emeka rose. “Go.” The fan turned.",
+    "“Go.” Emeka rose.",
+    "Bola rose. “Go.” The fan turned.",
+    "“Go,” he said.",
+    "“Go, Ada.” The fan turned.",
+    "“Go.”",
+    "“Go,” said Emeka. “Sit.” The fan turned.",
+    "Emeka rose. “Go.” It rained. “Sit.” The fan turned.",
+  )
+  expect voices(["{start} “Now,” said Ada."]).count("Ada") == 1
+  expect voices(["“Go!” Ada replied, “Never.”"]).count("Ada") == 1
+}
+
+test "a flaw or a label that names no character doesn't reach back" {
+  end = each("“Now.", "It said [[narrator]] “Exit.”", "[[unknown]] “Now.”")
+  expect voices(["“Go,” she said. The fan turned. {end}"]).starts_with("Ada")
+}

@@ -16,6 +16,12 @@ pub const speech_verbs = set_of("""
   volunteered wailed warned wondered
   """)
 
+// Whoever does one of these isn't the one who has just spoken.
+pub const replying = set_of("""
+  replied replies replying answered answers answering responded responds retorted countered
+  interrupted interjected
+  """)
+
 // These only make a tag when a comma ties them to the speech: “Go on,” Ada smiled.
 pub const gesture_verbs = set_of("""
   smiled grinned laughed chuckled giggled sighed nodded shrugged frowned sobbed wept hissed spat

@@ -2,13 +2,13 @@
 part proofs/speakers
 
 import ./cast { Cast, Id, Pronoun, Voice }
-import ./clues { Flaw, Passage, Speech }
+import ./clues { Flaw, Link, Passage, Speech }
 import ./conversations
 import ./exchange { Exchange, Turn }
 import ./nearby { is_same_scene }
 import ./tokens { Company, Subject }
 
-// Each Text is the author's words, and each Int is the position of an earlier speech.
+// Each Text is the author's words, and each Int is the position of another speech.
 pub type Reason =
   | narration
   | editor
@@ -280,11 +280,17 @@ fn carried(speech: Speech, verdicts: [Verdict], people: Cast) -> Verdict? {
 // A paragraph keeps its speaker until somebody else does something in it.
 pub fn keeps(speech: Speech, voice: Voice, people: Cast) -> Bool {
   link = speech.follows else return false
+  if not is_kept_across(link, voice, people) { return false }
+  :member(id) = voice else return true
+  tag_allows(speech, id, people)
+    and not speech.addresses(id)
+    and not is_named_beside_pronoun(speech, id)
+}
+
+// Whether nobody else does anything between two speeches.
+pub fn is_kept_across(link: Link, voice: Voice, people: Cast) -> Bool {
   match voice {
     :member(id) => link.doers.all(doer => may_be(doer, id, people))
-      and tag_allows(speech, id, people)
-      and not speech.addresses(id)
-      and not is_named_beside_pronoun(speech, id)
     :unknown => link.doers.all(doer => doer is :pronoun(_))
     :narrator => false
   }

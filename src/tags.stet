@@ -22,6 +22,7 @@ pub data Tags {
   doers: List<Subject>,  // who does something in it, after the closing tag
   company: Company,      // who is in it at all, after the closing tag
   bystanders: Company,   // the same, without the subject of the leading tag
+  is_reply: Bool,        // It's only a tag such as "Emeka replied", so the speech before isn't his.
 }
 
 // A tag, and the position of the token after it.
@@ -108,6 +109,9 @@ pub fn find(narration: Str, people: Cast, speech_before: Str?, has_speech_after:
       company
     },
     company,
+    is_reply: not is_free
+      and leading?.subject is some(:member(_))
+      and first.any(token => token.is_in(english.replying)),
   }
 }
 
