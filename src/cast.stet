@@ -15,6 +15,8 @@ pub type Voice = narrator | member(Id) | unknown
 // The two people who an editor says are talking.
 pub data Two { first: Id, second: Id } where first != second
 
+pub fn Two.has(self, id: Id) -> Bool { id == @first or id == @second }
+
 pub fn Two.other(self, id: Id) -> Id {
   if id == @first { @second } else { @first }
 }

@@ -1,6 +1,7 @@
 // A conversation runs from [[talking: Ada, Emeka]] to a scene break or the next such label.
 import ./cast { Cast, Two }
 import ./clues { Passage }
+import ./counting
 import ./input { Mistake }
 import ./pieces { Piece }
 import ./speakers { Verdict }
@@ -32,10 +33,26 @@ fn add_stretch(
   two: Two,
   people: Cast,
 ) {
-  for turn in turns.find(passages, verdicts.size, end, two, people) {
-    verdict = turn.verdict else speakers.unknown(:no_clue)
+  found = turns.find(passages, verdicts.size, end, two, people)
+  counted = counting.verdicts(found, two)
+  for index, turn in found {
+    verdict = turn.verdict else unless_ruled_out(counted[index], turn, passages, two, people)
     for at in turn.start..turn.end { verdicts.push(share_of(passages, at, turn, verdict)) }
   }
+}
+
+// A name that may not be an address settles nothing, but no count gives the line to its owner.
+fn unless_ruled_out(
+  counted: Verdict,
+  turn: Turn,
+  passages: [Passage],
+  two: Two,
+  people: Cast,
+) -> Verdict {
+  :member(id) = counted.voice else return counted
+  if turn.may_be(counted.voice, passages, two, people) { return counted }
+  is_addressed = turns.speech_at(passages, turn.start).addresses(id)
+  speakers.unknown(if is_addressed { :rules_out(id) } else { :clues_disagree })
 }
 
 // Returns what the verdict on a turn means for one of its passages.

@@ -100,6 +100,11 @@ pub fn explain(reason: Reason, cues: [Cue], cast: Cast) -> Text {
     :speaks_to(id) => "addresses {cast.members[id].name}, and nobody else is nearby"
     :pronoun_of_two(pronoun) => "the only \"{pronoun.name}\" of the two"
     :speaks_to_other(id) => "addresses {cast.members[id].name}, the other of the two"
+    :counted_between(before, after) =>
+      "taking turns, between lines {cues[before].piece.line} and {cues[after].piece.line}"
+    :counted_from(at) => "taking turns, counted from line {cues[at].piece.line}"
+    :miscounted(before, after) =>
+      "the turns don't add up between lines {cues[before].piece.line} and {cues[after].piece.line}"
     :rules_out(id) => "the clues point to {cast.members[id].name}, whom it addresses"
     :crowded => "more than two people could be speaking"
     :flawed(:no_opening_mark) => "an opening quotation mark is missing"

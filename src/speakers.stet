@@ -22,6 +22,9 @@ pub type Reason =
   | speaks_to(Id)
   | pronoun_of_two(Pronoun)
   | speaks_to_other(Id)
+  | counted_between(Int, Int)
+  | counted_from(Int)
+  | miscounted(Int, Int)
   | rules_out(Id)
   | crowded
   | clues_disagree

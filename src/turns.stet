@@ -8,6 +8,7 @@ import ./speakers { Verdict, unknown }
 pub data Turn {
   start: Int,
   end: Int,
+  opening: Int,       // `start`, or an earlier turn's if this one only goes on from it
   source: Int,        // the speech that the verdict's reason is about
   verdict: Verdict?,  // none if nothing settles it
   is_stated: Bool,    // by a label, a tag or a missing mark
@@ -25,7 +26,7 @@ pub fn find(passages: [Passage], start: Int, end: Int, two: Two, people: Cast) -
     }
   }
 
-  doubt_answers(edit turns, passages, two)
+  relate_neighbors(edit turns, passages, two)
   turns
 }
 
@@ -52,7 +53,7 @@ fn add_stated(
     _ = turns.pop()
   }
 
-  turns.push(Turn { start, end: at + 1, source: at, verdict, is_stated: true })
+  turns.push(Turn { start, end: at + 1, opening: start, source: at, verdict, is_stated: true })
 }
 
 fn reaches_back(speech: Speech, voice: Voice, people: Cast) -> Bool {
@@ -66,7 +67,15 @@ fn add_unstated(edit turns: List<Turn>, passages: [Passage], at: Int, two: Two, 
   speech = speech_at(passages, at)
   own = pointers.weigh(speech, two, people)
   if not (turns.last() is some(above) and above.takes_in(speech, own, two, people)) {
-    turns.push(Turn { start: at, end: at + 1, source: at, verdict: own, is_stated: false })
+    turns.push(Turn {
+      start: at,
+      end: at + 1,
+      opening: at,
+      source: at,
+      verdict: own,
+      is_stated: false,
+    })
+
     return
   }
 
@@ -107,13 +116,14 @@ pub fn Turn.may_be(self, voice: Voice, passages: [Passage], two: Two, people: Ca
     )
 }
 
-fn speech_at(passages: [Passage], at: Int) -> read Speech {
+pub fn speech_at(passages: [Passage], at: Int) -> read Speech {
   :speech(speech) = passages[at] else panic("a turn begins with a speech")
   speech
 }
 
-// Makes a turn unknown if the one before it addresses a third person, who may be answering.
-fn doubt_answers(edit turns: List<Turn>, passages: [Passage], two: Two) {
+// Makes a turn unknown if the one before it addresses a third person, who may be answering, and
+// finds the turns that only go on from the one before.
+fn relate_neighbors(edit turns: List<Turn>, passages: [Passage], two: Two) {
   var is_third_called = false
   for at in 0..turns.size {
     if is_third_called and not turns[at].is_stated {
@@ -121,8 +131,13 @@ fn doubt_answers(edit turns: List<Turn>, passages: [Passage], two: Two) {
       turns[at].source = turns[at].start
     }
 
-    is_third_called = calls_third(passages[turns[at].start..turns[at].end], two)
-      or (is_third_called and goes_on(turns[at - 1], turns[at], passages))
+    if at > 0 and goes_on(turns[at - 1], turns[at], passages) {
+      turns[at].opening = turns[at - 1].opening
+    } else {
+      is_third_called = false
+    }
+
+    if calls_third(passages[turns[at].start..turns[at].end], two) { is_third_called = true }
   }
 }
 
