@@ -126,3 +126,346 @@ test "lists just the unlabeled speeches that would have closed at an apostrophe"
     }
   })
 }
+
+const three = "Ada (she)\nEmeka (he): Chief\nTunde (he)\n"
+
+fn expect_script(chapter: Str, script: Str, unknown: Str = "", people: Str = three) {
+  stderr = if unknown.is_empty() { "" } else { "who-says: the speaker is unknown on {unknown}\n" }
+  scenarios.run(main, autostart: false, files: [("cast", people)], () => {
+    expect run_command("cast", input: chapter) == CommandResult { stdout: script, stderr }
+  })
+}
+
+test "turns are counted backward and forward from one that's settled" with scenarios {
+  chapter = """
+    [[talking: Ada, Emeka]]
+
+    “Where were you?”
+
+    “At the shop.”
+
+    “It closes at six,” said Ada.
+
+    “There was stock to count.”
+
+    “In the dark?”
+    """
+  script = """
+    ADA  (line 3: taking turns, counted from line 7)
+        “Where were you?”
+
+    EMEKA  (line 5: taking turns, counted from line 7)
+        “At the shop.”
+
+    ADA  (line 7: speech tag "said Ada")
+        “It closes at six,”
+    NARRATOR
+        said Ada.
+
+    EMEKA  (line 9: taking turns, counted from line 7)
+        “There was stock to count.”
+
+    ADA  (line 11: taking turns, counted from line 7)
+        “In the dark?”
+
+    """
+  expect_script(chapter, script)
+}
+
+test "turns are counted between two pronouns, and not past narration" with scenarios {
+  chapter = """
+    [[talking: Ada, Emeka]]
+
+    “A policeman came,” she said.
+
+    “When?”
+
+    “At noon.”
+
+    He sat down. “What did he want?”
+
+    The yam had gone soft.
+
+    “Well?”
+
+    “Eat first.”
+    """
+  script = """
+    ADA  (line 3: the only "she" of the two)
+        “A policeman came,”
+    NARRATOR
+        she said.
+
+    EMEKA  (line 5: taking turns, between lines 3 and 9)
+        “When?”
+
+    ADA  (line 7: taking turns, between lines 3 and 9)
+        “At noon.”
+
+    NARRATOR
+        He sat down.
+    EMEKA  (line 9: the only "he" of the two)
+        “What did he want?”
+
+    NARRATOR
+        The yam had gone soft.
+
+    UNKNOWN  (line 13: nothing says who speaks)
+        “Well?”
+
+    UNKNOWN  (line 15: nothing says who speaks)
+        “Eat first.”
+
+    """
+  expect_script(chapter, script, unknown: "lines 13, 15")
+}
+
+test "turns that don't add up are unknown" with scenarios {
+  chapter = """
+    [[talking: Ada, Emeka]]
+
+    “Sit,” said Ada.
+
+    “No.”
+
+    “Why not?”
+
+    [[Ada]] “Then stand.”
+
+    “I will.”
+
+    Ada frowned. “Suit yourself.”
+
+    Ada sighed. “Have you eaten?”
+    """
+  script = """
+    ADA  (line 3: speech tag "said Ada")
+        “Sit,”
+    NARRATOR
+        said Ada.
+
+    UNKNOWN  (line 5: the turns don't add up between lines 3 and 9)
+        “No.”
+
+    UNKNOWN  (line 7: the turns don't add up between lines 3 and 9)
+        “Why not?”
+
+    ADA  (line 9: editor's label)
+        “Then stand.”
+
+    EMEKA  (line 11: taking turns, between lines 9 and 13)
+        “I will.”
+
+    NARRATOR
+        Ada frowned.
+    ADA  (line 13: action beside it, "Ada frowned")
+        “Suit yourself.”
+
+    NARRATOR
+        Ada sighed.
+    ADA  (line 15: action beside it, "Ada sighed")
+        “Have you eaten?”
+
+    """
+  expect_script(chapter, script, unknown: "lines 5, 7")
+}
+
+test "an address settles a continued speech, and a tag reaches back" with scenarios {
+  chapter = """
+    [[talking: chief, Tunde]]
+
+    “There is no diesel.”
+
+    “I gave you money, Tunde.
+
+    “I gave it to you twice.”
+
+    “The price went up,” he said.
+
+    “Go.” The fan turned. “Now,” said Emeka.
+    """
+  script = """
+    TUNDE  (line 3: taking turns, counted from line 5)
+        “There is no diesel.”
+
+    EMEKA  (line 5: addresses Tunde, the other of the two)
+        “I gave you money, Tunde.
+
+    EMEKA  (line 7: continues the speech on line 5)
+        “I gave it to you twice.”
+
+    TUNDE  (line 9: taking turns, between lines 5 and 11)
+        “The price went up,”
+    NARRATOR
+        he said.
+
+    EMEKA  (line 11: same paragraph as the speech on line 11)
+        “Go.”
+    NARRATOR
+        The fan turned.
+    EMEKA  (line 11: speech tag "said Emeka")
+        “Now,”
+    NARRATOR
+        said Emeka.
+
+    """
+  expect_script(chapter, script)
+}
+
+test "a third person is only in doubt when addressed or acting" with scenarios {
+  chapter = """
+    [[talking: Ada, Emeka]]
+
+    Ada thought of Tunde. “He is late.”
+
+    “Tunde, come here!”
+
+    “Coming.”
+
+    “Good evening,” said Tunde.
+
+    “At last.”
+
+    “Leave him, Ada.”
+
+    Tunde sat down. “Who sent for water?”
+    """
+  script = """
+    NARRATOR
+        Ada thought of Tunde.
+    ADA  (line 3: action beside it, "Ada thought of Tunde")
+        “He is late.”
+
+    EMEKA  (line 5: taking turns, counted from line 3)
+        “Tunde, come here!”
+
+    UNKNOWN  (line 7: more than two people could be speaking)
+        “Coming.”
+
+    TUNDE  (line 9: speech tag "said Tunde")
+        “Good evening,”
+    NARRATOR
+        said Tunde.
+
+    ADA  (line 11: taking turns, counted from line 13)
+        “At last.”
+
+    EMEKA  (line 13: addresses Ada, the other of the two)
+        “Leave him, Ada.”
+
+    NARRATOR
+        Tunde sat down.
+    UNKNOWN  (line 15: more than two people could be speaking)
+        “Who sent for water?”
+
+    """
+  expect_script(chapter, script, unknown: "lines 7, 15")
+}
+
+test "a conversation ends at a scene break or the next label" with scenarios {
+  chapter = """
+    [[talking: Ada, Emeka]]
+
+    “Good night.”
+
+    * * *
+
+    “Morning,” said Ada.
+
+    “Is it?”
+
+    [[talking: Ada, Tunde]]
+
+    “Any bread?”
+
+    “None,” he said.
+
+    [[talking: anyone]]
+
+    “Then buy some.”
+    """
+  script = """
+    UNKNOWN  (line 3: nothing says who speaks)
+        “Good night.”
+
+    SCENE BREAK
+        * * *
+
+    ADA  (line 7: speech tag "said Ada")
+        “Morning,”
+    NARRATOR
+        said Ada.
+
+    UNKNOWN  (line 9: nothing says who speaks)
+        “Is it?”
+
+    ADA  (line 13: taking turns, counted from line 15)
+        “Any bread?”
+
+    TUNDE  (line 15: the only "he" of the two)
+        “None,”
+    NARRATOR
+        he said.
+
+    UNKNOWN  (line 19: nothing says who speaks)
+        “Then buy some.”
+
+    """
+  expect_script(chapter, script, unknown: "lines 3, 9, 19")
+}
+
+test "she is never the first-person narrator, and clues can disagree" with scenarios {
+  chapter = """
+    [[talking: I, Amaka]]
+
+    “You never laugh,” she said.
+
+    “I do.”
+
+    Amaka sighed. “Believe me, Amaka.”
+
+    “When?”
+
+    “Supper is ready,” he said.
+    """
+  script = """
+    AMAKA  (line 3: the only "she" of the two)
+        “You never laugh,”
+    NARRATOR
+        she said.
+
+    KAMBILI  (line 5: taking turns, counted from line 3)
+        “I do.”
+
+    NARRATOR
+        Amaka sighed.
+    UNKNOWN  (line 7: the clues disagree)
+        “Believe me, Amaka.”
+
+    UNKNOWN  (line 9: nothing says who speaks)
+        “When?”
+
+    UNKNOWN  (line 11: more than two people could be speaking)
+        “Supper is ready,”
+    NARRATOR
+        he said.
+
+    """
+  expect_script(
+    chapter,
+    script,
+    unknown: "lines 7, 9, 11",
+    people: "Kambili (she): I\nAmaka (she)\nJaja (he)\n",
+  )
+}
+
+test "a conversation with no speech stops the run" with scenarios {
+  with_tool(() => {
+    chapter = "“Go,” said Ada.\n\n[[talking: Ada, Emeka]]\n\n* * *\n\n“No,” said Emeka.\n"
+    expect run_command("cast", input: chapter) == CommandResult {
+      exit_code: 1,
+      stderr: "who-says: standard input, line 3: "
+        + "nobody speaks between [[talking: …]] and the end of its conversation\n",
+    }
+  })
+}
