@@ -1,3 +1,5 @@
+import sim
+import ./drawing { one_of }
 import ./page
 import ./script
 
@@ -220,4 +222,80 @@ test "no count gives a line to somebody whom it may address, or past the other's
   ]
   expect voices(["“One,” said Ada.", "“Two.” Ada said nothing. “Well?”", "“Three.”"])
     == "Ada unknown unknown Ada"
+}
+
+fn any_narration() -> Text {
+  one_of([
+    "",
+    "",
+    "The fan turned. ",
+    "The fan turned. ",
+    one_of(["Ada sat. ", "Emeka rose. ", "Tunde came in. ", "Bola frowned. ", "I sat. "]),
+    one_of(["She sat. ", "He rose. ", "She turned to Ada. ", "It was late and he was tired. "]),
+    one_of(["Ada said nothing. ", "At the door Emeka turned. ", "Ada and Emeka laughed. "]),
+  ])
+}
+
+fn any_speech() -> Text {
+  person = one_of(["Ada", "Emeka", "Tunde", "Amaka", "she", "he", "she", "he", "the nurse"])
+  words =
+    one_of(["Go", "Go", "Go", one_of(["Go, Ada", "Go, Emeka", "Go, Tunde", "Ada", "Go.\n\n“Go"])])
+  one_of([
+    "“{words}.” ",
+    "“{words}.” ",
+    "“{words}.” ",
+    "“{words},” {person} said. ",
+    "Then {person} {one_of(["said", "replied", "said to Ada"])}, “{words}.” ",
+    one_of(["[[Ada]] ", "[[Tunde]] ", "[[unknown]] ", "[[narrator]] ", "It was marked "])
+      + "“{words}.” ",
+  ])
+}
+
+// A conversation whose paragraphs have several speeches, with every kind of clue between them.
+fn any_scene() -> Text {
+  names = one_of(["Ada, Emeka", "Ada, Amaka", "Emeka, Tunde", "I, Ada", "Chidi, Ada"])
+  var scene = "[[talking: {names}]]\n\n“Well.”"
+  for _ in 0..=Sim.below(4) {
+    scene.add("\n\n{any_narration()}")
+    for _ in 0..=Sim.below(4) {
+      scene.add(any_speech() + any_narration() + one_of(["", "", any_narration()]))
+    }
+  }
+
+  scene
+}
+
+fn voices_in(chapter: Str) -> List<Text> {
+  script.make(chapter, people)
+    .filter(cue => cue.piece.kind is :speech(_))
+    .map(cue => copy people.name_of(cue.verdict.voice))
+}
+
+test "a label that confirms a speaker changes no other speech's voice" {
+  for _ in 0..500 {
+    chapter = any_scene()
+    unlabeled = voices_in(chapter)
+    var at = 0
+    for cue in script.make(chapter, people) {
+      if cue.verdict.voice is :member(_) and cue.verdict.reason is not :continues(_) | :editor {
+        labeled = "{chapter[..at]}[[{people.name_of(cue.verdict.voice)}]] {chapter[at..]}"
+        expect (labeled, voices_in(labeled)) == (labeled, unlabeled)
+      }
+
+      at += cue.piece.text.size
+    }
+  }
+}
+
+test "nothing on one side of a scene break or a new conversation changes a voice on the other" {
+  for _ in 0..300 {
+    (first, second) = (any_scene(), any_scene())
+    without_label = second.cut_text("\n\n").1 else panic("the label has a paragraph after it")
+    end = one_of(["* * *", "Chapter Two", "[[talking: anyone]]"])
+    after = one_of([second, without_label])
+    for (between, rest) in [("\n\n{end}\n\n", copy after), ("\n\n", copy second)] {
+      chapter = first + between + rest
+      expect (chapter, voices_in(chapter)) == (chapter, voices_in(first) + voices_in(rest))
+    }
+  }
 }
