@@ -75,6 +75,21 @@ pub spec fn is_well_linked(passages: [Passage], at: Int) -> Bool {
   }
 }
 
+// Who is talking after some passages, which the last [[talking: …]] of their last scene says.
+pub spec fn talking_after(passages: [Passage]) -> Two? {
+  decreases passages.size
+
+  match try passages.last() {
+    :talking(two) => two
+    :scene_break => none
+    else => talking_after(passages[..passages.size - 1])
+  }
+}
+
+pub spec fn knows_who_is_talking(passages: [Passage], at: Int) -> Bool {
+  passages.get(at) is not some(:speech(speech)) or speech.two == talking_after(passages[..at])
+}
+
 // Whether the pieces after `first`, as far as `last`, are only the paragraphs that continue it.
 pub spec fn is_one_speech(pieces: [Piece], first: Int, last: Int) -> Bool {
   0 <= first < last < pieces.size
@@ -124,6 +139,7 @@ pub fn gather(pieces: [Piece], people: Cast) -> List<Passage> {
   claim result.size == pieces.size
   claim every at in 0..pieces.size { is_faithful(pieces, at, result[at]) }
   claim every at in 0..pieces.size { is_well_linked(result, at) }
+  claim every at in 0..pieces.size { knows_who_is_talking(result, at) }
   claim every first in 0..pieces.size {
     every last in first + 1..pieces.size {
       if is_one_speech(pieces, first, last) {
@@ -147,6 +163,8 @@ pub fn gather(pieces: [Piece], people: Cast) -> List<Passage> {
   for at, piece in pieces {
     invariant every done in 0..at { is_faithful(pieces, done, passages[done]) }
     invariant every done in 0..at { is_well_linked(passages, done) }
+    invariant every done in 0..at { knows_who_is_talking(passages, done) }
+    invariant talking == talking_after(passages)
     invariant if latest is some(start) { is_latest_speech(passages, start, at) }
     invariant every first in 0..at {
       if pieces[first].kind is :speech(_) and every between in first + 1..at {
@@ -188,6 +206,7 @@ pub fn gather(pieces: [Piece], people: Cast) -> List<Passage> {
 fn read_speech(pieces: [Piece], at: Int, latest: Int?, two: Two?, people: Cast) -> Speech {
   claim is_faithful(pieces, at, :speech(result)) or pieces.get(at)?.kind is not some(:speech(_))
   claim if result.follows is some(link) { latest == link.at }
+  claim result.two == two
   claim if awaits_tag(pieces, at) and tokens.split(pieces[at + 1].text, people) returns after {
     every id: Id {
       if tags.is_plain_tag(after, id) { is_tagged_for(result, id) }

@@ -2,18 +2,39 @@
 import ./cast { Cast, Two }
 import ./clues { Passage }
 import ./counting
+import ./evidence
 import ./input { Mistake }
 import ./pieces { Piece }
 import ./speakers { Verdict }
 import ./turns { Turn }
 
+// Whether a passage has a verdict just if it's a speech in a conversation, and it's borne out.
+pub spec fn is_settled(passages: [Passage], verdicts: [Verdict?], at: Int, people: Cast) -> Bool {
+  if not (0 <= at < verdicts.size <= passages.size) { return false }
+  :speech(speech) = passages[at] else return verdicts[at] is none
+  two = speech.two else return verdicts[at] is none
+  verdict = verdicts[at] else return false
+  evidence.bears_out(passages, at, verdict, two, people)
+    and (verdict.reason is not :same_paragraph(other)
+      or (0 <= other < verdicts.size and verdicts[other]?.voice == verdict.voice))
+}
+
 // Returns a verdict for each passage that's a speech in a conversation, and none for the others.
 pub fn settle(passages: [Passage], people: Cast) -> List<Verdict?> {
+  proved require every at in 0..passages.size { clues.is_well_linked(passages, at) }
+  proved require every at in 0..passages.size { clues.knows_who_is_talking(passages, at) }
+  claim result.size == passages.size
+  claim every at in 0..passages.size { is_settled(passages, result, at, people) }
+
   var verdicts = List<Verdict?>()
   while verdicts.size < passages.size {
+    invariant verdicts.size <= passages.size
+    invariant every at in 0..verdicts.size { is_settled(passages, verdicts, at, people) }
+
     start = verdicts.size
     if passages[start] is :speech(speech) and speech.two is some(two) {
       size = passages[start..].find_where(passage => interrupts(passage)) else passages.size - start
+      proof has_same_two(passages, start, start + size)
       add_stretch(edit verdicts, passages, start + size, two, people)
     } else {
       verdicts.push(none)
@@ -23,7 +44,31 @@ pub fn settle(passages: [Passage], people: Cast) -> List<Verdict?> {
   verdicts
 }
 
+proof fn has_same_two(passages: [Passage], start: Int, end: Int) {
+  require evidence.is_unbroken(passages, start, end)
+  decreases end - start
+  claim every at in start..=end {
+    clues.talking_after(passages[..at]) == clues.talking_after(passages[..start])
+  }
+
+  if start < end { has_same_two(passages, start, end - 1) }
+}
+
 fn interrupts(passage: Passage) -> Bool { passage is :interlude(_) | :talking(_) | :scene_break }
+
+spec fn keeps_count(all: [Turn], index: Int, verdicts: [Verdict?], two: Two) -> Bool {
+  turn = all.get(index) else return false
+  some(some(verdict)) = verdicts.get(turn.source) else return false
+  if turn.verdict is some(settled) { return verdict == settled }
+  verdict.voice is not :member(id) or counting.alternates(all, index, id, two)
+}
+
+// Whether a verdict on a turn is borne out by its source, and fits its other speeches.
+spec fn fits(verdict: Verdict, turn: Turn, passages: [Passage], two: Two, people: Cast) -> Bool {
+  evidence.bears_out(passages, turn.source, verdict, two, people)
+    and verdict.reason is not :same_paragraph(_)
+    and turns.can_share(turn, verdict.voice, passages, people)
+}
 
 // Adds the verdicts as far as `end`, for a stretch of a conversation that nothing interrupts.
 fn add_stretch(
@@ -33,12 +78,55 @@ fn add_stretch(
   two: Two,
   people: Cast,
 ) {
+  proved require verdicts.size < end and evidence.is_unbroken(passages, verdicts.size, end)
+  proved require every at in verdicts.size..end {
+    clues.is_well_linked(passages, at)
+      and (passages[at] is not :speech(speech) or speech.two == two)
+  }
+
+  claim verdicts.size == end and verdicts[..(old verdicts).size] == old verdicts
+  claim every at in (old verdicts).size..end { is_settled(passages, verdicts, at, people) }
+
+  // A settled turn keeps its verdict, and a counted one agrees with those on each side of it.
+  claim if turns.find(passages, (old verdicts).size, end, two, people) returns all {
+    every index in 0..all.size { keeps_count(all, index, verdicts, two) }
+  }
+
   found = turns.find(passages, verdicts.size, end, two, people)
   counted = counting.verdicts(found, two)
   for index, turn in found {
+    invariant verdicts.size == (if index == 0 { (old verdicts).size } else { found[index - 1].end })
+    invariant verdicts[..(old verdicts).size] == old verdicts
+    invariant every at in (old verdicts).size..verdicts.size {
+      is_settled(passages, verdicts, at, people)
+    }
+
+    invariant every done in 0..index { keeps_count(found, done, verdicts, two) }
+
     verdict = turn.verdict else unless_ruled_out(counted[index], turn, passages, two, people)
-    for at in turn.start..turn.end { verdicts.push(share_of(passages, at, turn, verdict)) }
+    add_turn(edit verdicts, passages, turn, verdict, two, people)
   }
+}
+
+fn add_turn(
+  edit verdicts: List<Verdict?>,
+  passages: [Passage],
+  turn: Turn,
+  verdict: Verdict,
+  two: Two,
+  people: Cast,
+) {
+  proved require verdicts.size == turn.start and fits(verdict, turn, passages, two, people)
+  proved require every at in turn.start..turn.end {
+    clues.is_well_linked(passages, at)
+      and (passages[at] is not :speech(speech) or speech.two == two)
+  }
+
+  claim verdicts.size == turn.end and verdicts[..turn.start] == old verdicts
+  claim verdicts[turn.source] == verdict
+  claim every at in turn.start..turn.end { is_settled(passages, verdicts, at, people) }
+
+  for at in turn.start..turn.end { verdicts.push(share_of(passages, at, turn, verdict)) }
 }
 
 // A name that may not be an address settles nothing, but no count gives the line to its owner.

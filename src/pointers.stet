@@ -1,12 +1,16 @@
 // Says which of the two people in a conversation a speech's own clues point to.
 import ./cast { Cast, Id, Two }
 import ./clues { Speech }
+import ./evidence
 import ./speakers { Verdict, unknown }
 import ./tags { Tag }
 import ./tokens { Subject }
 
 // Returns none if the clues leave it open.
 pub fn weigh(speech: Speech, two: Two, people: Cast) -> Verdict? {
+  proved require evidence.is_unstated(speech)
+  claim if result is some(verdict) { evidence.stands_alone(speech, verdict, two, people) }
+
   if has_third_person(speech, two, people) { return unknown(:crowded) }
 
   verdict = by_action(speech)
@@ -25,6 +29,11 @@ pub fn weigh(speech: Speech, two: Two, people: Cast) -> Verdict? {
 
 // Whether nothing in a speech or beside it rules a member out, who needn't be one of the two.
 pub fn allows(speech: Speech, id: Id, two: Two, people: Cast) -> Bool {
+  claim if result { evidence.may_have(speech, :member(id), people) }
+  claim if result and two.has(id) and evidence.is_unstated(speech) {
+    evidence.may_be_guessed(speech, :member(id), two, people)
+  }
+
   if speech.addresses(id) or not fits(speech.tag, id, people) { return false }
   action = speech.action else return true
   if action.subject is not :other { return fits(action, id, people) }

@@ -31,7 +31,7 @@ pub fn make(chapter: Str, cast: Cast, style: layout.Style? = none) -> List<Cue> 
     }
   }
 
-  // A label always has a speech after it, which goes to the label's voice.
+  // A speaker's label always has a speech after it, which goes to the label's voice.
   claim if succeeds {
     every at in 0..result.size {
       if result[at].piece.kind is :label(voice) {
@@ -60,6 +60,8 @@ pub fn make(chapter: Str, cast: Cast, style: layout.Style? = none) -> List<Cue> 
       speakers.is_sound(passages, before, result[at].verdict, cast)
         and speakers.follows_tag(passages[at], result[at].verdict)
         and speakers.follows_clues(passages, before, result[at].verdict)
+        and speakers.shares_voice(passages, result.map(cue => cue.verdict), at)
+        and clues.knows_who_is_talking(passages, at)
     }
   }
 

@@ -4,6 +4,7 @@ part proofs/speakers
 import ./cast { Cast, Id, Pronoun, Voice }
 import ./clues { Flaw, Link, Passage, Speech }
 import ./conversations
+import ./evidence
 import ./exchange { Exchange, Turn }
 import ./nearby { is_same_scene }
 import ./tokens { Company, Subject }
@@ -47,6 +48,10 @@ pub spec fn is_sound(
       // The editor's label always wins.
       if speech.label is some(voice) { return verdict.voice == voice and verdict.reason is :editor }
 
+      if speech.two is some(two) {
+        return evidence.bears_out(passages, before.size, verdict, two, people)
+      }
+
       :member(id) =
         verdict.voice else return verdict.voice is :unknown and explains_unknown(verdict.reason)
       has_evidence(passages, before, speech, id, verdict.reason, people)
@@ -73,14 +78,15 @@ spec fn respects_pronouns(speech: Speech, id: Id, reason: Reason, people: Cast) 
     }
 }
 
-spec fn could_mean(subject: Subject?, id: Id, people: Cast) -> Bool {
+pub spec fn could_mean(subject: Subject?, id: Id, people: Cast) -> Bool {
   some(:pronoun(pronoun)) = subject else return true
   member = people.members.get(Int(id)) else return false
   not member.is_first_person and (member.pronoun is none or member.pronoun == pronoun)
 }
 
-spec fn explains_unknown(reason: Reason) -> Bool {
+pub spec fn explains_unknown(reason: Reason) -> Bool {
   reason is :same_paragraph(_)
+    | :miscounted(_, _)
     | :rules_out(_)
     | :crowded
     | :clues_disagree
@@ -131,13 +137,15 @@ pub spec fn follows_tag(passage: Passage, verdict: Verdict) -> Bool {
 }
 
 // Whether a verdict follows the weaker clues, for a whole speech that has no label or tag and isn't
-// the second in its paragraph. Code that gave up on such speeches would still be sound.
+// the second in its paragraph or in a conversation. Code that gave up on such speeches would still
+// be sound.
 pub spec fn follows_clues(passages: [Passage], before: [Verdict], verdict: Verdict) -> Bool {
   some(:speech(speech)) = passages.get(before.size) else return true
   if speech.label is not none
       or speech.tag is not none
       or speech.flaw is not none
-      or speech.follows is not none {
+      or speech.follows is not none
+      or speech.two is not none {
     return true
   }
 
@@ -160,19 +168,31 @@ spec fn is_clearly_speaker(passages: [Passage], before: [Verdict], speech: Speec
   nearby.has_turn(passages, before, id, earlier, latest)
 }
 
+// Whether a speech in a conversation has the voice of the one that its paragraph carries it from.
+pub spec fn shares_voice(passages: [Passage], verdicts: [Verdict], at: Int) -> Bool {
+  some(:speech(speech)) = passages.get(at) else return true
+  some(:same_paragraph(other)) = verdicts.get(at)?.reason else return true
+  speech.two is none or verdicts.get(other)?.voice == verdicts[at].voice
+}
+
 // Returns a verdict for each passage.
 pub fn assign(passages: [Passage], people: Cast) -> List<Verdict> {
   proved require every at in 0..passages.size { clues.is_well_linked(passages, at) }
+  proved require every at in 0..passages.size { clues.knows_who_is_talking(passages, at) }
   claim result.size == passages.size
   claim every at in 0..passages.size { is_sound(passages, result[..at], result[at], people) }
   claim every at in 0..passages.size { follows_tag(passages[at], result[at]) }
   claim every at in 0..passages.size { follows_clues(passages, result[..at], result[at]) }
+  claim every at in 0..passages.size { shares_voice(passages, result, at) }
 
   in_conversation = conversations.settle(passages, people)
   var verdicts = List<Verdict>(), talk = Exchange()
   for at in 0..passages.size {
     // This is what lets a clue that's read from `talk` be claimed of the passages themselves.
     invariant remembers(talk.turns, passages, verdicts)
+    invariant every done in 0..at {
+      in_conversation[done] is not some(own) or verdicts[done] == own
+    }
 
     verdict = in_conversation[at] else decide(passages, verdicts, talk, people)
     remember(edit talk, passages, verdicts, verdict)
@@ -185,6 +205,7 @@ pub fn assign(passages: [Passage], people: Cast) -> List<Verdict> {
 // Returns the verdict on the passage that comes after `before`.
 fn decide(passages: [Passage], before: [Verdict], talk: Exchange, people: Cast) -> Verdict {
   proved require before.size < passages.size and clues.is_well_linked(passages, before.size)
+  proved require passages[before.size] is not :speech(speech) or speech.two is none
   proved require remembers(talk.turns, passages, before)
   claim is_sound(passages, before, result, people)
   claim follows_tag(passages[before.size], result)
@@ -254,6 +275,8 @@ fn turn_of(speech: Speech, at: Int, verdict: Verdict) -> Turn {
 
 // Returns the verdict if the editor or the author has settled it, with no need to look back.
 pub fn stated(speech: Speech) -> Verdict? {
+  claim (result is none) == evidence.is_unstated(speech)
+
   if speech.label is some(voice) { return Verdict { voice, reason: :editor } }
 
   // With a mark missing, the quotation may have narration or a second speaker in it.
@@ -282,6 +305,10 @@ fn carried(speech: Speech, verdicts: [Verdict], people: Cast) -> Verdict? {
 
 // A paragraph keeps its speaker until somebody else does something in it.
 pub fn keeps(speech: Speech, voice: Voice, people: Cast) -> Bool {
+  claim if result {
+    evidence.carries_on(speech, voice, people) and evidence.may_have(speech, voice, people)
+  }
+
   link = speech.follows else return false
   if not is_kept_across(link, voice, people) { return false }
   :member(id) = voice else return true

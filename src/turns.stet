@@ -1,6 +1,7 @@
 // Divides a stretch of a conversation into turns, and settles those that have a clue.
 import ./cast { Cast, Two, Voice }
 import ./clues { Passage, Speech }
+import ./evidence
 import ./pointers
 import ./speakers { Verdict, unknown }
 
@@ -14,10 +15,50 @@ pub data Turn {
   is_stated: Bool,    // by a label, a tag or a missing mark
 }
 
+// Whether a turn's verdict is borne out by its source, and fits its other speeches.
+pub spec fn is_sound(turn: Turn, passages: [Passage], two: Two, people: Cast) -> Bool {
+  opaque
+  can_share(turn, turn.verdict?.voice else :unknown, passages, people)
+    and passages[turn.source] is :speech(source)
+    and turn.is_stated != evidence.is_unstated(source)
+    and if turn.verdict is some(verdict) {
+      evidence.stands_alone(source, verdict, two, people)
+    } else {
+      turn.source == turn.start and not turn.is_stated
+    }
+}
+
+// Whether a turn's other speeches can share the voice of its source.
+pub spec fn can_share(turn: Turn, voice: Voice, passages: [Passage], people: Cast) -> Bool {
+  turn.start <= turn.source < turn.end
+    and evidence.is_one_turn(passages, turn.start, turn.end, voice, people)
+    and every at in turn.start..turn.end {
+      at == turn.source
+        or passages[at] is not :speech(speech)
+        or (evidence.is_unstated(speech) and evidence.may_have(speech, voice, people))
+    }
+}
+
+// Whether some sound turns follow one another until `end`.
+pub spec fn cover(turns: [Turn], passages: [Passage], end: Int, two: Two, people: Cast) -> Bool {
+  (turns.size == 0 or turns[turns.size - 1].end == end) and every at in 0..turns.size {
+    turns[0].start <= turns[at].opening <= turns[at].start < turns[at].end <= end
+      and (at == 0 or turns[at].start == turns[at - 1].end)
+      and is_sound(turns[at], passages, two, people)
+  }
+}
+
+spec fn start_of(turns: [Turn], end: Int) -> Int { turns.first()?.start else end }
+
 // The passage at `start` is a speech, and the rest are speeches and what's beside them.
 pub fn find(passages: [Passage], start: Int, end: Int, two: Two, people: Cast) -> List<Turn> {
+  proved require start < end and evidence.is_unbroken(passages, start, end)
+  claim cover(result, passages, end, two, people) and result.first()?.start == start
+
   var turns = List<Turn>()
   for at in start..end {
+    invariant cover(turns, passages, at, two, people) and start_of(turns, at) == start
+
     match passages[at] {
       :speech(speech) if speakers.stated(speech) is some(verdict) =>
         add_stated(edit turns, passages, at, verdict, two, people)
@@ -26,7 +67,7 @@ pub fn find(passages: [Passage], start: Int, end: Int, two: Two, people: Cast) -
     }
   }
 
-  relate_neighbors(edit turns, passages, two)
+  relate_neighbors(edit turns, passages, two, people)
   turns
 }
 
@@ -40,6 +81,12 @@ fn add_stated(
   two: Two,
   people: Cast,
 ) {
+  proved require passages.get(at) is some(:speech(speech))
+    and not evidence.is_unstated(speech)
+    and evidence.stands_alone(speech, verdict, two, people)
+  proved require cover(turns, passages, at, two, people)
+  claim cover(turns, passages, at + 1, two, people) and turns[0].start == start_of(old turns, at)
+
   var start = at
 
   // A flaw, or a label that names no character, says nothing about the other speeches.
@@ -49,6 +96,15 @@ fn add_stated(
       and not last.is_stated
       and reaches_back(speech_at(passages, start), verdict.voice, people)
       and last.may_be(verdict.voice, passages, two, people) {
+    invariant cover(turns, passages, start, two, people)
+      and start_of(turns, start) == start_of(old turns, at)
+    invariant is_sound(
+      Turn { start, end: at + 1, opening: start, source: at, verdict, is_stated: true },
+      passages,
+      two,
+      people,
+    )
+
     start = last.start
     _ = turns.pop()
   }
@@ -64,6 +120,10 @@ fn reaches_back(speech: Speech, voice: Voice, people: Cast) -> Bool {
 
 // Adds any other speech, to the last turn if its paragraph keeps that turn's speaker.
 fn add_unstated(edit turns: List<Turn>, passages: [Passage], at: Int, two: Two, people: Cast) {
+  proved require passages.get(at) is some(:speech(speech)) and evidence.is_unstated(speech)
+  proved require cover(turns, passages, at, two, people)
+  claim cover(turns, passages, at + 1, two, people) and turns[0].start == start_of(old turns, at)
+
   speech = speech_at(passages, at)
   own = pointers.weigh(speech, two, people)
   if not (turns.last() is some(above) and above.takes_in(speech, own, two, people)) {
@@ -103,6 +163,22 @@ fn Turn.takes_in(self, speech: Speech, own: Verdict?, two: Two, people: Cast) ->
 
 // Whether every speech of an unstated turn could be this voice's. Unknown stands for a stranger.
 pub fn Turn.may_be(self, voice: Voice, passages: [Passage], two: Two, people: Cast) -> Bool {
+  claim if result and voice is :member(_) | :unknown {
+    every at in @start..@end {
+      passages[at] is not :speech(speech)
+        or (evidence.may_have(speech, voice, people)
+          and (at == @start or evidence.carries_on(speech, voice, people)))
+    }
+  }
+
+  claim if result
+      and voice is :member(id)
+      and two.has(id)
+      and passages[@start] is :speech(speech)
+      and evidence.is_unstated(speech) {
+    evidence.may_be_guessed(speech, voice, two, people)
+  }
+
   first = speech_at(passages, @start)
   may_begin = if voice is :member(id) {
     pointers.allows(first, id, two, people)
@@ -123,9 +199,16 @@ pub fn speech_at(passages: [Passage], at: Int) -> read Speech {
 
 // Makes a turn unknown if the one before it addresses a third person, who may be answering, and
 // finds the turns that only go on from the one before.
-fn relate_neighbors(edit turns: List<Turn>, passages: [Passage], two: Two) {
+fn relate_neighbors(edit turns: List<Turn>, passages: [Passage], two: Two, people: Cast) {
+  proved require turns.size > 0 and cover(turns, passages, turns[turns.size - 1].end, two, people)
+  claim turns.size == (old turns).size and turns[0].start == (old turns)[0].start
+  claim cover(turns, passages, (old turns)[turns.size - 1].end, two, people)
+
   var is_third_called = false
   for at in 0..turns.size {
+    invariant turns.size == (old turns).size and turns[0].start == (old turns)[0].start
+    invariant cover(turns, passages, (old turns)[turns.size - 1].end, two, people)
+
     if is_third_called and not turns[at].is_stated {
       turns[at].verdict = unknown(:crowded)
       turns[at].source = turns[at].start

@@ -1,0 +1,114 @@
+// Says what has to bear out a verdict in a conversation. It's for claims, and shares nothing with
+// the modules that it checks.
+import ./cast { Cast, Id, Pronoun, Two, Voice }
+import ./clues { Passage, Speech }
+import ./speakers { Verdict, could_mean, explains_unknown }
+import ./tags { Tag }
+
+// Whether no scene break, [[talking: …]] or paragraph of narration is among some passages.
+pub spec fn is_unbroken(passages: [Passage], start: Int, end: Int) -> Bool {
+  0 <= start <= end <= passages.size
+    and every at in start..end { passages[at] is :speech(_) | :continuation(_) | :aside }
+}
+
+spec fn is_in_reach(passages: [Passage], at: Int, other: Int) -> Bool {
+  is_unbroken(passages, min(at, other), max(at, other) + 1)
+}
+
+// Whether the verdict on the speech at `at` keeps the rules, when `two` are talking.
+pub spec fn bears_out(
+  passages: [Passage],
+  at: Int,
+  verdict: Verdict,
+  two: Two,
+  people: Cast,
+) -> Bool {
+  opaque
+  some(:speech(speech)) = passages.get(at) else return false
+  match verdict.reason {
+    :same_paragraph(other) => is_unstated(speech)
+      and other != at
+      and is_one_turn(passages, min(at, other), max(at, other) + 1, verdict.voice, people)
+      and may_have(speech, verdict.voice, people)
+    :counted_from(other) =>
+      is_in_reach(passages, at, other) and may_be_guessed(speech, verdict.voice, two, people)
+    :counted_between(before, after) => is_in_reach(passages, at, before)
+      and is_in_reach(passages, at, after)
+      and may_be_guessed(speech, verdict.voice, two, people)
+    else => stands_alone(speech, verdict, two, people)
+  }
+}
+
+// The same, for a verdict that rests on no other speech.
+pub spec fn stands_alone(speech: Speech, verdict: Verdict, two: Two, people: Cast) -> Bool {
+  opaque
+  if speech.label is some(voice) { return verdict.voice == voice and verdict.reason is :editor }
+  if not speakers.follows_tag(:speech(speech), verdict) { return false }
+  :member(id) = verdict.voice
+    else return verdict.voice is :unknown
+      and explains_unknown(verdict.reason)
+      and verdict.reason is not :same_paragraph(_)
+
+  if verdict.reason is :tag(_) { return speech.tag?.subject == :member(id) }
+  other = if id == two.first { two.second } else { two.first }
+  may_be_guessed(speech, verdict.voice, two, people) and match verdict.reason {
+    :action(_) => speech.action?.subject == :member(id)
+    :pronoun_of_two(pronoun) => rules_out(speech.tag, pronoun, other, people)
+      or rules_out(speech.action, pronoun, other, people)
+    :speaks_to_other(hearer) => hearer == other and speech.addressed.company.members.has(other)
+    else => false
+  }
+}
+
+// Whether a speech has no label, flaw or tag that names somebody.
+pub spec fn is_unstated(speech: Speech) -> Bool {
+  speech.label is none and speech.flaw is none and speech.tag?.subject is none | some(:pronoun(_))
+}
+
+// Whether a voice is one of the two, whom nothing in a speech or beside it rules out.
+pub spec fn may_be_guessed(speech: Speech, voice: Voice, two: Two, people: Cast) -> Bool {
+  :member(id) = voice else return false
+  (id == two.first or id == two.second)
+    and is_unstated(speech)
+    and may_have(speech, voice, people)
+    and could_mean(speech.action?.subject, id, people)
+    and (speech.action?.subject is not some(:member(doer)) or doer == id)
+}
+
+// Whether a speech's own words and tag leave it free to be a voice's.
+pub spec fn may_have(speech: Speech, voice: Voice, people: Cast) -> Bool {
+  :member(id) = voice else return voice is :unknown
+  not speech.addressed.company.members.has(id) and could_mean(speech.tag?.subject, id, people)
+}
+
+// Whether some passages begin with a speech, and each later speech carries on from it.
+pub spec fn is_one_turn(
+  passages: [Passage],
+  start: Int,
+  end: Int,
+  voice: Voice,
+  people: Cast,
+) -> Bool {
+  start < end
+    and is_unbroken(passages, start, end)
+    and passages[start] is :speech(_)
+    and every at in start + 1..end {
+      passages[at] is not :speech(speech) or carries_on(speech, voice, people)
+    }
+}
+
+// Whether a speech follows another in its paragraph, and nobody else acts between them.
+pub spec fn carries_on(speech: Speech, voice: Voice, people: Cast) -> Bool {
+  link = speech.follows else return false
+  :member(id) = voice else return true
+  every doer in link.doers {
+    doer == :member(id) or (doer is :pronoun(_) and could_mean(doer, id, people))
+  }
+}
+
+// Whether the subject of a tag or an action is a pronoun that can't mean `id`.
+spec fn rules_out(clue: Tag?, pronoun: Pronoun, id: Id, people: Cast) -> Bool {
+  found = clue else return false
+  found.subject == :pronoun(pronoun)
+    and (found.named.has(id) or not could_mean(found.subject, id, people))
+}
