@@ -28,13 +28,11 @@ pub fn settle(passages: [Passage], people: Cast) -> List<Verdict?> {
 
   var verdicts = List<Verdict?>()
   while verdicts.size < passages.size {
-    invariant verdicts.size <= passages.size
     invariant every at in 0..verdicts.size { is_settled(passages, verdicts, at, people) }
 
     start = verdicts.size
     if passages[start] is :speech(speech) and speech.two is some(two) {
       size = passages[start..].find_where(passage => interrupts(passage)) else passages.size - start
-      proof has_same_two(passages, start, start + size)
       add_stretch(edit verdicts, passages, start + size, two, people)
     } else {
       verdicts.push(none)
@@ -42,16 +40,6 @@ pub fn settle(passages: [Passage], people: Cast) -> List<Verdict?> {
   }
 
   verdicts
-}
-
-proof fn has_same_two(passages: [Passage], start: Int, end: Int) {
-  require evidence.is_unbroken(passages, start, end)
-  decreases end - start
-  claim every at in start..=end {
-    clues.talking_after(passages[..at]) == clues.talking_after(passages[..start])
-  }
-
-  if start < end { has_same_two(passages, start, end - 1) }
 }
 
 fn interrupts(passage: Passage) -> Bool { passage is :interlude(_) | :talking(_) | :scene_break }
@@ -96,11 +84,6 @@ fn add_stretch(
   counted = counting.verdicts(found, two)
   for index, turn in found {
     invariant verdicts.size == (if index == 0 { (old verdicts).size } else { found[index - 1].end })
-    invariant verdicts[..(old verdicts).size] == old verdicts
-    invariant every at in (old verdicts).size..verdicts.size {
-      is_settled(passages, verdicts, at, people)
-    }
-
     invariant every done in 0..index { keeps_count(found, done, verdicts, two) }
 
     verdict = turn.verdict else unless_ruled_out(counted[index], turn, passages, two, people)

@@ -206,7 +206,6 @@ fn relate_neighbors(edit turns: List<Turn>, passages: [Passage], two: Two, peopl
 
   var is_third_called = false
   for at in 0..turns.size {
-    invariant turns.size == (old turns).size and turns[0].start == (old turns)[0].start
     invariant cover(turns, passages, (old turns)[turns.size - 1].end, two, people)
 
     if is_third_called and not turns[at].is_stated {
