@@ -49,6 +49,19 @@ printf '\nAmen.’\n' >> song
 expect_exit 0 timeout 30 "$PROGRAM" "$sample/cast.txt" song
 expect_text out 'line 200003: continues the speech on line 1'
 
+# A conversation of 200,000 turns is counted from its last line, and one paragraph of as many
+# speeches is carried back from its last tag.
+awk 'BEGIN { print "[[talking: Ada, Tunde]]"; for (i = 0; i < 200000; i++) print "\n“Go.”"; print "\n“Go,” said Ada." }' > talk
+expect_exit 0 timeout 30 "$PROGRAM" "$sample/cast.txt" talk
+expect_text out 'ADA  (line 3: taking turns, counted from line 400003)'
+awk 'BEGIN { print "[[talking: Ada, Tunde]]\n"; for (i = 0; i < 200000; i++) printf "“Go.” It rained. "; print "“Go,” said Papa." }' > talk
+expect_exit 0 timeout 30 "$PROGRAM" "$sample/cast.txt" talk
+[ "$(grep -c '^CHIEF OKAFOR' out)" = 200001 ]
+
+awk 'BEGIN { for (i = 0; i < 100000; i++) print "[[talking: Ada, Tunde]]\n\n“Go,” she said.\n" }' > talks
+expect_exit 0 timeout 30 "$PROGRAM" "$sample/cast.txt" talks
+[ "$(grep -c '^ADA' out)" = 100000 ]
+
 printf '[[Bola]] "Go."\n' > mislabeled
 expect_exit 1 "$PROGRAM" "$sample/cast.txt" mislabeled
 expect_text err "line 1: [[Bola]] isn't in the cast list"
