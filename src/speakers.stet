@@ -184,6 +184,9 @@ pub fn assign(passages: [Passage], people: Cast) -> List<Verdict> {
   claim every at in 0..passages.size { follows_tag(passages[at], result[at]) }
   claim every at in 0..passages.size { follows_clues(passages, result[..at], result[at]) }
   claim every at in 0..passages.size { shares_voice(passages, result, at) }
+  claim if conversations.settle(passages, people) returns settled {
+    every at in 0..passages.size { settled[at] is not some(own) or result[at] == own }
+  }
 
   in_conversation = conversations.settle(passages, people)
   var verdicts = List<Verdict>(), talk = Exchange()
