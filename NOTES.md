@@ -39,9 +39,9 @@
 ### In a conversation, which `[[talking: Ada, Emeka]]` begins
 - Paragraphs and scene breaks are found as if the label's line weren't there, with the wider of the gaps above and below it. If that gap is a scene break, the break is on that side of the label, or above it if they're equal. A tag that ends in a colon reaches past the label.
 - `talking` and `anyone` can be in any case. A quotation labeled `[[narrator]]` isn't speech, so a conversation needs more than that. The label can follow an open speech if the next paragraph has a label of its own.
-- A paragraph's speaker is carried forward before it's carried backward. It isn't carried back to a speech that has somebody else's action or pronoun, or that addresses the speaker, or past the tag of a reply, as in `“Go!” Emeka replied, “Never.”` A stranger's tag is carried back too, as unknown.
+- A paragraph's speaker is carried forward before it's carried backward. It isn't carried back to a speech that has somebody else's action or pronoun, or that addresses the speaker, or past a reply's tag that names the speaker, as in `“Go!” Emeka replied, “Never.”` A stranger's tag is carried back too, as unknown.
 - The speech that has the clue shows the turn's reason, and the turn's others say `same paragraph`. A counted turn shows it on its first speech.
 - The action is the sentence before the speech, or the one after it if nobody acts in that. It's somebody else's if a third person or a stranger does anything in it.
 - A character who is listed with no pronoun can be *she* or *he*. So *he* settles a turn between that character and a *she*.
 - A name that may not be an address, as in `“Ada.”` or `“my sister, Ada”`, settles nothing, but the line is unknown if it would go to Ada. A third person's name like that makes the next turn unknown, and so does addressing a stranger.
-- A turn is also unknown if the count gives it to one of the two, and the other does something between its speeches. The count goes on past both kinds of line.
+- A turn is also unknown if the count gives it to one of the two, and only the other does something between its speeches. The count goes on past both kinds of line.

@@ -39,7 +39,30 @@ A label takes any of a character's names, `[[narrator]]` for a quotation that is
 
 A song with a paragraph to a line, and marks only at its two ends, needs a label. When a labeled speech is left open, and the next quotation mark of its kind is a closing one, everything up to that mark is that speech, and one turn. With no label, or a scene break or another label on the way, the narrator reads the middle lines.
 
+## When two people are talking
+Say so once, on a line of its own between paragraphs.
+
+    [[talking: Ada, Emeka]]
+
+    “Where were you?”
+
+    “At the shop.”
+
+    “It closes at six,” said Ada.
+
+The conversation lasts until a scene break, the next such label, or `[[talking: anyone]]`. The run stops if the label doesn't name two different characters, shares its line, stands inside a paragraph, continued speech or song, has no speech in its conversation, or is `anyone` with nothing to end. Leave no more blank lines on either side of it than the chapter leaves between paragraphs, since a wider gap is a scene break. Put it below such a gap, and not in the middle.
+
+Labels, tags that name somebody and continued speeches work as they do elsewhere, even for a third person. A paragraph keeps its speaker backward as well as forward. Otherwise these settle a turn, whoever spoke last:
+1. An action beside it by one of the two.
+2. *She* or *he*, when it can mean just one of them.
+3. A name that addresses one of them, which makes it the other's.
+
+It's unknown if these point to both people, the action is anybody else's, the pronoun fits neither, or the turn just before addresses a third person.
+
+The two alternate, so every other turn is counted from the nearest settled turns before and after it. A paragraph of narration, anybody else's turn or an unknown one stops the count. Where the two counts disagree, somebody spoke twice, and the turns between are unknown. With a settled turn on just one side that can't be seen, so check the lines that say `counted from`.
+
 ## The clues, strongest first
+These are for the rest of the chapter.
 1. An editor's label.
 2. A tag: *said Ada*, *Ada turned to him and asked*.
 3. The speaker of the same paragraph, or of the one that left the quotation open.
@@ -56,6 +79,8 @@ Clues that disagree give unknown. These are the conventions of fiction, and an a
 **Somebody who isn't in the cast list.** A stranger is noticed in a tag, or where a clause begins with a name or a common word for a person: *Bola frowned*, *Bola cut in*, *the nurse sat*. A name that begins a sentence needs a verb that ends in *ed* or is in src/english.stet, so a thing can pass for one, as in `Night came.`, and make a line unknown. Others can be missed, as in `The mechanic shook his head.`, `said Emeka to Bola` or `“Bola, come.”`, and then their line can go to a character without being listed. So list everybody who speaks.
 
 **A line that several people say** is unknown when its tag's sentence ends with a list of them: `said Ada and her mother.` or `said Ada, Tunde and Emeka.` If the sentence goes on it's Ada's, unlisted, which is right for `said Ada and her mother sat.` and wrong for `said Ada and her mother together.` A rare description, such as `and the tall mechanic`, is missed too. `said Ada and Emeka` is unknown whatever follows.
+
+**An action in a conversation.** A name after *and* or a comma is taken for somebody who acts, so `Ada thought of Tunde and Ngozi. “Go.”` is unknown. `Ada said nothing.` is nobody's clue, so the speech beside it is counted, and can go to Ada.
 
 **A reply in wrapped text.** Where blank lines part the paragraphs, a reply that's typed straight under a tagged line is in the same paragraph, so it goes to the same speaker, unlisted. A blank line or a label mends it.
 
@@ -79,21 +104,28 @@ The proofs hold for every chapter that gets a script. They mostly begin once the
 - The indented lines that are printed have exactly the words of those pieces, in order, without the labels. A label's piece is only `[[…]]` and whitespace.
 
 **Proved of labels**
-- No label is passed over: every `[[` begins one, a speech always follows it, and that speech goes to the label's voice. So do the paragraphs that were found to continue it, such as a song's lines.
+- No label is passed over: every `[[` begins one. Unless it says who is talking, a speech always follows it, and that speech goes to the label's voice. So do the paragraphs that were found to continue it, such as a song's lines.
 
 **Proved of clear clues,** for a speech with no label and both its marks
 - Once its tag is found, it goes to the character whom the tag names, or is unknown if the tag names somebody else.
 - The plainest tags are always found, given the narration's words and names: *said Ada* or *Ada said*, or the same with *asked* or *replied*, after a one-paragraph speech that ends in a comma and has no narration leading into it. That leaves out *said Ada and …*, and *said Ada, …* where the rest of the sentence is found to be a list of people.
-- If it has no tag, is the first in its paragraph and isn't quoted in mid-sentence, it goes to the character whose action is beside it, or with no action to the one whose turn it is. That leaves out a character whom it addresses, and an action that's the last speaker's or has a stranger near it.
+- If it's outside a conversation, has no tag, is the first in its paragraph and isn't quoted in mid-sentence, it goes to the character whose action is beside it, or with no action to the one whose turn it is. That leaves out a character whom it addresses, and an action that's the last speaker's or has a stranger near it.
 
 **Proved of every choice**
-- An unknown speech has a reason for being unknown. A character only gets a speech by one of the seven clues, and every speech or paragraph that a clue looks back at is in the same scene.
+- An unknown speech has a reason for being unknown. Outside a conversation, a character only gets a speech by one of the seven clues, and every speech or paragraph that a clue looks back at is in the same scene.
   - A tag or an action has to name that character. A speech that carries on from an earlier one has that one's voice.
   - Turn-taking gives the voice of the last turn but one. No third person has spoken in the last four turns, or been named in the last two or the present one.
   - Whoever answers was called by somebody else in the last turn, and no third character has been named since that turn began.
   - A speech that calls someone goes to the only other person nearby, which means in the last four turns or the present one.
   - *She* or *he* goes to a character who is nearby and is listed with it, when everyone else there is listed with the other.
 - Unless a label or a tag names them, a speech never goes to someone whom it was found to address. Nor does one with *she* or *he* as the subject of its tag go to the first-person narrator, or to someone who is listed with the other pronoun.
+
+**Proved of conversations**
+- A speech is in a conversation just when the last `[[talking: …]]` above it in its scene names two people.
+- Unless it has a label or a tag that names somebody, or carries on another speech, it goes to one of those two or is unknown. An action has to be that person's, a pronoun has to be one that can't mean the other, and an address has to be to the other.
+- A speech that its paragraph carries forward or backward has the voice of the speech that it's carried from. If that's a character's, nobody else was found to act between them.
+- No scene break, paragraph of narration or `[[talking: …]]` lies between a speech and one that it's counted or carried from.
+- Given the turns and runs that were found, a counted turn goes to one of the two, and agrees with the nearest settled turn on each side of it in its run.
 
 **Checked on every call**
 - That no `[[` is left in a piece to be printed. The proof about labels rests on this, and the run stops with the line's number.
@@ -105,6 +137,7 @@ The proofs hold for every chapter that gets a script. They mostly begin once the
 - Looking up a label's name, refusing bad labels, and accepting a chapter that has none.
 - That the pronoun of *she said to Ada* isn't taken for Ada, and whether a later one stands for its sentence's subject.
 - That a paragraph keeps its speaker until somebody else acts in it, and that clues 6 and 7 are followed when they fit.
+- That `[[talking: …]]` moves no paragraph or scene break. Dividing a conversation into turns and runs, and that its clues and counts are followed when they fit and give unknown when they clash. Conversations with one speech to a paragraph are compared with a slow model.
 - That no piece begins in the middle of a word, that each is printed under its own voice and line, that its reason is worded rightly, and that every unknown line and doubtful apostrophe is listed.
 - That a tag counts the same without its comma, and that a speech with a possessive is read the same in single marks as in double ones.
 - That a label which confirms a speaker changes no other speech.
