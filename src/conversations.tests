@@ -1,5 +1,5 @@
 import sim
-import ./drawing { one_of }
+import ./drawing { any_silence, one_of }
 import ./page
 import ./script
 
@@ -224,6 +224,53 @@ test "no count gives a line to somebody whom it may address, or past the other's
     == "Ada unknown unknown Ada"
 }
 
+test "a silence anywhere between two turns stops the count, in both directions" {
+  for _ in 0..300 {
+    silence = any_silence()
+    between = one_of([
+      " It was late. There was {silence}. It rained.\n\n",
+      "\n\nIt was late. There was {silence}. It rained. ",
+      "\n\nIt was *{silence.replace(" ", "*\n*")}*, in the end. ",
+      " he said, to {silence}.\n\n",
+      "\n\nTo {silence} he said, ",
+    ])
+    label = one_of(["", "[[Emeka]] "])
+    first = one_of(["“One.”", "“One.\n\n“More.”", "“One.” It rained. “More.”"])
+    names = "Emeka, Tunde"
+    forward = "“Go,” said Emeka.\n\n{first}{between}“Two.”\n\nIt rained."
+    expect (forward, last([forward], names)) == (forward, copy no_clue)
+    backward = "{first}{between}{label}“Two.”\n\n“Go,” said Tunde.\n\nIt rained."
+    expect (backward, explained([backward], names)[0]) == (backward, copy no_clue)
+  }
+}
+
+test "other words aren't a silence" {
+  narration = each(
+    "It rained silently.",
+    "It was silenced.",
+    "It was quiet.",
+    "There was nothing.",
+    "It was no. Answer enough.",
+    "It was no, say what you like.",
+    "It was not an answer.",
+    "It was a piano response.",
+    "It was an urgent reply.",
+    "There were no answers.",
+  )
+  expect voices(["“One,” said Ada. {narration}", "“Two.”"]) == "Ada Emeka"
+}
+
+test "a silence inside a turn ends nothing" {
+  turn = each(
+    "“Two.” Silence. “More.”",
+    "“Two,” said Emeka. Silence. “More.”",
+    "“Two.” Silence. “More,” said Emeka.",
+    "“Two,” said Emeka. Ada said nothing. “More,” he added.",
+  )
+  expect voices(["“One,” said Ada.", turn, "“Three.”"]) == "Ada Emeka Emeka Ada"
+  expect voices(["“One.”", turn, "“Three,” said Ada."]) == "Ada Emeka Emeka Ada"
+}
+
 fn any_narration() -> Text {
   one_of([
     "",
@@ -233,6 +280,7 @@ fn any_narration() -> Text {
     one_of(["Ada sat. ", "Emeka rose. ", "Tunde came in. ", "Bola frowned. ", "I sat. "]),
     one_of(["She sat. ", "He rose. ", "She turned to Ada. ", "It was late and he was tired. "]),
     one_of(["Ada said nothing. ", "At the door Emeka turned. ", "Ada and Emeka laughed. "]),
+    one_of(["Silence. ", "There was no answer. ", "He kept quiet. ", "Emeka did not reply. "]),
   ])
 }
 
@@ -297,5 +345,15 @@ test "nothing on one side of a scene break or a new conversation changes a voice
       chapter = first + between + rest
       expect (chapter, voices_in(chapter)) == (chapter, voices_in(first) + voices_in(rest))
     }
+  }
+}
+
+test "a silence beside a speech parts the turns as a paragraph of narration does" {
+  for _ in 0..300 {
+    above = "{any_scene()}\n\n“Well?”"
+    below = any_scene().cut_text("\n\n").1 else panic("the label has a paragraph after it")
+    silence = "There was {any_silence()}."
+    chapter = above + one_of([" {silence}\n\n", "\n\n{silence} "]) + below
+    expect (chapter, voices_in(chapter)) == (chapter, voices_in("{above}\n\n{silence}\n\n{below}"))
   }
 }

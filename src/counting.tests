@@ -9,6 +9,7 @@ const people = cast.parse("Ada (she)\nEmeka (he)\nTunde (he)")
 table Paragraph | text: Str                | voice: Str | clue: Str                                | is_stated: Bool | calls_third: Bool {
   plain         | "“Go.”"                  | ""         | ""                                       | false           | false
   mention       | "“Tunde is late.”"       | ""         | ""                                       | false           | false
+  told_silence  | "“He said nothing.”"     | ""         | ""                                       | false           | false
   beside_thing  | "The fan turned. “Go.”"  | ""         | ""                                       | false           | false
   call          | "“Tunde, come!”"         | ""         | ""                                       | false           | true
   ada_tag       | "“Go,” said Ada."        | "Ada"      | "speech tag \"said Ada\""                | true            | false
@@ -34,10 +35,11 @@ fn settled(all: [Paragraph], at: Int) -> (Text, Text)? {
 }
 
 // Walks to the nearest settled turn in the run, changing speaker at each step. Returns who that
-// makes the speaker at `from`, and the settled turn's line.
-fn walked(all: [Paragraph], from: Int, step: Int) -> (Text, Int)? {
+// makes the speaker at `from`, and the settled turn's line. `silences` has the position of each
+// paragraph that a silence parts from the one above.
+fn walked(all: [Paragraph], silences: [Int], from: Int, step: Int) -> (Text, Int)? {
   var at = from + step, is_same = false
-  while 0 <= at < all.size {
+  while 0 <= at < all.size and not silences.has(max(at, at - step)) {
     if settled(all, at) is some((voice, _)) {
       if voice != "Ada" and voice != "Emeka" { return none }
       return (if (voice == "Ada") == is_same { "Ada" } else { "Emeka" }, 3 + 2 * at)
@@ -50,9 +52,9 @@ fn walked(all: [Paragraph], from: Int, step: Int) -> (Text, Int)? {
   none
 }
 
-fn modeled(all: [Paragraph], at: Int) -> Text {
+fn modeled(all: [Paragraph], silences: [Int], at: Int) -> Text {
   if settled(all, at) is some((voice, reason)) { return "{voice}: {reason}" }
-  match (walked(all, at, -1), walked(all, at, 1)) {
+  match (walked(all, silences, at, -1), walked(all, silences, at, 1)) {
     (some((voice, above)), some((other, below))) => if voice == other {
       "{voice}: taking turns, between lines {above} and {below}"
     } else {
@@ -65,20 +67,29 @@ fn modeled(all: [Paragraph], at: Int) -> Text {
 }
 
 test "a conversation is read as the model reads it" {
-  for _ in 0..500 {
+  for _ in 0..1000 {
     var all: List<Paragraph> = [:plain]
     for _ in 0..Sim.below(12) {
       paragraph: Paragraph = if Sim.below(3) == 0 { :plain } else { sim.one_of(Paragraph.all) }
       all.insert(Sim.below(all.size + 1), paragraph)
     }
 
+    var texts = all.map(paragraph => copy paragraph.text), silences = List<Int>()
+    for _ in 0..sim.one_of([0, 0, 1, 3]) {
+      at = Sim.below(all.size)
+      silence = sim.one_of(["There was silence.", "There was no answer."])
+      is_before = Sim.below(2) == 0
+      texts[at] = if is_before { "{silence} {texts[at]}" } else { "{texts[at]} {silence}" }
+      silences.push(if is_before { at } else { at + 1 })
+    }
+
     var expected = List<Text>()
     for at, paragraph in all {
-      if paragraph is not :narration { expected.push(modeled(all, at)) }
+      if paragraph is not :narration { expected.push(modeled(all, silences, at)) }
     }
 
     names = sim.one_of(["Ada, Emeka", "Emeka, Ada"])
-    chapter = "[[talking: {names}]]\n\n" + all.map(paragraph => paragraph.text).join("\n\n")
+    chapter = "[[talking: {names}]]\n\n" + texts.join("\n\n")
     cues = script.make(chapter, people)
     read = cues
       .filter(cue => cue.piece.kind is :speech(_))
