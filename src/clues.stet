@@ -4,6 +4,7 @@ import ./addresses { Addressed }
 import ./cast { Cast, Id, Two, Voice }
 import ./letters
 import ./pieces { Piece }
+import ./silences
 import ./tags { Tag, Tags }
 import ./tokens { Company, Subject }
 
@@ -15,8 +16,9 @@ pub data Speech {
   addressed: Addressed,
   flaw: Flaw?,
   follows: Link?,
-  company: Company,  // who is in the narration on either side
-  two: Two?,         // who is talking, if it's in a conversation
+  company: Company,       // who is in the narration on either side
+  two: Two?,              // who is talking, if it's in a conversation
+  follows_silence: Bool,  // in a conversation, whether there's one since the speech before
 }
 
 // Everyone whom a speech or its narration brings in.
@@ -252,7 +254,14 @@ fn read_speech(pieces: [Piece], at: Int, latest: Int?, two: Two?, people: Cast) 
     },
     company,
     two,
+    follows_silence: two is not none
+      and latest is some(earlier)
+      and has_silence(pieces[earlier..at]),
   }
+}
+
+fn has_silence(pieces: [Piece]) -> Bool {
+  pieces.any(piece => piece.kind is :narration and silences.is_in(piece.text))
 }
 
 // In a conversation, a sentence with nobody in it is passed over, and a stranger's isn't.

@@ -118,6 +118,9 @@ pub const listening = set_of("nothing silent silence heard hears overheard liste
 
 pub const negations = set_of("not no never didn't couldn't wouldn't")
 
+// One of these is a silence straight after "no", "not" or a word such as "didn't".
+pub const withheld = set_of("answer reply respond response say speak")
+
 // These end like boys’ and goin’, but a single mark after one closes a quotation: Ada said, ‘Yes’.
 pub const never_with_apostrophe = set_of("""
   yes thanks us this is was has does his hers ours yours theirs always perhaps in again

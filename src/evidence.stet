@@ -11,8 +11,17 @@ pub spec fn is_unbroken(passages: [Passage], start: Int, end: Int) -> Bool {
     and every at in start..end { passages[at] is :speech(_) | :continuation(_) | :aside }
 }
 
+// Whether any silence between the speeches of some passages is between two that are linked in one
+// paragraph, as those of one turn are.
+pub spec fn has_no_lull(passages: [Passage], start: Int, end: Int) -> Bool {
+  0 <= start and end <= passages.size and every at in start + 1..end {
+    passages[at] is not :speech(speech) or not speech.follows_silence or speech.follows is not none
+  }
+}
+
 spec fn is_in_reach(passages: [Passage], at: Int, other: Int) -> Bool {
   is_unbroken(passages, min(at, other), max(at, other) + 1)
+    and has_no_lull(passages, min(at, other), max(at, other) + 1)
 }
 
 // Whether the verdict on the speech at `at` keeps the rules, when `two` are talking.

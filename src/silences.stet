@@ -1,0 +1,24 @@
+// Finds where the narrator says that somebody doesn't speak. The text can't always say who speaks
+// next, so this goes by the words alone.
+import ./english
+import ./words
+
+pub fn is_in(narration: Str) -> Bool {
+  all = words.split(narration)
+  for at, word in all {
+    if word.key[..] is "silent" | "silence" or (at > 0 and is_phrase(all[at - 1].key, word.key)) {
+      return true
+    }
+  }
+
+  false
+}
+
+// Whether two words, given by their keys, make a silence such as "no reply".
+fn is_phrase(first: Str, second: Str) -> Bool {
+  match first {
+    "said" | "says" => second == "nothing"
+    "kept" | "keeps" => second == "quiet"
+    else => (first is "no" | "not" or first.ends_with("n't")) and english.withheld.has(second)
+  }
+}
