@@ -1,8 +1,7 @@
 # Notes
 
 ## Open questions about the spec
-- **Is a turn still "just before" another when a paragraph of narration comes between?** Here it isn't, as with answering outside a conversation. So after `“Tunde, come!”` and a paragraph of narration, `“Coming,” he said.` goes to the only *he* of the two, unlisted.
-- **Should a line be counted to somebody who is said to be silent?** Here it is, since `Ada said nothing.` isn't an action and so isn't a clue. In `“Well?” said Emeka. Ada said nothing. “Answer me.”` the last line goes to Ada, unlisted.
+- **Is a silence inside a turn when only the count says whose the turn is?** Here it is. `“Two.” Ada said nothing. “Well?”` is one turn, since both speeches could be Ada's, so the count goes on past it. If it comes to Emeka they're unknown and listed. If it comes to Ada they're both hers, unlisted.
 
 ## Rules that must always hold
 1. Every word of the chapter is in the script once, in order.
@@ -13,6 +12,7 @@
 6. An editor's label is never silently ignored.
 7. A label that only confirms the character whom a speech already had changes no other speech's voice, except that a label partway through a continued speech begins a new one.
 8. A counted line goes to one of the two who are talking, and agrees with the nearest settled turn on each side of it in its run.
+9. No turn is counted across a silence between two turns, forward or backward.
 
 ## Other rules
 - A scene break is a line of ornament (`* * *`, `---`, `oOo`), a heading (`# …`, `Chapter Two` with any title, `3`, `IV.`, `Two`, or a line of capitals that doesn't end like a sentence), or a wider gap than the chapter usually leaves between paragraphs. A heading can be in emphasis. A title needs no punctuation before it, unless it reads as more of a sentence, as in `Chapter 2 was long.` or `Book Two Ada had read.` A title by itself, such as `The Market`, needs a `#`.
@@ -34,6 +34,7 @@
 - A label only reaches back to earlier quotations in a conversation. It doesn't override a later quotation's own tag, except in a paragraph that continues its speech.
 - Whoever is in the narration beside a labeled speech counts as being there, except the subject of a tag that the label overrules. So `The nurse said, [[Ada]] “Go.”` brings in no third person, and `The nurse smiled. [[Ada]] “Go.”` does.
 - `[[` always begins a label, so a chapter can't use it for anything else. Single brackets are ordinary text.
+- A silence goes by its words alone, so a character's name such as Silence is one. Emphasis or a line's end can come between its two words, but punctuation can't. A hyphen makes one word, so *silent-footed* isn't one.
 - The script keeps quotation marks and emphasis, turns each run of whitespace into one space, and wraps at 80 columns.
 
 ### In a conversation, which `[[talking: Ada, Emeka]]` begins
@@ -45,3 +46,4 @@
 - A character who is listed with no pronoun can be *she* or *he*. So *he* settles a turn between that character and a *she*.
 - A name that may not be an address, as in `“Ada.”` or `“my sister, Ada”`, settles nothing, but the line is unknown if it would go to Ada. A third person's name like that makes the next turn unknown, and so does addressing a stranger.
 - A turn is also unknown if the count gives it to one of the two, and only the other does something between its speeches. The count goes on past both kinds of line.
+- A silence only ends the count. A turn straight after one that addresses a third person is still unknown.

@@ -59,7 +59,14 @@ Labels, tags that name somebody and continued speeches work as they do elsewhere
 
 It's unknown if these point to both people, the action is anybody else's, the pronoun fits neither, or the turn just before addresses a third person.
 
-The two alternate, so every other turn is counted from the nearest settled turns before and after it. A paragraph of narration, anybody else's turn or an unknown one stops the count. Where the two counts disagree, somebody spoke twice, and the turns between are unknown. With a settled turn on just one side that can't be seen, so check the lines that say `counted from`.
+The two alternate, so every other turn is counted from the nearest settled turns before and after it. A paragraph of narration, a silence between two turns, anybody else's turn or an unknown one stops the count. Where the two counts disagree, somebody spoke twice, and the turns between are unknown. With a settled turn on just one side that can't be seen, so check the lines that say `counted from`.
+
+A silence is narration with any of these, as whole words in any case:
+- *silent* or *silence*
+- *said nothing*, *says nothing*, *kept quiet* or *keeps quiet*
+- *no*, *not* or a word ending in *n't*, straight before *answer*, *reply*, *respond*, *response*, *say* or *speak*
+
+It stops the count from anywhere between one turn's last speech and the next turn's first, even in a tag. One inside a turn doesn't, as in `“Well?” said Emeka. Silence. “Answer me.”`
 
 ## The clues, strongest first
 These are for the rest of the chapter.
@@ -80,7 +87,11 @@ Clues that disagree give unknown. These are the conventions of fiction, and an a
 
 **A line that several people say** is unknown when its tag's sentence ends with a list of them: `said Ada and her mother.` or `said Ada, Tunde and Emeka.` If the sentence goes on it's Ada's, unlisted, which is right for `said Ada and her mother sat.` and wrong for `said Ada and her mother together.` A rare description, such as `and the tall mechanic`, is missed too. `said Ada and Emeka` is unknown whatever follows.
 
-**An action in a conversation.** A name after *and* or a comma is taken for somebody who acts, so `Ada thought of Tunde and Ngozi. “Go.”` is unknown. `Ada said nothing.` is nobody's clue, so the speech beside it is counted, and can go to Ada.
+**An action in a conversation.** A name after *and* or a comma is taken for somebody who acts, so `Ada thought of Tunde and Ngozi. “Go.”` is unknown.
+
+**A silence in other words,** such as `He never answered.`, `He held his tongue.` or `She waited in vain.`, isn't noticed. The count runs on through it, or it's taken for an action, so a line can go to the wrong person, unlisted. A label on the next speech mends it.
+
+**A third person who is called.** After `“Tunde, come!”` and a paragraph of narration, the editor's word that only two are talking stands. So `“Coming,” he said.` goes to the only *he* of the two, unlisted.
 
 **A reply in wrapped text.** Where blank lines part the paragraphs, a reply that's typed straight under a tagged line is in the same paragraph, so it goes to the same speaker, unlisted. A blank line or a label mends it.
 
@@ -125,14 +136,15 @@ The proofs hold for every chapter that gets a script. They mostly begin once the
 - Unless it has a label or a tag that names somebody, or carries on another speech, it goes to one of those two or is unknown. An action has to be that person's, a pronoun has to be one that can't mean the other, and an address has to be to the other.
 - A speech that its paragraph carries forward or backward has the voice of the speech that it's carried from. If that's a character's, nobody else was found to act between them.
 - No scene break, paragraph of narration or `[[talking: …]]` lies between a speech and one that it's counted or carried from.
-- Given the turns and runs that were found, a counted turn goes to one of the two, and agrees with the nearest settled turn on each side of it in its run.
+- Given the turns and silences that were found, a counted turn goes to one of the two, and agrees with the nearest settled turn on each side of it in its run. No silence between two turns lies between it and one that it's counted from.
+- However the turns were divided, a silence that was found between a speech and one that it's counted from has speech on both sides of it in its own paragraph.
 
 **Checked on every call**
 - That no `[[` is left in a piece to be printed. The proof about labels rests on this, and the run stops with the line's number.
 - That a heading is one unindented line, so that it can't pass for the chapter's words.
 
 **Only tested,** by examples and on generated chapters
-- Finding words, names, quotations and their ends, continued paragraphs, songs, scene breaks, other tags, lists of speakers, actions and addresses, and that those clues are read from the speech's own scene.
+- Finding words, names, quotations and their ends, continued paragraphs, songs, scene breaks, other tags, lists of speakers, actions, addresses and silences, and that those clues are read from the speech's own scene.
 - That a quoted title stays narration, in any marks and within the limits above.
 - Looking up a label's name, refusing bad labels, and accepting a chapter that has none.
 - That the pronoun of *she said to Ada* isn't taken for Ada, and whether a later one stands for its sentence's subject.

@@ -58,6 +58,40 @@ spec fn fits(verdict: Verdict, turn: Turn, passages: [Passage], two: Two, people
     and turns.can_share(turn, verdict.voice, passages, people)
 }
 
+proof fn run_has_no_lull(all: [Turn], passages: [Passage], first: Int, last: Int) {
+  require turns.know_of_silences(all, passages),
+    first <= last,
+    counting.is_one_run(all, first, last)
+  claim evidence.has_no_lull(passages, all[first].opening, all[last].end)
+    and all[first].start <= all[last].start
+  decreases last
+
+  if first < last { run_has_no_lull(all, passages, first, last - 1) }
+}
+
+// No lull lies between a turn and one that it can be counted from.
+proof fn count_crosses_no_lull(all: [Turn], passages: [Passage], index: Int) {
+  require turns.know_of_silences(all, passages), 0 <= index < all.size
+  claim every from: Int {
+    if counting.opens_in_run(all, index, from) {
+      evidence.has_no_lull(passages, min(all[index].start, from), max(all[index].start, from) + 1)
+    }
+  }
+
+  prove every other in 0..all.size {
+    if counting.is_one_run(all, index, other) {
+      evidence.has_no_lull(passages, all[min(index, other)].opening, all[max(index, other)].end)
+        and evidence.has_no_lull(passages, all[other].opening, all[other].end)
+        and all[min(index, other)].start <= all[max(index, other)].start
+    }
+  } by {
+    if counting.is_one_run(all, index, other) {
+      run_has_no_lull(all, passages, min(index, other), max(index, other))
+      run_has_no_lull(all, passages, other, other)
+    }
+  }
+}
+
 // Adds the verdicts as far as `end`, for a stretch of a conversation that nothing interrupts.
 fn add_stretch(
   edit verdicts: List<Verdict?>,
@@ -86,6 +120,7 @@ fn add_stretch(
     invariant verdicts.size == (if index == 0 { (old verdicts).size } else { found[index - 1].end })
     invariant every done in 0..index { keeps_count(found, done, verdicts, two) }
 
+    proof count_crosses_no_lull(found, passages, index)
     verdict = turn.verdict else unless_ruled_out(counted[index], turn, passages, two, people)
     add_turn(edit verdicts, passages, turn, verdict, two, people)
   }

@@ -232,7 +232,7 @@ test "a silence anywhere between two turns stops the count, in both directions" 
       "\n\nIt was late. There was {silence}. It rained. ",
       "\n\nIt was *{silence.replace(" ", "*\n*")}*, in the end. ",
       " he said, to {silence}.\n\n",
-      "\n\nTo {silence} he said, ",
+      "\n\nThere was {silence}, so he said, ",
     ])
     label = one_of(["", "[[Emeka]] "])
     first = one_of(["“One.”", "“One.\n\n“More.”", "“One.” It rained. “More.”"])
@@ -352,7 +352,7 @@ test "a silence beside a speech parts the turns as a paragraph of narration does
   for _ in 0..300 {
     above = "{any_scene()}\n\n“Well?”"
     below = any_scene().cut_text("\n\n").1 else panic("the label has a paragraph after it")
-    silence = "There was {any_silence()}."
+    silence = "For a long time there was {any_silence()}."
     chapter = above + one_of([" {silence}\n\n", "\n\n{silence} "]) + below
     expect (chapter, voices_in(chapter)) == (chapter, voices_in("{above}\n\n{silence}\n\n{below}"))
   }

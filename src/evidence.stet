@@ -11,12 +11,14 @@ pub spec fn is_unbroken(passages: [Passage], start: Int, end: Int) -> Bool {
     and every at in start..end { passages[at] is :speech(_) | :continuation(_) | :aside }
 }
 
-// Whether any silence between the speeches of some passages is between two that are linked in one
-// paragraph, as those of one turn are.
+// A lull is a silence between two speeches that aren't linked in a paragraph, so can't be one turn.
+pub spec fn follows_lull(passages: [Passage], at: Int) -> Bool {
+  passages.get(at) is some(:speech(speech)) and speech.follows_silence and speech.follows is none
+}
+
 pub spec fn has_no_lull(passages: [Passage], start: Int, end: Int) -> Bool {
-  0 <= start and end <= passages.size and every at in start + 1..end {
-    passages[at] is not :speech(speech) or not speech.follows_silence or speech.follows is not none
-  }
+  opaque
+  every at in start + 1..end { not follows_lull(passages, at) }
 }
 
 spec fn is_in_reach(passages: [Passage], at: Int, other: Int) -> Bool {

@@ -9,10 +9,11 @@ import ./speakers { Verdict, unknown }
 pub data Turn {
   start: Int,
   end: Int,
-  opening: Int,       // `start`, or an earlier turn's if this one only goes on from it
-  source: Int,        // the speech that the verdict's reason is about
-  verdict: Verdict?,  // none if nothing settles it
-  is_stated: Bool,    // by a label, a tag or a missing mark
+  opening: Int,                   // `start`, or an earlier turn's if this one only goes on from it
+  source: Int,                    // the speech that the verdict's reason is about
+  verdict: Verdict?,              // none if nothing settles it
+  is_stated: Bool,                // by a label, a tag or a missing mark
+  follows_silence: Bool = false,  // so it begins a new run
 }
 
 // Whether a turn's verdict is borne out by its source, and fits its other speeches.
@@ -48,16 +49,35 @@ pub spec fn cover(turns: [Turn], passages: [Passage], end: Int, two: Two, people
   }
 }
 
+// Whether a turn has no lull in it, and follows a silence if its first speech does, unless it only
+// goes on from the turn before.
+spec fn knows_of_silence(turn: Turn, passages: [Passage]) -> Bool {
+  some(:speech(first)) = passages.get(turn.start) else return false
+  evidence.has_no_lull(passages, turn.opening, turn.end)
+    and turn.follows_silence == (first.follows_silence and turn.opening == turn.start)
+}
+
+pub spec fn know_of_silences(turns: [Turn], passages: [Passage]) -> Bool {
+  opaque
+  every at in 0..turns.size {
+    knows_of_silence(turns[at], passages)
+      and turns[at].opening <= turns[at].start < turns[at].end
+      and (at == 0 or turns[at].start == turns[at - 1].end)
+  }
+}
+
 spec fn start_of(turns: [Turn], end: Int) -> Int { turns.first()?.start else end }
 
 // The passage at `start` is a speech, and the rest are speeches and what's beside them.
 pub fn find(passages: [Passage], start: Int, end: Int, two: Two, people: Cast) -> List<Turn> {
   proved require start < end and evidence.is_unbroken(passages, start, end)
   claim cover(result, passages, end, two, people) and result.first()?.start == start
+  claim know_of_silences(result, passages)
 
   var turns = List<Turn>()
   for at in start..end {
     invariant cover(turns, passages, at, two, people) and start_of(turns, at) == start
+    invariant every turn in turns { turn.opening == turn.start and not turn.follows_silence }
 
     match passages[at] {
       :speech(speech) if speakers.stated(speech) is some(verdict) =>
@@ -198,15 +218,19 @@ pub fn speech_at(passages: [Passage], at: Int) -> read Speech {
 }
 
 // Makes a turn unknown if the one before it addresses a third person, who may be answering, and
-// finds the turns that only go on from the one before.
+// finds the turns that only go on from the one before, or that a silence parts from it.
 fn relate_neighbors(edit turns: List<Turn>, passages: [Passage], two: Two, people: Cast) {
   proved require turns.size > 0 and cover(turns, passages, turns[turns.size - 1].end, two, people)
+  proved require every turn in turns { turn.opening == turn.start and not turn.follows_silence }
   claim turns.size == (old turns).size and turns[0].start == (old turns)[0].start
   claim cover(turns, passages, (old turns)[turns.size - 1].end, two, people)
+  claim every at in 0..turns.size { knows_of_silence(turns[at], passages) }
 
   var is_third_called = false
   for at in 0..turns.size {
     invariant cover(turns, passages, (old turns)[turns.size - 1].end, two, people)
+    invariant every done in 0..at { knows_of_silence(turns[done], passages) }
+    invariant every later in at..turns.size { turns[later] == (old turns)[later] }
 
     if is_third_called and not turns[at].is_stated {
       turns[at].verdict = unknown(:crowded)
@@ -217,6 +241,7 @@ fn relate_neighbors(edit turns: List<Turn>, passages: [Passage], two: Two, peopl
       turns[at].opening = turns[at - 1].opening
     } else {
       is_third_called = false
+      turns[at].follows_silence = speech_at(passages, turns[at].start).follows_silence
     }
 
     if calls_third(passages[turns[at].start..turns[at].end], two) { is_third_called = true }
