@@ -647,3 +647,59 @@ test "a silence inside a turn or a speech ends nothing" with scenarios {
     """
   expect_script(chapter, script)
 }
+
+test "keeping quiet isn't an action, in a conversation or outside one" with scenarios {
+  chapter = """
+    “It is late,” said Ada.
+
+    “Is he coming?” said Emeka.
+
+    Ada kept quiet. “His bag is here.”
+
+    * * *
+
+    [[talking: Ada, Emeka]]
+
+    “Is he coming?” said Emeka.
+
+    Ada kept quiet. “His bag is here.”
+
+    “You ask too much,” she said.
+    """
+  script = """
+    ADA  (line 1: speech tag "said Ada")
+        “It is late,”
+    NARRATOR
+        said Ada.
+
+    EMEKA  (line 3: speech tag "said Emeka")
+        “Is he coming?”
+    NARRATOR
+        said Emeka.
+
+    NARRATOR
+        Ada kept quiet.
+    UNKNOWN  (line 5: nothing says who speaks)
+        “His bag is here.”
+
+    SCENE BREAK
+        * * *
+
+    EMEKA  (line 11: speech tag "said Emeka")
+        “Is he coming?”
+    NARRATOR
+        said Emeka.
+
+    NARRATOR
+        Ada kept quiet.
+    EMEKA  (line 13: taking turns, counted from line 15)
+        “His bag is here.”
+
+    ADA  (line 15: the only "she" of the two)
+        “You ask too much,”
+    NARRATOR
+        she said.
+
+    """
+  expect_script(chapter, script, unknown: "line 5")
+}

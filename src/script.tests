@@ -117,6 +117,10 @@ test "a sentence that isn't about the speech isn't its tag" {
   expect not last(["“Go!” {narration}"]).contains("speech tag")
 }
 
+test "not replying isn't a tag" {
+  expect last([two_turns, "“Three.” Emeka did not reply."]).starts_with("Ada: taking turns")
+}
+
 test "narration between two speeches tags the right one" {
   expect voices(["“Go!” Emeka replied, “Never.”"]) == "unknown Emeka"
   expect voices(["“Go!” Emeka replied:", "“Never.”"]) == "unknown Emeka"
