@@ -14,7 +14,11 @@ const people = cast.parse("""
 
 // Each speech's voice and reason. The label is on line 1, and the paragraphs on 3, 5 and so on.
 fn explained(paragraphs: [Str], names: Str = "Ada, Emeka") -> List<Text> {
-  cues = script.make("[[talking: {names}]]\n\n{paragraphs.join("\n\n")}", people)
+  verdicts_in("[[talking: {names}]]\n\n{paragraphs.join("\n\n")}")
+}
+
+fn verdicts_in(chapter: Str) -> List<Text> {
+  cues = script.make(chapter, people)
   cues
     .filter(cue => cue.piece.kind is :speech(_))
     .map(
@@ -352,8 +356,23 @@ test "a silence beside a speech parts the turns as a paragraph of narration does
   for _ in 0..300 {
     above = "{any_scene()}\n\n“Well?”"
     below = any_scene().cut_text("\n\n").1 else panic("the label has a paragraph after it")
-    silence = "For a long time there was {any_silence()}."
+    silence = "There was {any_silence()}."
     chapter = above + one_of([" {silence}\n\n", "\n\n{silence} "]) + below
     expect (chapter, voices_in(chapter)) == (chapter, voices_in("{above}\n\n{silence}\n\n{below}"))
+  }
+}
+
+test "a sentence with any silence is read as said nothing is, in a conversation or outside one" {
+  for _ in 0..500 {
+    // A % stands for the silence, in place of most people's actions.
+    var scene = any_scene()
+    for verb in ["sat.", "rose.", "frowned.", "came in."] { scene = scene.replace(verb, "%") }
+    if Sim.below(2) == 0 {
+      scene = "It rained.{scene.cut_text("]]").1 else panic("no label")}"
+    }
+
+    chapter = scene.replace("%", "was {any_silence()}{one_of(["", " to that", " for long"])}.")
+    expect (chapter, verdicts_in(chapter))
+      == (chapter, verdicts_in(scene.replace("%", "said nothing.")))
   }
 }

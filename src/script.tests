@@ -121,6 +121,17 @@ test "not replying isn't a tag" {
   expect last([two_turns, "“Three.” Emeka did not reply."]).starts_with("Ada: taking turns")
 }
 
+test "a tag is still a tag with a silence in its sentence" {
+  paragraph = each(
+    "“Go!” Ada said after a silence.",
+    "“Go!” Ada asked, but got no reply.",
+    "“Go,” said Ada, but he kept quiet.",
+    "Ada kept quiet, then said, “Go.”",
+    "When he made no reply, Ada said, “Go.”",
+  )
+  expect last([paragraph]).starts_with("Ada: speech tag")
+}
+
 test "narration between two speeches tags the right one" {
   expect voices(["“Go!” Emeka replied, “Never.”"]) == "unknown Emeka"
   expect voices(["“Go!” Emeka replied:", "“Never.”"]) == "unknown Emeka"
