@@ -78,7 +78,7 @@ These are for the rest of the chapter.
 6. A name that addresses someone. They probably answer, and aren't the speaker.
 7. *She* or *he*, when it fits only one person nearby.
 
-Clues that disagree give unknown. These are the conventions of fiction, and an author can break them, so read the script before recording.
+A sentence with a silence, such as `Ada kept quiet.`, is nobody's action, here or in a conversation. Clues that disagree give unknown. These are the conventions of fiction, and an author can break them, so read the script before recording.
 
 ## Where the text is unclear
 **A missing comma.** A quotation that begins a sentence is read as if it had its comma when a person and a known verb follow at once, in either order: `“Come here” hissed Ada.` The verbs, and the words for people such as *the driver*, are those in [src/english.stet](src/english.stet). With another verb that ends in *ed*, as in `“Come here” bleated Ada.`, it's unknown. With other words, as in `“Come here” was all Ada said.`, it can be taken for a quoted phrase, which is narration and isn't listed. So can a speech with no comma before it that's far from its verb: `Ada said to the tall man “come here.”` A comma or a label mends these. The rule also makes speech of `“Home” she returned to every year.`, which needs `[[narrator]]`.
@@ -89,7 +89,7 @@ Clues that disagree give unknown. These are the conventions of fiction, and an a
 
 **An action in a conversation.** A name after *and* or a comma is taken for somebody who acts, so `Ada thought of Tunde and Ngozi. “Go.”` is unknown.
 
-**A silence in other words,** such as `He never answered.`, `He held his tongue.` or `She waited in vain.`, isn't noticed. The count runs on through it, or it's taken for an action, so a line can go to the wrong person, unlisted. A label on the next speech mends it.
+**A silence in other words,** such as `He never answered.`, `He held his tongue.` or `She waited in vain.`, isn't noticed. The count runs on through it, or it's taken for an action, so a line can go to the wrong person, unlisted. A label on the next speech mends it. A sentence with a silence can still be a tag, which is right for `“Go!” Ada said after a silence.` and wrong for `“Go!” Ada answered with silence.` or `Ada said nothing: “Go!”` Outside a conversation, a silence only stops turn-taking if it has a paragraph to itself.
 
 **A third person who is called.** After `“Tunde, come!”` and a paragraph of narration, the editor's word that only two are talking stands. So `“Coming,” he said.` goes to the only *he* of the two, unlisted.
 
@@ -152,5 +152,6 @@ The proofs hold for every chapter that gets a script. They mostly begin once the
 - That `[[talking: …]]` moves no paragraph or scene break. Dividing a conversation into turns and runs, and that its clues and counts are followed when they fit and give unknown when they clash. Conversations with one speech to a paragraph are compared with a slow model.
 - That no piece begins in the middle of a word, that each is printed under its own voice and line, that its reason is worded rightly, and that every unknown line and doubtful apostrophe is listed.
 - That a tag counts the same without its comma, and that a speech with a possessive is read the same in single marks as in double ones.
+- That a sentence with a silence is nobody's action, and is read as `Ada said nothing.` is.
 - That a label which confirms a speaker changes no other speech.
 - That no input makes it crash. A 4 MB novel takes under a second.

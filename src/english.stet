@@ -113,8 +113,8 @@ pub const things = set_of("""
 // Words that begin a sentence in place of a person.
 pub const impersonal = set_of("it there here that what nothing nobody everything something then")
 
-// A sentence with one of these is about somebody who isn't speaking.
-pub const listening = set_of("nothing silent silence heard hears overheard listened listens")
+// A sentence with one of these is about somebody who isn't speaking, as one with a silence is.
+pub const listening = set_of("nothing heard hears overheard listened listens")
 
 pub const negations = set_of("not no never didn't couldn't wouldn't")
 

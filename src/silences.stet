@@ -15,7 +15,7 @@ pub fn is_in(narration: Str) -> Bool {
 }
 
 // Whether two words, given by their keys, make a silence such as "no reply".
-fn is_phrase(first: Str, second: Str) -> Bool {
+pub fn is_phrase(first: Str, second: Str) -> Bool {
   match first {
     "said" | "says" => second == "nothing"
     "kept" | "keeps" => second == "quiet"

@@ -5,6 +5,7 @@ import ./cast { Cast, Id }
 import ./english
 import ./groups
 import ./letters
+import ./silences
 import ./tokens { Company, Subject, Token }
 
 // `words` are the author's, to show in the script. `named` is whom their sentence names. For an
@@ -126,7 +127,8 @@ fn bystanders(all: [Token], used: Int, leading: Tag, people: Cast) -> Company? {
 }
 
 fn action(narration: Str, sentence: [Token], people: Cast) -> Tag {
-  subject = actions.doer(sentence, people)
+  var subject = actions.doer(sentence, people)
+  if subject is not :other and silences.is_in(text_of(narration, sentence)) { subject = :other }
   Tag {
     subject,
     words: if sentence.is_empty() { "" } else { quote(narration, sentence) },
@@ -252,6 +254,9 @@ fn loose_tag(sentence: [Token]) -> (Subject, Int)? {
   verb = try sentence.first_items(5).find_where(token => token.is_in(english.speech_verbs))
   if verb == 0 or sentence[verb].word.key.ends_with("ing") { return none }
   if sentence[..verb].any(token => token.is_punctuation()) { return none }
+
+  // "Ada did not reply" says no more about a speech than "Ada said nothing" does.
+  if silences.is_phrase(sentence[verb - 1].word.key, sentence[verb].word.key) { return none }
   if sentence.get(skip_adverbs(sentence, verb + 1)) is some(next) {
     is_other_sense = next.is_word("to") and sentence[verb].word.key[..] is "began" | "continued"
     fits = next.is_punctuation() or next.is_name() or next.is_in(english.after_tag)
@@ -344,7 +349,11 @@ fn skip_adverbs(sentence: [Token], start: Int) -> Int {
 
 // Returns the author's words for some tokens, on one line, with the middle of a long run left out.
 fn quote(narration: Str, run: [Token]) -> Text {
-  found = unicode.words(narration[run[0].word.start..run[run.size - 1].word.end])
+  found = unicode.words(text_of(narration, run))
   if found.size <= 6 { return found.join(" ") }
   "{found.first_items(3).join(" ")} … {found.last_items(2).join(" ")}"
+}
+
+fn text_of(narration: Str, run: [Token]) -> Str {
+  narration[run[0].word.start..run[run.size - 1].word.end]
 }
