@@ -275,6 +275,14 @@ test "a silence inside a turn ends nothing" {
   expect voices(["“One.”", turn, "“Three,” said Ada."]) == "Ada Emeka Emeka Ada"
 }
 
+test "a sentence that begins with a silence brings in no stranger" {
+  start = each("Silence", "No reply", "No answer", "No response")
+  silence = "{start}{each("", " followed", " came", " stretched between them")}."
+  expect voices(["“One,” said Ada.", "“Two.” {silence}", "“Three.”"]) == "Ada Emeka unknown"
+  expect voices(["“One,” said Ada. {silence} “Well?”", "“Two.”"]) == "Ada Ada Emeka"
+  expect last(["{start} came from the door, and Bola frowned. “Go, Ada.”"]) == crowded
+}
+
 fn any_narration() -> Text {
   one_of([
     "",
