@@ -35,7 +35,7 @@
 - Whoever is in the narration beside a labeled speech counts as being there, except the subject of a tag that the label overrules. So `The nurse said, [[Ada]] “Go.”` brings in no third person, and `The nurse smiled. [[Ada]] “Go.”` does.
 - `[[` always begins a label, so a chapter can't use it for anything else. Single brackets are ordinary text.
 - A silence goes by its words alone, so a character's name such as Silence is one. Emphasis or a line's end can come between its two words, but punctuation can't. A hyphen makes one word, so *silent-footed* isn't one.
-- `“Go.” Ada did not reply.` has no tag, just as `“Go.” Ada said nothing.` has none. Whoever is silent still counts as being there, and as doing something between two speeches.
+- `“Go.” Ada did not reply.` has no tag, just as `“Go.” Ada said nothing.` has none. Whoever is silent still counts as being there, and as doing something between two speeches. `Silence followed.` and `No reply.` bring in nobody.
 - The script keeps quotation marks and emphasis, turns each run of whitespace into one space, and wraps at 80 columns.
 
 ### In a conversation, which `[[talking: Ada, Emeka]]` begins

@@ -1,6 +1,7 @@
 // Reads prose with the cast's names picked out.
 import ./cast { Cast, Id, Pronoun }
 import ./english
+import ./silences
 import ./words { Word }
 
 // `owners` is empty unless this is a name, and then `word` stretches over all of it.
@@ -269,7 +270,8 @@ pub fn doers(all: [Token], first: Int) -> List<Subject> {
   var found = List<Subject>(), start = 0
   for sentence in all.split_where(token => token.word.kind is :stop) {
     for at in subjects(sentence) {
-      if start + at >= first and (at > 0 or begins_with_person(sentence)) {
+      if start + at >= first
+          and (at > 0 or (begins_with_person(sentence) and not begins_with_silence(sentence))) {
         found.push(sentence[at].subject())
       }
     }
@@ -307,6 +309,14 @@ fn begins_with_person(sentence: [Token]) -> Bool {
   [first, _, ..] = sentence else return false
   if first.is_in(english.determiners) or first.is_in(english.impersonal) { return false }
   is_title(first.word.key) or has_verb_after_name(sentence)
+}
+
+// "Silence followed" and "No reply" look like that too, but are nobody's doing.
+fn begins_with_silence(sentence: [Token]) -> Bool {
+  sentence[0].is_word("silence")
+    or (sentence is [first, second, ..]
+      and not first.is_name()
+      and silences.is_phrase(first.word.key, second.word.key))
 }
 
 pub fn first_sentence(all: [Token]) -> [Token] {
