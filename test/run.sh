@@ -58,6 +58,12 @@ awk 'BEGIN { print "[[talking: Ada, Tunde]]\n"; for (i = 0; i < 200000; i++) pri
 expect_exit 0 timeout 30 "$PROGRAM" "$sample/cast.txt" talk
 [ "$(grep -c '^CHIEF OKAFOR' out)" = 200001 ]
 
+# Each of 200,000 turns is a run by itself, apart from the last two.
+awk 'BEGIN { print "[[talking: Ada, Tunde]]"; for (i = 0; i < 200000; i++) print "\nThere was no answer. “Go.”"; print "\n“Go,” said Ada." }' > silences
+expect_exit 0 timeout 30 "$PROGRAM" "$sample/cast.txt" silences
+[ "$(grep -c '^UNKNOWN' out)" = 199999 ]
+expect_text out 'TUNDE  (line 400001: taking turns, counted from line 400003)'
+
 awk 'BEGIN { for (i = 0; i < 100000; i++) print "[[talking: Ada, Tunde]]\n\n“Go,” she said.\n" }' > talks
 expect_exit 0 timeout 30 "$PROGRAM" "$sample/cast.txt" talks
 [ "$(grep -c '^ADA' out)" = 100000 ]
