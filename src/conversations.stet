@@ -28,6 +28,7 @@ pub fn settle(passages: [Passage], people: Cast) -> List<Verdict?> {
 
   var verdicts = List<Verdict?>()
   while verdicts.size < passages.size {
+    // Each stretch is settled by itself, and leaves the earlier verdicts alone.
     invariant every at in 0..verdicts.size { is_settled(passages, verdicts, at, people) }
 
     start = verdicts.size
@@ -58,17 +59,6 @@ spec fn fits(verdict: Verdict, turn: Turn, passages: [Passage], two: Two, people
     and turns.can_share(turn, verdict.voice, passages, people)
 }
 
-proof fn run_has_no_lull(all: [Turn], passages: [Passage], first: Int, last: Int) {
-  require turns.know_of_silences(all, passages),
-    first <= last,
-    counting.is_one_run(all, first, last)
-  claim evidence.has_no_lull(passages, all[first].opening, all[last].end)
-    and all[first].start <= all[last].start
-  decreases last
-
-  if first < last { run_has_no_lull(all, passages, first, last - 1) }
-}
-
 // No lull lies between a turn and one that it can be counted from.
 proof fn count_crosses_no_lull(all: [Turn], passages: [Passage], index: Int) {
   require turns.know_of_silences(all, passages), 0 <= index < all.size
@@ -83,11 +73,6 @@ proof fn count_crosses_no_lull(all: [Turn], passages: [Passage], index: Int) {
       evidence.has_no_lull(passages, all[min(index, other)].opening, all[max(index, other)].end)
         and evidence.has_no_lull(passages, all[other].opening, all[other].end)
         and all[min(index, other)].start <= all[max(index, other)].start
-    }
-  } by {
-    if counting.is_one_run(all, index, other) {
-      run_has_no_lull(all, passages, min(index, other), max(index, other))
-      run_has_no_lull(all, passages, other, other)
     }
   }
 }

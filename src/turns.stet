@@ -77,7 +77,6 @@ pub fn find(passages: [Passage], start: Int, end: Int, two: Two, people: Cast) -
   var turns = List<Turn>()
   for at in start..end {
     invariant cover(turns, passages, at, two, people) and start_of(turns, at) == start
-    invariant every turn in turns { turn.opening == turn.start and not turn.follows_silence }
 
     match passages[at] {
       :speech(speech) if speakers.stated(speech) is some(verdict) =>
