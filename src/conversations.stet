@@ -49,7 +49,7 @@ spec fn keeps_count(all: [Turn], index: Int, verdicts: [Verdict?], two: Two) -> 
   turn = all.get(index) else return false
   some(some(verdict)) = verdicts.get(turn.source) else return false
   if turn.verdict is some(settled) { return verdict == settled }
-  verdict.voice is not :member(id) or counting.alternates(all, index, id, two)
+  verdict.voice is not :member(_) or counting.is_counted(all, index, verdict, two)
 }
 
 // Whether a verdict on a turn is borne out by its source, and fits its other speeches.
@@ -94,7 +94,8 @@ fn add_stretch(
   claim verdicts.size == end and verdicts[..(old verdicts).size] == old verdicts
   claim every at in (old verdicts).size..end { is_settled(passages, verdicts, at, people) }
 
-  // A settled turn keeps its verdict, and a counted one agrees with those on each side of it.
+  // A settled turn keeps its verdict, and a counted one agrees with those on each side of it in
+  // its run, and rests on no other.
   claim if turns.find(passages, (old verdicts).size, end, two, people) returns all {
     every index in 0..all.size { keeps_count(all, index, verdicts, two) }
   }

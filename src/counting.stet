@@ -27,7 +27,7 @@ spec fn nearest(turns: [Turn], settled: Int, at: Int, two: Two) -> Id? {
 
 // Whether `id` is one of the two, and has the turn at `at` when they alternate from the nearest
 // settled turn on each side of it in its run.
-pub spec fn alternates(turns: [Turn], at: Int, id: Id, two: Two) -> Bool {
+spec fn alternates(turns: [Turn], at: Int, id: Id, two: Two) -> Bool {
   (id == two.first or id == two.second) and every settled in 0..turns.size {
     nearest(turns, settled, at, two) is not some(other)
       or (other == id) == ((at - settled) % 2 == 0)
