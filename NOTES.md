@@ -1,6 +1,7 @@
 # Notes
 
 ## Open questions about the spec
+- **Should a silence stop turn-taking outside a conversation too?** Here it doesn't, if it ends a speech's paragraph. When Ada and Emeka have been taking turns, the line after `“Well?” said Emeka. Ada said nothing.` goes to Ada, unlisted.
 - **Is a silence inside a turn when only the count says whose the turn is?** Here it is. `“Two.” Ada said nothing. “Well?”` is one turn, since both speeches could be Ada's, so the count goes on past it. If it comes to Emeka they're unknown and listed. If it comes to Ada they're both hers, unlisted.
 
 ## Rules that must always hold

@@ -89,7 +89,7 @@ A sentence with a silence, such as `Ada kept quiet.`, is nobody's action, here o
 
 **An action in a conversation.** A name after *and* or a comma is taken for somebody who acts, so `Ada thought of Tunde and Ngozi. “Go.”` is unknown.
 
-**A silence in other words,** such as `He never answered.`, `He held his tongue.` or `She waited in vain.`, isn't noticed. The count runs on through it, or it's taken for an action, so a line can go to the wrong person, unlisted. A label on the next speech mends it. A sentence with a silence can still be a tag, which is right for `“Go!” Ada said after a silence.` and wrong for `“Go!” Ada answered with silence.` or `Ada said nothing: “Go!”` Outside a conversation, a silence only stops turn-taking if it has a paragraph to itself.
+**A silence in other words,** such as `He never answered.`, `He held his tongue.` or `She waited in vain.`, isn't noticed. The count runs on through it, or it's taken for an action, so a line can go to the wrong person, unlisted. A label on the next speech mends it. A sentence with a silence can still be a tag, which is right for `“Go!” Ada said after a silence.` and wrong for `“Go!” Ada answered with silence.` or `Ada said nothing: “Go!”` Outside a conversation, turn-taking still runs on past a silence at the end of a speech's paragraph.
 
 **A third person who is called.** After `“Tunde, come!”` and a paragraph of narration, the editor's word that only two are talking stands. So `“Coming,” he said.` goes to the only *he* of the two, unlisted.
 
@@ -136,8 +136,8 @@ The proofs hold for every chapter that gets a script. They mostly begin once the
 - Unless it has a label or a tag that names somebody, or carries on another speech, it goes to one of those two or is unknown. An action has to be that person's, a pronoun has to be one that can't mean the other, and an address has to be to the other.
 - A speech that its paragraph carries forward or backward has the voice of the speech that it's carried from. If that's a character's, nobody else was found to act between them.
 - No scene break, paragraph of narration or `[[talking: …]]` lies between a speech and one that it's counted or carried from.
-- Given the turns and silences that were found, a counted turn goes to one of the two, and agrees with the nearest settled turn on each side of it in its run. No silence between two turns lies between it and one that it's counted from.
-- However the turns were divided, a silence that was found between a speech and one that it's counted from has speech on both sides of it in its own paragraph.
+- Given the turns, runs and silences that were found, a counted turn goes to one of the two, and agrees with the nearest settled turn on each side of it in its run. No silence between two turns lies between it and one that it's counted from.
+- However the turns were divided, a silence that was found between a speech and one that it's counted from is between two speeches that were found to share a paragraph.
 
 **Checked on every call**
 - That no `[[` is left in a piece to be printed. The proof about labels rests on this, and the run stops with the line's number.
