@@ -1,8 +1,8 @@
 # Notes
 
 ## Open questions about the spec
-- **Should a silence stop turn-taking outside a conversation too?** Here it doesn't, if it ends a speech's paragraph. When Ada and Emeka have been taking turns, the line after `“Well?” said Emeka. Ada said nothing.` goes to Ada, unlisted.
-- **Is a silence inside a turn when only the count says whose the turn is?** Here it is. `“Two.” Ada said nothing. “Well?”` is one turn, since both speeches could be Ada's, so the count goes on past it. If it comes to Emeka they're unknown and listed. If it comes to Ada they're both hers, unlisted.
+- **Should a line that addresses the only person talking be hers?** The ticket gives her "every other turn", but rule 5 outranks it. So after `[[talking: Ada]]`, `“Ada, come here.”` is unknown and listed, and so is a bare `“Ada.”`, though that may be her answering the phone.
+- **Is somebody else's sentence their action if it has a silence in it?** Here it isn't, so that `Emeka said nothing. “Hello?”` stays with the only person talking. But that gives her `Tunde broke the silence. “Amen.”` too, unlisted.
 
 ## Rules that must always hold
 1. Every word of the chapter is in the script once, in order.
@@ -13,12 +13,14 @@
 6. An editor's label is never silently ignored.
 7. A label that only confirms the character whom a speech already had changes no other speech's voice, except that a label partway through a continued speech begins a new one.
 8. A counted line goes to one of the two who are talking, and agrees with the nearest settled turn on each side of it in its run.
-9. No turn is counted across a silence between two turns, forward or backward.
+9. No turn is counted across a silence between two turns, forward or backward, in a conversation or outside one.
+10. Where only one person is talking, anybody else gets a speech only from a label or a tag that names them, on it or carried to it.
 
 ## Other rules
 - A scene break is a line of ornament (`* * *`, `---`, `oOo`), a heading (`# …`, `Chapter Two` with any title, `3`, `IV.`, `Two`, or a line of capitals that doesn't end like a sentence), or a wider gap than the chapter usually leaves between paragraphs. A heading can be in emphasis. A title needs no punctuation before it, unless it reads as more of a sentence, as in `Chapter 2 was long.` or `Book Two Ada had read.` A title by itself, such as `The Market`, needs a `#`.
-- Outside a conversation, a paragraph of narration ends turn-taking until two people have spoken in turn again. So does an unknown speech. Turns are never worked out backward there.
-- Outside a conversation, turn-taking stops while a third person has spoken in the last four turns, or is addressed or named in the narration of the last two or the present one. "Nearby" means the last four turns, and a paragraph of narration counts as one.
+- Outside a conversation, a paragraph of narration or a silence between two turns ends turn-taking until two people have spoken in turn again. So does an unknown speech. Turns are never worked out backward there.
+- Such a silence also ends the guess that whoever was called answers. With turn-taking ended, an action can give the last speaker another turn, as it can after a paragraph of narration.
+- Outside a conversation, turn-taking stops while a third person has spoken in the last four turns, or is addressed or named in the narration of the last two or the present one. "Nearby" means the last four turns, and a paragraph of narration counts as one, but a silence doesn't.
 - A tag for somebody who isn't in the cast list, or with a name that two characters share, gives unknown. No weaker clue is tried.
 - Only listed names count. "Okafor" isn't taken from "Ada Okafor", and "Mrs. Obi", "Mama Obi" and "Moses’ mother" aren't Obi or Moses. Two names of one character can be joined, as in "Chief Obi".
 - A name's capitals and accents have to be in the text: "patience" isn't Patience, and "Ade" isn't Adé. A label can be in any case.
@@ -32,7 +34,7 @@
 - A speech whose opening or closing mark is missing is unknown, even with a tag. A missing closing mark can't be seen if the next paragraph opens a speech, so the two are read as one, which is unknown if they point to two characters. Dialogue that's set with dashes and no quotation marks is narration.
 - An apostrophe that keeps a speech open is listed for checking even if the speech is unknown, or the next paragraph has a label of its own. `‘25,000` and `‘10.30` have more than two digits, so their mark opens a quotation.
 - A song's label can be any voice, and can be on an earlier paragraph of the same speech. A quotation in other marks inside a song is part of it.
-- A label only reaches back to earlier quotations in a conversation. It doesn't override a later quotation's own tag, except in a paragraph that continues its speech.
+- A label only reaches back to earlier quotations under a `[[talking: …]]` that names somebody. It doesn't override a later quotation's own tag, except in a paragraph that continues its speech.
 - Whoever is in the narration beside a labeled speech counts as being there, except the subject of a tag that the label overrules. So `The nurse said, [[Ada]] “Go.”` brings in no third person, and `The nurse smiled. [[Ada]] “Go.”` does.
 - `[[` always begins a label, so a chapter can't use it for anything else. Single brackets are ordinary text.
 - A silence goes by its words alone, so a character's name such as Silence is one. Emphasis or a line's end can come between its two words, but punctuation can't. A hyphen makes one word, so *silent-footed* isn't one.
@@ -49,3 +51,9 @@
 - A name that may not be an address, as in `“Ada.”` or `“my sister, Ada”`, settles nothing, but the line is unknown if it would go to Ada. A third person's name like that makes the next turn unknown, and so does addressing a stranger.
 - A turn is also unknown if the count gives it to one of the two, and only the other does something between its speeches. The count goes on past both kinds of line.
 - A silence only ends the count. A turn straight after one that addresses a third person is still unknown.
+
+### Where one person is talking, which `[[talking: Ada]]` begins
+- It's a conversation as far as its label, a paragraph's speaker and which sentence is the action go. The action is somebody else's if anybody but Ada does anything in it.
+- A sentence with a silence is passed over, whoever is in it, so the action is then the sentence after the speech. Somebody else's silence still parts two speeches of a paragraph, and each is then a turn.
+- Her own action, or a *she* that can mean her, makes her the paragraph's speaker from there on. Until then, a clue against her makes the whole turn unknown, as in `“Go.” It rained. “Now,” he said.`
+- A turn that would be hers is unknown if it addresses her, or may. The speech with her name in it says `the clues point to Ada, whom it addresses`.
