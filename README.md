@@ -78,7 +78,7 @@ These are for the rest of the chapter.
 6. A name that addresses someone. They probably answer, and aren't the speaker.
 7. *She* or *he*, when it fits only one person nearby.
 
-A sentence with a silence, such as `Ada kept quiet.`, is nobody's action, here or in a conversation. Clues that disagree give unknown. These are the conventions of fiction, and an author can break them, so read the script before recording.
+A paragraph of narration or a silence between two turns ends turn-taking, and the guess that whoever was called answers. A sentence with a silence, such as `Ada kept quiet.`, is nobody's action, here or in a conversation. Clues that disagree give unknown. These are the conventions of fiction, and an author can break them, so read the script before recording.
 
 ## Where the text is unclear
 **A missing comma.** A quotation that begins a sentence is read as if it had its comma when a person and a known verb follow at once, in either order: `“Come here” hissed Ada.` The verbs, and the words for people such as *the driver*, are those in [src/english.stet](src/english.stet). With another verb that ends in *ed*, as in `“Come here” bleated Ada.`, it's unknown. With other words, as in `“Come here” was all Ada said.`, it can be taken for a quoted phrase, which is narration and isn't listed. So can a speech with no comma before it that's far from its verb: `Ada said to the tall man “come here.”` A comma or a label mends these. The rule also makes speech of `“Home” she returned to every year.`, which needs `[[narrator]]`.
@@ -89,7 +89,9 @@ A sentence with a silence, such as `Ada kept quiet.`, is nobody's action, here o
 
 **An action in a conversation.** A name after *and* or a comma is taken for somebody who acts, so `Ada thought of Tunde and Ngozi. “Go.”` is unknown.
 
-**A silence in other words,** such as `He never answered.`, `He held his tongue.` or `She waited in vain.`, isn't noticed. The count runs on through it, or it's taken for an action, so a line can go to the wrong person, unlisted. A label on the next speech mends it. A sentence with a silence can still be a tag, which is right for `“Go!” Ada said after a silence.` and wrong for `“Go!” Ada answered with silence.` or `Ada said nothing: “Go!”` Outside a conversation, turn-taking still runs on past a silence at the end of a speech's paragraph.
+**A silence in other words,** such as `He never answered.`, `He held his tongue.` or `She waited in vain.`, isn't noticed. The count runs on through it, or it's taken for an action, so a line can go to the wrong person, unlisted. A label on the next speech mends it. A sentence with a silence can still be a tag, which is right for `“Go!” Ada said after a silence.` and wrong for `“Go!” Ada answered with silence.` or `Ada said nothing: “Go!”`
+
+**A silence between two speeches with no tag.** In a conversation, `“Two.” Ada said nothing. “Well?”` is one turn, since both speeches could be Ada's, so the count goes on past it. If it comes to Emeka they're unknown and listed. If it comes to Ada they're both hers, unlisted. A label on the first speech mends it.
 
 **A third person who is called.** After `“Tunde, come!”` and a paragraph of narration, the editor's word that only two are talking stands. So `“Coming,” he said.` goes to the only *he* of the two, unlisted.
 

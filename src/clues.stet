@@ -18,7 +18,7 @@ pub data Speech {
   follows: Link?,
   company: Company,       // who is in the narration on either side
   two: Two?,              // who is talking, if it's in a conversation
-  follows_silence: Bool,  // in a conversation, whether there's one since the speech before
+  follows_silence: Bool,  // whether there's one since the speech before
 }
 
 // Everyone whom a speech or its narration brings in.
@@ -254,9 +254,7 @@ fn read_speech(pieces: [Piece], at: Int, latest: Int?, two: Two?, people: Cast) 
     },
     company,
     two,
-    follows_silence: two is not none
-      and latest is some(earlier)
-      and has_silence(pieces[earlier..at]),
+    follows_silence: latest is some(earlier) and has_silence(pieces[earlier..at]),
   }
 }
 

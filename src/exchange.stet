@@ -13,11 +13,12 @@ pub data Turn {
   company: Company,
   called: Id? = none,
   is_outsider: Bool = false,
+  follows_silence: Bool = false,
 }
 
 pub type Exchange { pub readonly turns: List<Turn> = [] }
 
-// Two people have just spoken in turn, and `next` spoke first.
+// Two people have just spoken in turn, with no silence between them, and `next` spoke first.
 pub data Pair { next: Id, next_spoke_at: Int, last: Id, last_spoke_at: Int }
 
 pub spec fn Pair.holds(self, company: Company) -> Bool {
@@ -42,7 +43,7 @@ pub fn Exchange.extend(edit self, more: Turn) {
 pub fn Exchange.pair(self) -> Pair? {
   [.., earlier, latest] = @turns[..] else return none
   (next, last) = (try earlier.speaker, try latest.speaker)
-  if next == last { return none }
+  if next == last or latest.follows_silence { return none }
   Pair { next, next_spoke_at: earlier.at, last, last_spoke_at: latest.at }
 }
 

@@ -703,3 +703,60 @@ test "keeping quiet isn't an action, in a conversation or outside one" with scen
     """
   expect_script(chapter, script, unknown: "line 5")
 }
+
+test "a silence ends turn-taking outside a conversation" with scenarios {
+  chapter = """
+    “Did they beat you?” said Ada.
+
+    “No,” said Emeka.
+
+    “Tell me the truth,” said Ada. He said nothing.
+
+    “I am asking you a question.”
+
+    “No.”
+    """
+  script = """
+    ADA  (line 1: speech tag "said Ada")
+        “Did they beat you?”
+    NARRATOR
+        said Ada.
+
+    EMEKA  (line 3: speech tag "said Emeka")
+        “No,”
+    NARRATOR
+        said Emeka.
+
+    ADA  (line 5: speech tag "said Ada")
+        “Tell me the truth,”
+    NARRATOR
+        said Ada. He said nothing.
+
+    UNKNOWN  (line 7: nothing says who speaks)
+        “I am asking you a question.”
+
+    UNKNOWN  (line 9: nothing says who speaks)
+        “No.”
+
+    """
+  expect_script(chapter, script, unknown: "lines 7, 9")
+}
+
+test "whoever is called isn't guessed to speak after a silence" with scenarios {
+  chapter = """
+    “Emeka, open this door,” said Ada. There was no answer.
+
+    “I know you are there.”
+    """
+  script = """
+    ADA  (line 1: speech tag "said Ada")
+        “Emeka, open this door,”
+    NARRATOR
+        said Ada. There was no answer.
+
+    UNKNOWN  (line 3: nothing says who speaks)
+        “I know you are there.”
+
+    """
+  expect_script(chapter, script, unknown: "line 3")
+}

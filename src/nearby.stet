@@ -57,6 +57,10 @@ pub spec fn calls(passage: Passage, id: Id) -> Bool {
   passage is :speech(speech) and speech.addressed.called == id
 }
 
+pub spec fn follows_silence(passages: [Passage], at: Int) -> Bool {
+  passages.get(at) is some(:speech(speech)) and speech.follows_silence
+}
+
 // Whether a member has spoken or been named since `start`, or is named by the next passage.
 pub spec fn is_present(passages: [Passage], before: [Verdict], start: Int, id: Id) -> Bool {
   0 <= start <= before.size < passages.size
@@ -100,8 +104,8 @@ pub spec fn start(passages: [Passage], before: [Verdict]) -> Int {
   turns(passages, before).first() else before.size
 }
 
-// Whether the last two turns were `id`'s and one other's, and nobody else has spoken or just come
-// in.
+// Whether the last two turns were `id`'s and one other's, no silence has followed either, and
+// nobody else has spoken or just come in.
 pub spec fn has_turn(
   passages: [Passage],
   before: [Verdict],
@@ -123,17 +127,20 @@ pub spec fn has_turn(
     and before[earlier].voice == :member(id)
     and before[latest].voice is :member(other)
     and other != id
+    and not follows_silence(passages, latest)
+    and not follows_silence(passages, before.size)
     and are_only_speakers(passages, before, start(passages, before), id, other)
     and are_alone(passages, before, earlier, id, other)
 }
 
-// Whether somebody else called `id` in the last turn, and nobody has come in who could answer
-// instead.
+// Whether somebody else called `id` in the last turn, no silence has followed, and nobody has come
+// in who could answer instead.
 pub spec fn is_awaited(passages: [Passage], before: [Verdict], id: Id, latest: Int) -> Bool {
   opaque
   turns(passages, before).last() == latest
     and (any at in latest..before.size { calls(passages[at], id) })
     and before[latest].voice != :member(id)
+    and not follows_silence(passages, before.size)
     and every other: Id {
       other == id
         or before[latest].voice == :member(other)

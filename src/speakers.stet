@@ -5,7 +5,7 @@ import ./cast { Cast, Id, Pronoun, Voice }
 import ./clues { Flaw, Link, Passage, Speech }
 import ./conversations
 import ./evidence
-import ./exchange { Exchange, Turn }
+import ./exchange { Exchange, Pair, Turn }
 import ./nearby { is_same_scene }
 import ./tokens { Company, Subject }
 
@@ -273,6 +273,7 @@ fn turn_of(speech: Speech, at: Int, verdict: Verdict) -> Turn {
     called: speech.addressed.called,
     is_outsider: verdict.reason is :unclear_tag(_)
       or verdict == Verdict { voice: :unknown, reason: :editor },
+    follows_silence: speech.follows_silence,
   }
 }
 
@@ -336,8 +337,9 @@ fn inferred(speech: Speech, talk: Exchange, people: Cast) -> Verdict {
   if speech.addresses(id) { return unknown(:rules_out(id)) }
 
   // An action by the last speaker may only be their reaction to the other's reply.
-  is_out_of_turn =
-    talk.pair() is some(pair) and id == pair.last and not talk.is_crowded(pair, speech.everyone())
+  is_out_of_turn = pair_before(speech, talk) is some(pair)
+    and id == pair.last
+    and not talk.is_crowded(pair, speech.everyone())
   fits_pronouns = pronouns_of(speech).all(pronoun => people.may_be(id, pronoun))
     and not is_named_beside_pronoun(speech, id)
   if is_out_of_turn or not fits_pronouns { unknown(:clues_disagree) } else { verdict }
@@ -354,14 +356,14 @@ fn best_guess(speech: Speech, talk: Exchange, people: Cast) -> Verdict {
     }
   }
 
-  if talk.pair() is some(pair) and not talk.is_crowded(pair, speech.everyone()) {
+  if pair_before(speech, talk) is some(pair) and not talk.is_crowded(pair, speech.everyone()) {
     return Verdict {
       voice: :member(pair.next),
       reason: :turn_taking(pair.next_spoke_at, pair.last_spoke_at),
     }
   }
 
-  if talk.awaited(speech.everyone()) is some((id, at)) {
+  if not speech.follows_silence and talk.awaited(speech.everyone()) is some((id, at)) {
     return Verdict { voice: :member(id), reason: :answers(at) }
   }
 
@@ -375,7 +377,12 @@ fn best_guess(speech: Speech, talk: Exchange, people: Cast) -> Verdict {
     return Verdict { voice: :member(id), reason: :pronoun(pronoun) }
   }
 
-  unknown(if talk.pair() is none { :no_clue } else { :crowded })
+  unknown(if pair_before(speech, talk) is none { :no_clue } else { :crowded })
+}
+
+// Returns the two who are taking turns when a speech begins. A silence ends that.
+fn pair_before(speech: Speech, talk: Exchange) -> Pair? {
+  if speech.follows_silence { none } else { talk.pair() }
 }
 
 fn pronouns_of(speech: Speech) -> List<Pronoun> {

@@ -24,6 +24,7 @@ spec fn sums_up(turn: Turn, passages: [Passage], before: [Verdict], end: Int) ->
     })
     and turn.company.has_outsider
       == (any at in turn.at..end { nearby.names_outsider(passages[at]) })
+    and turn.follows_silence == nearby.follows_silence(passages, turn.at)
     and turn.is_outsider == (any at in turn.at..end { nearby.is_outsiders(before[at]) })
     and (turn.called is not some(called)
       or any at in turn.at..end { nearby.calls(passages[at], called) })
@@ -108,7 +109,7 @@ proof fn pair_has_turn(talk: Exchange, passages: [Passage], before: [Verdict], h
   require remembers(talk.turns, passages, before), before.size < passages.size
   require is_company_of(here, passages[before.size])
   claim if talk.pair() is some(pair) {
-    talk.is_crowded(pair, here)
+    (talk.is_crowded(pair, here) or nearby.follows_silence(passages, before.size))
       != nearby.has_turn(passages, before, pair.next, pair.next_spoke_at, pair.last_spoke_at)
   }
 
@@ -129,7 +130,10 @@ proof fn pair_has_turn(talk: Exchange, passages: [Passage], before: [Verdict], h
 proof fn awaited_was_called(talk: Exchange, passages: [Passage], before: [Verdict], here: Company) {
   require remembers(talk.turns, passages, before), before.size < passages.size
   require is_company_of(here, passages[before.size])
-  claim if talk.awaited(here) is some((id, at)) { nearby.is_awaited(passages, before, id, at) }
+  claim if talk.awaited(here) is some((id, at))
+      and not nearby.follows_silence(passages, before.size) {
+    nearby.is_awaited(passages, before, id, at)
+  }
 
   if talk.turns.size >= 1 {
     turns_hold_who_is_present(talk.turns, passages, before, talk.turns.size - 1)
