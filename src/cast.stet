@@ -12,7 +12,23 @@ pub data Member { name: Text, pronoun: Pronoun?, is_first_person: Bool = false }
 // Who reads a passage.
 pub type Voice = narrator | member(Id) | unknown
 
-// The two people who an editor says are talking.
+// Who an editor says is talking.
+pub type Talkers = one(Id) | two(Two)
+
+pub fn Talkers.has(self, id: Id) -> Bool {
+  match self {
+    :one(only) => id == only
+    :two(two) => two.has(id)
+  }
+}
+
+pub fn Talkers.ids(self) -> List<Id> {
+  match self {
+    :one(only) => [only]
+    :two(two) => [two.first, two.second]
+  }
+}
+
 pub data Two { first: Id, second: Id } where first != second
 
 pub fn Two.has(self, id: Id) -> Bool { id == @first or id == @second }

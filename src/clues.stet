@@ -1,7 +1,7 @@
 // Reads what the text says about each speech. What to make of it is left to the speakers module.
 import unicode
 import ./addresses { Addressed }
-import ./cast { Cast, Id, Two, Voice }
+import ./cast { Cast, Id, Talkers, Voice }
 import ./letters
 import ./pieces { Piece }
 import ./silences
@@ -17,7 +17,7 @@ pub data Speech {
   flaw: Flaw?,
   follows: Link?,
   company: Company,       // who is in the narration on either side
-  two: Two?,              // who is talking, if it's in a conversation
+  talkers: Talkers?,      // who is talking, if it's in a conversation
   follows_silence: Bool,  // whether there's one since the speech before
 }
 
@@ -40,7 +40,7 @@ pub type Passage =
   | speech(Speech)
   | continuation(Int)   // a later paragraph of the speech at this position
   | interlude(Company)  // a paragraph with no speech in it
-  | talking(Two?)       // the label that begins or ends a conversation
+  | talking(Talkers?)   // the label that begins or ends a conversation
   | scene_break
   | aside  // a speaker's label, or narration beside a speech
 
@@ -49,7 +49,7 @@ pub spec fn is_faithful(pieces: [Piece], at: Int, passage: Passage) -> Bool {
   piece = pieces.get(at) else return false
   match piece.kind {
     :scene_break => passage is :scene_break
-    :talking(two) => passage == :talking(two)
+    :talking(talkers) => passage == :talking(talkers)
     :speech(_) if pieces.get(at - 1)?.kind is some(:label(voice)) =>
       passage is :speech(speech) and speech.label == voice
     :speech(_) =>
@@ -78,18 +78,18 @@ pub spec fn is_well_linked(passages: [Passage], at: Int) -> Bool {
 }
 
 // Who is talking after some passages, which the last [[talking: …]] of their last scene says.
-pub spec fn talking_after(passages: [Passage]) -> Two? {
+pub spec fn talking_after(passages: [Passage]) -> Talkers? {
   decreases passages.size
 
   match try passages.last() {
-    :talking(two) => two
+    :talking(talkers) => talkers
     :scene_break => none
     else => talking_after(passages[..passages.size - 1])
   }
 }
 
 pub spec fn knows_who_is_talking(passages: [Passage], at: Int) -> Bool {
-  passages.get(at) is not some(:speech(speech)) or speech.two == talking_after(passages[..at])
+  passages.get(at) is not some(:speech(speech)) or speech.talkers == talking_after(passages[..at])
 }
 
 // Whether the pieces after `first`, as far as `last`, are only the paragraphs that continue it.
@@ -161,7 +161,7 @@ pub fn gather(pieces: [Piece], people: Cast) -> List<Passage> {
     }
   }
 
-  var passages = List<Passage>(), latest: Int? = none, talking: Two? = none
+  var passages = List<Passage>(), latest: Int? = none, talking: Talkers? = none
   for at, piece in pieces {
     invariant every done in 0..at { is_faithful(pieces, done, passages[done]) }
     invariant every done in 0..at { is_well_linked(passages, done) }
@@ -189,10 +189,10 @@ pub fn gather(pieces: [Piece], people: Cast) -> List<Passage> {
         latest = none
         talking = none
       }
-      :talking(two) => {
-        passages.push(:talking(two))
+      :talking(talkers) => {
+        passages.push(:talking(talkers))
         latest = none
-        talking = two
+        talking = talkers
       }
       :narration if neighbor(pieces, at, -1) is none and neighbor(pieces, at, 1) is none => {
         passages.push(:interlude(tags_in(pieces, at, people).company))
@@ -205,10 +205,10 @@ pub fn gather(pieces: [Piece], people: Cast) -> List<Passage> {
   passages
 }
 
-fn read_speech(pieces: [Piece], at: Int, latest: Int?, two: Two?, people: Cast) -> Speech {
+fn read_speech(pieces: [Piece], at: Int, latest: Int?, talkers: Talkers?, people: Cast) -> Speech {
   claim is_faithful(pieces, at, :speech(result)) or pieces.get(at)?.kind is not some(:speech(_))
   claim if result.follows is some(link) { latest == link.at }
-  claim result.two == two
+  claim result.talkers == talkers
   claim if awaits_tag(pieces, at) and tokens.split(pieces[at + 1].text, people) returns after {
     every id: Id {
       if tags.is_plain_tag(after, id) { is_tagged_for(result, id) }
@@ -240,7 +240,7 @@ fn read_speech(pieces: [Piece], at: Int, latest: Int?, two: Two?, people: Cast) 
   Speech {
     label,
     tag,
-    action: action_beside(before?.last_action, after?.first_action, two is not none),
+    action: action_beside(before?.last_action, after?.first_action, talkers is not none),
     addressed: addresses.find(
       parts.map(part => punctuated(pieces[part])),
       quotation.family,
@@ -253,7 +253,7 @@ fn read_speech(pieces: [Piece], at: Int, latest: Int?, two: Two?, people: Cast) 
       none
     },
     company,
-    two,
+    talkers,
     follows_silence: latest is some(earlier) and has_silence(pieces[earlier..at]),
   }
 }

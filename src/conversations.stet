@@ -1,10 +1,12 @@
-// A conversation runs from [[talking: Ada, Emeka]] to a scene break or the next such label.
-import ./cast { Cast, Two }
+// A conversation runs from [[talking: Ada, Emeka]] to a scene break or the next such label. So
+// does one with a single talker, from [[talking: Ada]].
+import ./cast { Cast, Talkers }
 import ./clues { Passage }
 import ./counting
 import ./evidence
 import ./input { Mistake }
 import ./pieces { Piece }
+import ./pointers
 import ./speakers { Verdict }
 import ./turns { Turn }
 
@@ -12,9 +14,9 @@ import ./turns { Turn }
 pub spec fn is_settled(passages: [Passage], verdicts: [Verdict?], at: Int, people: Cast) -> Bool {
   if not (0 <= at < verdicts.size <= passages.size) { return false }
   :speech(speech) = passages[at] else return verdicts[at] is none
-  two = speech.two else return verdicts[at] is none
+  talkers = speech.talkers else return verdicts[at] is none
   verdict = verdicts[at] else return false
-  evidence.bears_out(passages, at, verdict, two, people)
+  evidence.bears_out(passages, at, verdict, talkers, people)
     and (verdict.reason is not :same_paragraph(other)
       or (0 <= other < verdicts.size and verdicts[other]?.voice == verdict.voice))
 }
@@ -32,9 +34,9 @@ pub fn settle(passages: [Passage], people: Cast) -> List<Verdict?> {
     invariant every at in 0..verdicts.size { is_settled(passages, verdicts, at, people) }
 
     start = verdicts.size
-    if passages[start] is :speech(speech) and speech.two is some(two) {
+    if passages[start] is :speech(speech) and speech.talkers is some(talkers) {
       size = passages[start..].find_where(passage => interrupts(passage)) else passages.size - start
-      add_stretch(edit verdicts, passages, start + size, two, people)
+      add_stretch(edit verdicts, passages, start + size, talkers, people)
     } else {
       verdicts.push(none)
     }
@@ -45,16 +47,23 @@ pub fn settle(passages: [Passage], people: Cast) -> List<Verdict?> {
 
 fn interrupts(passage: Passage) -> Bool { passage is :interlude(_) | :talking(_) | :scene_break }
 
-spec fn keeps_count(all: [Turn], index: Int, verdicts: [Verdict?], two: Two) -> Bool {
+spec fn keeps_count(all: [Turn], index: Int, verdicts: [Verdict?], talkers: Talkers) -> Bool {
   turn = all.get(index) else return false
   some(some(verdict)) = verdicts.get(turn.source) else return false
   if turn.verdict is some(settled) { return verdict == settled }
+  :two(two) = talkers else return true
   verdict.voice is not :member(_) or counting.is_counted(all, index, verdict, two)
 }
 
 // Whether a verdict on a turn is borne out by its source, and fits its other speeches.
-spec fn fits(verdict: Verdict, turn: Turn, passages: [Passage], two: Two, people: Cast) -> Bool {
-  evidence.bears_out(passages, turn.source, verdict, two, people)
+spec fn fits(
+  verdict: Verdict,
+  turn: Turn,
+  passages: [Passage],
+  talkers: Talkers,
+  people: Cast,
+) -> Bool {
+  evidence.bears_out(passages, turn.source, verdict, talkers, people)
     and verdict.reason is not :same_paragraph(_)
     and turns.can_share(turn, verdict.voice, passages, people)
 }
@@ -82,13 +91,13 @@ fn add_stretch(
   edit verdicts: List<Verdict?>,
   passages: [Passage],
   end: Int,
-  two: Two,
+  talkers: Talkers,
   people: Cast,
 ) {
   proved require verdicts.size < end and evidence.is_unbroken(passages, verdicts.size, end)
   proved require every at in verdicts.size..end {
     clues.is_well_linked(passages, at)
-      and (passages[at] is not :speech(speech) or speech.two == two)
+      and (passages[at] is not :speech(speech) or speech.talkers == talkers)
   }
 
   claim verdicts.size == end and verdicts[..(old verdicts).size] == old verdicts
@@ -96,19 +105,23 @@ fn add_stretch(
 
   // A settled turn keeps its verdict, and a counted one agrees with those on each side of it in
   // its run, and rests on no other.
-  claim if turns.find(passages, (old verdicts).size, end, two, people) returns all {
-    every index in 0..all.size { keeps_count(all, index, verdicts, two) }
+  claim if turns.find(passages, (old verdicts).size, end, talkers, people) returns all {
+    every index in 0..all.size { keeps_count(all, index, verdicts, talkers) }
   }
 
-  found = turns.find(passages, verdicts.size, end, two, people)
-  counted = counting.verdicts(found, two)
+  found = turns.find(passages, verdicts.size, end, talkers, people)
+  guesses = match talkers {
+    :one(id) => List.filled(found.size, pointers.only_talker(id))
+    :two(two) => counting.verdicts(found, two)
+  }
+
   for index, turn in found {
     invariant verdicts.size == (if index == 0 { (old verdicts).size } else { found[index - 1].end })
-    invariant every done in 0..index { keeps_count(found, done, verdicts, two) }
+    invariant every done in 0..index { keeps_count(found, done, verdicts, talkers) }
 
     proof count_crosses_no_lull(found, passages, index)
-    verdict = turn.verdict else unless_ruled_out(counted[index], turn, passages, two, people)
-    add_turn(edit verdicts, passages, turn, verdict, two, people)
+    verdict = turn.verdict else unless_ruled_out(guesses[index], turn, passages, talkers, people)
+    add_turn(edit verdicts, passages, turn, verdict, talkers, people)
   }
 }
 
@@ -117,13 +130,13 @@ fn add_turn(
   passages: [Passage],
   turn: Turn,
   verdict: Verdict,
-  two: Two,
+  talkers: Talkers,
   people: Cast,
 ) {
-  proved require verdicts.size == turn.start and fits(verdict, turn, passages, two, people)
+  proved require verdicts.size == turn.start and fits(verdict, turn, passages, talkers, people)
   proved require every at in turn.start..turn.end {
     clues.is_well_linked(passages, at)
-      and (passages[at] is not :speech(speech) or speech.two == two)
+      and (passages[at] is not :speech(speech) or speech.talkers == talkers)
   }
 
   claim verdicts.size == turn.end and verdicts[..turn.start] == old verdicts
@@ -135,14 +148,14 @@ fn add_turn(
 
 // A name that may not be an address settles nothing, but no count gives the line to its owner.
 fn unless_ruled_out(
-  counted: Verdict,
+  guess: Verdict,
   turn: Turn,
   passages: [Passage],
-  two: Two,
+  talkers: Talkers,
   people: Cast,
 ) -> Verdict {
-  :member(id) = counted.voice else return counted
-  if turn.may_be(counted.voice, passages, two, people) { return counted }
+  :member(id) = guess.voice else return guess
+  if turn.may_be(guess.voice, passages, talkers, people) { return guess }
   is_addressed = turns.speech_at(passages, turn.start).addresses(id)
   speakers.unknown(if is_addressed { :rules_out(id) } else { :clues_disagree })
 }
@@ -173,7 +186,7 @@ pub fn refuse_idle_labels(pieces: [Piece], passages: [Passage]) {
         line,
         message: "[[talking: anyone]] has no conversation to end",
       }
-      :talking(two) => is_talking = two is not none
+      :talking(talkers) => is_talking = talkers is not none
       :scene_break => is_talking = false
       :speech(_) | :continuation(_) | :interlude(_) | :aside => {}
     }

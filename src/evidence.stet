@@ -1,6 +1,6 @@
 // Says what has to bear out a verdict in a conversation. It's for claims, and shares nothing with
 // the modules that it checks.
-import ./cast { Cast, Id, Pronoun, Two, Voice }
+import ./cast { Cast, Id, Pronoun, Talkers, Voice }
 import ./clues { Passage, Speech }
 import ./speakers { Verdict, could_mean, explains_unknown }
 import ./tags { Tag }
@@ -26,12 +26,12 @@ spec fn is_in_reach(passages: [Passage], at: Int, other: Int) -> Bool {
     and has_no_lull(passages, min(at, other), max(at, other) + 1)
 }
 
-// Whether the verdict on the speech at `at` keeps the rules, when `two` are talking.
+// Whether the verdict on the speech at `at` keeps the rules, given who is talking.
 pub spec fn bears_out(
   passages: [Passage],
   at: Int,
   verdict: Verdict,
-  two: Two,
+  talkers: Talkers,
   people: Cast,
 ) -> Bool {
   opaque
@@ -42,16 +42,16 @@ pub spec fn bears_out(
       and is_one_turn(passages, min(at, other), max(at, other) + 1, verdict.voice, people)
       and may_have(speech, verdict.voice, people)
     :counted_from(other) =>
-      is_in_reach(passages, at, other) and may_be_guessed(speech, verdict.voice, two, people)
+      is_in_reach(passages, at, other) and may_be_guessed(speech, verdict.voice, talkers, people)
     :counted_between(before, after) => is_in_reach(passages, at, before)
       and is_in_reach(passages, at, after)
-      and may_be_guessed(speech, verdict.voice, two, people)
-    else => stands_alone(speech, verdict, two, people)
+      and may_be_guessed(speech, verdict.voice, talkers, people)
+    else => stands_alone(speech, verdict, talkers, people)
   }
 }
 
 // The same, for a verdict that rests on no other speech.
-pub spec fn stands_alone(speech: Speech, verdict: Verdict, two: Two, people: Cast) -> Bool {
+pub spec fn stands_alone(speech: Speech, verdict: Verdict, talkers: Talkers, people: Cast) -> Bool {
   opaque
   if speech.label is some(voice) { return verdict.voice == voice and verdict.reason is :editor }
   if not speakers.follows_tag(:speech(speech), verdict) { return false }
@@ -61,8 +61,10 @@ pub spec fn stands_alone(speech: Speech, verdict: Verdict, two: Two, people: Cas
       and verdict.reason is not :same_paragraph(_)
 
   if verdict.reason is :tag(_) { return speech.tag?.subject == :member(id) }
+  if not may_be_guessed(speech, verdict.voice, talkers, people) { return false }
+  :two(two) = talkers else return verdict.reason is :only_talker
   other = if id == two.first { two.second } else { two.first }
-  may_be_guessed(speech, verdict.voice, two, people) and match verdict.reason {
+  match verdict.reason {
     :action(_) => speech.action?.subject == :member(id)
     :pronoun_of_two(pronoun) => rules_out(speech.tag, pronoun, other, people)
       or rules_out(speech.action, pronoun, other, people)
@@ -76,10 +78,17 @@ pub spec fn is_unstated(speech: Speech) -> Bool {
   speech.label is none and speech.flaw is none and speech.tag?.subject is none | some(:pronoun(_))
 }
 
-// Whether a voice is one of the two, whom nothing in a speech or beside it rules out.
-pub spec fn may_be_guessed(speech: Speech, voice: Voice, two: Two, people: Cast) -> Bool {
+pub spec fn is_talking(id: Id, talkers: Talkers) -> Bool {
+  match talkers {
+    :one(only) => id == only
+    :two(two) => id == two.first or id == two.second
+  }
+}
+
+// Whether a voice is a talker's, whom nothing in a speech or beside it rules out.
+pub spec fn may_be_guessed(speech: Speech, voice: Voice, talkers: Talkers, people: Cast) -> Bool {
   :member(id) = voice else return false
-  (id == two.first or id == two.second)
+  is_talking(id, talkers)
     and is_unstated(speech)
     and may_have(speech, voice, people)
     and could_mean(speech.action?.subject, id, people)

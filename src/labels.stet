@@ -1,7 +1,7 @@
 // An editor's corrections, which are written before a quotation: [[Ada]] “Come in.”
 // The label that says who is talking has a line to itself: [[talking: Ada, Emeka]]
 import unicode
-import ./cast { Cast, Id, Two, Voice }
+import ./cast { Cast, Id, Talkers, Two, Voice }
 import ./input { Mistake }
 import ./letters
 
@@ -64,7 +64,7 @@ fn begins_talking(text: Str) -> Bool {
 pub fn is_talking_line(line: Str) -> Bool { begins_talking(line) and line.cut_text("]]").1 == "" }
 
 // Reads such a line, with the whitespace after it. Returns none for [[talking: anyone]].
-pub fn parse_talking(text: Str, cast: Cast, line: Int) -> Two? {
+pub fn parse_talking(text: Str, cast: Cast, line: Int) -> Talkers? {
   claim if succeeds { is_label(text) }
 
   (label, some(after)) = text.cut_text("]]") else panic("the line was found to be a label")
@@ -74,14 +74,15 @@ pub fn parse_talking(text: Str, cast: Cast, line: Int) -> Two? {
 
   names = (label.cut(':').1 else "").split(',').map(name => unicode.trim(name))
   if names is [word] and word.lower_ascii() == "anyone" { return none }
+  if names is [only] and not only.is_empty() { return :one(member_called(only, cast, line)) }
   if names is [one, other] and not one.is_empty() and not other.is_empty() {
     (first, second) = (member_called(one, cast, line), member_called(other, cast, line))
-    if first != second { return Two { first, second } }
+    if first != second { return :two(Two { first, second }) }
   }
 
   fail Mistake {
     line,
-    message: "{label}]] has to name two different characters, with a comma between them",
+    message: "{label}]] has to name one character, or two different ones with a comma between them",
   }
 }
 

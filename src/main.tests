@@ -127,7 +127,7 @@ test "lists just the unlabeled speeches that would have closed at an apostrophe"
   })
 }
 
-const three = "Ada (she)\nEmeka (he): Chief\nTunde (he)\n"
+const three = "Ada (she): Dr. Okafor\nEmeka (he): Chief\nTunde (he)\n"
 
 fn expect_script(chapter: Str, script: Str, unknown: Str = "", people: Str = three) {
   stderr = if unknown.is_empty() { "" } else { "who-says: the speaker is unknown on {unknown}\n" }
@@ -759,4 +759,219 @@ test "whoever is called isn't guessed to speak after a silence" with scenarios {
 
     """
   expect_script(chapter, script, unknown: "line 3")
+}
+
+test "nothing interrupts the only one talking" with scenarios {
+  chapter = """
+    [[talking: Ada]]
+
+    “Hello? Yes, speaking.”
+
+    The line crackled.
+
+    “Emeka, slow down. Which hospital?”
+
+    “Will they take a transfer?” There was no answer.
+
+    “Hello? Hello?”
+    """
+  script = """
+    ADA  (line 3: the only one talking)
+        “Hello? Yes, speaking.”
+
+    NARRATOR
+        The line crackled.
+
+    ADA  (line 7: the only one talking)
+        “Emeka, slow down. Which hospital?”
+
+    ADA  (line 9: the only one talking)
+        “Will they take a transfer?”
+    NARRATOR
+        There was no answer.
+
+    ADA  (line 11: the only one talking)
+        “Hello? Hello?”
+
+    """
+  expect_script(chapter, script)
+}
+
+test "labels and tags still give lines to others while one person is talking" with scenarios {
+  chapter = """
+    [[talking: Dr. Okafor]]
+
+    “I am coming now.”
+
+    “Make I bring the motor?” said Tunde. “E get fuel.”
+
+    “Yes. Now.”
+
+    [[Emeka]] “Hurry.”
+
+    “Ward six,” said the nurse.
+
+    “Thank you.”
+    """
+  script = """
+    ADA  (line 3: the only one talking)
+        “I am coming now.”
+
+    TUNDE  (line 5: speech tag "said Tunde")
+        “Make I bring the motor?”
+    NARRATOR
+        said Tunde.
+    TUNDE  (line 5: same paragraph as the speech on line 5)
+        “E get fuel.”
+
+    ADA  (line 7: the only one talking)
+        “Yes. Now.”
+
+    EMEKA  (line 9: editor's label)
+        “Hurry.”
+
+    UNKNOWN  (line 11: "said the nurse" doesn't name one member of the cast)
+        “Ward six,”
+    NARRATOR
+        said the nurse.
+
+    ADA  (line 13: the only one talking)
+        “Thank you.”
+
+    """
+  expect_script(chapter, script, unknown: "line 11")
+}
+
+test "somebody else's action or pronoun takes a turn from the only one talking" with scenarios {
+  chapter = """
+    [[talking: Ada]]
+
+    Ada stood up. “Let us pray.”
+
+    Tunde bowed his head. “Amen.”
+
+    “Keep this house,” she said. “Keep the road.”
+
+    “Amen,” he said.
+
+    “And keep us.”
+    """
+  script = """
+    NARRATOR
+        Ada stood up.
+    ADA  (line 3: the only one talking)
+        “Let us pray.”
+
+    NARRATOR
+        Tunde bowed his head.
+    UNKNOWN  (line 5: the clues disagree)
+        “Amen.”
+
+    ADA  (line 7: the only one talking)
+        “Keep this house,”
+    NARRATOR
+        she said.
+    ADA  (line 7: same paragraph as the speech on line 7)
+        “Keep the road.”
+
+    UNKNOWN  (line 9: the clues disagree)
+        “Amen,”
+    NARRATOR
+        he said.
+
+    ADA  (line 11: the only one talking)
+        “And keep us.”
+
+    """
+  expect_script(chapter, script, unknown: "lines 5, 9")
+}
+
+test "the only one talking keeps a continued speech, and stops at a scene break" with scenarios {
+  chapter = """
+    [[talking: Emeka]]
+
+    “Long ago the tortoise had a smooth shell.
+
+    “Then he went to a feast in the sky.”
+
+    * * *
+
+    “Is that the end?”
+    """
+  script = """
+    EMEKA  (line 3: the only one talking)
+        “Long ago the tortoise had a smooth shell.
+
+    EMEKA  (line 5: continues the speech on line 3)
+        “Then he went to a feast in the sky.”
+
+    SCENE BREAK
+        * * *
+
+    UNKNOWN  (line 9: nothing says who speaks)
+        “Is that the end?”
+
+    """
+  expect_script(chapter, script, unknown: "line 9")
+}
+
+test "a label with one name and a label with two end each other" with scenarios {
+  chapter = """
+    [[talking: Ada, Emeka]]
+
+    “Call him,” said Ada.
+
+    “I will.”
+
+    [[talking: Emeka]]
+
+    “Good evening.”
+
+    “Yes, I can hold.”
+
+    [[talking: Ada, Emeka]]
+
+    “Well?”
+
+    “He is out,” he said.
+
+    [[talking: Tunde]]
+
+    “Food don ready.”
+
+    [[talking: anyone]]
+
+    “Later.”
+    """
+  script = """
+    ADA  (line 3: speech tag "said Ada")
+        “Call him,”
+    NARRATOR
+        said Ada.
+
+    EMEKA  (line 5: taking turns, counted from line 3)
+        “I will.”
+
+    EMEKA  (line 9: the only one talking)
+        “Good evening.”
+
+    EMEKA  (line 11: the only one talking)
+        “Yes, I can hold.”
+
+    ADA  (line 15: taking turns, counted from line 17)
+        “Well?”
+
+    EMEKA  (line 17: the only "he" of the two)
+        “He is out,”
+    NARRATOR
+        he said.
+
+    TUNDE  (line 21: the only one talking)
+        “Food don ready.”
+
+    UNKNOWN  (line 25: nothing says who speaks)
+        “Later.”
+
+    """
+  expect_script(chapter, script, unknown: "line 25")
 }

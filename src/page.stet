@@ -103,6 +103,7 @@ pub fn explain(reason: Reason, cues: [Cue], cast: Cast) -> Text {
     :counted_between(before, after) =>
       "taking turns, between lines {cues[before].piece.line} and {cues[after].piece.line}"
     :counted_from(at) => "taking turns, counted from line {cues[at].piece.line}"
+    :only_talker => "the only one talking"
     :miscounted(before, after) =>
       "the turns don't add up between lines {cues[before].piece.line} and {cues[after].piece.line}"
     :rules_out(id) => "the clues point to {cast.members[id].name}, whom it addresses"

@@ -1,6 +1,6 @@
 // Separates narration from speech.
 import unicode
-import ./cast { Cast, Two, Voice }
+import ./cast { Cast, Talkers, Voice }
 import ./english
 import ./input { Mistake }
 import ./labels
@@ -29,8 +29,8 @@ pub data Quotation {
 pub type Kind =
   | narration
   | speech(Quotation)
-  | label(Voice)   // It comes straight before the speech that it's about.
-  | talking(Two?)  // a label that says who is talking, which is none for anyone
+  | label(Voice)       // It comes straight before the speech that it's about.
+  | talking(Talkers?)  // a label that says who is talking, which is none for anyone
   | scene_break
 
 // `paragraph` is the same for the pieces of one paragraph. Narration can be blank.
@@ -118,12 +118,9 @@ pub fn split(blocks: [Block], cast: Cast) -> List<Piece> {
 
 fn talking_span(block: Block, cast: Cast) -> Span {
   start = letters.leading_space(block.text)
-  two = labels.parse_talking(
-    block.text[start..],
-    cast,
-    block.line + block.text[..start].count("\n"),
-  )
-  Span { kind: :talking(two), start, end: block.text.size }
+  talkers =
+    labels.parse_talking(block.text[start..], cast, block.line + block.text[..start].count("\n"))
+  Span { kind: :talking(talkers), start, end: block.text.size }
 }
 
 // Whether a paragraph carries on the speech above it.

@@ -1,5 +1,5 @@
-// Says which of the two people in a conversation a speech's own clues point to.
-import ./cast { Cast, Id, Two }
+// Says which of the people who are talking a speech's own clues point to.
+import ./cast { Cast, Id, Talkers, Two }
 import ./clues { Speech }
 import ./evidence
 import ./speakers { Verdict, unknown }
@@ -7,10 +7,28 @@ import ./tags { Tag }
 import ./tokens { Subject }
 
 // Returns none if the clues leave it open.
-pub fn weigh(speech: Speech, two: Two, people: Cast) -> Verdict? {
+pub fn weigh(speech: Speech, talkers: Talkers, people: Cast) -> Verdict? {
   proved require evidence.is_unstated(speech)
-  claim if result is some(verdict) { evidence.stands_alone(speech, verdict, two, people) }
+  claim if result is some(verdict) { evidence.stands_alone(speech, verdict, talkers, people) }
 
+  match talkers {
+    :one(id) => weigh_for_one(speech, id, people)
+    :two(two) => weigh_for_two(speech, two, people)
+  }
+}
+
+pub fn only_talker(id: Id) -> Verdict { Verdict { voice: :member(id), reason: :only_talker } }
+
+fn weigh_for_one(speech: Speech, id: Id, people: Cast) -> Verdict? {
+  if not narration_allows(speech, id, :one(id), people) { return unknown(:clues_disagree) }
+  if speech.addresses(id) { return unknown(:rules_out(id)) }
+
+  // With no clue of its own, it waits to see whose the rest of its turn is.
+  has_clue = speech.tag is not none or speech.action?.subject is some(:member(_) | :pronoun(_))
+  if has_clue { only_talker(id) } else { none }
+}
+
+fn weigh_for_two(speech: Speech, two: Two, people: Cast) -> Verdict? {
   if has_third_person(speech, two, people) { return unknown(:crowded) }
 
   verdict = by_action(speech)
@@ -20,31 +38,35 @@ pub fn weigh(speech: Speech, two: Two, people: Cast) -> Verdict? {
     else return none
 
   // A clue that points to one of the two rules the other out.
-  if verdict.voice is :member(id) and allows(speech, id, two, people) {
+  if verdict.voice is :member(id) and allows(speech, id, :two(two), people) {
     verdict
   } else {
     unknown(:clues_disagree)
   }
 }
 
-// Whether nothing in a speech or beside it rules a member out, who needn't be one of the two.
-pub fn allows(speech: Speech, id: Id, two: Two, people: Cast) -> Bool {
+// Whether nothing in a speech or beside it rules a member out, who needn't be one of the talkers.
+pub fn allows(speech: Speech, id: Id, talkers: Talkers, people: Cast) -> Bool {
   claim if result { evidence.may_have(speech, :member(id), people) }
-  claim if result and two.has(id) and evidence.is_unstated(speech) {
-    evidence.may_be_guessed(speech, :member(id), two, people)
+  claim if result and talkers.has(id) and evidence.is_unstated(speech) {
+    evidence.may_be_guessed(speech, :member(id), talkers, people)
   }
 
-  if speech.addresses(id) or not fits(speech.tag, id, people) { return false }
+  not speech.addresses(id) and narration_allows(speech, id, talkers, people)
+}
+
+fn narration_allows(speech: Speech, id: Id, talkers: Talkers, people: Cast) -> Bool {
+  if not fits(speech.tag, id, people) { return false }
   action = speech.action else return true
   if action.subject is not :other { return fits(action, id, people) }
-  action.doers.all(doer => doer == :member(id) or may_be_either(doer, two, people))
+  action.doers.all(doer => doer == :member(id) or may_be_talker(doer, talkers, people))
 }
 
 fn has_third_person(speech: Speech, two: Two, people: Cast) -> Bool {
   [speech.tag, speech.action].any(
     clue => clue is some(found)
       and (if found.subject is :other {
-        found.doers.any(doer => not may_be_either(doer, two, people))
+        found.doers.any(doer => not may_be_talker(doer, :two(two), people))
       } else {
         not fits(found, two.first, people) and not fits(found, two.second, people)
       })
@@ -80,6 +102,6 @@ fn fits(clue: Tag?, id: Id, people: Cast) -> Bool {
     and not (found.subject is :pronoun(_) and found.named.has(id))
 }
 
-fn may_be_either(doer: Subject, two: Two, people: Cast) -> Bool {
-  speakers.may_be(doer, two.first, people) or speakers.may_be(doer, two.second, people)
+fn may_be_talker(doer: Subject, talkers: Talkers, people: Cast) -> Bool {
+  talkers.ids().any(id => speakers.may_be(doer, id, people))
 }

@@ -25,6 +25,7 @@ pub type Reason =
   | speaks_to_other(Id)
   | counted_between(Int, Int)
   | counted_from(Int)
+  | only_talker
   | miscounted(Int, Int)
   | rules_out(Id)
   | crowded
@@ -48,8 +49,8 @@ pub spec fn is_sound(
       // The editor's label always wins.
       if speech.label is some(voice) { return verdict.voice == voice and verdict.reason is :editor }
 
-      if speech.two is some(two) {
-        return evidence.bears_out(passages, before.size, verdict, two, people)
+      if speech.talkers is some(talkers) {
+        return evidence.bears_out(passages, before.size, verdict, talkers, people)
       }
 
       :member(id) =
@@ -145,7 +146,7 @@ pub spec fn follows_clues(passages: [Passage], before: [Verdict], verdict: Verdi
       or speech.tag is not none
       or speech.flaw is not none
       or speech.follows is not none
-      or speech.two is not none {
+      or speech.talkers is not none {
     return true
   }
 
@@ -172,7 +173,7 @@ spec fn is_clearly_speaker(passages: [Passage], before: [Verdict], speech: Speec
 pub spec fn shares_voice(passages: [Passage], verdicts: [Verdict], at: Int) -> Bool {
   some(:speech(speech)) = passages.get(at) else return true
   some(:same_paragraph(other)) = verdicts.get(at)?.reason else return true
-  speech.two is none or verdicts.get(other)?.voice == verdicts[at].voice
+  speech.talkers is none or verdicts.get(other)?.voice == verdicts[at].voice
 }
 
 // Returns a verdict for each passage.
@@ -208,7 +209,7 @@ pub fn assign(passages: [Passage], people: Cast) -> List<Verdict> {
 // Returns the verdict on the passage that comes after `before`.
 fn decide(passages: [Passage], before: [Verdict], talk: Exchange, people: Cast) -> Verdict {
   proved require before.size < passages.size and clues.is_well_linked(passages, before.size)
-  proved require passages[before.size] is not :speech(speech) or speech.two is none
+  proved require passages[before.size] is not :speech(speech) or speech.talkers is none
   proved require remembers(talk.turns, passages, before)
   claim is_sound(passages, before, result, people)
   claim follows_tag(passages[before.size], result)

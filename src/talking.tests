@@ -8,7 +8,7 @@ import ./page
 import ./script
 
 const people = cast.parse("Ada (she): Dr. Okafor\nEmeka (he): Chief\nTunde (he): Chief")
-const label = "[[talking: Ada, Emeka]]"
+const labels: List<Text> = ["[[talking: Ada, Emeka]]", "[[talking: Ada]]"]
 
 fn printed(chapter: Str, style: layout.Style? = none) -> Text {
   page.text(script.make(chapter, people, style), people)
@@ -20,16 +20,27 @@ fn outline(chapter: Str) -> List<Text> {
 }
 
 test "the label takes any names in any case, and isn't printed" {
-  line = each(label, "  [[ Talking : dr okafor,EMEKA ]]\u{a0}", "[[TALKING:Tunde , Ada]]")
+  label = each(labels)
+  line = each(
+    label,
+    "  [[ Talking : dr okafor,EMEKA ]]\u{a0}",
+    "[[TALKING:Tunde , Ada]]",
+    "[[Talking:dr okafor ]]",
+  )
   expect outline("{each("", "\n\n")}{line}\n\n“Go,” said Ada.\n\n[[talking: Anyone]]")
     == outline("“Go,” said Ada.")
 }
 
-test "a label that doesn't name two different characters is refused" {
+test "a label that doesn't name one character or two different ones is refused" {
   names = each(
     "",
-    "Ada",
+    " ",
+    "Bola",
+    "Chief",
+    "narrator",
+    "unknown",
     "Ada,",
+    ", Ada",
     "Ada, Ada",
     "Ada, Dr. Okafor",
     "Ada and Emeka",
@@ -45,6 +56,7 @@ test "a label that doesn't name two different characters is refused" {
 }
 
 test "a label that shares its line is refused" {
+  label = each(labels)
   line = each(
     "{label} “Go.”",
     "“Go.” {label}",
@@ -65,18 +77,21 @@ test "a label that shares its line is refused" {
 }
 
 test "a label inside a paragraph is refused" {
+  label = each(labels)
   chapter =
     each("It was late\nand the\n{label}\nrain fell.", "“It is late\nand the\n{label}\nrain falls.”")
   expect printed("{chapter}\n\n“Go.”") fails Mistake { line: 3, .. }
 }
 
 test "the style decides whether a label between two lines is inside a paragraph" {
+  label = each(labels)
   chapter = "“Go,” said Ada.\n{label}\n“No,” said Emeka.\n\nIt rained."
   expect printed(chapter, :wrapped) fails Mistake { line: 2, .. }
   expect printed(chapter, :lines).contains("EMEKA  (line 3:")
 }
 
 test "a label inside a continued speech or a song is refused" {
+  label = each(labels)
   (start, end) = each(
     ("It rained.\n\nAda said, “One.", "“Two.”"),
     ("“One.\n\n“Two.", "  Three.”"),
@@ -88,6 +103,7 @@ test "a label inside a continued speech or a song is refused" {
 }
 
 test "a label can follow an open speech that nothing continues, or a colon" {
+  label = each(labels)
   (start, end) = each(
     ("Ada said, “One.", "[[Emeka]] “Two.”"),
     ("[[Ada]] “One.", "It rained.\n\n“Two,” said Emeka."),
@@ -97,6 +113,7 @@ test "a label can follow an open speech that nothing continues, or a colon" {
 }
 
 test "a scene break that's only a gap stays on its side of a label" {
+  label = each(labels)
   (above, below, is_break_first) =
     each(("\n\n\n", "\n\n", true), ("\n\n\n", "\n\n\n", true), ("\n\n", "\n\n\n", false))
   kinds = layout.blocks("One.\n\nTwo.{above}{label}{below}Three.").map(block => block.kind)
@@ -106,6 +123,7 @@ test "a scene break that's only a gap stays on its side of a label" {
 
 test "labels never make or hide a scene break, or move a paragraph" {
   for _ in 0..300 {
+    label = sim.one_of(labels)
     usual = 1 + Sim.below(3)
     is_wrapped = usual > 1 and Sim.below(2) == 0
     var plain = "It began.", labeled = "It began."
@@ -126,12 +144,14 @@ test "labels never make or hide a scene break, or move a paragraph" {
 }
 
 test "turns start afresh after a conversation" {
+  label = each(labels)
   chapter = "{label}\n\n“One,” said Ada.\n\n“Two, Ada,” said Emeka.\n\n[[talking: anyone]]\n\n"
   expect printed(chapter + each("“Go.”", "“Go,” she said.", "“Go, Ada.”"))
     .contains("UNKNOWN  (line 9: nothing says who speaks)")
 }
 
 test "a conversation with no speech in it is refused" {
+  label = each(labels)
   inside = each("", "It rained.\n\n", "She read [[narrator]] “Emma” twice.\n\n")
   end = each("* * *\n\n", "Chapter Two\n\n", "\n", "{label}\n\n", "[[talking: anyone]]\n\n")
   rest = each("", "{end}“No,” said Emeka.\n\nOne.\n\nTwo.")
@@ -139,6 +159,7 @@ test "a conversation with no speech in it is refused" {
 }
 
 test "anyone is refused with no conversation to end" {
+  label = each(labels)
   above = each(
     "One.\n\nTwo.\n\nThree.\n\n",
     "{label}\n\n“Go.”\n\n* * *\n\n",

@@ -1,5 +1,5 @@
 // Divides a stretch of a conversation into turns, and settles those that have a clue.
-import ./cast { Cast, Two, Voice }
+import ./cast { Cast, Talkers, Two, Voice }
 import ./clues { Passage, Speech }
 import ./evidence
 import ./pointers
@@ -17,13 +17,13 @@ pub data Turn {
 }
 
 // Whether a turn's verdict is borne out by its source, and fits its other speeches.
-pub spec fn is_sound(turn: Turn, passages: [Passage], two: Two, people: Cast) -> Bool {
+pub spec fn is_sound(turn: Turn, passages: [Passage], talkers: Talkers, people: Cast) -> Bool {
   opaque
   can_share(turn, turn.verdict?.voice else :unknown, passages, people)
     and passages[turn.source] is :speech(source)
     and turn.is_stated != evidence.is_unstated(source)
     and if turn.verdict is some(verdict) {
-      evidence.stands_alone(source, verdict, two, people)
+      evidence.stands_alone(source, verdict, talkers, people)
     } else {
       turn.source == turn.start and not turn.is_stated
     }
@@ -41,11 +41,17 @@ pub spec fn can_share(turn: Turn, voice: Voice, passages: [Passage], people: Cas
 }
 
 // Whether some sound turns follow one another until `end`.
-pub spec fn cover(turns: [Turn], passages: [Passage], end: Int, two: Two, people: Cast) -> Bool {
+pub spec fn cover(
+  turns: [Turn],
+  passages: [Passage],
+  end: Int,
+  talkers: Talkers,
+  people: Cast,
+) -> Bool {
   (turns.size == 0 or turns[turns.size - 1].end == end) and every at in 0..turns.size {
     turns[0].start <= turns[at].opening <= turns[at].start < turns[at].end <= end
       and (at == 0 or turns[at].start == turns[at - 1].end)
-      and is_sound(turns[at], passages, two, people)
+      and is_sound(turns[at], passages, talkers, people)
   }
 }
 
@@ -69,24 +75,30 @@ pub spec fn know_of_silences(turns: [Turn], passages: [Passage]) -> Bool {
 spec fn start_of(turns: [Turn], end: Int) -> Int { turns.first()?.start else end }
 
 // The passage at `start` is a speech, and the rest are speeches and what's beside them.
-pub fn find(passages: [Passage], start: Int, end: Int, two: Two, people: Cast) -> List<Turn> {
+pub fn find(
+  passages: [Passage],
+  start: Int,
+  end: Int,
+  talkers: Talkers,
+  people: Cast,
+) -> List<Turn> {
   proved require start < end and evidence.is_unbroken(passages, start, end)
-  claim cover(result, passages, end, two, people) and result.first()?.start == start
+  claim cover(result, passages, end, talkers, people) and result.first()?.start == start
   claim know_of_silences(result, passages)
 
   var turns = List<Turn>()
   for at in start..end {
-    invariant cover(turns, passages, at, two, people) and start_of(turns, at) == start
+    invariant cover(turns, passages, at, talkers, people) and start_of(turns, at) == start
 
     match passages[at] {
       :speech(speech) if speakers.stated(speech) is some(verdict) =>
-        add_stated(edit turns, passages, at, verdict, two, people)
-      :speech(_) => add_unstated(edit turns, passages, at, two, people)
+        add_stated(edit turns, passages, at, verdict, talkers, people)
+      :speech(_) => add_unstated(edit turns, passages, at, talkers, people)
       else => turns[turns.size - 1].end = at + 1
     }
   }
 
-  relate_neighbors(edit turns, passages, two, people)
+  relate_neighbors(edit turns, passages, talkers, people)
   turns
 }
 
@@ -97,14 +109,15 @@ fn add_stated(
   passages: [Passage],
   at: Int,
   verdict: Verdict,
-  two: Two,
+  talkers: Talkers,
   people: Cast,
 ) {
   proved require passages.get(at) is some(:speech(speech))
     and not evidence.is_unstated(speech)
-    and evidence.stands_alone(speech, verdict, two, people)
-  proved require cover(turns, passages, at, two, people)
-  claim cover(turns, passages, at + 1, two, people) and turns[0].start == start_of(old turns, at)
+    and evidence.stands_alone(speech, verdict, talkers, people)
+  proved require cover(turns, passages, at, talkers, people)
+  claim cover(turns, passages, at + 1, talkers, people)
+    and turns[0].start == start_of(old turns, at)
 
   var start = at
 
@@ -114,13 +127,13 @@ fn add_stated(
       and turns.last() is some(last)
       and not last.is_stated
       and reaches_back(speech_at(passages, start), verdict.voice, people)
-      and last.may_be(verdict.voice, passages, two, people) {
-    invariant cover(turns, passages, start, two, people)
+      and last.may_be(verdict.voice, passages, talkers, people) {
+    invariant cover(turns, passages, start, talkers, people)
       and start_of(turns, start) == start_of(old turns, at)
     invariant is_sound(
       Turn { start, end: at + 1, opening: start, source: at, verdict, is_stated: true },
       passages,
-      two,
+      talkers,
       people,
     )
 
@@ -138,14 +151,21 @@ fn reaches_back(speech: Speech, voice: Voice, people: Cast) -> Bool {
 }
 
 // Adds any other speech, to the last turn if its paragraph keeps that turn's speaker.
-fn add_unstated(edit turns: List<Turn>, passages: [Passage], at: Int, two: Two, people: Cast) {
+fn add_unstated(
+  edit turns: List<Turn>,
+  passages: [Passage],
+  at: Int,
+  talkers: Talkers,
+  people: Cast,
+) {
   proved require passages.get(at) is some(:speech(speech)) and evidence.is_unstated(speech)
-  proved require cover(turns, passages, at, two, people)
-  claim cover(turns, passages, at + 1, two, people) and turns[0].start == start_of(old turns, at)
+  proved require cover(turns, passages, at, talkers, people)
+  claim cover(turns, passages, at + 1, talkers, people)
+    and turns[0].start == start_of(old turns, at)
 
   speech = speech_at(passages, at)
-  own = pointers.weigh(speech, two, people)
-  if not (turns.last() is some(above) and above.takes_in(speech, own, two, people)) {
+  own = pointers.weigh(speech, talkers, people)
+  if not (turns.last() is some(above) and above.takes_in(speech, own, talkers, people)) {
     turns.push(Turn {
       start: at,
       end: at + 1,
@@ -163,9 +183,10 @@ fn add_unstated(edit turns: List<Turn>, passages: [Passage], at: Int, two: Two, 
   if turn.verdict is none and own is some(verdict) {
     if verdict.voice is :unknown {
       turn.verdict = verdict
-    } else if turn.may_be(verdict.voice, passages, two, people) {
+      if verdict.reason is :rules_out(_) { turn.source = at }
+    } else if turn.may_be(verdict.voice, passages, talkers, people) {
       turn.verdict = verdict
-      turn.source = at
+      if verdict.reason is not :only_talker { turn.source = at }
     } else {
       turn.verdict = unknown(:clues_disagree)
     }
@@ -173,15 +194,20 @@ fn add_unstated(edit turns: List<Turn>, passages: [Passage], at: Int, two: Two, 
 }
 
 // Whether a speech carries this turn on. `own` is what the speech's own clues say.
-fn Turn.takes_in(self, speech: Speech, own: Verdict?, two: Two, people: Cast) -> Bool {
+fn Turn.takes_in(self, speech: Speech, own: Verdict?, talkers: Talkers, people: Cast) -> Bool {
   if @verdict is some(verdict) { return speakers.keeps(speech, verdict.voice, people) }
-  speakers.keeps(speech, :member(two.first), people)
-    or speakers.keeps(speech, :member(two.second), people)
+  talkers.ids().any(id => speakers.keeps(speech, :member(id), people))
     or (own?.voice == :unknown and speakers.keeps(speech, :unknown, people))
 }
 
 // Whether every speech of an unstated turn could be this voice's. Unknown stands for a stranger.
-pub fn Turn.may_be(self, voice: Voice, passages: [Passage], two: Two, people: Cast) -> Bool {
+pub fn Turn.may_be(
+  self,
+  voice: Voice,
+  passages: [Passage],
+  talkers: Talkers,
+  people: Cast,
+) -> Bool {
   claim if result and voice is :member(_) | :unknown {
     every at in @start..@end {
       passages[at] is not :speech(speech)
@@ -192,15 +218,15 @@ pub fn Turn.may_be(self, voice: Voice, passages: [Passage], two: Two, people: Ca
 
   claim if result
       and voice is :member(id)
-      and two.has(id)
+      and talkers.has(id)
       and passages[@start] is :speech(speech)
       and evidence.is_unstated(speech) {
-    evidence.may_be_guessed(speech, voice, two, people)
+    evidence.may_be_guessed(speech, voice, talkers, people)
   }
 
   first = speech_at(passages, @start)
   may_begin = if voice is :member(id) {
-    pointers.allows(first, id, two, people)
+    pointers.allows(first, id, talkers, people)
   } else {
     first.action?.subject is not some(:member(_))
   }
@@ -216,18 +242,20 @@ pub fn speech_at(passages: [Passage], at: Int) -> read Speech {
   speech
 }
 
-// Makes a turn unknown if the one before it addresses a third person, who may be answering, and
-// finds the turns that only go on from the one before, or that a silence parts from it.
-fn relate_neighbors(edit turns: List<Turn>, passages: [Passage], two: Two, people: Cast) {
-  proved require turns.size > 0 and cover(turns, passages, turns[turns.size - 1].end, two, people)
+// Where two are talking, makes a turn unknown if the one before it addresses a third person, who
+// may be answering. It also finds the turns that only go on from the one before, or that a silence
+// parts from it.
+fn relate_neighbors(edit turns: List<Turn>, passages: [Passage], talkers: Talkers, people: Cast) {
+  proved require turns.size > 0
+    and cover(turns, passages, turns[turns.size - 1].end, talkers, people)
   proved require every turn in turns { turn.opening == turn.start and not turn.follows_silence }
   claim turns.size == (old turns).size and turns[0].start == (old turns)[0].start
-  claim cover(turns, passages, (old turns)[turns.size - 1].end, two, people)
+  claim cover(turns, passages, (old turns)[turns.size - 1].end, talkers, people)
   claim every at in 0..turns.size { knows_of_silence(turns[at], passages) }
 
   var is_third_called = false
   for at in 0..turns.size {
-    invariant cover(turns, passages, (old turns)[turns.size - 1].end, two, people)
+    invariant cover(turns, passages, (old turns)[turns.size - 1].end, talkers, people)
     invariant every done in 0..at { knows_of_silence(turns[done], passages) }
     invariant every later in at..turns.size { turns[later] == (old turns)[later] }
 
@@ -243,7 +271,9 @@ fn relate_neighbors(edit turns: List<Turn>, passages: [Passage], two: Two, peopl
       turns[at].follows_silence = speech_at(passages, turns[at].start).follows_silence
     }
 
-    if calls_third(passages[turns[at].start..turns[at].end], two) { is_third_called = true }
+    if talkers is :two(two) and calls_third(passages[turns[at].start..turns[at].end], two) {
+      is_third_called = true
+    }
   }
 }
 

@@ -1,0 +1,95 @@
+// Who gets each speech after [[talking: Ada]].
+import ./cast
+import ./page
+import ./script
+
+const people = cast.parse("Ada (she)\nEmeka (he)\nTunde (he)\nAmaka (she)\nKambili (she): I\nChidi")
+
+// Each speech's voice and reason. The label is on line 1, and the paragraphs on 3, 5 and so on.
+fn explained(paragraphs: [Str], name: Str = "Ada") -> List<Text> {
+  chapter = "[[talking: {name}]]\n\n{paragraphs.join("\n\n")}"
+  cues = script.make(chapter, people)
+  cues
+    .filter(cue => cue.piece.kind is :speech(_))
+    .map(
+      cue => "{people.name_of(cue.verdict.voice)}: {page.explain(cue.verdict.reason, cues, people)}"
+    )
+}
+
+fn voices(paragraphs: [Str], name: Str = "Ada") -> Text {
+  explained(paragraphs, name).map(verdict => copy verdict.cut(':').0).join(" ")
+}
+
+const hers = "Ada: the only one talking"
+const still_hers = "Ada: same paragraph as the speech on line 3"
+const disagree = "unknown: the clues disagree"
+const still_unknown = "unknown: same paragraph as the speech on line 3"
+const addressed = "unknown: the clues point to Ada, whom it addresses"
+
+test "a turn's first speech has the reason, whichever has a clue" {
+  paragraph = each(
+    "“Go.” It rained. “Now.”",
+    "Ada rose. “Go.” It rained. “Now.”",
+    "“Go.” It rained. Ada rose. “Now.”",
+    "“Go.” It rained. “Now,” she said.",
+    "“Go.” It rained. “Now, Emeka.”",
+  )
+  expect explained([paragraph]) == [hers, still_hers]
+  expect explained(["“Go.” “Now.”"]) == [hers, hers]
+}
+
+test "a turn is unknown if anybody else does anything in its action" {
+  action = each(
+    "Tunde sat.",
+    "Amaka sat.",
+    "Bola frowned.",
+    "The nurse sat.",
+    "He sat.",
+    "She turned to Ada.",
+    "Ada rose as Tunde came in.",
+  )
+  speech = each("“Go.”", "“Go, Ada.”", "“Go, Emeka.”")
+  expect explained([each("{action} {speech}", "{speech} {action}", "It rained. {speech} {action}")])
+    == [disagree]
+}
+
+test "a turn is unknown just when its pronoun can't mean the talker" {
+  expect explained([each("“Go,” he said.", "“Go,” she said to Ada.", "Ada sat. “Go,” he said.")])
+    == [disagree]
+  expect explained(["“Go,” she said."], "I") == [disagree]
+  expect voices(["“Go,” she said.", "“Go,” he said."], "Chidi") == "Chidi Chidi"
+}
+
+test "a line that addresses the talker, or may, isn't hers" {
+  paragraph = each("“Ada, come.”", "“Ada.”", "Ada sat. “Go, Ada.”", "“Go, Ada,” she said.")
+  expect explained([paragraph, "“Yes?”"]) == [addressed, hers]
+  expect explained(["“Go.” It rained. “Now, Ada.”"]) == [still_unknown, addressed]
+  expect explained([each("“It’s me, Ada.”", "“Ada speaking.”", "“This is Ada.”")]) == [hers]
+}
+
+test "a clue against the talker takes the whole turn, unless she's already its speaker" {
+  end = each("“Now,” he said.", "He rose. “Now.”")
+  expect explained(["“Go.” It rained. {end}"]) == [disagree, still_unknown]
+  start = each("Ada rose. “Go.”", "She rose. “Go.”", "“Go,” she said.")
+  expect explained(["{start} It rained. {end}"]) == [hers, disagree]
+  expect explained(["“Go.” It rained. Tunde rose. “Now.”"]) == [hers, disagree]
+  expect explained(["Tunde rose. “Go.” Ada sat. “Now.”"]) == [disagree, hers]
+}
+
+test "a paragraph keeps anybody's label or tag, backward as well as forward" {
+  (speech, voice) = each(
+    ("“Now,” said Tunde.", "Tunde"),
+    ("[[Amaka]] “Now.”", "Amaka"),
+    ("“Now,” said the nurse.", "unknown"),
+  )
+  expect voices(["“Go.” It rained. {speech} It rained. “Sit.”", "“Yes.”"])
+    == "{voice} {voice} {voice} Ada"
+  expect voices(["“Go!” Emeka replied, “Never.”"]) == "Ada Emeka"
+}
+
+test "a doubtful quotation is still unknown" {
+  expect explained(["Ada called him “Professor.”", "“Seven."]) == [
+    "unknown: quoted in mid-sentence, so it may not be speech",
+    "unknown: a closing quotation mark is missing",
+  ]
+}
