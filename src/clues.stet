@@ -240,7 +240,7 @@ fn read_speech(pieces: [Piece], at: Int, latest: Int?, talkers: Talkers?, people
   Speech {
     label,
     tag,
-    action: action_beside(before?.last_action, after?.first_action, talkers is not none),
+    action: action_beside(before?.last_action, after?.first_action, talkers),
     addressed: addresses.find(
       parts.map(part => punctuated(pieces[part])),
       quotation.family,
@@ -262,13 +262,18 @@ fn has_silence(pieces: [Piece]) -> Bool {
   pieces.any(piece => piece.kind is :narration and silences.is_in(piece.text))
 }
 
-// In a conversation, a sentence with nobody in it is passed over, and a stranger's isn't.
-fn action_beside(before: Tag?, after: Tag?, is_in_conversation: Bool) -> Tag? {
-  if is_in_conversation {
-    return if before?.has_person() == true { before } else { after }
+// In a conversation, a sentence with nobody in it is passed over, and a stranger's isn't. With only
+// one talker, so is anybody's silence, which can't interrupt her.
+fn action_beside(before: Tag?, after: Tag?, talkers: Talkers?) -> Tag? {
+  match talkers {
+    some(:one(_)) => if is_deed(before) { before } else if is_deed(after) { after } else { none }
+    some(:two(_)) => if before?.has_person() == true { before } else { after }
+    none => before else (if after?.subject == :other { none } else { after })
   }
+}
 
-  before else (if after?.subject == :other { none } else { after })
+fn is_deed(action: Tag?) -> Bool {
+  action is some(found) and found.has_person() and not found.is_silence
 }
 
 fn overrules(label: Voice?, tag: Tag?) -> Bool {

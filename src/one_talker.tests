@@ -1,5 +1,6 @@
 // Who gets each speech after [[talking: Ada]].
 import ./cast
+import ./drawing { any_silence, one_of }
 import ./page
 import ./script
 
@@ -92,4 +93,22 @@ test "a doubtful quotation is still unknown" {
     "unknown: quoted in mid-sentence, so it may not be speech",
     "unknown: a closing quotation mark is missing",
   ]
+}
+
+test "anybody's silence is nobody's action, so it doesn't interrupt her" {
+  for _ in 0..300 {
+    person = one_of(["Emeka", "He", "The nurse", "Ada", "Emeka and Tunde"])
+    silence = "{person} {one_of(["said nothing", "did not reply", "sat and was {any_silence()}"])}."
+    paragraph = one_of(["{silence} “Well?”", "“Well?” {silence}"])
+    expect (paragraph, explained(["“Go.”", paragraph, "“Now.”"])) == (paragraph, [hers, hers, hers])
+  }
+}
+
+test "a silence doesn't hide the action after a speech" {
+  expect explained(["{each("Emeka", "Ada")} said nothing. “Amen.” Tunde sat."]) == [disagree]
+}
+
+test "only somebody else's silence parts a paragraph's speeches" {
+  expect explained(["“Go.” {each("Silence.", "Ada said nothing.")} “Now.”"]) == [hers, still_hers]
+  expect explained(["“Go.” {each("Emeka", "He")} said nothing. “Now.”"]) == [hers, hers]
 }

@@ -10,7 +10,13 @@ import ./tokens { Company, Subject, Token }
 
 // `words` are the author's, to show in the script. `named` is whom their sentence names. For an
 // action that isn't plainly one person's, `doers` is whoever does something in it.
-pub data Tag { subject: Subject, words: Text, named: List<Id> = [], doers: List<Subject> = [] }
+pub data Tag {
+  subject: Subject,
+  words: Text,
+  named: List<Id> = [],
+  doers: List<Subject> = [],
+  is_silence: Bool = false,  // It would be somebody's action, but it has a silence in it.
+}
 
 pub fn Tag.has_person(self) -> Bool { @subject is not :other or not @doers.is_empty() }
 
@@ -127,14 +133,16 @@ fn bystanders(all: [Token], used: Int, leading: Tag, people: Cast) -> Company? {
 }
 
 fn action(narration: Str, sentence: [Token], people: Cast) -> Tag {
-  var subject = actions.doer(sentence, people)
-  if subject is not :other and silences.is_in(text_of(narration, sentence)) { subject = :other }
-  Tag {
+  subject = actions.doer(sentence, people)
+  found = Tag {
     subject,
     words: if sentence.is_empty() { "" } else { quote(narration, sentence) },
     named: names_in(sentence),
     doers: if subject is :other { tokens.doers(sentence, 0) } else { [] },
   }
+
+  if not (found.has_person() and silences.is_in(text_of(narration, sentence))) { return found }
+  Tag { ..found, subject: :other, doers: tokens.doers(sentence, 0), is_silence: true }
 }
 
 fn names_in(sentence: [Token]) -> List<Id> { sentence.flat_map(token => token.owners) }
