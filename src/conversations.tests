@@ -312,8 +312,13 @@ fn any_speech() -> Text {
 }
 
 // A conversation whose paragraphs have several speeches, with every kind of clue between them.
-fn any_scene() -> Text {
-  names = one_of(["Ada, Emeka", "Ada, Amaka", "Emeka, Tunde", "I, Ada", "Chidi, Ada"])
+fn any_scene(talkers: Int) -> Text {
+  names = if talkers == 1 {
+    one_of(["Ada", "Ada", "Emeka", "I", "Chidi"])
+  } else {
+    one_of(["Ada, Emeka", "Ada, Amaka", "Emeka, Tunde", "I, Ada", "Chidi, Ada"])
+  }
+
   var scene = "[[talking: {names}]]\n\n“Well.”"
   for _ in 0..=Sim.below(4) {
     scene.add("\n\n{any_narration()}")
@@ -325,6 +330,10 @@ fn any_scene() -> Text {
   scene
 }
 
+fn without_label(scene: Str) -> Text {
+  copy (scene.cut_text("\n\n").1 else panic("the label has a paragraph after it"))
+}
+
 fn voices_in(chapter: Str) -> List<Text> {
   script.make(chapter, people)
     .filter(cue => cue.piece.kind is :speech(_))
@@ -332,8 +341,9 @@ fn voices_in(chapter: Str) -> List<Text> {
 }
 
 test "a label that confirms a speaker changes no other speech's voice" {
+  talkers = each(0, 1, 2)
   for _ in 0..500 {
-    chapter = any_scene()
+    chapter = if talkers == 0 { without_label(any_scene(2)) } else { any_scene(talkers) }
     unlabeled = voices_in(chapter)
     var at = 0
     for cue in script.make(chapter, people) {
@@ -348,11 +358,11 @@ test "a label that confirms a speaker changes no other speech's voice" {
 }
 
 test "nothing on one side of a scene break or a new conversation changes a voice on the other" {
+  (above, below) = each((2, 2), (1, 2), (2, 1))
   for _ in 0..300 {
-    (first, second) = (any_scene(), any_scene())
-    without_label = second.cut_text("\n\n").1 else panic("the label has a paragraph after it")
+    (first, second) = (any_scene(above), any_scene(below))
     end = one_of(["* * *", "Chapter Two", "[[talking: anyone]]"])
-    after = one_of([second, without_label])
+    after = one_of([second, without_label(second)])
     for (between, rest) in [("\n\n{end}\n\n", copy after), ("\n\n", copy second)] {
       chapter = first + between + rest
       expect (chapter, voices_in(chapter)) == (chapter, voices_in(first) + voices_in(rest))
@@ -361,9 +371,10 @@ test "nothing on one side of a scene break or a new conversation changes a voice
 }
 
 test "a silence beside a speech parts the turns as a paragraph of narration does" {
+  talkers = each(1, 2)
   for _ in 0..300 {
-    above = "{any_scene()}\n\n“Well?”"
-    below = any_scene().cut_text("\n\n").1 else panic("the label has a paragraph after it")
+    above = "{any_scene(talkers)}\n\n“Well?”"
+    below = without_label(any_scene(talkers))
     silence = "There was {any_silence()}."
     chapter = above + one_of([" {silence}\n\n", "\n\n{silence} "]) + below
     expect (chapter, voices_in(chapter)) == (chapter, voices_in("{above}\n\n{silence}\n\n{below}"))
@@ -371,9 +382,10 @@ test "a silence beside a speech parts the turns as a paragraph of narration does
 }
 
 test "a sentence with any silence is read as said nothing is, in a conversation or outside one" {
+  talkers = each(1, 2)
   for _ in 0..500 {
     // A % stands for the silence, in place of most people's actions.
-    var scene = any_scene()
+    var scene = any_scene(talkers)
     for verb in ["sat.", "rose.", "frowned.", "came in."] { scene = scene.replace(verb, "%") }
     if Sim.below(2) == 0 {
       scene = "It rained.{scene.cut_text("]]").1 else panic("no label")}"

@@ -66,6 +66,15 @@ fn modeled(all: [Paragraph], silences: [Int], at: Int) -> Text {
   }
 }
 
+fn explained(chapter: Str) -> List<Text> {
+  cues = script.make(chapter, people)
+  cues
+    .filter(cue => cue.piece.kind is :speech(_))
+    .map(
+      cue => "{people.name_of(cue.verdict.voice)}: {page.explain(cue.verdict.reason, cues, people)}"
+    )
+}
+
 test "a conversation is read as the model reads it" {
   for _ in 0..1000 {
     var all: List<Paragraph> = [:plain]
@@ -90,12 +99,31 @@ test "a conversation is read as the model reads it" {
 
     names = sim.one_of(["Ada, Emeka", "Emeka, Ada"])
     chapter = "[[talking: {names}]]\n\n" + texts.join("\n\n")
-    cues = script.make(chapter, people)
-    read = cues
-      .filter(cue => cue.piece.kind is :speech(_))
-      .map(
-        cue => "{people.name_of(cue.verdict.voice)}: {page.explain(cue.verdict.reason, cues, people)}"
-      )
-    expect (chapter, read) == (chapter, expected)
+    expect (chapter, explained(chapter)) == (chapter, expected)
+  }
+}
+
+// With only Ada talking, no other paragraph has any bearing on this one.
+fn modeled_for_ada(paragraph: Paragraph) -> Text {
+  if paragraph.is_stated { return "{paragraph.voice}: {paragraph.clue}" }
+  match paragraph {
+    :action | :thirds_action => "unknown: the clues disagree"
+    :address | :torn => "unknown: the clues point to Ada, whom it addresses"
+    else => "Ada: the only one talking"
+  }
+}
+
+test "one person's talk is read as the model reads it" {
+  for _ in 0..500 {
+    var chapter = "[[talking: Ada]]\n\n“Hello?”", expected: List<Text> = [modeled_for_ada(:plain)]
+    for _ in 0..Sim.below(12) {
+      paragraph = sim.one_of(Paragraph.all)
+      silence = sim.one_of(["", "", "There was no answer.", "Emeka said nothing."])
+      text = sim.one_of(["{silence} {paragraph.text}", "{paragraph.text} {silence}"])
+      chapter.add("\n\n{text.trim()}")
+      if paragraph is not :narration { expected.push(modeled_for_ada(paragraph)) }
+    }
+
+    expect (chapter, explained(chapter)) == (chapter, expected)
   }
 }
