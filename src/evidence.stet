@@ -4,6 +4,7 @@ import ./cast { Cast, Id, Pronoun, Talkers, Voice }
 import ./clues { Passage, Speech }
 import ./speakers { Verdict, could_mean, explains_unknown }
 import ./tags { Tag }
+import ./tokens { Subject }
 
 // Whether no scene break, [[talking: …]] or paragraph of narration is among some passages.
 pub spec fn is_unbroken(passages: [Passage], start: Int, end: Int) -> Bool {
@@ -41,6 +42,7 @@ pub spec fn bears_out(
       and other != at
       and is_one_turn(passages, min(at, other), max(at, other) + 1, verdict.voice, people)
       and may_have(speech, verdict.voice, people)
+      and keeps_to_talkers(passages, at, verdict.voice, talkers, people)
     :counted_from(other) =>
       is_in_reach(passages, at, other) and may_be_guessed(speech, verdict.voice, talkers, people)
     :counted_between(before, after) => is_in_reach(passages, at, before)
@@ -73,6 +75,32 @@ pub spec fn stands_alone(speech: Speech, verdict: Verdict, talkers: Talkers, peo
   }
 }
 
+// Whether anybody who isn't talking is named by a label or a tag, on the speech at `at` or on one
+// that its paragraph carries the speaker from.
+pub spec fn keeps_to_talkers(
+  passages: [Passage],
+  at: Int,
+  voice: Voice,
+  talkers: Talkers,
+  people: Cast,
+) -> Bool {
+  opaque
+  :member(id) = voice else return true
+  is_talking(id, talkers) or any source in 0..passages.size {
+    passages[source] is :speech(speech)
+      and is_named(speech, id)
+      and is_one_turn(passages, min(at, source), max(at, source) + 1, voice, people)
+  }
+}
+
+pub spec fn is_named(speech: Speech, id: Id) -> Bool {
+  if speech.label is some(voice) {
+    voice == :member(id)
+  } else {
+    speech.tag?.subject == :member(id)
+  }
+}
+
 // Whether a speech has no label, flaw or tag that names somebody.
 pub spec fn is_unstated(speech: Speech) -> Bool {
   speech.label is none and speech.flaw is none and speech.tag?.subject is none | some(:pronoun(_))
@@ -93,6 +121,17 @@ pub spec fn may_be_guessed(speech: Speech, voice: Voice, talkers: Talkers, peopl
     and may_have(speech, voice, people)
     and could_mean(speech.action?.subject, id, people)
     and (speech.action?.subject is not some(:member(doer)) or doer == id)
+    and (talkers is :two(_) or acts_alone(speech.action, id, people))
+}
+
+// Whether nobody else does anything in an action that isn't plainly one person's.
+spec fn acts_alone(action: Tag?, id: Id, people: Cast) -> Bool {
+  found = action else return true
+  found.subject is not :other or every doer in found.doers { could_be(doer, id, people) }
+}
+
+spec fn could_be(doer: Subject, id: Id, people: Cast) -> Bool {
+  doer == :member(id) or (doer is :pronoun(_) and could_mean(doer, id, people))
 }
 
 // Whether a speech's own words and tag leave it free to be a voice's.
@@ -121,9 +160,7 @@ pub spec fn is_one_turn(
 pub spec fn carries_on(speech: Speech, voice: Voice, people: Cast) -> Bool {
   link = speech.follows else return false
   :member(id) = voice else return true
-  every doer in link.doers {
-    doer == :member(id) or (doer is :pronoun(_) and could_mean(doer, id, people))
-  }
+  every doer in link.doers { could_be(doer, id, people) }
 }
 
 // Whether the subject of a tag or an action is a pronoun that can't mean `id`.

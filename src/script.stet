@@ -2,6 +2,7 @@
 import ./cast { Cast, Id }
 import ./clues
 import ./conversations
+import ./evidence
 import ./labels
 import ./layout
 import ./nearby
@@ -62,6 +63,15 @@ pub fn make(chapter: Str, cast: Cast, style: layout.Style? = none) -> List<Cue> 
         and speakers.follows_clues(passages, before, result[at].verdict)
         and speakers.shares_voice(passages, result.map(cue => cue.verdict), at)
         and clues.knows_who_is_talking(passages, at)
+    }
+  }
+
+  // Anybody who isn't talking only gets a speech from a label or a tag that names them.
+  claim if succeeds and clues.gather(result.map(cue => cue.piece), cast) returns passages {
+    every at in 0..result.size {
+      if passages[at] is :speech(speech) and speech.talkers is some(talkers) {
+        evidence.keeps_to_talkers(passages, at, result[at].verdict.voice, talkers, cast)
+      }
     }
   }
 
