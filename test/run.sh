@@ -68,6 +68,14 @@ awk 'BEGIN { for (i = 0; i < 100000; i++) print "[[talking: Ada, Tunde]]\n\n“G
 expect_exit 0 timeout 30 "$PROGRAM" "$sample/cast.txt" talks
 [ "$(grep -c '^ADA' out)" = 100000 ]
 
+# One person talks through 200,000 silences, and through one paragraph of as many speeches.
+awk 'BEGIN { print "[[talking: Ada]]"; for (i = 0; i < 200000; i++) print "\n“Tunde?” Tunde said nothing." }' > call
+expect_exit 0 timeout 30 "$PROGRAM" "$sample/cast.txt" call
+[ "$(grep -c '^ADA .*the only one talking' out)" = 200000 ]
+awk 'BEGIN { print "[[talking: Ada]]\n"; for (i = 0; i < 200000; i++) printf "“Go.” It rained. "; print "“Go,” she said." }' > sermon
+expect_exit 0 timeout 30 "$PROGRAM" "$sample/cast.txt" sermon
+[ "$(grep -c '^ADA .*same paragraph' out)" = 200000 ]
+
 printf '[[Bola]] "Go."\n' > mislabeled
 expect_exit 1 "$PROGRAM" "$sample/cast.txt" mislabeled
 expect_text err "line 1: [[Bola]] isn't in the cast list"
