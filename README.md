@@ -50,7 +50,7 @@ Say so once, on a line of its own between paragraphs.
 
     “It closes at six,” said Ada.
 
-The conversation lasts until a scene break, the next such label, or `[[talking: anyone]]`. The run stops if the label doesn't name two different characters, shares its line, stands inside a paragraph, continued speech or song, has no speech in its conversation, or is `anyone` with nothing to end. Leave no more blank lines on either side of it than the chapter leaves between paragraphs, since a wider gap is a scene break. Put it below such a gap, and not in the middle.
+The conversation lasts until a scene break, the next such label, or `[[talking: anyone]]`. The run stops if the label doesn't name one character or two different ones, shares its line, stands inside a paragraph, continued speech or song, has no speech in its conversation, or is `anyone` with nothing to end. Leave no more blank lines on either side of it than the chapter leaves between paragraphs, since a wider gap is a scene break. Put it below such a gap, and not in the middle.
 
 Labels, tags that name somebody and continued speeches work as they do elsewhere, even for a third person. A paragraph keeps its speaker backward as well as forward. Otherwise these settle a turn, whoever spoke last:
 1. An action beside it by one of the two.
@@ -67,6 +67,21 @@ A silence is narration with any of these, as whole words in any case:
 - *no*, *not* or a word ending in *n't*, straight before *answer*, *reply*, *respond*, *response*, *say* or *speak*
 
 It stops the count from anywhere between one turn's last speech and the next turn's first, even in a tag. One inside a turn doesn't, as in `“Well?” said Emeka. Silence. “Answer me.”`
+
+## When one person is talking
+For one side of a phone call, a sermon or a prayer, name just one character. The label stands, ends and is refused just where one with two names is, and either kind ends the other.
+
+    [[talking: Ada]]
+
+    “Hello? Yes, speaking.”
+
+    The line crackled.
+
+    “Which hospital?”
+
+Labels, tags that name somebody, continued speeches, doubtful quotations and a paragraph's speaker work as in a conversation, even for another person. Otherwise a turn is unknown if the action beside it is somebody else's, its *she* or *he* can't mean Ada, or it addresses her. Every other turn is hers, as `the only one talking`.
+
+Nothing is counted, so narration, a silence, another person's line or her calling somebody doesn't interrupt her. That also gives her any reply that has no tag or action, unlisted, so label those.
 
 ## The clues, strongest first
 These are for the rest of the chapter.
@@ -89,9 +104,9 @@ A paragraph of narration or a silence between two turns ends turn-taking, and th
 
 **An action in a conversation.** A name after *and* or a comma is taken for somebody who acts, so `Ada thought of Tunde and Ngozi. “Go.”` is unknown.
 
-**A silence in other words,** such as `He never answered.`, `He held his tongue.` or `She waited in vain.`, isn't noticed. The count runs on through it, or it's taken for an action, so a line can go to the wrong person, unlisted. A label on the next speech mends it. A sentence with a silence can still be a tag, which is right for `“Go!” Ada said after a silence.` and wrong for `“Go!” Ada answered with silence.` or `Ada said nothing: “Go!”`
+**A silence in other words,** such as `He never answered.`, `He held his tongue.` or `She waited in vain.`, isn't noticed. The count runs on through it, or it's taken for an action, so a line can go to the wrong person, unlisted. A label on the next speech mends it. A sentence with a silence can still be a tag, which is right for `“Go!” Ada said after a silence.` and wrong for `“Go!” Ada answered with silence.` or `Ada said nothing: “Go!”` Since it's never an action, `Tunde broke the silence. “Amen.”` goes to Ada, unlisted, if she's the only one talking.
 
-**A silence between two speeches with no tag.** In a conversation, `“Two.” Ada said nothing. “Well?”` is one turn, since both speeches could be Ada's, so the count goes on past it. If it comes to Emeka they're unknown and listed. If it comes to Ada they're both hers, unlisted. A label on the first speech mends it.
+**A silence between two speeches with no tag.** In a conversation, `“Two.” Ada said nothing. “Well?”` is one turn, since both speeches could be Ada's, so the count goes on past it. If it comes to Emeka they're unknown and listed. If it comes to Ada they're both hers, unlisted. Labels on the two speeches mend it.
 
 **A third person who is called.** After `“Tunde, come!”` and a paragraph of narration, the editor's word that only two are talking stands. So `“Coming,” he said.` goes to the only *he* of the two, unlisted.
 
@@ -127,15 +142,18 @@ The proofs hold for every chapter that gets a script. They mostly begin once the
 **Proved of every choice**
 - An unknown speech has a reason for being unknown. Outside a conversation, a character only gets a speech by one of the seven clues, and every speech or paragraph that a clue looks back at is in the same scene.
   - A tag or an action has to name that character. A speech that carries on from an earlier one has that one's voice.
-  - Turn-taking gives the voice of the last turn but one. No third person has spoken in the last four turns, or been named in the last two or the present one.
-  - Whoever answers was called by somebody else in the last turn, and no third character has been named since that turn began.
+  - Turn-taking gives the voice of the last turn but one. No third person has spoken in the last four turns, or been named in the last two or the present one. No silence was found between those three turns.
+  - Whoever answers was called by somebody else in the last turn, and no third character has been named since that turn began. No silence was found between that turn and the answer.
   - A speech that calls someone goes to the only other person nearby, which means in the last four turns or the present one.
   - *She* or *he* goes to a character who is nearby and is listed with it, when everyone else there is listed with the other.
 - Unless a label or a tag names them, a speech never goes to someone whom it was found to address. Nor does one with *she* or *he* as the subject of its tag go to the first-person narrator, or to someone who is listed with the other pronoun.
 
-**Proved of conversations**
-- A speech is in a conversation just when the last `[[talking: …]]` above it in its scene names two people.
-- Unless it has a label or a tag that names somebody, or carries on another speech, it goes to one of those two or is unknown. An action has to be that person's, a pronoun has to be one that can't mean the other, and an address has to be to the other.
+**Proved of conversations,** with two people talking or one
+- A speech is in a conversation just when the last `[[talking: …]]` above it in its scene names somebody.
+- Unless it has a label or a tag that names somebody, or carries on another speech, it goes to somebody who is talking or is unknown.
+  - With two, an action has to be that person's, a pronoun has to be one that can't mean the other, and an address has to be to the other.
+  - With one, nobody else was found to do anything in its action, and a *she* or *he* that's the subject of its tag or action isn't one that the cast list rules out.
+- Anybody else gets a speech only from a label or a tag that names them, on it, on another speech of its turn, or on the speech that it continues.
 - A speech that its paragraph carries forward or backward has the voice of the speech that it's carried from. If that's a character's, nobody else was found to act between them.
 - No scene break, paragraph of narration or `[[talking: …]]` lies between a speech and one that it's counted or carried from.
 - Given the turns, runs and silences that were found, a counted turn goes to one of the two, and agrees with the nearest settled turn on each side of it in its run. No silence between two turns lies between it and one that it's counted from.
@@ -151,7 +169,7 @@ The proofs hold for every chapter that gets a script. They mostly begin once the
 - Looking up a label's name, refusing bad labels, and accepting a chapter that has none.
 - That the pronoun of *she said to Ada* isn't taken for Ada, and whether a later one stands for its sentence's subject.
 - That a paragraph keeps its speaker until somebody else acts in it, and that clues 6 and 7 are followed when they fit.
-- That `[[talking: …]]` moves no paragraph or scene break. Dividing a conversation into turns and runs, and that its clues and counts are followed when they fit and give unknown when they clash. Conversations with one speech to a paragraph are compared with a slow model.
+- That `[[talking: …]]` moves no paragraph or scene break. Dividing a conversation into turns and runs, and that its clues and counts are followed when they fit and give unknown when they clash. That the only one talking gets every turn that has nothing against her. Conversations with one speech to a paragraph are compared with a slow model.
 - That no piece begins in the middle of a word, that each is printed under its own voice and line, that its reason is worded rightly, and that every unknown line and doubtful apostrophe is listed.
 - That a tag counts the same without its comma, and that a speech with a possessive is read the same in single marks as in double ones.
 - That a sentence with a silence is nobody's action, and is read as `Ada said nothing.` is.
