@@ -125,7 +125,9 @@ A paragraph of narration or a silence between two turns ends turn-taking, and th
 **An apostrophe in a song.** A song in single marks runs on past `boys’`, `thro’` or `'Twas` in its middle lines. Its first line is read as any speech is, so `rollin’` at the end of that one closes it. A last line that begins `'Tis` or `‘Tis` is taken for a speech of its own, as one with `’Tis` isn't. Double marks mend both.
 
 ## How it's checked
-The proofs hold for every chapter that gets a script. They mostly begin once the quotations and clues have been found, and finding those in the prose is only tested.
+The proofs hold for every chapter that gets a script. They show that no word is lost, and that the rules are kept for the paragraphs, quotations and clues that were found. Finding those in the prose is only tested, so the proofs don't show that a line has the right speaker. A missed tag counts as no tag, and a missed heading as no scene break. [REVIEWS.md](REVIEWS.md) has examples.
+
+Below, a speech's *action* is just one sentence: the one before it in its paragraph, or else the one after. Choosing it is only tested, and somebody who acts in the other sentence can be passed over.
 
 **Proved of the words**
 - The pieces that the chapter is cut into, labels included, hold all of its text once and in order. Decoding the file changes only whitespace and a byte-order mark.
@@ -135,36 +137,38 @@ The proofs hold for every chapter that gets a script. They mostly begin once the
 - No label is passed over: every `[[` begins one. Unless it says who is talking, a speech always follows it, and that speech goes to the label's voice. So do the paragraphs that were found to continue it, such as a song's lines.
 
 **Proved of clear clues,** for a speech with no label and both its marks
-- Once its tag is found, it goes to the character whom the tag names, or is unknown if the tag names somebody else.
+- Once its tag is found, it goes to the character whom the tag names. It's unknown if the tag's subject was found to be neither one character nor *she* or *he*.
 - The plainest tags are always found, given the narration's words and names: *said Ada* or *Ada said*, or the same with *asked* or *replied*, after a one-paragraph speech that ends in a comma and has no narration leading into it. That leaves out *said Ada and …*, and *said Ada, …* where the rest of the sentence is found to be a list of people.
-- If it's outside a conversation, has no tag, is the first in its paragraph and isn't quoted in mid-sentence, it goes to the character whose action is beside it, or with no action to the one whose turn it is. That leaves out a character whom it addresses, and an action that's the last speaker's or has a stranger near it.
+- Outside a conversation, a paragraph's first speech follows the next two clues if it has no tag and isn't quoted in mid-sentence. That leaves out a character whom it addresses.
+  - It goes to the character whose action it has, unless they spoke last or a stranger is in the narration beside it.
+  - With no narration before it and nobody's action after it, it goes to the character whose turn it is.
 
 **Proved of every choice**
 - An unknown speech has a reason for being unknown. Outside a conversation, a character only gets a speech by one of the seven clues, and every speech or paragraph that a clue looks back at is in the same scene.
   - A tag or an action has to name that character. A speech that carries on from an earlier one has that one's voice.
-  - Turn-taking gives the voice of the last turn but one. No third person has spoken in the last four turns, or been named in the last two or the present one. No silence was found between those three turns.
+  - Turn-taking gives the voice of the last turn but one. No third person is known to have spoken in the last four turns, though an unknown line there could be theirs. None is named in the last two turns or the present one. No silence was found between those three turns.
   - Whoever answers was called by somebody else in the last turn, and no third character has been named since that turn began. No silence was found between that turn and the answer.
-  - A speech that calls someone goes to the only other person nearby, which means in the last four turns or the present one.
-  - *She* or *he* goes to a character who is nearby and is listed with it, when everyone else there is listed with the other.
+  - When the clue is that a speech calls someone, it goes to the only other person nearby, which means in the last four turns or the present one.
+  - When the clue is *she* or *he*, the character is nearby and is listed with that pronoun, and everyone else there is listed with the other.
 - Unless a label or a tag names them, a speech never goes to someone whom it was found to address. Nor does one with *she* or *he* as the subject of its tag go to the first-person narrator, or to someone who is listed with the other pronoun.
 
 **Proved of conversations,** with two people talking or one
 - A speech is in a conversation just when the last `[[talking: …]]` above it in its scene names somebody.
 - Unless it has a label or a tag that names somebody, or carries on another speech, it goes to somebody who is talking or is unknown.
-  - With two, an action has to be that person's, a pronoun has to be one that can't mean the other, and an address has to be to the other.
-  - With one, nobody else was found to do anything in its action, and a *she* or *he* that's the subject of its tag or action isn't one that the cast list rules out.
+  - With two, the clue that's given as its reason fits: the action is that person's, the pronoun can't mean the other, or the address is to the other. That a stranger's action makes it unknown is only tested.
+  - With one, the talker only gets it if nobody else was found to do anything in its action. If its tag or action has *she* or *he* as its subject, the cast list has to allow that pronoun for the talker.
 - Anybody else gets a speech only from a label or a tag that names them, on it, on another speech of its turn, or on the speech that it continues.
 - A speech that its paragraph carries forward or backward has the voice of the speech that it's carried from. If that's a character's, nobody else was found to act between them.
 - No scene break, paragraph of narration or `[[talking: …]]` lies between a speech and one that it's counted or carried from.
-- Given the turns, runs and silences that were found, a counted turn goes to one of the two, and agrees with the nearest settled turn on each side of it in its run. No silence between two turns lies between it and one that it's counted from.
-- However the turns were divided, a silence that was found between a speech and one that it's counted from is between two speeches that were found to share a paragraph.
+- Given the turns and runs that were found, a counted turn goes to one of the two, and agrees with the nearest settled turn on each side of it in its run. A run is the turns from one thing that stops the count to the next.
+- No line is counted across a silence that was found, unless the speeches on each side of it were taken for one turn in one paragraph.
 
 **Checked on every call**
 - That no `[[` is left in a piece to be printed. The proof about labels rests on this, and the run stops with the line's number.
 - That a heading is one unindented line, so that it can't pass for the chapter's words.
 
 **Only tested,** by examples and on generated chapters
-- Finding words, names, quotations and their ends, continued paragraphs, songs, scene breaks, other tags, lists of speakers, actions, addresses and silences, and that those clues are read from the speech's own scene.
+- Finding words, names, paragraphs and which of them are only narration, quotations and their ends, continued paragraphs, songs, scene breaks, other tags, lists of speakers, actions, addresses and silences, and that those clues are read from the speech's own scene.
 - That a quoted title stays narration, in any marks and within the limits above.
 - Looking up a label's name, refusing bad labels, and accepting a chapter that has none.
 - That the pronoun of *she said to Ada* isn't taken for Ada, and whether a later one stands for its sentence's subject.
