@@ -71,3 +71,81 @@ README.md or NOTES.md gives each of these. I tried them, and each puts a line in
 - **A third person's answer goes to one of the two.** In a conversation, Emeka gets `“Coming,” he said.` after Tunde is called and a paragraph of narration follows.
 - **The narrator reads some speech:** `“Come here” was all Ada said.`, `Ada said to the tall man “come here.”`, `Ada said ‘25 naira’ and left.` and all dialogue that's set with dashes.
 - **Ada gets what isn't hers alone, or isn't speech:** `“Amen,” said Ada and her mother together.`, `“Go!” Ada answered with silence.` and `Ada thought “Emma” dull.`
+
+## 2027-01-09, a second review, of 42e3b89
+The code hasn't changed since the review above, so its eight bugs still stand, and aren't repeated here. I read the code and ran about 350 more passages through the built program: the sentence after a speech, two tags in one sentence, abbreviations, possessives, a first-person narrator, emphasis, accented names, invisible characters, joined files and text copied from a page. I also tried wrong arguments and closed streams.
+
+These found nothing:
+- 20,000 random scenes with no label or silence got the same script as they did before the last ticket, at 2afe40f.
+- In 20,000 more, with one talker, two or none, no confirming label changed a voice. Nor did CRLF, no-break spaces, straight or angle marks, or a paragraph to a line. Wrapping did in about 2% of these very short scenes, and in only two with `--paragraphs wrapped`.
+- 36 repetitive inputs of 0.1 to 1.3 million characters each took under a second, and a cast of 1,250 who share a title took two.
+
+### Bugs, worst first
+The cast is `Ada (she)`, `Emeka (he)` and `Tunde (he)`, and they're numbered on from the list above. Each wrong voice comes with exit code 0, and isn't listed on standard error.
+
+**9. Ada gets a line that's said to her, when the next sentence says what she did about it.**
+
+    The nurse asked, “What is your name?” Ada told her.
+    Emeka came in. “I am tired.” Ada offered him a chair.
+
+Taking each as a chapter, the first should be unknown, as NOTES.md says of any stranger's tag. The second should be Emeka's, as it is with `gave him a chair`. They go to Ada, as `speech tag "Ada told"` and `speech tag "Ada offered"`. So do these:
+- `He asked, “What is your name?” Ada told him.`
+- `Emeka stood up. “I am leaving.” Ada called her mother.`
+- The second speech of `“Go,” said Emeka. “Now.” Ada continued her work.`
+- `[[talking: Emeka]] ¶ “Ada, I am tired.” Ada offered him a chair.` This one goes against rules 5 and 10 in NOTES.md.
+
+After `[[talking: Ada, Emeka]]`, the lines that are counted from such a speech are swapped as well.
+
+**10. Emeka's tag is passed over when it shares a sentence with Ada's.**
+
+    “Go,” Ada said, to which Emeka replied, “No.”
+
+The second speech should be Emeka's, as it is with `and Emeka replied`, or at least unknown. It goes to Ada, as `same paragraph`, in a conversation too. So it does with `and this time Emeka replied`, `and from the kitchen Emeka shouted`, and `and the mechanic replied`, though README.md says that a stranger is noticed in a tag.
+
+**11. After a sentence that ends in a capital letter, Ada gets Emeka's line.**
+
+    Ada had just come back from the U.S. Emeka smiled and said, “Welcome.”
+
+It should be Emeka's, as it is with `America.` It goes to Ada, as `speech tag "Ada had just … and said"`. She also gets `Ada switched off the T.V. Emeka frowned. “Why?”` and `Ada pointed to Block B. Emeka shook his head. “No.”`
+
+**12. In text that's copied from a page, a line that's cut off goes to whoever interrupts it.** This has no blank lines or indents:
+
+```
+“Come inside and eat something before the rain begins
+again,” said Ada.
+“I will not eat anything that was cooked in that man’s
+house,” said Emeka.
+“But I only meant—”
+Emeka interrupted her. “Enough.”
+```
+
+Line 5 is a paragraph by itself, and should be Ada's by turns, as it is with `…` for the dash. It goes to Emeka, as `speech tag "Emeka interrupted"`, even with `--paragraphs wrapped`.
+
+**13. Turn-taking gives Ada a line that the narrator says is Tunde's.**
+
+    “Go,” said Ada. ¶ “No,” said Emeka. ¶ “Stop!” Tunde’s cry rang out.
+
+It should be Tunde's, as it is with `Tunde’s voice`, or unknown, since NOTES.md says that turn-taking stops while a third person is named. It goes to Ada, as `taking turns`. So it does with `Tunde’s shout made them turn.`
+
+**14. More scene breaks are missed.**
+
+    “Go,” said Ada. ¶ “No,” said Emeka. ¶ ~ Chapter Two ~ ¶ “Fish!” she said.
+
+The last speech should be unknown, by rule 3 in NOTES.md. It goes to Ada, as `the only "she" nearby`, and a `[[talking: Ada]]` runs on too. So it does after these:
+- A plain `Chapter Two` with a byte-order mark before it, which is what `cat one.txt two.txt | who-says cast.txt` gives when the files have one. Nothing shows in an editor.
+- `✴️ ✴️ ✴️` in its emoji form, with U+FE0F after each star. Without that it's a break.
+- `Chapter 2: “Go,” She Said`, though NOTES.md allows any title.
+
+**15. A character gets the line of somebody whose name only begins like theirs.** `“Sit,” said Ada’s head teacher.` should be unknown, as it is with `class teacher`. It goes to Ada, as `speech tag "said Ada’s head"`, even if the cast list has `Mr. Bello (he): Ada’s head teacher`. With `Emeka (he): Chief`, he gets `“Go,” said Chief (Alhaji) Bello.`, though `Chief (Dr.) Bello` is unknown.
+
+**16. Emphasis hides a tag.** In `“Go,” said Ada. “*No,*” Emeka sighed.`, the second speech should be Emeka's, as it is without the stars. It goes to Ada, as `same paragraph`. So it does with `“_No,_”`.
+
+**17. The narrator reads a speech that has lost its opening mark, if the comma is outside.** In `“Go”, said Ada. ¶ Never again”, said Emeka.`, the second speech should be unknown, as NOTES.md says, and as `Never again,”` is. It's narration.
+
+### Stated limits, for the owner to decide
+Each follows from README.md or NOTES.md, and puts a line in the wrong voice without listing it.
+- **Emeka answers for a stranger.** After he and Ada have spoken in turn, he gets the reply in `“How much?” Ada asked the driver. ¶ “Ten.”` and in `Ada turned to the nurse. “Is he well?” ¶ “He will live.”`
+- **An action wins though it says whose the words are.** Ada gets `Ada got a text from Emeka: “I am late.”`, `Ada remembered Emeka’s words: “Never borrow.”` and `Ada was interrupted by Emeka. “Enough.”`
+- **A description in the cast list fits anybody.** With `Tunde (he): the driver`, as in the sample, he gets `“Move!” shouted the driver of the other car.`
+- **A closing mark of the wrong kind, or none, hides a tag.** Emeka gets all of the first paragraph of `“Go,’ said Ada. ¶ “No,” said Emeka.`, with its `said Ada`.
+- **A line of capitals that ends like a sentence isn't a heading,** so clues and `[[talking: …]]` run on past `LAGOS, 1967.` and `TWO YEARS LATER…`
