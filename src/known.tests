@@ -1,5 +1,6 @@
 // Each test draws scenes whose speaker is known from how they were made. The script may give up on
 // a speech, unless the author has tagged it, but it mustn't give it to anybody else.
+import sim
 import ./cast
 import ./drawing { one_of }
 import ./english
@@ -345,4 +346,84 @@ test "a tag keeps its one speaker when what follows isn't a list of people" {
     " to Tunde and Emeka",
   )
   expect last_voice("“Go,” said Ada{rest}.") == "Ada"
+}
+
+// The start of a paragraph whose next speech would be Ada's, if nothing else were said of it.
+fn ada_goes_on() -> Text {
+  one_of([
+    "Ada opened the door. ",
+    "“Come,” said Ada. ",
+    "“Come,” said Ada. It rained. ",
+    "[[Ada]] “Come.” She sat. ",
+  ])
+}
+
+fn any_talkers() -> Text {
+  one_of(["", "[[talking: Ada]]\n\n", "[[talking: Ada, Emeka]]\n\n", "[[talking: Ada, Tunde]]\n\n"])
+}
+
+fn with_comma() -> Text { one_of(["“No,”", "“No”,", "‘No,’", "“*No,*”", "_“No,”_"]) }
+
+test "a speech's own sentence outranks whatever came before it, whichever verb it has" {
+  for _ in 0..600 {
+    lead = any_talkers() + one_of(["", adas_turn]) + ada_goes_on()
+    verb = one_of(["pointed out", "cut in", "noted", "went on", "put in", "rasped"])
+    deed = one_of([
+      "{one_of(["", "quickly ", "had "])}{verb}",
+      one_of(["points out", "wanted to know", "managed to say", "was saying", "turned and said"]),
+    ])
+    rest = one_of([
+      "",
+      " to Ada",
+      ", and sat",
+      " after a silence",
+      " before Ada could reply",
+      " when he heard her",
+    ])
+    (person, voice) = sim.one_of([
+      ("Emeka", "Emeka"),
+      ("the tortoise", "Tunde"),
+      ("I", "Ngozi"),
+      ("Bola", "unknown"),
+      ("Emeka and Tunde", "unknown"),
+      ("Emeka, Tunde and I", "unknown"),
+    ])
+    tag = one_of(["{person} {deed}{rest}", "{person}, smiling, {deed}{rest}", "{verb} {person}"])
+    chapter = "{lead}{with_comma()} {tag}."
+    expect (chapter, last_voice(chapter)) == (chapter, copy voice)
+
+    by_pronoun = "{lead}{one_of([with_comma(), "“No!”"])} he {deed}{rest}."
+    expect (by_pronoun, last_voice(by_pronoun)) != (by_pronoun, "Ada")
+  }
+}
+
+test "a silence or a verb of hearing after a comma gives its subject no line" {
+  deed = each(
+    "said nothing",
+    "kept quiet",
+    "was silent",
+    "stood as silent as a stone",
+    "turned away and kept quiet",
+    "heard",
+    "could hear",
+    "was listening",
+  )
+  expect last_voice("{ada_goes_on()}“No,” Emeka {deed}.") == "Ada"
+}
+
+test "a verb of speaking after a comma isn't given to somebody who is only spoken to" {
+  deed = each("was told", "was gently reminded", "heard her say", "let Tunde say", "did not reply")
+  expect last_voice("{ada_goes_on()}“No,” Emeka {deed}.") == "unknown"
+}
+
+test "a tag doesn't hide somebody else's, later in its sentence" {
+  for _ in 0..200 {
+    tag = one_of(["Ada said", "said Ada", "Ada pointed out", "Ada rose"])
+    link = one_of([" and", ", but", ", to which", ", and this time", ", and from the kitchen"])
+    start = "{any_talkers()}“Go,” {tag}{link}"
+    chapter = "{start} {one_of(["Emeka", "he"])} {one_of(["replied", "softly said"])}, “No.”"
+    expect (chapter, last_voice(chapter)) != (chapter, "Ada")
+    again = "{start} Ada shouted, “No.”"
+    expect (again, last_voice(again)) == (again, "Ada")
+  }
 }
