@@ -28,6 +28,15 @@ pub const gesture_verbs = set_of("""
   sneered scoffed snorted gasped breathed groaned moaned grunted panted beamed returned
   """)
 
+pub const hearing = set_of("""
+  hear hears heard hearing overhear overhears overheard overhearing listen listens listened listening
+  """)
+
+pub const forms_of_be = set_of("am is are was were been being")
+
+// What may come between a verb and its subject: cut in Emeka.
+pub const particles = set_of("in on out up back")
+
 // What may come between a subject and its verb, besides an adverb that ends in "ly".
 pub const fillers =
   set_of("had has would then again now also just always often once soon later still")
@@ -48,6 +57,8 @@ pub const loose_clause_openers = set_of("before after since once till though alt
 pub const determiners = set_of("the a an his her my our your their that this one another some")
 
 pub const other_pronouns = set_of("i we you they someone somebody everyone everybody")
+
+pub const object_pronouns = set_of("him her them me us you")
 
 pub const person_nouns = set_of("""
   man woman boy girl child lady gentleman stranger visitor guest friend neighbor neighbour voice

@@ -419,7 +419,7 @@ test "a verb of speaking after a comma isn't given to somebody who is only spoke
 test "a tag doesn't hide somebody else's, later in its sentence" {
   for _ in 0..200 {
     tag = one_of(["Ada said", "said Ada", "Ada pointed out", "Ada rose"])
-    link = one_of([" and", ", but", ", to which", ", and this time", ", and from the kitchen"])
+    link = one_of([", and", ", but", ", to which", ", and this time", ", and from the kitchen"])
     start = "{any_talkers()}“Go,” {tag}{link}"
     chapter = "{start} {one_of(["Emeka", "he"])} {one_of(["replied", "softly said"])}, “No.”"
     expect (chapter, last_voice(chapter)) != (chapter, "Ada")

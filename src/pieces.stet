@@ -398,5 +398,6 @@ fn inside(quoted: Str) -> Str {
 }
 
 fn ends_like_speech(text: Str) -> Bool {
-  letters.last_char(text) is some(c) and (letters.ends_sentence(c) or c is ',' | '—' | '–' | '-')
+  letters.last_char(text.trim_end_chars(letters.emphasis)) is some(c)
+    and (letters.ends_sentence(c) or c is ',' | '—' | '–' | '-')
 }

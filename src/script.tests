@@ -86,6 +86,7 @@ test "a tag names the speaker" {
 }
 
 expect last(["“Go,” said\nDr. Okafor crossly."]) == "Ada: speech tag \"said Dr. Okafor\""
+expect last(["“No,” Ada turned away, sighing."]) == "Ada: speech tag \"Ada turned away\""
 expect last(["“Go,” said Chief Obi."]) == "Emeka: speech tag \"said Chief Obi\""
 expect voices(["“Go,” said Mama Ada."]) == "Ngozi"
 
@@ -248,7 +249,6 @@ test "an action in the same paragraph stands in for a tag" {
   expect last(["Ada put down her cup. “No.”"]) == "Ada: action beside it, \"Ada put down her cup\""
   paragraph = each(
     "“No.” Ada shook her head.",
-    "“No,” Ada turned away.",
     "Emeka sat. Then Ada looked at Emeka. “No,” she said.",
     "“Come,” said Emeka. Ada frowned as she rose. “No.”",
   )

@@ -1,4 +1,6 @@
 // Finds speech tags, such as "said Ada", and the actions that stand in for them.
+part verbs
+
 import unicode
 import ./actions
 import ./cast { Cast, Id }
@@ -40,7 +42,8 @@ pub spec fn is_plain_tag(all: [Token], id: Id) -> Bool {
   [first, second, ..] = all else return false
   is_shared = all.size > 2
     and (all[2].word.key == "and" or (all[2].word.kind is :comma and ends_with_list(all)))
-  (is_name_of(first, id) and is_plain_verb(second))
+  is_silence = all.size > 2 and second.word.key == "said" and all[2].word.key == "nothing"
+  (is_name_of(first, id) and is_plain_verb(second) and not is_silence)
     or (is_plain_verb(first) and is_name_of(second, id) and not is_shared)
 }
 
@@ -97,7 +100,7 @@ pub fn find(narration: Str, people: Cast, speech_before: Str?, has_speech_after:
   }
 
   used = closing?.end else 0
-  leading = if has_speech_after { leading_tag(narration, all, used, people) } else { none }
+  leading = if has_speech_after { leading_tag(narration, all, closing, people) } else { none }
 
   start = all.find_where(token => not token.is_punctuation()) else all.size
   first = tokens.first_sentence(all[start..])
@@ -160,7 +163,17 @@ fn closing_tag(narration: Str, all: [Token], speech: Str, has_speech_after: Bool
   leads_on = has_speech_after and start + sentence.size == all.size
   if leads_on and not is_tied { return none }
 
-  (subject, size) = try if is_tied { tied_tag(sentence) } else { loose_tag(sentence) }
+  known = if is_tied { tied_tag(sentence) } else { loose_tag(sentence) }
+
+  // With no comma, a name and a rare verb may only follow a quoted phrase: “Home” the doctor hated.
+  takes_any_verb = ends_in_comma(speech) or (is_tied and sentence[0].subject() is :pronoun(_))
+  if takes_any_verb
+      and known?.0 is none | some(:other)
+      and tag_with_any_verb(narration, sentence) is some(found) {
+    return Found { ..found, end: start + found.end }
+  }
+
+  (subject, size) = try known
 
   // So it does in: “Go,” and Emeka replied, “Never.”
   if leads_on and subject is :other and is_new_clause(sentence) { return none }
@@ -203,10 +216,7 @@ fn has_person_at_start(clause: [Token], verb: Int) -> Bool {
 
 pub fn ends_in_comma(speech: Str) -> Bool {
   unicode
-    .trim_where(
-      speech.trim_end_chars(letters.emphasis),
-      c => letters.is_quotation_mark(c) or c.is_space(),
-    )
+    .trim_where(speech, c => letters.is_quotation_mark(c) or c.is_space() or c is '*' | '_')
     .ends_with(",")
 }
 
@@ -230,11 +240,17 @@ fn tied_tag(sentence: [Token]) -> (Subject, Int)? {
 
   subject = clause[0].subject()
   verb = skip_adverbs(clause, 1)
-  if clause.get(verb) is some(token) and is_verb(token) { return (subject, verb + 1) }
+  if clause.get(verb) is some(token) and is_verb(token) {
+    return if says_nothing(clause[verb..]) { none } else { (subject, verb + 1) }
+  }
 
-  // "Ada rose" isn't a tag. "Ada heard him say" and "came the reply" are, but don't say whose.
+  // "Ada rose" has no known verb. "Ada heard him say" and "came the reply" do, but don't say whose.
   is_action = subject is not :other and not clause.any(token => token.is_in(english.speech_verbs))
   if is_action { none } else { (:other, clause.size) }
+}
+
+fn says_nothing(phrase: [Token]) -> Bool {
+  phrase is [verb, next, ..] and verb.word.key[..] is "said" | "says" and next.word.key == "nothing"
 }
 
 // Whether a clause begins like "said Ada", and not like "said Ada and Emeka" or "telling Ada".
@@ -274,9 +290,8 @@ fn loose_tag(sentence: [Token]) -> (Subject, Int)? {
   (if skip_adverbs(sentence, 1) == verb { sentence[0].subject() } else { :other }, verb + 1)
 }
 
-// Reads an unfinished sentence that leads into a speech. The first `used` tokens were a closing
-// tag.
-fn leading_tag(narration: Str, all: [Token], used: Int, people: Cast) -> Tag? {
+// Reads an unfinished sentence that leads into a speech. It may begin with a `closing` tag.
+fn leading_tag(narration: Str, all: [Token], closing: Found?, people: Cast) -> Tag? {
   start = tokens.last_sentence_start(all)
   sentence = all[start..]
   verb = try sentence.find_last_where(token => is_verb(token))
@@ -287,8 +302,16 @@ fn leading_tag(narration: Str, all: [Token], used: Int, people: Cast) -> Tag? {
     return Tag { subject: :other, words: quote(narration, sentence[verb - 1..verb + 1]) }
   }
 
-  // In “Go,” said Ada, and added, “now.” both halves rest on the one tag.
-  if verb < at or start + at < used { return none }
+  if verb < at { return none }
+
+  // In “Go,” said Ada, and added, “now.” both halves rest on the one tag, unless the second verb
+  // is somebody else's.
+  if closing is some(first) and start + at < first.end {
+    person = try person_before(sentence, verb)
+    is_same = sentence[person].subject().may_be_same(first.tag.subject, people)
+    if start + person < first.end or is_same { return none }
+    return Tag { subject: :other, words: quote(narration, sentence[at..verb + 1]) }
+  }
 
   is_sure = if skip_adverbs(sentence, at + 1) == verb {
     not (at >= 2 and sentence[at - 1].is_word("and") and subjects.has(at - 2))

@@ -12,6 +12,15 @@ pub type Subject =
   | pronoun(Pronoun)
   | other  // anyone or anything else, including a name that several of the cast share
 
+// Whether two subjects could be one person.
+pub fn Subject.may_be_same(self, other: Subject, people: Cast) -> Bool {
+  match (self, other) {
+    (:member(id), :pronoun(pronoun)) | (:pronoun(pronoun), :member(id)) =>
+      people.may_be(id, pronoun)
+    else => self == other
+  }
+}
+
 // The people in some narration. An outsider is somebody who isn't in the cast list.
 pub data Company { members: List<Id> = [], has_outsider: Bool = false }
 
