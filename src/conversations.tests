@@ -292,6 +292,8 @@ fn any_narration() -> Text {
     one_of(["Ada sat. ", "Emeka rose. ", "Tunde came in. ", "Bola frowned. ", "I sat. "]),
     one_of(["She sat. ", "He rose. ", "She turned to Ada. ", "It was late and he was tired. "]),
     one_of(["Ada said nothing. ", "At the door Emeka turned. ", "Ada and Emeka laughed. "]),
+    one_of(["Ada", "Emeka", "Tunde", "She", "He", "Bola"])
+      + one_of([" offered him a chair. ", " asked the caller. ", " cut in. "]),
     one_of(["Silence. ", "There was no answer. ", "He kept quiet. ", "Emeka did not reply. "]),
   ])
 }
@@ -304,7 +306,7 @@ fn any_speech() -> Text {
     "“{words}.” ",
     "“{words}.” ",
     "“{words}.” ",
-    "“{words},” {person} said. ",
+    "“{words},” {person} {one_of(["said", "said", "pointed out"])}. ",
     "Then {person} {one_of(["said", "replied", "said to Ada"])}, “{words}.” ",
     one_of(["[[Ada]] ", "[[Tunde]] ", "[[unknown]] ", "[[narrator]] ", "It was marked "])
       + "“{words}.” ",

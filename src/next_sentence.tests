@@ -1,0 +1,139 @@
+// What a new sentence with a verb of speaking says about the speech before it.
+import sim
+import ./cast
+import ./drawing { one_of }
+import ./english
+import ./page
+import ./script
+
+const people = cast.parse("Ada (she)\nEmeka (he)\nTunde (he)\nAmaka (she)")
+
+const talkers: List<Text> = [
+  "",
+  "[[talking: Ada]]\n\n",
+  "[[talking: Emeka]]\n\n",
+  "[[talking: Ada, Emeka]]\n\n",
+  "[[talking: Ada, Tunde]]\n\n",
+]
+
+const disagree = "unknown: the clues disagree"
+
+// Each speech's voice and reason.
+fn explained(chapter: Str) -> List<Text> {
+  cues = script.make(chapter, people)
+  cues
+    .filter(cue => cue.piece.kind is :speech(_))
+    .map(
+      cue => "{people.name_of(cue.verdict.voice)}: {page.explain(cue.verdict.reason, cues, people)}"
+    )
+}
+
+fn voices(chapter: Str) -> Text {
+  explained(chapter).map(verdict => copy verdict.cut(':').0).join(" ")
+}
+
+fn last(chapter: Str) -> Text { explained(chapter).last() else panic("there's no speech") }
+
+// A verb of speaking, with any adverb and listener.
+fn speaking() -> Text {
+  verb = sim.one_of(english.speech_verbs.keys().filter(verb => not verb.ends_with("ing")))
+  listener = one_of(["", " him", " her", " them", " Tunde", " Bola", " Mrs. Obi"])
+  one_of(["", "then "]) + verb + one_of([listener, "{listener} softly", " softly{listener}"])
+}
+
+// The same, with words after it that make it no tag.
+fn more_than_speaking() -> Text {
+  speaking() + one_of([" a chair", " his sister", " the news", " across the room", " her own cup"])
+}
+
+test "it's a tag if punctuation or a word such as with comes after the listener" {
+  for _ in 0..500 {
+    lead = sim.one_of(talkers) + one_of(["", "Emeka came in. ", "“Go,” said Emeka. "])
+    end = one_of([".", ", and sat.", " with a smile.", " from the step."])
+    chapter = "{lead}“No{one_of([".", "?", "!"])}” Ada {speaking()}{end}"
+    expect (chapter, last(chapter).starts_with("Ada: speech tag")) == (chapter, true)
+  }
+}
+
+test "otherwise nobody gets a speech that the paragraph had given to somebody else" {
+  for _ in 0..500 {
+    lead = sim.one_of(talkers) + one_of([
+      "Emeka came in. ",
+      "Emeka came in. It was late. ",
+      "He came in. ",
+      "The nurse came in. ",
+      "Ada sat. Emeka came in. ",
+      "“Go,” said Ada. Emeka rose. ",
+      "“Go,” said Emeka. ",
+      "“Go,” said Tunde. It rained. ",
+      "“Go,” said the nurse. ",
+      "[[Emeka]] “Go,” Ada said. ",
+      "He asked, ",
+    ])
+    chapter = "{lead}“No.” Ada {more_than_speaking()}."
+    expect (chapter, last(chapter)) == (chapter, copy disagree)
+  }
+}
+
+test "and where the paragraph hadn't, it counts as any other action does" {
+  for _ in 0..500 {
+    lead = sim.one_of(talkers)
+      + one_of(["", "“One,” said Ada.\n\n“Two,” said Emeka.\n\n"])
+      + one_of([
+        "",
+        "It rained. ",
+        "Ada came in. ",
+        "Emeka sat. Ada came in. ",
+        "Emeka said nothing. ",
+        "“Go,” said Ada. ",
+        "“Go,” said Emeka. Ada rose. ",
+        "[[Ada]] “Go,” Emeka said. ",
+        "Emeka said, ",
+      ])
+    scene = "{lead}“No.” Ada %.\n\n“Why?”"
+    chapter = scene.replace("%", more_than_speaking())
+    expect (chapter, voices(chapter)) == (chapter, voices(scene.replace("%", "sat")))
+  }
+}
+
+test "a pronoun or a stranger can be the one who may have spoken" {
+  lead = each(talkers) + each("Ada froze. ", "“Go,” said Ada. ")
+  next = each(
+    "He asked the caller",
+    "She offered Ada a chair",
+    "Bola told him the news",
+    "The nurse asked his name",
+    "Emeka pressed Ada’s hand",
+    "Emeka began to cry",
+    "Emeka asked his sister, but she said nothing",
+  )
+  expect last("{lead}“Who?” {next}.") == disagree
+}
+
+test "a silence, a thing or the same person's pronoun leaves the speech where it was" {
+  next = each(
+    "Emeka said nothing",
+    "Emeka offered no reply",
+    "Emeka offered her no answer",
+    "Silence greeted the question",
+    "She asked the caller",
+  )
+  expect voices("{each("", "[[talking: Ada]]\n\n")}Ada froze. “Who?” {next}.") == "Ada"
+}
+
+test "a pronoun before the speech is somebody else if the turns say so" {
+  turns = "“One,” said Amaka.\n\n“Two,” said Emeka.\n\n"
+  expect last("{turns}She rose. “No.” Ada offered him a chair.") == disagree
+}
+
+test "a speech in doubt stops the count, and no later tag is carried back to it" {
+  start = "[[talking: Ada, Emeka]]\n\n“Go,” said Emeka. “Now.” Ada continued her work."
+  expect voices("{start}\n\n“Why?”") == "Emeka unknown unknown"
+  expect voices("{start} “Sit,” said Ada.") == "Emeka unknown Ada"
+}
+
+test "a tag after a speech doesn't outrank somebody else's before it" {
+  person = each("Emeka", "The nurse", "Bola", "Ada’s mother", "He")
+  tag = each("Ada told her", "Ada answered", "Ada said with a smile")
+  expect voices("{each(talkers)}{person} asked, “What is your name?” {tag}.") == "unknown"
+}
