@@ -13,6 +13,12 @@ pub data Speech {
   label: Voice?,
   tag: Tag?,
   action: Tag?,  // the sentence before it, or else the one after it
+
+  // A sentence after it that may be a tag, where the paragraph has an earlier action or speech.
+  // It's disputed if that action is somebody else's.
+  rival: Tag?,
+  is_disputed: Bool,
+
   addressed: Addressed,
   flaw: Flaw?,
   follows: Link?,
@@ -237,25 +243,42 @@ fn read_speech(pieces: [Piece], at: Int, latest: Int?, talkers: Talkers?, people
     else Company {}
   if after is some(found) { company.add(found.company) }
 
+  follows: Link? = if before is some(found) and latest is some(earlier) and is_linked(pieces, at) {
+    Link { at: earlier, doers: found.doers, is_reply: found.is_reply }
+  } else {
+    none
+  }
+
+  rival = after?.rival
+  deed = if rival is not none and narration_before(pieces, at) is some(narration) {
+    tags.last_deed(pieces[narration].text, before?.closing is not none, people)
+  } else {
+    none
+  }
+
   Speech {
     label,
     tag,
     action: action_beside(before?.last_action, after?.first_action, talkers),
+    rival: if deed is none and follows is none { none } else { rival },
+    is_disputed: rival is some(later) and deed is some(earlier) and differ(earlier, later, people),
     addressed: addresses.find(
       parts.map(part => punctuated(pieces[part])),
       quotation.family,
       people,
     ),
     flaw,
-    follows: if before is some(found) and latest is some(earlier) and is_linked(pieces, at) {
-      Link { at: earlier, doers: found.doers, is_reply: found.is_reply }
-    } else {
-      none
-    },
+    follows,
     company,
     talkers,
     follows_silence: latest is some(earlier) and has_silence(pieces[earlier..at]),
   }
+}
+
+// Whether anybody who does something in an action can't be the rival.
+fn differ(deed: Tag, rival: Tag, people: Cast) -> Bool {
+  doers: List<Subject> = if deed.subject is :other { deed.doers } else { [deed.subject] }
+  doers.any(doer => not doer.may_be_same(rival.subject, people))
 }
 
 fn has_silence(pieces: [Piece]) -> Bool {
@@ -272,9 +295,7 @@ fn action_beside(before: Tag?, after: Tag?, talkers: Talkers?) -> Tag? {
   }
 }
 
-fn is_deed(action: Tag?) -> Bool {
-  action is some(found) and found.has_person() and not found.is_silence
-}
+fn is_deed(action: Tag?) -> Bool { action?.is_deed() == true }
 
 fn overrules(label: Voice?, tag: Tag?) -> Bool {
   voice = label else return false

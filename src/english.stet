@@ -41,10 +41,9 @@ pub const particles = set_of("in on out up back")
 pub const fillers =
   set_of("had has would then again now also just always often once soon later still")
 
-// What may follow the verb of a tag. This leaves out "Ada said nothing" and "Ada thought about it".
-pub const after_tag = set_of("""
-  him her them me us to at as with in from and but when while over back out before after through
-  """)
+// What may follow the verb of a tag, and its listener. This leaves out "Ada thought about it".
+pub const after_tag =
+  set_of("to at as with in from and but when while over back out before after through")
 
 pub const clause_openers = set_of("and but then so when as while until because yet now last")
 

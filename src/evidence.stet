@@ -101,9 +101,12 @@ pub spec fn is_named(speech: Speech, id: Id) -> Bool {
   }
 }
 
-// Whether a speech has no label, flaw or tag that names somebody.
+// Whether a speech has no label, flaw, dispute or tag that names somebody.
 pub spec fn is_unstated(speech: Speech) -> Bool {
-  speech.label is none and speech.flaw is none and speech.tag?.subject is none | some(:pronoun(_))
+  speech.label is none
+    and speech.flaw is none
+    and not speech.is_disputed
+    and speech.tag?.subject is none | some(:pronoun(_))
 }
 
 pub spec fn is_talking(id: Id, talkers: Talkers) -> Bool {

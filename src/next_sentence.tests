@@ -34,23 +34,27 @@ fn voices(chapter: Str) -> Text {
 
 fn last(chapter: Str) -> Text { explained(chapter).last() else panic("there's no speech") }
 
-// A verb of speaking, with any adverb and listener.
-fn speaking() -> Text {
-  verb = sim.one_of(english.speech_verbs.keys().filter(verb => not verb.ends_with("ing")))
+fn any_verb() -> Text {
+  sim.one_of(english.speech_verbs.keys().filter(verb => not verb.ends_with("ing")))
+}
+
+// A verb, with any adverb and listener.
+fn speaking(verb: Str) -> Text {
   listener = one_of(["", " him", " her", " them", " Tunde", " Bola", " Mrs. Obi"])
   one_of(["", "then "]) + verb + one_of([listener, "{listener} softly", " softly{listener}"])
 }
 
 // The same, with words after it that make it no tag.
-fn more_than_speaking() -> Text {
-  speaking() + one_of([" a chair", " his sister", " the news", " across the room", " her own cup"])
+fn more_than_speaking(verb: Str) -> Text {
+  speaking(verb)
+    + one_of([" a chair", " his sister", " the news", " across the room", " her own cup"])
 }
 
 test "it's a tag if punctuation or a word such as with comes after the listener" {
   for _ in 0..500 {
     lead = sim.one_of(talkers) + one_of(["", "Emeka came in. ", "“Go,” said Emeka. "])
     end = one_of([".", ", and sat.", " with a smile.", " from the step."])
-    chapter = "{lead}“No{one_of([".", "?", "!"])}” Ada {speaking()}{end}"
+    chapter = "{lead}“No{one_of([".", "?", "!"])}” Ada {speaking(any_verb())}{end}"
     expect (chapter, last(chapter).starts_with("Ada: speech tag")) == (chapter, true)
   }
 }
@@ -70,7 +74,7 @@ test "otherwise nobody gets a speech that the paragraph had given to somebody el
       "[[Emeka]] “Go,” Ada said. ",
       "He asked, ",
     ])
-    chapter = "{lead}“No.” Ada {more_than_speaking()}."
+    chapter = "{lead}“No.” Ada {more_than_speaking(any_verb())}."
     expect (chapter, last(chapter)) == (chapter, copy disagree)
   }
 }
@@ -90,9 +94,9 @@ test "and where the paragraph hadn't, it counts as any other action does" {
         "[[Ada]] “Go,” Emeka said. ",
         "Emeka said, ",
       ])
-    scene = "{lead}“No.” Ada %.\n\n“Why?”"
-    chapter = scene.replace("%", more_than_speaking())
-    expect (chapter, voices(chapter)) == (chapter, voices(scene.replace("%", "sat")))
+    scene = "{lead}“No.” Ada {more_than_speaking("%")}.\n\n“Why?”"
+    chapter = scene.replace("%", any_verb())
+    expect (chapter, voices(chapter)) == (chapter, voices(scene.replace("%", "handed")))
   }
 }
 
@@ -122,8 +126,10 @@ test "a silence, a thing or the same person's pronoun leaves the speech where it
 }
 
 test "a pronoun before the speech is somebody else if the turns say so" {
-  turns = "“One,” said Amaka.\n\n“Two,” said Emeka.\n\n"
-  expect last("{turns}She rose. “No.” Ada offered him a chair.") == disagree
+  turns = "“One,” said Amaka.\n\n“Two,” said Ada.\n\n"
+  expect last(
+    "{each("", "[[talking: Ada, Amaka]]\n\n")}{turns}She rose. “No.” Ada offered him a chair."
+  ) == disagree
 }
 
 test "a speech in doubt stops the count, and no later tag is carried back to it" {

@@ -2,7 +2,7 @@
 import ./cast { Cast, Id, Talkers, Two }
 import ./clues { Speech }
 import ./evidence
-import ./speakers { Verdict, unknown }
+import ./speakers { Verdict, fits, unknown }
 import ./tags { Tag }
 import ./tokens { Subject }
 
@@ -56,7 +56,7 @@ pub fn allows(speech: Speech, id: Id, talkers: Talkers, people: Cast) -> Bool {
 }
 
 fn narration_allows(speech: Speech, id: Id, talkers: Talkers, people: Cast) -> Bool {
-  if not fits(speech.tag, id, people) { return false }
+  if not (fits(speech.tag, id, people) and fits(speech.rival, id, people)) { return false }
   action = speech.action else return true
   if action.subject is not :other { return fits(action, id, people) }
   action.doers.all(doer => doer == :member(id) or may_be_talker(doer, talkers, people))
@@ -93,13 +93,6 @@ fn by_address(speech: Speech, two: Two) -> Verdict? {
   if not speech.addressed.is_sure { return none }
   hearer = try [two.first, two.second].first_where(id => speech.addresses(id))
   Verdict { voice: :member(two.other(hearer)), reason: :speaks_to_other(hearer) }
-}
-
-// Whether the subject of a tag or an action can be this member. In "she said to Ada", it isn't Ada.
-fn fits(clue: Tag?, id: Id, people: Cast) -> Bool {
-  found = clue else return true
-  speakers.may_be(found.subject, id, people)
-    and not (found.subject is :pronoun(_) and found.named.has(id))
 }
 
 fn may_be_talker(doer: Subject, talkers: Talkers, people: Cast) -> Bool {

@@ -7,6 +7,7 @@ import ./conversations
 import ./evidence
 import ./exchange { Exchange, Pair, Turn }
 import ./nearby { is_same_scene }
+import ./tags { Tag }
 import ./tokens { Company, Subject }
 
 // Each Text is the author's words, and each Int is the position of another speech.
@@ -278,7 +279,7 @@ fn turn_of(speech: Speech, at: Int, verdict: Verdict) -> Turn {
   }
 }
 
-// Returns the verdict if the editor or the author has settled it, with no need to look back.
+// Returns the verdict if the editor or the text has settled it, with no need to look back.
 pub fn stated(speech: Speech) -> Verdict? {
   claim (result is none) == evidence.is_unstated(speech)
 
@@ -295,17 +296,31 @@ pub fn stated(speech: Speech) -> Verdict? {
     }
   }
 
-  unknown(:flawed(try speech.flaw))
+  if speech.flaw is some(flaw) { return unknown(:flawed(flaw)) }
+  if speech.is_disputed { unknown(:clues_disagree) } else { none }
 }
 
 fn carried(speech: Speech, verdicts: [Verdict], people: Cast) -> Verdict? {
   link = try speech.follows
+  if is_contested(speech, verdicts[link.at], people) { return unknown(:clues_disagree) }
   voice = verdicts[link.at].voice
   if keeps(speech, voice, people) {
     Verdict { voice, reason: :same_paragraph(link.at) }
   } else {
     none
   }
+}
+
+// Whether a speech's rival is somebody other than the speaker whom its paragraph would keep.
+pub fn is_contested(speech: Speech, earlier: Verdict, people: Cast) -> Bool {
+  rival = speech.rival else return false
+  link = speech.follows else return false
+  is_kept_across(link, earlier.voice, people)
+    and if earlier.voice is :member(id) {
+      not fits(rival, id, people)
+    } else {
+      earlier.reason is :unclear_tag(_) and rival.subject is :member(_)
+    }
 }
 
 // A paragraph keeps its speaker until somebody else does something in it.
@@ -318,6 +333,7 @@ pub fn keeps(speech: Speech, voice: Voice, people: Cast) -> Bool {
   if not is_kept_across(link, voice, people) { return false }
   :member(id) = voice else return true
   tag_allows(speech, id, people)
+    and fits(speech.rival, id, people)
     and not speech.addresses(id)
     and not is_named_beside_pronoun(speech, id)
 }
@@ -343,7 +359,11 @@ fn inferred(speech: Speech, talk: Exchange, people: Cast) -> Verdict {
     and not talk.is_crowded(pair, speech.everyone())
   fits_pronouns = pronouns_of(speech).all(pronoun => people.may_be(id, pronoun))
     and not is_named_beside_pronoun(speech, id)
-  if is_out_of_turn or not fits_pronouns { unknown(:clues_disagree) } else { verdict }
+  if is_out_of_turn or not fits_pronouns or not fits(speech.rival, id, people) {
+    unknown(:clues_disagree)
+  } else {
+    verdict
+  }
 }
 
 // Follows the strongest clue.
@@ -409,6 +429,12 @@ fn only_one(pronoun: Pronoun, all: Company, people: Cast) -> Id? {
 fn tag_allows(speech: Speech, id: Id, people: Cast) -> Bool {
   tag = speech.tag else return true
   may_be(tag.subject, id, people)
+}
+
+// Whether the subject of a tag or an action can be this member. In "she said to Ada", it isn't Ada.
+pub fn fits(clue: Tag?, id: Id, people: Cast) -> Bool {
+  found = clue else return true
+  may_be(found.subject, id, people) and not (found.subject is :pronoun(_) and found.named.has(id))
 }
 
 pub fn may_be(subject: Subject, id: Id, people: Cast) -> Bool {

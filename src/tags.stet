@@ -9,6 +9,7 @@ import ./groups
 import ./letters
 import ./silences
 import ./tokens { Company, Subject, Token }
+import ./words
 
 // `words` are the author's, to show in the script. `named` is whom their sentence names. For an
 // action that isn't plainly one person's, `doers` is whoever does something in it.
@@ -22,11 +23,14 @@ pub data Tag {
 
 pub fn Tag.has_person(self) -> Bool { @subject is not :other or not @doers.is_empty() }
 
+pub fn Tag.is_deed(self) -> Bool { @has_person() and not @is_silence }
+
 // What a stretch of narration says about the speech before it and the speech after it.
 pub data Tags {
   closing: Tag?,
   leading: Tag?,
   first_action: Tag?,  // none unless it's free to go with the speech before
+  rival: Tag?,         // the first action again, if it has a verb of speaking and so may be a tag
   last_action: Tag,
   doers: List<Subject>,  // who does something in it, after the closing tag
   company: Company,      // who is in it at all, after the closing tag
@@ -111,6 +115,7 @@ pub fn find(narration: Str, people: Cast, speech_before: Str?, has_speech_after:
     closing: closing?.tag,
     leading,
     first_action: if is_free { action(narration, first, people) } else { none },
+    rival: if is_free { rival_in(narration, first) } else { none },
     last_action: action(narration, actions.last_sentence(all), people),
     doers: tokens.doers(all, used),
     bystanders: if leading is some(tag) {
@@ -133,6 +138,22 @@ fn bystanders(all: [Token], used: Int, leading: Tag, people: Cast) -> Company? {
   var found = tokens.company(all[..at], used)
   found.add(tokens.company(all, at + 1))
   found
+}
+
+// Returns the last sentence in which anybody acts, leaving out the first if it has a closing tag.
+pub fn last_deed(narration: Str, has_closing_tag: Bool, people: Cast) -> Tag? {
+  all = tokens.split(narration, people)
+  start = try all.find_where(token => not token.is_punctuation())
+  var rest =
+    all[start + (if has_closing_tag { tokens.first_sentence(all[start..]).size } else { 0 })..]
+  while not rest.is_empty() {
+    at = tokens.last_sentence_start(rest)
+    found = action(narration, rest[at..], people)
+    if found.is_deed() { return found }
+    rest = rest[..max(at - 1, 0)]
+  }
+
+  none
 }
 
 fn action(narration: Str, sentence: [Token], people: Cast) -> Tag {
@@ -163,7 +184,7 @@ fn closing_tag(narration: Str, all: [Token], speech: Str, has_speech_after: Bool
   leads_on = has_speech_after and start + sentence.size == all.size
   if leads_on and not is_tied { return none }
 
-  known = if is_tied { tied_tag(sentence) } else { loose_tag(sentence) }
+  known = if is_tied { tied_tag(sentence) } else { loose_tag(narration, sentence) }
 
   // With no comma, a name and a rare verb may only follow a quoted phrase: “Home” the doctor hated.
   takes_any_verb = ends_in_comma(speech) or (is_tied and sentence[0].subject() is :pronoun(_))
@@ -265,7 +286,7 @@ fn is_inverted(clause: [Token]) -> Bool {
 }
 
 // Reads a new sentence, which is only a tag if it's about speaking and little else.
-fn loose_tag(sentence: [Token]) -> (Subject, Int)? {
+fn loose_tag(narration: Str, sentence: [Token]) -> (Subject, Int)? {
   proved require every token in sentence { token.word.kind is not :stop }
 
   // A word processor gives a capital to whatever follows ? or !, as in: “Go!” Shouted Ada.
@@ -275,19 +296,24 @@ fn loose_tag(sentence: [Token]) -> (Subject, Int)? {
     or (is_verb(first) and not first.word.key.ends_with("ing") and may_be_subject(sentence[1..]))
   if is_tag_with_capital { return tied_tag(sentence) }
 
-  verb = try sentence.first_items(5).find_where(token => token.is_in(english.speech_verbs))
-  if verb == 0 or sentence[verb].word.key.ends_with("ing") { return none }
-  if sentence[..verb].any(token => token.is_punctuation()) { return none }
+  verb = try verb_of_speaking(sentence)
+  rest = if follows_person(sentence, verb) {
+    after_listener(narration, sentence, verb)
+  } else {
+    sentence[skip_adverbs(sentence, verb + 1)..]
+  }
 
-  // "Ada did not reply" says no more about a speech than "Ada said nothing" does.
-  if silences.is_phrase(sentence[verb - 1].word.key, sentence[verb].word.key) { return none }
-  if sentence.get(skip_adverbs(sentence, verb + 1)) is some(next) {
+  if rest.first() is some(next) {
     is_other_sense = next.is_word("to") and sentence[verb].word.key[..] is "began" | "continued"
-    fits = next.is_punctuation() or next.is_name() or next.is_in(english.after_tag)
+
+    // "The mechanic told him the price" isn't known to be anybody's action, so it has to be a tag.
+    is_listener =
+      not follows_person(sentence, verb) and (next.is_name() or next.is_in(english.object_pronouns))
+    fits = next.is_punctuation() or next.is_in(english.after_tag) or is_listener
     if is_other_sense or not fits { return none }
   }
 
-  (if skip_adverbs(sentence, 1) == verb { sentence[0].subject() } else { :other }, verb + 1)
+  (subject_of(sentence, verb), verb + 1)
 }
 
 // Reads an unfinished sentence that leads into a speech. It may begin with a `closing` tag.

@@ -12,8 +12,9 @@ pub data Turn {
   opening: Int,                   // `start`, or an earlier turn's if this one only goes on from it
   source: Int,                    // the speech that the verdict's reason is about
   verdict: Verdict?,              // none if nothing settles it
-  is_stated: Bool,                // by a label, a tag or a missing mark
+  is_stated: Bool,                // by a label, a tag, a missing mark or a dispute
   follows_silence: Bool = false,  // so it begins a new run
+  is_contested: Bool = false,     // so no later speaker is carried back to it
 }
 
 // Whether a turn's verdict is borne out by its source, and fits its other speeches.
@@ -102,8 +103,8 @@ pub fn find(
   turns
 }
 
-// Adds a speech that has a label, a tag or a flaw, with any before it that must be the same
-// voice's.
+// Adds a speech that has a label, a tag, a flaw or a dispute, with any before it that must be the
+// same voice's.
 fn add_stated(
   edit turns: List<Turn>,
   passages: [Passage],
@@ -125,7 +126,7 @@ fn add_stated(
   has_speaker = verdict.voice is :member(_) or verdict.reason is :unclear_tag(_)
   while has_speaker
       and turns.last() is some(last)
-      and not last.is_stated
+      and not (last.is_stated or last.is_contested)
       and reaches_back(speech_at(passages, start), verdict.voice, people)
       and last.may_be(verdict.voice, passages, talkers, people) {
     invariant cover(turns, passages, start, talkers, people)
@@ -164,8 +165,16 @@ fn add_unstated(
     and turns[0].start == start_of(old turns, at)
 
   speech = speech_at(passages, at)
-  own = pointers.weigh(speech, talkers, people)
-  if not (turns.last() is some(above) and above.takes_in(speech, own, talkers, people)) {
+  is_contested =
+    turns.last()?.verdict is some(earlier) and speakers.is_contested(speech, earlier, people)
+  own: Verdict? = if is_contested {
+    unknown(:clues_disagree)
+  } else {
+    pointers.weigh(speech, talkers, people)
+  }
+
+  if is_contested
+      or not (turns.last() is some(above) and above.takes_in(speech, own, talkers, people)) {
     turns.push(Turn {
       start: at,
       end: at + 1,
@@ -173,6 +182,7 @@ fn add_unstated(
       source: at,
       verdict: own,
       is_stated: false,
+      is_contested,
     })
 
     return

@@ -6,8 +6,8 @@ part of tags
 fn tag_with_any_verb(narration: Str, sentence: [Token]) -> Found? {
   (subject, verb, end) =
     try (verb_before_person(sentence) else verb_after_person(narration, sentence))
-  words = quote(narration, sentence[..clause_end(sentence, verb)])
-  Found { tag: Tag { subject, words, named: names_in(sentence) }, end }
+  clause = sentence[..clause_end(sentence, verb)]
+  Found { tag: Tag { subject, words: quote(narration, clause), named: names_in(sentence) }, end }
 }
 
 // As in "noted Emeka" and "cut in Emeka". Returns the subject, the verb's position and the tag's
@@ -90,4 +90,58 @@ fn person_before(sentence: [Token], verb: Int) -> Int? {
   at = try sentence[..verb].find_last_where(token => not token.is_adverb())
   is_person = sentence[at].looks_like_name() or sentence[at].subject() is :pronoun(_)
   if is_person and not sentence[verb].word.key.ends_with("ing") { at } else { none }
+}
+
+// Returns the position of a verb of speaking near the start of a new sentence.
+fn verb_of_speaking(sentence: [Token]) -> Int? {
+  verb = try sentence.first_items(5).find_where(token => token.is_in(english.speech_verbs))
+  if verb == 0 or sentence[verb].word.key.ends_with("ing") { return none }
+  if sentence[..verb].any(token => token.is_punctuation()) { return none }
+
+  // "Ada did not reply" says no more about a speech than "Ada said nothing" does.
+  if silences.is_phrase(sentence[verb - 1].word.key, sentence[verb].word.key) { none } else { verb }
+}
+
+fn subject_of(sentence: [Token], verb: Int) -> Subject {
+  if skip_adverbs(sentence, 1) == verb { sentence[0].subject() } else { :other }
+}
+
+// Whether a verb follows a person, as it doesn't in "Silence greeted the question".
+fn follows_person(sentence: [Token], verb: Int) -> Bool {
+  has_person_at_start(sentence, verb) and not sentence[0].is_in(english.things)
+}
+
+// Returns what follows a verb, past any adverbs and the listener's name or pronoun.
+fn after_listener(narration: Str, sentence: [Token], verb: Int) -> [Token] {
+  rest = sentence[skip_adverbs(sentence, verb + 1)..]
+  size = if rest.first()?.is_in(english.object_pronouns) == true {
+    1
+  } else {
+    rest.find_where(token => not token.looks_like_name() or is_possessive(narration, token))
+      else rest.size
+  }
+
+  rest[skip_adverbs(rest, size)..]
+}
+
+// "Ada's hand" is read as her name, so only the author's words show that it's a possessive.
+fn is_possessive(narration: Str, token: Token) -> Bool {
+  written = words.split(text_of(narration, [token]))
+  token.word.key.ends_with("'s")
+    or (written.last() is some(last) and written.size > 1 and english.features.has(last.key))
+}
+
+// Reads a sentence such as "Ada offered him a chair" or "Emeka asked his sister". It's no tag, but
+// its subject may have been the speaker.
+fn rival_in(narration: Str, sentence: [Token]) -> Tag? {
+  verb = try verb_of_speaking(sentence)
+  is_silence = says_nothing(sentence[verb..])
+    or (after_listener(narration, sentence, verb) is [first, second, ..]
+      and silences.is_phrase(first.word.key, second.word.key))
+  if is_silence or not follows_person(sentence, verb) { return none }
+  Tag {
+    subject: subject_of(sentence, verb),
+    words: quote(narration, sentence),
+    named: names_in(sentence),
+  }
 }
