@@ -21,7 +21,7 @@
 - Outside a conversation, a paragraph of narration or a silence between two turns ends turn-taking until two people have spoken in turn again. So does an unknown speech. Turns are never worked out backward there.
 - Such a silence also ends the guess that whoever was called answers. With turn-taking ended, an action can give the last speaker another turn, as it can after a paragraph of narration.
 - Outside a conversation, turn-taking stops while a third person has spoken in the last four turns, or is addressed or named in the narration of the last two or the present one. "Nearby" means the last four turns, and a paragraph of narration counts as one, but a silence doesn't.
-- A tag for somebody who isn't in the cast list, or with a name that two characters share, gives unknown. No weaker clue is tried.
+- A tag for somebody who isn't in the cast list, or with a name that two characters share, gives unknown. No weaker clue is tried. A character's tag after the speech doesn't outrank it, or a *she* or *he* before the speech that can't be that character. But `Ada asked, “Why?” The nurse told her.` is Ada's.
 - A tag with an unfamiliar verb can have the verb first if it's in the past tense (`noted Emeka`), or an aside before it (`Emeka, smiling, cut in`). A *she* or *he* in lower case needs no comma, as in `“No!” he cut in.` Emphasis doesn't hide the comma.
 - A second speech in a tag's sentence doesn't share that tag if somebody else has a verb of speaking before it. In `“Go,” Ada said, to which Emeka replied, “No.”` it's unknown.
 - When the sentence after a speech may be a tag but isn't, the paragraph's earlier action is the last sentence before the speech in which anybody acts, and it takes the place of the earlier speaker. A listener's name needn't be in the cast list, but `Ada’s hand` isn't one, and nor is the *her* of `offered Emeka her chair` a word that allows a tag.

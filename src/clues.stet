@@ -231,12 +231,12 @@ fn read_speech(pieces: [Piece], at: Int, latest: Int?, talkers: Talkers?, people
   label = label_of(pieces, at)
   leading = if flaw is none { before?.leading } else { none }
   closing = if last > at {
-    unless_contradicted(after?.closing, before)
+    unless_contradicted(after?.closing, before, people)
   } else {
     copy after?.closing
   }
 
-  tag = agreed(leading, closing)
+  tag = agreed(leading, closing, people)
 
   // In: The nurse said, [[Ada]] “Go.” the label says who the nurse is, so she isn't a third person.
   var company = (if overrules(label, tag) { before?.bystanders } else { before?.company })
@@ -378,27 +378,25 @@ fn tags_in(pieces: [Piece], at: Int, people: Cast) -> Tags {
   tags.find(pieces[at].text, people, speech_before, has_speech_after)
 }
 
-// Returns the more telling of two tags on one speech. If they name two people, it names neither.
-fn agreed(first: Tag?, second: Tag?) -> Tag? {
+// Returns the more telling of two tags on one speech. If the second names a character who can't be
+// the first's subject, it names neither.
+fn agreed(first: Tag?, second: Tag?, people: Cast) -> Tag? {
   a = first else return second
   b = second else return first
-  match (a.subject, b.subject) {
-    (:member(x), :member(y)) if x != y => Tag { subject: :other, words: "{a.words} … {b.words}" }
-    (:member(_), _) => a
-    (_, :member(_)) => b
-    else => a
-  }
+  if b.subject is not :member(_) or a.subject == b.subject { return a }
+  if a.subject.may_be_same(b.subject, people) { return b }
+  Tag { subject: :other, words: "{a.words} … {b.words}" }
 }
 
 // A dropped closing mark makes a reply look like more of the same speech. So a tag in a later
 // paragraph names nobody if the narration `before` the first gives the speech to somebody else.
-fn unless_contradicted(closing: Tag?, before: Tags?) -> Tag? {
+fn unless_contradicted(closing: Tag?, before: Tags?, people: Cast) -> Tag? {
   tag = try closing
   found = before else return tag
   if found.leading?.subject is some(:member(_)) or tag.subject is not :member(_) { return tag }
 
   first = if found.last_action.subject is :member(_) { found.last_action } else { found.closing }
-  if first?.subject == tag.subject { tag } else { agreed(first, tag) }
+  if first?.subject == tag.subject { tag } else { agreed(first, tag, people) }
 }
 
 // Returns the piece before the one at `at` or after it, as `step` is -1 or 1, if they're in the

@@ -142,4 +142,6 @@ test "a tag after a speech doesn't outrank somebody else's before it" {
   person = each("Emeka", "The nurse", "Bola", "Ada’s mother", "He")
   tag = each("Ada told her", "Ada answered", "Ada said with a smile")
   expect voices("{each(talkers)}{person} asked, “What is your name?” {tag}.") == "unknown"
+  expect voices("Ada asked, “Why?” {each("The nurse", "He")} told her.") == "Ada"
+  expect voices("“Go,” said the nurse. “Now.\n\n“No,” said Emeka.") == "unknown unknown unknown"
 }
