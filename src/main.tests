@@ -1145,3 +1145,56 @@ test "the sentence after a speech is a tag, or else only an action" with scenari
     """
   expect_script(chapter, script, unknown: "lines 1, 5, 13")
 }
+
+test "the only one talking doesn't get the line of somebody who breaks a silence" with scenarios {
+  chapter = """
+    [[talking: Ada]]
+
+    “Emeka, I am tired.” Emeka offered her a chair.
+
+    Ada froze. “Who is this?” Emeka asked the caller.
+
+    Tunde broke the silence. “Amen.”
+
+    After a long silence Emeka cleared his throat. “I’m sorry.”
+
+    Emeka said nothing. “Hello?”
+
+    Silence followed. “Are you there?”
+    """
+  script = """
+    UNKNOWN  (line 3: the clues disagree)
+        “Emeka, I am tired.”
+    NARRATOR
+        Emeka offered her a chair.
+
+    NARRATOR
+        Ada froze.
+    UNKNOWN  (line 5: the clues disagree)
+        “Who is this?”
+    NARRATOR
+        Emeka asked the caller.
+
+    NARRATOR
+        Tunde broke the silence.
+    UNKNOWN  (line 7: the clues disagree)
+        “Amen.”
+
+    NARRATOR
+        After a long silence Emeka cleared his throat.
+    UNKNOWN  (line 9: the clues disagree)
+        “I’m sorry.”
+
+    NARRATOR
+        Emeka said nothing.
+    ADA  (line 11: the only one talking)
+        “Hello?”
+
+    NARRATOR
+        Silence followed.
+    ADA  (line 13: the only one talking)
+        “Are you there?”
+
+    """
+  expect_script(chapter, script, unknown: "lines 3, 5, 7, 9")
+}
