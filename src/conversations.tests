@@ -1,5 +1,5 @@
 import sim
-import ./drawing { any_silence, one_of }
+import ./drawing { any_silence, one_of, two_word_silence }
 import ./page
 import ./script
 
@@ -295,6 +295,7 @@ fn any_narration() -> Text {
     one_of(["Ada", "Emeka", "Tunde", "She", "He", "Bola"])
       + one_of([" offered him a chair. ", " asked the caller. ", " cut in. "]),
     one_of(["Silence. ", "There was no answer. ", "He kept quiet. ", "Emeka did not reply. "]),
+    one_of(["Tunde broke the silence. ", "Ada was silent. ", "He was silent. "]),
   ])
 }
 
@@ -389,11 +390,14 @@ test "a sentence with any silence is read as said nothing is, in a conversation 
     // A % stands for the silence, in place of most people's actions.
     var scene = any_scene(talkers)
     for verb in ["sat.", "rose.", "frowned.", "came in."] { scene = scene.replace(verb, "%") }
-    if Sim.below(2) == 0 {
+    has_label = Sim.below(2) == 0
+    if not has_label {
       scene = "It rained.{scene.cut_text("]]").1 else panic("no label")}"
     }
 
-    chapter = scene.replace("%", "was {any_silence()}{one_of(["", " to that", " for long"])}.")
+    // Where one person is talking, "was silent" can be somebody else's action.
+    silence = if has_label and talkers == 1 { two_word_silence() } else { any_silence() }
+    chapter = scene.replace("%", "was {silence}{one_of(["", " to that", " for long"])}.")
     expect (chapter, verdicts_in(chapter))
       == (chapter, verdicts_in(scene.replace("%", "said nothing.")))
   }

@@ -1,6 +1,6 @@
 // Who gets each speech after [[talking: Ada]].
 import ./cast
-import ./drawing { any_silence, one_of }
+import ./drawing { any_silence, one_of, silent_or_silence, two_word_silence }
 import ./page
 import ./script
 
@@ -95,17 +95,46 @@ test "a doubtful quotation is still unknown" {
   ]
 }
 
-test "anybody's silence is nobody's action, so it doesn't interrupt her" {
+test "anybody's silence in two words is nobody's action, so it doesn't interrupt her" {
   for _ in 0..300 {
     person = one_of(["Emeka", "He", "The nurse", "Ada", "Emeka and Tunde"])
-    silence = "{person} {one_of(["said nothing", "did not reply", "sat and was {any_silence()}"])}."
+    silence =
+      "{person} {one_of(["said nothing", "did not reply", "sat and was {two_word_silence()}"])}."
     paragraph = one_of(["{silence} “Well?”", "“Well?” {silence}"])
     expect (paragraph, explained(["“Go.”", paragraph, "“Now.”"])) == (paragraph, [hers, hers, hers])
   }
 }
 
+test "silent and silence don't keep a sentence from being somebody else's action" {
+  for _ in 0..300 {
+    person = one_of(["Emeka", "He", "The nurse", "Bola", "Emeka and Tunde", "Ada rose as Tunde"])
+    action = one_of([
+      "{person} stood in the %.",
+      "After a long % Emeka cleared his throat.",
+      "She turned to Ada in the %.",
+    ])
+    scene = one_of(["{action} “Amen.”", "“Amen.” {action}", "Ada said nothing. “Amen.” {action}"])
+    paragraph = scene.replace("%", silent_or_silence())
+    expect (paragraph, explained(["“Go.”", paragraph, "“Now.”"]))
+      == (paragraph, [hers, disagree, hers])
+  }
+}
+
+test "her own silence or nobody's doesn't interrupt her, nor one with both kinds in it" {
+  for _ in 0..200 {
+    silence = one_of([
+      "{one_of(["Ada", "She", "The line", "There"])} was {any_silence()}.",
+      "Silence followed.",
+      "Emeka stood in silence and said nothing.",
+    ])
+    paragraph = one_of(["{silence} “Well?”", "“Well?” {silence}"])
+    expect (paragraph, explained([paragraph])) == (paragraph, [hers])
+  }
+}
+
 test "a silence doesn't hide the action after a speech" {
-  expect explained(["{each("Emeka", "Ada")} said nothing. “Amen.” Tunde sat."]) == [disagree]
+  silence = each("Emeka said nothing", "Ada said nothing", "Ada was silent", "She was silent")
+  expect explained(["{silence}. “Amen.” Tunde sat."]) == [disagree]
 }
 
 test "only somebody else's silence parts a paragraph's speeches" {
