@@ -1,8 +1,7 @@
 # Notes
 
 ## Open questions about the spec
-- **Should a line that addresses the only person talking be hers?** The ticket gives her "every other turn", but rule 5 outranks it. So after `[[talking: Ada]]`, `“Ada, come here.”` is unknown and listed, and so is a bare `“Ada.”`, though that may be her answering the phone.
-- **Is somebody else's sentence their action if it has a silence in it?** Here it isn't, so that `Emeka said nothing. “Hello?”` stays with the only person talking. But that gives her `Tunde broke the silence. “Amen.”` too, unlisted.
+None.
 
 ## Rules that must always hold
 1. Every word of the chapter is in the script once, in order.
@@ -57,6 +56,6 @@
 
 ### Where one person is talking, which `[[talking: Ada]]` begins
 - It's a conversation as far as its label, a paragraph's speaker and which sentence is the action go. The action is somebody else's if anybody but Ada does anything in it.
-- A sentence with a silence is passed over, whoever is in it, so the action is then the sentence after the speech. Somebody else's silence still parts two speeches of a paragraph, and each is then a turn.
+- A sentence with a silence is passed over, so the action is then the sentence after the speech. That leaves out somebody else's whose only silence is *silent* or *silence*: `Ada was silent.` is passed over, and `Emeka was silent.` isn't. Somebody else's silence still parts two speeches of a paragraph, and each is then a turn.
 - Her own action, or a *she* that can mean her, makes her the paragraph's speaker from there on. Until then, a clue against her makes the whole turn unknown, as in `“Go.” It rained. “Now,” he said.`
 - A turn that would be hers is unknown if it addresses her, or may. The speech with her name in it says `the clues point to Ada, whom it addresses`.

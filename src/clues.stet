@@ -259,9 +259,11 @@ fn read_speech(pieces: [Piece], at: Int, latest: Int?, talkers: Talkers?, people
   Speech {
     label,
     tag,
-    action: action_beside(before?.last_action, after?.first_action, talkers),
+    action: action_beside(before?.last_action, after?.first_action, talkers, people),
     rival: if deed is none and follows is none { none } else { rival },
-    is_disputed: rival is some(later) and deed is some(earlier) and differ(earlier, later, people),
+    is_disputed: rival is some(later)
+      and deed is some(earlier)
+      and earlier.has_other_than(later.subject, people),
     addressed: addresses.find(
       parts.map(part => punctuated(pieces[part])),
       quotation.family,
@@ -275,27 +277,27 @@ fn read_speech(pieces: [Piece], at: Int, latest: Int?, talkers: Talkers?, people
   }
 }
 
-// Whether anybody who does something in an action can't be the rival.
-fn differ(deed: Tag, rival: Tag, people: Cast) -> Bool {
-  doers: List<Subject> = if deed.subject is :other { deed.doers } else { [deed.subject] }
-  doers.any(doer => not doer.may_be_same(rival.subject, people))
-}
-
 fn has_silence(pieces: [Piece]) -> Bool {
   pieces.any(piece => piece.kind is :narration and silences.is_in(piece.text))
 }
 
 // In a conversation, a sentence with nobody in it is passed over, and a stranger's isn't. With only
-// one talker, so is anybody's silence, which can't interrupt her.
-fn action_beside(before: Tag?, after: Tag?, talkers: Talkers?) -> Tag? {
+// one talker, so are most silences, which can't interrupt her.
+fn action_beside(before: Tag?, after: Tag?, talkers: Talkers?, people: Cast) -> Tag? {
   match talkers {
-    some(:one(_)) => if is_deed(before) { before } else if is_deed(after) { after } else { none }
+    some(:one(id)) => beside_talker(before, id, people) else beside_talker(after, id, people)
     some(:two(_)) => if before?.has_person() == true { before } else { after }
     none => before else (if after?.subject == :other { none } else { after })
   }
 }
 
-fn is_deed(action: Tag?) -> Bool { action?.is_deed() == true }
+// "Tunde broke the silence" is somebody else's action, but "Ada was silent" isn't her own.
+fn beside_talker(action: Tag?, talker: Id, people: Cast) -> Tag? {
+  found = try action
+  if found.is_deed() { return found }
+  deed = Tag { ..found, subject: try found.despite_silence }
+  if deed.has_other_than(:member(talker), people) { deed } else { none }
+}
 
 fn overrules(label: Voice?, tag: Tag?) -> Bool {
   voice = label else return false

@@ -110,7 +110,7 @@ test "silent and silence don't keep a sentence from being somebody else's action
     person = one_of(["Emeka", "He", "The nurse", "Bola", "Emeka and Tunde", "Ada rose as Tunde"])
     action = one_of([
       "{person} stood in the %.",
-      "After a long % Emeka cleared his throat.",
+      "After a % minute Emeka cleared his throat.",
       "She turned to Ada in the %.",
     ])
     scene = one_of(["{action} “Amen.”", "“Amen.” {action}", "Ada said nothing. “Amen.” {action}"])

@@ -3,16 +3,22 @@
 import ./english
 import ./words
 
-pub fn is_in(narration: Str) -> Bool {
+pub type Kind =
+  | word    // only "silent" or "silence", which is also in "Tunde broke the silence"
+  | phrase  // such as "said nothing"
+
+pub fn find(narration: Str) -> Kind? {
   all = words.split(narration)
+  var found: Kind? = none
   for at, word in all {
-    if word.key[..] is "silent" | "silence" or (at > 0 and is_phrase(all[at - 1].key, word.key)) {
-      return true
-    }
+    if at > 0 and is_phrase(all[at - 1].key, word.key) { return :phrase }
+    if word.key[..] is "silent" | "silence" { found = :word }
   }
 
-  false
+  found
 }
+
+pub fn is_in(narration: Str) -> Bool { find(narration) is not none }
 
 // Whether two words, given by their keys, make a silence such as "no reply".
 pub fn is_phrase(first: Str, second: Str) -> Bool {

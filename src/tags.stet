@@ -18,10 +18,18 @@ pub data Tag {
   words: Text,
   named: List<Id> = [],
   doers: List<Subject> = [],
-  is_silence: Bool = false,  // It would be somebody's action, but it has a silence in it.
+  is_silence: Bool = false,          // It would be somebody's action, but it has a silence in it.
+  despite_silence: Subject? = none,  // whose it would be, if that's only "silent" or "silence"
 }
 
 pub fn Tag.has_person(self) -> Bool { @subject is not :other or not @doers.is_empty() }
+
+// Whether anybody who does something in an action can't be `person`.
+pub fn Tag.has_other_than(self, person: Subject, people: Cast) -> Bool {
+  doers: List<Subject> = if @subject is :other { @doers } else { [@subject] }
+  doers.any(doer => not doer.may_be_same(person, people))
+    or (@subject is :pronoun(_) and person is :member(id) and @named.has(id))
+}
 
 pub fn Tag.is_deed(self) -> Bool { @has_person() and not @is_silence }
 
@@ -165,8 +173,15 @@ fn action(narration: Str, sentence: [Token], people: Cast) -> Tag {
     doers: if subject is :other { tokens.doers(sentence, 0) } else { [] },
   }
 
-  if not (found.has_person() and silences.is_in(text_of(narration, sentence))) { return found }
-  Tag { ..found, subject: :other, doers: tokens.doers(sentence, 0), is_silence: true }
+  if not found.has_person() { return found }
+  silence = silences.find(text_of(narration, sentence)) else return found
+  Tag {
+    ..found,
+    subject: :other,
+    doers: tokens.doers(sentence, 0),
+    is_silence: true,
+    despite_silence: if silence is :word { subject } else { none },
+  }
 }
 
 fn names_in(sentence: [Token]) -> List<Id> { sentence.flat_map(token => token.owners) }
