@@ -1,3 +1,6 @@
+import sim
+import ./drawing { one_of }
+
 // Each paragraph's words, with "/" before a scene break's.
 fn outline(chapter: Str, style: Style? = none) -> List<Text> {
   blocks(chapter, style).map(block => {
@@ -87,4 +90,60 @@ test "a sentence that begins with a chapter's number isn't a heading" {
     " Ada said,",
   )
   expect outline("One.\n\n{line}\n\nTwo.") == ["One.", line, "Two."]
+}
+
+// A paragraph of wrapped text, with a % at each line's end but the last.
+fn any_paragraph() -> Text {
+  one_of([
+    "“No,” said Emeka.",
+    "“Why not?”",
+    "“But I only meant—”",
+    "*‘Go,’*",
+    "[[Ada]] “Go.",
+    "She waited… (It was late.)",
+    "“Come inside and eat something before the rain begins%again,” said Ada.",
+    "Emeka stood up and walked slowly over to the window.%“I will not.”",
+    "It was late, and the lamps had been lit for an hour.%Ada sat down.",
+  ])
+}
+
+test "where indents mark the paragraphs, they're just those that the author wrote" {
+  for _ in 0..500 {
+    margin = one_of(["", "", "  ", "\t"])
+    indent = margin + one_of(["  ", "    ", "\t", "\u{2003}"])
+    var paragraphs: List<Text> = ["Ada came home late that evening, long after the lamps%were lit."]
+    for _ in 0..=Sim.below(8) { paragraphs.push(any_paragraph()) }
+
+    // Many books don't indent a chapter's first paragraph.
+    chapter = one_of([margin, indent]) + paragraphs.join("\n{indent}").replace("%", "\n{margin}")
+    expect (chapter, outline(chapter, :wrapped))
+      == (chapter, paragraphs.map(paragraph => paragraph.replace("%", " ")))
+  }
+}
+
+test "a margin on every line moves no paragraph" {
+  for _ in 0..300 {
+    var paragraphs: List<Text> = ["Ada came home late that evening, long after the lamps%were lit."]
+    for _ in 0..=Sim.below(5) { paragraphs.push(any_paragraph()) }
+    plain = paragraphs.join(one_of(["\n", "\n\n"])).replace("%", "\n")
+    margin = one_of(["  ", "\t"])
+    heading = one_of(["", "Chapter Two\n\n"])
+    chapter = heading + margin + plain.replace("\n", "\n{margin}")
+    style: Style? = sim.one_of([none, some(Style.wrapped)])
+    expect (chapter, outline(chapter, style)) == (chapter, outline(heading + plain, style))
+  }
+}
+
+test "an indented passage is one paragraph where blank lines mark them" {
+  expect outline("Ada read the\nletter.\n\n  “I am well.\n  Come and see\n  me.”\n\nShe sat.")
+    == ["Ada read the letter.", "“I am well. Come and see me.”", "She sat."]
+}
+
+test "an indented line in mid-sentence doesn't begin a paragraph under another" {
+  expect outline("  It was\nlate.\n  She sat\n  down.") == ["It was late.", "She sat down."]
+}
+
+test "a heading needs no indent or blank line among indented paragraphs" {
+  expect outline("  It was late and the rain\nfell.\n  “Go.”\nChapter Two\n  “No.”", :wrapped)
+    == ["It was late and the rain fell.", "“Go.”", "/Chapter Two", "“No.”"]
 }
