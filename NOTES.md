@@ -17,6 +17,7 @@ None.
 
 ## Other rules
 - A scene break is a line of ornament (`* * *`, `---`, `oOo`), a heading (`# …`, `Chapter Two` with any title, `3`, `IV.`, `Two`, or a line of capitals that doesn't end like a sentence), or a wider gap than the chapter usually leaves between paragraphs. A heading can be in emphasis. A title needs no punctuation before it, unless it reads as more of a sentence, as in `Chapter 2 was long.` or `Book Two Ada had read.` A title by itself, such as `The Market`, needs a `#`.
+- Indents mark the paragraphs of wrapped text if its lines move in and out from the margin more often than a blank line has an unindented paragraph after it. The margin is the least indent of the lines that begin in lower case, or else of all the lines. A heading there needs no indent if the line above it stops short.
 - Outside a conversation, a paragraph of narration or a silence between two turns ends turn-taking until two people have spoken in turn again. So does an unknown speech. Turns are never worked out backward there.
 - Such a silence also ends the guess that whoever was called answers. With turn-taking ended, an action can give the last speaker another turn, as it can after a paragraph of narration.
 - Outside a conversation, turn-taking stops while a third person has spoken in the last four turns, or is addressed or named in the narration of the last two or the present one. "Nearby" means the last four turns, and a paragraph of narration counts as one, but a silence doesn't.

@@ -23,6 +23,8 @@ fn Line.width(self) -> Int { labels.removed(@text).size }
 
 data BlockStart { kind: Kind, at: Int, line: Int, gap: Int }
 
+const after_sentence = ascii_set("*_)")
+
 // Guesses the style if it's none.
 pub fn blocks(chapter: Str, style: Style? = none) -> List<Block> {
   // The blocks hold the whole chapter, in order.
@@ -123,7 +125,8 @@ fn guess_style(lines: [Line]) -> Style {
 }
 
 fn block_starts(lines: [Line], style: Style) -> List<BlockStart> {
-  unmarked = unmarked_starts(lines)
+  indented = indented_starts(lines)
+  unmarked = unmarked_starts(lines, indented)
   var starts = List<BlockStart>()
   for at, line in lines {
     follows_break = starts.last()?.kind != :paragraph
@@ -131,6 +134,7 @@ fn block_starts(lines: [Line], style: Style) -> List<BlockStart> {
       or style is :lines
       or line.gap > 0
       or line.indent > lines[at - 1].indent
+      or indented.has(at)
       or unmarked.has(at)
     runs_on = style is :wrapped
       and lines.get(at + 1) is some(below)
@@ -148,14 +152,46 @@ fn block_starts(lines: [Line], style: Style) -> List<BlockStart> {
   starts
 }
 
+// Where indents mark the paragraphs, an indented line begins one if the line above has ended.
+fn indented_starts(lines: [Line]) -> Set<Int> {
+  // A line that carries on a sentence shows where the margin is, even if a heading stands outside
+  // it.
+  margin = lines
+      .filter_map(line => if letters.starts_in_lower_case(line.text) { line.indent } else { none })
+      .min()
+    else lines.map(line => line.indent).min()
+    else return Set()
+
+  var found = Set<Int>(), by_indent = 0, by_gap = 0
+  for at in 1..lines.size {
+    (above, line) = (lines[at - 1], lines[at])
+    is_indented = line.indent > margin
+    if is_indented and ends_sentence_or_speech(above.text) { found.add(at) }
+    if line.gap == 0 {
+      if is_indented != (above.indent > margin) { by_indent += 1 }
+    } else if not (is_indented or looks_like_break(above.text) or looks_like_break(line.text)) {
+      by_gap += 1
+    }
+  }
+
+  if by_indent > by_gap { found } else { Set() }
+}
+
+fn ends_sentence_or_speech(line: Str) -> Bool {
+  letters.last_char(line.trim_end_chars(after_sentence)) is some(c)
+    and (letters.ends_sentence(c) or letters.is_quotation_mark(c))
+}
+
+fn looks_like_break(line: Str) -> Bool { is_ornament(line) or headings.is_heading(line) }
+
 // Text that's copied from a page often has no blank lines or indents. There a paragraph begins
 // after a finished sentence, if that line stops short or the next opens a speech.
-fn unmarked_starts(lines: [Line]) -> Set<Int> {
+fn unmarked_starts(lines: [Line], indented: Set<Int>) -> Set<Int> {
   width = lines.map(line => line.width()).max() else return Set()
   var found = Set<Int>(), marked = 0
   for at in 1..lines.size {
     (above, line) = (lines[at - 1], lines[at])
-    if line.gap > 0 or line.indent > above.indent {
+    if line.gap > 0 or line.indent > above.indent or indented.has(at) {
       marked += 1
       continue
     }
@@ -170,7 +206,11 @@ fn unmarked_starts(lines: [Line]) -> Set<Int> {
     }
   }
 
-  if found.size > marked { found } else { Set() }
+  if found.size > marked { return found }
+
+  // Among indented paragraphs, a heading often has no indent.
+  found.retain(at => not indented.is_empty() and headings.is_heading(lines[at].text))
+  found
 }
 
 // Many books mark a new scene with nothing but a wider gap than they leave between paragraphs.
