@@ -1236,3 +1236,73 @@ test "an indented line begins a paragraph, even under another" with scenarios {
     """
   expect_script(chapter, script)
 }
+
+test "a numbered title or a heading between ornaments is a scene break" with scenarios {
+  chapter = """
+    “Go,” said Ada.
+
+    2. The Market
+
+    “Fish!” she said.
+
+    [[talking: Ada]]
+
+    “Goodbye.”
+
+    III: Who Is There?
+
+    “Open up.”
+
+    [[talking: Emeka]]
+
+    “One.”
+
+    Two. That was all he had.
+
+    “Three.”
+
+    - 4 -
+
+    “Wait.”
+    """
+  script = """
+    ADA  (line 1: speech tag "said Ada")
+        “Go,”
+    NARRATOR
+        said Ada.
+
+    SCENE BREAK
+        2. The Market
+
+    UNKNOWN  (line 5: nothing says who speaks)
+        “Fish!”
+    NARRATOR
+        she said.
+
+    ADA  (line 9: the only one talking)
+        “Goodbye.”
+
+    SCENE BREAK
+        III: Who Is There?
+
+    UNKNOWN  (line 13: nothing says who speaks)
+        “Open up.”
+
+    EMEKA  (line 17: the only one talking)
+        “One.”
+
+    NARRATOR
+        Two. That was all he had.
+
+    EMEKA  (line 21: the only one talking)
+        “Three.”
+
+    SCENE BREAK
+        - 4 -
+
+    UNKNOWN  (line 25: nothing says who speaks)
+        “Wait.”
+
+    """
+  expect_script(chapter, script, unknown: "lines 5, 13, 25")
+}
