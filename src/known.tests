@@ -162,7 +162,14 @@ fn any_heading() -> Text {
     "The Boys’",
   ])
   separator = one_of([" ", " ", ": ", ". ", " — ", " - "])
+  numbered = if title.ends_with(".") {
+    "2. Home"
+  } else {
+    "{any_number()}{one_of([". ", ": "])}{title}"
+  }
+
   words = one_of([
+    numbered,
     "{any_division()} {any_number()}",
     "{any_division()} {any_number().lower_ascii()}",
     "{any_division()} {any_number()}{separator}{title}",
@@ -171,24 +178,26 @@ fn any_heading() -> Text {
     "{one_of(["3", "IX", "V"])}.",
   ])
   emphasis = one_of(["", "*", "**", "_"])
-  "{emphasis}{words}{emphasis}"
+  ornament = one_of(["", "", "", "- ", "-", "~ ", "* * ", "— ", "❦ ", "oOo "])
+  "{ornament}{emphasis}{words}{emphasis}{ornament.char_list().reversed().map(c => "{c}").join("")}"
 }
 
 test "nobody from before a heading gets the line after it, however lines end" {
-  for _ in 0..200 {
+  for _ in 0..600 {
     ending = one_of(["\n", "\r\n", "\r", "\u{b}", "\u{85}", "\u{2028}", "\u{2029}"])
     speech = one_of(["“Go.”", "“Go,” she said.", "“Go, Ada.”"])
-    chapter = "{adas_turn}{any_heading()}\n\n{speech}".replace("\n", ending)
+    chapter = "{any_talkers()}{adas_turn}{any_heading()}\n\n{speech}".replace("\n", ending)
     expect (chapter, last_voice(input.decode(chapter))) == (chapter, "unknown")
   }
 }
 
 test "a tagged speech keeps its voice, even if its paragraph begins like a heading" {
   for _ in 0..200 {
-    start = "{any_division()} {one_of([any_number(), "Club", "of it"])}"
+    start = one_of(["{any_division()} {one_of([any_number(), "Club", "of it"])}", "2", "Two"])
     rest = one_of([" was over. ", ": it was over. ", ". ", " began at 5:30. "])
     speech = one_of([
       "“Go,” said Ada.", "Ada said: “Go.”", "‘Go,’ Ada said", "Ada said, 'Go.'", "Ada said “Go.”",
+      "Ada asked, “Why?”",
     ])
     chapter = start + rest + speech
 

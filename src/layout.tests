@@ -147,3 +147,32 @@ test "a heading needs no indent or blank line among indented paragraphs" {
   expect outline("  It was late and the rain\nfell.\n  “Go.”\nChapter Two\n  “No.”", :wrapped)
     == ["It was late and the rain fell.", "“Go.”", "/Chapter Two", "“No.”"]
 }
+
+test "a number and a title are a heading when they're a paragraph of one line" {
+  heading = each("2. The Market", "II: The market", "**Two.** Home", "1. rice", "3.And Then...")
+  chapter = each(
+    "It was late.\n\n%\n\nShe left.",
+    "It was late.\n%\nShe left.",
+    "It was late, and all the lamps\nwere out.\n\n%\nShe left the house and went\ndown.",
+    "  It was late, and all the lamps\nwere out.\n  %\n  She left the house and went\ndown.",
+  )
+  found = outline(chapter.replace("%", heading))
+  expect (found.size, found[1]) == (3, "/{heading}")
+}
+
+test "other paragraphs that begin with a number aren't" {
+  paragraph = each(
+    "Two. That was all he had.",
+    "2. *The Market.*",
+    "Two. That was all that he had left when\nEmeka came.",
+    "1960. That year\nwas long!",
+    "Two... three!",
+    "2.5 million naira!",
+    "10:30 already?",
+    "Two men came in: who?",
+    "- The Market -",
+    "(Chapter 2 was long.)",
+    "- 2 eggs",
+  )
+  expect outline("One.\n\n{paragraph}\n\nTwo.") == ["One.", paragraph.replace("\n", " "), "Two."]
+}
