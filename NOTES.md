@@ -16,7 +16,8 @@ None.
 10. Where only one person is talking, anybody else gets a speech only from a label or a tag that names them, on it or carried to it.
 
 ## Other rules
-- A scene break is a line of ornament (`* * *`, `---`, `oOo`), a heading (`# …`, `Chapter Two` with any title, `3`, `IV.`, `Two`, or a line of capitals that doesn't end like a sentence), or a wider gap than the chapter usually leaves between paragraphs. A heading can be in emphasis. A title needs no punctuation before it, unless it reads as more of a sentence, as in `Chapter 2 was long.` or `Book Two Ada had read.` A title by itself, such as `The Market`, needs a `#`.
+- A scene break is a line of ornament (`* * *`, `---`, `oOo`), a heading (`# …`, `Chapter Two` with any title, `3`, `IV.`, `Two`, `2. The Market`, or a line of capitals that doesn't end like a sentence), or a wider gap than the chapter usually leaves between paragraphs. A heading can be in emphasis, or between ornaments, which are any symbols but quotation marks and a sentence's punctuation. A title needs no punctuation before it, unless it reads as more of a sentence, as in `Chapter 2 was long.` or `Book Two Ada had read.` A title by itself, such as `The Market`, needs a `#`.
+- A numbered title isn't a heading if it has a tagged speech in it, or if a figure follows the number's mark at once, as in `10.30`. An ellipsis isn't a full stop. Where nothing marks the next line as a new paragraph, it has to stop short or have a title's capitals.
 - Indents mark the paragraphs of wrapped text if its lines move in and out from the margin more often than a blank line has an unindented paragraph after it. The margin is the least indent of the lines that begin in lower case, or else of all the lines. A heading there needs no indent if the line above it stops short.
 - Outside a conversation, a paragraph of narration or a silence between two turns ends turn-taking until two people have spoken in turn again. So does an unknown speech. Turns are never worked out backward there.
 - Such a silence also ends the guess that whoever was called answers. With turn-taking ended, an action can give the last speaker another turn, as it can after a paragraph of narration.

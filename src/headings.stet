@@ -11,6 +11,8 @@ const number_words = words.set_of("""
   seventeen eighteen nineteen twenty thirty forty fifty sixty seventy eighty ninety hundred
   """)
 
+const number_ends = ascii_set(".:")
+
 // A line such as "# The Market", "**Chapter Two**", "IV." or "THREE YEARS LATER".
 pub fn is_heading(whole: Str) -> Bool {
   if whole.starts_with("#") and whole.trim_start_chars("#").starts_with(" ") { return true }
@@ -28,6 +30,32 @@ pub fn is_heading(whole: Str) -> Bool {
     or (is_in_capitals and not ends_like_prose(line) and not has_quotation(line))
 }
 
+// A line such as "2. The Market" or "Two: Who Is There?". A longer paragraph can begin like that,
+// so it's only a heading if it's a paragraph by itself.
+pub fn is_numbered_title(whole: Str) -> Bool {
+  line = whole.trim_chars(letters.emphasis)
+  at = line.find_in(number_ends) else return false
+  number = line[..at].trim_chars(letters.emphasis)
+  spelled = words.split(number)
+  is_spelled = spelled.first() is some(first)
+    and first.start == 0
+    and first.is_capitalized
+    and spelled.all(word => is_spelled_number(word))
+  if not (is_spelled or is_in_figures(number)) { return false }
+
+  // This leaves out 10.30 and "Two... three!"
+  next = line.get(at + 1) else return false
+  if next.is_digit() or next == '.' { return false }
+
+  title = unicode.trim_where(line[at + 1..], c => c.is_space() or c is '*' | '_')
+  ending = unicode.trim_where(title, c => letters.is_quotation_mark(c) or c is '*' | '_' | ')')
+  if ending.is_empty() or (ending.ends_with(".") and not ending.ends_with("...")) { return false }
+
+  // This is the end of a speech that began further up.
+  if title.contains("”") and not has_quotation(title) { return false }
+  quoted(title) is not none or not has_speech(title, words.split(title))
+}
+
 // `all` is the words of a line that begins with one such as "Chapter".
 fn is_division(line: Str, all: [Word]) -> Bool {
   numbers = all[1..].find_where(word => not is_number(word)) else all.size - 1
@@ -36,10 +64,7 @@ fn is_division(line: Str, all: [Word]) -> Bool {
   rest = after_division(line, all) else ""
   if quoted(rest) is some(said) and letters.last_char(said) is not some('.' | ',') { return true }
 
-  // A title can be quoted, but `Scene One. Ada said, “Go.”` is more than a title.
-  is_broken_up = title.size > 2 and title[1..title.size - 1].any(word => word.kind is not :word)
-  has_tag = title.any(word => not word.is_capitalized and english.speech_verbs.has(word.key))
-  if has_quotation(line) and (is_broken_up or has_tag) { return false }
+  if has_speech(line, title) { return false }
 
   after_number = letters.first_char(unicode.trim(line[all[numbers].end..])) else return true
 
@@ -49,6 +74,13 @@ fn is_division(line: Str, all: [Word]) -> Bool {
     or unicode.words(line).size <= 2
     or (is_labeled and (not ends_like_prose(line) or line.contains(":")))
     or is_title(rest)
+}
+
+// A title can be quoted, but `Scene One. Ada said, “Go.”` is more than a title.
+fn has_speech(line: Str, title: [Word]) -> Bool {
+  is_broken_up = title.size > 2 and title[1..title.size - 1].any(word => word.kind is not :word)
+  has_tag = title.any(word => not word.is_capitalized and english.speech_verbs.has(word.key))
+  has_quotation(line) and (is_broken_up or has_tag)
 }
 
 // Returns what follows "Chapter 2" or "Epilogue", and none for a line such as "Book Club met."
@@ -81,15 +113,19 @@ fn is_title(text: Str) -> Bool {
   first = all.first() else return false
   if first.kind is not :word or letters.starts_in_lower_case(text) { return false }
 
-  has_capitals = all.all(
-    word => not letters.starts_in_lower_case(text[word.start..])
-      or english.lower_case_in_titles.has(word.key)
-  )
   is_statement = all[all.size - 1].key[..] is "." | "," | ";" and not text.ends_with("...")
 
   // "The" wouldn't have a capital in mid-sentence.
-  has_capitals
+  has_capitals(text)
     or (not has_quotation(text) and (not is_statement or english.determiners.has(first.key)))
+}
+
+// Whether some text has a title's capitals.
+pub fn has_capitals(text: Str) -> Bool {
+  words.split(text).all(
+    word => not letters.starts_in_lower_case(text[word.start..])
+      or english.lower_case_in_titles.has(word.key)
+  )
 }
 
 // Returns what's between the marks, if some text is one quotation and nothing more.

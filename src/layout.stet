@@ -21,7 +21,13 @@ data Line { number: Int, start: Int, text: Str, indent: Int, gap: Int }
 
 fn Line.width(self) -> Int { labels.removed(@text).size }
 
+// `width` is the longest line's.
+fn Line.is_short(self, width: Int) -> Bool { @width() * 4 < width * 3 }
+
 data BlockStart { kind: Kind, at: Int, line: Int, gap: Int }
+
+// A chapter whose lines are all shorter than this says nothing about where it would be wrapped.
+const narrowest_page = 40
 
 const after_sentence = ascii_set("*_)")
 
@@ -32,7 +38,9 @@ pub fn blocks(chapter: Str, style: Style? = none) -> List<Block> {
 
   lines = filled_lines(chapter)
   prose = without_talking(lines)
-  prose_starts = with_gaps_as_breaks(block_starts(prose, style else guess_style(prose)))
+  width = prose.map(line => line.width()).max() else 0
+  prose_starts =
+    with_gaps_as_breaks(block_starts(prose, style else guess_style(prose, width), width))
   starts = with_talking(prose_starts, lines)
   first = starts.first() else return [Block { kind: :paragraph, text: chapter, line: 1 }]
 
@@ -107,14 +115,16 @@ fn with_talking(starts: [BlockStart], lines: [Line]) -> List<BlockStart> {
 }
 
 // Most of wrapped text's lines break in the middle of a sentence. In other text, only verse does.
-fn guess_style(lines: [Line]) -> Style {
+fn guess_style(lines: [Line], width: Int) -> Style {
   var breaks = 0, mid_sentence = 0
   for at, below in lines {
     if at == 0 or below.gap > 0 { continue }
     above = lines[at - 1].text
     if is_ornament(above) or is_ornament(below.text) { continue }
     runs_on = letters.starts_in_lower_case(below.text)
-    if not runs_on and (headings.is_heading(above) or headings.is_heading(below.text)) { continue }
+    if not runs_on and (reads_as_heading(lines[at - 1], width) or is_heading(below.text)) {
+      continue
+    }
 
     breaks += 1
     is_unfinished = letters.last_char(above) is some(c) and (c == ',' or letters.is_word_char(c))
@@ -124,25 +134,24 @@ fn guess_style(lines: [Line]) -> Style {
   if mid_sentence * 3 > breaks { :wrapped } else { :lines }
 }
 
-fn block_starts(lines: [Line], style: Style) -> List<BlockStart> {
-  indented = indented_starts(lines)
-  unmarked = unmarked_starts(lines, indented)
+fn block_starts(lines: [Line], style: Style, width: Int) -> List<BlockStart> {
+  var firsts = indented_starts(lines, width)
+  firsts.add_all(unmarked_starts(lines, firsts, width))
   var starts = List<BlockStart>()
   for at, line in lines {
     follows_break = starts.last()?.kind != :paragraph
-    is_new = follows_break
-      or style is :lines
-      or line.gap > 0
-      or line.indent > lines[at - 1].indent
-      or indented.has(at)
-      or unmarked.has(at)
+    is_new = follows_break or begins_paragraph(lines, at, style, firsts)
     runs_on = style is :wrapped
       and lines.get(at + 1) is some(below)
       and below.gap == 0
       and letters.starts_in_lower_case(below.text)
-    is_break = (is_ornament(line.text)
-        or (is_new and not runs_on and headings.is_heading(line.text)))
-      and not line.text.contains(labels.opener)
+    is_alone = lines.get(at + 1) is not some(next)
+      or begins_paragraph(lines, at + 1, style, firsts)
+      or is_ornament(next.text)
+    is_title = is_new
+      and not runs_on
+      and (reads_as_heading(line, width) or (is_alone and headings.is_numbered_title(line.text)))
+    is_break = (is_title or is_ornament(line.text)) and not line.text.contains(labels.opener)
     if is_new or is_break {
       kind: Kind = if is_break { :scene_break } else { :paragraph }
       starts.push(BlockStart { kind, at: line.start, line: line.number, gap: line.gap })
@@ -152,8 +161,12 @@ fn block_starts(lines: [Line], style: Style) -> List<BlockStart> {
   starts
 }
 
+fn begins_paragraph(lines: [Line], at: Int, style: Style, firsts: Set<Int>) -> Bool {
+  style is :lines or lines[at].gap > 0 or lines[at].indent > lines[at - 1].indent or firsts.has(at)
+}
+
 // Where indents mark the paragraphs, an indented line begins one if the line above has ended.
-fn indented_starts(lines: [Line]) -> Set<Int> {
+fn indented_starts(lines: [Line], width: Int) -> Set<Int> {
   // A line that carries on a sentence shows where the margin is, even if a heading stands outside
   // it.
   margin = lines
@@ -169,7 +182,7 @@ fn indented_starts(lines: [Line]) -> Set<Int> {
     if is_indented and ends_sentence_or_speech(above.text) { found.add(at) }
     if line.gap == 0 {
       if is_indented != (above.indent > margin) { by_indent += 1 }
-    } else if not (is_indented or looks_like_break(above.text) or looks_like_break(line.text)) {
+    } else if not (is_indented or looks_like_break(above, width) or looks_like_break(line, width)) {
       by_gap += 1
     }
   }
@@ -182,12 +195,13 @@ fn ends_sentence_or_speech(line: Str) -> Bool {
     and (letters.ends_sentence(c) or letters.is_quotation_mark(c))
 }
 
-fn looks_like_break(line: Str) -> Bool { is_ornament(line) or headings.is_heading(line) }
+fn looks_like_break(line: Line, width: Int) -> Bool {
+  is_ornament(line.text) or reads_as_heading(line, width)
+}
 
 // Text that's copied from a page often has no blank lines or indents. There a paragraph begins
 // after a finished sentence, if that line stops short or the next opens a speech.
-fn unmarked_starts(lines: [Line], indented: Set<Int>) -> Set<Int> {
-  width = lines.map(line => line.width()).max() else return Set()
+fn unmarked_starts(lines: [Line], indented: Set<Int>, width: Int) -> Set<Int> {
   var found = Set<Int>(), marked = 0
   for at in 1..lines.size {
     (above, line) = (lines[at - 1], lines[at])
@@ -200,7 +214,7 @@ fn unmarked_starts(lines: [Line], indented: Set<Int>) -> Set<Int> {
     is_finished = letters.last_char(ending) is some(c) and letters.ends_sentence(c)
     opens_speech = line.text.starts_with(labels.opener)
       or (letters.first_char(line.text) is some(c) and letters.is_quotation_mark(c))
-    is_short = above.width() * 4 < width * 3
+    is_short = above.is_short(width)
     if is_finished and (is_short or opens_speech) and not letters.starts_in_lower_case(line.text) {
       found.add(at)
     }
@@ -209,7 +223,7 @@ fn unmarked_starts(lines: [Line], indented: Set<Int>) -> Set<Int> {
   if found.size > marked { return found }
 
   // Among indented paragraphs, a heading often has no indent.
-  found.retain(at => not indented.is_empty() and headings.is_heading(lines[at].text))
+  found.retain(at => not indented.is_empty() and reads_as_heading(lines[at], width))
   found
 }
 
@@ -237,6 +251,35 @@ fn with_gaps_as_breaks(starts: [BlockStart]) -> List<BlockStart> {
 
 fn is_between_paragraphs(starts: [BlockStart], at: Int) -> Bool {
   at > 0 and starts[at - 1].kind is :paragraph and starts[at].kind is :paragraph
+}
+
+// Whether a line is a heading, even if nothing below it shows that its paragraph has ended.
+fn reads_as_heading(line: Line, width: Int) -> Bool {
+  is_heading(line.text)
+    or (headings.is_numbered_title(line.text)
+      and (line.is_short(max(width, narrowest_page)) or headings.has_capitals(line.text)))
+}
+
+fn is_heading(line: Str) -> Bool {
+  headings.is_heading(line)
+    or (between_ornaments(line) is some(inside)
+      and (headings.is_heading(inside) or headings.is_numbered_title(inside)))
+}
+
+// Returns the middle of a line such as "- 2 -" or "oOo Two oOo".
+fn between_ornaments(line: Str) -> Str? {
+  (before, rest) = unicode.split_prefix_where(line, c => is_ornamental(c))
+  (inside, after) = unicode.split_suffix_where(rest, c => is_ornamental(c))
+  if not before.is_empty() and not after.is_empty() { return inside }
+
+  (first, some(others)) = line.cut(' ') else return none
+  (middle, some(last)) = others.cut_last(' ') else return none
+  if first == last and is_ornament(first) { unicode.trim(middle) } else { none }
+}
+
+fn is_ornamental(c: Char) -> Bool {
+  is_punctuation = letters.ends_sentence(c) or letters.is_quotation_mark(c) or c is ',' | ':' | ';'
+  not (is_punctuation or unicode.is_letter(c) or c.is_digit())
 }
 
 // A line such as "* * *", "---" or "oOo".

@@ -167,6 +167,7 @@ test "other paragraphs that begin with a number aren't" {
     "Two. That was all that he had left when\nEmeka came.",
     "1960. That year\nwas long!",
     "Two... three!",
+    "2. Beans!” said Ada",
     "2.5 million naira!",
     "10:30 already?",
     "Two men came in: who?",
