@@ -436,3 +436,76 @@ test "a tag doesn't hide somebody else's, later in its sentence" {
     expect (again, last_voice(again)) == (again, "Ada")
   }
 }
+
+// Somebody whom Ada can meet or see.
+fn any_object() -> Text {
+  one_of([
+    "Emeka",
+    "the tortoise",
+    "Bola",
+    "Mrs. Obi",
+    "the nurse",
+    "a tall man",
+    "her mother",
+    "Emeka’s mother",
+    "two men",
+    "the children",
+    "somebody",
+    "him",
+    "her",
+  ])
+}
+
+// Ada as the subject of a sentence that leads into a speech, whose verb comes next.
+fn ada_leads() -> Text {
+  any_talkers() + one_of(["Ada", "Ada sat. She", "“Go,” said Ada, and", "Ada smiled and"])
+}
+
+test "a verb after another person and who is never Ada's" {
+  for _ in 0..400 {
+    person = one_of([any_object(), "the mechanic", "the tall mechanic"])
+    deed =
+      one_of(["smiled and said", "smiles and says", "was at the gate, shouting", "softly said"])
+    chapter = "{ada_leads()} greeted {person}{one_of(["", ","])} who {deed}, “No.”"
+    expect (chapter, last_voice(chapter)) == (chapter, "unknown")
+  }
+}
+
+test "nor is what she hears, sees, watches or finds somebody say" {
+  for _ in 0..600 {
+    notices =
+      one_of(["heard", "hears", "overheard", "saw", "could see", "watched", "found", "finds"])
+    deed = one_of([
+      "{one_of(["", "turn and ", "laugh and then "])}{one_of(["say", "ask", "shout", "cry", "beg"])}",
+      "{one_of(["", "at the gate, ", "standing there, "])}{one_of(["shouting", "saying", "screaming"])}",
+    ])
+    person = one_of([any_object(), "Emeka and Tunde"])
+    chapter = "{ada_leads()} {notices} {person} {deed}, “No.”"
+    expect (chapter, last_voice(chapter)) == (chapter, "unknown")
+  }
+
+  expect last_voice("Ada heard the mechanic laugh and say, “No.”") == "unknown"
+  expect last_voice("“No,” Ada {each("saw Emeka shout", "met a man who smiled and said")}.")
+    == "unknown"
+}
+
+test "her own verb stays hers, whoever or whatever else is in its sentence" {
+  tag = each(
+    "Ada saw {any_object()} and said",
+    "Ada saw Emeka smiling and said",
+    "Ada saw Emeka and said, smiling",
+    "Ada saw Emeka and gave the order",
+    "Ada said, seeing Emeka frown",
+    "Ada turned to {any_object()}, saying",
+    "Ada found the key, shouting",
+    "Ada found her keys, shouting",
+    "Ada found Emeka’s key, shouting",
+    "Ada found it for Emeka, saying",
+    "Ada, who had been quiet, said",
+    "Ada wondered who had come and said",
+    "Ada asked the man who sold yams",
+    "“Go,” said Ada, who smiled and added",
+    "When Emeka saw Tunde, Ada said",
+  )
+  expect last_voice("{tag}, “No.”") == "Ada"
+}
