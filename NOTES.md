@@ -26,6 +26,7 @@ None.
 - A tag with an unfamiliar verb can have the verb first if it's in the past tense (`noted Emeka`), or an aside before it (`Emeka, smiling, cut in`). A *she* or *he* in lower case needs no comma, as in `“No!” he cut in.` Emphasis doesn't hide the comma.
 - A second speech in a tag's sentence doesn't share that tag if somebody else has a verb of speaking before it. In `“Go,” Ada said, to which Emeka replied, “No.”` it's unknown.
 - When the sentence after a speech may be a tag but isn't, the paragraph's earlier action is the last sentence before the speech in which anybody acts, and it takes the place of the earlier speaker. A listener's name needn't be in the cast list, but `Ada’s hand` isn't one, and nor is the *her* of `offered Emeka her chair` a word that allows a tag.
+- What the subject of a tag hears, sees, watches or finds is somebody if it's a name, a pronoun or a common word for a person, or if it's heard and the verb has a form like *say*. So `Ada found her keys, shouting,` is hers. A verb of speaking counts there in any such form, as in *shout* and *screaming*.
 - Only listed names count. "Okafor" isn't taken from "Ada Okafor", and "Mrs. Obi", "Mama Obi" and "Moses’ mother" aren't Obi or Moses. Two names of one character can be joined, as in "Chief Obi".
 - A name's capitals and accents have to be in the text: "patience" isn't Patience, and "Ade" isn't Adé. A label can be in any case.
 - As the subject of a tag or an action, *she* or *he* never means the first-person narrator, or somebody who is named in the same sentence, as in `she said to Ada`. Outside a conversation, a narrator who shares the pronoun still keeps it from picking anybody else.

@@ -32,6 +32,12 @@ pub const hearing = set_of("""
   hear hears heard hearing overhear overhears overheard overhearing listen listens listened listening
   """)
 
+pub const seeing =
+  set_of("see sees saw seen seeing watch watches watched watching find finds found finding")
+
+// The plain forms of the verbs above that can't be worked out from their other forms.
+pub const irregular_stems = set_of("sing swear think weep spit")
+
 pub const forms_of_be = set_of("am is are was were been being")
 
 // What may come between a verb and its subject: cut in Emeka.

@@ -56,7 +56,7 @@ fn is_modifier(token: Token) -> Bool {
   token.is_in(english.determiners) or token.is_in(english.amounts) or token.word.key.ends_with("'s")
 }
 
-fn is_person_noun(token: Token) -> Bool {
+pub fn is_person_noun(token: Token) -> Bool {
   token.is_in(english.person_nouns)
     or token.is_in(english.group_nouns)
     or english.person_nouns.has(token.word.key.trim_suffix("s"))

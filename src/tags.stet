@@ -335,23 +335,31 @@ fn loose_tag(narration: Str, sentence: [Token]) -> (Subject, Int)? {
 fn leading_tag(narration: Str, all: [Token], closing: Found?, people: Cast) -> Tag? {
   start = tokens.last_sentence_start(all)
   sentence = all[start..]
-  verb = try sentence.find_last_where(token => is_verb(token))
   subjects = tag_subjects(sentence, people)
   at = subjects.last() else 0
 
+  // In "Ada heard Emeka and Tunde say", Tunde only looks like a subject.
+  from = if subjects is [.., earlier, _] and sentence[at - 1].is_word("and") { earlier } else { at }
+  if overheard_verb(sentence[from..]) is some(end) {
+    return Tag { subject: :other, words: quote(narration, sentence[from..from + end + 1]) }
+  }
+
+  verb = try sentence.find_last_where(token => is_verb(token))
   if verb > 0 and sentence[verb - 1].is_word("who") {
     return Tag { subject: :other, words: quote(narration, sentence[verb - 1..verb + 1]) }
   }
 
   if verb < at { return none }
+  unclear = Tag { subject: :other, words: quote(narration, sentence[at..verb + 1]) }
+  subject_size = if at == 0 and is_inverted(sentence) { 2 } else { 1 }
+  if has_others_who(sentence[at..verb], subject_size) { return unclear }
 
   // In “Go,” said Ada, and added, “now.” both halves rest on the one tag, unless the second verb
   // is somebody else's.
   if closing is some(first) and start + at < first.end {
     person = try person_before(sentence, verb)
     is_same = sentence[person].subject().may_be_same(first.tag.subject, people)
-    if start + person < first.end or is_same { return none }
-    return Tag { subject: :other, words: quote(narration, sentence[at..verb + 1]) }
+    return if start + person < first.end or is_same { none } else { unclear }
   }
 
   is_sure = if skip_adverbs(sentence, at + 1) == verb {

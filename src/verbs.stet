@@ -46,7 +46,14 @@ fn verb_after_person(narration: Str, sentence: [Token]) -> (Subject, Int, Int)? 
     return none
   }
 
-  (person.subject(), start, start + min(skip_adverbs(deed, 0) + 1, deed.size))
+  is_anothers = overheard_verb(deed) is not none
+    or (deed.find_last_where(token => is_verb(token)) is some(verb)
+      and has_others_who(deed[..verb], 0))
+  (
+    if is_anothers { :other } else { person.subject() },
+    start,
+    start + min(skip_adverbs(deed, 0) + 1, deed.size),
+  )
 }
 
 fn clause_end(sentence: [Token], start: Int) -> Int {
@@ -144,4 +151,98 @@ fn rival_in(narration: Str, sentence: [Token]) -> Tag? {
     words: quote(narration, sentence),
     named: names_in(sentence),
   }
+}
+
+// Whether "who" follows anybody but the subject, whose words are the first `own` of a phrase.
+fn has_others_who(phrase: [Token], own: Int) -> Bool {
+  for at in own + 1..phrase.size {
+    if not phrase[at].is_word("who") { continue }
+    before = phrase[..at]
+    last = before[at - 1]
+
+    // This takes in "the tall mechanic who", and leaves out "wondered who".
+    follows_noun = not tokens.begins_with_deed([last])
+      and before.last_items(3).any(token => token.is_in(english.determiners))
+    if (if last.is_punctuation() { at - 1 > own } else { follows_noun or is_anybody(last) }) {
+      return true
+    }
+  }
+
+  false
+}
+
+// Returns the position of a verb that goes with somebody whom a phrase's subject notices, as in
+// "Ada heard Emeka laugh and say". "Ada saw Emeka and said" has none.
+fn overheard_verb(phrase: [Token]) -> Int? {
+  if not phrase.any(token => is_noticing(token)) { return none }
+  known = phrase.find_last_where(token => is_verb(token))
+  last = phrase.find_last_where(token => is_bare_or_ing(token))
+  for at, token in phrase {
+    if not is_noticing(token) { continue }
+
+    // In "Ada said, seeing Emeka frown", the tag has had its verb.
+    verb = if known is some(later) and later > at {
+      later
+    } else if not token.word.key.ends_with("ing") and last is some(later) and later > at {
+      later
+    } else {
+      continue
+    }
+
+    if is_bare_or_ing(phrase[verb])
+        and is_noticed_doing(token, phrase[at + 1..verb], phrase[verb]) {
+      return verb
+    }
+  }
+
+  none
+}
+
+fn is_noticing(token: Token) -> Bool { token.is_in(english.hearing) or token.is_in(english.seeing) }
+
+// Whether the `object` of a verb such as "saw" begins with somebody, who may be the one to `deed`.
+fn is_noticed_doing(notices: Token, object: [Token], deed: Token) -> Bool {
+  [first, ..] = object else return false
+
+  // As in "Ada saw Emeka and gave the order".
+  if object.size > 1 and object[object.size - 1].is_in(english.determiners) { return false }
+
+  // Only the verb shows that there's a person in "heard the mechanic say" and "saw her turn and
+  // say".
+  is_bare = not deed.word.key.ends_with("ing")
+  if is_bare and (notices.is_in(english.hearing) or first.is_word("her")) { return true }
+
+  start = object.first_items(3)
+  noun = start[..start.find_where(token => ends_noun(token)) else start.size]
+  if first.is_word("her") and noun.size > 1 {
+    return noun[1].word.key.ends_with("ing") or noun[1..].any(token => is_anybody(token))
+  }
+
+  noun.any(token => is_anybody(token))
+}
+
+fn ends_noun(token: Token) -> Bool {
+  token.is_punctuation() or token.is_in(english.never_owned) or token.is_in(english.clause_openers)
+}
+
+fn is_anybody(token: Token) -> Bool {
+  tokens.begins_with_somebody([token])
+    or token.is_in(english.object_pronouns)
+    or groups.is_person_noun(token)
+}
+
+// Whether a word has a form like "shout" or "shouting", for any verb that's known in another form.
+fn is_bare_or_ing(token: Token) -> Bool {
+  key = token.word.key[..]
+  stem = if key == "sing" { key } else { key.trim_suffix("ing") }
+  forms: List<Text> = [
+    "{stem}s",
+    "{stem}d",
+    "{stem}ed",
+    "{stem}{stem.last_bytes(1)}ed",
+    "{stem.trim_suffix("y")}ied",
+  ]
+  not token.is_name()
+    and (english.irregular_stems.has(stem)
+      or forms.any(form => english.speech_verbs.has(form) or english.gesture_verbs.has(form)))
 }
