@@ -473,3 +473,27 @@ test "a longer number can begin a speech in mid-sentence" {
   number = each("250", "25,000", "10.30", "10:30", "25th", "5")
   expect voices("Ada said ‘{number} will do.’") == ["Ada"]
 }
+
+test "a speech is read the same with no space before it, whatever it begins with" (marks: Marks) {
+  if marks is :emphasized { return }
+  for _ in 0..40 {
+    ellipsis = one_of(["...", "…", "... "])
+    (lead, first) = sim.one_of([
+      (one_of(["Tunde turned,", "Tunde sighed.", "Tunde said:"]), copy ellipsis),
+      (
+        one_of(["Tunde said,", "<Well,> Tunde added,"]),
+        one_of([ellipsis, "", "—", "*so* ", "₦500 ", "500 ", "(so) "]),
+      ),
+    ])
+    scene = in_marks("{opening_turns()}{lead}%<{first}and then he left.> <Why?>", marks)
+    (tight, spaced) = (scene.replace("%", ""), scene.replace("%", " "))
+    expect (tight, spoken(tight), verdicts(tight)) == (tight, spoken(spaced), verdicts(spaced))
+  }
+}
+
+test "a mark before an ellipsis still closes a speech that's open" (marks: Marks) {
+  if marks is :emphasized { return }
+  speech = in_marks(each("<So he said,>", "<Wait!>", "<Abide,\n\nwith me,\n\nLord,>"), marks)
+  chapter = "[[Ada]] {speech}{each("...", "…")}and she sat. {in_marks("<Go,>", marks)} said Emeka."
+  expect read_by("Ada", chapter).trim_suffix("...") == unicode.words(speech).join(" ")
+}
