@@ -36,6 +36,7 @@ None.
 - Two quotations with no narration between them are two turns, even in one paragraph.
 - A quoted word or title inside the narrator's sentence stays narration, unless it has a label. Where it could as well be a short speech, as in `Ada lent him her favourite, “Emma”.`, it's unknown. A quotation inside a speech is part of that speech.
 - A quotation begins a sentence if it follows a full stop, `?`, `!`, `…`, a colon or another speech, or begins its paragraph. If it only lacks the comma before its tag, a name in it addresses someone just as it would with the comma.
+- A mark with no space before it opens a speech, if none is open, when it follows punctuation and an ellipsis comes next, or when it follows a verb of speaking and a comma.
 - A speech whose opening or closing mark is missing is unknown, even with a tag. A missing closing mark can't be seen if the next paragraph opens a speech, so the two are read as one, which is unknown if they point to two characters. Dialogue that's set with dashes and no quotation marks is narration.
 - An apostrophe that keeps a speech open is listed for checking even if the speech is unknown, or the next paragraph has a label of its own. `‘25,000` and `‘10.30` have more than two digits, so their mark opens a quotation.
 - A song's label can be any voice, and can be on an earlier paragraph of the same speech. A quotation in other marks inside a song is part of it.

@@ -15,7 +15,7 @@ pub type Family = double | single | angle
 pub type Role =
   | opens
   | closes
-  | adrift  // with a space on each side, so it opens a quotation unless one is open
+  | adrift  // with a space on each side or neither, so it opens a quotation unless one is open
   | may_open  // after punctuation and before a word such as 'cause, where it could be an apostrophe
   | may_close  // straight after a word, where it could be an apostrophe or stand for inches
 
@@ -71,8 +71,15 @@ pub fn mark_at(paragraph: Str, at: Int) -> Mark? {
     or (c is '“' | '‘' and before.is_space())
     or (not after.is_space() and (before.is_space() or before is '(' | '[' | ']' | ':'))
     or (letters.is_word_char(after) and opens_without_space(c, before, after))
-  is_adrift = family is :double and before.is_space() and after.is_space()
-  Mark { family, role: if opens { :opens } else if is_adrift { :adrift } else { :closes } }
+  if opens { return Mark { family, role: :opens } }
+
+  is_adrift = if after.is_space() {
+    family is :double and before.is_space()
+  } else {
+    may_lack_space(paragraph[..at], rest)
+  }
+
+  Mark { family, role: if is_adrift { :adrift } else { :closes } }
 }
 
 // Takes any mark at `at` for an opening one, as it is after a label.
@@ -82,6 +89,15 @@ pub fn opener_at(paragraph: Str, at: Int) -> Mark? {
 
 fn opens_without_space(c: Char, before: Char, after: Char) -> Bool {
   c is '“' | '‘' or (c != '”' and (unicode.is_upper(after) or before is '—' | '–' | '*' | '_'))
+}
+
+// Whether the text around a mark is like `turned,"...and` or `said,"and`.
+fn may_lack_space(before: Str, after: Str) -> Bool {
+  after.starts_with("...")
+    or after.starts_with("…")
+    or (words.split(before.last_bytes(60)) is [.., verb, comma]
+      and comma.kind is :comma
+      and english.speech_verbs.has(verb.key))
 }
 
 // Whether an apostrophe belongs before this text, as in 'em, '90s and '99.
