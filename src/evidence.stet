@@ -2,7 +2,7 @@
 // the modules that it checks.
 import ./cast { Cast, Id, Pronoun, Talkers, Voice }
 import ./clues { Passage, Speech }
-import ./speakers { Verdict, could_mean, explains_unknown }
+import ./speakers { Verdict, could_be_rival, could_mean, explains_unknown }
 import ./tags { Tag }
 import ./tokens { Subject }
 
@@ -137,10 +137,12 @@ spec fn could_be(doer: Subject, id: Id, people: Cast) -> Bool {
   doer == :member(id) or (doer is :pronoun(_) and could_mean(doer, id, people))
 }
 
-// Whether a speech's own words and tag leave it free to be a voice's.
+// Whether a speech's own words, tag and rival leave it free to be a voice's.
 pub spec fn may_have(speech: Speech, voice: Voice, people: Cast) -> Bool {
   :member(id) = voice else return voice is :unknown
-  not speech.addressed.company.members.has(id) and could_mean(speech.tag?.subject, id, people)
+  not speech.addressed.company.members.has(id)
+    and could_mean(speech.tag?.subject, id, people)
+    and could_be_rival(speech, id, people)
 }
 
 // Whether some passages begin with a speech, and each later speech carries on from it.

@@ -60,7 +60,7 @@ pub fn make(chapter: Str, cast: Cast, style: layout.Style? = none) -> List<Cue> 
       before = result.map(cue => cue.verdict)[..at]
       speakers.is_sound(passages, before, result[at].verdict, cast)
         and speakers.follows_tag(passages[at], result[at].verdict)
-        and speakers.follows_clues(passages, before, result[at].verdict)
+        and speakers.follows_clues(passages, before, result[at].verdict, cast)
         and speakers.shares_voice(passages, result.map(cue => cue.verdict), at)
         and clues.knows_who_is_talking(passages, at)
     }

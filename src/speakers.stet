@@ -58,6 +58,8 @@ pub spec fn is_sound(
         verdict.voice else return verdict.voice is :unknown and explains_unknown(verdict.reason)
       has_evidence(passages, before, speech, id, verdict.reason, people)
         and respects_pronouns(speech, id, verdict.reason, people)
+        and (verdict.reason is :tag(_)
+          or (not speech.is_disputed and could_be_rival(speech, id, people)))
         // Only the author can say that somebody is addressing themselves.
         and (verdict.reason is :tag(_) or not speech.addressed.company.members.has(id))
     }
@@ -84,6 +86,15 @@ pub spec fn could_mean(subject: Subject?, id: Id, people: Cast) -> Bool {
   some(:pronoun(pronoun)) = subject else return true
   member = people.members.get(Int(id)) else return false
   not member.is_first_person and (member.pronoun is none or member.pronoun == pronoun)
+}
+
+// Whether a member could be the subject of the sentence after a speech, where that may be its tag.
+pub spec fn could_be_rival(speech: Speech, id: Id, people: Cast) -> Bool {
+  rival = speech.rival else return true
+  rival.subject == :member(id)
+    or (rival.subject is :pronoun(_)
+      and could_mean(rival.subject, id, people)
+      and not rival.named.has(id))
 }
 
 pub spec fn explains_unknown(reason: Reason) -> Bool {
@@ -138,14 +149,20 @@ pub spec fn follows_tag(passage: Passage, verdict: Verdict) -> Bool {
   }
 }
 
-// Whether a verdict follows the weaker clues, for a whole speech that has no label or tag and isn't
-// the second in its paragraph or in a conversation. Code that gave up on such speeches would still
-// be sound.
-pub spec fn follows_clues(passages: [Passage], before: [Verdict], verdict: Verdict) -> Bool {
+// Whether a verdict follows the weaker clues, for a whole speech that has no label, tag or dispute
+// and isn't the second in its paragraph or in a conversation. Code that gave up on such speeches
+// would still be sound.
+pub spec fn follows_clues(
+  passages: [Passage],
+  before: [Verdict],
+  verdict: Verdict,
+  people: Cast,
+) -> Bool {
   some(:speech(speech)) = passages.get(before.size) else return true
   if speech.label is not none
       or speech.tag is not none
       or speech.flaw is not none
+      or speech.is_disputed
       or speech.follows is not none
       or speech.talkers is not none {
     return true
@@ -153,6 +170,7 @@ pub spec fn follows_clues(passages: [Passage], before: [Verdict], verdict: Verdi
 
   every id: Id {
     if not speech.addressed.company.members.has(id)
+        and could_be_rival(speech, id, people)
         and is_clearly_speaker(passages, before, speech, id) {
       verdict.voice == :member(id)
     }
@@ -184,7 +202,7 @@ pub fn assign(passages: [Passage], people: Cast) -> List<Verdict> {
   claim result.size == passages.size
   claim every at in 0..passages.size { is_sound(passages, result[..at], result[at], people) }
   claim every at in 0..passages.size { follows_tag(passages[at], result[at]) }
-  claim every at in 0..passages.size { follows_clues(passages, result[..at], result[at]) }
+  claim every at in 0..passages.size { follows_clues(passages, result[..at], result[at], people) }
   claim every at in 0..passages.size { shares_voice(passages, result, at) }
   claim if conversations.settle(passages, people) returns settled {
     every at in 0..passages.size { settled[at] is not some(own) or result[at] == own }
@@ -214,7 +232,7 @@ fn decide(passages: [Passage], before: [Verdict], talk: Exchange, people: Cast) 
   proved require remembers(talk.turns, passages, before)
   claim is_sound(passages, before, result, people)
   claim follows_tag(passages[before.size], result)
-  claim follows_clues(passages, before, result)
+  claim follows_clues(passages, before, result, people)
 
   proof if passages[before.size] is :speech(speech) {
     here = speech.everyone()
