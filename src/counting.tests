@@ -6,23 +6,26 @@ import ./script
 const people = cast.parse("Ada (she)\nEmeka (he)\nTunde (he)")
 
 // What the rules say of a paragraph by itself. `clue` is empty if it has none.
-table Paragraph | text: Str                | voice: Str | clue: Str                                | is_stated: Bool | calls_third: Bool {
-  plain         | "“Go.”"                  | ""         | ""                                       | false           | false
-  mention       | "“Tunde is late.”"       | ""         | ""                                       | false           | false
-  told_silence  | "“He said nothing.”"     | ""         | ""                                       | false           | false
-  beside_thing  | "The fan turned. “Go.”"  | ""         | ""                                       | false           | false
-  call          | "“Tunde, come!”"         | ""         | ""                                       | false           | true
-  ada_tag       | "“Go,” said Ada."        | "Ada"      | "speech tag \"said Ada\""                | true            | false
-  ada_call      | "“Go, Tunde,” said Ada." | "Ada"      | "speech tag \"said Ada\""                | true            | true
-  emeka_label   | "[[Emeka]] “Go.”"        | "Emeka"    | "editor's label"                         | true            | false
-  tunde_tag     | "“Go,” said Tunde."      | "Tunde"    | "speech tag \"said Tunde\""              | true            | false
-  sign          | "[[narrator]] “Exit.”"   | "narrator" | "editor's label"                         | true            | false
-  action        | "Emeka sat. “Go.”"       | "Emeka"    | "action beside it, \"Emeka sat\""        | false           | false
-  pronoun       | "“Go,” she said."        | "Ada"      | "the only \"she\" of the two"            | false           | false
-  address       | "“Go, Ada.”"             | "Emeka"    | "addresses Ada, the other of the two"    | false           | false
-  torn          | "“Go, Ada,” she said."   | "unknown"  | "the clues disagree"                     | false           | false
-  thirds_action | "“Go.” Tunde sat."       | "unknown"  | "more than two people could be speaking" | false           | false
-  narration     | "It rained."             | "narrator" | "narration"                              | true            | false
+table Paragraph | text: Str                        | voice: Str | clue: Str                                | is_stated: Bool | calls_third: Bool {
+  plain         | "“Go.”"                          | ""         | ""                                       | false           | false
+  mention       | "“Tunde is late.”"               | ""         | ""                                       | false           | false
+  told_silence  | "“He said nothing.”"             | ""         | ""                                       | false           | false
+  beside_thing  | "The fan turned. “Go.”"          | ""         | ""                                       | false           | false
+  call          | "“Tunde, come!”"                 | ""         | ""                                       | false           | true
+  ada_tag       | "“Go,” said Ada."                | "Ada"      | "speech tag \"said Ada\""                | true            | false
+  ada_call      | "“Go, Tunde,” said Ada."         | "Ada"      | "speech tag \"said Ada\""                | true            | true
+  emeka_label   | "[[Emeka]] “Go.”"                | "Emeka"    | "editor's label"                         | true            | false
+  tunde_tag     | "“Go,” said Tunde."              | "Tunde"    | "speech tag \"said Tunde\""              | true            | false
+  sign          | "[[narrator]] “Exit.”"           | "narrator" | "editor's label"                         | true            | false
+  action        | "Emeka sat. “Go.”"               | "Emeka"    | "action beside it, \"Emeka sat\""        | false           | false
+  pronoun       | "“Go,” she said."                | "Ada"      | "the only \"she\" of the two"            | false           | false
+  address       | "“Go, Ada.”"                     | "Emeka"    | "addresses Ada, the other of the two"    | false           | false
+  torn          | "“Go, Ada,” she said."           | "unknown"  | "the clues disagree"                     | false           | false
+  thirds_action | "“Go.” Tunde sat."               | "unknown"  | "more than two people could be speaking" | false           | false
+  rare_tag      | "Ada sat. “Go,” Emeka cut in."   | "Emeka"    | "speech tag \"Emeka cut in\""            | true            | false
+  offer         | "“Go.” Ada offered him tea."     | "Ada"      | "action beside it, \"Ada offered him tea\"" | false        | false
+  disputed      | "He sat. “Go.” Ada offered tea." | "unknown"  | "the clues disagree"                     | true            | false
+  narration     | "It rained."                     | "narrator" | "narration"                              | true            | false
 }
 
 // Returns a paragraph's voice and reason, unless it's left to be counted.

@@ -76,6 +76,21 @@ awk 'BEGIN { print "[[talking: Ada]]\n"; for (i = 0; i < 200000; i++) printf "�
 expect_exit 0 timeout 30 "$PROGRAM" "$sample/cast.txt" sermon
 [ "$(grep -c '^ADA .*same paragraph' out)" = 200000 ]
 
+# A speech's rival is weighed against an action 200,000 sentences before it, and a tag can have as
+# many words of noticing or whos in it.
+awk 'BEGIN { printf "Tunde sat. "; for (i = 0; i < 200000; i++) printf "It rained. "; print "“Go.” Ada offered him a chair." }' > rival
+expect_exit 0 timeout 30 "$PROGRAM" "$sample/cast.txt" rival
+expect_text out 'UNKNOWN  (line 1: the clues disagree)'
+awk 'BEGIN { printf "“Go,” Ada "; for (i = 0; i < 200000; i++) printf "saw rain wondered who "; print "and saw Tunde shouting, “No.”" }' > noticed
+expect_exit 0 timeout 30 "$PROGRAM" "$sample/cast.txt" noticed
+[ "$(grep -c '^UNKNOWN' out)" = 2 ]
+
+# Each of 50,000 indented scenes has a numbered heading, and a reply that's a paragraph of one line.
+awk 'BEGIN { for (i = 1; i <= 50000; i++) print "  " i ". The Market\n  “Come in before the\nrain,” said Ada.\n  “No,” Tunde cut in.\n  “Why?”" }' > indented
+expect_exit 0 timeout 30 "$PROGRAM" "$sample/cast.txt" indented --paragraphs wrapped
+[ "$(grep -c '^SCENE BREAK' out)" = 50000 ]
+[ "$(grep -c '^ADA .*taking turns' out)" = 50000 ]
+
 printf '[[Bola]] "Go."\n' > mislabeled
 expect_exit 1 "$PROGRAM" "$sample/cast.txt" mislabeled
 expect_text err "line 1: [[Bola]] isn't in the cast list"
