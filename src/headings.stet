@@ -36,11 +36,9 @@ pub fn is_numbered_title(whole: Str) -> Bool {
   line = whole.trim_chars(letters.emphasis)
   at = line.find_in(number_ends) else return false
   number = line[..at].trim_chars(letters.emphasis)
-  spelled = words.split(number)
-  is_spelled = spelled.first() is some(first)
-    and first.start == 0
-    and first.is_capitalized
-    and spelled.all(word => is_spelled_number(word))
+  is_spelled = letters.first_char(number) is some(first)
+    and unicode.is_upper(first)
+    and number.words().all(word => number_words.has(word.cut('-').0.lower_ascii()))
   if not (is_spelled or is_in_figures(number)) { return false }
 
   // This leaves out 10.30 and "Two... three!"

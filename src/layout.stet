@@ -175,6 +175,8 @@ fn indented_starts(lines: [Line], width: Int) -> Set<Int> {
     else lines.map(line => line.indent).min()
     else return Set()
 
+  if lines.all(line => line.indent <= margin) { return Set() }
+
   var found = Set<Int>(), by_indent = 0, by_gap = 0
   for at in 1..lines.size {
     (above, line) = (lines[at - 1], lines[at])
