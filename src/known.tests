@@ -432,6 +432,8 @@ test "a tag doesn't hide somebody else's, later in its sentence" {
     start = "{any_talkers()}“Go,” {tag}{link}"
     chapter = "{start} {one_of(["Emeka", "he"])} {one_of(["replied", "softly said"])}, “No.”"
     expect (chapter, last_voice(chapter)) != (chapter, "Ada")
+    stranger = "{any_talkers()}“Go,” {tag}, and the mechanic replied, “No.”"
+    expect (stranger, last_voice(stranger)) == (stranger, "unknown")
     again = "{start} Ada shouted, “No.”"
     expect (again, last_voice(again)) == (again, "Ada")
   }
