@@ -1,7 +1,8 @@
 # Notes
 
 ## Open questions about the spec
-None.
+- **Is `“Amen,” Tunde broke the silence.` his tag?** Here it isn't, since a silence is no tag. So after `Ada sat.` she gets it, unlisted. `Tunde cut in after a silence` is a tag, as the silence isn't his verb's.
+- **Is a number with only a quotation after it a heading?** Here it is, as in `3. “Who Is There?”` But so is `Three. “Go!”`, whose speech then gets no voice and isn't listed.
 
 ## Rules that must always hold
 1. Every word of the chapter is in the script once, in order.
@@ -14,6 +15,7 @@ None.
 8. A counted line goes to one of the two who are talking, and agrees with the nearest settled turn on each side of it in its run.
 9. No turn is counted across a silence between two turns, forward or backward, in a conversation or outside one.
 10. Where only one person is talking, anybody else gets a speech only from a label or a tag that names them, on it or carried to it.
+11. An earlier action or speaker never outranks a speech's own tag that names somebody.
 
 ## Other rules
 - A scene break is a line of ornament (`* * *`, `---`, `oOo`), a heading (`# …`, `Chapter Two` with any title, `3`, `IV.`, `Two`, `2. The Market`, or a line of capitals that doesn't end like a sentence), or a wider gap than the chapter usually leaves between paragraphs. A heading can be in emphasis, or between ornaments, which are any symbols but quotation marks and a sentence's punctuation. A title needs no punctuation before it, unless it reads as more of a sentence, as in `Chapter 2 was long.` or `Book Two Ada had read.` A title by itself, such as `The Market`, needs a `#`.

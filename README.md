@@ -79,23 +79,39 @@ For one side of a phone call, a sermon or a prayer, name just one character. The
 
     “Which hospital?”
 
-Labels, tags that name somebody, continued speeches, doubtful quotations and a paragraph's speaker work as in a conversation, even for another person. Otherwise a turn is unknown if the action beside it is somebody else's, its *she* or *he* can't mean Ada, or it addresses her. Every other turn is hers, as `the only one talking`.
+Labels, tags that name somebody, continued speeches, doubtful quotations and a paragraph's speaker work as in a conversation, even for another person. Otherwise a turn is unknown if the action beside it is somebody else's, its *she* or *he* can't mean Ada, or it addresses her. Every other turn is hers, as `the only one talking`. *Silent* and *silence* don't keep a sentence from being somebody else's action here, so `Tunde broke the silence. “Amen.”` is unknown. The other silences do, so `Emeka said nothing. “Hello?”` is hers.
 
 Nothing is counted, so narration, a silence, another person's line or her calling somebody doesn't interrupt her. That also gives her any reply that has no tag or action, unlisted, so label those.
 
 ## The clues, strongest first
 These are for the rest of the chapter.
 1. An editor's label.
-2. A tag: *said Ada*, *Ada turned to him and asked*.
+2. A tag: *said Ada*, *Ada turned to him and asked*, or after a comma any verb, as in *Ada pointed out*.
 3. The speaker of the same paragraph, or of the one that left the quotation open.
 4. An action beside the speech: *Ada put down her cup. "No."*
 5. Turn-taking, when just two people have been speaking.
 6. A name that addresses someone. They probably answer, and aren't the speaker.
 7. *She* or *he*, when it fits only one person nearby.
 
-A paragraph of narration or a silence between two turns ends turn-taking, and the guess that whoever was called answers. A sentence with a silence, such as `Ada kept quiet.`, is nobody's action, here or in a conversation. Clues that disagree give unknown. These are the conventions of fiction, and an author can break them, so read the script before recording.
+A paragraph of narration or a silence between two turns ends turn-taking, and the guess that whoever was called answers. A sentence with a silence, such as `Ada kept quiet.`, is nobody's action, here or when two people are talking. Clues that disagree give unknown. These are the conventions of fiction, and an author can break them, so read the script before recording.
 
 ## Where the text is unclear
+**A tag with any verb.** After a speech that ends in a comma, a name or pronoun with any verb is its tag, and the reason quotes an unfamiliar verb's whole clause. That's right for `“No,” Ada cut in.` and wrong for `“No,” Ada flinched.` or `“No,” Ada was informed.` if the line is somebody else's. A silence or a verb of hearing is no tag, so an earlier action or speaker gets `“No,” Emeka broke the silence.`, unlisted. With a verb of speaking that isn't the subject's, as in `Emeka heard her say` or `Emeka was told`, it's unknown. With no comma, `“Late!” Emeka pointed out.` is only an action, so an earlier one outranks it, unlisted.
+
+**The sentence after a speech.** When it begins with a person and a verb of speaking, any adverb and the listener's name or pronoun are passed over. It's a tag if punctuation comes next, or a word such as *with*, *from* or *to*. Otherwise it's only an action, and the speech is unknown if the paragraph's earlier action or speaker is somebody else, as in `Emeka came in. “I am tired.” Ada offered him a chair.` `Emeka said nothing.` is no clue. The words can't always settle this, so there are limits both ways.
+- A response can pass for a tag. Ada gets `Emeka came in. “Well?” Ada told him.` and `“Help me.” Ada called him to the table.`, unlisted. It's unknown if somebody else has a tag before the speech.
+- With no earlier action or speaker, the sentence counts as any action does. So Ada gets `“I am tired.” Ada offered him a chair.`, unlisted.
+- A true tag can be left unknown, as in `Ada opened the door. “Where were you?” Emeka asked his sister.`
+- The verb has to be in [src/english.stet](src/english.stet), among the sentence's first five words, and the person has to come first. `Then Emeka asked his sister.` is an ordinary action.
+
+**Somebody else's verb.** A tag is unknown when *who* follows another person, or when its subject hears, sees, watches or finds somebody and the verb has a form like *say* or *shouting*. So `Ada saw Emeka and turned, saying,` is unknown, though it's hers. Ada still gets `Ada left Emeka at the gate, shouting,` with another verb, `Ada found the mechanic there, shouting,` with a rare word for a person, and `Ada greeted the nurse, who cut in,` with an unfamiliar verb after *who*. Those aren't listed.
+
+**A heading with a number.** A paragraph of one line is a scene break if it has a number (`2`, `II` or `Two`), then `.` or `:`, then a title that doesn't end in a full stop. So is any heading between ornaments, such as `- 2 -`. An item in a list is taken for one too, and so is a page number between dashes. A numbered title can be quoted, so `Three. “Go!”` is a heading unless its speech has a label. `2. The Market.` isn't one, and nor is a title that runs to a second line, so clues run on past them, unlisted. A `#` before the heading mends that.
+
+**Indented paragraphs.** Where indents mark the paragraphs of wrapped text, an indented line begins one whenever the line above ends a sentence or a speech. So a letter or a verse with every line indented is divided at each line that ends a sentence. A margin on every line is no indent, so if no line is wrapped back to the margin, use `--paragraphs lines`. Text with very few wrapped lines is taken for a paragraph to a line, and needs `--paragraphs wrapped`.
+
+**A missing space.** `Tunde said,"...and then he left."` is one speech, as any is after a verb of speaking and a comma. After other punctuation, as in `Tunde turned,"and then"`, it has to begin with an ellipsis or a capital, or with a letter after a curly opening mark. Otherwise it's cut in two and listed. A mark straight after a word never opens a speech.
+
 **A missing comma.** A quotation that begins a sentence is read as if it had its comma when a person and a known verb follow at once, in either order: `“Come here” hissed Ada.` The verbs, and the words for people such as *the driver*, are those in [src/english.stet](src/english.stet). With another verb that ends in *ed*, as in `“Come here” bleated Ada.`, it's unknown. With other words, as in `“Come here” was all Ada said.`, it can be taken for a quoted phrase, which is narration and isn't listed. So can a speech with no comma before it that's far from its verb: `Ada said to the tall man “come here.”` A comma or a label mends these. The rule also makes speech of `“Home” she returned to every year.`, which needs `[[narrator]]`.
 
 **Somebody who isn't in the cast list.** A stranger is noticed in a tag, or where a clause begins with a name or a common word for a person: *Bola frowned*, *Bola cut in*, *the nurse sat*. A name that begins a sentence needs a verb that ends in *ed* or is in src/english.stet, so a thing can pass for one, as in `Night came.`, and make a line unknown. Others can be missed, as in `The mechanic shook his head.`, `said Emeka to Bola` or `“Bola, come.”`, and then their line can go to a character without being listed. So list everybody who speaks.
@@ -104,13 +120,13 @@ A paragraph of narration or a silence between two turns ends turn-taking, and th
 
 **An action in a conversation.** A name after *and* or a comma is taken for somebody who acts, so `Ada thought of Tunde and Ngozi. “Go.”` is unknown.
 
-**A silence in other words,** such as `He never answered.`, `He held his tongue.` or `She waited in vain.`, isn't noticed. The count runs on through it, or it's taken for an action, so a line can go to the wrong person, unlisted. A label on the next speech mends it. A sentence with a silence can still be a tag, which is right for `“Go!” Ada said after a silence.` and wrong for `“Go!” Ada answered with silence.` or `Ada said nothing: “Go!”` Since it's never an action, `Tunde broke the silence. “Amen.”` goes to Ada, unlisted, if she's the only one talking.
+**A silence in other words,** such as `He never answered.`, `He held his tongue.` or `She waited in vain.`, isn't noticed. The count runs on through it, or it's taken for an action, so a line can go to the wrong person, unlisted. A label on the next speech mends it. A sentence with a silence can still be a tag, which is right for `“Go!” Ada said after a silence.` and wrong for `“Go!” Ada answered with silence.` or `Ada said nothing: “Go!”` If Ada is the only one talking, `Emeka was silent. “Hello?”` is unknown, though it's hers, and she gets `Tunde did not answer at once. “Amen.”`, unlisted.
 
 **A silence between two speeches with no tag.** In a conversation, `“Two.” Ada said nothing. “Well?”` is one turn, since both speeches could be Ada's, so the count goes on past it. If it comes to Emeka they're unknown and listed. If it comes to Ada they're both hers, unlisted. Labels on the two speeches mend it.
 
 **A third person who is called.** After `“Tunde, come!”` and a paragraph of narration, the editor's word that only two are talking stands. So `“Coming,” he said.` goes to the only *he* of the two, unlisted.
 
-**A reply in wrapped text.** Where blank lines part the paragraphs, a reply that's typed straight under a tagged line is in the same paragraph, so it goes to the same speaker, unlisted. A blank line or a label mends it.
+**A reply in wrapped text.** Where blank lines part the paragraphs, a reply that's typed straight under a tagged line is in the same paragraph, so it goes to the same speaker, unlisted, unless it's indented. A blank line or a label mends it.
 
 **A title or a short speech.** A title is taken for a speech if it's written just as one would be: straight after a verb of speaking (`Ada thought “Emma” dull.`), at the end of a sentence after a colon, or after a comma with the punctuation inside its marks (`Ada had one book, “Emma.”`). It then needs `[[narrator]]`.
 
@@ -137,9 +153,9 @@ Below, a speech's *action* is just one sentence: the one before it in its paragr
 - No label is passed over: every `[[` begins one. Unless it says who is talking, a speech always follows it, and that speech goes to the label's voice. So do the paragraphs that were found to continue it, such as a song's lines.
 
 **Proved of clear clues,** for a speech with no label and both its marks
-- Once its tag is found, it goes to the character whom the tag names. It's unknown if the tag's subject was found to be neither one character nor *she* or *he*.
-- The plainest tags are always found, given the narration's words and names: *said Ada* or *Ada said*, or the same with *asked* or *replied*, after a one-paragraph speech that ends in a comma and has no narration leading into it. That leaves out *said Ada and …*, and *said Ada, …* where the rest of the sentence is found to be a list of people.
-- Outside a conversation, a paragraph's first speech follows the next two clues if it has no tag and isn't quoted in mid-sentence. That leaves out a character whom it addresses.
+- Once its tag is found, it goes to the character whom the tag names, whoever acted or spoke before. It's unknown if the tag's subject was found to be neither one character nor *she* or *he*.
+- The plainest tags are always found, given the narration's words and names: *said Ada* or *Ada said*, or the same with *asked* or *replied*, after a one-paragraph speech that ends in a comma and has no narration leading into it. That leaves out *Ada said nothing*, *said Ada and …*, and *said Ada, …* where the rest of the sentence is found to be a list of people.
+- Outside a conversation, a paragraph's first speech follows the next two clues if it has no tag and isn't quoted in mid-sentence. That leaves out a character whom it addresses, and a speech that the sentence after it puts in doubt.
   - It goes to the character whose action it has, unless they spoke last or a stranger is in the narration beside it.
   - With no narration before it and nobody's action after it, it goes to the character whose turn it is.
 
@@ -151,6 +167,7 @@ Below, a speech's *action* is just one sentence: the one before it in its paragr
   - When the clue is that a speech calls someone, it goes to the only other person nearby, which means in the last four turns or the present one.
   - When the clue is *she* or *he*, the character is nearby and is listed with that pronoun, and everyone else there is listed with the other.
 - Unless a label or a tag names them, a speech never goes to someone whom it was found to address. Nor does one with *she* or *he* as the subject of its tag go to the first-person narrator, or to someone who is listed with the other pronoun.
+- Where the sentence after a speech was found to be a possible tag, and the paragraph has an earlier action or speech, no clue but a label or a tag gives the speech to somebody who can't be that sentence's subject. If the earlier action was found to be somebody else's, no other clue gives it to anybody. That it's unknown when the earlier speaker is somebody else is only tested.
 
 **Proved of conversations,** with two people talking or one
 - A speech is in a conversation just when the last `[[talking: …]]` above it in its scene names somebody.
@@ -168,7 +185,7 @@ Below, a speech's *action* is just one sentence: the one before it in its paragr
 - That a heading is one unindented line, so that it can't pass for the chapter's words.
 
 **Only tested,** by examples and on generated chapters
-- Finding words, names, paragraphs and which of them are only narration, quotations and their ends, continued paragraphs, songs, scene breaks, other tags, lists of speakers, actions, addresses and silences, and that those clues are read from the speech's own scene.
+- Finding words, names, paragraphs and which of them are only narration, quotations and their ends, continued paragraphs, songs, scene breaks, other tags and whose verb they have, possible tags and the action before them, lists of speakers, actions, addresses and silences, and that those clues are read from the speech's own scene.
 - That a quoted title stays narration, in any marks and within the limits above.
 - Looking up a label's name, refusing bad labels, and accepting a chapter that has none.
 - That the pronoun of *she said to Ada* isn't taken for Ada, and whether a later one stands for its sentence's subject.
@@ -176,6 +193,6 @@ Below, a speech's *action* is just one sentence: the one before it in its paragr
 - That `[[talking: …]]` moves no paragraph or scene break. Dividing a conversation into turns and runs, and that its clues and counts are followed when they fit and give unknown when they clash. That the only one talking gets every turn that has nothing against her. Conversations with one speech to a paragraph are compared with a slow model.
 - That no piece begins in the middle of a word, that each is printed under its own voice and line, that its reason is worded rightly, and that every unknown line and doubtful apostrophe is listed.
 - That a tag counts the same without its comma, and that a speech with a possessive is read the same in single marks as in double ones.
-- That a sentence with a silence is nobody's action, and is read as `Ada said nothing.` is.
+- That a sentence with a silence is nobody's action, and is read as `Ada said nothing.` is, apart from somebody else's *silent* or *silence* where one person is talking.
 - That a label which confirms a speaker changes no other speech.
 - That no input makes it crash. A 4 MB novel takes under a second.

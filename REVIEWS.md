@@ -1,4 +1,5 @@
 # Reviews
+Bugs 1 to 4, 9, 10 and 16 below have since been fixed, and so has `~ Chapter Two ~` in 14. Some of their lines are now unknown and listed. The other bugs still stand.
 
 ## 2027-01-09, of e4c5c4a
 I read the code and its claims, and ran about 400 handwritten passages through the built program: tags, actions, addresses, marks, headings, layouts, labels and both kinds of conversation. I also tried odd cast lists, an empty file, one cut short, UTF-16, and the script as its own input.
