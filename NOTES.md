@@ -1,9 +1,5 @@
 # Notes
 
-## Open questions about the spec
-- **Is `“Amen,” Tunde broke the silence.` his tag?** Here it isn't, since a silence is no tag. So after `Ada sat.` she gets it, unlisted. `Tunde cut in after a silence` is a tag, as the silence isn't his verb's.
-- **Is a number with only a quotation after it a heading?** Here it is, as in `3. “Who Is There?”` But so is `Three. “Go!”`, whose speech then gets no voice and isn't listed.
-
 ## Rules that must always hold
 1. Every word of the chapter is in the script once, in order.
 2. A speech that the editor has labeled goes to that voice, whatever the clues say, from its opening mark to its end and with the paragraphs that continue it, and never past a scene break.
@@ -19,7 +15,7 @@
 
 ## Other rules
 - A scene break is a line of ornament (`* * *`, `---`, `oOo`), a heading (`# …`, `Chapter Two` with any title, `3`, `IV.`, `Two`, `2. The Market`, or a line of capitals that doesn't end like a sentence), or a wider gap than the chapter usually leaves between paragraphs. A heading can be in emphasis, or between ornaments, which are any symbols but quotation marks and a sentence's punctuation. A title needs no punctuation before it, unless it reads as more of a sentence, as in `Chapter 2 was long.` or `Book Two Ada had read.` A title by itself, such as `The Market`, needs a `#`.
-- A numbered title isn't a heading if it has a tagged speech in it, or if a figure follows the number's mark at once, as in `10.30`. An ellipsis isn't a full stop. Where nothing marks the next line as a new paragraph, it has to stop short or have a title's capitals.
+- A numbered title isn't a heading if it has a tagged speech in it, or if a figure follows the number's mark at once, as in `10.30`. Its title can be a quotation, so `Three. “Go!”` is a heading. An ellipsis isn't a full stop. Where nothing marks the next line as a new paragraph, it has to stop short or have a title's capitals.
 - Indents mark the paragraphs of wrapped text if its lines move in and out from the margin more often than a blank line has an unindented paragraph after it. The margin is the least indent of the lines that begin in lower case, or else of all the lines. A heading there needs no indent if the line above it stops short.
 - Outside a conversation, a paragraph of narration or a silence between two turns ends turn-taking until two people have spoken in turn again. So does an unknown speech. Turns are never worked out backward there.
 - Such a silence also ends the guess that whoever was called answers. With turn-taking ended, an action can give the last speaker another turn, as it can after a paragraph of narration.
@@ -46,7 +42,7 @@
 - Whoever is in the narration beside a labeled speech counts as being there, except the subject of a tag that the label overrules. So `The nurse said, [[Ada]] “Go.”` brings in no third person, and `The nurse smiled. [[Ada]] “Go.”` does.
 - `[[` always begins a label, so a chapter can't use it for anything else. Single brackets are ordinary text.
 - A silence goes by its words alone, so a character's name such as Silence is one. Emphasis or a line's end can come between its two words, but punctuation can't. A hyphen makes one word, so *silent-footed* isn't one.
-- `“Go.” Ada did not reply.` has no tag, just as `“Go.” Ada said nothing.` has none. Whoever is silent still counts as being there, and as doing something between two speeches. `Silence followed.` and `No reply.` bring in nobody.
+- `“Go.” Ada did not reply.` has no tag, just as `“Go.” Ada said nothing.` has none, and nor has `“Amen,” Tunde broke the silence.` Whoever is silent still counts as being there, and as doing something between two speeches. `Silence followed.` and `No reply.` bring in nobody.
 - The script keeps quotation marks and emphasis, turns each run of whitespace into one space, and wraps at 80 columns.
 
 ### In a conversation, which `[[talking: Ada, Emeka]]` begins
