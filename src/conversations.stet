@@ -7,8 +7,8 @@ import ./evidence
 import ./input { Mistake }
 import ./pieces { Piece }
 import ./pointers
-import ./speakers { Verdict }
 import ./turns { Turn }
+import ./verdicts { Verdict, unknown }
 
 // Whether a passage has a verdict just if it's a speech in a conversation, and it's borne out.
 pub spec fn is_settled(passages: [Passage], verdicts: [Verdict?], at: Int, people: Cast) -> Bool {
@@ -157,7 +157,7 @@ fn unless_ruled_out(
   :member(id) = guess.voice else return guess
   if turn.may_be(guess.voice, passages, talkers, people) { return guess }
   is_addressed = turns.speech_at(passages, turn.start).addresses(id)
-  speakers.unknown(if is_addressed { :rules_out(id) } else { :clues_disagree })
+  unknown(if is_addressed { :rules_out(id) } else { :clues_disagree })
 }
 
 // Returns what the verdict on a turn means for one of its passages.

@@ -1,7 +1,7 @@
 // Counts the turns that nothing settles, since two people who are talking take turns.
 import ./cast { Id, Two }
-import ./speakers { Verdict, unknown }
 import ./turns { Turn }
+import ./verdicts { Verdict, unknown }
 
 // A settled turn to count from: who would speak by its count, and where it begins.
 data Count { speaker: Id, from: Int }

@@ -1,10 +1,10 @@
-// Says what has to bear out a verdict in a conversation. It's for claims, and shares nothing with
-// the modules that it checks.
+// Says what has to bear out a verdict in a conversation, and what one speech's own clues allow
+// anywhere. It's for claims, and shares nothing with the modules that it checks.
 import ./cast { Cast, Id, Pronoun, Talkers, Voice }
 import ./clues { Passage, Speech }
-import ./speakers { Verdict, could_be_rival, could_mean, explains_unknown }
 import ./tags { Tag }
 import ./tokens { Subject }
+import ./verdicts { Reason, Verdict }
 
 // Whether no scene break, [[talking: …]] or paragraph of narration is among some passages.
 pub spec fn is_unbroken(passages: [Passage], start: Int, end: Int) -> Bool {
@@ -56,7 +56,7 @@ pub spec fn bears_out(
 pub spec fn stands_alone(speech: Speech, verdict: Verdict, talkers: Talkers, people: Cast) -> Bool {
   opaque
   if speech.label is some(voice) { return verdict.voice == voice and verdict.reason is :editor }
-  if not speakers.follows_tag(:speech(speech), verdict) { return false }
+  if not follows_tag(:speech(speech), verdict) { return false }
   :member(id) = verdict.voice
     else return verdict.voice is :unknown
       and explains_unknown(verdict.reason)
@@ -173,4 +173,45 @@ spec fn rules_out(clue: Tag?, pronoun: Pronoun, id: Id, people: Cast) -> Bool {
   found = clue else return false
   found.subject == :pronoun(pronoun)
     and (found.named.has(id) or not could_mean(found.subject, id, people))
+}
+
+// Whether a verdict follows the author, where a whole speech has a tag that names someone.
+pub spec fn follows_tag(passage: Passage, verdict: Verdict) -> Bool {
+  :speech(speech) = passage else return true
+  tag = speech.tag else return true
+  if speech.label is not none or speech.flaw is some(:no_opening_mark | :no_closing_mark) {
+    return true
+  }
+
+  match tag.subject {
+    :member(id) => verdict.voice == :member(id) and verdict.reason == :tag(tag.words)
+    :other => verdict.voice is :unknown
+    :pronoun(_) => true
+  }
+}
+
+pub spec fn could_mean(subject: Subject?, id: Id, people: Cast) -> Bool {
+  some(:pronoun(pronoun)) = subject else return true
+  member = people.members.get(Int(id)) else return false
+  not member.is_first_person and (member.pronoun is none or member.pronoun == pronoun)
+}
+
+// Whether a member could be the subject of the sentence after a speech, where that may be its tag.
+pub spec fn could_be_rival(speech: Speech, id: Id, people: Cast) -> Bool {
+  rival = speech.rival else return true
+  rival.subject == :member(id)
+    or (rival.subject is :pronoun(_)
+      and could_mean(rival.subject, id, people)
+      and not rival.named.has(id))
+}
+
+pub spec fn explains_unknown(reason: Reason) -> Bool {
+  reason is :same_paragraph(_)
+    | :miscounted(_, _)
+    | :rules_out(_)
+    | :crowded
+    | :clues_disagree
+    | :unclear_tag(_)
+    | :flawed(_)
+    | :no_clue
 }

@@ -2,7 +2,7 @@
 // exchange module, which it checks. `before` is always the verdicts of the passages so far.
 import ./cast { Cast, Id, Pronoun }
 import ./clues { Passage }
-import ./speakers { Verdict }
+import ./verdicts { Verdict }
 
 // Whether a passage comes before another, with no scene break from the one to the other.
 pub spec fn is_same_scene(passages: [Passage], earlier: Int, at: Int) -> Bool {

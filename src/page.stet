@@ -4,7 +4,7 @@ part proofs/page
 import unicode
 import ./cast { Cast }
 import ./script { Cue }
-import ./speakers { Reason }
+import ./verdicts { Reason }
 
 const indent = "    "
 const page_width = 80

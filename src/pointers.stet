@@ -2,9 +2,10 @@
 import ./cast { Cast, Id, Talkers, Two }
 import ./clues { Speech }
 import ./evidence
-import ./speakers { Verdict, fits, unknown }
+import ./speakers { fits }
 import ./tags { Tag }
 import ./tokens { Subject }
+import ./verdicts { Verdict, unknown }
 
 // Returns none if the clues leave it open.
 pub fn weigh(speech: Speech, talkers: Talkers, people: Cast) -> Verdict? {

@@ -7,9 +7,11 @@ import ./labels
 import ./layout
 import ./nearby
 import ./pieces { Piece }
-import ./speakers { Verdict }
+import ./rules
+import ./speakers
 import ./tags
 import ./tokens
+import ./verdicts { Verdict }
 
 pub data Cue { piece: Piece, verdict: Verdict }
 
@@ -58,10 +60,10 @@ pub fn make(chapter: Str, cast: Cast, style: layout.Style? = none) -> List<Cue> 
   claim if succeeds and clues.gather(result.map(cue => cue.piece), cast) returns passages {
     every at in 0..result.size {
       before = result.map(cue => cue.verdict)[..at]
-      speakers.is_sound(passages, before, result[at].verdict, cast)
-        and speakers.follows_tag(passages[at], result[at].verdict)
-        and speakers.follows_clues(passages, before, result[at].verdict, cast)
-        and speakers.shares_voice(passages, result.map(cue => cue.verdict), at)
+      rules.is_sound(passages, before, result[at].verdict, cast)
+        and evidence.follows_tag(passages[at], result[at].verdict)
+        and rules.follows_clues(passages, before, result[at].verdict, cast)
+        and rules.shares_voice(passages, result.map(cue => cue.verdict), at)
         and clues.knows_who_is_talking(passages, at)
     }
   }

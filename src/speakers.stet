@@ -2,208 +2,28 @@
 part proofs/speakers
 
 import ./cast { Cast, Id, Pronoun, Voice }
-import ./clues { Flaw, Link, Passage, Speech }
+import ./clues { Link, Passage, Speech }
 import ./conversations
 import ./evidence
 import ./exchange { Exchange, Pair, Turn }
-import ./nearby { is_same_scene }
+import ./nearby
+import ./rules
 import ./tags { Tag }
 import ./tokens { Company, Subject }
-
-// Each Text is the author's words, and each Int is the position of another speech.
-pub type Reason =
-  | narration
-  | editor
-  | tag(Text)
-  | continues(Int)
-  | same_paragraph(Int)
-  | turn_taking(earlier: Int, latest: Int)
-  | action(Text)
-  | pronoun(Pronoun)
-  | answers(Int)
-  | speaks_to(Id)
-  | pronoun_of_two(Pronoun)
-  | speaks_to_other(Id)
-  | counted_between(Int, Int)
-  | counted_from(Int)
-  | only_talker
-  | miscounted(Int, Int)
-  | rules_out(Id)
-  | crowded
-  | clues_disagree
-  | unclear_tag(Text)
-  | flawed(Flaw)
-  | no_clue
-
-pub data Verdict { voice: Voice, reason: Reason }
-
-// The rules that every verdict keeps. It's for the passage after those that `before` is for.
-pub spec fn is_sound(
-  passages: [Passage],
-  before: [Verdict],
-  verdict: Verdict,
-  people: Cast,
-) -> Bool {
-  passage = passages.get(before.size) else return false
-  match passage {
-    :speech(speech) => {
-      // The editor's label always wins.
-      if speech.label is some(voice) { return verdict.voice == voice and verdict.reason is :editor }
-
-      if speech.talkers is some(talkers) {
-        return evidence.bears_out(passages, before.size, verdict, talkers, people)
-      }
-
-      :member(id) =
-        verdict.voice else return verdict.voice is :unknown and explains_unknown(verdict.reason)
-      has_evidence(passages, before, speech, id, verdict.reason, people)
-        and respects_pronouns(speech, id, verdict.reason, people)
-        and (verdict.reason is :tag(_)
-          or (not speech.is_disputed and could_be_rival(speech, id, people)))
-        // Only the author can say that somebody is addressing themselves.
-        and (verdict.reason is :tag(_) or not speech.addressed.company.members.has(id))
-    }
-    :continuation(start) => is_same_scene(passages, start, before.size)
-      and verdict.voice == before[start].voice
-      and verdict.reason == :continues(start)
-    :interlude(_) | :talking(_) | :scene_break | :aside =>
-      verdict.voice is :narrator and verdict.reason is :narration
-  }
-}
-
-// Whether every "she" or "he" that a choice rests on could mean the member who was chosen.
-spec fn respects_pronouns(speech: Speech, id: Id, reason: Reason, people: Cast) -> Bool {
-  if reason is :tag(_) { return true }
-  could_mean(speech.tag?.subject, id, people)
-    and if reason is :same_paragraph(_) {
-      speech.follows is some(link) and every doer in link.doers { could_mean(doer, id, people) }
-    } else {
-      could_mean(speech.action?.subject, id, people)
-    }
-}
-
-pub spec fn could_mean(subject: Subject?, id: Id, people: Cast) -> Bool {
-  some(:pronoun(pronoun)) = subject else return true
-  member = people.members.get(Int(id)) else return false
-  not member.is_first_person and (member.pronoun is none or member.pronoun == pronoun)
-}
-
-// Whether a member could be the subject of the sentence after a speech, where that may be its tag.
-pub spec fn could_be_rival(speech: Speech, id: Id, people: Cast) -> Bool {
-  rival = speech.rival else return true
-  rival.subject == :member(id)
-    or (rival.subject is :pronoun(_)
-      and could_mean(rival.subject, id, people)
-      and not rival.named.has(id))
-}
-
-pub spec fn explains_unknown(reason: Reason) -> Bool {
-  reason is :same_paragraph(_)
-    | :miscounted(_, _)
-    | :rules_out(_)
-    | :crowded
-    | :clues_disagree
-    | :unclear_tag(_)
-    | :flawed(_)
-    | :no_clue
-}
-
-// Whether the reason for giving a speech to `id` is borne out by the clues of its own scene.
-spec fn has_evidence(
-  passages: [Passage],
-  before: [Verdict],
-  speech: Speech,
-  id: Id,
-  reason: Reason,
-  people: Cast,
-) -> Bool {
-  match reason {
-    :tag(_) => speech.tag?.subject == :member(id)
-    :action(_) => speech.action?.subject == :member(id)
-    :same_paragraph(earlier) => speech.follows?.at == earlier
-      and is_same_scene(passages, earlier, before.size)
-      and before[earlier].voice == :member(id)
-    :turn_taking(earlier, latest) => nearby.has_turn(passages, before, id, earlier, latest)
-    :answers(latest) => nearby.is_awaited(passages, before, id, latest)
-    :speaks_to(hearer) =>
-      speech.addressed.called == hearer and nearby.is_only_other(passages, before, id, hearer)
-    :pronoun(pronoun) => (speech.tag?.subject == :pronoun(pronoun)
-        or speech.action?.subject == :pronoun(pronoun))
-      and nearby.is_only_one(passages, before, id, pronoun, people)
-    else => false
-  }
-}
-
-// Whether a verdict follows the author, where a whole speech has a tag that names someone.
-pub spec fn follows_tag(passage: Passage, verdict: Verdict) -> Bool {
-  :speech(speech) = passage else return true
-  tag = speech.tag else return true
-  if speech.label is not none or speech.flaw is some(:no_opening_mark | :no_closing_mark) {
-    return true
-  }
-
-  match tag.subject {
-    :member(id) => verdict.voice == :member(id) and verdict.reason == :tag(tag.words)
-    :other => verdict.voice is :unknown
-    :pronoun(_) => true
-  }
-}
-
-// Whether a verdict follows the weaker clues, for a whole speech that has no label, tag or dispute
-// and isn't the second in its paragraph or in a conversation. Code that gave up on such speeches
-// would still be sound.
-pub spec fn follows_clues(
-  passages: [Passage],
-  before: [Verdict],
-  verdict: Verdict,
-  people: Cast,
-) -> Bool {
-  some(:speech(speech)) = passages.get(before.size) else return true
-  if speech.label is not none
-      or speech.tag is not none
-      or speech.flaw is not none
-      or speech.is_disputed
-      or speech.follows is not none
-      or speech.talkers is not none {
-    return true
-  }
-
-  every id: Id {
-    if not speech.addressed.company.members.has(id)
-        and could_be_rival(speech, id, people)
-        and is_clearly_speaker(passages, before, speech, id) {
-      verdict.voice == :member(id)
-    }
-  }
-}
-
-spec fn is_clearly_speaker(passages: [Passage], before: [Verdict], speech: Speech, id: Id) -> Bool {
-  turns = nearby.turns(passages, before)
-  if speech.action is some(action) {
-    has_just_spoken = turns.last() is some(latest) and before[latest].voice == :member(id)
-    return action.subject == :member(id) and not speech.company.has_outsider and not has_just_spoken
-  }
-
-  [.., earlier, latest] = turns else return false
-  nearby.has_turn(passages, before, id, earlier, latest)
-}
-
-// Whether a speech in a conversation has the voice of the one that its paragraph carries it from.
-pub spec fn shares_voice(passages: [Passage], verdicts: [Verdict], at: Int) -> Bool {
-  some(:speech(speech)) = passages.get(at) else return true
-  some(:same_paragraph(other)) = verdicts.get(at)?.reason else return true
-  speech.talkers is none or verdicts.get(other)?.voice == verdicts[at].voice
-}
+import ./verdicts { Verdict, unknown }
 
 // Returns a verdict for each passage.
 pub fn assign(passages: [Passage], people: Cast) -> List<Verdict> {
   proved require every at in 0..passages.size { clues.is_well_linked(passages, at) }
   proved require every at in 0..passages.size { clues.knows_who_is_talking(passages, at) }
   claim result.size == passages.size
-  claim every at in 0..passages.size { is_sound(passages, result[..at], result[at], people) }
-  claim every at in 0..passages.size { follows_tag(passages[at], result[at]) }
-  claim every at in 0..passages.size { follows_clues(passages, result[..at], result[at], people) }
-  claim every at in 0..passages.size { shares_voice(passages, result, at) }
+  claim every at in 0..passages.size { rules.is_sound(passages, result[..at], result[at], people) }
+  claim every at in 0..passages.size { evidence.follows_tag(passages[at], result[at]) }
+  claim every at in 0..passages.size {
+    rules.follows_clues(passages, result[..at], result[at], people)
+  }
+
+  claim every at in 0..passages.size { rules.shares_voice(passages, result, at) }
   claim if conversations.settle(passages, people) returns settled {
     every at in 0..passages.size { settled[at] is not some(own) or result[at] == own }
   }
@@ -230,9 +50,9 @@ fn decide(passages: [Passage], before: [Verdict], talk: Exchange, people: Cast) 
   proved require before.size < passages.size and clues.is_well_linked(passages, before.size)
   proved require passages[before.size] is not :speech(speech) or speech.talkers is none
   proved require remembers(talk.turns, passages, before)
-  claim is_sound(passages, before, result, people)
-  claim follows_tag(passages[before.size], result)
-  claim follows_clues(passages, before, result, people)
+  claim rules.is_sound(passages, before, result, people)
+  claim evidence.follows_tag(passages[before.size], result)
+  claim rules.follows_clues(passages, before, result, people)
 
   proof if passages[before.size] is :speech(speech) {
     here = speech.everyone()
@@ -462,5 +282,3 @@ pub fn may_be(subject: Subject, id: Id, people: Cast) -> Bool {
     :other => false
   }
 }
-
-pub fn unknown(take reason: Reason) -> Verdict { Verdict { voice: :unknown, reason } }

@@ -3,7 +3,8 @@ import ./cast { Cast, Talkers, Two, Voice }
 import ./clues { Passage, Speech }
 import ./evidence
 import ./pointers
-import ./speakers { Verdict, unknown }
+import ./speakers
+import ./verdicts { Verdict, unknown }
 
 // The passages from `start` until `end`, whose speeches are one person's.
 pub data Turn {
