@@ -2,7 +2,7 @@
 import ./cast { Cast, Id, Talkers, Two }
 import ./clues { Speech }
 import ./evidence
-import ./speakers { fits }
+import ./judging
 import ./tags { Tag }
 import ./tokens { Subject }
 import ./verdicts { Verdict, unknown }
@@ -57,9 +57,9 @@ pub fn allows(speech: Speech, id: Id, talkers: Talkers, people: Cast) -> Bool {
 }
 
 fn narration_allows(speech: Speech, id: Id, talkers: Talkers, people: Cast) -> Bool {
-  if not (fits(speech.tag, id, people) and fits(speech.rival, id, people)) { return false }
+  if not judging.tags_allow(speech, id, people) { return false }
   action = speech.action else return true
-  if action.subject is not :other { return fits(action, id, people) }
+  if action.subject is not :other { return action.allows(id, people) }
   action.doers.all(doer => doer == :member(id) or may_be_talker(doer, talkers, people))
 }
 
@@ -69,7 +69,7 @@ fn has_third_person(speech: Speech, two: Two, people: Cast) -> Bool {
       and (if found.subject is :other {
         found.doers.any(doer => not may_be_talker(doer, :two(two), people))
       } else {
-        not fits(found, two.first, people) and not fits(found, two.second, people)
+        not found.allows(two.first, people) and not found.allows(two.second, people)
       })
   )
 }
@@ -81,9 +81,10 @@ fn by_action(speech: Speech) -> Verdict? {
 }
 
 fn by_pronoun(clue: Tag?, two: Two, people: Cast) -> Verdict? {
-  some(:pronoun(pronoun)) = clue?.subject else return none
-  fits_first = fits(clue, two.first, people)
-  if fits_first == fits(clue, two.second, people) { return none }
+  found = try clue
+  :pronoun(pronoun) = found.subject else return none
+  fits_first = found.allows(two.first, people)
+  if fits_first == found.allows(two.second, people) { return none }
   Verdict {
     voice: :member(if fits_first { two.first } else { two.second }),
     reason: :pronoun_of_two(pronoun),
@@ -97,5 +98,5 @@ fn by_address(speech: Speech, two: Two) -> Verdict? {
 }
 
 fn may_be_talker(doer: Subject, talkers: Talkers, people: Cast) -> Bool {
-  talkers.ids().any(id => speakers.may_be(doer, id, people))
+  talkers.ids().any(id => doer.may_be(id, people))
 }

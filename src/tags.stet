@@ -22,13 +22,21 @@ pub data Tag {
   despite_silence: Subject? = none,  // whose it would be, if that's only "silent" or "silence"
 }
 
+// Whether its subject can be this member.
+pub fn Tag.allows(self, id: Id, people: Cast) -> Bool {
+  @subject.may_be(id, people) and not @names_beside_pronoun(id)
+}
+
+// In "she said to Ada" and "She turned to Ada", she isn't Ada.
+pub fn Tag.names_beside_pronoun(self, id: Id) -> Bool { @subject is :pronoun(_) and @named.has(id) }
+
 pub fn Tag.has_person(self) -> Bool { @subject is not :other or not @doers.is_empty() }
 
 // Whether anybody who does something in an action can't be `person`.
 pub fn Tag.has_other_than(self, person: Subject, people: Cast) -> Bool {
   doers: List<Subject> = if @subject is :other { @doers } else { [@subject] }
   doers.any(doer => not doer.may_be_same(person, people))
-    or (@subject is :pronoun(_) and person is :member(id) and @named.has(id))
+    or (person is :member(id) and @names_beside_pronoun(id))
 }
 
 pub fn Tag.is_deed(self) -> Bool { @has_person() and not @is_silence }

@@ -12,11 +12,18 @@ pub type Subject =
   | pronoun(Pronoun)
   | other  // anyone or anything else, including a name that several of the cast share
 
+pub fn Subject.may_be(self, id: Id, people: Cast) -> Bool {
+  match self {
+    :member(named) => named == id
+    :pronoun(pronoun) => people.may_be(id, pronoun)
+    :other => false
+  }
+}
+
 // Whether two subjects could be one person.
 pub fn Subject.may_be_same(self, other: Subject, people: Cast) -> Bool {
   match (self, other) {
-    (:member(id), :pronoun(pronoun)) | (:pronoun(pronoun), :member(id)) =>
-      people.may_be(id, pronoun)
+    (:member(id), subject) | (subject, :member(id)) => subject.may_be(id, people)
     else => self == other
   }
 }

@@ -2,8 +2,8 @@
 import ./cast { Cast, Talkers, Two, Voice }
 import ./clues { Passage, Speech }
 import ./evidence
+import ./judging
 import ./pointers
-import ./speakers
 import ./verdicts { Verdict, unknown }
 
 // The passages from `start` until `end`, whose speeches are one person's.
@@ -93,7 +93,7 @@ pub fn find(
     invariant cover(turns, passages, at, talkers, people) and start_of(turns, at) == start
 
     match passages[at] {
-      :speech(speech) if speakers.stated(speech) is some(verdict) =>
+      :speech(speech) if judging.stated(speech) is some(verdict) =>
         add_stated(edit turns, passages, at, verdict, talkers, people)
       :speech(_) => add_unstated(edit turns, passages, at, talkers, people)
       else => turns[turns.size - 1].end = at + 1
@@ -147,9 +147,7 @@ fn add_stated(
 }
 
 fn reaches_back(speech: Speech, voice: Voice, people: Cast) -> Bool {
-  speech.follows is some(link)
-    and not link.is_reply
-    and speakers.is_kept_across(link, voice, people)
+  speech.follows is some(link) and not link.is_reply and judging.is_kept_across(link, voice, people)
 }
 
 // Adds any other speech, to the last turn if its paragraph keeps that turn's speaker.
@@ -167,7 +165,7 @@ fn add_unstated(
 
   speech = speech_at(passages, at)
   is_contested =
-    turns.last()?.verdict is some(earlier) and speakers.is_contested(speech, earlier, people)
+    turns.last()?.verdict is some(earlier) and judging.is_contested(speech, earlier, people)
   own: Verdict? = if is_contested {
     unknown(:clues_disagree)
   } else {
@@ -206,9 +204,9 @@ fn add_unstated(
 
 // Whether a speech carries this turn on. `own` is what the speech's own clues say.
 fn Turn.takes_in(self, speech: Speech, own: Verdict?, talkers: Talkers, people: Cast) -> Bool {
-  if @verdict is some(verdict) { return speakers.keeps(speech, verdict.voice, people) }
-  talkers.ids().any(id => speakers.keeps(speech, :member(id), people))
-    or (own?.voice == :unknown and speakers.keeps(speech, :unknown, people))
+  if @verdict is some(verdict) { return judging.keeps(speech, verdict.voice, people) }
+  talkers.ids().any(id => judging.keeps(speech, :member(id), people))
+    or (own?.voice == :unknown and judging.keeps(speech, :unknown, people))
 }
 
 // Whether every speech of an unstated turn could be this voice's. Unknown stands for a stranger.
@@ -244,7 +242,7 @@ pub fn Turn.may_be(
 
   may_begin
     and passages[@start + 1..@end].all(
-      passage => passage is not :speech(speech) or speakers.keeps(speech, voice, people)
+      passage => passage is not :speech(speech) or judging.keeps(speech, voice, people)
     )
 }
 

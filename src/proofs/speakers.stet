@@ -179,7 +179,7 @@ proof fn pronoun_fits_only_one(
   people: Cast,
 ) {
   require is_everyone(all, passages, before)
-  claim if only_one(pronoun, all, people) returns some(id) {
+  claim if guesses.only_one(pronoun, all, people) returns some(id) {
     nearby.is_only_one(passages, before, id, pronoun, people)
   }
 }

@@ -1,0 +1,66 @@
+// The questions about one speech that are asked both in a conversation and outside one.
+import ./cast { Cast, Id, Voice }
+import ./clues { Link, Speech }
+import ./evidence
+import ./verdicts { Verdict, unknown }
+
+// Returns the verdict if the editor or the text has settled it, with no need to look back.
+pub fn stated(speech: Speech) -> Verdict? {
+  claim (result is none) == evidence.is_unstated(speech)
+
+  if speech.label is some(voice) { return Verdict { voice, reason: :editor } }
+
+  // With a mark missing, the quotation may have narration or a second speaker in it.
+  if speech.flaw is some(flaw) and flaw is not :mid_sentence { return unknown(:flawed(flaw)) }
+
+  if speech.tag is some(tag) {
+    match tag.subject {
+      :member(id) => return Verdict { voice: :member(id), reason: :tag(tag.words) }
+      :other => return unknown(:unclear_tag(tag.words))
+      :pronoun(_) => {}
+    }
+  }
+
+  if speech.flaw is some(flaw) { return unknown(:flawed(flaw)) }
+  if speech.is_disputed { unknown(:clues_disagree) } else { none }
+}
+
+// Whether a speech's rival is somebody other than the speaker whom its paragraph would keep.
+pub fn is_contested(speech: Speech, earlier: Verdict, people: Cast) -> Bool {
+  rival = speech.rival else return false
+  link = speech.follows else return false
+  is_kept_across(link, earlier.voice, people)
+    and if earlier.voice is :member(id) {
+      not rival.allows(id, people)
+    } else {
+      earlier.reason is :unclear_tag(_) and rival.subject is :member(_)
+    }
+}
+
+// A paragraph keeps its speaker until somebody else does something in it.
+pub fn keeps(speech: Speech, voice: Voice, people: Cast) -> Bool {
+  claim if result {
+    evidence.carries_on(speech, voice, people) and evidence.may_have(speech, voice, people)
+  }
+
+  link = speech.follows else return false
+  if not is_kept_across(link, voice, people) { return false }
+  :member(id) = voice else return true
+  tags_allow(speech, id, people)
+    and not speech.addresses(id)
+    and speech.action?.names_beside_pronoun(id) != true
+}
+
+// Whether nobody else does anything between two speeches.
+pub fn is_kept_across(link: Link, voice: Voice, people: Cast) -> Bool {
+  match voice {
+    :member(id) => link.doers.all(doer => doer.may_be(id, people))
+    :unknown => link.doers.all(doer => doer is :pronoun(_))
+    :narrator => false
+  }
+}
+
+// Whether a member can be the subject of a speech's tag, and of a sentence that may be one.
+pub fn tags_allow(speech: Speech, id: Id, people: Cast) -> Bool {
+  speech.tag?.allows(id, people) != false and speech.rival?.allows(id, people) != false
+}
