@@ -7,7 +7,7 @@ const remembered_turns = 4
 
 // A run of speech by one voice, or a paragraph of narration, which has no speaker. `at` is the
 // position of its first passage, and `company` is whom it addresses or its narration brings in.
-pub data Turn {
+pub data RecentTurn {
   at: Int,
   speaker: Id?,
   company: Company,
@@ -16,7 +16,7 @@ pub data Turn {
   follows_silence: Bool = false,
 }
 
-pub type Exchange { pub readonly turns: List<Turn> = [] }
+pub type Exchange { pub readonly turns: List<RecentTurn> = [] }
 
 // Two people have just spoken in turn, with no silence between them, and `next` spoke first.
 pub data Pair { next: Id, next_spoke_at: Int, last: Id, last_spoke_at: Int }
@@ -27,13 +27,13 @@ pub spec fn Pair.holds(self, company: Company) -> Bool {
 
 pub fn Exchange.new() -> Exchange { Exchange {} }
 
-pub fn Exchange.add(edit self, take turn: Turn) {
+pub fn Exchange.add(edit self, take turn: RecentTurn) {
   @turns.push(turn)
   if @turns.size > remembered_turns { _ = @turns.remove(0) }
 }
 
 // Adds more of the latest turn.
-pub fn Exchange.extend(edit self, more: Turn) {
+pub fn Exchange.extend(edit self, more: RecentTurn) {
   edit turn = @turns.last() else panic("a turn is added before it's extended")
   turn.company.add(more.company)
   turn.called = more.called else turn.called

@@ -6,7 +6,7 @@ import ./cast { Cast, Id, Pronoun }
 import ./clues { Passage, Speech }
 import ./conversations
 import ./evidence
-import ./exchange { Exchange, Turn }
+import ./exchange { Exchange, RecentTurn }
 import ./guesses
 import ./judging
 import ./nearby
@@ -102,14 +102,14 @@ fn remember(edit talk: Exchange, passages: [Passage], before: [Verdict], verdict
         and speech.label is not some(:unknown | :narrator)
       if is_same_turn { talk.extend(turn) } else { talk.add(turn) }
     }
-    :interlude(company) => talk.add(Turn { at, speaker: none, company })
+    :interlude(company) => talk.add(RecentTurn { at, speaker: none, company })
     :talking(_) | :scene_break => talk = Exchange()
     :continuation(_) | :aside => {}
   }
 }
 
-fn turn_of(speech: Speech, at: Int, verdict: Verdict) -> Turn {
-  Turn {
+fn turn_of(speech: Speech, at: Int, verdict: Verdict) -> RecentTurn {
+  RecentTurn {
     at,
     speaker: if verdict.voice is :member(id) { id } else { none },
     company: speech.everyone(),

@@ -2,7 +2,7 @@
 part of speakers
 
 // Whether a turn sums up the passages from its first until `end`.
-spec fn sums_up(turn: Turn, passages: [Passage], before: [Verdict], end: Int) -> Bool {
+spec fn sums_up(turn: RecentTurn, passages: [Passage], before: [Verdict], end: Int) -> Bool {
   opaque
   0 <= turn.at < end <= before.size <= passages.size
     and passages[turn.at] is :speech(_) | :interlude(_)
@@ -30,9 +30,11 @@ spec fn sums_up(turn: Turn, passages: [Passage], before: [Verdict], end: Int) ->
       or any at in turn.at..end { nearby.calls(passages[at], called) })
 }
 
-spec fn end_of(turns: [Turn], index: Int, size: Int) -> Int { turns.get(index + 1)?.at else size }
+spec fn end_of(turns: [RecentTurn], index: Int, size: Int) -> Int {
+  turns.get(index + 1)?.at else size
+}
 
-spec fn remembers(turns: [Turn], passages: [Passage], before: [Verdict]) -> Bool {
+spec fn remembers(turns: [RecentTurn], passages: [Passage], before: [Verdict]) -> Bool {
   opaque
   turns.size == nearby.turns(passages, before).size and every index in 0..turns.size {
     turns[index].at == nearby.turns(passages, before)[index]
@@ -46,7 +48,12 @@ spec fn is_company_of(here: Company, passage: Passage) -> Bool {
 }
 
 // Every passage since one of the turns began is in that turn or a later one.
-proof fn turns_leave_no_gap(turns: [Turn], passages: [Passage], before: [Verdict], first: Int) {
+proof fn turns_leave_no_gap(
+  turns: [RecentTurn],
+  passages: [Passage],
+  before: [Verdict],
+  first: Int,
+) {
   require remembers(turns, passages, before), 0 <= first < turns.size
   claim every index in first..turns.size { turns[first].at <= turns[index].at }
   claim every at in turns[first].at..before.size {
@@ -55,7 +62,7 @@ proof fn turns_leave_no_gap(turns: [Turn], passages: [Passage], before: [Verdict
 }
 
 proof fn turns_hold_who_is_present(
-  turns: [Turn],
+  turns: [RecentTurn],
   passages: [Passage],
   before: [Verdict],
   first: Int,
