@@ -34,13 +34,16 @@ pub fn own_pronouns(sentence: [Token], subject: Subject, people: Cast) -> List<S
   var found = List<Subject>()
   for pronoun in Pronoun.all {
     fits = subject == :pronoun(pronoun) or (subject is :member(id) and people.may_be(id, pronoun))
-    if fits and not has_rival(sentence, subject, pronoun, people) { found.push(:pronoun(pronoun)) }
+    if fits and not may_mean_another(sentence, subject, pronoun, people) {
+      found.push(:pronoun(pronoun))
+    }
   }
 
   found
 }
 
-fn has_rival(sentence: [Token], subject: Subject, pronoun: Pronoun, people: Cast) -> Bool {
+// Whether a pronoun fits anybody in a sentence besides its subject.
+fn may_mean_another(sentence: [Token], subject: Subject, pronoun: Pronoun, people: Cast) -> Bool {
   for at, token in sentence {
     is_ruled_out = if pronoun is :she {
       token.is_in(english.men)

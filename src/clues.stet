@@ -251,7 +251,7 @@ fn read_speech(pieces: [Piece], at: Int, latest: Int?, talkers: Talkers?, people
 
   rival = after?.rival
   deed = if rival is not none and narration_before(pieces, at) is some(narration) {
-    tags.last_deed(pieces[narration].text, before?.closing is not none, people)
+    tags.last_action(pieces[narration].text, before?.closing is not none, people)
   } else {
     none
   }
@@ -294,7 +294,7 @@ fn action_beside(before: Tag?, after: Tag?, talkers: Talkers?, people: Cast) -> 
 // "Tunde broke the silence" is somebody else's action, but "Ada was silent" isn't her own.
 fn beside_talker(action: Tag?, talker: Id, people: Cast) -> Tag? {
   found = try action
-  if found.is_deed() { return found }
+  if found.is_action() { return found }
   deed = Tag { ..found, subject: try found.despite_silence }
   if deed.has_other_than(:member(talker), people) { deed } else { none }
 }

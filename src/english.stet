@@ -28,6 +28,8 @@ pub const gesture_verbs = set_of("""
   sneered scoffed snorted gasped breathed groaned moaned grunted panted beamed returned
   """)
 
+pub fn is_tag_verb(key: Str) -> Bool { speech_verbs.has(key) or gesture_verbs.has(key) }
+
 pub const hearing = set_of("""
   hear hears heard hearing overhear overhears overheard overhearing listen listens listened listening
   """)

@@ -40,7 +40,7 @@ fn is_description(phrase: [Token]) -> Bool {
 
   // These are enough in "the Bishop". The next word can be an adjective that looks like a verb.
   modifiers = phrase.find_where(token => not is_modifier(token)) else return true
-  has_clause = phrase[modifiers + 1..].any(token => is_modifier(token) or is_verb(token))
+  has_clause = phrase[modifiers + 1..].any(token => is_modifier(token) or token.may_be_verb())
   is_one_noun(phrase)
     or (is_person_noun(phrase[phrase.size - 1])
       and (modifiers > 0 or phrase.size == 1)
@@ -49,7 +49,7 @@ fn is_description(phrase: [Token]) -> Bool {
 
 // Such a phrase is too short to be a clause, whatever its noun is.
 fn is_one_noun(phrase: [Token]) -> Bool {
-  phrase is [first, noun] and is_modifier(first) and not is_verb(noun)
+  phrase is [first, noun] and is_modifier(first) and not noun.may_be_verb()
 }
 
 fn is_modifier(token: Token) -> Bool {
@@ -61,5 +61,3 @@ pub fn is_person_noun(token: Token) -> Bool {
     or token.is_in(english.group_nouns)
     or english.person_nouns.has(token.word.key.trim_suffix("s"))
 }
-
-fn is_verb(token: Token) -> Bool { tokens.begins_with_deed([token]) }

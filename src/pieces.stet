@@ -344,9 +344,7 @@ fn leads_to_speech(before: Str, has_speech_before: Bool) -> Bool {
   all = words.split(before)
   stop = all.find_last_where(word => word.kind is :stop)
   (has_speech_before and stop is none)
-    or all[(stop else 0)..].any(
-      word => english.speech_verbs.has(word.key) or english.gesture_verbs.has(word.key)
-    )
+    or all[(stop else 0)..].any(word => english.is_tag_verb(word.key))
 }
 
 fn without_marks_at_end(text: Str) -> Str {

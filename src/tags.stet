@@ -39,7 +39,7 @@ pub fn Tag.has_other_than(self, person: Subject, people: Cast) -> Bool {
     or (person is :member(id) and @names_beside_pronoun(id))
 }
 
-pub fn Tag.is_deed(self) -> Bool { @has_person() and not @is_silence }
+pub fn Tag.is_action(self) -> Bool { @has_person() and not @is_silence }
 
 // What a stretch of narration says about the speech before it and the speech after it.
 pub data Tags {
@@ -95,7 +95,7 @@ fn is_only_verb(key: Str) -> Bool {
 
 proof fn reads_as_verb(token: Token) {
   claim if is_plain_verb(token) {
-    is_verb(token) and not token.is_adverb() and not token.word.key.ends_with("ing")
+    token.is_tag_verb() and not token.is_adverb() and not token.word.key.ends_with("ing")
   }
 
   prove knows_plain_verbs
@@ -157,7 +157,7 @@ fn bystanders(all: [Token], used: Int, leading: Tag, people: Cast) -> Company? {
 }
 
 // Returns the last sentence in which anybody acts, leaving out the first if it has a closing tag.
-pub fn last_deed(narration: Str, has_closing_tag: Bool, people: Cast) -> Tag? {
+pub fn last_action(narration: Str, has_closing_tag: Bool, people: Cast) -> Tag? {
   all = tokens.split(narration, people)
   start = try all.find_where(token => not token.is_punctuation())
   var rest =
@@ -165,7 +165,7 @@ pub fn last_deed(narration: Str, has_closing_tag: Bool, people: Cast) -> Tag? {
   while not rest.is_empty() {
     at = tokens.last_sentence_start(rest)
     found = action(narration, rest[at..], people)
-    if found.is_deed() { return found }
+    if found.is_action() { return found }
     rest = rest[..max(at - 1, 0)]
   }
 
@@ -239,7 +239,8 @@ fn may_be_subject(phrase: [Token]) -> Bool {
 // Whether a clause begins with a person and a known verb, in either order. That's enough to make a
 // tag without a comma. Whose it is, is left to `find`.
 pub fn begins_with_tag(clause: [Token]) -> Bool {
-  clause.find_where(token => is_verb(token)) is some(verb) and has_person_at_start(clause, verb)
+  clause.find_where(token => token.is_tag_verb()) is some(verb)
+    and has_person_at_start(clause, verb)
 }
 
 // The same with any regular verb, which may be a tag's ("bleated Ada") or not ("bored Ada").
@@ -284,8 +285,12 @@ fn tied_tag(sentence: [Token]) -> (Subject, Int)? {
 
   subject = clause[0].subject()
   verb = skip_adverbs(clause, 1)
-  if clause.get(verb) is some(token) and is_verb(token) {
-    return if says_nothing(clause[verb..]) { none } else { (subject, verb + 1) }
+  if clause.get(verb) is some(token) and token.is_tag_verb() {
+    return if tokens.begins_with_two_word_silence(clause[verb..]) {
+      none
+    } else {
+      (subject, verb + 1)
+    }
   }
 
   // "Ada rose" has no known verb. "Ada heard him say" and "came the reply" do, but don't say whose.
@@ -293,15 +298,11 @@ fn tied_tag(sentence: [Token]) -> (Subject, Int)? {
   if is_action { none } else { (:other, clause.size) }
 }
 
-fn says_nothing(phrase: [Token]) -> Bool {
-  phrase is [verb, next, ..] and verb.word.key[..] is "said" | "says" and next.word.key == "nothing"
-}
-
 // Whether a clause begins like "said Ada", and not like "said Ada and Emeka" or "telling Ada".
 fn is_inverted(clause: [Token]) -> Bool {
   [verb, subject, ..] = clause else return false
   is_shared = clause.size > 3 and clause[2].is_word("and") and clause[3].looks_like_name()
-  is_verb(verb)
+  verb.is_tag_verb()
     and not verb.word.key.ends_with("ing")
     and not verb.is_word("told")
     and subject.subject() is not :other
@@ -316,7 +317,9 @@ fn loose_tag(narration: Str, sentence: [Token]) -> (Subject, Int)? {
   first = sentence[0]
   is_tag_with_capital = first.is_word("said")
     or first.is_word("asked")
-    or (is_verb(first) and not first.word.key.ends_with("ing") and may_be_subject(sentence[1..]))
+    or (first.is_tag_verb()
+      and not first.word.key.ends_with("ing")
+      and may_be_subject(sentence[1..]))
   if is_tag_with_capital { return tied_tag(sentence) }
 
   verb = try verb_of_speaking(sentence)
@@ -352,7 +355,7 @@ fn leading_tag(narration: Str, all: [Token], closing: Found?, people: Cast) -> T
     return Tag { subject: :other, words: quote(narration, sentence[from..from + end + 1]) }
   }
 
-  verb = try sentence.find_last_where(token => is_verb(token))
+  verb = try sentence.find_last_where(token => token.is_tag_verb())
   if verb > 0 and sentence[verb - 1].is_word("who") {
     return Tag { subject: :other, words: quote(narration, sentence[verb - 1..verb + 1]) }
   }
@@ -391,7 +394,7 @@ fn leading_tag(narration: Str, all: [Token], closing: Found?, people: Cast) -> T
 fn tag_subjects(sentence: [Token], people: Cast) -> List<Int> {
   all = tokens.subjects(sentence)
   [first, .., last] = all[..] else return all
-  if sentence.find_last_where(token => is_verb(token)) == skip_adverbs(sentence, last + 1) {
+  if sentence.find_last_where(token => token.is_tag_verb()) == skip_adverbs(sentence, last + 1) {
     return all
   }
 
@@ -425,10 +428,6 @@ fn has_other_subject(sentence: [Token], first: Int, own: [Subject]) -> Bool {
   }
 
   tokens.unmarked_subjects(sentence).any(at => at > first and not own.has(sentence[at].subject()))
-}
-
-fn is_verb(token: Token) -> Bool {
-  token.is_in(english.speech_verbs) or token.is_in(english.gesture_verbs)
 }
 
 fn skip_adverbs(sentence: [Token], start: Int) -> Int {

@@ -132,6 +132,10 @@ pub fn Token.is_adverb(self) -> Bool {
 
 pub fn Token.is_regular_verb(self) -> Bool { not @is_name() and @word.key.ends_with("ed") }
 
+pub fn Token.may_be_verb(self) -> Bool { may_begin_with_verb([self]) }
+
+pub fn Token.is_tag_verb(self) -> Bool { not @is_name() and english.is_tag_verb(@word.key) }
+
 pub fn Token.subject(self) -> Subject {
   match @owners {
     [owner] => :member(owner)
@@ -197,8 +201,8 @@ pub fn unmarked_subjects(sentence: [Token]) -> List<Int> {
       not has_person or at < first or sentence[at - 1].is_in(english.loose_clause_openers)
     who = if sentence.get(at + 1)?.word.kind == :comma { at + 2 } else { at + 1 }
     has_who = sentence.get(who) is some(next) and next.is_word("who")
-    if (may_begin_clause and begins_with_deed(sentence[at + 1..]))
-        or (has_who and begins_with_deed(sentence[who + 1..])) {
+    if (may_begin_clause and may_begin_with_verb(sentence[at + 1..]))
+        or (has_who and may_begin_with_verb(sentence[who + 1..])) {
       found.push(at)
     }
   }
@@ -212,8 +216,8 @@ pub fn begins_with_verb(phrase: [Token]) -> Bool {
   verb.is_regular_verb() or verb.is_in(english.irregular_verbs) or verb.is_in(english.speech_verbs)
 }
 
-// The same, for a phrase that follows a person.
-pub fn begins_with_deed(phrase: [Token]) -> Bool {
+// The same, with the words that are only verbs after a person, such as "cut" and "set".
+pub fn may_begin_with_verb(phrase: [Token]) -> Bool {
   begins_with_verb(phrase) or after_adverbs(phrase).first()?.is_in(english.verbs_after_name) == true
 }
 
@@ -228,7 +232,7 @@ fn has_verb_after_name(sentence: [Token]) -> Bool {
   rest = sentence[1..]
   surnames = rest.find_where(token => token.is_name() or not token.looks_like_name()) else rest.size
   is_thing = sentence[0].is_in(english.things) or sentence[0].is_in(english.features)
-  if is_thing { begins_with_verb(rest[surnames..]) } else { begins_with_deed(rest[surnames..]) }
+  if is_thing { begins_with_verb(rest[surnames..]) } else { may_begin_with_verb(rest[surnames..]) }
 }
 
 fn opens_clause(sentence: [Token], at: Int) -> Bool {
@@ -330,9 +334,11 @@ fn begins_with_person(sentence: [Token]) -> Bool {
 // "Silence followed" and "No reply" look like that too, but are nobody's doing.
 fn begins_with_silence(sentence: [Token]) -> Bool {
   sentence[0].is_word("silence")
-    or (sentence is [first, second, ..]
-      and not first.is_name()
-      and silences.is_phrase(first.word.key, second.word.key))
+    or (not sentence[0].is_name() and begins_with_two_word_silence(sentence))
+}
+
+pub fn begins_with_two_word_silence(phrase: [Token]) -> Bool {
+  phrase is [first, second, ..] and silences.is_phrase(first.word.key, second.word.key)
 }
 
 pub fn first_sentence(all: [Token]) -> [Token] {

@@ -14,9 +14,7 @@ fn tag_with_any_verb(narration: Str, sentence: [Token]) -> Found? {
 // size.
 fn verb_before_person(sentence: [Token]) -> (Subject, Int, Int)? {
   verb = sentence[0]
-  if not tokens.begins_with_deed([verb]) or is_verb(verb) or verb.is_in(english.hearing) {
-    return none
-  }
+  if not verb.may_be_verb() or verb.is_tag_verb() or verb.is_in(english.hearing) { return none }
 
   at = if sentence.get(1)?.is_in(english.particles) == true { 2 } else { 1 }
   subject = (try sentence.get(at)).subject()
@@ -38,21 +36,21 @@ fn verb_after_person(narration: Str, sentence: [Token]) -> (Subject, Int, Int)? 
     return (:other, 1, clause_end(sentence, 1))
   }
 
-  deed = before_next_subject(sentence[start..clause_end(sentence, start)])
-  if deed.is_empty()
-      or silences.is_in(text_of(narration, deed))
-      or deed.any(token => token.is_in(english.hearing))
-      or leaves_speaking_to_others(deed) {
+  predicate = before_next_subject(sentence[start..clause_end(sentence, start)])
+  if predicate.is_empty()
+      or silences.is_in(text_of(narration, predicate))
+      or predicate.any(token => token.is_in(english.hearing))
+      or leaves_speaking_to_others(predicate) {
     return none
   }
 
-  is_anothers = overheard_verb(deed) is not none
-    or (deed.find_last_where(token => is_verb(token)) is some(verb)
-      and has_others_who(deed[..verb], 0))
+  is_anothers = overheard_verb(predicate) is not none
+    or (predicate.find_last_where(token => token.is_tag_verb()) is some(verb)
+      and has_others_who(predicate[..verb], 0))
   (
     if is_anothers { :other } else { person.subject() },
     start,
-    start + min(skip_adverbs(deed, 0) + 1, deed.size),
+    start + min(skip_adverbs(predicate, 0) + 1, predicate.size),
   )
 }
 
@@ -73,9 +71,9 @@ fn before_next_subject(clause: [Token]) -> [Token] {
 
 // Whether the words after a subject are like "was told", "never asked" or "let Tunde say", and not
 // like "managed to say" or "turned to her and said".
-fn leaves_speaking_to_others(deed: [Token]) -> Bool {
-  verb = deed.find_where(token => token.is_in(english.speech_verbs)) else return false
-  before = deed[..verb]
+fn leaves_speaking_to_others(predicate: [Token]) -> Bool {
+  verb = predicate.find_where(token => token.is_in(english.speech_verbs)) else return false
+  before = predicate[..verb]
   link = before.last_where(token => not token.is_adverb()) else return false
 
   // As in "without waiting for a reply".
@@ -86,7 +84,7 @@ fn leaves_speaking_to_others(deed: [Token]) -> Bool {
       or token.is_in(english.object_pronouns)
       or token.is_in(english.determiners)
   )
-  (link.is_in(english.forms_of_be) and not deed[verb].word.key.ends_with("ing"))
+  (link.is_in(english.forms_of_be) and not predicate[verb].word.key.ends_with("ing"))
     or before.any(token => token.is_in(english.negations))
     or (has_object and not is_second_verb(before))
 }
@@ -111,7 +109,7 @@ fn verb_of_speaking(sentence: [Token]) -> Int? {
   if sentence[..verb].any(token => token.is_punctuation()) { return none }
 
   // "Ada did not reply" says no more about a speech than "Ada said nothing" does.
-  if silences.is_phrase(sentence[verb - 1].word.key, sentence[verb].word.key) { none } else { verb }
+  if tokens.begins_with_two_word_silence(sentence[verb - 1..]) { none } else { verb }
 }
 
 fn subject_of(sentence: [Token], verb: Int) -> Subject {
@@ -147,9 +145,8 @@ fn is_possessive(narration: Str, token: Token) -> Bool {
 // its subject may have been the speaker.
 fn rival_in(narration: Str, sentence: [Token]) -> Tag? {
   verb = try verb_of_speaking(sentence)
-  is_silence = says_nothing(sentence[verb..])
-    or (after_listener(narration, sentence, verb) is [first, second, ..]
-      and silences.is_phrase(first.word.key, second.word.key))
+  is_silence = tokens.begins_with_two_word_silence(sentence[verb..])
+    or tokens.begins_with_two_word_silence(after_listener(narration, sentence, verb))
   if is_silence or not follows_person(sentence, verb) { return none }
   Tag {
     subject: subject_of(sentence, verb),
@@ -166,8 +163,8 @@ fn has_others_who(phrase: [Token], own: Int) -> Bool {
     last = before[at - 1]
 
     // This takes in "the tall mechanic who", and leaves out "wondered who".
-    follows_noun = not tokens.begins_with_deed([last])
-      and before.last_items(3).any(token => token.is_in(english.determiners))
+    follows_noun =
+      not last.may_be_verb() and before.last_items(3).any(token => token.is_in(english.determiners))
     if (if last.is_punctuation() { at - 1 > own } else { follows_noun or is_anybody(last) }) {
       return true
     }
@@ -180,7 +177,7 @@ fn has_others_who(phrase: [Token], own: Int) -> Bool {
 // "Ada heard Emeka laugh and say". "Ada saw Emeka and said" has none.
 fn overheard_verb(phrase: [Token]) -> Int? {
   if not phrase.any(token => is_noticing(token)) { return none }
-  known = phrase.find_last_where(token => is_verb(token))
+  known = phrase.find_last_where(token => token.is_tag_verb())
   last = phrase.find_last_where(token => is_bare_or_ing(token))
   for at, token in phrase {
     if not is_noticing(token) { continue }
@@ -205,8 +202,9 @@ fn overheard_verb(phrase: [Token]) -> Int? {
 
 fn is_noticing(token: Token) -> Bool { token.is_in(english.hearing) or token.is_in(english.seeing) }
 
-// Whether the `object` of a verb such as "saw" begins with somebody, who may be the one to `deed`.
-fn is_noticed_doing(notices: Token, object: [Token], deed: Token) -> Bool {
+// Whether the `object` of a verb such as "saw" begins with somebody, who may be the subject of
+// `verb`.
+fn is_noticed_doing(notices: Token, object: [Token], verb: Token) -> Bool {
   [first, ..] = object else return false
 
   // As in "Ada saw Emeka and gave the order".
@@ -214,7 +212,7 @@ fn is_noticed_doing(notices: Token, object: [Token], deed: Token) -> Bool {
 
   // Only the verb shows that there's a person in "heard the mechanic say" and "saw her turn and
   // say".
-  is_bare = not deed.word.key.ends_with("ing")
+  is_bare = not verb.word.key.ends_with("ing")
   if is_bare and (notices.is_in(english.hearing) or first.is_word("her")) { return true }
 
   start = object.first_items(3)
@@ -248,6 +246,5 @@ fn is_bare_or_ing(token: Token) -> Bool {
     "{stem.trim_suffix("y")}ied",
   ]
   not token.is_name()
-    and (english.irregular_stems.has(stem)
-      or forms.any(form => english.speech_verbs.has(form) or english.gesture_verbs.has(form)))
+    and (english.irregular_stems.has(stem) or forms.any(form => english.is_tag_verb(form)))
 }
