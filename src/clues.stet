@@ -1,22 +1,24 @@
 // Reads what the text says about each speech. What to make of it is left to the speakers module.
 import unicode
+import ./actions { Action }
 import ./addresses { Addressed }
 import ./cast { Cast, Id, Talkers, Voice }
 import ./letters
 import ./pieces { Piece }
+import ./sentences { Clue }
 import ./silences
-import ./tags { Tag, Tags }
+import ./tags { Tags }
 import ./tokens { Company, Subject }
 
 // The clues for a quotation, along with any paragraphs that continue it.
 pub data Speech {
   label: Voice?,
-  tag: Tag?,
-  action: Tag?,  // the sentence before it, or else the one after it
+  tag: Clue?,
+  action: Action?,  // the sentence before it, or else the one after it
 
   // A sentence after it that may be a tag, where the paragraph has an earlier action or speech.
   // It's disputed if that action is somebody else's.
-  rival: Tag?,
+  rival: Clue?,
   is_disputed: Bool,
 
   addressed: Addressed,
@@ -250,8 +252,8 @@ fn read_speech(pieces: [Piece], at: Int, latest: Int?, talkers: Talkers?, people
   }
 
   rival = after?.rival
-  deed = if rival is not none and narration_before(pieces, at) is some(narration) {
-    tags.last_action(pieces[narration].text, before?.closing is not none, people)
+  last_action = if rival is not none and narration_before(pieces, at) is some(narration) {
+    actions.last_in(pieces[narration].text, before?.closing is not none, people)
   } else {
     none
   }
@@ -259,10 +261,10 @@ fn read_speech(pieces: [Piece], at: Int, latest: Int?, talkers: Talkers?, people
   Speech {
     label,
     tag,
-    action: action_beside(before?.last_action, after?.first_action, talkers, people),
-    rival: if deed is none and follows is none { none } else { rival },
+    action: actions.beside(before?.last_beat, after?.first_beat, talkers, people),
+    rival: if last_action is none and follows is none { none } else { rival },
     is_disputed: rival is some(later)
-      and deed is some(earlier)
+      and last_action is some(earlier)
       and earlier.has_other_than(later.subject, people),
     addressed: addresses.find(
       parts.map(part => punctuated(pieces[part])),
@@ -281,25 +283,7 @@ fn has_silence(pieces: [Piece]) -> Bool {
   pieces.any(piece => piece.kind is :narration and silences.is_in(piece.text))
 }
 
-// In a conversation, a sentence with nobody in it is passed over, and a stranger's isn't. With only
-// one talker, so are most silences, which can't interrupt her.
-fn action_beside(before: Tag?, after: Tag?, talkers: Talkers?, people: Cast) -> Tag? {
-  match talkers {
-    some(:one(id)) => beside_talker(before, id, people) else beside_talker(after, id, people)
-    some(:two(_)) => if before?.has_person() == true { before } else { after }
-    none => before else (if after?.subject == :other { none } else { after })
-  }
-}
-
-// "Tunde broke the silence" is somebody else's action, but "Ada was silent" isn't her own.
-fn beside_talker(action: Tag?, talker: Id, people: Cast) -> Tag? {
-  found = try action
-  if found.is_action() { return found }
-  deed = Tag { ..found, subject: try found.despite_silence }
-  if deed.has_other_than(:member(talker), people) { deed } else { none }
-}
-
-fn overrules(label: Voice?, tag: Tag?) -> Bool {
+fn overrules(label: Voice?, tag: Clue?) -> Bool {
   voice = label else return false
   match tag?.subject {
     some(:member(id)) => voice != :member(id)
@@ -382,22 +366,27 @@ fn tags_in(pieces: [Piece], at: Int, people: Cast) -> Tags {
 
 // Returns the more telling of two tags on one speech. If the second names a character who can't be
 // the first's subject, it names neither.
-fn agreed(first: Tag?, second: Tag?, people: Cast) -> Tag? {
+fn agreed(first: Clue?, second: Clue?, people: Cast) -> Clue? {
   a = first else return second
   b = second else return first
   if b.subject is not :member(_) or a.subject == b.subject { return a }
   if a.subject.may_be_same(b.subject, people) { return b }
-  Tag { subject: :other, words: "{a.words} … {b.words}" }
+  Clue { subject: :other, words: "{a.words} … {b.words}" }
 }
 
 // A dropped closing mark makes a reply look like more of the same speech. So a tag in a later
 // paragraph names nobody if the narration `before` the first gives the speech to somebody else.
-fn unless_contradicted(closing: Tag?, before: Tags?, people: Cast) -> Tag? {
+fn unless_contradicted(closing: Clue?, before: Tags?, people: Cast) -> Clue? {
   tag = try closing
   found = before else return tag
   if found.leading?.subject is some(:member(_)) or tag.subject is not :member(_) { return tag }
 
-  first = if found.last_action.subject is :member(_) { found.last_action } else { found.closing }
+  first = if found.last_beat is :action(action) and action.clue.subject is :member(_) {
+    action.clue
+  } else {
+    found.closing
+  }
+
   if first?.subject == tag.subject { tag } else { agreed(first, tag, people) }
 }
 

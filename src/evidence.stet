@@ -1,8 +1,9 @@
 // Says what has to bear out a verdict in a conversation, and what one speech's own clues allow
 // anywhere. It's for claims, and shares nothing with the modules that it checks.
+import ./actions { Action }
 import ./cast { Cast, Id, Pronoun, Talkers, Voice }
 import ./clues { Passage, Speech }
-import ./tags { Tag }
+import ./sentences { Clue }
 import ./tokens { Subject }
 import ./verdicts { Reason, Verdict }
 
@@ -67,9 +68,9 @@ pub spec fn stands_alone(speech: Speech, verdict: Verdict, talkers: Talkers, peo
   :two(two) = talkers else return verdict.reason is :only_talker
   other = if id == two.first { two.second } else { two.first }
   match verdict.reason {
-    :action(_) => speech.action?.subject == :member(id)
+    :action(_) => speech.action?.clue.subject == :member(id)
     :pronoun_of_two(pronoun) => rules_out(speech.tag, pronoun, other, people)
-      or rules_out(speech.action, pronoun, other, people)
+      or rules_out(speech.action?.clue, pronoun, other, people)
     :speaks_to_other(hearer) => hearer == other and speech.addressed.company.members.has(other)
     else => false
   }
@@ -122,15 +123,15 @@ pub spec fn may_be_guessed(speech: Speech, voice: Voice, talkers: Talkers, peopl
   is_talking(id, talkers)
     and is_unstated(speech)
     and may_have(speech, voice, people)
-    and could_mean(speech.action?.subject, id, people)
-    and (speech.action?.subject is not some(:member(doer)) or doer == id)
+    and could_mean(speech.action?.clue.subject, id, people)
+    and (speech.action?.clue.subject is not some(:member(doer)) or doer == id)
     and (talkers is :two(_) or acts_alone(speech.action, id, people))
 }
 
 // Whether nobody else does anything in an action that isn't plainly one person's.
-spec fn acts_alone(action: Tag?, id: Id, people: Cast) -> Bool {
+spec fn acts_alone(action: Action?, id: Id, people: Cast) -> Bool {
   found = action else return true
-  found.subject is not :other or every doer in found.doers { could_be(doer, id, people) }
+  found.clue.subject is not :other or every doer in found.doers { could_be(doer, id, people) }
 }
 
 spec fn could_be(doer: Subject, id: Id, people: Cast) -> Bool {
@@ -169,7 +170,7 @@ pub spec fn carries_on(speech: Speech, voice: Voice, people: Cast) -> Bool {
 }
 
 // Whether the subject of a tag or an action is a pronoun that can't mean `id`.
-spec fn rules_out(clue: Tag?, pronoun: Pronoun, id: Id, people: Cast) -> Bool {
+spec fn rules_out(clue: Clue?, pronoun: Pronoun, id: Id, people: Cast) -> Bool {
   found = clue else return false
   found.subject == :pronoun(pronoun)
     and (found.named.has(id) or not could_mean(found.subject, id, people))

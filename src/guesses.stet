@@ -16,16 +16,16 @@ pub fn inferred(speech: Speech, talk: Exchange, people: Cast) -> Verdict {
   is_out_of_turn = pair_before(speech, talk) is some(pair)
     and id == pair.last
     and not talk.is_crowded(pair, speech.everyone())
-  fits = judging.tags_allow(speech, id, people) and speech.action?.allows(id, people) != false
+  fits = judging.tags_allow(speech, id, people) and speech.action?.clue.allows(id, people) != false
   if fits and not is_out_of_turn { verdict } else { unknown(:clues_disagree) }
 }
 
 // Follows the strongest clue.
 fn best_guess(speech: Speech, talk: Exchange, people: Cast) -> Verdict {
   if speech.action is some(action) {
-    match action.subject {
+    match action.clue.subject {
       :member(_) if speech.company.has_outsider => return unknown(:crowded)
-      :member(id) => return Verdict { voice: :member(id), reason: :action(action.words) }
+      :member(id) => return Verdict { voice: :member(id), reason: :action(action.clue.words) }
       :other => return unknown(:no_clue)
       :pronoun(_) => {}
     }
@@ -62,7 +62,7 @@ fn pair_before(speech: Speech, talk: Exchange) -> Pair? {
 
 // Returns the "she" or "he" that's the subject of a speech's tag, or else of its action.
 fn pronoun_of(speech: Speech) -> Pronoun? {
-  match (speech.tag?.subject, speech.action?.subject) {
+  match (speech.tag?.subject, speech.action?.clue.subject) {
     (some(:pronoun(pronoun)), _) | (_, some(:pronoun(pronoun))) => pronoun
     else => none
   }

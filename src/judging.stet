@@ -48,7 +48,7 @@ pub fn keeps(speech: Speech, voice: Voice, people: Cast) -> Bool {
   :member(id) = voice else return true
   tags_allow(speech, id, people)
     and not speech.addresses(id)
-    and speech.action?.names_beside_pronoun(id) != true
+    and speech.action?.clue.names_beside_pronoun(id) != true
 }
 
 // Whether nobody else does anything between two speeches.

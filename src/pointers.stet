@@ -3,7 +3,7 @@ import ./cast { Cast, Id, Talkers, Two }
 import ./clues { Speech }
 import ./evidence
 import ./judging
-import ./tags { Tag }
+import ./sentences { Clue }
 import ./tokens { Subject }
 import ./verdicts { Verdict, unknown }
 
@@ -25,7 +25,7 @@ fn weigh_for_one(speech: Speech, id: Id, people: Cast) -> Verdict? {
   if speech.addresses(id) { return unknown(:rules_out(id)) }
 
   // With no clue of its own, it waits to see whose the rest of its turn is.
-  has_clue = speech.tag is not none or speech.action?.subject is some(:member(_) | :pronoun(_))
+  has_clue = speech.tag is not none or speech.action?.clue.subject is some(:member(_) | :pronoun(_))
   if has_clue { only_talker(id) } else { none }
 }
 
@@ -34,7 +34,7 @@ fn weigh_for_two(speech: Speech, two: Two, people: Cast) -> Verdict? {
 
   verdict = by_action(speech)
     else by_pronoun(speech.tag, two, people)
-    else by_pronoun(speech.action, two, people)
+    else by_pronoun(speech.action?.clue, two, people)
     else by_address(speech, two)
     else return none
 
@@ -59,28 +59,28 @@ pub fn allows(speech: Speech, id: Id, talkers: Talkers, people: Cast) -> Bool {
 fn narration_allows(speech: Speech, id: Id, talkers: Talkers, people: Cast) -> Bool {
   if not judging.tags_allow(speech, id, people) { return false }
   action = speech.action else return true
-  if action.subject is not :other { return action.allows(id, people) }
+  if action.clue.subject is not :other { return action.clue.allows(id, people) }
   action.doers.all(doer => doer == :member(id) or may_be_talker(doer, talkers, people))
 }
 
 fn has_third_person(speech: Speech, two: Two, people: Cast) -> Bool {
-  [speech.tag, speech.action].any(
-    clue => clue is some(found)
-      and (if found.subject is :other {
-        found.doers.any(doer => not may_be_talker(doer, :two(two), people))
-      } else {
-        not found.allows(two.first, people) and not found.allows(two.second, people)
-      })
-  )
+  if speech.tag is some(tag) and allows_neither(tag, two, people) { return true }
+  action = speech.action else return false
+  if action.clue.subject is not :other { return allows_neither(action.clue, two, people) }
+  action.doers.any(doer => not may_be_talker(doer, :two(two), people))
+}
+
+fn allows_neither(clue: Clue, two: Two, people: Cast) -> Bool {
+  not clue.allows(two.first, people) and not clue.allows(two.second, people)
 }
 
 fn by_action(speech: Speech) -> Verdict? {
   action = try speech.action
-  :member(id) = action.subject else return none
-  Verdict { voice: :member(id), reason: :action(action.words) }
+  :member(id) = action.clue.subject else return none
+  Verdict { voice: :member(id), reason: :action(action.clue.words) }
 }
 
-fn by_pronoun(clue: Tag?, two: Two, people: Cast) -> Verdict? {
+fn by_pronoun(clue: Clue?, two: Two, people: Cast) -> Verdict? {
   found = try clue
   :pronoun(pronoun) = found.subject else return none
   fits_first = found.allows(two.first, people)

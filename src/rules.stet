@@ -47,7 +47,7 @@ spec fn respects_pronouns(speech: Speech, id: Id, reason: Reason, people: Cast) 
     and if reason is :same_paragraph(_) {
       speech.follows is some(link) and every doer in link.doers { could_mean(doer, id, people) }
     } else {
-      could_mean(speech.action?.subject, id, people)
+      could_mean(speech.action?.clue.subject, id, people)
     }
 }
 
@@ -62,7 +62,7 @@ spec fn has_evidence(
 ) -> Bool {
   match reason {
     :tag(_) => speech.tag?.subject == :member(id)
-    :action(_) => speech.action?.subject == :member(id)
+    :action(_) => speech.action?.clue.subject == :member(id)
     :same_paragraph(earlier) => speech.follows?.at == earlier
       and is_same_scene(passages, earlier, before.size)
       and before[earlier].voice == :member(id)
@@ -71,7 +71,7 @@ spec fn has_evidence(
     :speaks_to(hearer) =>
       speech.addressed.called == hearer and nearby.is_only_other(passages, before, id, hearer)
     :pronoun(pronoun) => (speech.tag?.subject == :pronoun(pronoun)
-        or speech.action?.subject == :pronoun(pronoun))
+        or speech.action?.clue.subject == :pronoun(pronoun))
       and nearby.is_only_one(passages, before, id, pronoun, people)
     else => false
   }
@@ -109,7 +109,9 @@ spec fn is_clearly_speaker(passages: [Passage], before: [Verdict], speech: Speec
   turns = nearby.turns(passages, before)
   if speech.action is some(action) {
     has_just_spoken = turns.last() is some(latest) and before[latest].voice == :member(id)
-    return action.subject == :member(id) and not speech.company.has_outsider and not has_just_spoken
+    return action.clue.subject == :member(id)
+      and not speech.company.has_outsider
+      and not has_just_spoken
   }
 
   [.., earlier, latest] = turns else return false

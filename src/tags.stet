@@ -1,53 +1,24 @@
-// Finds speech tags, such as "said Ada", and the actions that stand in for them.
+// Finds speech tags, such as "said Ada".
 part verbs
 
 import unicode
-import ./actions
+import ./actions { Beat }
 import ./cast { Cast, Id }
 import ./english
 import ./groups
 import ./letters
+import ./sentences { Clue, names_in, quote, text_of }
 import ./silences
 import ./tokens { Company, Subject, Token }
 import ./words
 
-// `words` are the author's, to show in the script. `named` is whom their sentence names. For an
-// action that isn't plainly one person's, `doers` is whoever does something in it.
-pub data Tag {
-  subject: Subject,
-  words: Text,
-  named: List<Id> = [],
-  doers: List<Subject> = [],
-  is_silence: Bool = false,          // It would be somebody's action, but it has a silence in it.
-  despite_silence: Subject? = none,  // whose it would be, if that's only "silent" or "silence"
-}
-
-// Whether its subject can be this member.
-pub fn Tag.allows(self, id: Id, people: Cast) -> Bool {
-  @subject.may_be(id, people) and not @names_beside_pronoun(id)
-}
-
-// In "she said to Ada" and "She turned to Ada", she isn't Ada.
-pub fn Tag.names_beside_pronoun(self, id: Id) -> Bool { @subject is :pronoun(_) and @named.has(id) }
-
-pub fn Tag.has_person(self) -> Bool { @subject is not :other or not @doers.is_empty() }
-
-// Whether anybody who does something in an action can't be `person`.
-pub fn Tag.has_other_than(self, person: Subject, people: Cast) -> Bool {
-  doers: List<Subject> = if @subject is :other { @doers } else { [@subject] }
-  doers.any(doer => not doer.may_be_same(person, people))
-    or (person is :member(id) and @names_beside_pronoun(id))
-}
-
-pub fn Tag.is_action(self) -> Bool { @has_person() and not @is_silence }
-
 // What a stretch of narration says about the speech before it and the speech after it.
 pub data Tags {
-  closing: Tag?,
-  leading: Tag?,
-  first_action: Tag?,  // none unless it's free to go with the speech before
-  rival: Tag?,         // the first action again, if it has a verb of speaking and so may be a tag
-  last_action: Tag,
+  closing: Clue?,
+  leading: Clue?,
+  first_beat: Beat?,  // none unless it's free to go with the speech before
+  rival: Clue?,       // the first sentence again, if it has a verb of speaking and so may be a tag
+  last_beat: Beat,
   doers: List<Subject>,  // who does something in it, after the closing tag
   company: Company,      // who is in it at all, after the closing tag
   bystanders: Company,   // the same, without the subject of the leading tag
@@ -55,7 +26,7 @@ pub data Tags {
 }
 
 // A tag, and the position of the token after it.
-data Found { tag: Tag, end: Int }
+data Found { tag: Clue, end: Int }
 
 // Whether narration begins with the plainest of tags for `id`, as in "said Ada" or "Ada asked".
 pub spec fn is_plain_tag(all: [Token], id: Id) -> Bool {
@@ -130,9 +101,9 @@ pub fn find(narration: Str, people: Cast, speech_before: Str?, has_speech_after:
   Tags {
     closing: closing?.tag,
     leading,
-    first_action: if is_free { action(narration, first, people) } else { none },
+    first_beat: if is_free { actions.read_beat(narration, first, people) } else { none },
     rival: if is_free { rival_in(narration, first) } else { none },
-    last_action: action(narration, actions.last_sentence(all), people),
+    last_beat: actions.read_beat(narration, actions.last_sentence(all), people),
     doers: tokens.doers(all, used),
     bystanders: if leading is some(tag) {
       bystanders(all, used, tag, people) else company
@@ -147,7 +118,7 @@ pub fn find(narration: Str, people: Cast, speech_before: Str?, has_speech_after:
 }
 
 // Returns who is in some narration besides the subject of its leading tag, if that has one.
-fn bystanders(all: [Token], used: Int, leading: Tag, people: Cast) -> Company? {
+fn bystanders(all: [Token], used: Int, leading: Clue, people: Cast) -> Company? {
   start = tokens.last_sentence_start(all)
   at = start + try tag_subjects(all[start..], people).last()
   if at < used or all[at].subject() != leading.subject { return none }
@@ -155,44 +126,6 @@ fn bystanders(all: [Token], used: Int, leading: Tag, people: Cast) -> Company? {
   found.add(tokens.company(all, at + 1))
   found
 }
-
-// Returns the last sentence in which anybody acts, leaving out the first if it has a closing tag.
-pub fn last_action(narration: Str, has_closing_tag: Bool, people: Cast) -> Tag? {
-  all = tokens.split(narration, people)
-  start = try all.find_where(token => not token.is_punctuation())
-  var rest =
-    all[start + (if has_closing_tag { tokens.first_sentence(all[start..]).size } else { 0 })..]
-  while not rest.is_empty() {
-    at = tokens.last_sentence_start(rest)
-    found = action(narration, rest[at..], people)
-    if found.is_action() { return found }
-    rest = rest[..max(at - 1, 0)]
-  }
-
-  none
-}
-
-fn action(narration: Str, sentence: [Token], people: Cast) -> Tag {
-  subject = actions.doer(sentence, people)
-  found = Tag {
-    subject,
-    words: if sentence.is_empty() { "" } else { quote(narration, sentence) },
-    named: names_in(sentence),
-    doers: if subject is :other { tokens.doers(sentence, 0) } else { [] },
-  }
-
-  if not found.has_person() { return found }
-  silence = silences.find(text_of(narration, sentence)) else return found
-  Tag {
-    ..found,
-    subject: :other,
-    doers: tokens.doers(sentence, 0),
-    is_silence: true,
-    despite_silence: if silence is :word { subject } else { none },
-  }
-}
-
-fn names_in(sentence: [Token]) -> List<Id> { sentence.flat_map(token => token.owners) }
 
 fn closing_tag(narration: Str, all: [Token], speech: Str, has_speech_after: Bool) -> Found? {
   claim every id: Id {
@@ -222,7 +155,7 @@ fn closing_tag(narration: Str, all: [Token], speech: Str, has_speech_after: Bool
   // So it does in: “Go,” and Emeka replied, “Never.”
   if leads_on and subject is :other and is_new_clause(sentence) { return none }
 
-  tag = Tag { subject, words: quote(narration, sentence[..size]), named: names_in(sentence) }
+  tag = Clue { subject, words: quote(narration, sentence[..size]), named: names_in(sentence) }
   Found { tag, end: start + size }
 }
 
@@ -343,7 +276,7 @@ fn loose_tag(narration: Str, sentence: [Token]) -> (Subject, Int)? {
 }
 
 // Reads an unfinished sentence that leads into a speech. It may begin with a `closing` tag.
-fn leading_tag(narration: Str, all: [Token], closing: Found?, people: Cast) -> Tag? {
+fn leading_tag(narration: Str, all: [Token], closing: Found?, people: Cast) -> Clue? {
   start = tokens.last_sentence_start(all)
   sentence = all[start..]
   subjects = tag_subjects(sentence, people)
@@ -352,16 +285,16 @@ fn leading_tag(narration: Str, all: [Token], closing: Found?, people: Cast) -> T
   // In "Ada heard Emeka and Tunde say", Tunde only looks like a subject.
   from = if subjects is [.., earlier, _] and sentence[at - 1].is_word("and") { earlier } else { at }
   if overheard_verb(sentence[from..]) is some(end) {
-    return Tag { subject: :other, words: quote(narration, sentence[from..from + end + 1]) }
+    return Clue { subject: :other, words: quote(narration, sentence[from..from + end + 1]) }
   }
 
   verb = try sentence.find_last_where(token => token.is_tag_verb())
   if verb > 0 and sentence[verb - 1].is_word("who") {
-    return Tag { subject: :other, words: quote(narration, sentence[verb - 1..verb + 1]) }
+    return Clue { subject: :other, words: quote(narration, sentence[verb - 1..verb + 1]) }
   }
 
   if verb < at { return none }
-  unclear = Tag { subject: :other, words: quote(narration, sentence[at..verb + 1]) }
+  unclear = Clue { subject: :other, words: quote(narration, sentence[at..verb + 1]) }
   subject_size = if at == 0 and is_inverted(sentence) { 2 } else { 1 }
   if has_others_who(sentence[at..verb], subject_size) { return unclear }
 
@@ -382,7 +315,7 @@ fn leading_tag(narration: Str, all: [Token], closing: Found?, people: Cast) -> T
       and not has_other_subject(sentence[..verb], at, own)
   }
 
-  Tag {
+  Clue {
     subject: if is_sure { sentence[at].subject() } else { :other },
     words: quote(narration, sentence[at..verb + 1]),
     named: names_in(sentence[at..]),
@@ -432,15 +365,4 @@ fn has_other_subject(sentence: [Token], first: Int, own: [Subject]) -> Bool {
 
 fn skip_adverbs(sentence: [Token], start: Int) -> Int {
   start + (sentence[start..].find_where(token => not token.is_adverb()) else sentence.size - start)
-}
-
-// Returns the author's words for some tokens, on one line, with the middle of a long run left out.
-fn quote(narration: Str, run: [Token]) -> Text {
-  found = unicode.words(text_of(narration, run))
-  if found.size <= 6 { return found.join(" ") }
-  "{found.first_items(3).join(" ")} … {found.last_items(2).join(" ")}"
-}
-
-fn text_of(narration: Str, run: [Token]) -> Str {
-  narration[run[0].word.start..run[run.size - 1].word.end]
 }

@@ -237,7 +237,7 @@ pub fn Turn.may_be(
   may_begin = if voice is :member(id) {
     pointers.allows(first, id, talkers, people)
   } else {
-    first.action?.subject is not some(:member(_))
+    first.action?.clue.subject is not some(:member(_))
   }
 
   may_begin

@@ -7,7 +7,7 @@ fn tag_with_any_verb(narration: Str, sentence: [Token]) -> Found? {
   (subject, verb, end) =
     try (verb_before_person(sentence) else verb_after_person(narration, sentence))
   clause = sentence[..clause_end(sentence, verb)]
-  Found { tag: Tag { subject, words: quote(narration, clause), named: names_in(sentence) }, end }
+  Found { tag: Clue { subject, words: quote(narration, clause), named: names_in(sentence) }, end }
 }
 
 // As in "noted Emeka" and "cut in Emeka". Returns the subject, the verb's position and the tag's
@@ -143,12 +143,12 @@ fn is_possessive(narration: Str, token: Token) -> Bool {
 
 // Reads a sentence such as "Ada offered him a chair" or "Emeka asked his sister". It's no tag, but
 // its subject may have been the speaker.
-fn rival_in(narration: Str, sentence: [Token]) -> Tag? {
+fn rival_in(narration: Str, sentence: [Token]) -> Clue? {
   verb = try verb_of_speaking(sentence)
   is_silence = tokens.begins_with_two_word_silence(sentence[verb..])
     or tokens.begins_with_two_word_silence(after_listener(narration, sentence, verb))
   if is_silence or not follows_person(sentence, verb) { return none }
-  Tag {
+  Clue {
     subject: subject_of(sentence, verb),
     words: quote(narration, sentence),
     named: names_in(sentence),
