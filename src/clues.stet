@@ -4,10 +4,11 @@ import ./actions { Action }
 import ./addresses { Addressed }
 import ./cast { Cast, Id, Talkers, Voice }
 import ./letters
+import ./narration { Narration }
 import ./pieces { Piece }
 import ./sentences { Clue }
 import ./silences
-import ./tags { Tags }
+import ./tags
 import ./tokens { Company, Subject }
 
 // The clues for a quotation, along with any paragraphs that continue it.
@@ -203,7 +204,7 @@ pub fn gather(pieces: [Piece], people: Cast) -> List<Passage> {
         talking = talkers
       }
       :narration if neighbor(pieces, at, -1) is none and neighbor(pieces, at, 1) is none => {
-        passages.push(:interlude(tags_in(pieces, at, people).company))
+        passages.push(:interlude(read_narration(pieces, at, people).company))
         latest = none
       }
       :narration | :label(_) => passages.push(:aside)
@@ -226,8 +227,8 @@ fn read_speech(pieces: [Piece], at: Int, latest: Int?, talkers: Talkers?, people
   :speech(quotation) = pieces[at].kind else panic("a speech begins with a quotation")
   parts = parts_of(pieces, at)
   last = parts[parts.size - 1]
-  before = narration_before(pieces, at).map(narration => tags_in(pieces, narration, people))
-  after = narration_after(pieces, last).map(narration => tags_in(pieces, narration, people))
+  before = narration_before(pieces, at).map(piece => read_narration(pieces, piece, people))
+  after = narration_after(pieces, last).map(piece => read_narration(pieces, piece, people))
   flaw = flaw_of(pieces, at, last)
 
   label = label_of(pieces, at)
@@ -252,8 +253,8 @@ fn read_speech(pieces: [Piece], at: Int, latest: Int?, talkers: Talkers?, people
   }
 
   rival = after?.rival
-  last_action = if rival is not none and narration_before(pieces, at) is some(narration) {
-    actions.last_in(pieces[narration].text, before?.closing is not none, people)
+  last_action = if rival is not none and narration_before(pieces, at) is some(piece) {
+    actions.last_in(pieces[piece].text, before?.closing is not none, people)
   } else {
     none
   }
@@ -352,7 +353,7 @@ fn label_of(pieces: [Piece], at: Int) -> Voice? {
   if at > 0 and pieces[at - 1].kind is :label(voice) { voice } else { none }
 }
 
-fn tags_in(pieces: [Piece], at: Int, people: Cast) -> Tags {
+fn read_narration(pieces: [Piece], at: Int, people: Cast) -> Narration {
   claim if awaits_tag(pieces, at - 1) and tokens.split(pieces[at].text, people) returns all {
     every id: Id {
       if tags.is_plain_tag(all, id) { result.closing?.subject == :member(id) }
@@ -361,7 +362,7 @@ fn tags_in(pieces: [Piece], at: Int, people: Cast) -> Tags {
 
   has_speech_after = neighbor(pieces, at, 1) is not none or ends_in_colon(pieces[at])
   speech_before = neighbor(pieces, at, -1).map(before => punctuated(pieces[before]))
-  tags.find(pieces[at].text, people, speech_before, has_speech_after)
+  narration.parse(pieces[at].text, people, speech_before, has_speech_after)
 }
 
 // Returns the more telling of two tags on one speech. If the second names a character who can't be
@@ -376,12 +377,12 @@ fn agreed(first: Clue?, second: Clue?, people: Cast) -> Clue? {
 
 // A dropped closing mark makes a reply look like more of the same speech. So a tag in a later
 // paragraph names nobody if the narration `before` the first gives the speech to somebody else.
-fn unless_contradicted(closing: Clue?, before: Tags?, people: Cast) -> Clue? {
+fn unless_contradicted(closing: Clue?, before: Narration?, people: Cast) -> Clue? {
   tag = try closing
   found = before else return tag
   if found.leading?.subject is some(:member(_)) or tag.subject is not :member(_) { return tag }
 
-  first = if found.last_beat is :action(action) and action.clue.subject is :member(_) {
+  first = if found.last_beat is some(:action(action)) and action.clue.subject is :member(_) {
     action.clue
   } else {
     found.closing

@@ -2,31 +2,18 @@
 part verbs
 
 import unicode
-import ./actions { Beat }
+import ./actions
 import ./cast { Cast, Id }
 import ./english
 import ./groups
 import ./letters
 import ./sentences { Clue, names_in, quote, text_of }
 import ./silences
-import ./tokens { Company, Subject, Token }
+import ./tokens { Subject, Token }
 import ./words
 
-// What a stretch of narration says about the speech before it and the speech after it.
-pub data Tags {
-  closing: Clue?,
-  leading: Clue?,
-  first_beat: Beat?,  // none unless it's free to go with the speech before
-  rival: Clue?,       // the first sentence again, if it has a verb of speaking and so may be a tag
-  last_beat: Beat,
-  doers: List<Subject>,  // who does something in it, after the closing tag
-  company: Company,      // who is in it at all, after the closing tag
-  bystanders: Company,   // the same, without the subject of the leading tag
-  is_reply: Bool,        // It's only a tag such as "Emeka replied", so the speech before isn't his.
-}
-
 // A tag, and the position of the token after it.
-data Found { tag: Clue, end: Int }
+pub data ClosingTag { tag: Clue, end: Int }
 
 // Whether narration begins with the plainest of tags for `id`, as in "said Ada" or "Ada asked".
 pub spec fn is_plain_tag(all: [Token], id: Id) -> Bool {
@@ -73,61 +60,12 @@ proof fn reads_as_verb(token: Token) {
   prove is_only_verb("said") and is_only_verb("asked") and is_only_verb("replied")
 }
 
-pub fn find(narration: Str, people: Cast, speech_before: Str?, has_speech_after: Bool) -> Tags {
-  // A plain tag after a comma is always found.
-  claim if speech_before is some(speech)
-      and ends_in_comma(speech)
-      and tokens.split(narration, people) returns all {
-    every id: Id {
-      if is_plain_tag(all, id) { result.closing?.subject == :member(id) }
-    }
-  }
-
-  all = tokens.split(narration, people)
-  closing = if speech_before is some(speech) {
-    closing_tag(narration, all, speech, has_speech_after)
-  } else {
-    none
-  }
-
-  used = closing?.end else 0
-  leading = if has_speech_after { leading_tag(narration, all, closing, people) } else { none }
-
-  start = all.find_where(token => not token.is_punctuation()) else all.size
-  first = tokens.first_sentence(all[start..])
-  is_free = closing is none and (leading is none or start + first.size < all.size)
-
-  company = tokens.company(all, used)
-  Tags {
-    closing: closing?.tag,
-    leading,
-    first_beat: if is_free { actions.read_beat(narration, first, people) } else { none },
-    rival: if is_free { rival_in(narration, first) } else { none },
-    last_beat: actions.read_beat(narration, actions.last_sentence(all), people),
-    doers: tokens.doers(all, used),
-    bystanders: if leading is some(tag) {
-      bystanders(all, used, tag, people) else company
-    } else {
-      company
-    },
-    company,
-    is_reply: not is_free
-      and leading?.subject is some(:member(_))
-      and first.any(token => token.is_in(english.replying)),
-  }
-}
-
-// Returns who is in some narration besides the subject of its leading tag, if that has one.
-fn bystanders(all: [Token], used: Int, leading: Clue, people: Cast) -> Company? {
-  start = tokens.last_sentence_start(all)
-  at = start + try tag_subjects(all[start..], people).last()
-  if at < used or all[at].subject() != leading.subject { return none }
-  var found = tokens.company(all[..at], used)
-  found.add(tokens.company(all, at + 1))
-  found
-}
-
-fn closing_tag(narration: Str, all: [Token], speech: Str, has_speech_after: Bool) -> Found? {
+pub fn closing_tag(
+  narration: Str,
+  all: [Token],
+  speech: Str,
+  has_speech_after: Bool,
+) -> ClosingTag? {
   claim every id: Id {
     if ends_in_comma(speech) and is_plain_tag(all, id) { result?.tag.subject == :member(id) }
   }
@@ -147,7 +85,7 @@ fn closing_tag(narration: Str, all: [Token], speech: Str, has_speech_after: Bool
   if takes_any_verb
       and known?.0 is none | some(:other)
       and tag_with_any_verb(narration, sentence) is some(found) {
-    return Found { ..found, end: start + found.end }
+    return ClosingTag { ..found, end: start + found.end }
   }
 
   (subject, size) = try known
@@ -156,7 +94,7 @@ fn closing_tag(narration: Str, all: [Token], speech: Str, has_speech_after: Bool
   if leads_on and subject is :other and is_new_clause(sentence) { return none }
 
   tag = Clue { subject, words: quote(narration, sentence[..size]), named: names_in(sentence) }
-  Found { tag, end: start + size }
+  ClosingTag { tag, end: start + size }
 }
 
 // Whether a phrase begins like "and then Emeka".
@@ -170,7 +108,7 @@ fn may_be_subject(phrase: [Token]) -> Bool {
 }
 
 // Whether a clause begins with a person and a known verb, in either order. That's enough to make a
-// tag without a comma. Whose it is, is left to `find`.
+// tag without a comma. Whose it is, is left to `closing_tag`.
 pub fn begins_with_tag(clause: [Token]) -> Bool {
   clause.find_where(token => token.is_tag_verb()) is some(verb)
     and has_person_at_start(clause, verb)
@@ -276,7 +214,7 @@ fn loose_tag(narration: Str, sentence: [Token]) -> (Subject, Int)? {
 }
 
 // Reads an unfinished sentence that leads into a speech. It may begin with a `closing` tag.
-fn leading_tag(narration: Str, all: [Token], closing: Found?, people: Cast) -> Clue? {
+pub fn leading_tag(narration: Str, all: [Token], closing: ClosingTag?, people: Cast) -> Clue? {
   start = tokens.last_sentence_start(all)
   sentence = all[start..]
   subjects = tag_subjects(sentence, people)
@@ -324,7 +262,7 @@ fn leading_tag(narration: Str, all: [Token], closing: Found?, people: Cast) -> C
 
 // Returns the positions of the subjects in a leading tag's sentence. It leaves out a pronoun that
 // only stands for the first, as in "Ada rose, her hands shaking, and said".
-fn tag_subjects(sentence: [Token], people: Cast) -> List<Int> {
+pub fn tag_subjects(sentence: [Token], people: Cast) -> List<Int> {
   all = tokens.subjects(sentence)
   [first, .., last] = all[..] else return all
   if sentence.find_last_where(token => token.is_tag_verb()) == skip_adverbs(sentence, last + 1) {

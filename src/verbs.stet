@@ -3,11 +3,14 @@ part of tags
 
 // Reads a speech's own sentence whose verb can be any, as in "Emeka pointed out". The reason quotes
 // its whole clause, but the tag ends at the verb, so that whoever comes later is still noticed.
-fn tag_with_any_verb(narration: Str, sentence: [Token]) -> Found? {
+fn tag_with_any_verb(narration: Str, sentence: [Token]) -> ClosingTag? {
   (subject, verb, end) =
     try (verb_before_person(sentence) else verb_after_person(narration, sentence))
   clause = sentence[..clause_end(sentence, verb)]
-  Found { tag: Clue { subject, words: quote(narration, clause), named: names_in(sentence) }, end }
+  ClosingTag {
+    tag: Clue { subject, words: quote(narration, clause), named: names_in(sentence) },
+    end,
+  }
 }
 
 // As in "noted Emeka" and "cut in Emeka". Returns the subject, the verb's position and the tag's
@@ -143,7 +146,7 @@ fn is_possessive(narration: Str, token: Token) -> Bool {
 
 // Reads a sentence such as "Ada offered him a chair" or "Emeka asked his sister". It's no tag, but
 // its subject may have been the speaker.
-fn rival_in(narration: Str, sentence: [Token]) -> Clue? {
+pub fn rival_in(narration: Str, sentence: [Token]) -> Clue? {
   verb = try verb_of_speaking(sentence)
   is_silence = tokens.begins_with_two_word_silence(sentence[verb..])
     or tokens.begins_with_two_word_silence(after_listener(narration, sentence, verb))
