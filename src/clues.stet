@@ -6,6 +6,7 @@ import ./cast { Cast, Id, Talkers, Voice }
 import ./letters
 import ./narration { Narration }
 import ./pieces { Piece }
+import ./possible_tags { PossibleTag }
 import ./sentences { Clue }
 import ./silences
 import ./tags
@@ -16,12 +17,7 @@ pub data Speech {
   label: Voice?,
   tag: Clue?,
   action: Action?,  // the sentence before it, or else the one after it
-
-  // A sentence after it that may be a tag, where the paragraph has an earlier action or speech.
-  // It's disputed if that action is somebody else's.
-  rival: Clue?,
-  is_disputed: Bool,
-
+  possible_tag: PossibleTag?,
   addressed: Addressed,
   flaw: Flaw?,
   follows: Link?,
@@ -252,9 +248,14 @@ fn read_speech(pieces: [Piece], at: Int, latest: Int?, talkers: Talkers?, people
     none
   }
 
-  rival = after?.rival
-  last_action = if rival is not none and narration_before(pieces, at) is some(piece) {
-    actions.last_in(pieces[piece].text, before?.closing is not none, people)
+  possible_tag = if after?.possible_tag is some(clue) {
+    earlier_action = if narration_before(pieces, at) is some(piece) {
+      actions.last_in(pieces[piece].text, before?.closing is not none, people)
+    } else {
+      none
+    }
+
+    possible_tags.in_paragraph(clue, earlier_action, follows is not none, people)
   } else {
     none
   }
@@ -263,10 +264,7 @@ fn read_speech(pieces: [Piece], at: Int, latest: Int?, talkers: Talkers?, people
     label,
     tag,
     action: actions.beside(before?.last_beat, after?.first_beat, talkers, people),
-    rival: if last_action is none and follows is none { none } else { rival },
-    is_disputed: rival is some(later)
-      and last_action is some(earlier)
-      and earlier.has_other_than(later.subject, people),
+    possible_tag,
     addressed: addresses.find(
       parts.map(part => punctuated(pieces[part])),
       quotation.family,

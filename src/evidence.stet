@@ -39,7 +39,7 @@ pub spec fn bears_out(
   opaque
   some(:speech(speech)) = passages.get(at) else return false
   match verdict.reason {
-    :same_paragraph(other) => is_unstated(speech)
+    :same_paragraph(other) => is_undecided(speech)
       and other != at
       and is_one_turn(passages, min(at, other), max(at, other) + 1, verdict.voice, people)
       and may_have(speech, verdict.voice, people)
@@ -102,12 +102,18 @@ pub spec fn is_named(speech: Speech, id: Id) -> Bool {
   }
 }
 
-// Whether a speech has no label, flaw, dispute or tag that names somebody.
+// Whether a speech has no label, flaw or tag that names somebody.
 pub spec fn is_unstated(speech: Speech) -> Bool {
-  speech.label is none
-    and speech.flaw is none
-    and not speech.is_disputed
-    and speech.tag?.subject is none | some(:pronoun(_))
+  speech.label is none and speech.flaw is none and speech.tag?.subject is none | some(:pronoun(_))
+}
+
+pub spec fn clashes_with_action(speech: Speech) -> Bool {
+  speech.possible_tag?.clashes_with_action == true
+}
+
+// Whether a speech is left to the weaker clues and to the speeches around it.
+pub spec fn is_undecided(speech: Speech) -> Bool {
+  is_unstated(speech) and not clashes_with_action(speech)
 }
 
 pub spec fn is_talking(id: Id, talkers: Talkers) -> Bool {
@@ -121,7 +127,7 @@ pub spec fn is_talking(id: Id, talkers: Talkers) -> Bool {
 pub spec fn may_be_guessed(speech: Speech, voice: Voice, talkers: Talkers, people: Cast) -> Bool {
   :member(id) = voice else return false
   is_talking(id, talkers)
-    and is_unstated(speech)
+    and is_undecided(speech)
     and may_have(speech, voice, people)
     and could_mean(speech.action?.clue.subject, id, people)
     and (speech.action?.clue.subject is not some(:member(doer)) or doer == id)
@@ -138,12 +144,12 @@ spec fn could_be(doer: Subject, id: Id, people: Cast) -> Bool {
   doer == :member(id) or (doer is :pronoun(_) and could_mean(doer, id, people))
 }
 
-// Whether a speech's own words, tag and rival leave it free to be a voice's.
+// Whether a speech's own words, tag and possible tag leave it free to be a voice's.
 pub spec fn may_have(speech: Speech, voice: Voice, people: Cast) -> Bool {
   :member(id) = voice else return voice is :unknown
   not speech.addressed.company.members.has(id)
     and could_mean(speech.tag?.subject, id, people)
-    and could_be_rival(speech, id, people)
+    and fits_possible_tag(speech, id, people)
 }
 
 // Whether some passages begin with a speech, and each later speech carries on from it.
@@ -198,12 +204,12 @@ pub spec fn could_mean(subject: Subject?, id: Id, people: Cast) -> Bool {
 }
 
 // Whether a member could be the subject of the sentence after a speech, where that may be its tag.
-pub spec fn could_be_rival(speech: Speech, id: Id, people: Cast) -> Bool {
-  rival = speech.rival else return true
-  rival.subject == :member(id)
-    or (rival.subject is :pronoun(_)
-      and could_mean(rival.subject, id, people)
-      and not rival.named.has(id))
+pub spec fn fits_possible_tag(speech: Speech, id: Id, people: Cast) -> Bool {
+  clue = speech.possible_tag?.clue else return true
+  clue.subject == :member(id)
+    or (clue.subject is :pronoun(_)
+      and could_mean(clue.subject, id, people)
+      and not clue.named.has(id))
 }
 
 pub spec fn explains_unknown(reason: Reason) -> Bool {

@@ -70,7 +70,7 @@ fn pronoun_of(speech: Speech) -> Pronoun? {
 
 // Returns the member who is listed with a pronoun, if it can't mean anybody else who is nearby.
 pub fn only_one(pronoun: Pronoun, all: Company, people: Cast) -> Id? {
-  // A first-person narrator is a rival too, as another chapter may be told by somebody else.
+  // A first-person narrator counts too, as another chapter may be told by somebody else.
   [id] = all.members.filter(member => people.shares_pronoun(member, pronoun))[..] else return none
   if not all.has_outsider and people.members[id].pronoun == pronoun { id } else { none }
 }

@@ -2,6 +2,8 @@
 import ./cast { Cast, Id, Voice }
 import ./clues { Link, Speech }
 import ./evidence
+import ./possible_tags { Clash }
+import ./tokens { Subject }
 import ./verdicts { Verdict, unknown }
 
 // Returns the verdict if the editor or the text has settled it, with no need to look back.
@@ -21,20 +23,23 @@ pub fn stated(speech: Speech) -> Verdict? {
     }
   }
 
-  if speech.flaw is some(flaw) { return unknown(:flawed(flaw)) }
-  if speech.is_disputed { unknown(:clues_disagree) } else { none }
+  if speech.flaw is some(flaw) { unknown(:flawed(flaw)) } else { none }
 }
 
-// Whether a speech's rival is somebody other than the speaker whom its paragraph would keep.
-pub fn is_contested(speech: Speech, earlier: Verdict, people: Cast) -> Bool {
-  rival = speech.rival else return false
-  link = speech.follows else return false
-  is_kept_across(link, earlier.voice, people)
-    and if earlier.voice is :member(id) {
-      not rival.allows(id, people)
-    } else {
-      earlier.reason is :unclear_tag(_) and rival.subject is :member(_)
-    }
+// Says what a speech's possible tag clashes with. `earlier` is the verdict on the speech before it.
+pub fn clash(speech: Speech, earlier: Verdict?, people: Cast) -> Clash? {
+  claim (result == :with_action) == evidence.clashes_with_action(speech)
+
+  (try speech.possible_tag).clash(kept_speaker(speech, earlier, people), people)
+}
+
+// Returns the character or the stranger who was last to speak in a speech's paragraph, if nobody
+// else has acted since.
+fn kept_speaker(speech: Speech, earlier: Verdict?, people: Cast) -> Subject? {
+  verdict = try earlier
+  if not is_kept_across(try speech.follows, verdict.voice, people) { return none }
+  if verdict.voice is :member(id) { return :member(id) }
+  if verdict.reason is :unclear_tag(_) { :other } else { none }
 }
 
 // A paragraph keeps its speaker until somebody else does something in it.
@@ -62,5 +67,5 @@ pub fn is_kept_across(link: Link, voice: Voice, people: Cast) -> Bool {
 
 // Whether a member can be the subject of a speech's tag, and of a sentence that may be one.
 pub fn tags_allow(speech: Speech, id: Id, people: Cast) -> Bool {
-  speech.tag?.allows(id, people) != false and speech.rival?.allows(id, people) != false
+  speech.tag?.allows(id, people) != false and speech.possible_tag?.clue.allows(id, people) != false
 }

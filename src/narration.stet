@@ -7,15 +7,15 @@ import ./tags
 import ./tokens { Company, Subject, Token }
 
 pub data Narration {
-  closing: Clue?,  // the tag of the speech before
-  leading: Clue?,  // the tag of the speech after
-  first_beat: Beat?,  // none unless it's free to go with the speech before
-  rival: Clue?,  // the first sentence again, if it has a verb of speaking and so may be a tag
-  last_beat: Beat?,  // none unless there's a speech after
+  closing: Clue?,        // the tag of the speech before
+  leading: Clue?,        // the tag of the speech after
+  first_beat: Beat?,     // none unless it's free to go with the speech before
+  possible_tag: Clue?,   // the first sentence again, if it has a verb of speaking
+  last_beat: Beat?,      // none unless there's a speech after
   doers: List<Subject>,  // who does something in it, after the closing tag
-  company: Company,  // who is in it at all, after the closing tag
-  bystanders: Company,  // the same, without the subject of the leading tag
-  is_reply: Bool,  // It's only a tag such as "Emeka replied", so the speech before isn't his.
+  company: Company,      // who is in it at all, after the closing tag
+  bystanders: Company,   // the same, without the subject of the leading tag
+  is_reply: Bool,        // It's only a tag such as "Emeka replied", so the speech before isn't his.
 }
 
 pub fn parse(text: Str, people: Cast, speech_before: Str?, has_speech_after: Bool) -> Narration {
@@ -49,7 +49,7 @@ pub fn parse(text: Str, people: Cast, speech_before: Str?, has_speech_after: Boo
     closing: closing?.tag,
     leading,
     first_beat: if looks_back { actions.read_beat(text, first, people) } else { none },
-    rival: if looks_back { tags.rival_in(text, first) } else { none },
+    possible_tag: if looks_back { tags.possible_tag(text, first) } else { none },
     last_beat: if has_speech_after { actions.read_beat(text, last, people) } else { none },
     doers: tokens.doers(all, used),
     bystanders: bystanders(all, used, leading, people) else company,

@@ -9,7 +9,7 @@ import ./verdicts { Verdict, unknown }
 
 // Returns none if the clues leave it open.
 pub fn weigh(speech: Speech, talkers: Talkers, people: Cast) -> Verdict? {
-  proved require evidence.is_unstated(speech)
+  proved require evidence.is_undecided(speech)
   claim if result is some(verdict) { evidence.stands_alone(speech, verdict, talkers, people) }
 
   match talkers {
@@ -49,7 +49,7 @@ fn weigh_for_two(speech: Speech, two: Two, people: Cast) -> Verdict? {
 // Whether nothing in a speech or beside it rules a member out, who needn't be one of the talkers.
 pub fn allows(speech: Speech, id: Id, talkers: Talkers, people: Cast) -> Bool {
   claim if result { evidence.may_have(speech, :member(id), people) }
-  claim if result and talkers.has(id) and evidence.is_unstated(speech) {
+  claim if result and talkers.has(id) and evidence.is_undecided(speech) {
     evidence.may_be_guessed(speech, :member(id), talkers, people)
   }
 

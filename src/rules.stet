@@ -2,7 +2,7 @@
 // with the modules that it checks.
 import ./cast { Cast, Id }
 import ./clues { Passage, Speech }
-import ./evidence { could_be_rival, could_mean, explains_unknown }
+import ./evidence { clashes_with_action, could_mean, explains_unknown, fits_possible_tag }
 import ./nearby { is_same_scene }
 import ./verdicts { Reason, Verdict }
 
@@ -28,7 +28,7 @@ pub spec fn is_sound(
       has_evidence(passages, before, speech, id, verdict.reason, people)
         and respects_pronouns(speech, id, verdict.reason, people)
         and (verdict.reason is :tag(_)
-          or (not speech.is_disputed and could_be_rival(speech, id, people)))
+          or (not clashes_with_action(speech) and fits_possible_tag(speech, id, people)))
         // Only the author can say that somebody is addressing themselves.
         and (verdict.reason is :tag(_) or not speech.addressed.company.members.has(id))
     }
@@ -77,7 +77,7 @@ spec fn has_evidence(
   }
 }
 
-// Whether a verdict follows the weaker clues, for a whole speech that has no label, tag or dispute
+// Whether a verdict follows the weaker clues, for a whole speech that has no label, tag or clash
 // and isn't the second in its paragraph or in a conversation. Code that gave up on such speeches
 // would still be sound.
 pub spec fn follows_clues(
@@ -90,7 +90,7 @@ pub spec fn follows_clues(
   if speech.label is not none
       or speech.tag is not none
       or speech.flaw is not none
-      or speech.is_disputed
+      or clashes_with_action(speech)
       or speech.follows is not none
       or speech.talkers is not none {
     return true
@@ -98,7 +98,7 @@ pub spec fn follows_clues(
 
   every id: Id {
     if not speech.addressed.company.members.has(id)
-        and could_be_rival(speech, id, people)
+        and fits_possible_tag(speech, id, people)
         and is_clearly_speaker(passages, before, speech, id) {
       verdict.voice == :member(id)
     }

@@ -73,7 +73,7 @@ fn decide(passages: [Passage], before: [Verdict], talk: Exchange, people: Cast) 
 
   match passages[before.size] {
     :speech(speech) => judging.stated(speech)
-      else carried(speech, before, people)
+      else by_paragraph(speech, before, people)
       else guesses.inferred(speech, talk, people)
     :continuation(start) => Verdict { voice: before[start].voice, reason: :continues(start) }
     :interlude(_) | :talking(_) | :scene_break | :aside => Verdict {
@@ -120,10 +120,13 @@ fn turn_of(speech: Speech, at: Int, verdict: Verdict) -> RecentTurn {
   }
 }
 
-fn carried(speech: Speech, verdicts: [Verdict], people: Cast) -> Verdict? {
+// Returns the verdict if what comes before a speech in its paragraph settles it.
+fn by_paragraph(speech: Speech, before: [Verdict], people: Cast) -> Verdict? {
+  earlier = speech.follows.map(link => before[link.at])
+  if judging.clash(speech, earlier, people) is not none { return unknown(:clues_disagree) }
+
   link = try speech.follows
-  if judging.is_contested(speech, verdicts[link.at], people) { return unknown(:clues_disagree) }
-  voice = verdicts[link.at].voice
+  voice = before[link.at].voice
   if judging.keeps(speech, voice, people) {
     Verdict { voice, reason: :same_paragraph(link.at) }
   } else {

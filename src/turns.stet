@@ -4,18 +4,31 @@ import ./clues { Passage, Speech }
 import ./evidence
 import ./judging
 import ./pointers
+import ./possible_tags { Clash }
 import ./verdicts { Verdict, unknown }
+
+// What a turn's verdict rests on, which says what can still change it.
+pub type Basis =
+  | statement     // a label, a tag or a missing mark
+  | clash(Clash)  // a possible tag that leaves it unknown
+  | weaker_clues  // Only such a turn takes the speaker of a later speech in its paragraph.
 
 // The passages from `start` until `end`, whose speeches are one person's.
 pub data Turn {
   start: Int,
   end: Int,
-  opening: Int,                   // `start`, or an earlier turn's if this one only goes on from it
-  source: Int,                    // the speech that the verdict's reason is about
-  verdict: Verdict?,              // none if nothing settles it
-  is_stated: Bool,                // by a label, a tag, a missing mark or a dispute
+  opening: Int,       // `start`, or an earlier turn's if this one only goes on from it
+  source: Int,        // the speech that the verdict's reason is about
+  verdict: Verdict?,  // none if nothing settles it
+  basis: Basis,
   follows_silence: Bool = false,  // so it begins a new run
-  is_contested: Bool = false,     // so no later speaker is carried back to it
+}
+
+// Whether a turn is settled by its own paragraph's words, whatever the turn before it is.
+fn Turn.is_decided(self) -> Bool { @basis is :statement | :clash(:with_action) }
+
+fn turn_at(at: Int, take verdict: Verdict?, basis: Basis) -> Turn {
+  Turn { start: at, end: at + 1, opening: at, source: at, verdict, basis }
 }
 
 // Whether a turn's verdict is borne out by its source, and fits its other speeches.
@@ -23,11 +36,11 @@ pub spec fn is_sound(turn: Turn, passages: [Passage], talkers: Talkers, people: 
   opaque
   can_share(turn, turn.verdict?.voice else :unknown, passages, people)
     and passages[turn.source] is :speech(source)
-    and turn.is_stated != evidence.is_unstated(source)
+    and (turn.basis is :statement | :clash(:with_action)) != evidence.is_undecided(source)
     and if turn.verdict is some(verdict) {
       evidence.stands_alone(source, verdict, talkers, people)
     } else {
-      turn.source == turn.start and not turn.is_stated
+      turn.source == turn.start and evidence.is_undecided(source)
     }
 }
 
@@ -38,7 +51,7 @@ pub spec fn can_share(turn: Turn, voice: Voice, passages: [Passage], people: Cas
     and every at in turn.start..turn.end {
       at == turn.source
         or passages[at] is not :speech(speech)
-        or (evidence.is_unstated(speech) and evidence.may_have(speech, voice, people))
+        or (evidence.is_undecided(speech) and evidence.may_have(speech, voice, people))
     }
 }
 
@@ -95,7 +108,9 @@ pub fn find(
     match passages[at] {
       :speech(speech) if judging.stated(speech) is some(verdict) =>
         add_stated(edit turns, passages, at, verdict, talkers, people)
-      :speech(_) => add_unstated(edit turns, passages, at, talkers, people)
+      :speech(speech) if judging.clash(speech, turns.last()?.verdict, people) is some(clash) =>
+        turns.push(turn_at(at, unknown(:clues_disagree), :clash(clash)))
+      :speech(_) => add_undecided(edit turns, passages, at, talkers, people)
       else => turns[turns.size - 1].end = at + 1
     }
   }
@@ -104,8 +119,8 @@ pub fn find(
   turns
 }
 
-// Adds a speech that has a label, a tag, a flaw or a dispute, with any before it that must be the
-// same voice's.
+// Adds a speech that has a label, a tag or a flaw, with any before it that must be the same
+// voice's.
 fn add_stated(
   edit turns: List<Turn>,
   passages: [Passage],
@@ -127,13 +142,13 @@ fn add_stated(
   has_speaker = verdict.voice is :member(_) or verdict.reason is :unclear_tag(_)
   while has_speaker
       and turns.last() is some(last)
-      and not (last.is_stated or last.is_contested)
+      and last.basis is :weaker_clues
       and reaches_back(speech_at(passages, start), verdict.voice, people)
       and last.may_be(verdict.voice, passages, talkers, people) {
     invariant cover(turns, passages, start, talkers, people)
       and start_of(turns, start) == start_of(old turns, at)
     invariant is_sound(
-      Turn { start, end: at + 1, opening: start, source: at, verdict, is_stated: true },
+      Turn { start, end: at + 1, opening: start, source: at, verdict, basis: :statement },
       passages,
       talkers,
       people,
@@ -143,7 +158,7 @@ fn add_stated(
     _ = turns.pop()
   }
 
-  turns.push(Turn { start, end: at + 1, opening: start, source: at, verdict, is_stated: true })
+  turns.push(Turn { start, end: at + 1, opening: start, source: at, verdict, basis: :statement })
 }
 
 fn reaches_back(speech: Speech, voice: Voice, people: Cast) -> Bool {
@@ -151,39 +166,22 @@ fn reaches_back(speech: Speech, voice: Voice, people: Cast) -> Bool {
 }
 
 // Adds any other speech, to the last turn if its paragraph keeps that turn's speaker.
-fn add_unstated(
+fn add_undecided(
   edit turns: List<Turn>,
   passages: [Passage],
   at: Int,
   talkers: Talkers,
   people: Cast,
 ) {
-  proved require passages.get(at) is some(:speech(speech)) and evidence.is_unstated(speech)
+  proved require passages.get(at) is some(:speech(speech)) and evidence.is_undecided(speech)
   proved require cover(turns, passages, at, talkers, people)
   claim cover(turns, passages, at + 1, talkers, people)
     and turns[0].start == start_of(old turns, at)
 
   speech = speech_at(passages, at)
-  is_contested =
-    turns.last()?.verdict is some(earlier) and judging.is_contested(speech, earlier, people)
-  own: Verdict? = if is_contested {
-    unknown(:clues_disagree)
-  } else {
-    pointers.weigh(speech, talkers, people)
-  }
-
-  if is_contested
-      or not (turns.last() is some(above) and above.takes_in(speech, own, talkers, people)) {
-    turns.push(Turn {
-      start: at,
-      end: at + 1,
-      opening: at,
-      source: at,
-      verdict: own,
-      is_stated: false,
-      is_contested,
-    })
-
+  own = pointers.weigh(speech, talkers, people)
+  if not (turns.last() is some(above) and above.takes_in(speech, own, talkers, people)) {
+    turns.push(turn_at(at, own, :weaker_clues))
     return
   }
 
@@ -209,7 +207,7 @@ fn Turn.takes_in(self, speech: Speech, own: Verdict?, talkers: Talkers, people: 
     or (own?.voice == :unknown and judging.keeps(speech, :unknown, people))
 }
 
-// Whether every speech of an unstated turn could be this voice's. Unknown stands for a stranger.
+// Whether every speech of an undecided turn could be this voice's. Unknown stands for a stranger.
 pub fn Turn.may_be(
   self,
   voice: Voice,
@@ -229,7 +227,7 @@ pub fn Turn.may_be(
       and voice is :member(id)
       and talkers.has(id)
       and passages[@start] is :speech(speech)
-      and evidence.is_unstated(speech) {
+      and evidence.is_undecided(speech) {
     evidence.may_be_guessed(speech, voice, talkers, people)
   }
 
@@ -268,7 +266,7 @@ fn relate_neighbors(edit turns: List<Turn>, passages: [Passage], talkers: Talker
     invariant every done in 0..at { knows_of_silence(turns[done], passages) }
     invariant every later in at..turns.size { turns[later] == (old turns)[later] }
 
-    if is_third_called and not turns[at].is_stated {
+    if is_third_called and not turns[at].is_decided() {
       turns[at].verdict = unknown(:crowded)
       turns[at].source = turns[at].start
     }

@@ -146,7 +146,7 @@ fn is_possessive(narration: Str, token: Token) -> Bool {
 
 // Reads a sentence such as "Ada offered him a chair" or "Emeka asked his sister". It's no tag, but
 // its subject may have been the speaker.
-pub fn rival_in(narration: Str, sentence: [Token]) -> Clue? {
+pub fn possible_tag(narration: Str, sentence: [Token]) -> Clue? {
   verb = try verb_of_speaking(sentence)
   is_silence = tokens.begins_with_two_word_silence(sentence[verb..])
     or tokens.begins_with_two_word_silence(after_listener(narration, sentence, verb))

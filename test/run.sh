@@ -76,10 +76,10 @@ awk 'BEGIN { print "[[talking: Ada]]\n"; for (i = 0; i < 200000; i++) printf "�
 expect_exit 0 timeout 30 "$PROGRAM" "$sample/cast.txt" sermon
 [ "$(grep -c '^ADA .*same paragraph' out)" = 200000 ]
 
-# A speech's rival is weighed against an action 200,000 sentences before it, and a tag can have as
+# A possible tag is weighed against an action 200,000 sentences before it, and a tag can have as
 # many words of noticing or whos in it.
-awk 'BEGIN { printf "Tunde sat. "; for (i = 0; i < 200000; i++) printf "It rained. "; print "“Go.” Ada offered him a chair." }' > rival
-expect_exit 0 timeout 30 "$PROGRAM" "$sample/cast.txt" rival
+awk 'BEGIN { printf "Tunde sat. "; for (i = 0; i < 200000; i++) printf "It rained. "; print "“Go.” Ada offered him a chair." }' > possible
+expect_exit 0 timeout 30 "$PROGRAM" "$sample/cast.txt" possible
 expect_text out 'UNKNOWN  (line 1: the clues disagree)'
 awk 'BEGIN { printf "“Go,” Ada "; for (i = 0; i < 200000; i++) printf "saw rain wondered who "; print "and saw Tunde shouting, “No.”" }' > noticed
 expect_exit 0 timeout 30 "$PROGRAM" "$sample/cast.txt" noticed
