@@ -1,5 +1,5 @@
 // Finds speech tags, such as "said Ada".
-part verbs
+part tags/closing, tags/verbs
 
 import unicode
 import ./actions
@@ -12,8 +12,8 @@ import ./silences
 import ./tokens { Subject, Token }
 import ./words
 
-// A tag, and the position of the token after it.
-pub data ClosingTag { tag: Clue, end: Int }
+// Which verbs can make a tag.
+type Verbs = familiar | any_verb
 
 // Whether narration begins with the plainest of tags for `id`, as in "said Ada" or "Ada asked".
 pub spec fn is_plain_tag(all: [Token], id: Id) -> Bool {
@@ -48,59 +48,21 @@ spec fn is_plain_verb(token: Token) -> Bool {
 const knows_plain_verbs = is_only_verb("said") and is_only_verb("asked") and is_only_verb("replied")
 
 fn is_only_verb(key: Str) -> Bool {
-  english.speech_verbs.has(key) and not english.fillers.has(key)
+  english.speech_verbs.has(key)
+    and not english.fillers.has(key)
+    and not english.clause_openers.has(key)
 }
 
 proof fn reads_as_verb(token: Token) {
   claim if is_plain_verb(token) {
-    token.is_tag_verb() and not token.is_adverb() and not token.word.key.ends_with("ing")
+    token.is_tag_verb()
+      and not token.is_adverb()
+      and not token.word.key.ends_with("ing")
+      and not token.is_in(english.clause_openers)
   }
 
   prove knows_plain_verbs
   prove is_only_verb("said") and is_only_verb("asked") and is_only_verb("replied")
-}
-
-pub fn closing_tag(
-  narration: Str,
-  all: [Token],
-  speech: Str,
-  has_speech_after: Bool,
-) -> ClosingTag? {
-  claim every id: Id {
-    if ends_in_comma(speech) and is_plain_tag(all, id) { result?.tag.subject == :member(id) }
-  }
-
-  start = try all.find_where(token => not token.is_punctuation())
-  sentence = tokens.first_sentence(all[start..])
-  is_tied = ends_in_comma(speech) or not all[start].word.is_capitalized
-
-  // In “Go!” Emeka replied, “Never.” the tag belongs to the second speech.
-  leads_on = has_speech_after and start + sentence.size == all.size
-  if leads_on and not is_tied { return none }
-
-  known = if is_tied { tied_tag(sentence) } else { loose_tag(narration, sentence) }
-
-  // With no comma, a name and a rare verb may only follow a quoted phrase: “Home” the doctor hated.
-  takes_any_verb = ends_in_comma(speech) or (is_tied and sentence[0].subject() is :pronoun(_))
-  if takes_any_verb
-      and known?.0 is none | some(:other)
-      and tag_with_any_verb(narration, sentence) is some(found) {
-    return ClosingTag { ..found, end: start + found.end }
-  }
-
-  (subject, size) = try known
-
-  // So it does in: “Go,” and Emeka replied, “Never.”
-  if leads_on and subject is :other and is_new_clause(sentence) { return none }
-
-  tag = Clue { subject, words: quote(narration, sentence[..size]), named: names_in(sentence) }
-  ClosingTag { tag, end: start + size }
-}
-
-// Whether a phrase begins like "and then Emeka".
-fn is_new_clause(phrase: [Token]) -> Bool {
-  subject = phrase.find_where(token => not token.is_in(english.clause_openers)) else return false
-  subject > 0 and may_be_subject(phrase[subject..])
 }
 
 fn may_be_subject(phrase: [Token]) -> Bool {
@@ -136,83 +98,6 @@ pub fn ends_in_comma(speech: Str) -> Bool {
     .ends_with(",")
 }
 
-// Reads narration that carries on the speech's own sentence. Returns the tag's subject and size.
-fn tied_tag(sentence: [Token]) -> (Subject, Int)? {
-  proved require every token in sentence { token.word.kind is not :stop }
-  claim every id: Id {
-    if is_plain_tag(sentence, id) { result?.0 == :member(id) }
-  }
-
-  proof if sentence.size >= 2 {
-    reads_as_verb(sentence[0])
-    reads_as_verb(sentence[1])
-  }
-
-  clause = sentence[..sentence.find_where(token => token.is_punctuation()) else sentence.size]
-  if is_inverted(clause) {
-    if groups.adds_people(sentence[2..]) { return (:other, sentence.size) }
-    return (clause[1].subject(), 2)
-  }
-
-  subject = clause[0].subject()
-  verb = skip_adverbs(clause, 1)
-  if clause.get(verb) is some(token) and token.is_tag_verb() {
-    return if tokens.begins_with_two_word_silence(clause[verb..]) {
-      none
-    } else {
-      (subject, verb + 1)
-    }
-  }
-
-  // "Ada rose" has no known verb. "Ada heard him say" and "came the reply" do, but don't say whose.
-  is_action = subject is not :other and not clause.any(token => token.is_in(english.speech_verbs))
-  if is_action { none } else { (:other, clause.size) }
-}
-
-// Whether a clause begins like "said Ada", and not like "said Ada and Emeka" or "telling Ada".
-fn is_inverted(clause: [Token]) -> Bool {
-  [verb, subject, ..] = clause else return false
-  is_shared = clause.size > 3 and clause[2].is_word("and") and clause[3].looks_like_name()
-  verb.is_tag_verb()
-    and not verb.word.key.ends_with("ing")
-    and not verb.is_word("told")
-    and subject.subject() is not :other
-    and not is_shared
-}
-
-// Reads a new sentence, which is only a tag if it's about speaking and little else.
-fn loose_tag(narration: Str, sentence: [Token]) -> (Subject, Int)? {
-  proved require every token in sentence { token.word.kind is not :stop }
-
-  // A word processor gives a capital to whatever follows ? or !, as in: “Go!” Shouted Ada.
-  first = sentence[0]
-  is_tag_with_capital = first.is_word("said")
-    or first.is_word("asked")
-    or (first.is_tag_verb()
-      and not first.word.key.ends_with("ing")
-      and may_be_subject(sentence[1..]))
-  if is_tag_with_capital { return tied_tag(sentence) }
-
-  verb = try verb_of_speaking(sentence)
-  rest = if follows_person(sentence, verb) {
-    after_listener(narration, sentence, verb)
-  } else {
-    sentence[skip_adverbs(sentence, verb + 1)..]
-  }
-
-  if rest.first() is some(next) {
-    is_other_sense = next.is_word("to") and sentence[verb].word.key[..] is "began" | "continued"
-
-    // "The mechanic told him the price" isn't known to be anybody's action, so it has to be a tag.
-    is_listener =
-      not follows_person(sentence, verb) and (next.is_name() or next.is_in(english.object_pronouns))
-    fits = next.is_punctuation() or next.is_in(english.after_tag) or is_listener
-    if is_other_sense or not fits { return none }
-  }
-
-  (subject_of(sentence, verb), verb + 1)
-}
-
 // Reads an unfinished sentence that leads into a speech. It may begin with a `closing` tag.
 pub fn leading_tag(narration: Str, all: [Token], closing: ClosingTag?, people: Cast) -> Clue? {
   start = tokens.last_sentence_start(all)
@@ -233,7 +118,7 @@ pub fn leading_tag(narration: Str, all: [Token], closing: ClosingTag?, people: C
 
   if verb < at { return none }
   unclear = Clue { subject: :other, words: quote(narration, sentence[at..verb + 1]) }
-  subject_size = if at == 0 and is_inverted(sentence) { 2 } else { 1 }
+  subject_size = if at == 0 and person_after_verb(sentence, :familiar) is not none { 2 } else { 1 }
   if has_others_who(sentence[at..verb], subject_size) { return unclear }
 
   // In “Go,” said Ada, and added, “now.” both halves rest on the one tag, unless the second verb
@@ -269,7 +154,7 @@ pub fn tag_subjects(sentence: [Token], people: Cast) -> List<Int> {
     return all
   }
 
-  subject = sentence[if is_inverted(sentence) { 1 } else { first }].subject()
+  subject = sentence[person_after_verb(sentence, :familiar) else first].subject()
   own = actions.own_pronouns(sentence, subject, people)
   all.filter(
     at => at == first or begins_main_clause(sentence, at) or not own.has(sentence[at].subject())
@@ -303,4 +188,27 @@ fn has_other_subject(sentence: [Token], first: Int, own: [Subject]) -> Bool {
 
 fn skip_adverbs(sentence: [Token], start: Int) -> Int {
   start + (sentence[start..].find_where(token => not token.is_adverb()) else sentence.size - start)
+}
+
+// Returns the position of the person in a sentence that begins like "said Ada" or "cut in Emeka",
+// and not like "said Ada and Emeka" or "telling Ada".
+fn person_after_verb(sentence: [Token], verbs: Verbs) -> Int? {
+  verb = try sentence.first()
+  is_familiar = verb.is_tag_verb()
+  can_come_first = if is_familiar {
+    not verb.word.key.ends_with("ing") and not verb.is_word("told")
+  } else {
+    verbs is :any_verb and verb.may_be_verb() and not verb.is_in(english.hearing)
+  }
+
+  if not can_come_first { return none }
+  at = if not is_familiar and sentence.get(1)?.is_in(english.particles) == true { 2 } else { 1 }
+  person = try sentence.get(at)
+  is_shared =
+    sentence[at + 1..] is [link, name, ..] and link.is_word("and") and name.looks_like_name()
+  if person.subject() is :other or is_shared { none } else { at }
+}
+
+fn clause_end(sentence: [Token], start: Int) -> Int {
+  start + (sentence[start..].find_where(token => token.is_punctuation()) else sentence.size - start)
 }
