@@ -1,5 +1,5 @@
-// Finds speech tags, such as "said Ada".
-part tags/closing, tags/verbs
+// Finds speech tags, such as "said Ada". This file has what its parts share.
+part tags/closing, tags/leading, tags/verbs
 
 import unicode
 import ./actions
@@ -96,94 +96,6 @@ pub fn ends_in_comma(speech: Str) -> Bool {
   unicode
     .trim_where(speech, c => letters.is_quotation_mark(c) or c.is_space() or c is '*' | '_')
     .ends_with(",")
-}
-
-// Reads an unfinished sentence that leads into a speech. It may begin with a `closing` tag.
-pub fn leading_tag(narration: Str, all: [Token], closing: ClosingTag?, people: Cast) -> Clue? {
-  start = tokens.last_sentence_start(all)
-  sentence = all[start..]
-  subjects = tag_subjects(sentence, people)
-  at = subjects.last() else 0
-
-  // In "Ada heard Emeka and Tunde say", Tunde only looks like a subject.
-  from = if subjects is [.., earlier, _] and sentence[at - 1].is_word("and") { earlier } else { at }
-  if overheard_verb(sentence[from..]) is some(end) {
-    return Clue { subject: :other, words: quote(narration, sentence[from..from + end + 1]) }
-  }
-
-  verb = try sentence.find_last_where(token => token.is_tag_verb())
-  if verb > 0 and sentence[verb - 1].is_word("who") {
-    return Clue { subject: :other, words: quote(narration, sentence[verb - 1..verb + 1]) }
-  }
-
-  if verb < at { return none }
-  unclear = Clue { subject: :other, words: quote(narration, sentence[at..verb + 1]) }
-  subject_size = if at == 0 and person_after_verb(sentence, :familiar) is not none { 2 } else { 1 }
-  if has_others_who(sentence[at..verb], subject_size) { return unclear }
-
-  // In “Go,” said Ada, and added, “now.” both halves rest on the one tag, unless the second verb
-  // is somebody else's.
-  if closing is some(first) and start + at < first.end {
-    person = try person_before(sentence, verb)
-    is_same = sentence[person].subject().may_be_same(first.tag.subject, people)
-    return if start + person < first.end or is_same { none } else { unclear }
-  }
-
-  is_sure = if skip_adverbs(sentence, at + 1) == verb {
-    not (at >= 2 and sentence[at - 1].is_word("and") and subjects.has(at - 2))
-  } else {
-    own = actions.own_pronouns(sentence, sentence[at].subject(), people)
-    subjects.size == 1
-      and is_second_verb(sentence[at..verb])
-      and not has_other_subject(sentence[..verb], at, own)
-  }
-
-  Clue {
-    subject: if is_sure { sentence[at].subject() } else { :other },
-    words: quote(narration, sentence[at..verb + 1]),
-    named: names_in(sentence[at..]),
-  }
-}
-
-// Returns the positions of the subjects in a leading tag's sentence. It leaves out a pronoun that
-// only stands for the first, as in "Ada rose, her hands shaking, and said".
-pub fn tag_subjects(sentence: [Token], people: Cast) -> List<Int> {
-  all = tokens.subjects(sentence)
-  [first, .., last] = all[..] else return all
-  if sentence.find_last_where(token => token.is_tag_verb()) == skip_adverbs(sentence, last + 1) {
-    return all
-  }
-
-  subject = sentence[person_after_verb(sentence, :familiar) else first].subject()
-  own = actions.own_pronouns(sentence, subject, people)
-  all.filter(
-    at => at == first or begins_main_clause(sentence, at) or not own.has(sentence[at].subject())
-  )
-}
-
-// As "she" does in "Ada greeted the mechanic and she smiled".
-fn begins_main_clause(sentence: [Token], at: Int) -> Bool {
-  not (sentence[at - 1].is_punctuation() or sentence[at - 1].is_in(english.subordinators))
-}
-
-// Whether a verb that follows these words has their subject, as in "Ada turned to Emeka and said".
-fn is_second_verb(before: [Token]) -> Bool {
-  link = before.last_where(token => not token.is_adverb()) else return false
-  link.word.kind is :comma or link.is_word("and") or link.is_word("but") or link.is_word("before")
-}
-
-// Whether anybody or anything does something after the subject at `first`, as in "Ada knocked and
-// the mechanic came out". `own` is the pronouns that can only mean that subject.
-fn has_other_subject(sentence: [Token], first: Int, own: [Subject]) -> Bool {
-  for at in first + 1..sentence.size {
-    if sentence[at - 1].is_in(english.clause_openers)
-        and sentence[at].is_in(english.determiners)
-        and tokens.begins_with_verb(sentence[min(at + 2, sentence.size)..]) {
-      return true
-    }
-  }
-
-  tokens.unmarked_subjects(sentence).any(at => at > first and not own.has(sentence[at].subject()))
 }
 
 fn skip_adverbs(sentence: [Token], start: Int) -> Int {

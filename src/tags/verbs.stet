@@ -47,17 +47,10 @@ fn leaves_speaking_to_others(predicate: [Token]) -> Bool {
     or (has_object and not is_second_verb(before))
 }
 
-// Returns the position of whoever has the verb at `verb`, as in "to which Emeka replied" or "and
-// the mechanic replied".
-fn person_before(sentence: [Token], verb: Int) -> Int? {
-  at = try sentence[..verb].find_last_where(token => not token.is_adverb())
-  is_described = sentence[verb].is_in(english.speech_verbs)
-    and sentence[..at] is [.., link, determiner]
-    and link.is_in(english.clause_openers)
-    and determiner.is_in(english.determiners)
-  is_person =
-    is_described or sentence[at].looks_like_name() or sentence[at].subject() is :pronoun(_)
-  if is_person and not sentence[verb].word.key.ends_with("ing") { at } else { none }
+// Whether a verb that follows these words has their subject, as in "Ada turned to Emeka and said".
+fn is_second_verb(before: [Token]) -> Bool {
+  link = before.last_where(token => not token.is_adverb()) else return false
+  link.word.kind is :comma or link.is_word("and") or link.is_word("but") or link.is_word("before")
 }
 
 // Whether "who" follows anybody but the subject, whose words are the first `own` of a phrase.
