@@ -1,4 +1,4 @@
-// Tells a heading from a line of prose.
+// Tells the lines that mark a scene break, which are ornaments and headings, from prose.
 import unicode
 import ./english
 import ./letters
@@ -13,8 +13,49 @@ const number_words = words.set_of("""
 
 const number_ends = ascii_set(".:")
 
+// `stands_apart` says that the page shows the line to be a paragraph by itself.
+pub fn is_break(line: Str, stands_apart: Bool) -> Bool {
+  is_ornament(line) or is_heading(line, stands_apart)
+}
+
+// A line such as "* * *", "---" or "oOo".
+pub fn is_ornament(line: Str) -> Bool {
+  chars = line.char_list()
+  if chars.any(c => letters.is_quotation_mark(c)) { return false }
+  spelled = chars.filter(c => letters.is_word_char(c))
+  spelled.is_empty() or (spelled.size >= 3 and spelled.all(c => c is 'x' | 'X' | 'o' | 'O' | '0'))
+}
+
+// A longer paragraph can begin like a numbered title, so that needs one more sign.
+pub fn is_heading(line: Str, stands_apart: Bool) -> Bool {
+  is_sure_heading(line) or (is_numbered_title(line) and (stands_apart or has_capitals(line)))
+}
+
+// A heading that no paragraph of prose would begin like.
+pub fn is_sure_heading(line: Str) -> Bool {
+  is_plain_heading(line)
+    or (between_ornaments(line) is some(inside)
+      and (is_plain_heading(inside) or is_numbered_title(inside)))
+}
+
+// Returns the middle of a line such as "- 2 -" or "oOo Two oOo".
+fn between_ornaments(line: Str) -> Str? {
+  (before, rest) = unicode.split_prefix_where(line, c => is_ornamental(c))
+  (inside, after) = unicode.split_suffix_where(rest, c => is_ornamental(c))
+  if not before.is_empty() and not after.is_empty() { return inside }
+
+  (first, some(others)) = line.cut(' ') else return none
+  (middle, some(last)) = others.cut_last(' ') else return none
+  if first == last and is_ornament(first) { unicode.trim(middle) } else { none }
+}
+
+fn is_ornamental(c: Char) -> Bool {
+  is_punctuation = letters.ends_sentence(c) or letters.is_quotation_mark(c) or c is ',' | ':' | ';'
+  not (is_punctuation or unicode.is_letter(c) or c.is_digit())
+}
+
 // A line such as "# The Market", "**Chapter Two**", "IV." or "THREE YEARS LATER".
-pub fn is_heading(whole: Str) -> Bool {
+fn is_plain_heading(whole: Str) -> Bool {
   if whole.starts_with("#") and whole.trim_start_chars("#").starts_with(" ") { return true }
 
   line = whole.trim_chars(letters.emphasis)
@@ -30,9 +71,8 @@ pub fn is_heading(whole: Str) -> Bool {
     or (is_in_capitals and not ends_like_prose(line) and not has_quotation(line))
 }
 
-// A line such as "2. The Market" or "Two: Who Is There?". A longer paragraph can begin like that,
-// so it's only a heading if it's a paragraph by itself.
-pub fn is_numbered_title(whole: Str) -> Bool {
+// A line such as "2. The Market" or "Two: Who Is There?".
+fn is_numbered_title(whole: Str) -> Bool {
   line = whole.trim_chars(letters.emphasis)
   at = line.find_in(number_ends) else return false
   number = line[..at].trim_chars(letters.emphasis)
@@ -119,7 +159,7 @@ fn is_title(text: Str) -> Bool {
 }
 
 // Whether some text has a title's capitals.
-pub fn has_capitals(text: Str) -> Bool {
+fn has_capitals(text: Str) -> Bool {
   words.split(text).all(
     word => not letters.starts_in_lower_case(text[word.start..])
       or english.lower_case_in_titles.has(word.key)

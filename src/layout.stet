@@ -16,13 +16,15 @@ pub type Kind =
 // `text` includes the whitespace that follows. It's empty for a scene break that's only a gap.
 pub data Block { kind: Kind, text: Str, line: Int }
 
-// A line that isn't blank. `gap` counts the blank lines above it.
-data Line { number: Int, start: Int, text: Str, indent: Int, gap: Int }
-
-fn Line.width(self) -> Int { labels.removed(@text).size }
+// A line that isn't blank. `width` leaves out any labels, and `gap` counts the blank lines above
+// it.
+data Line { number: Int, start: Int, text: Str, width: Int, indent: Int, gap: Int }
 
 // `width` is the longest line's.
-fn Line.is_short(self, width: Int) -> Bool { @width() * 4 < width * 3 }
+fn Line.is_short(self, width: Int) -> Bool { @width * 4 < width * 3 }
+
+// Whether a line is too short to have been wrapped, so that its paragraph must end there.
+fn Line.stands_apart(self, width: Int) -> Bool { @is_short(max(width, narrowest_page)) }
 
 data BlockStart { kind: Kind, at: Int, line: Int, gap: Int }
 
@@ -38,7 +40,7 @@ pub fn blocks(chapter: Str, style: Style? = none) -> List<Block> {
 
   lines = filled_lines(chapter)
   prose = without_talking(lines)
-  width = prose.map(line => line.width()).max() else 0
+  width = prose.map(line => line.width).max() else 0
   prose_starts =
     with_gaps_as_breaks(block_starts(prose, style else guess_style(prose, width), width))
   starts = with_talking(prose_starts, lines)
@@ -62,7 +64,8 @@ fn filled_lines(chapter: Str) -> List<Line> {
       gap += 1
     } else {
       indent = unicode.split_prefix_where(whole, c => c.is_space()).0.size
-      lines.push(Line { number: index + 1, start, text, indent, gap })
+      width = labels.removed(text).size
+      lines.push(Line { number: index + 1, start, text, width, indent, gap })
       gap = 0
     }
 
@@ -119,15 +122,18 @@ fn guess_style(lines: [Line], width: Int) -> Style {
   var breaks = 0, mid_sentence = 0
   for at, below in lines {
     if at == 0 or below.gap > 0 { continue }
-    above = lines[at - 1].text
-    if is_ornament(above) or is_ornament(below.text) { continue }
+    above = lines[at - 1]
+    if headings.is_ornament(above.text) or headings.is_ornament(below.text) { continue }
     runs_on = letters.starts_in_lower_case(below.text)
-    if not runs_on and (reads_as_heading(lines[at - 1], width) or is_heading(below.text)) {
+    if not runs_on
+        and (headings.is_heading(above.text, above.stands_apart(width))
+          or headings.is_sure_heading(below.text)) {
       continue
     }
 
     breaks += 1
-    is_unfinished = letters.last_char(above) is some(c) and (c == ',' or letters.is_word_char(c))
+    is_unfinished =
+      letters.last_char(above.text) is some(c) and (c == ',' or letters.is_word_char(c))
     if is_unfinished or runs_on { mid_sentence += 1 }
   }
 
@@ -147,11 +153,12 @@ fn block_starts(lines: [Line], style: Style, width: Int) -> List<BlockStart> {
       and letters.starts_in_lower_case(below.text)
     is_alone = lines.get(at + 1) is not some(next)
       or begins_paragraph(lines, at + 1, style, firsts)
-      or is_ornament(next.text)
+      or headings.is_ornament(next.text)
     is_title = is_new
       and not runs_on
-      and (reads_as_heading(line, width) or (is_alone and headings.is_numbered_title(line.text)))
-    is_break = (is_title or is_ornament(line.text)) and not line.text.contains(labels.opener)
+      and headings.is_heading(line.text, is_alone or line.stands_apart(width))
+    is_break =
+      (is_title or headings.is_ornament(line.text)) and not line.text.contains(labels.opener)
     if is_new or is_break {
       kind: Kind = if is_break { :scene_break } else { :paragraph }
       starts.push(BlockStart { kind, at: line.start, line: line.number, gap: line.gap })
@@ -184,7 +191,9 @@ fn indented_starts(lines: [Line], width: Int) -> Set<Int> {
     if is_indented and ends_sentence_or_speech(above.text) { found.add(at) }
     if line.gap == 0 {
       if is_indented != (above.indent > margin) { by_indent += 1 }
-    } else if not (is_indented or looks_like_break(above, width) or looks_like_break(line, width)) {
+    } else if not (is_indented
+        or headings.is_break(above.text, above.stands_apart(width))
+        or headings.is_break(line.text, line.stands_apart(width))) {
       by_gap += 1
     }
   }
@@ -195,10 +204,6 @@ fn indented_starts(lines: [Line], width: Int) -> Set<Int> {
 fn ends_sentence_or_speech(line: Str) -> Bool {
   letters.last_char(line.trim_end_chars(after_sentence)) is some(c)
     and (letters.ends_sentence(c) or letters.is_quotation_mark(c))
-}
-
-fn looks_like_break(line: Line, width: Int) -> Bool {
-  is_ornament(line.text) or reads_as_heading(line, width)
 }
 
 // Text that's copied from a page often has no blank lines or indents. There a paragraph begins
@@ -225,7 +230,10 @@ fn unmarked_starts(lines: [Line], indented: Set<Int>, width: Int) -> Set<Int> {
   if found.size > marked { return found }
 
   // Among indented paragraphs, a heading often has no indent.
-  found.retain(at => not indented.is_empty() and reads_as_heading(lines[at], width))
+  found.retain(
+    at => not indented.is_empty()
+      and headings.is_heading(lines[at].text, lines[at].stands_apart(width))
+  )
   found
 }
 
@@ -253,41 +261,4 @@ fn with_gaps_as_breaks(starts: [BlockStart]) -> List<BlockStart> {
 
 fn is_between_paragraphs(starts: [BlockStart], at: Int) -> Bool {
   at > 0 and starts[at - 1].kind is :paragraph and starts[at].kind is :paragraph
-}
-
-// Whether a line is a heading, even if nothing below it shows that its paragraph has ended.
-fn reads_as_heading(line: Line, width: Int) -> Bool {
-  is_heading(line.text)
-    or (headings.is_numbered_title(line.text)
-      and (line.is_short(max(width, narrowest_page)) or headings.has_capitals(line.text)))
-}
-
-fn is_heading(line: Str) -> Bool {
-  headings.is_heading(line)
-    or (between_ornaments(line) is some(inside)
-      and (headings.is_heading(inside) or headings.is_numbered_title(inside)))
-}
-
-// Returns the middle of a line such as "- 2 -" or "oOo Two oOo".
-fn between_ornaments(line: Str) -> Str? {
-  (before, rest) = unicode.split_prefix_where(line, c => is_ornamental(c))
-  (inside, after) = unicode.split_suffix_where(rest, c => is_ornamental(c))
-  if not before.is_empty() and not after.is_empty() { return inside }
-
-  (first, some(others)) = line.cut(' ') else return none
-  (middle, some(last)) = others.cut_last(' ') else return none
-  if first == last and is_ornament(first) { unicode.trim(middle) } else { none }
-}
-
-fn is_ornamental(c: Char) -> Bool {
-  is_punctuation = letters.ends_sentence(c) or letters.is_quotation_mark(c) or c is ',' | ':' | ';'
-  not (is_punctuation or unicode.is_letter(c) or c.is_digit())
-}
-
-// A line such as "* * *", "---" or "oOo".
-fn is_ornament(line: Str) -> Bool {
-  chars = line.char_list()
-  if chars.any(c => letters.is_quotation_mark(c)) { return false }
-  spelled = chars.filter(c => letters.is_word_char(c))
-  spelled.is_empty() or (spelled.size >= 3 and spelled.all(c => c is 'x' | 'X' | 'o' | 'O' | '0'))
 }
