@@ -95,7 +95,7 @@ fn opens_without_space(c: Char, before: Char, after: Char) -> Bool {
 fn may_lack_space(before: Str, after: Str) -> Bool {
   after.starts_with("...")
     or after.starts_with("…")
-    or (words.split(before.last_bytes(60)) is [.., verb, comma]
+    or (words.split(words.near_end(before)) is [.., verb, comma]
       and comma.kind is :comma
       and english.speech_verbs.has(verb.key))
 }

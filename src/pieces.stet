@@ -311,7 +311,7 @@ fn opening_after(before: Str, may_continue: Bool) -> Opening {
 
 // Whether a new sentence begins after this much of a paragraph.
 fn begins_sentence(before: Str) -> Bool {
-  last = words.split(without_marks_at_end(before).last_bytes(60)).last() else return true
+  last = words.split(words.near_end(without_marks_at_end(before))).last() else return true
   last.kind is :stop or last.key == ":"
 }
 
@@ -356,7 +356,7 @@ fn without_marks_at_end(text: Str) -> Str {
 
 // "Called" is left out, since it introduces a nickname as often as a speech.
 fn introduces_speech(before: Str) -> Bool {
-  last_words = words.split(unicode.trim(before).last_bytes(60))
+  last_words = words.split(words.near_end(unicode.trim(before)))
   if last_words.last() is some(last) and english.before_title.has(last.key) { return false }
   last_words.last_items(3)
     .any(word => english.speech_verbs.has(word.key) and not word.key.starts_with("call"))
@@ -386,7 +386,7 @@ fn is_phrase(quotation: Quotation, before: Str, quoted: Str, after: Str) -> Bool
 fn carries_on(after: Str) -> Bool {
   next = unicode.split_prefix_where(after, c => c.is_space()).1
   letters.starts_in_lower_case(next)
-    and not words.split(labels.removed(next.first_chars(60)))
+    and not words.split(labels.removed(words.near_start(next)))
       .first_items(3)
       .any(word => english.speech_verbs.has(word.key))
 }

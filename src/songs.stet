@@ -88,6 +88,6 @@ fn effect_after_word(before: Str, after: Str, family: Family, people: Cast) -> E
 
 // This leaves out the comma in: Stay, 'til the morning.
 fn may_lead_to_speech(before: Str) -> Bool {
-  last_words = words.split(before.last_bytes(60))
+  last_words = words.split(words.near_end(before))
   last_words.last()?.kind != :comma or last_words.any(word => english.is_tag_verb(word.key))
 }

@@ -18,6 +18,10 @@ const abbreviations = set_of("""
   jr jnr snr
   """)
 
+// How far to look for the few words beside a quotation mark, in bytes before it or characters
+// after. Reading the whole paragraph at each of its marks would take quadratic time.
+const reach = 60
+
 pub fn set_of(list: Str) -> Set<Text> { Set.of(list.words().map(word => copy word)) }
 
 // Leaves out quotation marks, and symbols such as the stars around emphasis.
@@ -46,6 +50,12 @@ pub fn split(text: Str) -> List<Word> {
 
   found
 }
+
+// Returns the first few words of some text, of which the last may be cut short.
+pub fn near_start(text: Str) -> Str { text.first_chars(reach) }
+
+// Returns the last few words of some text, of which the first may be cut short.
+pub fn near_end(text: Str) -> Str { text.last_bytes(reach) }
 
 // Whether a word is like the first of "Moses’ mother", and isn't just a quoted one.
 fn is_bare_possessive(text: Str, start: Int, end: Int) -> Bool {
