@@ -82,9 +82,9 @@ pub fn mark_at(paragraph: Str, at: Int) -> Mark? {
   Mark { family, role: if is_adrift { :adrift } else { :closes } }
 }
 
-// Takes any mark at `at` for an opening one, as it is after a label.
-pub fn opener_at(paragraph: Str, at: Int) -> Mark? {
-  Mark { family: try family_of(try letters.first_char(paragraph[at..])), role: :opens }
+// Takes even an apostrophe at `at` for a mark, as it is after a label.
+pub fn family_at(paragraph: Str, at: Int) -> Family? {
+  family_of(try letters.first_char(paragraph[at..]))
 }
 
 fn opens_without_space(c: Char, before: Char, after: Char) -> Bool {

@@ -1,30 +1,13 @@
-// Separates narration from speech.
+// Cuts a chapter into pieces: narration, speeches, labels and scene breaks.
 import unicode
 import ./cast { Cast, Talkers, Voice }
-import ./english
 import ./input { Mistake }
 import ./labels
 import ./layout { Block }
 import ./letters
-import ./marks { Ending, Family, Setting }
+import ./marks
+import ./quotations { LeftOpen, Quotation }
 import ./songs
-import ./tags
-import ./titles
-import ./words
-
-pub type Opening =
-  | normal
-  | continued     // It carries on the speech that the paragraph above left open.
-  | mid_sentence  // Nothing introduces it, as in: They called him "Professor."
-  | missing
-
-pub data Quotation {
-  family: Family,
-  opening: Opening,
-  ending: Ending,
-  lacks_comma: Bool = false,      // as in: “Come here” hissed Ada.
-  may_have_closed: Bool = false,  // as in: ‘Big boys’ never paid.
-}
 
 pub type Kind =
   | narration
@@ -41,9 +24,6 @@ data Span { kind: Kind, start: Int, end: Int }
 
 // A speech that the paragraph above didn't close.
 data OpenSpeech { quotation: Quotation, is_labeled: Bool, song_end: songs.End? = none }
-
-// These stay with the speech that they touch, so that the narrator isn't handed a lone full stop.
-const trailing_marks = ascii_set("*_.,")
 
 // Whether each label is a piece to itself, and a speaker's has a speech straight after it.
 pub spec fn has_whole_labels(pieces: [Piece]) -> Bool {
@@ -162,7 +142,7 @@ fn paragraph_spans(
 
   sung = Quotation { family, opening: :continued, ending: :open }
   if speech.song_end is some(end) and end.paragraph == paragraph {
-    done = block.text.bytes.skip(end.at, trailing_marks)
+    done = quotations.end_after(block.text, end.at)
     last_line = Span { kind: :speech(Quotation { ..sung, ending: :closed }), start: 0, end: done }
     return [last_line] + find_spans(block, none, cast, skipped: done)
   }
@@ -211,191 +191,31 @@ fn cut(block: Block, paragraph: Int, spans: [Span]) -> List<Piece> {
 }
 
 // The first `skipped` bytes already have a span.
-fn find_spans(block: Block, left_open: OpenSpeech?, cast: Cast, skipped: Int = 0) -> List<Span> {
+fn find_spans(block: Block, above: OpenSpeech?, cast: Cast, skipped: Int = 0) -> List<Span> {
   claim if succeeds { has_whole_label_spans(block.text, result) }
 
   text = block.text
-  var spans = List<Span>(), done = skipped, line = block.line, has_clipped_words = false
+  left_open =
+    above.map(speech => LeftOpen { family: speech.quotation.family, is_labeled: speech.is_labeled })
+  var spans = List<Span>(), reader = quotations.Reader(text, left_open, skipped), line = block.line
   for (at, c) in unicode.char_indices(text) {
     if c == '\n' { line += 1 }
-    if at < done { continue }
+    if at < reader.done { continue }
 
-    is_label = text[at..].starts_with(labels.opener)
-    label = if is_label { labels.parse(text[at..], cast, line) } else { none }
-    mark_start = at + (label?.size else 0)
-    mark = (if is_label { marks.opener_at(text, mark_start) } else { marks.mark_at(text, at) })
-      else continue
-    family = mark.family
-    before = text[done..at].trim_end_chars(letters.emphasis)
-    may_continue = done == 0 and left_open?.quotation.family == family
-
-    if mark.role is :opens | :adrift or (mark.role is :may_open and not has_clipped_words) {
-      has_speech_before = done > 0 and (spans.last()?.end else skipped) == done
-      starts_sentence =
-        (has_speech_before and letters.is_blank(before)) or begins_sentence(text[..at])
-      setting: Setting = if starts_sentence {
-        :like_speech
-      } else {
-        setting_in_sentence(before, text[mark_start..], label?.voice, has_speech_before)
-      }
-
-      extent = marks.extent(
-        text,
-        mark_start,
-        family,
-        setting,
-        cast,
-        is_narration: label?.voice == :narrator,
-      )
-
-      opening = opening_after(before, may_continue)
-      continues_label =
-        opening is :continued and extent.ending is :open and left_open?.is_labeled == true
-
-      // Nothing closes it, so it's an apostrophe, and so are the others like it in this paragraph.
-      if mark.role is :may_open and extent.ending is not :closed and not continues_label {
-        has_clipped_words = true
-        continue
-      }
-
-      quoted = text[mark_start..extent.end]
-      after = text[extent.end..]
-      is_tagged = starts_sentence
-        and not ends_like_speech(inside(quoted))
-        and tags.begins_with_tag(marks.clause_after(after, cast))
-      var quotation = Quotation {
-        family,
-        opening,
-        ending: extent.ending,
-        lacks_comma: is_tagged and not ends_like_speech(without_marks_at_end(quoted)),
-        may_have_closed: extent.may_have_closed,
-      }
-
-      start = if is_label { mark_start } else { done + before.size }
-      done = text.bytes.skip(extent.end, trailing_marks)
-      if label is some(found) {
-        spans.push(Span { kind: :label(found.voice), start: at, end: start })
-      }
-
-      if is_label or is_tagged or not is_phrase(quotation, before, quoted, after) {
-        if setting is :after_pause and may_be_title(quoted, after, cast) {
-          quotation.opening = :mid_sentence
-        }
-
-        spans.push(Span { kind: :speech(quotation), start, end: done })
-      } else if starts_sentence and tags.may_begin_with_tag(marks.clause_after(after, cast)) {
-        quotation.opening = :mid_sentence
-        spans.push(Span { kind: :speech(quotation), start, end: done })
-      }
-    } else if mark.role is :closes and (may_continue or ends_like_speech(before)) {
-      quotation = Quotation {
-        family,
-        opening: if may_continue { :continued } else { :missing },
-        ending: :closed,
-      }
-
-      end = at + c.utf8_size()
-      spans.push(Span { kind: :speech(quotation), start: done, end })
-      done = end
+    if text[at..].starts_with(labels.opener) {
+      label = labels.parse(text[at..], cast, line)
+      speech = reader.after_label(at, label, cast)
+      spans.push(Span { kind: :label(label.voice), start: at, end: speech.start })
+      spans.push(span_of(speech))
+    } else if marks.mark_at(text, at) is some(mark)
+        and reader.at_mark(at, mark, cast) is some(speech) {
+      spans.push(span_of(speech))
     }
   }
 
   spans
 }
 
-fn opening_after(before: Str, may_continue: Bool) -> Opening {
-  if may_continue and letters.is_blank(before) { return :continued }
-  is_mid_sentence = letters.last_char(unicode.trim(before)) is some(c) and letters.is_word_char(c)
-  if is_mid_sentence and not introduces_speech(before) { :mid_sentence } else { :normal }
-}
-
-// Whether a new sentence begins after this much of a paragraph.
-fn begins_sentence(before: Str) -> Bool {
-  last = words.split(words.near_end(without_marks_at_end(before))).last() else return true
-  last.kind is :stop or last.key == ":"
-}
-
-// `before` is the narration since the last quotation, so it's blank after a quoted phrase.
-fn setting_in_sentence(
-  before: Str,
-  from_mark: Str,
-  label: Voice?,
-  has_speech_before: Bool,
-) -> Setting {
-  // [[narrator]] says that a quotation isn't speech.
-  has_speaker = label is some(:member(_) | :unknown)
-
-  last = letters.last_char(unicode.trim(before))
-  if last is some(c) and c != '(' and not letters.is_word_char(c) {
-    return if has_speaker or leads_to_speech(before, has_speech_before) {
-      :like_speech
-    } else {
-      :after_pause
-    }
-  }
-
-  said = unicode.split_prefix_where(from_mark, c => letters.is_quotation_mark(c)).1
-  is_speech = not letters.starts_in_lower_case(said) and (has_speaker or introduces_speech(before))
-  if is_speech { :like_speech } else { :like_phrase }
-}
-
-// Whether the last sentence of some narration has the verb of a tag, or only interrupts a speech.
-fn leads_to_speech(before: Str, has_speech_before: Bool) -> Bool {
-  all = words.split(before)
-  stop = all.find_last_where(word => word.kind is :stop)
-  (has_speech_before and stop is none)
-    or all[(stop else 0)..].any(word => english.is_tag_verb(word.key))
-}
-
-fn without_marks_at_end(text: Str) -> Str {
-  unicode.split_suffix_where(
-    text,
-    c => c.is_space() or c is '*' | '_' or letters.is_quotation_mark(c),
-  ).0
-}
-
-// "Called" is left out, since it introduces a nickname as often as a speech.
-fn introduces_speech(before: Str) -> Bool {
-  last_words = words.split(words.near_end(unicode.trim(before)))
-  if last_words.last() is some(last) and english.before_title.has(last.key) { return false }
-  last_words.last_items(3)
-    .any(word => english.speech_verbs.has(word.key) and not word.key.starts_with("call"))
-}
-
-// Whether a quotation after a pause could as well be a title: He lent her his favorite, “Emma”.
-fn may_be_title(quoted: Str, after: Str, cast: Cast) -> Bool {
-  said = inside(quoted)
-  not ends_like_speech(said)
-    and titles.looks_like_one(said)
-    and not tags.begins_with_tag(marks.clause_after(after.trim_prefix(","), cast))
-}
-
-// Whether a quotation is only a word or a title in the narrator's sentence: the so-called "big
-// men".
-fn is_phrase(quotation: Quotation, before: Str, quoted: Str, after: Str) -> Bool {
-  if quotation.ending is not :closed or quotation.opening is :continued { return false }
-  said = inside(quoted)
-  if quotation.opening is :mid_sentence {
-    letters.starts_in_lower_case(said) or not ends_like_speech(said)
-  } else {
-    not ends_like_speech(said) and carries_on(after) and not introduces_speech(before)
-  }
-}
-
-// Whether the text after a mark goes on with its sentence, and isn't a tag such as "she said".
-fn carries_on(after: Str) -> Bool {
-  next = unicode.split_prefix_where(after, c => c.is_space()).1
-  letters.starts_in_lower_case(next)
-    and not words.split(labels.removed(words.near_start(next)))
-      .first_items(3)
-      .any(word => english.speech_verbs.has(word.key))
-}
-
-fn inside(quoted: Str) -> Str {
-  unicode.trim_where(quoted, c => letters.is_quotation_mark(c) or c.is_space())
-}
-
-fn ends_like_speech(text: Str) -> Bool {
-  letters.last_char(text.trim_end_chars(letters.emphasis)) is some(c)
-    and (letters.ends_sentence(c) or c is ',' | '—' | '–' | '-')
+fn span_of(speech: quotations.Found) -> Span {
+  Span { kind: :speech(speech.quotation), start: speech.start, end: speech.end }
 }
