@@ -1,44 +1,13 @@
 import sim
 import ./drawing { any_silence, one_of, two_word_silence }
-import ./page
+import ./reading {
+  ada_and_emeka, crowded, explained, last, no_clue, people, talking, voice_list, voices,
+}
 import ./script
-
-const people = cast.parse("""
-  Ada (she)
-  Emeka (he): Chief
-  Tunde (he)
-  Amaka (she)
-  Kambili (she): I
-  Chidi
-  """)
-
-// Each speech's voice and reason. The label is on line 1, and the paragraphs on 3, 5 and so on.
-fn explained(paragraphs: [Str], names: Str = "Ada, Emeka") -> List<Text> {
-  verdicts_in("[[talking: {names}]]\n\n{paragraphs.join("\n\n")}")
-}
-
-fn verdicts_in(chapter: Str) -> List<Text> {
-  cues = script.make(chapter, people)
-  cues
-    .filter(cue => cue.piece.kind is :speech(_))
-    .map(
-      cue => "{people.name_of(cue.verdict.voice)}: {page.explain(cue.verdict.reason, cues, people)}"
-    )
-}
-
-fn voices(paragraphs: [Str], names: Str = "Ada, Emeka") -> Text {
-  explained(paragraphs, names).map(verdict => copy verdict.cut(':').0).join(" ")
-}
-
-fn last(paragraphs: [Str], names: Str = "Ada, Emeka") -> Text {
-  explained(paragraphs, names).last() else panic("there's no speech")
-}
-
-const crowded = "unknown: more than two people could be speaking"
-const no_clue = "unknown: nothing says who speaks"
 
 test "labels, tags, continued speeches and flaws work as ever, even for a third person" {
   expect explained([
+    ada_and_emeka,
     "[[Tunde]] “One, Tunde,” she said.",
     "“Two,” said Amaka. “Three.",
     "“Four.”",
@@ -69,15 +38,16 @@ test "a clue settles a turn whoever spoke last, and the first gives the reason" 
     ("“Sit, Emeka. Tunde, come!”", "addresses Emeka, the other of the two"),
   )
   above = each("It rained.", "“One,” said Emeka.\n\n“Two,” said Ada.", "“One,” said Amaka.")
-  expect last([above, paragraph]) == "Ada: {reason}"
+  expect last([ada_and_emeka, above, paragraph]) == "Ada: {reason}"
 }
 
 test "a pronoun settles a turn just when it can mean one of the two" {
-  expect last(["“Go,” she said."], each("Ada, Amaka", "Ada, Chidi")) == no_clue
-  expect last(["“Go,” she said."], "I, Ada") == "Ada: the only \"she\" of the two"
-  expect last(["“Go,” she said to Amaka."], "Amaka, Ada") == "Ada: the only \"she\" of the two"
-  expect last(["“Go,” he said."], "Ada, Chidi") == "Chidi: the only \"he\" of the two"
-  expect last(["“Go,” she said."], each("I, Emeka", "Tunde, Emeka")) == crowded
+  expect last([talking(each("Ada, Amaka", "Ada, Chidi")), "“Go,” she said."]) == no_clue
+  expect last([talking("I, Ada"), "“Go,” she said."]) == "Ada: the only \"she\" of the two"
+  expect last([talking("Amaka, Ada"), "“Go,” she said to Amaka."])
+    == "Ada: the only \"she\" of the two"
+  expect last([talking("Ada, Chidi"), "“Go,” he said."]) == "Chidi: the only \"he\" of the two"
+  expect last([talking(each("I, Emeka", "Tunde, Emeka")), "“Go,” she said."]) == crowded
 }
 
 test "clues that point to both people give unknown" {
@@ -88,14 +58,16 @@ test "clues that point to both people give unknown" {
     "“Go, Ada,” she said.",
     "“Sit, Ada. Go, Emeka.”",
   )
-  expect last([paragraph]) == "unknown: the clues disagree"
+  expect last([ada_and_emeka, paragraph]) == "unknown: the clues disagree"
 }
 
 test "anybody else's action outranks the other clues" {
   action = each("Tunde sat.", "Bola frowned.", "The nurse sat.", "Ada rose as Tunde came in.")
   speech = each("“Go.”", "“Go, Ada.”", "“Sit, Ada. Go, Emeka.”")
-  expect last([each("{action} {speech}", "{speech} {action}", "It rained. {speech} {action}")])
-    == crowded
+  expect last([
+    ada_and_emeka,
+    each("{action} {speech}", "{speech} {action}", "It rained. {speech} {action}"),
+  ]) == crowded
 }
 
 test "a turn is unknown straight after one that addresses a third person" {
@@ -107,17 +79,19 @@ test "a turn is unknown straight after one that addresses a third person" {
     "“Tunde!” said Ada. “Now,” Ada added.",
     "“One.\n\n“Tunde, come!”",
   )
-  expect last([call, each("“Yes.”", "Ada sat. “Yes.”", "“Yes, Ada,” he said.")]) == crowded
-  expect last([call, "“Yes,” said Emeka."]).starts_with("Emeka")
-  expect last([call, each("It rained.", "“Yes.”"), "“Go,” he said."]).starts_with("Emeka")
+  expect last([ada_and_emeka, call, each("“Yes.”", "Ada sat. “Yes.”", "“Yes, Ada,” he said.")])
+    == crowded
+  expect last([ada_and_emeka, call, "“Yes,” said Emeka."]).starts_with("Emeka")
+  expect last([ada_and_emeka, call, each("It rained.", "“Yes.”"), "“Go,” he said."])
+    .starts_with("Emeka")
 }
 
 test "a name that may not be an address settles nothing" {
-  expect last([each("“Ada.”", "“It’s me, Ada.”", "“Ada is late.”")]) == no_clue
+  expect last([ada_and_emeka, each("“Ada.”", "“It’s me, Ada.”", "“Ada is late.”")]) == no_clue
 }
 
 test "a paragraph keeps the speaker whom a clue gives it" {
-  expect explained(["“Go,” she said. “Now.” Emeka rose. “No.”"]) == [
+  expect explained([ada_and_emeka, "“Go,” she said. “Now.” Emeka rose. “No.”"]) == [
     "Ada: the only \"she\" of the two",
     "Ada: same paragraph as the speech on line 3",
     "Emeka: action beside it, \"Emeka rose\"",
@@ -131,7 +105,7 @@ test "a conversation lasts through narration, and until a scene break or another
     ("[[talking: anyone]]", "unknown"),
     ("* * *", "unknown"),
   )
-  expect voices(["“One,” she said.", between, "“Two,” he said."]) == "Ada {voice}"
+  expect voices([ada_and_emeka, "“One,” she said.", between, "“Two,” he said."]) == "Ada {voice}"
 }
 
 test "a paragraph keeps its speaker backward" {
@@ -151,14 +125,16 @@ test "a paragraph keeps its speaker backward" {
     ("“Now,” said the nurse.", "unknown"),
   )
   line = if start.has('\n') { 5 } else { 3 }
-  expect explained(["{start} {end}"])[0] == "{voice}: same paragraph as the speech on line {line}"
+  expect explained([ada_and_emeka, "{start} {end}"])[0]
+    == "{voice}: same paragraph as the speech on line {line}"
 }
 
 test "a later tag outranks the weaker clues that fit it" {
-  expect voices(["“Go,” he said. The fan turned. “Now,” said Tunde."]) == "Tunde Tunde"
-  expect voices(["“Go.” Tunde rose. “Now,” said Tunde."]) == "Tunde Tunde"
-  expect voices(["“Go,” she said. “Now,” said the nurse."]) == "unknown unknown"
-  expect voices(["“Tunde!”", "“Coming.” The door opened. “Yes?” said Tunde."])
+  expect voices([ada_and_emeka, "“Go,” he said. The fan turned. “Now,” said Tunde."])
+    == "Tunde Tunde"
+  expect voices([ada_and_emeka, "“Go.” Tunde rose. “Now,” said Tunde."]) == "Tunde Tunde"
+  expect voices([ada_and_emeka, "“Go,” she said. “Now,” said the nurse."]) == "unknown unknown"
+  expect voices([ada_and_emeka, "“Tunde!”", "“Coming.” The door opened. “Yes?” said Tunde."])
     == "unknown Tunde Tunde"
 }
 
@@ -173,13 +149,13 @@ test "a speaker isn't carried back to what may be somebody else's" {
     "“Go,” said Emeka. “Sit.” The fan turned.",
     "Emeka rose. “Go.” It rained. “Sit.” The fan turned.",
   )
-  expect voices(["{start} “Now,” said Ada."]).count("Ada") == 1
-  expect voices(["“Go!” Ada replied, “Never.”"]).count("Ada") == 1
+  expect voices([ada_and_emeka, "{start} “Now,” said Ada."]).count("Ada") == 1
+  expect voices([ada_and_emeka, "“Go!” Ada replied, “Never.”"]).count("Ada") == 1
 }
 
 test "a flaw or a label that names no character doesn't reach back" {
   end = each("“Now.", "It said [[narrator]] “Exit.”", "[[unknown]] “Now.”")
-  expect voices(["“Go,” she said. The fan turned. {end}"]).starts_with("Ada")
+  expect voices([ada_and_emeka, "“Go,” she said. The fan turned. {end}"]).starts_with("Ada")
 }
 
 test "whatever ends a run stops the count, in both directions" {
@@ -195,36 +171,42 @@ test "whatever ends a run stops the count, in both directions" {
     "[[talking: Ada, Emeka]]",
     "* * *",
   )
-  expect last(["“One,” said Ada.", between, "“Two.”"]) == no_clue
-  expect explained(["“One.”", between, "“Two,” said Ada."])[0] == no_clue
+  expect last([ada_and_emeka, "“One,” said Ada.", between, "“Two.”"]) == no_clue
+  expect explained([ada_and_emeka, "“One.”", between, "“Two,” said Ada."])[0] == no_clue
 }
 
 test "a split or continued speech is counted once, and two with no narration between are two" {
-  expect voices(["“One,” said Ada.", "“Two.” It rained. “More.", "“More.”", "“Three.” “Four.”"])
-    == "Ada Emeka Emeka Emeka Ada Emeka"
-  expect voices(["“Go!” Emeka replied, “Never.”"]) == "Ada Emeka"
+  expect voices([
+    ada_and_emeka,
+    "“One,” said Ada.",
+    "“Two.” It rained. “More.",
+    "“More.”",
+    "“Three.” “Four.”",
+  ]) == "Ada Emeka Emeka Emeka Ada Emeka"
+  expect voices([ada_and_emeka, "“Go!” Emeka replied, “Never.”"]) == "Ada Emeka"
 }
 
 test "a turn's line is its first speech's" {
   rest = each("“Two.”", "“Two,” Ada added.")
-  expect last(["Ada said, “One.\n\n“More.” It rained. {rest}", "“Three.”"])
+  expect last([ada_and_emeka, "Ada said, “One.\n\n“More.” It rained. {rest}", "“Three.”"])
     == "Emeka: taking turns, counted from line 3"
-  expect explained(["“One.”", "“Two.\n\n“More.” It rained. “Three,” said Ada."])[0]
+  expect explained([ada_and_emeka, "“One.”", "“Two.\n\n“More.” It rained. “Three,” said Ada."])[0]
     == "Emeka: taking turns, counted from line 5"
 }
 
 test "somebody who is only mentioned changes nothing" {
   paragraph =
     each("“Tunde is late.”", "The letter was from Tunde. “Go.”", "“Go.” Tunde’s bag fell.")
-  expect voices(["“One,” said Ada, thinking of Amaka.", paragraph, "“Three.”"]) == "Ada Emeka Ada"
+  expect voices([ada_and_emeka, "“One,” said Ada, thinking of Amaka.", paragraph, "“Three.”"])
+    == "Ada Emeka Ada"
 }
 
 test "no count gives a line to somebody whom it may address, or past the other's doings" {
-  expect explained(["“Who is it?” asked Emeka.", "“Ada.”", "“Come in.”"])[1..] == [
+  expect explained([ada_and_emeka, "“Who is it?” asked Emeka.", "“Ada.”", "“Come in.”"])[1..] == [
     "unknown: the clues point to Ada, whom it addresses",
     "Emeka: taking turns, counted from line 3",
   ]
-  expect voices(["“One,” said Ada.", "“Two.” Ada said nothing. “Well?”", "“Three.”"])
+  expect voices([ada_and_emeka, "“One,” said Ada.", "“Two.” Ada said nothing. “Well?”", "“Three.”"])
     == "Ada unknown unknown Ada"
 }
 
@@ -242,9 +224,9 @@ test "a silence anywhere between two turns stops the count, in both directions" 
     first = one_of(["“One.”", "“One.\n\n“More.”", "“One.” It rained. “More.”"])
     names = "Emeka, Tunde"
     forward = "“Go,” said Emeka.\n\n{first}{between}“Two.”\n\nIt rained."
-    expect (forward, last([forward], names)) == (forward, copy no_clue)
+    expect (forward, last([talking(names), forward])) == (forward, copy no_clue)
     backward = "{first}{between}{label}“Two.”\n\n“Go,” said Tunde.\n\nIt rained."
-    expect (backward, explained([backward], names)[0]) == (backward, copy no_clue)
+    expect (backward, explained([talking(names), backward])[0]) == (backward, copy no_clue)
   }
 }
 
@@ -261,7 +243,7 @@ test "other words aren't a silence" {
     "It was an urgent reply.",
     "There were no answers.",
   )
-  expect voices(["“One,” said Ada. {narration}", "“Two.”"]) == "Ada Emeka"
+  expect voices([ada_and_emeka, "“One,” said Ada. {narration}", "“Two.”"]) == "Ada Emeka"
 }
 
 test "a silence inside a turn ends nothing" {
@@ -271,16 +253,18 @@ test "a silence inside a turn ends nothing" {
     "“Two.” Silence. “More,” said Emeka.",
     "“Two,” said Emeka. Ada said nothing. “More,” he added.",
   )
-  expect voices(["“One,” said Ada.", turn, "“Three.”"]) == "Ada Emeka Emeka Ada"
-  expect voices(["“One.”", turn, "“Three,” said Ada."]) == "Ada Emeka Emeka Ada"
+  expect voices([ada_and_emeka, "“One,” said Ada.", turn, "“Three.”"]) == "Ada Emeka Emeka Ada"
+  expect voices([ada_and_emeka, "“One.”", turn, "“Three,” said Ada."]) == "Ada Emeka Emeka Ada"
 }
 
 test "a sentence that begins with a silence brings in no stranger" {
   start = each("Silence", "No reply", "No answer", "No response")
   silence = "{start}{each("", " followed", " came", " stretched between them")}."
-  expect voices(["“One,” said Ada.", "“Two.” {silence}", "“Three.”"]) == "Ada Emeka unknown"
-  expect voices(["“One,” said Ada. {silence} “Well?”", "“Two.”"]) == "Ada Ada Emeka"
-  expect last(["{start} came from the door, and Bola frowned. “Go, Ada.”"]) == crowded
+  expect voices([ada_and_emeka, "“One,” said Ada.", "“Two.” {silence}", "“Three.”"])
+    == "Ada Emeka unknown"
+  expect voices([ada_and_emeka, "“One,” said Ada. {silence} “Well?”", "“Two.”"]) == "Ada Ada Emeka"
+  expect last([ada_and_emeka, "{start} came from the door, and Bola frowned. “Go, Ada.”"])
+    == crowded
 }
 
 fn any_narration() -> Text {
@@ -337,22 +321,16 @@ fn without_label(scene: Str) -> Text {
   copy (scene.cut_text("\n\n").1 else panic("the label has a paragraph after it"))
 }
 
-fn voices_in(chapter: Str) -> List<Text> {
-  script.make(chapter, people)
-    .filter(cue => cue.piece.kind is :speech(_))
-    .map(cue => copy people.name_of(cue.verdict.voice))
-}
-
 test "a label that confirms a speaker changes no other speech's voice" {
   talkers = each(0, 1, 2)
   for _ in 0..500 {
     chapter = if talkers == 0 { without_label(any_scene(2)) } else { any_scene(talkers) }
-    unlabeled = voices_in(chapter)
+    unlabeled = voice_list([chapter])
     var at = 0
     for cue in script.make(chapter, people) {
       if cue.verdict.voice is :member(_) and cue.verdict.reason is not :continues(_) | :editor {
         labeled = "{chapter[..at]}[[{people.name_of(cue.verdict.voice)}]] {chapter[at..]}"
-        expect (labeled, voices_in(labeled)) == (labeled, unlabeled)
+        expect (labeled, voice_list([labeled])) == (labeled, unlabeled)
       }
 
       at += cue.piece.text.size
@@ -368,7 +346,7 @@ test "nothing on one side of a scene break or a new conversation changes a voice
     after = one_of([second, without_label(second)])
     for (between, rest) in [("\n\n{end}\n\n", copy after), ("\n\n", copy second)] {
       chapter = first + between + rest
-      expect (chapter, voices_in(chapter)) == (chapter, voices_in(first) + voices_in(rest))
+      expect (chapter, voice_list([chapter])) == (chapter, voice_list([first]) + voice_list([rest]))
     }
   }
 }
@@ -380,7 +358,8 @@ test "a silence beside a speech parts the turns as a paragraph of narration does
     below = without_label(any_scene(talkers))
     silence = "There was {any_silence()}."
     chapter = above + one_of([" {silence}\n\n", "\n\n{silence} "]) + below
-    expect (chapter, voices_in(chapter)) == (chapter, voices_in("{above}\n\n{silence}\n\n{below}"))
+    expect (chapter, voice_list([chapter]))
+      == (chapter, voice_list(["{above}\n\n{silence}\n\n{below}"]))
   }
 }
 
@@ -398,7 +377,7 @@ test "a sentence with any silence is read as said nothing is, in a conversation 
     // Where one person is talking, "was silent" can be somebody else's action.
     silence = if has_label and talkers == 1 { two_word_silence() } else { any_silence() }
     chapter = scene.replace("%", "was {silence}{one_of(["", " to that", " for long"])}.")
-    expect (chapter, verdicts_in(chapter))
-      == (chapter, verdicts_in(scene.replace("%", "said nothing.")))
+    expect (chapter, explained([chapter]))
+      == (chapter, explained([scene.replace("%", "said nothing.")]))
   }
 }

@@ -1,9 +1,6 @@
 // Compares whole conversations with a slow model of the rules, in which each paragraph is one turn.
 import sim
-import ./page
-import ./script
-
-const people = cast.parse("Ada (she)\nEmeka (he)\nTunde (he)")
+import ./reading { explained }
 
 // What the rules say of a paragraph by itself. `clue` is empty if it has none.
 table Paragraph | text: Str                        | voice: Str | clue: Str                                | is_stated: Bool | calls_third: Bool {
@@ -69,15 +66,6 @@ fn modeled(all: [Paragraph], silences: [Int], at: Int) -> Text {
   }
 }
 
-fn explained(chapter: Str) -> List<Text> {
-  cues = script.make(chapter, people)
-  cues
-    .filter(cue => cue.piece.kind is :speech(_))
-    .map(
-      cue => "{people.name_of(cue.verdict.voice)}: {page.explain(cue.verdict.reason, cues, people)}"
-    )
-}
-
 test "a conversation is read as the model reads it" {
   for _ in 0..1000 {
     var all: List<Paragraph> = [:plain]
@@ -102,7 +90,7 @@ test "a conversation is read as the model reads it" {
 
     names = sim.one_of(["Ada, Emeka", "Emeka, Ada"])
     chapter = "[[talking: {names}]]\n\n" + texts.join("\n\n")
-    expect (chapter, explained(chapter)) == (chapter, expected)
+    expect (chapter, explained([chapter])) == (chapter, expected)
   }
 }
 
@@ -127,6 +115,6 @@ test "one person's talk is read as the model reads it" {
       if paragraph is not :narration { expected.push(modeled_for_ada(paragraph)) }
     }
 
-    expect (chapter, explained(chapter)) == (chapter, expected)
+    expect (chapter, explained([chapter])) == (chapter, expected)
   }
 }

@@ -1,22 +1,12 @@
 // Each test draws scenes whose speaker is known from how they were made. The script may give up on
 // a speech, unless the author has tagged it, but it mustn't give it to anybody else.
 import sim
-import ./cast
 import ./drawing { one_of }
 import ./english
 import ./input
-import ./script
+import ./reading { last_voice, two_turns }
 
-const people = cast.parse("Ada (she)\nEmeka (he)\nTunde (he): the tortoise\nNgozi (she): I")
-
-// Whoever would get a speech after this by taking turns is Ada.
-const adas_turn = "“One,” said Ada.\n\n“Two,” said Emeka.\n\n"
-
-fn last_voice(chapter: Str) -> Text {
-  last = script.make(chapter, people).last_where(cue => cue.piece.kind is :speech(_))
-    else return "nobody"
-  copy people.name_of(last.verdict.voice)
-}
+const adas_turn = "{two_turns}\n\n"
 
 test "a tag is followed wherever it stands, with any verb of speaking" {
   (person, voice) = each(
@@ -42,7 +32,7 @@ test "a tag is followed wherever it stands, with any verb of speaking" {
 
 // A sentence in which somebody other than Ada does something. It has no full stop.
 fn somebody_elses_action() -> Text {
-  listed = one_of(["Emeka", "Tunde", "Ngozi"])
+  listed = one_of(["Emeka", "Tunde", "Kambili"])
   unlisted = one_of(["Bola", "Blessing", "Emily", "Bola Ade", "Mrs. Obi", "Sunny Kelly"])
   deed = one_of(["", "slowly ", "just "]) + one_of(["frowned", "stood up", "had come in"])
   opening = one_of([
@@ -101,7 +91,7 @@ test "she or he is never somebody whom the same clause names, or the narrator" {
     "Then {pronoun} looked hard at {name}. “Go.”",
   )
   expect last_voice(lead + paragraph) != voice
-  expect last_voice(lead.replace(name, "I") + paragraph.replace(name, "Bola")) != "Ngozi"
+  expect last_voice(lead.replace(name, "I") + paragraph.replace(name, "Bola")) != "Kambili"
 }
 
 test "an action isn't one person's when a pronoun in it must be another's" {
@@ -267,7 +257,7 @@ test "a pronoun is its sentence's subject just when it fits nobody else there" {
     ("Ada", "her brother Emeka", "she", "Ada"),
     ("Emeka", "Ada", "he", "Emeka"),
     ("Ada", "Emeka", "he", "unknown"),
-    ("Ada", "Ngozi", "she", "unknown"),
+    ("Ada", "Kambili", "she", "unknown"),
     ("Emeka", "the tortoise", "he", "unknown"),
     ("Ada", "Emeka with Bola", "she", "unknown"),
     ("Ada", "Emeka with the nurse", "she", "unknown"),
@@ -392,7 +382,7 @@ test "a speech's own sentence outranks whatever came before it, whichever verb i
     (person, voice) = sim.one_of([
       ("Emeka", "Emeka"),
       ("the tortoise", "Tunde"),
-      ("I", "Ngozi"),
+      ("I", "Kambili"),
       ("Bola", "unknown"),
       ("Emeka and Tunde", "unknown"),
       ("Emeka, Tunde and I", "unknown"),

@@ -1,12 +1,8 @@
 // What a new sentence with a verb of speaking says about the speech before it.
 import sim
-import ./cast
 import ./drawing { one_of }
 import ./english
-import ./page
-import ./script
-
-const people = cast.parse("Ada (she)\nEmeka (he)\nTunde (he)\nAmaka (she)")
+import ./reading { disagree, last, voices }
 
 const talkers: List<Text> = [
   "",
@@ -15,24 +11,6 @@ const talkers: List<Text> = [
   "[[talking: Ada, Emeka]]\n\n",
   "[[talking: Ada, Tunde]]\n\n",
 ]
-
-const disagree = "unknown: the clues disagree"
-
-// Each speech's voice and reason.
-fn explained(chapter: Str) -> List<Text> {
-  cues = script.make(chapter, people)
-  cues
-    .filter(cue => cue.piece.kind is :speech(_))
-    .map(
-      cue => "{people.name_of(cue.verdict.voice)}: {page.explain(cue.verdict.reason, cues, people)}"
-    )
-}
-
-fn voices(chapter: Str) -> Text {
-  explained(chapter).map(verdict => copy verdict.cut(':').0).join(" ")
-}
-
-fn last(chapter: Str) -> Text { explained(chapter).last() else panic("there's no speech") }
 
 fn any_verb() -> Text {
   sim.one_of(english.speech_verbs.keys().filter(verb => not verb.ends_with("ing")))
@@ -55,7 +33,7 @@ test "it's a tag if punctuation or a word such as with comes after the listener"
     lead = sim.one_of(talkers) + one_of(["", "Emeka came in. ", "“Go,” said Emeka. "])
     end = one_of([".", ", and sat.", " with a smile.", " from the step."])
     chapter = "{lead}“No{one_of([".", "?", "!"])}” Ada {speaking(any_verb())}{end}"
-    expect (chapter, last(chapter).starts_with("Ada: speech tag")) == (chapter, true)
+    expect (chapter, last([chapter]).starts_with("Ada: speech tag")) == (chapter, true)
   }
 }
 
@@ -75,7 +53,7 @@ test "otherwise nobody gets a speech that the paragraph had given to somebody el
       "He asked, ",
     ])
     chapter = "{lead}“No.” Ada {more_than_speaking(any_verb())}."
-    expect (chapter, last(chapter)) == (chapter, copy disagree)
+    expect (chapter, last([chapter])) == (chapter, copy disagree)
   }
 }
 
@@ -96,7 +74,7 @@ test "and where the paragraph hadn't, it counts as any other action does" {
       ])
     scene = "{lead}“No.” Ada {more_than_speaking("%")}.\n\n“Why?”"
     chapter = scene.replace("%", any_verb())
-    expect (chapter, voices(chapter)) == (chapter, voices(scene.replace("%", "handed")))
+    expect (chapter, voices([chapter])) == (chapter, voices([scene.replace("%", "handed")]))
   }
 }
 
@@ -111,7 +89,7 @@ test "a pronoun or a stranger can be the one who may have spoken" {
     "Emeka began to cry",
     "Emeka asked his sister, but she said nothing",
   )
-  expect last("{lead}“Who?” {next}.") == disagree
+  expect last(["{lead}“Who?” {next}."]) == disagree
 }
 
 test "a silence, a thing or the same person's pronoun leaves the speech where it was" {
@@ -122,26 +100,26 @@ test "a silence, a thing or the same person's pronoun leaves the speech where it
     "Silence greeted the question",
     "She asked the caller",
   )
-  expect voices("{each("", "[[talking: Ada]]\n\n")}Ada froze. “Who?” {next}.") == "Ada"
+  expect voices(["{each("", "[[talking: Ada]]\n\n")}Ada froze. “Who?” {next}."]) == "Ada"
 }
 
 test "a pronoun before the speech is somebody else if the turns say so" {
   turns = "“One,” said Amaka.\n\n“Two,” said Ada.\n\n"
-  expect last(
-    "{each("", "[[talking: Ada, Amaka]]\n\n")}{turns}She rose. “No.” Ada offered him a chair."
-  ) == disagree
+  expect last([
+    "{each("", "[[talking: Ada, Amaka]]\n\n")}{turns}She rose. “No.” Ada offered him a chair.",
+  ]) == disagree
 }
 
 test "a speech in doubt stops the count, and no later tag is carried back to it" {
   start = "[[talking: Ada, Emeka]]\n\n“Go,” said Emeka. “Now.” Ada continued her work."
-  expect voices("{start}\n\n“Why?”") == "Emeka unknown unknown"
-  expect voices("{start} “Sit,” said Ada.") == "Emeka unknown Ada"
+  expect voices(["{start}\n\n“Why?”"]) == "Emeka unknown unknown"
+  expect voices(["{start} “Sit,” said Ada."]) == "Emeka unknown Ada"
 }
 
 test "a tag after a speech doesn't outrank somebody else's before it" {
   person = each("Emeka", "The nurse", "Bola", "Ada’s mother", "He")
   tag = each("Ada told her", "Ada answered", "Ada said with a smile")
-  expect voices("{each(talkers)}{person} asked, “What is your name?” {tag}.") == "unknown"
-  expect voices("Ada asked, “Why?” {each("The nurse", "He")} told her.") == "Ada"
-  expect voices("“Go,” said the nurse. “Now.\n\n“No,” said Emeka.") == "unknown unknown unknown"
+  expect voices(["{each(talkers)}{person} asked, “What is your name?” {tag}."]) == "unknown"
+  expect voices(["Ada asked, “Why?” {each("The nurse", "He")} told her."]) == "Ada"
+  expect voices(["“Go,” said the nurse. “Now.\n\n“No,” said Emeka."]) == "unknown unknown unknown"
 }

@@ -1,29 +1,9 @@
 // Who gets each speech after [[talking: Ada]].
-import ./cast
 import ./drawing { any_silence, one_of, silent_or_silence, two_word_silence }
-import ./page
-import ./script
-
-const people = cast.parse("Ada (she)\nEmeka (he)\nTunde (he)\nAmaka (she)\nKambili (she): I\nChidi")
-
-// Each speech's voice and reason. The label is on line 1, and the paragraphs on 3, 5 and so on.
-fn explained(paragraphs: [Str], name: Str = "Ada") -> List<Text> {
-  chapter = "[[talking: {name}]]\n\n{paragraphs.join("\n\n")}"
-  cues = script.make(chapter, people)
-  cues
-    .filter(cue => cue.piece.kind is :speech(_))
-    .map(
-      cue => "{people.name_of(cue.verdict.voice)}: {page.explain(cue.verdict.reason, cues, people)}"
-    )
-}
-
-fn voices(paragraphs: [Str], name: Str = "Ada") -> Text {
-  explained(paragraphs, name).map(verdict => copy verdict.cut(':').0).join(" ")
-}
+import ./reading { disagree, explained, only_ada, talking, voices }
 
 const hers = "Ada: the only one talking"
 const still_hers = "Ada: same paragraph as the speech on line 3"
-const disagree = "unknown: the clues disagree"
 const still_unknown = "unknown: same paragraph as the speech on line 3"
 const addressed = "unknown: the clues point to Ada, whom it addresses"
 
@@ -35,8 +15,8 @@ test "a turn's first speech has the reason, whichever has a clue" {
     "“Go.” It rained. “Now,” she said.",
     "“Go.” It rained. “Now, Emeka.”",
   )
-  expect explained([paragraph]) == [hers, still_hers]
-  expect explained(["“Go.” “Now.”"]) == [hers, hers]
+  expect explained([only_ada, paragraph]) == [hers, still_hers]
+  expect explained([only_ada, "“Go.” “Now.”"]) == [hers, hers]
 }
 
 test "a turn is unknown if anybody else does anything in its action" {
@@ -50,31 +30,36 @@ test "a turn is unknown if anybody else does anything in its action" {
     "Ada rose as Tunde came in.",
   )
   speech = each("“Go.”", "“Go, Ada.”", "“Go, Emeka.”")
-  expect explained([each("{action} {speech}", "{speech} {action}", "It rained. {speech} {action}")])
-    == [disagree]
+  expect explained([
+    only_ada,
+    each("{action} {speech}", "{speech} {action}", "It rained. {speech} {action}"),
+  ]) == [disagree]
 }
 
 test "a turn is unknown just when its pronoun can't mean the talker" {
-  expect explained([each("“Go,” he said.", "“Go,” she said to Ada.", "Ada sat. “Go,” he said.")])
-    == [disagree]
-  expect explained(["“Go,” she said."], "I") == [disagree]
-  expect voices(["“Go,” she said.", "“Go,” he said."], "Chidi") == "Chidi Chidi"
+  expect explained([
+    only_ada,
+    each("“Go,” he said.", "“Go,” she said to Ada.", "Ada sat. “Go,” he said."),
+  ]) == [disagree]
+  expect explained([talking("I"), "“Go,” she said."]) == [disagree]
+  expect voices([talking("Chidi"), "“Go,” she said.", "“Go,” he said."]) == "Chidi Chidi"
 }
 
 test "a line that addresses the talker, or may, isn't hers" {
   paragraph = each("“Ada, come.”", "“Ada.”", "Ada sat. “Go, Ada.”", "“Go, Ada,” she said.")
-  expect explained([paragraph, "“Yes?”"]) == [addressed, hers]
-  expect explained(["“Go.” It rained. “Now, Ada.”"]) == [still_unknown, addressed]
-  expect explained([each("“It’s me, Ada.”", "“Ada speaking.”", "“This is Ada.”")]) == [hers]
+  expect explained([only_ada, paragraph, "“Yes?”"]) == [addressed, hers]
+  expect explained([only_ada, "“Go.” It rained. “Now, Ada.”"]) == [still_unknown, addressed]
+  expect explained([only_ada, each("“It’s me, Ada.”", "“Ada speaking.”", "“This is Ada.”")])
+    == [hers]
 }
 
 test "a clue against the talker takes the whole turn, unless she's already its speaker" {
   end = each("“Now,” he said.", "He rose. “Now.”")
-  expect explained(["“Go.” It rained. {end}"]) == [disagree, still_unknown]
+  expect explained([only_ada, "“Go.” It rained. {end}"]) == [disagree, still_unknown]
   start = each("Ada rose. “Go.”", "She rose. “Go.”", "“Go,” she said.")
-  expect explained(["{start} It rained. {end}"]) == [hers, disagree]
-  expect explained(["“Go.” It rained. Tunde rose. “Now.”"]) == [hers, disagree]
-  expect explained(["Tunde rose. “Go.” Ada sat. “Now.”"]) == [disagree, hers]
+  expect explained([only_ada, "{start} It rained. {end}"]) == [hers, disagree]
+  expect explained([only_ada, "“Go.” It rained. Tunde rose. “Now.”"]) == [hers, disagree]
+  expect explained([only_ada, "Tunde rose. “Go.” Ada sat. “Now.”"]) == [disagree, hers]
 }
 
 test "a paragraph keeps anybody's label or tag, backward as well as forward" {
@@ -83,13 +68,13 @@ test "a paragraph keeps anybody's label or tag, backward as well as forward" {
     ("[[Amaka]] “Now.”", "Amaka"),
     ("“Now,” said the nurse.", "unknown"),
   )
-  expect voices(["“Go.” It rained. {speech} It rained. “Sit.”", "“Yes.”"])
+  expect voices([only_ada, "“Go.” It rained. {speech} It rained. “Sit.”", "“Yes.”"])
     == "{voice} {voice} {voice} Ada"
-  expect voices(["“Go!” Emeka replied, “Never.”"]) == "Ada Emeka"
+  expect voices([only_ada, "“Go!” Emeka replied, “Never.”"]) == "Ada Emeka"
 }
 
 test "a doubtful quotation is still unknown" {
-  expect explained(["Ada called him “Professor.”", "“Seven."]) == [
+  expect explained([only_ada, "Ada called him “Professor.”", "“Seven."]) == [
     "unknown: quoted in mid-sentence, so it may not be speech",
     "unknown: a closing quotation mark is missing",
   ]
@@ -101,7 +86,8 @@ test "anybody's silence in two words is nobody's action, so it doesn't interrupt
     silence =
       "{person} {one_of(["said nothing", "did not reply", "sat and was {two_word_silence()}"])}."
     paragraph = one_of(["{silence} “Well?”", "“Well?” {silence}"])
-    expect (paragraph, explained(["“Go.”", paragraph, "“Now.”"])) == (paragraph, [hers, hers, hers])
+    expect (paragraph, explained([only_ada, "“Go.”", paragraph, "“Now.”"]))
+      == (paragraph, [hers, hers, hers])
   }
 }
 
@@ -115,7 +101,7 @@ test "silent and silence don't keep a sentence from being somebody else's action
     ])
     scene = one_of(["{action} “Amen.”", "“Amen.” {action}", "Ada said nothing. “Amen.” {action}"])
     paragraph = scene.replace("%", silent_or_silence())
-    expect (paragraph, explained(["“Go.”", paragraph, "“Now.”"]))
+    expect (paragraph, explained([only_ada, "“Go.”", paragraph, "“Now.”"]))
       == (paragraph, [hers, disagree, hers])
   }
 }
@@ -128,16 +114,17 @@ test "her own silence or nobody's doesn't interrupt her, nor one with both kinds
       "Emeka stood in silence and said nothing.",
     ])
     paragraph = one_of(["{silence} “Well?”", "“Well?” {silence}"])
-    expect (paragraph, explained([paragraph])) == (paragraph, [hers])
+    expect (paragraph, explained([only_ada, paragraph])) == (paragraph, [hers])
   }
 }
 
 test "a silence doesn't hide the action after a speech" {
   silence = each("Emeka said nothing", "Ada said nothing", "Ada was silent", "She was silent")
-  expect explained(["{silence}. “Amen.” Tunde sat."]) == [disagree]
+  expect explained([only_ada, "{silence}. “Amen.” Tunde sat."]) == [disagree]
 }
 
 test "only somebody else's silence parts a paragraph's speeches" {
-  expect explained(["“Go.” {each("Silence.", "Ada said nothing.")} “Now.”"]) == [hers, still_hers]
-  expect explained(["“Go.” {each("Emeka", "He")} said nothing. “Now.”"]) == [hers, hers]
+  expect explained([only_ada, "“Go.” {each("Silence.", "Ada said nothing.")} “Now.”"])
+    == [hers, still_hers]
+  expect explained([only_ada, "“Go.” {each("Emeka", "He")} said nothing. “Now.”"]) == [hers, hers]
 }

@@ -1,5 +1,6 @@
 // The rules in NOTES.md, tried on the printed script of generated chapters.
 import ./input { Mistake }
+import ./reading { people, talking, voice_list }
 
 // Chapters are made of these, so that marks, names and breaks meet in every order.
 table Scrap | text: Str {
@@ -30,8 +31,6 @@ table Scrap | text: Str {
   left_open | "\n\n“Four."
   labeled   | "[[Chidi]] “Five"
 }
-
-const people = cast.parse("Ada (she)\nEmeka (he): Chief\nChidi")
 
 fn joined(scraps: [Scrap]) -> Text { scraps.map(scrap => scrap.text).join("") }
 
@@ -126,18 +125,13 @@ fn scene(scraps: [Scrap]) -> Text {
   "It began." + joined(scraps.filter(scrap => scrap is not :line | :paragraph | :labeled))
 }
 
-fn voices(chapter: Str) -> List<cast.Voice> {
-  script.make(chapter, people)
-    .filter(cue => cue.piece.kind is :speech(_))
-    .map(cue => cue.verdict.voice)
-}
-
 test "nothing before a scene break changes who speaks after it" (
   first: List<Scrap>,
   second: List<Scrap>,
 ) {
   after = "“Six.”\n\n{scene(second)}"
-  expect voices("{scene(first)}\n\n***\n\n{after}") == voices(scene(first)) + voices(after)
+  expect voice_list(["{scene(first)}\n\n***\n\n{after}"])
+    == voice_list([scene(first)]) + voice_list([after])
 }
 
 test "no clue that ends a scene reaches the first speech of the next" {
@@ -151,7 +145,7 @@ test "no clue that ends a scene reaches the first speech of the next" {
   )
   between = each("***", "# The Market", "Chapter Two", "3", "AT DAWN", "")
   opening = each("“Go.”", "“Go,” she said.", "She sat. “Go.”", "“Go, Emeka.”", "Go.”")
-  expect voices("It began.\n\n{ending}\n\n{between}\n\n{opening}").last() == :unknown
+  expect voice_list(["It began.\n\n{ending}\n\n{between}\n\n{opening}"]).last() == "unknown"
 }
 
 test "long passages are wrapped, and each stays under its heading" {

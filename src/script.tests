@@ -1,38 +1,8 @@
 import ./drawing { any_silence, one_of }
 import ./input { Mistake }
-import ./page
+import ./reading { crowded, disagree, explained, last, no_clue, people, talking, two_turns, voices }
 
-const cast_list = """
-  Ada (she): Adaeze, Dr. Okafor, the doctor
-  Emeka (he): Chief, Obi
-  Ngozi (she): Mama, Mama Ada
-  Patience (she): Mama
-  Chidi
-  Moses (he)
-  """
-
-// Each argument is a paragraph.
-fn speeches(paragraphs: [Str], show: fn(Text, Text) -> Text) -> List<Text> {
-  people = cast.parse(cast_list)
-  chapter = paragraphs.join("\n\n")
-  cues = make(chapter, people)
-  cues
-    .filter(cue => cue.piece.kind is :speech(_))
-    .map(
-      cue => show(people.name_of(cue.verdict.voice), page.explain(cue.verdict.reason, cues, people))
-    )
-}
-
-fn voices(paragraphs: [Str]) -> Text { speeches(paragraphs, (voice, _) => voice).join(" ") }
-
-fn explained(paragraphs: [Str]) -> List<Text> {
-  speeches(paragraphs, (voice, reason) => "{voice}: {reason}")
-}
-
-// The verdict on the last speech.
-fn last(paragraphs: [Str]) -> Text { explained(paragraphs).last() else panic("there's no speech") }
-
-expect last(["“Who is there?”"]) == "unknown: nothing says who speaks"
+expect last(["“Who is there?”"]) == no_clue
 
 test "a label names a voice by any of its names" {
   label = each("[[Ada]] ", "[[ dr okafor ]]", "[[THE DOCTOR]]\u{a0}")
@@ -146,8 +116,8 @@ test "a label outranks a tag" {
 }
 
 test "a first-person narrator is listed as I" {
-  people = cast.parse("Kambili: I")
-  expect make("“Go,” I said.", people)[0].verdict.reason == :tag("I said")
+  own_cast = cast.parse("Kambili: I")
+  expect make("“Go,” I said.", own_cast)[0].verdict.reason == :tag("I said")
 }
 
 test "a speaker is carried over continued paragraphs, from a tag at either end" {
@@ -199,8 +169,6 @@ test "a paragraph loses its speaker when somebody else comes in" {
   expect voices(["Ada said, “Come.” “No.”"]) == "Ada unknown"
 }
 
-const two_turns = "“One,” said Ada.\n\n“Two,” said Emeka."
-
 test "two people take turns" {
   expect voices([two_turns, "“Three.”", "“Four,” he said.", "“Five.”"]) == "Ada Emeka Ada Emeka Ada"
   expect last([two_turns, "“Three.”"]) == "Ada: taking turns, after lines 1 and 3"
@@ -235,7 +203,6 @@ test "turns need two known speakers" {
 }
 
 test "turns aren't taken while a third person is about" {
-  crowded = "unknown: more than two people could be speaking"
   third = each("“Hello,” said Chidi.", "“Hello,” said Bola.")
   expect last([third, two_turns, "“Three.”"]) == crowded
   expect last([third, two_turns, two_turns, "“Five.”"]).starts_with("Ada: taking turns")
@@ -271,7 +238,7 @@ test "an action isn't evidence unless it's one person's, who could be speaking" 
 
 test "clues that disagree give unknown" {
   paragraph = each("“Three.” Emeka flinched.", "“Three,” he said.", "Ada rose. “Three,” he said.")
-  expect last([two_turns, paragraph]) == "unknown: the clues disagree"
+  expect last([two_turns, paragraph]) == disagree
 }
 
 test "a pronoun picks the one person nearby whom it fits" {
@@ -350,9 +317,9 @@ test "a voice or a face stands for its owner" {
 expect voices(["“Come,” Ada told Emeka, who said, “No.”"]) == "Ada unknown"
 
 test "a title in brackets is part of a name" {
-  people = cast.parse("Chief (Mrs.) Obi (she)\nChief (Dr.) Obi: Chief")
-  speaker = make("“Go,” said Chief (Mrs) Obi.", people)[0].verdict.voice
-  expect people.name_of(speaker) == "Chief (Mrs.) Obi"
+  own_cast = cast.parse("Chief (Mrs.) Obi (she)\nChief (Dr.) Obi: Chief")
+  speaker = make("“Go,” said Chief (Mrs) Obi.", own_cast)[0].verdict.voice
+  expect own_cast.name_of(speaker) == "Chief (Mrs.) Obi"
   expect voices(["“Go,” said Chief (Mrs.) Obi."]) == "unknown"
 }
 
@@ -438,8 +405,7 @@ test "a short speech after a comma needs only a tag or its own punctuation" {
 test "a label that confirms a speaker leaves the next line as it was" {
   question = "“Who left the gate open?” asked Ada."
   label = each("", "[[Emeka]] ")
-  expect last([question, "Emeka turned to Chidi. {label}“Answer her.”", "“It was me.”"])
-    == "unknown: more than two people could be speaking"
+  expect last([question, "Emeka turned to Chidi. {label}“Answer her.”", "“It was me.”"]) == crowded
   expect last([question, "Emeka turned to her. {label}“I did.”", "“Then shut it.”"])
     == "Ada: taking turns, after lines 1 and 3"
   expect last([question, "“One,” said Emeka. {label}“Two.”", "“Go on.”"])
@@ -452,14 +418,12 @@ test "a label that corrects a tag doesn't leave the tag's subject as a third per
 }
 
 test "an unknown label brings in a third person, even partway through a paragraph" {
-  expect last(["“Well.” It rained. [[unknown]] “Hello.”", two_turns, "“Three.”"])
-    == "unknown: more than two people could be speaking"
+  expect last(["“Well.” It rained. [[unknown]] “Hello.”", two_turns, "“Three.”"]) == crowded
 }
 
 test "a stranger's tag brings in a third person, even partway through a paragraph" {
   stranger = "“Well.” It rained. “Hello,” said Bola."
-  expect last([stranger, two_turns, "“Three.”"])
-    == "unknown: more than two people could be speaking"
+  expect last([stranger, two_turns, "“Three.”"]) == crowded
   expect voices(["“One,” said Ada.", stranger, "“Two,” she said."]) == "Ada unknown unknown unknown"
 }
 
@@ -469,8 +433,9 @@ test "a speech addresses someone in any of its paragraphs" {
 }
 
 test "a first-person narrator isn't addressed by the word I" {
-  people = cast.parse("Kambili: I")
-  expect make("I sat. “Not you. I, and nobody else.”", people)[1].verdict.reason == :action("I sat")
+  own_cast = cast.parse("Kambili: I")
+  expect make("I sat. “Not you. I, and nobody else.”", own_cast)[1].verdict.reason
+    == :action("I sat")
 }
 
 test "a quotation that's labeled as narration doesn't take the next speech with it" {
@@ -529,7 +494,7 @@ test "a tag's verb isn't taken past somebody else to the sentence's first subjec
 }
 
 test "she or he isn't taken for somebody whom it can't mean" {
-  people = cast.parse("Kambili (she): I\nAda (she)\nEmeka (he)")
+  own_cast = cast.parse("Kambili (she): I\nAda (she)\nEmeka (he)")
   chapter = each(
     "“One,” I said. She frowned. “Go away.”",
     "I sat.\n\n“Go,” she said.",
@@ -537,7 +502,7 @@ test "she or he isn't taken for somebody whom it can't mean" {
     "Ada came home.\n\n“Hello,” she said to Ada.",
     "Ada came home.\n\nShe turned to Ada. “Hello.”",
   )
-  speech = make(chapter, people).last_where(cue => cue.piece.kind is :speech(_))
+  speech = make(chapter, own_cast).last_where(cue => cue.piece.kind is :speech(_))
   expect speech?.verdict.voice == :unknown
 }
 
@@ -617,12 +582,10 @@ test "the mark in '99 or 'am opens no speech" {
 
 test "a stranger is noticed by a verb whose past tense is its present" {
   deed = each("frowned", "cut in", "shut the door", "set down her cup", "let out a sigh")
-  expect last([two_turns, "“Three?” Bola {deed}."])
-    == "unknown: more than two people could be speaking"
+  expect last([two_turns, "“Three?” Bola {deed}."]) == crowded
 }
 
 test "no clue crosses a heading that has no colon before its title" {
-  no_clue = "unknown: nothing says who speaks"
   expect explained([
     "“Go,” said Ada.",
     "Chapter 2 “Home”",
@@ -636,8 +599,7 @@ test "no clue crosses a heading that has no colon before its title" {
 test "a pronoun that only fits the sentence's subject doesn't make a line unknown" {
   expect last(["Ada looked at Emeka, her hands shaking. “Go.”"])
     == "Ada: action beside it, \"Ada looked at … hands shaking\""
-  expect last(["Ada looked at Emeka, his hands shaking. “Stay.”"])
-    == "unknown: nothing says who speaks"
+  expect last(["Ada looked at Emeka, his hands shaking. “Stay.”"]) == no_clue
   expect last(["Ada waited before she turned and said, “Now.”"])
     == "Ada: speech tag \"Ada waited before … and said\""
 }
@@ -669,7 +631,7 @@ test "any silence between two turns ends turn-taking and the guess at who answer
       "“Emeka, come,” said Moses.",
     ])
     chapter = "{above}{between}“Three.”\n\nIt rained."
-    expect (chapter, last([chapter])) == (chapter, "unknown: nothing says who speaks")
+    expect (chapter, last([chapter])) == (chapter, copy no_clue)
     expect last([chapter.replace(silence, "thunder")]).starts_with("Emeka")
   }
 }
@@ -681,7 +643,7 @@ test "after a silence, two people have to speak in turn again" {
     "“One,” said Ada.\n\nSilence. “Two,” said Emeka.",
     "“One,” said Ada. Silence. “Two,” said Emeka.",
   )
-  expect last([paragraphs, "“Three.”"]) == "unknown: nothing says who speaks"
+  expect last([paragraphs, "“Three.”"]) == no_clue
   expect voices([paragraphs, "“Three,” said Ada.", "“Four.”"]) == "Ada Emeka Ada Emeka"
 }
 

@@ -2,33 +2,12 @@
 // compares the scripts.
 import sim
 import unicode
-import ./cast
 import ./drawing { Marks, in_marks, one_of }
 import ./english
 import ./input { Mistake }
 import ./letters
-import ./page
+import ./reading { explained, people, voices }
 import ./script
-
-const people = cast.parse("""
-  Ada (she): Dr. Okafor
-  Emeka (he): the tortoise
-  Tunde (he): Moses, Felix, Aziz, the boss
-  Ngozi (she): Felix’s aunt
-  Kambili: I
-  """)
-
-// Each speech's voice and reason.
-fn verdicts(chapter: Str) -> List<Text> {
-  cues = script.make(chapter, people)
-  cues
-    .filter(cue => cue.piece.kind is :speech(_))
-    .map(
-      cue => "{people.name_of(cue.verdict.voice)}: {page.explain(cue.verdict.reason, cues, people)}"
-    )
-}
-
-fn voices(chapter: Str) -> List<Text> { verdicts(chapter).map(verdict => copy verdict.cut(':').0) }
 
 // Up to two turns, for the speech that's being tried to follow on from.
 fn opening_turns() -> Text {
@@ -66,7 +45,7 @@ test "a tag counts the same with or without the comma before it" (marks: Marks) 
 
     // Emphasis can't come between a label and its mark.
     if lead.starts_with("[[") and marks is :emphasized { continue }
-    expect (head + tail, verdicts(head + tail)) == (head + tail, verdicts("{head},{tail}"))
+    expect (head + tail, explained([head + tail])) == (head + tail, explained(["{head},{tail}"]))
   }
 }
 
@@ -132,7 +111,8 @@ test "a speech in single marks is read as it is in double ones" (is_straight: Bo
     double = scene.replace("“den”", "‘den’").replace("<", "“").replace(">", "”")
     curly = scene.replace("<", "‘").replace(">", "’")
     single = if is_straight { curly.replace("‘", "'").replace("’", "'") } else { curly }
-    expect (single, spoken(single), verdicts(single)) == (single, spoken(double), verdicts(double))
+    expect (single, spoken(single), explained([single]))
+      == (single, spoken(double), explained([double]))
   }
 }
 
@@ -254,7 +234,7 @@ fn expect_labels_change_nothing(chapter: Str) {
     return
   }
 
-  unlabeled = verdicts(chapter)
+  unlabeled = explained([chapter])
   var offset = 0, count = 0
   for cue in cues {
     text = cue.piece.text
@@ -272,7 +252,7 @@ fn expect_labels_change_nothing(chapter: Str) {
     labeled = "{chapter[..at]}[[{name}]] {chapter[at..]}"
     var expected = copy unlabeled
     expected[count - 1] = "{name}: editor's label"
-    expect (labeled, verdicts(labeled)) == (labeled, expected)
+    expect (labeled, explained([labeled])) == (labeled, expected)
   }
 }
 
@@ -316,7 +296,7 @@ test "a possessive is read the same with or without its last s" {
   for _ in 0..10 {
     scene = "{opening_turns()}{with_person("{owner}{apostrophe}# {owned}")}\n\n“Why?”"
     short = scene.replace("#", "")
-    expect (short, voices(short)) == (short, voices(scene.replace("#", "s")))
+    expect (short, voices([short])) == (short, voices([scene.replace("#", "s")]))
   }
 }
 
@@ -332,7 +312,7 @@ test "soft hyphens inside words change nobody's voice" {
       is_in_word = is_letter
     }
 
-    expect (hyphenated, voices(hyphenated)) == (hyphenated, voices(plain))
+    expect (hyphenated, voices([hyphenated])) == (hyphenated, voices([plain]))
   }
 }
 
@@ -423,7 +403,7 @@ test "narration after an open speech stays narration, unless it's a labeled song
 
 test "a quotation inside a song addresses nobody" {
   line = each("‘Emeka, come,’ she cried,", "She cried, ‘Emeka, come,’")
-  expect voices("[[Ada]] “One,\n\n{line}\n\nTwo.”\n\n“Yes?”") == ["Ada", "Ada", "Ada", "unknown"]
+  expect voices(["[[Ada]] “One,\n\n{line}\n\nTwo.”\n\n“Yes?”"]) == "Ada Ada Ada unknown"
 }
 
 test "a phrase that's labeled as narration never takes the next speech" (marks: Marks) {
@@ -465,13 +445,13 @@ test "a clipped word or a year changes nobody's voice, whichever way its mark cu
     ])
     scene = in_marks("{paragraph}\n\n<Why?> asked Ada.", marks)
     chapter = scene.replace("#", one_of(["'", "‘", "’"]) + word)
-    expect (chapter, voices(chapter)) == (chapter, voices(scene.replace("#", word)))
+    expect (chapter, voices([chapter])) == (chapter, voices([scene.replace("#", word)]))
   }
 }
 
 test "a longer number can begin a speech in mid-sentence" {
   number = each("250", "25,000", "10.30", "10:30", "25th", "5")
-  expect voices("Ada said ‘{number} will do.’") == ["Ada"]
+  expect voices(["Ada said ‘{number} will do.’"]) == "Ada"
 }
 
 test "a speech is read the same with no space before it, whatever it begins with" (marks: Marks) {
@@ -487,7 +467,8 @@ test "a speech is read the same with no space before it, whatever it begins with
     ])
     scene = in_marks("{opening_turns()}{lead}%<{first}and then he left.> <Why?>", marks)
     (tight, spaced) = (scene.replace("%", ""), scene.replace("%", " "))
-    expect (tight, spoken(tight), verdicts(tight)) == (tight, spoken(spaced), verdicts(spaced))
+    expect (tight, spoken(tight), explained([tight]))
+      == (tight, spoken(spaced), explained([spaced]))
   }
 }
 
