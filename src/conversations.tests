@@ -1,5 +1,5 @@
 import sim
-import ./drawing { any_silence, one_of, two_word_silence }
+import ./drawing { any_scene, any_silence, one_of, two_word_silence, without_label }
 import ./reading {
   ada_and_emeka, crowded, explained, last, no_clue, people, talking, voice_list, voices,
 }
@@ -265,60 +265,6 @@ test "a sentence that begins with a silence brings in no stranger" {
   expect voices([ada_and_emeka, "“One,” said Ada. {silence} “Well?”", "“Two.”"]) == "Ada Ada Emeka"
   expect last([ada_and_emeka, "{start} came from the door, and Bola frowned. “Go, Ada.”"])
     == crowded
-}
-
-fn any_narration() -> Text {
-  one_of([
-    "",
-    "",
-    "The fan turned. ",
-    "The fan turned. ",
-    one_of(["Ada sat. ", "Emeka rose. ", "Tunde came in. ", "Bola frowned. ", "I sat. "]),
-    one_of(["She sat. ", "He rose. ", "She turned to Ada. ", "It was late and he was tired. "]),
-    one_of(["Ada said nothing. ", "At the door Emeka turned. ", "Ada and Emeka laughed. "]),
-    one_of(["Ada", "Emeka", "Tunde", "She", "He", "Bola"])
-      + one_of([" offered him a chair. ", " asked the caller. ", " cut in. "]),
-    one_of(["Silence. ", "There was no answer. ", "He kept quiet. ", "Emeka did not reply. "]),
-    one_of(["Tunde broke the silence. ", "Ada was silent. ", "He was silent. "]),
-  ])
-}
-
-fn any_speech() -> Text {
-  person = one_of(["Ada", "Emeka", "Tunde", "Amaka", "she", "he", "she", "he", "the nurse"])
-  words =
-    one_of(["Go", "Go", "Go", one_of(["Go, Ada", "Go, Emeka", "Go, Tunde", "Ada", "Go.\n\n“Go"])])
-  one_of([
-    "“{words}.” ",
-    "“{words}.” ",
-    "“{words}.” ",
-    "“{words},” {person} {one_of(["said", "said", "pointed out"])}. ",
-    "Then {person} {one_of(["said", "replied", "said to Ada"])}, “{words}.” ",
-    one_of(["[[Ada]] ", "[[Tunde]] ", "[[unknown]] ", "[[narrator]] ", "It was marked "])
-      + "“{words}.” ",
-  ])
-}
-
-// A conversation whose paragraphs have several speeches, with every kind of clue between them.
-fn any_scene(talkers: Int) -> Text {
-  names = if talkers == 1 {
-    one_of(["Ada", "Ada", "Emeka", "I", "Chidi"])
-  } else {
-    one_of(["Ada, Emeka", "Ada, Amaka", "Emeka, Tunde", "I, Ada", "Chidi, Ada"])
-  }
-
-  var scene = "[[talking: {names}]]\n\n“Well.”"
-  for _ in 0..=Sim.below(4) {
-    scene.add("\n\n{any_narration()}")
-    for _ in 0..=Sim.below(4) {
-      scene.add(any_speech() + any_narration() + one_of(["", "", any_narration()]))
-    }
-  }
-
-  scene
-}
-
-fn without_label(scene: Str) -> Text {
-  copy (scene.cut_text("\n\n").1 else panic("the label has a paragraph after it"))
 }
 
 test "a label that confirms a speaker changes no other speech's voice" {

@@ -1,12 +1,10 @@
 // Each test draws scenes whose speaker is known from how they were made. The script may give up on
 // a speech, unless the author has tagged it, but it mustn't give it to anybody else.
 import sim
-import ./drawing { one_of }
+import ./drawing { any_talkers, one_of }
 import ./english
 import ./input
-import ./reading { last_voice, two_turns }
-
-const adas_turn = "{two_turns}\n\n"
+import ./reading { adas_turn, last_voice }
 
 test "a tag is followed wherever it stands, with any verb of speaking" {
   (person, voice) = each(
@@ -355,10 +353,6 @@ fn ada_goes_on() -> Text {
     "“Come,” said Ada. It rained. ",
     "[[Ada]] “Come.” She sat. ",
   ])
-}
-
-fn any_talkers() -> Text {
-  one_of(["", "[[talking: Ada]]\n\n", "[[talking: Ada, Emeka]]\n\n", "[[talking: Ada, Tunde]]\n\n"])
 }
 
 fn with_comma() -> Text { one_of(["“No,”", "“No”,", "‘No,’", "“*No,*”", "_“No,”_"]) }

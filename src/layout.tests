@@ -2,7 +2,7 @@ import sim
 import ./drawing { one_of }
 
 // Each paragraph's words, with "/" before a scene break's.
-fn outline(chapter: Str, style: Style? = none) -> List<Text> {
+pub fn outline(chapter: Str, style: Style? = none) -> List<Text> {
   blocks(chapter, style).map(block => {
     (if block.kind is :scene_break { "/" } else { "" }) + unicode.words(block.text).join(" ")
   })

@@ -129,7 +129,9 @@ test "lists just the unlabeled speeches that would have closed at an apostrophe"
 
 const three = "Ada (she): Dr. Okafor\nEmeka (he): Chief\nTunde (he)\n"
 
-fn expect_script(chapter: Str, script: Str, unknown: Str = "", people: Str = three) {
+// Runs the command on a chapter, and checks all that it prints. `unknown` is the lines that it
+// lists.
+pub fn expect_script(chapter: Str, script: Str, unknown: Str = "", people: Str = three) {
   stderr = if unknown.is_empty() { "" } else { "who-says: the speaker is unknown on {unknown}\n" }
   scenarios.run(main, autostart: false, files: [("cast", people)], () => {
     expect run_command("cast", input: chapter) == CommandResult { stdout: script, stderr }

@@ -1,6 +1,6 @@
 // The chapter with each speech in angle brackets. A + marks one that's continued from above, a ?
 // one that opens oddly, and a ~ one that isn't closed.
-fn marked(chapter: Str) -> Text {
+pub fn marked(chapter: Str) -> Text {
   split(layout.blocks(chapter), cast.parse("Ada"))
     .map(piece => {
       :speech(quotation) = piece.kind else return copy piece.text

@@ -1,5 +1,7 @@
 // Helpers that read a chapter and say who gets each speech, with the cast that most tests share.
+import unicode
 import ./cast
+import ./letters
 import ./page
 import ./script
 
@@ -51,3 +53,20 @@ pub fn voice_list(paragraphs: [Str]) -> List<Text> {
 pub fn voices(paragraphs: [Str]) -> Text { voice_list(paragraphs).join(" ") }
 
 pub fn last_voice(chapter: Str) -> Text { voice_list([chapter]).last() else "nobody" }
+
+pub const adas_turn = "{two_turns}\n\n"
+
+// The text of each speech, without quotation marks or apostrophes.
+pub fn spoken(chapter: Str) -> List<Text> {
+  script.make(chapter, people)
+    .filter(cue => cue.piece.kind is :speech(_))
+    .map(cue => unicode.split_where(cue.piece.text, c => letters.is_quotation_mark(c)).join(""))
+}
+
+// The words that a voice reads, with a space between each two.
+pub fn read_by(voice: Str, chapter: Str) -> Text {
+  script.make(chapter, people)
+    .filter(cue => cue.piece.kind is :speech(_) and people.name_of(cue.verdict.voice) == voice)
+    .map(cue => unicode.words(cue.piece.text).join(" "))
+    .join(" ")
+}

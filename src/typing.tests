@@ -2,17 +2,12 @@
 // compares the scripts.
 import sim
 import unicode
-import ./drawing { Marks, in_marks, one_of }
+import ./drawing { Marks, in_marks, one_of, opening_turns }
 import ./english
 import ./input { Mistake }
 import ./letters
-import ./reading { explained, people, voices }
+import ./reading { explained, people, read_by, spoken, voices }
 import ./script
-
-// Up to two turns, for the speech that's being tried to follow on from.
-fn opening_turns() -> Text {
-  one_of(["", "“One,” said Emeka.\n\n", "“One,” said Ada.\n\n“Two,” said Emeka.\n\n"])
-}
 
 fn any_tag() -> Text {
   verbs = sim.one_of([english.speech_verbs.keys(), english.gesture_verbs.keys()])
@@ -47,13 +42,6 @@ test "a tag counts the same with or without the comma before it" (marks: Marks) 
     if lead.starts_with("[[") and marks is :emphasized { continue }
     expect (head + tail, explained([head + tail])) == (head + tail, explained(["{head},{tail}"]))
   }
-}
-
-// The text of each speech, without quotation marks or apostrophes.
-fn spoken(chapter: Str) -> List<Text> {
-  script.make(chapter, people)
-    .filter(cue => cue.piece.kind is :speech(_))
-    .map(cue => unicode.split_where(cue.piece.text, c => letters.is_quotation_mark(c)).join(""))
 }
 
 // A sentence with an apostrophe at the end of a word.
@@ -331,14 +319,6 @@ test "a speech is read whole in any marks, whatever it begins with or measures" 
       .map(cue => copy cue.piece.text)
     expect (chapter, read) == (chapter, expected.map(speech => in_marks(speech, marks)))
   }
-}
-
-// The words that a voice reads, with a space between each two.
-fn read_by(voice: Str, chapter: Str) -> Text {
-  script.make(chapter, people)
-    .filter(cue => cue.piece.kind is :speech(_) and people.name_of(cue.verdict.voice) == voice)
-    .map(cue => unicode.words(cue.piece.text).join(" "))
-    .join(" ")
 }
 
 // A line that has no quotation mark of the song's own kind, though it may seem to.
