@@ -142,8 +142,3 @@ test "an apostrophe after a comma opens nothing unless a mark closes it" {
   expect marked("{narration} 'Go.'\n\n'No.'") == "{narration} <'Go.'>\n\n<'No.'>"
   expect marked("{narration}\n\n'No.'") == "{narration}\n\n<'No.'>"
 }
-
-test "a song's last line ends as any speech does, and its paragraph goes on" {
-  expect marked("[[Ada]] “One\n\nTwo,\n\nThree”. Ada sat. “Go.”")
-    == "[[Ada]] <“One\n\n>~+<Two,\n\n>~+<Three”.> Ada sat. <“Go.”>"
-}

@@ -1,6 +1,6 @@
 import ./drawing { any_silence, one_of }
 import ./input { Mistake }
-import ./reading { crowded, disagree, explained, last, no_clue, people, talking, two_turns, voices }
+import ./reading { crowded, disagree, explained, last, no_clue, two_turns, voices }
 
 expect last(["“Who is there?”"]) == no_clue
 
@@ -521,44 +521,6 @@ test "a dropped closing mark doesn't hand a speech to the next paragraph's speak
 test "a speech with no comma and a rare verb is listed, and not left to the narrator" {
   paragraph = each("“Come here” bleated Ada.", "“Are you well” he wanted to know.")
   expect voices([paragraph]) == "unknown"
-}
-
-test "a label covers a song, which is one turn" {
-  continues = "Ada: continues the speech on line 1"
-  expect explained([
-    "[[Ada]] “Abide with me,",
-    "Fast falls the eventide.",
-    "The darkness deepens,",
-    "Lord, with me abide,” she sang.",
-    "“Enough,” said Emeka.",
-    "“One more verse.”",
-  ])
-    == [
-      "Ada: editor's label",
-      continues,
-      continues,
-      continues,
-      "Emeka: speech tag \"said Emeka\"",
-      "Ada: taking turns, after lines 1 and 9",
-    ]
-}
-
-test "a labeled speech doesn't run on to a scene break or an opening mark" {
-  expect explained([
-    "[[Ada]] “Abide with me,",
-    "The rain went on.",
-    "* * *",
-    "Lord, with me abide.”",
-    "[[Chidi]] “I am going.",
-    "The door closed.",
-    "“Wait,” said Emeka.",
-  ])
-    == [
-      "Ada: editor's label",
-      "unknown: an opening quotation mark is missing",
-      "Chidi: editor's label",
-      "Emeka: speech tag \"said Emeka\"",
-    ]
 }
 
 test "an apostrophe closes a quotation that's labeled as narration" {

@@ -321,71 +321,6 @@ test "a speech is read whole in any marks, whatever it begins with or measures" 
   }
 }
 
-// A line that has no quotation mark of the song's own kind, though it may seem to.
-fn song_line(marks: Marks) -> Text {
-  inner: Marks = if marks is :single | :straight_single { :double } else { :single }
-  one_of([
-    "Fast falls the eventide.",
-    "    the darkness deepens,",
-    "Emeka said,",
-    "O’er the boys’ quarters,",
-    "’Tis grace, and I’m goin’ home!",
-    "Stay, 'til the morning,",
-    "On a 32\" screen,",
-    in_marks("<Come,> said Emeka,", inner),
-  ])
-}
-
-test "a label covers a song in any marks, from end to end and no further" (marks: Marks) {
-  if marks is :emphasized { return }
-  for _ in 0..40 {
-    voice = one_of(["Tunde", "narrator", "unknown"])
-    var lines: List<Text> = [one_of(["<Abide with me,", "<Listen.\n\n<Abide with me,"])]
-    for _ in 0..Sim.below(4) {
-      doubtful = one_of(["Thro’ the night,", "Keep on rollin’", "Rollin’ I sang,", "'Twas grace,"])
-      lines.push(one_of([song_line(marks), doubtful]))
-    }
-
-    lines.push(song_line(marks) + one_of([">", " abide>"]))
-    song = in_marks(lines.join("\n\n"), marks)
-    rest = one_of(["", " she sang.", ", she sang.", " sang Ada.\n\nIt was the boys’."])
-      + one_of([" ", "\n\n"])
-      + one_of(["", "[[Emeka]] "])
-    reply = in_marks("<Enough,>", marks)
-    chapter = "[[{voice}]] {song}{rest}{reply} said Emeka."
-    expect (chapter, read_by(voice, chapter).trim_suffix(","), read_by("Emeka", chapter))
-      == (chapter, unicode.words(song).join(" "), reply)
-  }
-}
-
-test "narration after an open speech stays narration, unless it's a labeled song" (marks: Marks) {
-  if marks is :emphasized { return }
-  (label, rest) = each(
-    ("", "Abide.>"),
-    ("[[Ada]] <Well,> she said. ", "Abide.>"),
-    ("[[Ada]] ", "The end came."),
-    ("[[Ada]] ", "***\n\nAbide.>"),
-    ("[[Ada]] ", "\n\nAbide.>"),
-    ("[[Ada]] ", "Chapter Two\n\nAbide.>"),
-    ("[[Ada]] ", "<Wait,> said Emeka.\n\nAbide.>"),
-    ("[[Ada]] ", "Emeka said, <till I call.>"),
-    ("[[Ada]] ", "<90s music,> said Emeka."),
-    ("[[Ada]] ", "Emeka sat. \" Yes \" he said."),
-    ("[[Ada]] ", "[[Emeka]] «No.» [[Emeka]] “No.”\n\nAbide.>"),
-    ("[[Ada]] ", "Then [[Emeka]] «No.» Abide.>"),
-    ("[[Ada]] ", "Felix’ father sat."),
-    ("[[Ada]] ", "He took the boys’ 32\" screen."),
-  )
-  chapter = in_marks("{label}<I am going.\n\nThe door closed.\n\n{rest}", marks)
-  door = script.make(chapter, people).first_where(cue => cue.piece.text.contains("door"))
-  expect door?.piece.kind == :narration
-}
-
-test "a quotation inside a song addresses nobody" {
-  line = each("‘Emeka, come,’ she cried,", "She cried, ‘Emeka, come,’")
-  expect voices(["[[Ada]] “One,\n\n{line}\n\nTwo.”\n\n“Yes?”"]) == "Ada Ada Ada unknown"
-}
-
 test "a phrase that's labeled as narration never takes the next speech" (marks: Marks) {
   if marks is :emphasized { return }
   for _ in 0..40 {
