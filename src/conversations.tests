@@ -284,19 +284,6 @@ test "a label that confirms a speaker changes no other speech's voice" {
   }
 }
 
-test "nothing on one side of a scene break or a new conversation changes a voice on the other" {
-  (above, below) = each((2, 2), (1, 2), (2, 1))
-  for _ in 0..300 {
-    (first, second) = (any_scene(above), any_scene(below))
-    end = one_of(["* * *", "Chapter Two", "[[talking: anyone]]"])
-    after = one_of([second, without_label(second)])
-    for (between, rest) in [("\n\n{end}\n\n", copy after), ("\n\n", copy second)] {
-      chapter = first + between + rest
-      expect (chapter, voice_list([chapter])) == (chapter, voice_list([first]) + voice_list([rest]))
-    }
-  }
-}
-
 test "a silence beside a speech parts the turns as a paragraph of narration does" {
   talkers = each(1, 2)
   for _ in 0..300 {

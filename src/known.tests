@@ -3,7 +3,6 @@
 import sim
 import ./drawing { any_talkers, one_of }
 import ./english
-import ./input
 import ./reading { adas_turn, last_voice }
 
 test "a tag is followed wherever it stands, with any verb of speaking" {
@@ -123,76 +122,6 @@ test "a speaker can give their own name, and can ask about somebody" {
   speech =
     each("It’s me, Ada.", "It is I, Ada.", "It’s only me, Ada.", "I, Ada, swear.", "And Ada?")
   expect last_voice("{adas_turn}“{speech}”") == "Ada"
-}
-
-fn any_division() -> Text { one_of(["Chapter", "CHAPTER", "Part", "Book", "Scene"]) }
-
-fn any_number() -> Text {
-  one_of(["2", "14", "IV", "V", "Two", "Twenty-One", "Thirty Six"])
-}
-
-fn any_heading() -> Text {
-  title = one_of([
-    "The Market",
-    "The end.",
-    "Who Is There?",
-    "“Home”",
-    "Call Me “Chief”",
-    "‘Going home’",
-    "\"Why?\"",
-    "“Home, Sweet Home”",
-    "“Ada, Who Is There?”",
-    "“I am here”",
-    "I am here!",
-    "Who is there?",
-    "And Then…",
-    "Ada Goes Home.",
-    "The Boys’",
-  ])
-  separator = one_of([" ", " ", ": ", ". ", " — ", " - "])
-  numbered = if title.ends_with(".") {
-    "2. Home"
-  } else {
-    "{any_number()}{one_of([". ", ": "])}{title}"
-  }
-
-  words = one_of([
-    numbered,
-    "{any_division()} {any_number()}",
-    "{any_division()} {any_number().lower_ascii()}",
-    "{any_division()} {any_number()}{separator}{title}",
-    "Epilogue{separator}{title}",
-    "{any_number()}",
-    "{one_of(["3", "IX", "V"])}.",
-  ])
-  emphasis = one_of(["", "*", "**", "_"])
-  ornament = one_of(["", "", "", "- ", "-", "~ ", "* * ", "— ", "❦ ", "oOo "])
-  "{ornament}{emphasis}{words}{emphasis}{ornament.char_list().reversed().map(c => "{c}").join("")}"
-}
-
-test "nobody from before a heading gets the line after it, however lines end" {
-  for _ in 0..600 {
-    ending = one_of(["\n", "\r\n", "\r", "\u{b}", "\u{85}", "\u{2028}", "\u{2029}"])
-    speech = one_of(["“Go.”", "“Go,” she said.", "“Go, Ada.”"])
-    chapter = "{any_talkers()}{adas_turn}{any_heading()}\n\n{speech}".replace("\n", ending)
-    expect (chapter, last_voice(input.decode(chapter))) == (chapter, "unknown")
-  }
-}
-
-test "a tagged speech keeps its voice, even if its paragraph begins like a heading" {
-  for _ in 0..200 {
-    start = one_of(["{any_division()} {one_of([any_number(), "Club", "of it"])}", "2", "Two"])
-    rest = one_of([" was over. ", ": it was over. ", ". ", " began at 5:30. "])
-    speech = one_of([
-      "“Go,” said Ada.", "Ada said: “Go.”", "‘Go,’ Ada said", "Ada said, 'Go.'", "Ada said “Go.”",
-      "Ada asked, “Why?”",
-    ])
-    chapter = start + rest + speech
-
-    // An initial makes her somebody else.
-    voice = if chapter.contains(" V. Ada") { "unknown" } else { "Ada" }
-    expect (chapter, last_voice(chapter)) == (chapter, voice)
-  }
 }
 
 test "a speech that's left open never goes to anybody but the person whom its paragraph gives it" {

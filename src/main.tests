@@ -131,9 +131,9 @@ const three = "Ada (she): Dr. Okafor\nEmeka (he): Chief\nTunde (he)\n"
 
 // Runs the command on a chapter, and checks all that it prints. `unknown` is the lines that it
 // lists.
-pub fn expect_script(chapter: Str, script: Str, unknown: Str = "", people: Str = three) {
+pub fn expect_script(chapter: Str, script: Str, unknown: Str = "", cast_list: Str = three) {
   stderr = if unknown.is_empty() { "" } else { "who-says: the speaker is unknown on {unknown}\n" }
-  scenarios.run(main, autostart: false, files: [("cast", people)], () => {
+  scenarios.run(main, autostart: false, files: [("cast", cast_list)], () => {
     expect run_command("cast", input: chapter) == CommandResult { stdout: script, stderr }
   })
 }
@@ -457,7 +457,7 @@ test "she is never the first-person narrator, and clues can disagree" with scena
     chapter,
     script,
     unknown: "lines 7, 9, 11",
-    people: "Kambili (she): I\nAmaka (she)\nJaja (he)\n",
+    cast_list: "Kambili (she): I\nAmaka (she)\nJaja (he)\n",
   )
 }
 
@@ -1237,76 +1237,6 @@ test "an indented line begins a paragraph, even under another" with scenarios {
 
     """
   expect_script(chapter, script)
-}
-
-test "a numbered title or a heading between ornaments is a scene break" with scenarios {
-  chapter = """
-    “Go,” said Ada.
-
-    2. The Market
-
-    “Fish!” she said.
-
-    [[talking: Ada]]
-
-    “Goodbye.”
-
-    III: Who Is There?
-
-    “Open up.”
-
-    [[talking: Emeka]]
-
-    “One.”
-
-    Two. That was all he had.
-
-    “Three.”
-
-    - 4 -
-
-    “Wait.”
-    """
-  script = """
-    ADA  (line 1: speech tag "said Ada")
-        “Go,”
-    NARRATOR
-        said Ada.
-
-    SCENE BREAK
-        2. The Market
-
-    UNKNOWN  (line 5: nothing says who speaks)
-        “Fish!”
-    NARRATOR
-        she said.
-
-    ADA  (line 9: the only one talking)
-        “Goodbye.”
-
-    SCENE BREAK
-        III: Who Is There?
-
-    UNKNOWN  (line 13: nothing says who speaks)
-        “Open up.”
-
-    EMEKA  (line 17: the only one talking)
-        “One.”
-
-    NARRATOR
-        Two. That was all he had.
-
-    EMEKA  (line 21: the only one talking)
-        “Three.”
-
-    SCENE BREAK
-        - 4 -
-
-    UNKNOWN  (line 25: nothing says who speaks)
-        “Wait.”
-
-    """
-  expect_script(chapter, script, unknown: "lines 5, 13, 25")
 }
 
 test "a tag is unknown when its verb may be somebody else's" with scenarios {

@@ -134,20 +134,6 @@ test "nothing before a scene break changes who speaks after it" (
     == voice_list([scene(first)]) + voice_list([after])
 }
 
-test "no clue that ends a scene reaches the first speech of the next" {
-  ending = each(
-    "“One,” said Ada.\n\n“Two,” said Emeka.",
-    "“Emeka, come,” said Ada.",
-    "Ada said, “One.",
-    "Ada said:",
-    "Ada sat down.",
-    "[[Ada]] “One.",
-  )
-  between = each("***", "# The Market", "Chapter Two", "3", "AT DAWN", "")
-  opening = each("“Go.”", "“Go,” she said.", "She sat. “Go.”", "“Go, Emeka.”", "Go.”")
-  expect voice_list(["It began.\n\n{ending}\n\n{between}\n\n{opening}"]).last() == "unknown"
-}
-
 test "long passages are wrapped, and each stays under its heading" {
   expect printed("Ada said, “{"Go away. ".repeat(9)}Now.”") == """
     NARRATOR

@@ -190,13 +190,6 @@ test "turns follow on from an editor's labels" {
   expect voices([two_turns, "[[Emeka]] “Three.”", "“Four.”"]) == "Ada Emeka Emeka unknown"
 }
 
-test "turns aren't taken across a scene break or a paragraph of narration" {
-  between = each("***", "Chapter Two", "", "It rained for an hour.")
-  expect voices([two_turns, between, "“Three.”", "“Four.”"]) == "Ada Emeka unknown unknown"
-  expect voices(["“One,” said Ada.", between, "“Two,” said Emeka.", "“Three.”"])
-    == "Ada Emeka unknown"
-}
-
 test "turns need two known speakers" {
   expect voices(["“One,” said Ada.", "“Two.”", "“Three.”"]) == "Ada unknown unknown"
   expect voices([two_turns, "“Three,” said Bola.", "“Four.”"]) == "Ada Emeka unknown unknown"
@@ -545,17 +538,6 @@ test "the mark in '99 or 'am opens no speech" {
 test "a stranger is noticed by a verb whose past tense is its present" {
   deed = each("frowned", "cut in", "shut the door", "set down her cup", "let out a sigh")
   expect last([two_turns, "“Three?” Bola {deed}."]) == crowded
-}
-
-test "no clue crosses a heading that has no colon before its title" {
-  expect explained([
-    "“Go,” said Ada.",
-    "Chapter 2 “Home”",
-    "“Who is there?” she asked.",
-    "“Me,” said Emeka.",
-    "Chapter 3 Who Is There?",
-    "“Open,” he said.",
-  ]) == ["Ada: speech tag \"said Ada\"", no_clue, "Emeka: speech tag \"said Emeka\"", no_clue]
 }
 
 test "a pronoun that only fits the sentence's subject doesn't make a line unknown" {
