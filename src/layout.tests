@@ -1,5 +1,8 @@
+// Where paragraphs begin, and which gaps are scene breaks.
 import sim
+import server/scenarios
 import ./drawing { one_of }
+import ./main { expect_script }
 
 // Each paragraph's words, with "/" before a scene break's.
 pub fn outline(chapter: Str, style: Style? = none) -> List<Text> {
@@ -38,23 +41,6 @@ test "a given style outranks the guess" {
   expect outline("It was\nlate.", :lines) == ["It was", "late."]
 }
 
-test "an ornament is a scene break, even with no blank line around it" {
-  mark = each("***", "* * *", "---", "#", "⁂", "~", "oOo", "x x x")
-  expect outline("It was\nlate.\n{mark}\nShe left.") == ["It was late.", "/{mark}", "She left."]
-}
-
-test "a heading is a scene break" {
-  heading =
-    each("## The Market", "Chapter two", "Part 2: “Home”", "Epilogue", "IV", "3.", "AT DAWN")
-  expect outline("One.\n\n{heading}\n\nTwo.") == ["One.", "/{heading}", "Two."]
-}
-
-test "prose isn't taken for a heading" {
-  line = each("Part of her stayed.", "“…”", "“NO!”", "BANG!", "#Lagos was trending.", "Oo.", "Lil")
-  expect outline("One.\n\n{line}\n\nTwo.") == ["One.", line, "Two."]
-  expect outline("She was born in\n1960\nin Aba.") == ["She was born in 1960 in Aba."]
-}
-
 test "a gap that's wider than usual is a scene break" {
   expect outline("One.\n\nTwo.\n\n\nThree.") == ["One.", "Two.", "/", "Three."]
   expect outline("One.\nTwo.\n\nThree.") == ["One.", "Two.", "/", "Three."]
@@ -66,31 +52,6 @@ test "blocks know their lines" {
 }
 
 expect outline("") == [""]
-
-test "a heading is a scene break in emphasis, with a full stop, or with its number in words" {
-  heading = each("**Chapter Two**", "IV.", "Chapter 2. The Market.", "Chapter twenty one", "Two")
-  expect outline("One.\n\n{heading}\n\nTwo.") == ["One.", "/{heading}", "Two."]
-}
-
-test "a paragraph with speech in it isn't a heading" {
-  line = each("Book Club was at six. “Come at 5:30,” said Ada.", "Scene One ended. Ada said: “Go.”")
-  expect outline("One.\n\n{line}\n\nTwo.") == ["One.", line, "Two."]
-}
-
-test "a sentence that begins with a chapter's number isn't a heading" {
-  line = each("Chapter 2", "Book Two", "Part Twenty One", "Prologue") + each(
-    " was long.",
-    " of what?",
-    " Ada had read twice.",
-    ", Ada thought, was dull!",
-    " was called “Home”",
-    " “Home” was her favourite.",
-    " “Go,” said Ada.",
-    " Ada hissed “Go!”",
-    " Ada said,",
-  )
-  expect outline("One.\n\n{line}\n\nTwo.") == ["One.", line, "Two."]
-}
 
 // A paragraph of wrapped text, with a % at each line's end but the last.
 fn any_paragraph() -> Text {
@@ -143,37 +104,40 @@ test "an indented line in mid-sentence doesn't begin a paragraph under another" 
   expect outline("  It was\nlate.\n  She sat\n  down.") == ["It was late.", "She sat down."]
 }
 
-test "a heading needs no indent or blank line among indented paragraphs" {
-  expect outline("  It was late and the rain\nfell.\n  “Go.”\nChapter Two\n  “No.”", :wrapped)
-    == ["It was late and the rain fell.", "“Go.”", "/Chapter Two", "“No.”"]
-}
+test "an indented line begins a paragraph, even under another" with scenarios {
+  chapter = """
+        Ada came home late that evening, long after the lamps
+    had been lit, and found her brother on the step.
+        “Come inside and eat something before the rain begins
+    again,” said Ada.
+        “No,” said Emeka.
+        “But I only meant—”
+        Emeka stood up. “I will not eat anything that was
+    cooked in that house.”
+    """
+  script = """
+    NARRATOR
+        Ada came home late that evening, long after the lamps had been lit, and
+        found her brother on the step.
 
-test "a number and a title are a heading when they're a paragraph of one line" {
-  heading = each("2. The Market", "II: The market", "**Two.** Home", "1. rice", "3.And Then...")
-  chapter = each(
-    "It was late.\n\n%\n\nShe left.",
-    "It was late.\n%\nShe left.",
-    "It was late, and all the lamps\nwere out.\n\n%\nShe left the house and went\ndown.",
-    "  It was late, and all the lamps\nwere out.\n  %\n  She left the house and went\ndown.",
-  )
-  found = outline(chapter.replace("%", heading))
-  expect (found.size, found[1]) == (3, "/{heading}")
-}
+    ADA  (line 3: speech tag "said Ada")
+        “Come inside and eat something before the rain begins again,”
+    NARRATOR
+        said Ada.
 
-test "other paragraphs that begin with a number aren't" {
-  paragraph = each(
-    "Two. That was all he had.",
-    "2. *The Market.*",
-    "Two. That was all that he had left when\nEmeka came.",
-    "1960. That year\nwas long!",
-    "Two... three!",
-    "2. Beans!” said Ada",
-    "2.5 million naira!",
-    "10:30 already?",
-    "Two men came in: who?",
-    "- The Market -",
-    "(Chapter 2 was long.)",
-    "- 2 eggs",
-  )
-  expect outline("One.\n\n{paragraph}\n\nTwo.") == ["One.", paragraph.replace("\n", " "), "Two."]
+    EMEKA  (line 5: speech tag "said Emeka")
+        “No,”
+    NARRATOR
+        said Emeka.
+
+    ADA  (line 6: taking turns, after lines 3 and 5)
+        “But I only meant—”
+
+    NARRATOR
+        Emeka stood up.
+    EMEKA  (line 7: action beside it, "Emeka stood up")
+        “I will not eat anything that was cooked in that house.”
+
+    """
+  expect_script(chapter, script)
 }

@@ -1201,44 +1201,6 @@ test "the only one talking doesn't get the line of somebody who breaks a silence
   expect_script(chapter, script, unknown: "lines 3, 5, 7, 9")
 }
 
-test "an indented line begins a paragraph, even under another" with scenarios {
-  chapter = """
-        Ada came home late that evening, long after the lamps
-    had been lit, and found her brother on the step.
-        “Come inside and eat something before the rain begins
-    again,” said Ada.
-        “No,” said Emeka.
-        “But I only meant—”
-        Emeka stood up. “I will not eat anything that was
-    cooked in that house.”
-    """
-  script = """
-    NARRATOR
-        Ada came home late that evening, long after the lamps had been lit, and
-        found her brother on the step.
-
-    ADA  (line 3: speech tag "said Ada")
-        “Come inside and eat something before the rain begins again,”
-    NARRATOR
-        said Ada.
-
-    EMEKA  (line 5: speech tag "said Emeka")
-        “No,”
-    NARRATOR
-        said Emeka.
-
-    ADA  (line 6: taking turns, after lines 3 and 5)
-        “But I only meant—”
-
-    NARRATOR
-        Emeka stood up.
-    EMEKA  (line 7: action beside it, "Emeka stood up")
-        “I will not eat anything that was cooked in that house.”
-
-    """
-  expect_script(chapter, script)
-}
-
 test "a tag is unknown when its verb may be somebody else's" with scenarios {
   chapter = """
     Ada greeted the nurse, who smiled and said, “Come in.”
