@@ -1,9 +1,6 @@
 import sim
 import ./drawing { any_scene, any_silence, one_of, two_word_silence, without_label }
-import ./reading {
-  ada_and_emeka, crowded, explained, last, no_clue, people, talking, voice_list, voices,
-}
-import ./script
+import ./reading { ada_and_emeka, crowded, explained, last, no_clue, talking, voice_list, voices }
 
 test "labels, tags, continued speeches and flaws work as ever, even for a third person" {
   expect explained([
@@ -265,23 +262,6 @@ test "a sentence that begins with a silence brings in no stranger" {
   expect voices([ada_and_emeka, "“One,” said Ada. {silence} “Well?”", "“Two.”"]) == "Ada Ada Emeka"
   expect last([ada_and_emeka, "{start} came from the door, and Bola frowned. “Go, Ada.”"])
     == crowded
-}
-
-test "a label that confirms a speaker changes no other speech's voice" {
-  talkers = each(0, 1, 2)
-  for _ in 0..500 {
-    chapter = if talkers == 0 { without_label(any_scene(2)) } else { any_scene(talkers) }
-    unlabeled = voice_list([chapter])
-    var at = 0
-    for cue in script.make(chapter, people) {
-      if cue.verdict.voice is :member(_) and cue.verdict.reason is not :continues(_) | :editor {
-        labeled = "{chapter[..at]}[[{people.name_of(cue.verdict.voice)}]] {chapter[at..]}"
-        expect (labeled, voice_list([labeled])) == (labeled, unlabeled)
-      }
-
-      at += cue.piece.text.size
-    }
-  }
 }
 
 test "a silence beside a speech parts the turns as a paragraph of narration does" {

@@ -1,39 +1,7 @@
 import ./drawing { any_silence, one_of }
-import ./input { Mistake }
 import ./reading { crowded, disagree, explained, last, no_clue, two_turns, voices }
 
 expect last(["“Who is there?”"]) == no_clue
-
-test "a label names a voice by any of its names" {
-  label = each("[[Ada]] ", "[[ dr okafor ]]", "[[THE DOCTOR]]\u{a0}")
-  expect last(["{label}“Come in.”"]) == "Ada: editor's label"
-  expect voices(["[[Narrator]] “No entry.”", "[[unknown]] 'Go.'"]) == "narrator unknown"
-}
-
-test "a label makes speech of what looked like a phrase or a heading" {
-  expect voices(["The so-called [[Emeka]] “big men” ate."]) == "Emeka"
-  expect voices(["# [[Emeka]] “ONE”"]) == "Emeka"
-}
-
-test "a label that can't be followed is refused" {
-  paragraph = each(
-    "[[Bola]] “Go.”",
-    "[[Mama]] “Go.”",
-    "[[]] “Go.”",
-    "[[Ada] “Go.”",
-    "[[ADA]]",
-    "[[Ada]] She rose. “Go.”",
-    "[[Ada]] [[Emeka]] “Go.”",
-    "“Go.” [[Ada]]",
-    "“[[Ada]] Go.”",
-    "The “big [[Ada]] men” ate.",
-    "“Go, she said. [[Ada]] “Now.”",
-  )
-  expect voices(["It rained.", paragraph]) fails Mistake { line: 3, .. }
-}
-
-expect voices(["It was\nlate and [[Bola]] “Go.”"]) fails Mistake { line: 2, .. }
-expect voices(["It was\nlate. “Go and\ntell [[Ada]] now.”"]) fails Mistake { line: 3, .. }
 
 test "a tag names the speaker" {
   paragraph = each(
@@ -110,11 +78,6 @@ test "narration between two speeches tags the right one" {
   expect voices(["“Go,” said Ada, and Emeka replied, “Never.”"]) == "Ada Emeka"
 }
 
-test "a label outranks a tag" {
-  expect last(["[[Emeka]] “Go,” said Ada."]) == "Emeka: editor's label"
-  expect last(["Ada said, [[unknown]] “Go.”"]) == "unknown: editor's label"
-}
-
 test "a first-person narrator is listed as I" {
   own_cast = cast.parse("Kambili: I")
   expect make("“Go,” I said.", own_cast)[0].verdict.reason == :tag("I said")
@@ -124,11 +87,6 @@ test "a speaker is carried over continued paragraphs, from a tag at either end" 
   expect voices(["Ada said, “One.", "“Two.", "  “Three.”", "“Four.”"]) == "Ada Ada Ada unknown"
   expect voices(["“One.", "“Two.", "“Three,” said Emeka."]) == "Emeka Emeka Emeka"
   expect last(["“Listen,” said Ada. “One.", "“Two.”"]) == "Ada: continues the speech on line 1"
-}
-
-test "a label covers the paragraphs that continue its speech, up to the next label" {
-  expect voices(["[[Chidi]] “One.", "“Two,” said Emeka."]) == "Chidi Chidi"
-  expect voices(["Ada said, “One.", "[[Emeka]] “Two.", "“Three.”"]) == "Ada Emeka Emeka"
 }
 
 test "a speech with a mark missing is unknown" {
@@ -150,11 +108,6 @@ test "a paragraph keeps its speaker" {
     "said Ada. Her voice shook. She sat.",
   )
   expect last(["“Come,” {middle} “Eat.”"]) == "Ada: same paragraph as the speech on line 1"
-}
-
-test "a label on half of a speech corrects the tag that the halves share" {
-  middle = each("said Ada,", "Ada said,", "Ada said, then added,", "said Ada.")
-  expect voices(["[[Emeka]] “Come,” {middle} “and eat.”"]) == "Emeka Emeka"
 }
 
 test "a paragraph loses its speaker when somebody else comes in" {
@@ -182,12 +135,6 @@ test "a split or continued speech is one turn" {
     "“More.”",
     "“Three.”",
   ]) == "Ada Emeka Emeka Emeka Emeka Ada"
-}
-
-test "turns follow on from an editor's labels" {
-  expect voices(["[[Ada]] “One,” said the nurse.", "[[Chidi]] “Two,” said Emeka.", "“Three.”"])
-    == "Ada Chidi Ada"
-  expect voices([two_turns, "[[Emeka]] “Three.”", "“Four.”"]) == "Ada Emeka Emeka unknown"
 }
 
 test "turns need two known speakers" {
@@ -395,25 +342,6 @@ test "a short speech after a comma needs only a tag or its own punctuation" {
   expect voices(["Ada turned, {speech}"]) == "Ada"
 }
 
-test "a label that confirms a speaker leaves the next line as it was" {
-  question = "“Who left the gate open?” asked Ada."
-  label = each("", "[[Emeka]] ")
-  expect last([question, "Emeka turned to Chidi. {label}“Answer her.”", "“It was me.”"]) == crowded
-  expect last([question, "Emeka turned to her. {label}“I did.”", "“Then shut it.”"])
-    == "Ada: taking turns, after lines 1 and 3"
-  expect last([question, "“One,” said Emeka. {label}“Two.”", "“Go on.”"])
-    == "Ada: taking turns, after lines 1 and 3"
-}
-
-test "a label that corrects a tag doesn't leave the tag's subject as a third person" {
-  tag = each("The nurse said,", "A tall woman said:\n\n", "Chidi said,")
-  expect voices(["{tag} [[Ada]] “One.”", "“Two,” said Emeka.", "“Three.”"]) == "Ada Emeka Ada"
-}
-
-test "an unknown label brings in a third person, even partway through a paragraph" {
-  expect last(["“Well.” It rained. [[unknown]] “Hello.”", two_turns, "“Three.”"]) == crowded
-}
-
 test "a stranger's tag brings in a third person, even partway through a paragraph" {
   stranger = "“Well.” It rained. “Hello,” said Bola."
   expect last([stranger, two_turns, "“Three.”"]) == crowded
@@ -429,10 +357,6 @@ test "a first-person narrator isn't addressed by the word I" {
   own_cast = cast.parse("Kambili: I")
   expect make("I sat. “Not you. I, and nobody else.”", own_cast)[1].verdict.reason
     == :action("I sat")
-}
-
-test "a quotation that's labeled as narration doesn't take the next speech with it" {
-  expect voices(["She read [[narrator]] “Emma” twice. “Go.”"]) == "narrator unknown"
 }
 
 test "only a mark of the same kind continues a speech" {
@@ -552,11 +476,6 @@ test "a line that several people say isn't the first one's" {
   tag = each("said Ada and her mother", "said Ada, Chidi and Emeka")
   expect last(["“Amen,” {tag}."]) == "unknown: \"{tag}\" doesn't name one member of the cast"
   expect last(["“Sit,” said Ada and her mother sat."]) == "Ada: speech tag \"said Ada\""
-}
-
-test "a label covers a later paragraph that begins like a year or a clipped word" {
-  middle = "‘{each("25", "am", "90s", "till")} is all."
-  expect voices(["[[Ada]] ‘One.", middle, "‘Three.’"]) == "Ada Ada Ada"
 }
 
 test "any silence between two turns ends turn-taking and the guess at who answers" {

@@ -4,8 +4,6 @@ import sim
 import unicode
 import ./drawing { Marks, in_marks, one_of, opening_turns }
 import ./english
-import ./input { Mistake }
-import ./letters
 import ./reading { explained, people, read_by, spoken, voices }
 import ./script
 
@@ -152,117 +150,6 @@ test "a title stays narration in any marks, and the next speech keeps its tag" (
       .map(cue => "{people.name_of(cue.verdict.voice)}: {cue.piece.text}")
     expect (chapter, cast_lines) == (chapter, [in_marks("Emeka: <Read one,>", marks)])
   }
-}
-
-test "a label covers its speech to the end, whatever the clues say" (marks: Marks) {
-  if marks is :emphasized { return }
-  for _ in 0..20 {
-    (label, voice) = sim.one_of([
-      ("Tunde", "Tunde"),
-      ("dr okafor", "Ada"),
-      ("narrator", "narrator"),
-      ("unknown", "unknown"),
-    ])
-    lead = opening_turns() + one_of(["", "Emeka said, ", "Emeka sat. ", "Emeka said:\n\n"])
-    var parts = List<Text>()
-    for _ in 0..=Sim.below(4) {
-      parts.push("<" + one_of(["Go.", "Tunde, Ada, come.", "I’m late.", "Go to the boys’ room."]))
-    }
-
-    // After this label, the apostrophe would close a first paragraph in single marks.
-    if voice == "narrator" and parts.size > 1 and marks is :single | :straight_single {
-      parts[0] = parts[0].replace("boys’", "boy’s")
-    }
-
-    speech = in_marks(parts.join(one_of(["\n\n", "\n\n    "])) + " Now,>", marks)
-    chapter = "{lead}[[{label}]] {speech} said Emeka."
-    cues = script.make(chapter, people)
-    start = cues.find_where(cue => cue.piece.kind is :label(_)) else panic("the label was found")
-    read = cues[start + 1..cues.size - 1].filter(cue => not cue.piece.text.is_blank())
-    expect (chapter, read.map(cue => copy people.name_of(cue.verdict.voice)))
-      == (chapter, List.filled(parts.size, copy voice))
-    expect cues[cues.size - 1].piece.text == " said Emeka."
-  }
-}
-
-// Scenes are made of these, so that a speech meets every kind of clue on either side.
-table Scrap  | text: Str {
-  paragraph  | "\n\n"
-  line       | "\n"
-  by_ada     | "\n\n“One,” said Ada. "
-  by_emeka   | "\n\n“Two,” said Emeka. "
-  reply      | "\n\n“Three.” "
-  plain      | "“Four.” "
-  calling    | "“Tell me, Tunde.” "
-  emphasized | "*“Five.”* "
-  left_open  | "“Six.\n\n"
-  no_comma   | "“Seven” Ada hissed. "
-  possessive | "‘The boys’ ball.\n\n‘Eight.’ "
-  phrase     | "“Home” and then "
-  title      | "‘Roots’ and more. "
-  short      | "“Emma”. "
-  paused     | "Ada turned, "
-  asked_for  | "Ada asked for "
-  labeled    | "[[Tunde]] “Nine.” "
-  said_ada   | "said Ada. "
-  she_said   | "she said, "
-  emeka_said | "Emeka said, "
-  nurse_said | "The nurse said, "
-  colon      | "Ada told Tunde:\n\n"
-  turned     | "Emeka turned to Tunde. "
-  sat        | "Ada sat. "
-  stranger   | "A tall man came in. "
-  rain       | "It rained. "
-}
-
-// Labels each speech in turn with the character whom it already has.
-fn expect_labels_change_nothing(chapter: Str) {
-  cues = script.make(chapter, people) catch Mistake(mistake) {
-    expect mistake.message.starts_with("a label is inside a quotation")
-    return
-  }
-
-  unlabeled = explained([chapter])
-  var offset = 0, count = 0
-  for cue in cues {
-    text = cue.piece.text
-    at = offset + text.bytes.skip(0, letters.emphasis)
-    offset += text.size
-    if cue.piece.kind is not :speech(_) { continue }
-    count += 1
-
-    // A label partway through a continued speech begins a new one.
-    if cue.verdict.voice is not :member(_) or cue.verdict.reason is :continues(_) | :editor {
-      continue
-    }
-
-    name = people.name_of(cue.verdict.voice)
-    labeled = "{chapter[..at]}[[{name}]] {chapter[at..]}"
-    var expected = copy unlabeled
-    expected[count - 1] = "{name}: editor's label"
-    expect (labeled, explained([labeled])) == (labeled, expected)
-  }
-}
-
-test "a label that confirms a speaker changes no other voice or reason" (scraps: List<Scrap>) {
-  for scene in scraps.chunks(12) {
-    expect_labels_change_nothing(scene.map(scrap => scrap.text).join("") + "\n\n“Why?”")
-  }
-}
-
-test "a label doesn't move the paragraphs of wrapped text" (widths: [u8; 3]) {
-  (first, second, third) =
-    ("o".repeat(widths[0] % 32), "o".repeat(widths[1] % 32), "o".repeat(widths[2] % 32))
-  expect_labels_change_nothing("""
-    “We waited for a l{first}ng, long
-    time,” said Emeka, and he
-    sat down.
-    “N{second},” said Ada.
-    Then she took off her sh{third}es.
-    She sat. “Go on and
-    tell me.”
-    “Why?”
-    """)
 }
 
 // A paragraph in which `person` is the subject of a tag or an action, or is addressed.
