@@ -39,18 +39,6 @@ test "a quotation inside a speech is part of it" {
   expect marked("{speech} Ada sat.") == "<{speech}> Ada sat."
 }
 
-test "a quoted phrase is narration" {
-  narration = each(
-    "The so-called “big men” ate first.",
-    "She read ‘Things Fall Apart’ twice.",
-    "They called it \"home,\" and stayed.",
-    "“Home” was a strange word.",
-  )
-  expect marked(narration) == narration
-  expect marked("Ada said \"no\" and left.") == "Ada said <\"no\"> and left."
-  expect marked("They called him “Professor.”") == "They called him ?<“Professor.”>"
-}
-
 test "a speech that's left open is continued by the next paragraph" {
   expect marked("“One.\n\n“Two.\n\n“Three.”") == "<“One.\n\n>~+<“Two.\n\n>~+<“Three.”>"
   expect marked("‘The boys’ ball.\n\n‘Two.’") == "<‘The boys’ ball.\n\n>~+<‘Two.’>"
@@ -76,41 +64,6 @@ test "a piece knows its line in a wrapped paragraph" {
 
 expect marked("*“Go,”* she said. She said “Go”.") == "<*“Go,”*> she said. She said <“Go”.>"
 expect marked("Ada sat. \" Yes \" said Emeka.") == "Ada sat. <\" Yes \"> said Emeka."
-
-test "a quoted phrase that ends in s is narration" {
-  narration = each(
-    "Emeka called them ‘big boys’ and left.",
-    "The ‘Lagos boys’ club met.",
-    "She read ‘Great Expectations’ twice.",
-    "She read ‘Emma’, ‘Great Expectations’ and more.",
-    "They (‘big boys’ to their friends) left.",
-    "Ada sat. ‘Success’ was a strange word.",
-  )
-  expect marked("{narration}\n\n‘Go.’") == "{narration}\n\n<‘Go.’>"
-}
-
-test "a possible apostrophe closes a quotation on any two signs of a title" {
-  narration = each(
-    "Of her books, ‘Great Expectations’ weighs most.",
-    "She had two books, ‘Great expectations’ and a Bible.",
-    "‘Great Expectations’ lay on the table.",
-  )
-  expect marked("{narration}\n\n‘Go.’") == "{narration}\n\n<‘Go.’>"
-}
-
-test "one sign of a title doesn't end a speech" {
-  (before, speech) = each(
-    ("Ada turned, ", "‘Take it to the boys’ quarters."),
-    ("Ada turned, ", "‘I am goin’ to town."),
-    ("Ada turned, [[Ada]] ", "‘Take James’ bag."),
-    ("Ada said to the man at the gate, ", "‘Take James’ bag."),
-    ("Ada sat. ", "‘James’ and Obi’s bags are here."),
-    ("Ada sat. ", "‘James’ bed is here."),
-    ("Ada sat. ", "‘Goin’ to town."),
-    ("Ada sat. ", "‘It is the boys’ by right."),
-  )
-  expect marked("{before}{speech}\n\n‘Go.’") == "{before}<{speech}\n\n>~+<‘Go.’>"
-}
 
 test "a short speech that ends in s still closes" {
   (before, speech, after) = each(

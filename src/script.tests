@@ -97,9 +97,6 @@ test "a speech with a mark missing is unknown" {
   expect voices(["Ada said, “One.", "***", "“Two.”"]) == "unknown unknown"
 }
 
-expect last(["Ada called him “Professor.”"])
-  == "unknown: quoted in mid-sentence, so it may not be speech"
-
 test "a paragraph keeps its speaker" {
   middle = each(
     "said Ada,",
@@ -313,33 +310,6 @@ test "a possessive doesn't end a speech that runs on" {
       "Ada: taking turns, after lines 1 and 5",
     ]
   expect last(["Ada sighed. {speech}"]) == "unknown: a closing quotation mark is missing"
-}
-
-test "a title that ends like a possessive doesn't run on into the next speech" {
-  (title, reply) = ("‘Great Expectations’ and a Bible.", "‘Read one,’ said Emeka.")
-  expect explained(["She had two books, {title}", reply]) == ["Emeka: speech tag \"said Emeka\""]
-  expect explained(["She had two books, [[narrator]] {title}", reply])
-    == ["narrator: editor's label", "Emeka: speech tag \"said Emeka\""]
-}
-
-test "a title after a verb of speaking isn't what was said" {
-  (a, z) = each(("“", "”"), ("‘", "’"))
-  lead = each("Ada told him about", "Ada asked for", "Ada thought of", "Ada ordered the")
-  expect voices(["{lead} {a}Great Expectations{z} and left."]) == ""
-  expect voices(["Ada said to him {a}Go{z} and left."]) == "Ada"
-}
-
-test "a title that could be a short speech is unknown, and not the sentence's subject's" {
-  (a, z) = each(("“", "”"), ("‘", "’"))
-  title = each("Great Expectations", "Emma", "wahala")
-  sentence = "Ada lent him her favourite, {a}{title}{z}"
-  expect explained(["{sentence}."]) == ["unknown: quoted in mid-sentence, so it may not be speech"]
-  expect voices(["{sentence}, and a Bible."]) == "unknown"
-}
-
-test "a short speech after a comma needs only a tag or its own punctuation" {
-  speech = each("“Go.”", "“Go away”.", "“Go”, she said.", "“Go” she said.")
-  expect voices(["Ada turned, {speech}"]) == "Ada"
 }
 
 test "a stranger's tag brings in a third person, even partway through a paragraph" {

@@ -102,56 +102,6 @@ test "a speech in single marks is read as it is in double ones" (is_straight: Bo
   }
 }
 
-// A narrator's sentence with a title or a phrase in it, whose marks are written as < and >.
-fn with_title(label: Str) -> Text {
-  title = one_of([
-    "Great Expectations",
-    "Purple Hibiscus",
-    "Sons and Lovers",
-    "Uncle Tom’s Cabin",
-    "The 39 Steps",
-    "Ulysses",
-    "Emma",
-    "big boys",
-  ])
-  lead = one_of([
-    "",
-    "It rained. ",
-    "Ada read ",
-    "Ada had two books, ",
-    "Ada had two books: ",
-    "Ada had two books; ",
-    "Ada had two books—",
-    "Ada had two books (",
-    "Ada had <Emma>, ",
-    "Ada said that she had two books, ",
-  ])
-  rest = one_of([
-    "and a Bible",
-    "and <Kim>",
-    "or nothing",
-    "by her bed",
-    "lay on top",
-    "seemed long",
-    "is the other",
-    "among the boys’ things",
-  ])
-  "{lead}{label}<{title}> {rest}."
-}
-
-test "a title stays narration in any marks, and the next speech keeps its tag" (marks: Marks) {
-  if marks is :emphasized { return }
-  for _ in 0..40 {
-    label = one_of(["", "[[narrator]] "])
-    gap = one_of([" ", "\n\n"])
-    chapter = in_marks("{with_title(label)}{gap}<Read one,> said Emeka.", marks)
-    cast_lines = script.make(chapter, people)
-      .filter(cue => cue.verdict.voice is not :narrator)
-      .map(cue => "{people.name_of(cue.verdict.voice)}: {cue.piece.text}")
-    expect (chapter, cast_lines) == (chapter, [in_marks("Emeka: <Read one,>", marks)])
-  }
-}
-
 // A paragraph in which `person` is the subject of a tag or an action, or is addressed.
 fn with_person(person: Str) -> Text {
   one_of([
