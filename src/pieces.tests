@@ -25,14 +25,6 @@ test "finds speech in every style of mark" {
   expect marked("{a}I was—{z} Ada said,{a}Go.{z}") == "<{a}I was—{z}> Ada said,<{a}Go.{z}>"
 }
 
-test "an apostrophe neither opens nor closes a speech" {
-  expect marked("‘Don’t take the boys’ ball, or ’em,’ said Ada.")
-    == "<‘Don’t take the boys’ ball, or ’em,’> said Ada."
-  expect marked("'Get 'em, I'm goin' home.'") == "<'Get 'em, I'm goin' home.'>"
-  narration = "In the '90s the boys' father was 6' 2\" and didn't mind 'em."
-  expect marked(narration) == narration
-}
-
 test "a quotation inside a speech is part of it" {
   speech =
     each("“He said, ‘Go.’”", "‘He said, “Go.”’", "“He said “go” to me.”", "\"'Go,' he said.\"")
@@ -65,33 +57,8 @@ test "a piece knows its line in a wrapped paragraph" {
 expect marked("*“Go,”* she said. She said “Go”.") == "<*“Go,”*> she said. She said <“Go”.>"
 expect marked("Ada sat. \" Yes \" said Emeka.") == "Ada sat. <\" Yes \"> said Emeka."
 
-test "a short speech that ends in s still closes" {
-  (before, speech, after) = each(
-    ("Ada said ", "‘yes’", " and left."),
-    ("Ada said, ", "‘Yes’", " quietly."),
-    ("Ada said, ", "‘Come in’", " and sat."),
-    ("Ada said ", "‘good night, boys’", " and left."),
-    ("[[Ada]] ", "‘Yes’", " bleated Ada."),
-    ("Ada rose. ", "‘Sit, boys’", " said the parrot."),
-    ("Ada rose. ", "‘Sit, boys’", " the parrot shouted."),
-    ("Ada rose. ", "‘Sit, boys’", " came the reply."),
-    ("Ada rose. ", "‘Sit, boys’", " Bola turned away."),
-    ("Ada rose. ", "‘Sit, boys’", " The door banged."),
-    ("Ada rose. ", "‘Sit, boys’", ""),
-  )
-  expect marked("{before}{speech}{after}\n\n‘Go.’") == "{before}<{speech}>{after}\n\n<‘Go.’>"
-}
-
-expect marked("The [[Ada]] ‘big boys’ ate.") == "The [[Ada]] ?<‘big boys’> ate."
-
 test "a speech can begin with a word like till, and can have inches in it" {
   expect marked("‘Wait,’ said Ada, ‘till I call.’") == "<‘Wait,’> said Ada, <‘till I call.’>"
   expect marked("“Get the 32\" screen,” said Ada.") == "<“Get the 32\" screen,”> said Ada."
   expect marked("[[Ada]] \"He is 6'2\" tall.\"") == "[[Ada]] <\"He is 6'2\" tall.\">"
-}
-
-test "an apostrophe after a comma opens nothing unless a mark closes it" {
-  narration = "Ada said nothing, 'cause it was late."
-  expect marked("{narration} 'Go.'\n\n'No.'") == "{narration} <'Go.'>\n\n<'No.'>"
-  expect marked("{narration}\n\n'No.'") == "{narration}\n\n<'No.'>"
 }

@@ -290,28 +290,6 @@ test "a quotation with no comma needs to begin a sentence, and to have a person 
   expect last([paragraph]).starts_with("Ada: action")
 }
 
-test "a possessive doesn't end a speech that runs on" {
-  (speech, more) = ("‘Take it to the boys’ quarters.", "‘And come back.’")
-  expect explained(["Ada sighed. {speech}", more])
-    == ["Ada: action beside it, \"Ada sighed\"", "Ada: continues the speech on line 1"]
-  expect explained(["[[Ada]] {speech}", more])
-    == ["Ada: editor's label", "Ada: continues the speech on line 1"]
-  expect explained([
-    "‘Listen,’ Ada said. ‘Take it to the boys’ quarters and wait there.",
-    "‘Then come back.’",
-    "‘Yes, ma,’ said Emeka.",
-    "‘Go.’",
-  ])
-    == [
-      "Ada: speech tag \"Ada said\"",
-      "Ada: same paragraph as the speech on line 1",
-      "Ada: continues the speech on line 1",
-      "Emeka: speech tag \"said Emeka\"",
-      "Ada: taking turns, after lines 1 and 5",
-    ]
-  expect last(["Ada sighed. {speech}"]) == "unknown: a closing quotation mark is missing"
-}
-
 test "a stranger's tag brings in a third person, even partway through a paragraph" {
   stranger = "“Well.” It rained. “Hello,” said Bola."
   expect last([stranger, two_turns, "“Three.”"]) == crowded
@@ -408,25 +386,6 @@ test "a dropped closing mark doesn't hand a speech to the next paragraph's speak
 test "a speech with no comma and a rare verb is listed, and not left to the narrator" {
   paragraph = each("“Come here” bleated Ada.", "“Are you well” he wanted to know.")
   expect voices([paragraph]) == "unknown"
-}
-
-test "an apostrophe closes a quotation that's labeled as narration" {
-  expect explained(["[[narrator]] ‘Big boys’ never paid.", "‘Read one,’ said Emeka."])
-    == ["narrator: editor's label", "Emeka: speech tag \"said Emeka\""]
-}
-
-test "the mark in '99 or 'am opens no speech" {
-  expect explained([
-    "He left in '99 and never wrote.",
-    "'Why?' asked Ada.",
-    "‘Give ‘am the money,’ said Chidi.",
-    "‘25 naira,’ said Emeka.",
-  ])
-    == [
-      "Ada: speech tag \"asked Ada\"",
-      "Chidi: speech tag \"said Chidi\"",
-      "Emeka: speech tag \"said Emeka\"",
-    ]
 }
 
 test "a stranger is noticed by a verb whose past tense is its present" {

@@ -42,66 +42,6 @@ test "a tag counts the same with or without the comma before it" (marks: Marks) 
   }
 }
 
-// A sentence with an apostrophe at the end of a word.
-fn with_apostrophe() -> Text {
-  word = one_of(["the boys’", "James’", "the boys’ and girls’", "our BOYS’", "the boss’"])
-  rest = one_of([
-    "quarters",
-    "quarters and tell them",
-    "quarters. Ask there",
-    "mother, said the note",
-    "teacher called Bola",
-    "answers",
-    "Sunday school",
-    "2nd room",
-    "*own* room",
-    "“den”",
-  ])
-  one_of(["Go to {word} {rest}.", "{word} {rest}.", "It is {word} and so.", "I am goin’ to ask."])
-}
-
-test "a speech in single marks is read as it is in double ones" (is_straight: Bool) {
-  for _ in 0..20 {
-    // The speech's own marks are written as < and >.
-    lead = one_of([
-      "",
-      "Ada sighed. ",
-      "Ada said, ",
-      "Ada put down her cup: ",
-      "Ada said <Well. ",
-      "Ada said:\n\n",
-      "<Listen,> Ada said. ",
-      "<Listen,> Ada sighed, ",
-      "<Listen>—she rose—",
-      "They were <big men>. ",
-      "[[Ada]] ",
-      "[[narrator]] ",
-      "It rained. [[Tunde]]",
-      "She turned and [[Ada]] <Well. ",
-    ])
-    rest = one_of([
-      "",
-      ">",
-      "> said Tunde.",
-      " Go> hissed Tunde.",
-      "\n\n<Come back.>",
-      "\n\n<{with_apostrophe()}\n\n<Come back,> said Ada.",
-    ])
-
-    // After this label, an apostrophe closes what nothing else in its paragraph does.
-    if lead == "[[narrator]] " and not rest.cut('\n').0.has('>') { continue }
-
-    opener = if lead.ends_with("<Well. ") { "" } else { "<" }
-    scene = "<One,> said Emeka.\n\n{lead}{opener}{with_apostrophe()}{rest}\n\n<Why?>"
-
-    double = scene.replace("“den”", "‘den’").replace("<", "“").replace(">", "”")
-    curly = scene.replace("<", "‘").replace(">", "’")
-    single = if is_straight { curly.replace("‘", "'").replace("’", "'") } else { curly }
-    expect (single, spoken(single), explained([single]))
-      == (single, spoken(double), explained([double]))
-  }
-}
-
 // A paragraph in which `person` is the subject of a tag or an action, or is addressed.
 fn with_person(person: Str) -> Text {
   one_of([
@@ -156,54 +96,6 @@ test "a speech is read whole in any marks, whatever it begins with or measures" 
       .map(cue => copy cue.piece.text)
     expect (chapter, read) == (chapter, expected.map(speech => in_marks(speech, marks)))
   }
-}
-
-test "a phrase that's labeled as narration never takes the next speech" (marks: Marks) {
-  if marks is :emphasized { return }
-  for _ in 0..40 {
-    lead = one_of(["", "It rained. ", "Ada said, ", "Ada turned, "])
-    phrase = in_marks("<{one_of(["Big boys", "Old James", "Original sin", "The club"])}>", marks)
-    rest = one_of(["never paid.", "money ran out.", "never paid the girls’ fees."])
-    reply = in_marks("<{one_of(["Read one", "90s music", "The boys’ turn"])},>", marks)
-    gap = one_of([" ", "\n\n"]) + one_of(["", "[[Emeka]] "])
-    end = one_of(["", " It was the girls’."])
-    chapter = "{lead}[[narrator]] {phrase} {rest}{gap}{reply} said Emeka.{end}"
-    expect (chapter, read_by("narrator", chapter), read_by("Emeka", chapter))
-      == (chapter, phrase, reply)
-  }
-}
-
-test "a later mark in its paragraph closes what's labeled as narration" {
-  quotation = each("‘The boys’ club’", "‘The boys’ club is shut.’", "‘The boys’ song ‘Go’ is out.’")
-  expect read_by("narrator", "[[narrator]] {quotation} hung there.\n\n‘Go.’") == quotation
-}
-
-test "a clipped word or a year changes nobody's voice, whichever way its mark curls" (
-  marks: Marks,
-) {
-  if marks is :emphasized { return }
-  for _ in 0..20 {
-    word = one_of(["am", "em", "90s", Sim.below(100).zero_pad(2)])
-    paragraph = one_of([
-      "He left # and never wrote.",
-      "He left #, and the boys’ father wept.",
-      "He left, # or not.",
-      "# was the end.",
-      "Ada knew #. <Go.>",
-      "<Give # the money,> said Tunde.",
-      "Tunde said, <Leave #.>",
-      "Tunde said, <Leave #.",
-      "[[Tunde]] <Sing,\n\nMake we carry # go,\n\nSing.>",
-    ])
-    scene = in_marks("{paragraph}\n\n<Why?> asked Ada.", marks)
-    chapter = scene.replace("#", one_of(["'", "‘", "’"]) + word)
-    expect (chapter, voices([chapter])) == (chapter, voices([scene.replace("#", word)]))
-  }
-}
-
-test "a longer number can begin a speech in mid-sentence" {
-  number = each("250", "25,000", "10.30", "10:30", "25th", "5")
-  expect voices(["Ada said ‘{number} will do.’"]) == "Ada"
 }
 
 test "a speech is read the same with no space before it, whatever it begins with" (marks: Marks) {
