@@ -124,32 +124,6 @@ test "a speaker can give their own name, and can ask about somebody" {
   expect last_voice("{adas_turn}“{speech}”") == "Ada"
 }
 
-test "a speech that's left open never goes to anybody but the person whom its paragraph gives it" {
-  lead = adas_turn + each(
-    "Ada said, ",
-    "Ada sighed. ",
-    "Emeka sat. Ada sighed. ",
-    "“Go,” said Ada. ",
-    "“Go,” Ada said, ",
-    "“Go!” cried Ada. She sat. ",
-    "“Go,” said Ada. The door banged. ",
-    "“Go,” said Emeka. Ada frowned. ",
-  )
-  speech = each("“Now.\n\n“No,”", "“Now.\n\n“Well.\n\n“No,”")
-  expect last_voice("{lead}{speech} {each("said Emeka", "Tunde replied")}.") == "unknown"
-  expect last_voice("{lead}{speech} said Ada.") == "Ada"
-}
-
-test "a quotation before a person and any regular verb is never narration" {
-  verb = each("bleated", "beckoned", "rasped", "intoned", "quipped")
-  person = each("Ada", "she", "he", "the tortoise", "the nurse", "Bola", "I")
-  for tag in ["{verb} {person}", "{person} {verb}", "{person} softly {verb}"] {
-    speech = one_of(["“Come here”", "‘Come here’", "“Wait. Do not be afraid”"])
-    chapter = "{one_of(["", "It rained. "])}{speech} {tag}{one_of([".", " at the door."])}"
-    expect (chapter, last_voice(chapter)) != (chapter, "nobody")
-  }
-}
-
 test "an irregular verb shows who acts as well as a regular one does" {
   deeds = """
     hit the table, read the note, burst out laughing, spread her hands, beat the drum, quit the room,

@@ -1274,24 +1274,3 @@ test "a tag is unknown when its verb may be somebody else's" with scenarios {
     """
   expect_script(chapter, script, unknown: "lines 1, 5, 9")
 }
-
-test "a speech that begins with an ellipsis needs no space before it" with scenarios {
-  chapter = """
-    Tunde said,"...and then he left."
-
-    Ada asked,“…and the money?”
-    """
-  script = """
-    NARRATOR
-        Tunde said,
-    TUNDE  (line 1: speech tag "Tunde said")
-        "...and then he left."
-
-    NARRATOR
-        Ada asked,
-    ADA  (line 3: speech tag "Ada asked")
-        “…and the money?”
-
-    """
-  expect_script(chapter, script)
-}

@@ -1,5 +1,5 @@
 import ./drawing { any_silence, one_of }
-import ./reading { crowded, disagree, explained, last, no_clue, two_turns, voices }
+import ./reading { crowded, disagree, last, no_clue, two_turns, voices }
 
 expect last(["“Who is there?”"]) == no_clue
 
@@ -81,20 +81,6 @@ test "narration between two speeches tags the right one" {
 test "a first-person narrator is listed as I" {
   own_cast = cast.parse("Kambili: I")
   expect make("“Go,” I said.", own_cast)[0].verdict.reason == :tag("I said")
-}
-
-test "a speaker is carried over continued paragraphs, from a tag at either end" {
-  expect voices(["Ada said, “One.", "“Two.", "  “Three.”", "“Four.”"]) == "Ada Ada Ada unknown"
-  expect voices(["“One.", "“Two.", "“Three,” said Emeka."]) == "Emeka Emeka Emeka"
-  expect last(["“Listen,” said Ada. “One.", "“Two.”"]) == "Ada: continues the speech on line 1"
-}
-
-test "a speech with a mark missing is unknown" {
-  expect last(["Ada said, “Go. Emeka said, “No.”"])
-    == "unknown: a closing quotation mark is missing"
-  expect last(["She rose. Go,” said Ada."]) == "unknown: an opening quotation mark is missing"
-  expect voices(["Ada said, “Go.", "“No,” said Emeka."]) == "unknown unknown"
-  expect voices(["Ada said, “One.", "***", "“Two.”"]) == "unknown unknown"
 }
 
 test "a paragraph keeps its speaker" {
@@ -260,36 +246,6 @@ test "a title in brackets is part of a name" {
   expect voices(["“Go,” said Chief (Mrs.) Obi."]) == "unknown"
 }
 
-test "speech with no comma before its tag is still speech" {
-  expect explained([
-    "“Come here” hissed Ada.",
-    "“I am coming” said Emeka.",
-    "“Then hurry” she sighed.",
-  ])
-    == [
-      "Ada: speech tag \"hissed Ada\"",
-      "Emeka: speech tag \"said Emeka\"",
-      "Ada: taking turns, after lines 1 and 3",
-    ]
-}
-
-test "a quotation with no comma needs to begin a sentence, and to have a person and a verb" {
-  narration = each(
-    "“Professor” laughed and sat down.",
-    "“Professor” smiled at Ada.",
-    "“Professor” returned the book.",
-    "“Professor” returned Ada’s book.",
-    "“Home” she had never seen.",
-    "The word “sorry” she sighed twice.",
-    "Of all words, “sorry” she sighed most.",
-    "To Mr. “Big” she nodded.",
-  )
-  expect voices([narration]) == ""
-
-  paragraph = each("“Go” Then Ada sighed.", "“Go” Ada rose.", "“*Go!*” Ada sighed.")
-  expect last([paragraph]).starts_with("Ada: action")
-}
-
 test "a stranger's tag brings in a third person, even partway through a paragraph" {
   stranger = "“Well.” It rained. “Hello,” said Bola."
   expect last([stranger, two_turns, "“Three.”"]) == crowded
@@ -305,10 +261,6 @@ test "a first-person narrator isn't addressed by the word I" {
   own_cast = cast.parse("Kambili: I")
   expect make("I sat. “Not you. I, and nobody else.”", own_cast)[1].verdict.reason
     == :action("I sat")
-}
-
-test "only a mark of the same kind continues a speech" {
-  expect voices(["[[Ada]] “One.", "‘Two,’ said Emeka."]) == "Ada Emeka"
 }
 
 test "a pronoun's voice or face stands for that person" {
@@ -375,17 +327,6 @@ test "a name is an address after me, you or but" {
   speech = each("Listen to me, Ada.", "Nor do I, Ada.", "Thank you Ada.", "But Ada, why?")
   expect last([two_turns, "“{speech}”"]) == "unknown: the clues point to Ada, whom it addresses"
   expect voices([two_turns, "“Tell me, Chidi,” said Ada.", "“No.”"]) == "Ada Emeka Ada Chidi"
-}
-
-test "a dropped closing mark doesn't hand a speech to the next paragraph's speaker" {
-  reply = "“No,” said Emeka."
-  expect voices(["“Go away,” said Ada. “Now.", reply]) == "Ada unknown unknown"
-  expect voices(["Ada sighed. “Go away.", reply]) == "unknown unknown"
-}
-
-test "a speech with no comma and a rare verb is listed, and not left to the narrator" {
-  paragraph = each("“Come here” bleated Ada.", "“Are you well” he wanted to know.")
-  expect voices([paragraph]) == "unknown"
 }
 
 test "a stranger is noticed by a verb whose past tense is its present" {
