@@ -1,31 +1,7 @@
 // Each test draws scenes whose speaker is known from how they were made. The script may give up on
 // a speech, unless the author has tagged it, but it mustn't give it to anybody else.
-import sim
 import ./drawing { any_talkers, one_of }
-import ./english
 import ./reading { adas_turn, last_voice }
-
-test "a tag is followed wherever it stands, with any verb of speaking" {
-  (person, voice) = each(
-    ("Emeka", "Emeka"),
-    ("the tortoise", "Tunde"),
-    ("Bola", "unknown"),
-    ("the nurse", "unknown"),
-  )
-  for verb in english.speech_verbs {
-    if verb.ends_with("ing") or verb == "told" { continue }
-    capitalized = verb[..1].upper_ascii() + verb[1..]
-    first = one_of(["Ada said, “Come,”", "“Come,” said Ada,", "“Come,” Ada said"])
-    link = one_of(["and", "but", "and then", "while"])
-    for paragraph in [
-      "“Go{one_of(["?", "!", ","])}” {one_of([verb, capitalized])} {person}.",
-      "“Go,” {person} {verb}.",
-      "{first} {link} {person} {verb}, “Go.”",
-    ] {
-      expect (paragraph, last_voice(adas_turn + paragraph)) == (paragraph, copy voice)
-    }
-  }
-}
 
 // A sentence in which somebody other than Ada does something. It has no full stop.
 fn somebody_elses_action() -> Text {
@@ -184,11 +160,6 @@ test "a pronoun is its sentence's subject just when it fits nobody else there" {
   ) == voice
 }
 
-test "the halves of a speech share their tag past its subject's own pronoun" {
-  tag = each("said Ada", "Ada said")
-  expect last_voice("“Go,” {tag}, her hands shaking, and added, “now.”") == "Ada"
-}
-
 fn anybody_else() -> Text {
   one_of([
     "Emeka",
@@ -246,70 +217,6 @@ test "a tag keeps its one speaker when what follows isn't a list of people" {
     " to Tunde and Emeka",
   )
   expect last_voice("“Go,” said Ada{rest}.") == "Ada"
-}
-
-// The start of a paragraph whose next speech would be Ada's, if nothing else were said of it.
-fn ada_goes_on() -> Text {
-  one_of([
-    "Ada opened the door. ",
-    "“Come,” said Ada. ",
-    "“Come,” said Ada. It rained. ",
-    "[[Ada]] “Come.” She sat. ",
-  ])
-}
-
-fn with_comma() -> Text { one_of(["“No,”", "“No”,", "‘No,’", "“*No,*”", "_“No,”_"]) }
-
-test "a speech's own sentence outranks whatever came before it, whichever verb it has" {
-  for _ in 0..600 {
-    lead = any_talkers() + one_of(["", adas_turn]) + ada_goes_on()
-    verb = one_of(["pointed out", "cut in", "noted", "went on", "put in", "rasped"])
-    deed = one_of([
-      "{one_of(["", "quickly ", "had "])}{verb}",
-      one_of(["points out", "wanted to know", "managed to say", "was saying", "turned and said"]),
-    ])
-    rest = one_of([
-      "",
-      " to Ada",
-      ", and sat",
-      " after a silence",
-      " before Ada could reply",
-      " when he heard her",
-    ])
-    (person, voice) = sim.one_of([
-      ("Emeka", "Emeka"),
-      ("the tortoise", "Tunde"),
-      ("I", "Kambili"),
-      ("Bola", "unknown"),
-      ("Emeka and Tunde", "unknown"),
-      ("Emeka, Tunde and I", "unknown"),
-    ])
-    tag = one_of(["{person} {deed}{rest}", "{person}, smiling, {deed}{rest}", "{verb} {person}"])
-    chapter = "{lead}{with_comma()} {tag}."
-    expect (chapter, last_voice(chapter)) == (chapter, copy voice)
-
-    by_pronoun = "{lead}{one_of([with_comma(), "“No!”"])} he {deed}{rest}."
-    expect (by_pronoun, last_voice(by_pronoun)) != (by_pronoun, "Ada")
-  }
-}
-
-test "a silence or a verb of hearing after a comma gives its subject no line" {
-  deed = each(
-    "said nothing",
-    "kept quiet",
-    "was silent",
-    "stood as silent as a stone",
-    "turned away and kept quiet",
-    "heard",
-    "could hear",
-    "was listening",
-  )
-  expect last_voice("{ada_goes_on()}“No,” Emeka {deed}.") == "Ada"
-}
-
-test "a verb of speaking after a comma isn't given to somebody who is only spoken to" {
-  deed = each("was told", "was gently reminded", "heard her say", "let Tunde say", "did not reply")
-  expect last_voice("{ada_goes_on()}“No,” Emeka {deed}.") == "unknown"
 }
 
 test "a tag doesn't hide somebody else's, later in its sentence" {

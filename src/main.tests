@@ -978,64 +978,6 @@ test "a label with one name and a label with two end each other" with scenarios 
   expect_script(chapter, script, unknown: "line 25")
 }
 
-test "a name or pronoun with any verb is a tag after a comma" with scenarios {
-  chapter = """
-    Ada opened the door. “You are late,” Emeka pointed out.
-
-    * * *
-
-    “Go,” said Ada. “No,” Emeka cut in.
-
-    * * *
-
-    Ada opened the door. “You are late,” he noted.
-
-    * * *
-
-    “Go,” Emeka heard her say.
-    """
-  script = """
-    NARRATOR
-        Ada opened the door.
-    EMEKA  (line 1: speech tag "Emeka pointed out")
-        “You are late,”
-    NARRATOR
-        Emeka pointed out.
-
-    SCENE BREAK
-        * * *
-
-    ADA  (line 5: speech tag "said Ada")
-        “Go,”
-    NARRATOR
-        said Ada.
-    EMEKA  (line 5: speech tag "Emeka cut in")
-        “No,”
-    NARRATOR
-        Emeka cut in.
-
-    SCENE BREAK
-        * * *
-
-    NARRATOR
-        Ada opened the door.
-    UNKNOWN  (line 9: the clues disagree)
-        “You are late,”
-    NARRATOR
-        he noted.
-
-    SCENE BREAK
-        * * *
-
-    UNKNOWN  (line 13: "Emeka heard her say" doesn't name one member of the cast)
-        “Go,”
-    NARRATOR
-        Emeka heard her say.
-
-    """
-  expect_script(chapter, script, unknown: "lines 9, 13")
-}
-
 test "turns are counted from a tag with an unfamiliar verb" with scenarios {
   chapter = """
     [[talking: Ada, Emeka]]

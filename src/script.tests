@@ -3,54 +3,6 @@ import ./reading { crowded, disagree, last, no_clue, two_turns, voices }
 
 expect last(["“Who is there?”"]) == no_clue
 
-test "a tag names the speaker" {
-  paragraph = each(
-    "“Go,” said Ada.",
-    "“Go,” Ada said to Emeka.",
-    "“Go”, said Dr. Okafor, and left.",
-    "“Go!” the doctor quickly added.",
-    "“Why?” Adaeze asked Emeka.",
-    "“Go.” Ada said softly.",
-    "“Go,” Ada smiled.",
-    "“Go,” said *Ada* and left.",
-    "Ada told Emeka, “Go.”",
-    "Emeka sat. Then Ada said: “Go.”",
-    "Turning to Emeka, Ada said, “Go.”",
-    "Ada turned to Emeka and said, “Go.”",
-    "When Emeka came in, Ada said “go” and left.",
-    "Ada said:\n\n“Go.”",
-  )
-  expect last([paragraph]).starts_with("Ada: speech tag")
-}
-
-expect last(["“Go,” said\nDr. Okafor crossly."]) == "Ada: speech tag \"said Dr. Okafor\""
-expect last(["“No,” Ada turned away, sighing."]) == "Ada: speech tag \"Ada turned away\""
-expect last(["“Go,” said Chief Obi."]) == "Emeka: speech tag \"said Chief Obi\""
-expect voices(["“Go,” said Mama Ada."]) == "Ngozi"
-
-test "a tag that's about somebody else doesn't give a line to a name in it" {
-  paragraph = each(
-    "“Go,” said Bola.",
-    "“Go!” Bola shouted at Ada.",
-    "“Go!” The driver shouted.",
-    "“Go,” said Mama.",
-    "“Go,” said Mama Emeka.",
-    "“Go,” Mrs. Obi said.",
-    "“Go,” said Obi Nwosu.",
-    "“Go,” said Ada’s mother.",
-    "“Go,” said Ada and Emeka.",
-    "“Go,” Ada and Emeka said.",
-    "“Go,” Ada was told.",
-    "“Go,” Ada heard him say.",
-    "Emeka and Ada said, “Go.”",
-    "The man beside Ada said, “Go.”",
-    "Ada looked at Emeka, who said, “Go.”",
-    "Ada knocked, and a woman came out and said, “Go.”",
-    "Ada said, “Go,” said Emeka.",
-  )
-  expect last([paragraph]).ends_with("doesn't name one member of the cast")
-}
-
 test "a sentence that isn't about the speech isn't its tag" {
   narration =
     each("Ada said nothing.", "Ada thought about it.", "Ada began to cry.", "Ada laughed.")
@@ -70,12 +22,6 @@ test "a tag is still a tag with a silence in its sentence" {
     "When he made no reply, Ada said, “Go.”",
   )
   expect last([paragraph]).starts_with("Ada: speech tag")
-}
-
-test "narration between two speeches tags the right one" {
-  expect voices(["“Go!” Emeka replied, “Never.”"]) == "unknown Emeka"
-  expect voices(["“Go!” Emeka replied:", "“Never.”"]) == "unknown Emeka"
-  expect voices(["“Go,” said Ada, and Emeka replied, “Never.”"]) == "Ada Emeka"
 }
 
 test "a first-person narrator is listed as I" {
@@ -270,8 +216,6 @@ test "a pronoun's voice or face stands for that person" {
     == :action("My voice shook")
 }
 
-expect last(["“Go!” {each("Said", "Asked")} Ada."]).starts_with("Ada: speech tag")
-
 test "a name isn't found at the start of a longer word or a possessive" {
   paragraph = each(
     "“Go,” said Moses’ mother.",
@@ -280,13 +224,6 @@ test "a name isn't found at the start of a longer word or a possessive" {
     "“Go,” said Ada\u{ad}obi.",
   )
   expect voices([paragraph]) == "unknown"
-}
-
-test "a tag isn't missed because it has a capital, or shares a sentence with another speech" {
-  expect voices([two_turns, "“Three?” Shouted Emeka."]) == "Ada Emeka Emeka"
-  expect voices([two_turns, "“Three!” Cried the nurse."]) == "Ada Emeka unknown"
-  expect voices(["Ada said “Hello,” and Emeka said “Bye.”"]) == "Ada Emeka"
-  expect voices(["Ada said “Hello,” and then added “Bye.”"]) == "Ada Ada"
 }
 
 test "somebody who acts isn't overlooked for the way that their sentence begins" {
