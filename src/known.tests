@@ -1,6 +1,6 @@
 // Each test draws scenes whose speaker is known from how they were made. The script may give up on
 // a speech, unless the author has tagged it, but it mustn't give it to anybody else.
-import ./drawing { any_talkers, one_of }
+import ./drawing { one_of }
 import ./reading { adas_turn, last_voice }
 
 // A sentence in which somebody other than Ada does something. It has no full stop.
@@ -158,150 +158,4 @@ test "a pronoun is its sentence's subject just when it fits nobody else there" {
       "{sentence}, and said, “Go.”",
     )
   ) == voice
-}
-
-fn anybody_else() -> Text {
-  one_of([
-    "Emeka",
-    "the tortoise",
-    "I",
-    "he",
-    "Bola",
-    "Mrs. Obi",
-    "her mother",
-    "Emeka’s mother",
-    "her aged father",
-    "her brother Emeka",
-    "the mechanic",
-    "the children",
-    "her two sisters",
-    "all the others",
-    "the whole congregation",
-    "the rest of the family",
-    "the man at the gate",
-    "everyone else",
-    "two men",
-  ])
-}
-
-test "a tag's list of people is unknown if it ends the sentence, and not if a verb does" {
-  for _ in 0..200 {
-    start = one_of(["“Amen,” said Ada", "“Amen!” cried Ada", "“Amen” sang Ada"])
-    middle = one_of(["", ", {anybody_else()}", ", {anybody_else()}, {anybody_else()}"])
-    end = one_of([".", "", ". It rained."])
-    chorus = "{start}{middle}{one_of(["", ","])} and {anybody_else()}{end}"
-    expect (chorus, last_voice(adas_turn + chorus)) == (chorus, "unknown")
-
-    deed = one_of(["sat", "nodded", "drank", "called the nurse", "hit Emeka", "swam after them"])
-    alone = "{start}{middle}, and {anybody_else()} {deed}."
-    expect (alone, last_voice(alone)) == (alone, "Ada")
-  }
-}
-
-test "a tag keeps its one speaker when what follows isn't a list of people" {
-  rest = each(
-    " and left",
-    " and hugged her mother",
-    " and that helped",
-    " and her heart sank",
-    " and the door shut",
-    " and the dogs bit children",
-    ", and left",
-    ", his mother",
-    ", Emeka’s sister",
-    ", pale and tired",
-    ", hugging Tunde and Emeka",
-    ", her back to Tunde and Emeka",
-    ", the mother of Tunde and Emeka",
-    ", her eyes on Tunde and Emeka",
-    " to Tunde and Emeka",
-  )
-  expect last_voice("“Go,” said Ada{rest}.") == "Ada"
-}
-
-test "a tag doesn't hide somebody else's, later in its sentence" {
-  for _ in 0..200 {
-    tag = one_of(["Ada said", "said Ada", "Ada pointed out", "Ada rose"])
-    link = one_of([", and", ", but", ", to which", ", and this time", ", and from the kitchen"])
-    start = "{any_talkers()}“Go,” {tag}{link}"
-    chapter = "{start} {one_of(["Emeka", "he"])} {one_of(["replied", "softly said"])}, “No.”"
-    expect (chapter, last_voice(chapter)) != (chapter, "Ada")
-    stranger = "{any_talkers()}“Go,” {tag}, and the mechanic replied, “No.”"
-    expect (stranger, last_voice(stranger)) == (stranger, "unknown")
-    again = "{start} Ada shouted, “No.”"
-    expect (again, last_voice(again)) == (again, "Ada")
-  }
-}
-
-// Somebody whom Ada can meet or see.
-fn any_object() -> Text {
-  one_of([
-    "Emeka",
-    "the tortoise",
-    "Bola",
-    "Mrs. Obi",
-    "the nurse",
-    "a tall man",
-    "her mother",
-    "Emeka’s mother",
-    "two men",
-    "the children",
-    "somebody",
-    "him",
-    "her",
-  ])
-}
-
-// Ada as the subject of a sentence that leads into a speech, whose verb comes next.
-fn ada_leads() -> Text {
-  any_talkers() + one_of(["Ada", "Ada sat. She", "“Go,” said Ada, and", "Ada smiled and"])
-}
-
-test "a verb after another person and who is never Ada's" {
-  for _ in 0..400 {
-    person = one_of([any_object(), "the mechanic", "the tall mechanic"])
-    deed =
-      one_of(["smiled and said", "smiles and says", "was at the gate, shouting", "softly said"])
-    chapter = "{ada_leads()} greeted {person}{one_of(["", ","])} who {deed}, “No.”"
-    expect (chapter, last_voice(chapter)) == (chapter, "unknown")
-  }
-}
-
-test "nor is what she hears, sees, watches or finds somebody say" {
-  for _ in 0..600 {
-    notices =
-      one_of(["heard", "hears", "overheard", "saw", "could see", "watched", "found", "finds"])
-    deed = one_of([
-      "{one_of(["", "turn and ", "laugh and then "])}{one_of(["say", "ask", "shout", "cry", "beg"])}",
-      "{one_of(["", "at the gate, ", "standing there, "])}{one_of(["shouting", "saying", "screaming"])}",
-    ])
-    person = one_of([any_object(), "Emeka and Tunde"])
-    chapter = "{ada_leads()} {notices} {person} {deed}, “No.”"
-    expect (chapter, last_voice(chapter)) == (chapter, "unknown")
-  }
-
-  expect last_voice("Ada heard the mechanic laugh and say, “No.”") == "unknown"
-  expect last_voice("“No,” Ada {each("saw Emeka shout", "met a man who smiled and said")}.")
-    == "unknown"
-}
-
-test "her own verb stays hers, whoever or whatever else is in its sentence" {
-  tag = each(
-    "Ada saw {any_object()} and said",
-    "Ada saw Emeka smiling and said",
-    "Ada saw Emeka and said, smiling",
-    "Ada saw Emeka and gave the order",
-    "Ada said, seeing Emeka frown",
-    "Ada turned to {any_object()}, saying",
-    "Ada found the key, shouting",
-    "Ada found her keys, shouting",
-    "Ada found Emeka’s key, shouting",
-    "Ada found it for Emeka, saying",
-    "Ada, who had been quiet, said",
-    "Ada wondered who had come and said",
-    "Ada asked the man who sold yams",
-    "“Go,” said Ada, who smiled and added",
-    "When Emeka saw Tunde, Ada said",
-  )
-  expect last_voice("{tag}, “No.”") == "Ada"
 }

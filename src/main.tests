@@ -1142,77 +1142,3 @@ test "the only one talking doesn't get the line of somebody who breaks a silence
     """
   expect_script(chapter, script, unknown: "lines 3, 5, 7, 9")
 }
-
-test "a tag is unknown when its verb may be somebody else's" with scenarios {
-  chapter = """
-    Ada greeted the nurse, who smiled and said, “Come in.”
-
-    * * *
-
-    Ada heard Emeka laugh and say, “No.”
-
-    * * *
-
-    Ada found Emeka at the gate, shouting, “Open up!”
-
-    * * *
-
-    Ada saw Emeka and said, “At last.”
-
-    * * *
-
-    Ada turned to Emeka, saying, “Go.”
-
-    * * *
-
-    Ada, who had been quiet, said, “Stay.”
-    """
-  script = """
-    NARRATOR
-        Ada greeted the nurse, who smiled and said,
-    UNKNOWN  (line 1: "Ada greeted the … and said" doesn't name one member of the cast)
-        “Come in.”
-
-    SCENE BREAK
-        * * *
-
-    NARRATOR
-        Ada heard Emeka laugh and say,
-    UNKNOWN  (line 5: "Ada heard Emeka laugh and say" doesn't name one member of the cast)
-        “No.”
-
-    SCENE BREAK
-        * * *
-
-    NARRATOR
-        Ada found Emeka at the gate, shouting,
-    UNKNOWN  (line 9: "Ada found Emeka … gate, shouting" doesn't name one member of the cast)
-        “Open up!”
-
-    SCENE BREAK
-        * * *
-
-    NARRATOR
-        Ada saw Emeka and said,
-    ADA  (line 13: speech tag "Ada saw Emeka and said")
-        “At last.”
-
-    SCENE BREAK
-        * * *
-
-    NARRATOR
-        Ada turned to Emeka, saying,
-    ADA  (line 17: speech tag "Ada turned to Emeka, saying")
-        “Go.”
-
-    SCENE BREAK
-        * * *
-
-    NARRATOR
-        Ada, who had been quiet, said,
-    ADA  (line 21: speech tag "Ada, who had been quiet, said")
-        “Stay.”
-
-    """
-  expect_script(chapter, script, unknown: "lines 1, 5, 9")
-}

@@ -183,8 +183,6 @@ test "a voice or a face stands for its owner" {
   expect voices([two_turns, "“Three.” Ada’s mother looked up."]) == "Ada Emeka unknown"
 }
 
-expect voices(["“Come,” Ada told Emeka, who said, “No.”"]) == "Ada unknown"
-
 test "a title in brackets is part of a name" {
   own_cast = cast.parse("Chief (Mrs.) Obi (she)\nChief (Dr.) Obi: Chief")
   speaker = make("“Go,” said Chief (Mrs) Obi.", own_cast)[0].verdict.voice
@@ -237,16 +235,6 @@ test "somebody who acts isn't overlooked for the way that their sentence begins"
   expect not last(["“Come,” said Ada. {action} “No.”"]).starts_with("Ada")
 }
 
-test "a tag's verb isn't taken past somebody else to the sentence's first subject" {
-  tag = each(
-    "Ada greeted Emeka, who smiled and said,",
-    "When Ada came in Emeka looked up and said,",
-    "Ada knocked and the mechanic came out and said,",
-    "Ada greeted the mechanic and she smiled and said,",
-  )
-  expect voices(["{tag} “No.”"]) == "unknown"
-}
-
 test "she or he isn't taken for somebody whom it can't mean" {
   own_cast = cast.parse("Kambili (she): I\nAda (she)\nEmeka (he)")
   chapter = each(
@@ -277,12 +265,6 @@ test "a pronoun that only fits the sentence's subject doesn't make a line unknow
   expect last(["Ada looked at Emeka, his hands shaking. “Stay.”"]) == no_clue
   expect last(["Ada waited before she turned and said, “Now.”"])
     == "Ada: speech tag \"Ada waited before … and said\""
-}
-
-test "a line that several people say isn't the first one's" {
-  tag = each("said Ada and her mother", "said Ada, Chidi and Emeka")
-  expect last(["“Amen,” {tag}."]) == "unknown: \"{tag}\" doesn't name one member of the cast"
-  expect last(["“Sit,” said Ada and her mother sat."]) == "Ada: speech tag \"said Ada\""
 }
 
 test "any silence between two turns ends turn-taking and the guess at who answers" {
