@@ -1006,90 +1006,6 @@ test "turns are counted from a tag with an unfamiliar verb" with scenarios {
   expect_script(chapter, script)
 }
 
-test "the sentence after a speech is a tag, or else only an action" with scenarios {
-  chapter = """
-    Emeka came in. “I am tired.” Ada offered him a chair.
-
-    * * *
-
-    Ada opened the door. “Where were you?” Emeka asked his sister.
-
-    * * *
-
-    Ada opened the door. “Where were you?” Emeka asked her from the step.
-
-    * * *
-
-    The nurse asked, “What is your name?” Ada told her.
-
-    * * *
-
-    “Sit down.” Ada offered him a chair.
-
-    * * *
-
-    Ada opened the door. “Where were you?” Emeka said nothing.
-    """
-  script = """
-    NARRATOR
-        Emeka came in.
-    UNKNOWN  (line 1: the clues disagree)
-        “I am tired.”
-    NARRATOR
-        Ada offered him a chair.
-
-    SCENE BREAK
-        * * *
-
-    NARRATOR
-        Ada opened the door.
-    UNKNOWN  (line 5: the clues disagree)
-        “Where were you?”
-    NARRATOR
-        Emeka asked his sister.
-
-    SCENE BREAK
-        * * *
-
-    NARRATOR
-        Ada opened the door.
-    EMEKA  (line 9: speech tag "Emeka asked")
-        “Where were you?”
-    NARRATOR
-        Emeka asked her from the step.
-
-    SCENE BREAK
-        * * *
-
-    NARRATOR
-        The nurse asked,
-    UNKNOWN  (line 13: "The nurse asked … Ada told" doesn't name one member of the cast)
-        “What is your name?”
-    NARRATOR
-        Ada told her.
-
-    SCENE BREAK
-        * * *
-
-    ADA  (line 17: action beside it, "Ada offered him a chair")
-        “Sit down.”
-    NARRATOR
-        Ada offered him a chair.
-
-    SCENE BREAK
-        * * *
-
-    NARRATOR
-        Ada opened the door.
-    ADA  (line 21: action beside it, "Ada opened the door")
-        “Where were you?”
-    NARRATOR
-        Emeka said nothing.
-
-    """
-  expect_script(chapter, script, unknown: "lines 1, 5, 13")
-}
-
 test "the only one talking doesn't get the line of somebody who breaks a silence" with scenarios {
   chapter = """
     [[talking: Ada]]

@@ -3,12 +3,6 @@ import ./reading { crowded, disagree, last, no_clue, two_turns, voices }
 
 expect last(["“Who is there?”"]) == no_clue
 
-test "a sentence that isn't about the speech isn't its tag" {
-  narration =
-    each("Ada said nothing.", "Ada thought about it.", "Ada began to cry.", "Ada laughed.")
-  expect not last(["“Go!” {narration}"]).contains("speech tag")
-}
-
 test "not replying isn't a tag" {
   expect last([two_turns, "“Three.” Emeka did not reply."]).starts_with("Ada: taking turns")
 }
@@ -22,11 +16,6 @@ test "a tag is still a tag with a silence in its sentence" {
     "When he made no reply, Ada said, “Go.”",
   )
   expect last([paragraph]).starts_with("Ada: speech tag")
-}
-
-test "a first-person narrator is listed as I" {
-  own_cast = cast.parse("Kambili: I")
-  expect make("“Go,” I said.", own_cast)[0].verdict.reason == :tag("I said")
 }
 
 test "a paragraph keeps its speaker" {
@@ -183,13 +172,6 @@ test "a voice or a face stands for its owner" {
   expect voices([two_turns, "“Three.” Ada’s mother looked up."]) == "Ada Emeka unknown"
 }
 
-test "a title in brackets is part of a name" {
-  own_cast = cast.parse("Chief (Mrs.) Obi (she)\nChief (Dr.) Obi: Chief")
-  speaker = make("“Go,” said Chief (Mrs) Obi.", own_cast)[0].verdict.voice
-  expect own_cast.name_of(speaker) == "Chief (Mrs.) Obi"
-  expect voices(["“Go,” said Chief (Mrs.) Obi."]) == "unknown"
-}
-
 test "a stranger's tag brings in a third person, even partway through a paragraph" {
   stranger = "“Well.” It rained. “Hello,” said Bola."
   expect last([stranger, two_turns, "“Three.”"]) == crowded
@@ -212,16 +194,6 @@ test "a pronoun's voice or face stands for that person" {
     == "Emeka: the only \"he\" nearby"
   expect make("My voice shook. “Go.”", cast.parse("Kambili: I"))[1].verdict.reason
     == :action("My voice shook")
-}
-
-test "a name isn't found at the start of a longer word or a possessive" {
-  paragraph = each(
-    "“Go,” said Moses’ mother.",
-    "Moses' mother turned and said, “Go.”",
-    "Moses’ mother sat down. “Go.”",
-    "“Go,” said Ada\u{ad}obi.",
-  )
-  expect voices([paragraph]) == "unknown"
 }
 
 test "somebody who acts isn't overlooked for the way that their sentence begins" {

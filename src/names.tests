@@ -1,9 +1,32 @@
-// How a chapter is typed doesn't change who speaks. Each test writes one scene in two ways, and
-// compares the scripts.
+// Which words name a character.
 import sim
 import unicode
+import ./cast
 import ./drawing { one_of, opening_turns }
 import ./reading { voices }
+import ./script
+
+test "a first-person narrator is listed as I" {
+  own_cast = cast.parse("Kambili: I")
+  expect script.make("“Go,” I said.", own_cast)[0].verdict.reason == :tag("I said")
+}
+
+test "a title in brackets is part of a name" {
+  own_cast = cast.parse("Chief (Mrs.) Obi (she)\nChief (Dr.) Obi: Chief")
+  speaker = script.make("“Go,” said Chief (Mrs) Obi.", own_cast)[0].verdict.voice
+  expect own_cast.name_of(speaker) == "Chief (Mrs.) Obi"
+  expect voices(["“Go,” said Chief (Mrs.) Obi."]) == "unknown"
+}
+
+test "a name isn't found at the start of a longer word or a possessive" {
+  paragraph = each(
+    "“Go,” said Moses’ mother.",
+    "Moses' mother turned and said, “Go.”",
+    "Moses’ mother sat down. “Go.”",
+    "“Go,” said Ada\u{ad}obi.",
+  )
+  expect voices([paragraph]) == "unknown"
+}
 
 // A paragraph in which `person` is the subject of a tag or an action, or is addressed.
 fn with_person(person: Str) -> Text {

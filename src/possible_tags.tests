@@ -1,7 +1,9 @@
 // What a new sentence with a verb of speaking says about the speech before it.
 import sim
+import server/scenarios
 import ./drawing { one_of }
 import ./english
+import ./main { expect_script }
 import ./reading { disagree, last, voices }
 
 const talkers: List<Text> = [
@@ -122,4 +124,94 @@ test "a tag after a speech doesn't outrank somebody else's before it" {
   expect voices(["{each(talkers)}{person} asked, “What is your name?” {tag}."]) == "unknown"
   expect voices(["Ada asked, “Why?” {each("The nurse", "He")} told her."]) == "Ada"
   expect voices(["“Go,” said the nurse. “Now.\n\n“No,” said Emeka."]) == "unknown unknown unknown"
+}
+
+test "a sentence that isn't about the speech isn't its tag" {
+  narration =
+    each("Ada said nothing.", "Ada thought about it.", "Ada began to cry.", "Ada laughed.")
+  expect not last(["“Go!” {narration}"]).contains("speech tag")
+}
+
+test "the sentence after a speech is a tag, or else only an action" with scenarios {
+  chapter = """
+    Emeka came in. “I am tired.” Ada offered him a chair.
+
+    * * *
+
+    Ada opened the door. “Where were you?” Emeka asked his sister.
+
+    * * *
+
+    Ada opened the door. “Where were you?” Emeka asked her from the step.
+
+    * * *
+
+    The nurse asked, “What is your name?” Ada told her.
+
+    * * *
+
+    “Sit down.” Ada offered him a chair.
+
+    * * *
+
+    Ada opened the door. “Where were you?” Emeka said nothing.
+    """
+  script = """
+    NARRATOR
+        Emeka came in.
+    UNKNOWN  (line 1: the clues disagree)
+        “I am tired.”
+    NARRATOR
+        Ada offered him a chair.
+
+    SCENE BREAK
+        * * *
+
+    NARRATOR
+        Ada opened the door.
+    UNKNOWN  (line 5: the clues disagree)
+        “Where were you?”
+    NARRATOR
+        Emeka asked his sister.
+
+    SCENE BREAK
+        * * *
+
+    NARRATOR
+        Ada opened the door.
+    EMEKA  (line 9: speech tag "Emeka asked")
+        “Where were you?”
+    NARRATOR
+        Emeka asked her from the step.
+
+    SCENE BREAK
+        * * *
+
+    NARRATOR
+        The nurse asked,
+    UNKNOWN  (line 13: "The nurse asked … Ada told" doesn't name one member of the cast)
+        “What is your name?”
+    NARRATOR
+        Ada told her.
+
+    SCENE BREAK
+        * * *
+
+    ADA  (line 17: action beside it, "Ada offered him a chair")
+        “Sit down.”
+    NARRATOR
+        Ada offered him a chair.
+
+    SCENE BREAK
+        * * *
+
+    NARRATOR
+        Ada opened the door.
+    ADA  (line 21: action beside it, "Ada opened the door")
+        “Where were you?”
+    NARRATOR
+        Emeka said nothing.
+
+    """
+  expect_script(chapter, script, unknown: "lines 1, 5, 13")
 }
