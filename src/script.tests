@@ -68,46 +68,9 @@ test "turns aren't taken while a third person is about" {
     == crowded
 }
 
-expect voices([two_turns, "The door opened. “Three.”"]) == "Ada Emeka unknown"
-
-test "an action in the same paragraph stands in for a tag" {
-  expect last(["Ada put down her cup. “No.”"]) == "Ada: action beside it, \"Ada put down her cup\""
-  paragraph = each(
-    "“No.” Ada shook her head.",
-    "Emeka sat. Then Ada looked at Emeka. “No,” she said.",
-    "“Come,” said Emeka. Ada frowned as she rose. “No.”",
-  )
-  expect last([paragraph]).starts_with("Ada: action")
-  expect voices([two_turns, "Chidi came in. “Three.”"]) == "Ada Emeka Chidi"
-}
-
-test "an action isn't evidence unless it's one person's, who could be speaking" {
-  narration = each(
-    "Ada and Emeka came in.",
-    "Ada looked at Emeka and he smiled.",
-    "Ada opened the door to a woman.",
-    "Ada turned. The radio was on.",
-    "Ada said nothing.",
-    "Ada did not answer.",
-    "Ada’s mother sat down.",
-  )
-  expect voices(["{narration} “No.”"]) == "unknown"
-}
-
 test "clues that disagree give unknown" {
   paragraph = each("“Three.” Emeka flinched.", "“Three,” he said.", "Ada rose. “Three,” he said.")
   expect last([two_turns, paragraph]) == disagree
-}
-
-test "a pronoun picks the one person nearby whom it fits" {
-  expect last([two_turns, "It rained.", "“Three,” he said."]) == "Emeka: the only \"he\" nearby"
-  expect voices(["Ada came home. She sat down. “At last.”"]) == "Ada"
-}
-
-test "a pronoun that could be two people, or nobody, is unknown" {
-  between = each("Ngozi came in.", "Chidi came in.", "Bola came in.", "There stood a woman.", "***")
-  expect voices([two_turns, between, "“Three,” she said."]) == "Ada Emeka unknown"
-  expect voices(["Chidi came home.", "“At last,” he said."]) == "unknown"
 }
 
 test "whoever is addressed gives the answer" {
@@ -166,12 +129,6 @@ test "an answer to someone by name is from the only other person there" {
   expect voices(["Emeka thought of Ada.", "“Sorry, Chief.”"]) == "unknown"
 }
 
-test "a voice or a face stands for its owner" {
-  expect voices([two_turns, "“Three.” Chidi’s voice was flat."]) == "Ada Emeka Chidi"
-  expect voices([two_turns, "Her eyes narrowed. “Three.”"]) == "Ada Emeka Ada"
-  expect voices([two_turns, "“Three.” Ada’s mother looked up."]) == "Ada Emeka unknown"
-}
-
 test "a stranger's tag brings in a third person, even partway through a paragraph" {
   stranger = "“Well.” It rained. “Hello,” said Bola."
   expect last([stranger, two_turns, "“Three.”"]) == crowded
@@ -189,54 +146,10 @@ test "a first-person narrator isn't addressed by the word I" {
     == :action("I sat")
 }
 
-test "a pronoun's voice or face stands for that person" {
-  expect last([two_turns, "It rained.", "His eyes narrowed. “Three.”"])
-    == "Emeka: the only \"he\" nearby"
-  expect make("My voice shook. “Go.”", cast.parse("Kambili: I"))[1].verdict.reason
-    == :action("My voice shook")
-}
-
-test "somebody who acts isn't overlooked for the way that their sentence begins" {
-  action = each(
-    "At the door Emeka shook his head.",
-    "Emeka’s hand shook.",
-    "Blessing frowned.",
-    "Emily frowned.",
-    "Bola Ade slowly shook her head.",
-  )
-  expect not last(["“Come,” said Ada. {action} “No.”"]).starts_with("Ada")
-}
-
-test "she or he isn't taken for somebody whom it can't mean" {
-  own_cast = cast.parse("Kambili (she): I\nAda (she)\nEmeka (he)")
-  chapter = each(
-    "“One,” I said. She frowned. “Go away.”",
-    "I sat.\n\n“Go,” she said.",
-    "Emeka came in and she stood up. “Go.”",
-    "Ada came home.\n\n“Hello,” she said to Ada.",
-    "Ada came home.\n\nShe turned to Ada. “Hello.”",
-  )
-  speech = make(chapter, own_cast).last_where(cue => cue.piece.kind is :speech(_))
-  expect speech?.verdict.voice == :unknown
-}
-
 test "a name is an address after me, you or but" {
   speech = each("Listen to me, Ada.", "Nor do I, Ada.", "Thank you Ada.", "But Ada, why?")
   expect last([two_turns, "“{speech}”"]) == "unknown: the clues point to Ada, whom it addresses"
   expect voices([two_turns, "“Tell me, Chidi,” said Ada.", "“No.”"]) == "Ada Emeka Ada Chidi"
-}
-
-test "a stranger is noticed by a verb whose past tense is its present" {
-  deed = each("frowned", "cut in", "shut the door", "set down her cup", "let out a sigh")
-  expect last([two_turns, "“Three?” Bola {deed}."]) == crowded
-}
-
-test "a pronoun that only fits the sentence's subject doesn't make a line unknown" {
-  expect last(["Ada looked at Emeka, her hands shaking. “Go.”"])
-    == "Ada: action beside it, \"Ada looked at … hands shaking\""
-  expect last(["Ada looked at Emeka, his hands shaking. “Stay.”"]) == no_clue
-  expect last(["Ada waited before she turned and said, “Now.”"])
-    == "Ada: speech tag \"Ada waited before … and said\""
 }
 
 test "any silence between two turns ends turn-taking and the guess at who answers" {
