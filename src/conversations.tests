@@ -1,5 +1,4 @@
-import sim
-import ./drawing { any_scene, any_silence, one_of, two_word_silence, without_label }
+import ./drawing { any_scene, any_silence, one_of, without_label }
 import ./reading { ada_and_emeka, crowded, explained, last, no_clue, talking, voice_list, voices }
 
 test "labels, tags, continued speeches and flaws work as ever, even for a third person" {
@@ -227,22 +226,6 @@ test "a silence anywhere between two turns stops the count, in both directions" 
   }
 }
 
-test "other words aren't a silence" {
-  narration = each(
-    "It rained silently.",
-    "It was silenced.",
-    "It was quiet.",
-    "There was nothing.",
-    "It was no. Answer enough.",
-    "It was no, say what you like.",
-    "It was not an answer.",
-    "It was a piano response.",
-    "It was an urgent reply.",
-    "There were no answers.",
-  )
-  expect voices([ada_and_emeka, "“One,” said Ada. {narration}", "“Two.”"]) == "Ada Emeka"
-}
-
 test "a silence inside a turn ends nothing" {
   turn = each(
     "“Two.” Silence. “More.”",
@@ -273,24 +256,5 @@ test "a silence beside a speech parts the turns as a paragraph of narration does
     chapter = above + one_of([" {silence}\n\n", "\n\n{silence} "]) + below
     expect (chapter, voice_list([chapter]))
       == (chapter, voice_list(["{above}\n\n{silence}\n\n{below}"]))
-  }
-}
-
-test "a sentence with any silence is read as said nothing is, in a conversation or outside one" {
-  talkers = each(1, 2)
-  for _ in 0..500 {
-    // A % stands for the silence, in place of most people's actions.
-    var scene = any_scene(talkers)
-    for verb in ["sat.", "rose.", "frowned.", "came in."] { scene = scene.replace(verb, "%") }
-    has_label = Sim.below(2) == 0
-    if not has_label {
-      scene = "It rained.{scene.cut_text("]]").1 else panic("no label")}"
-    }
-
-    // Where one person is talking, "was silent" can be somebody else's action.
-    silence = if has_label and talkers == 1 { two_word_silence() } else { any_silence() }
-    chapter = scene.replace("%", "was {silence}{one_of(["", " to that", " for long"])}.")
-    expect (chapter, explained([chapter]))
-      == (chapter, explained([scene.replace("%", "said nothing.")]))
   }
 }

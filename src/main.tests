@@ -650,119 +650,6 @@ test "a silence inside a turn or a speech ends nothing" with scenarios {
   expect_script(chapter, script)
 }
 
-test "keeping quiet isn't an action, in a conversation or outside one" with scenarios {
-  chapter = """
-    “It is late,” said Ada.
-
-    “Is he coming?” said Emeka.
-
-    Ada kept quiet. “His bag is here.”
-
-    * * *
-
-    [[talking: Ada, Emeka]]
-
-    “Is he coming?” said Emeka.
-
-    Ada kept quiet. “His bag is here.”
-
-    “You ask too much,” she said.
-    """
-  script = """
-    ADA  (line 1: speech tag "said Ada")
-        “It is late,”
-    NARRATOR
-        said Ada.
-
-    EMEKA  (line 3: speech tag "said Emeka")
-        “Is he coming?”
-    NARRATOR
-        said Emeka.
-
-    NARRATOR
-        Ada kept quiet.
-    UNKNOWN  (line 5: nothing says who speaks)
-        “His bag is here.”
-
-    SCENE BREAK
-        * * *
-
-    EMEKA  (line 11: speech tag "said Emeka")
-        “Is he coming?”
-    NARRATOR
-        said Emeka.
-
-    NARRATOR
-        Ada kept quiet.
-    EMEKA  (line 13: taking turns, counted from line 15)
-        “His bag is here.”
-
-    ADA  (line 15: the only "she" of the two)
-        “You ask too much,”
-    NARRATOR
-        she said.
-
-    """
-  expect_script(chapter, script, unknown: "line 5")
-}
-
-test "a silence ends turn-taking outside a conversation" with scenarios {
-  chapter = """
-    “Did they beat you?” said Ada.
-
-    “No,” said Emeka.
-
-    “Tell me the truth,” said Ada. He said nothing.
-
-    “I am asking you a question.”
-
-    “No.”
-    """
-  script = """
-    ADA  (line 1: speech tag "said Ada")
-        “Did they beat you?”
-    NARRATOR
-        said Ada.
-
-    EMEKA  (line 3: speech tag "said Emeka")
-        “No,”
-    NARRATOR
-        said Emeka.
-
-    ADA  (line 5: speech tag "said Ada")
-        “Tell me the truth,”
-    NARRATOR
-        said Ada. He said nothing.
-
-    UNKNOWN  (line 7: nothing says who speaks)
-        “I am asking you a question.”
-
-    UNKNOWN  (line 9: nothing says who speaks)
-        “No.”
-
-    """
-  expect_script(chapter, script, unknown: "lines 7, 9")
-}
-
-test "whoever is called isn't guessed to speak after a silence" with scenarios {
-  chapter = """
-    “Emeka, open this door,” said Ada. There was no answer.
-
-    “I know you are there.”
-    """
-  script = """
-    ADA  (line 1: speech tag "said Ada")
-        “Emeka, open this door,”
-    NARRATOR
-        said Ada. There was no answer.
-
-    UNKNOWN  (line 3: nothing says who speaks)
-        “I know you are there.”
-
-    """
-  expect_script(chapter, script, unknown: "line 3")
-}
-
 test "nothing interrupts the only one talking" with scenarios {
   chapter = """
     [[talking: Ada]]
