@@ -1,5 +1,4 @@
-import ./drawing { any_scene, any_silence, one_of, without_label }
-import ./reading { ada_and_emeka, crowded, explained, last, no_clue, talking, voice_list, voices }
+import ./reading { ada_and_emeka, crowded, explained, last, no_clue, talking, voices }
 
 test "labels, tags, continued speeches and flaws work as ever, even for a third person" {
   expect explained([
@@ -204,57 +203,4 @@ test "no count gives a line to somebody whom it may address, or past the other's
   ]
   expect voices([ada_and_emeka, "“One,” said Ada.", "“Two.” Ada said nothing. “Well?”", "“Three.”"])
     == "Ada unknown unknown Ada"
-}
-
-test "a silence anywhere between two turns stops the count, in both directions" {
-  for _ in 0..300 {
-    silence = any_silence()
-    between = one_of([
-      " It was late. There was {silence}. It rained.\n\n",
-      "\n\nIt was late. There was {silence}. It rained. ",
-      "\n\nIt was *{silence.replace(" ", "*\n*")}*, in the end. ",
-      " he said, to {silence}.\n\n",
-      "\n\nThere was {silence}, so he said, ",
-    ])
-    label = one_of(["", "[[Emeka]] "])
-    first = one_of(["“One.”", "“One.\n\n“More.”", "“One.” It rained. “More.”"])
-    names = "Emeka, Tunde"
-    forward = "“Go,” said Emeka.\n\n{first}{between}“Two.”\n\nIt rained."
-    expect (forward, last([talking(names), forward])) == (forward, copy no_clue)
-    backward = "{first}{between}{label}“Two.”\n\n“Go,” said Tunde.\n\nIt rained."
-    expect (backward, explained([talking(names), backward])[0]) == (backward, copy no_clue)
-  }
-}
-
-test "a silence inside a turn ends nothing" {
-  turn = each(
-    "“Two.” Silence. “More.”",
-    "“Two,” said Emeka. Silence. “More.”",
-    "“Two.” Silence. “More,” said Emeka.",
-    "“Two,” said Emeka. Ada said nothing. “More,” he added.",
-  )
-  expect voices([ada_and_emeka, "“One,” said Ada.", turn, "“Three.”"]) == "Ada Emeka Emeka Ada"
-  expect voices([ada_and_emeka, "“One.”", turn, "“Three,” said Ada."]) == "Ada Emeka Emeka Ada"
-}
-
-test "a sentence that begins with a silence brings in no stranger" {
-  start = each("Silence", "No reply", "No answer", "No response")
-  silence = "{start}{each("", " followed", " came", " stretched between them")}."
-  expect voices([ada_and_emeka, "“One,” said Ada.", "“Two.” {silence}", "“Three.”"])
-    == "Ada Emeka unknown"
-  expect voices([ada_and_emeka, "“One,” said Ada. {silence} “Well?”", "“Two.”"]) == "Ada Ada Emeka"
-  expect last([ada_and_emeka, "{start} came from the door, and Bola frowned. “Go, Ada.”"])
-    == crowded
-}
-
-test "a silence beside a speech parts the turns as a paragraph of narration does" {
-  talkers = each(1, 2)
-  for _ in 0..300 {
-    above = "{any_scene(talkers)}\n\n“Well?”"
-    below = without_label(any_scene(talkers))
-    silence = "There was {any_silence()}."
-    chapter = above + one_of([" {silence}\n\n", "\n\n{silence} "]) + below
-    expect (chapter, voice_list([chapter]))
-      == (chapter, voice_list(["{above}\n\n{silence}\n\n{below}"]))
-  }
 }

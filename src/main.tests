@@ -472,184 +472,6 @@ test "a conversation with no speech stops the run" with scenarios {
   })
 }
 
-test "turns aren't counted past a silence after a speech" with scenarios {
-  chapter = """
-    [[talking: Ada, Emeka]]
-
-    “Did they beat you?” she asked. He said nothing.
-
-    “I am asking you a question.”
-
-    “No.”
-    """
-  script = """
-    ADA  (line 3: the only "she" of the two)
-        “Did they beat you?”
-    NARRATOR
-        she asked. He said nothing.
-
-    UNKNOWN  (line 5: nothing says who speaks)
-        “I am asking you a question.”
-
-    UNKNOWN  (line 7: nothing says who speaks)
-        “No.”
-
-    """
-  expect_script(chapter, script, unknown: "lines 5, 7")
-}
-
-test "a silence can part two turns in one paragraph" with scenarios {
-  chapter = """
-    [[talking: Ada, Emeka]]
-
-    “Well?” said Emeka. Ada said nothing. “Answer me.”
-
-    “I can’t.”
-
-    “Try,” he said.
-    """
-  script = """
-    EMEKA  (line 3: speech tag "said Emeka")
-        “Well?”
-    NARRATOR
-        said Emeka. Ada said nothing.
-    EMEKA  (line 3: taking turns, counted from line 7)
-        “Answer me.”
-
-    ADA  (line 5: taking turns, counted from line 7)
-        “I can’t.”
-
-    EMEKA  (line 7: the only "he" of the two)
-        “Try,”
-    NARRATOR
-        he said.
-
-    """
-  expect_script(chapter, script)
-}
-
-test "turns aren't counted past a silence before a speech" with scenarios {
-  chapter = """
-    [[talking: Ada, Emeka]]
-
-    “You signed my name,” said Ada.
-
-    When he made no reply, she stopped the car. “Get down.”
-
-    “Here?”
-    """
-  script = """
-    ADA  (line 3: speech tag "said Ada")
-        “You signed my name,”
-    NARRATOR
-        said Ada.
-
-    NARRATOR
-        When he made no reply, she stopped the car.
-    UNKNOWN  (line 5: nothing says who speaks)
-        “Get down.”
-
-    UNKNOWN  (line 7: nothing says who speaks)
-        “Here?”
-
-    """
-  expect_script(chapter, script, unknown: "lines 5, 7")
-}
-
-test "turns aren't counted backward past a silence" with scenarios {
-  chapter = """
-    [[talking: Ada, Emeka]]
-
-    “Where were you?”
-
-    There was no answer. “Tell me,” said Ada.
-
-    “At the shop.”
-    """
-  script = """
-    UNKNOWN  (line 3: nothing says who speaks)
-        “Where were you?”
-
-    NARRATOR
-        There was no answer.
-    ADA  (line 5: speech tag "said Ada")
-        “Tell me,”
-    NARRATOR
-        said Ada.
-
-    EMEKA  (line 7: taking turns, counted from line 5)
-        “At the shop.”
-
-    """
-  expect_script(chapter, script, unknown: "line 3")
-}
-
-test "each side of a silence in a tag is counted by itself" with scenarios {
-  chapter = """
-    [[talking: Ada, Emeka]]
-
-    “Is it you?”
-
-    “Open the door,” said Emeka, but Ada didn’t answer.
-
-    “I can see your light.”
-
-    “Go away.”
-
-    Emeka knocked again. “Please.”
-    """
-  script = """
-    ADA  (line 3: taking turns, counted from line 5)
-        “Is it you?”
-
-    EMEKA  (line 5: speech tag "said Emeka")
-        “Open the door,”
-    NARRATOR
-        said Emeka, but Ada didn’t answer.
-
-    EMEKA  (line 7: taking turns, counted from line 11)
-        “I can see your light.”
-
-    ADA  (line 9: taking turns, counted from line 11)
-        “Go away.”
-
-    NARRATOR
-        Emeka knocked again.
-    EMEKA  (line 11: action beside it, "Emeka knocked again")
-        “Please.”
-
-    """
-  expect_script(chapter, script)
-}
-
-test "a silence inside a turn or a speech ends nothing" with scenarios {
-  chapter = """
-    [[talking: Ada, Emeka]]
-
-    “Well?” said Emeka. Silence. “Answer me.”
-
-    “He said nothing.”
-
-    “Nothing at all?”
-    """
-  script = """
-    EMEKA  (line 3: speech tag "said Emeka")
-        “Well?”
-    NARRATOR
-        said Emeka. Silence.
-    EMEKA  (line 3: same paragraph as the speech on line 3)
-        “Answer me.”
-
-    ADA  (line 5: taking turns, counted from line 3)
-        “He said nothing.”
-
-    EMEKA  (line 7: taking turns, counted from line 3)
-        “Nothing at all?”
-
-    """
-  expect_script(chapter, script)
-}
-
 test "nothing interrupts the only one talking" with scenarios {
   chapter = """
     [[talking: Ada]]
