@@ -1,5 +1,7 @@
 // Who gets each speech after [[talking: Ada]].
+import server/scenarios
 import ./drawing { any_silence, one_of, silent_or_silence, two_word_silence }
+import ./main { expect_script }
 import ./reading { disagree, explained, only_ada, talking, voices }
 
 const hers = "Ada: the only one talking"
@@ -127,4 +129,211 @@ test "only somebody else's silence parts a paragraph's speeches" {
   expect explained([only_ada, "“Go.” {each("Silence.", "Ada said nothing.")} “Now.”"])
     == [hers, still_hers]
   expect explained([only_ada, "“Go.” {each("Emeka", "He")} said nothing. “Now.”"]) == [hers, hers]
+}
+
+test "nothing interrupts the only one talking" with scenarios {
+  chapter = """
+    [[talking: Ada]]
+
+    “Hello? Yes, speaking.”
+
+    The line crackled.
+
+    “Emeka, slow down. Which hospital?”
+
+    “Will they take a transfer?” There was no answer.
+
+    “Hello? Hello?”
+    """
+  script = """
+    ADA  (line 3: the only one talking)
+        “Hello? Yes, speaking.”
+
+    NARRATOR
+        The line crackled.
+
+    ADA  (line 7: the only one talking)
+        “Emeka, slow down. Which hospital?”
+
+    ADA  (line 9: the only one talking)
+        “Will they take a transfer?”
+    NARRATOR
+        There was no answer.
+
+    ADA  (line 11: the only one talking)
+        “Hello? Hello?”
+
+    """
+  expect_script(chapter, script)
+}
+
+test "labels and tags still give lines to others while one person is talking" with scenarios {
+  chapter = """
+    [[talking: Dr. Okafor]]
+
+    “I am coming now.”
+
+    “Make I bring the motor?” said Tunde. “E get fuel.”
+
+    “Yes. Now.”
+
+    [[Emeka]] “Hurry.”
+
+    “Ward six,” said the nurse.
+
+    “Thank you.”
+    """
+  script = """
+    ADA  (line 3: the only one talking)
+        “I am coming now.”
+
+    TUNDE  (line 5: speech tag "said Tunde")
+        “Make I bring the motor?”
+    NARRATOR
+        said Tunde.
+    TUNDE  (line 5: same paragraph as the speech on line 5)
+        “E get fuel.”
+
+    ADA  (line 7: the only one talking)
+        “Yes. Now.”
+
+    EMEKA  (line 9: editor's label)
+        “Hurry.”
+
+    UNKNOWN  (line 11: "said the nurse" doesn't name one member of the cast)
+        “Ward six,”
+    NARRATOR
+        said the nurse.
+
+    ADA  (line 13: the only one talking)
+        “Thank you.”
+
+    """
+  expect_script(chapter, script, unknown: "line 11")
+}
+
+test "somebody else's action or pronoun takes a turn from the only one talking" with scenarios {
+  chapter = """
+    [[talking: Ada]]
+
+    Ada stood up. “Let us pray.”
+
+    Tunde bowed his head. “Amen.”
+
+    “Keep this house,” she said. “Keep the road.”
+
+    “Amen,” he said.
+
+    “And keep us.”
+    """
+  script = """
+    NARRATOR
+        Ada stood up.
+    ADA  (line 3: the only one talking)
+        “Let us pray.”
+
+    NARRATOR
+        Tunde bowed his head.
+    UNKNOWN  (line 5: the clues disagree)
+        “Amen.”
+
+    ADA  (line 7: the only one talking)
+        “Keep this house,”
+    NARRATOR
+        she said.
+    ADA  (line 7: same paragraph as the speech on line 7)
+        “Keep the road.”
+
+    UNKNOWN  (line 9: the clues disagree)
+        “Amen,”
+    NARRATOR
+        he said.
+
+    ADA  (line 11: the only one talking)
+        “And keep us.”
+
+    """
+  expect_script(chapter, script, unknown: "lines 5, 9")
+}
+
+test "the only one talking keeps a continued speech, and stops at a scene break" with scenarios {
+  chapter = """
+    [[talking: Emeka]]
+
+    “Long ago the tortoise had a smooth shell.
+
+    “Then he went to a feast in the sky.”
+
+    * * *
+
+    “Is that the end?”
+    """
+  script = """
+    EMEKA  (line 3: the only one talking)
+        “Long ago the tortoise had a smooth shell.
+
+    EMEKA  (line 5: continues the speech on line 3)
+        “Then he went to a feast in the sky.”
+
+    SCENE BREAK
+        * * *
+
+    UNKNOWN  (line 9: nothing says who speaks)
+        “Is that the end?”
+
+    """
+  expect_script(chapter, script, unknown: "line 9")
+}
+
+test "the only one talking doesn't get the line of somebody who breaks a silence" with scenarios {
+  chapter = """
+    [[talking: Ada]]
+
+    “Emeka, I am tired.” Emeka offered her a chair.
+
+    Ada froze. “Who is this?” Emeka asked the caller.
+
+    Tunde broke the silence. “Amen.”
+
+    After a long silence Emeka cleared his throat. “I’m sorry.”
+
+    Emeka said nothing. “Hello?”
+
+    Silence followed. “Are you there?”
+    """
+  script = """
+    UNKNOWN  (line 3: the clues disagree)
+        “Emeka, I am tired.”
+    NARRATOR
+        Emeka offered her a chair.
+
+    NARRATOR
+        Ada froze.
+    UNKNOWN  (line 5: the clues disagree)
+        “Who is this?”
+    NARRATOR
+        Emeka asked the caller.
+
+    NARRATOR
+        Tunde broke the silence.
+    UNKNOWN  (line 7: the clues disagree)
+        “Amen.”
+
+    NARRATOR
+        After a long silence Emeka cleared his throat.
+    UNKNOWN  (line 9: the clues disagree)
+        “I’m sorry.”
+
+    NARRATOR
+        Emeka said nothing.
+    ADA  (line 11: the only one talking)
+        “Hello?”
+
+    NARRATOR
+        Silence followed.
+    ADA  (line 13: the only one talking)
+        “Are you there?”
+
+    """
+  expect_script(chapter, script, unknown: "lines 3, 5, 7, 9")
 }
