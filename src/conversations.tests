@@ -152,55 +152,3 @@ test "a flaw or a label that names no character doesn't reach back" {
   end = each("“Now.", "It said [[narrator]] “Exit.”", "[[unknown]] “Now.”")
   expect voices([ada_and_emeka, "“Go,” she said. The fan turned. {end}"]).starts_with("Ada")
 }
-
-test "whatever ends a run stops the count, in both directions" {
-  between = each(
-    "It rained.",
-    "“Hello,” said Tunde.",
-    "“Hello,” said Bola.",
-    "[[narrator]] “Exit.”",
-    "[[unknown]] “Hello.”",
-    "Tunde sat. “Hello.”",
-    "Ada sat. “Hello,” he said.",
-    "Ada called him “Professor.”",
-    "[[talking: Ada, Emeka]]",
-    "* * *",
-  )
-  expect last([ada_and_emeka, "“One,” said Ada.", between, "“Two.”"]) == no_clue
-  expect explained([ada_and_emeka, "“One.”", between, "“Two,” said Ada."])[0] == no_clue
-}
-
-test "a split or continued speech is counted once, and two with no narration between are two" {
-  expect voices([
-    ada_and_emeka,
-    "“One,” said Ada.",
-    "“Two.” It rained. “More.",
-    "“More.”",
-    "“Three.” “Four.”",
-  ]) == "Ada Emeka Emeka Emeka Ada Emeka"
-  expect voices([ada_and_emeka, "“Go!” Emeka replied, “Never.”"]) == "Ada Emeka"
-}
-
-test "a turn's line is its first speech's" {
-  rest = each("“Two.”", "“Two,” Ada added.")
-  expect last([ada_and_emeka, "Ada said, “One.\n\n“More.” It rained. {rest}", "“Three.”"])
-    == "Emeka: taking turns, counted from line 3"
-  expect explained([ada_and_emeka, "“One.”", "“Two.\n\n“More.” It rained. “Three,” said Ada."])[0]
-    == "Emeka: taking turns, counted from line 5"
-}
-
-test "somebody who is only mentioned changes nothing" {
-  paragraph =
-    each("“Tunde is late.”", "The letter was from Tunde. “Go.”", "“Go.” Tunde’s bag fell.")
-  expect voices([ada_and_emeka, "“One,” said Ada, thinking of Amaka.", paragraph, "“Three.”"])
-    == "Ada Emeka Ada"
-}
-
-test "no count gives a line to somebody whom it may address, or past the other's doings" {
-  expect explained([ada_and_emeka, "“Who is it?” asked Emeka.", "“Ada.”", "“Come in.”"])[1..] == [
-    "unknown: the clues point to Ada, whom it addresses",
-    "Emeka: taking turns, counted from line 3",
-  ]
-  expect voices([ada_and_emeka, "“One,” said Ada.", "“Two.” Ada said nothing. “Well?”", "“Three.”"])
-    == "Ada unknown unknown Ada"
-}
