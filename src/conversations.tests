@@ -1,3 +1,6 @@
+// The clues that settle a turn where two people are talking.
+import server/scenarios
+import ./main { expect_script }
 import ./reading { ada_and_emeka, crowded, explained, last, no_clue, talking, voices }
 
 test "labels, tags, continued speeches and flaws work as ever, even for a third person" {
@@ -151,4 +154,141 @@ test "a speaker isn't carried back to what may be somebody else's" {
 test "a flaw or a label that names no character doesn't reach back" {
   end = each("“Now.", "It said [[narrator]] “Exit.”", "[[unknown]] “Now.”")
   expect voices([ada_and_emeka, "“Go,” she said. The fan turned. {end}"]).starts_with("Ada")
+}
+
+test "an address settles a continued speech, and a tag reaches back" with scenarios {
+  chapter = """
+    [[talking: chief, Tunde]]
+
+    “There is no diesel.”
+
+    “I gave you money, Tunde.
+
+    “I gave it to you twice.”
+
+    “The price went up,” he said.
+
+    “Go.” The fan turned. “Now,” said Emeka.
+    """
+  script = """
+    TUNDE  (line 3: taking turns, counted from line 5)
+        “There is no diesel.”
+
+    EMEKA  (line 5: addresses Tunde, the other of the two)
+        “I gave you money, Tunde.
+
+    EMEKA  (line 7: continues the speech on line 5)
+        “I gave it to you twice.”
+
+    TUNDE  (line 9: taking turns, between lines 5 and 11)
+        “The price went up,”
+    NARRATOR
+        he said.
+
+    EMEKA  (line 11: same paragraph as the speech on line 11)
+        “Go.”
+    NARRATOR
+        The fan turned.
+    EMEKA  (line 11: speech tag "said Emeka")
+        “Now,”
+    NARRATOR
+        said Emeka.
+
+    """
+  expect_script(chapter, script)
+}
+
+test "a third person is only in doubt when addressed or acting" with scenarios {
+  chapter = """
+    [[talking: Ada, Emeka]]
+
+    Ada thought of Tunde. “He is late.”
+
+    “Tunde, come here!”
+
+    “Coming.”
+
+    “Good evening,” said Tunde.
+
+    “At last.”
+
+    “Leave him, Ada.”
+
+    Tunde sat down. “Who sent for water?”
+    """
+  script = """
+    NARRATOR
+        Ada thought of Tunde.
+    ADA  (line 3: action beside it, "Ada thought of Tunde")
+        “He is late.”
+
+    EMEKA  (line 5: taking turns, counted from line 3)
+        “Tunde, come here!”
+
+    UNKNOWN  (line 7: more than two people could be speaking)
+        “Coming.”
+
+    TUNDE  (line 9: speech tag "said Tunde")
+        “Good evening,”
+    NARRATOR
+        said Tunde.
+
+    ADA  (line 11: taking turns, counted from line 13)
+        “At last.”
+
+    EMEKA  (line 13: addresses Ada, the other of the two)
+        “Leave him, Ada.”
+
+    NARRATOR
+        Tunde sat down.
+    UNKNOWN  (line 15: more than two people could be speaking)
+        “Who sent for water?”
+
+    """
+  expect_script(chapter, script, unknown: "lines 7, 15")
+}
+
+test "she is never the first-person narrator, and clues can disagree" with scenarios {
+  chapter = """
+    [[talking: I, Amaka]]
+
+    “You never laugh,” she said.
+
+    “I do.”
+
+    Amaka sighed. “Believe me, Amaka.”
+
+    “When?”
+
+    “Supper is ready,” he said.
+    """
+  script = """
+    AMAKA  (line 3: the only "she" of the two)
+        “You never laugh,”
+    NARRATOR
+        she said.
+
+    KAMBILI  (line 5: taking turns, counted from line 3)
+        “I do.”
+
+    NARRATOR
+        Amaka sighed.
+    UNKNOWN  (line 7: the clues disagree)
+        “Believe me, Amaka.”
+
+    UNKNOWN  (line 9: nothing says who speaks)
+        “When?”
+
+    UNKNOWN  (line 11: more than two people could be speaking)
+        “Supper is ready,”
+    NARRATOR
+        he said.
+
+    """
+  expect_script(
+    chapter,
+    script,
+    unknown: "lines 7, 9, 11",
+    cast_list: "Kambili (she): I\nAmaka (she)\nJaja (he)\n",
+  )
 }

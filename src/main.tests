@@ -138,195 +138,6 @@ pub fn expect_script(chapter: Str, script: Str, unknown: Str = "", cast_list: St
   })
 }
 
-test "an address settles a continued speech, and a tag reaches back" with scenarios {
-  chapter = """
-    [[talking: chief, Tunde]]
-
-    “There is no diesel.”
-
-    “I gave you money, Tunde.
-
-    “I gave it to you twice.”
-
-    “The price went up,” he said.
-
-    “Go.” The fan turned. “Now,” said Emeka.
-    """
-  script = """
-    TUNDE  (line 3: taking turns, counted from line 5)
-        “There is no diesel.”
-
-    EMEKA  (line 5: addresses Tunde, the other of the two)
-        “I gave you money, Tunde.
-
-    EMEKA  (line 7: continues the speech on line 5)
-        “I gave it to you twice.”
-
-    TUNDE  (line 9: taking turns, between lines 5 and 11)
-        “The price went up,”
-    NARRATOR
-        he said.
-
-    EMEKA  (line 11: same paragraph as the speech on line 11)
-        “Go.”
-    NARRATOR
-        The fan turned.
-    EMEKA  (line 11: speech tag "said Emeka")
-        “Now,”
-    NARRATOR
-        said Emeka.
-
-    """
-  expect_script(chapter, script)
-}
-
-test "a third person is only in doubt when addressed or acting" with scenarios {
-  chapter = """
-    [[talking: Ada, Emeka]]
-
-    Ada thought of Tunde. “He is late.”
-
-    “Tunde, come here!”
-
-    “Coming.”
-
-    “Good evening,” said Tunde.
-
-    “At last.”
-
-    “Leave him, Ada.”
-
-    Tunde sat down. “Who sent for water?”
-    """
-  script = """
-    NARRATOR
-        Ada thought of Tunde.
-    ADA  (line 3: action beside it, "Ada thought of Tunde")
-        “He is late.”
-
-    EMEKA  (line 5: taking turns, counted from line 3)
-        “Tunde, come here!”
-
-    UNKNOWN  (line 7: more than two people could be speaking)
-        “Coming.”
-
-    TUNDE  (line 9: speech tag "said Tunde")
-        “Good evening,”
-    NARRATOR
-        said Tunde.
-
-    ADA  (line 11: taking turns, counted from line 13)
-        “At last.”
-
-    EMEKA  (line 13: addresses Ada, the other of the two)
-        “Leave him, Ada.”
-
-    NARRATOR
-        Tunde sat down.
-    UNKNOWN  (line 15: more than two people could be speaking)
-        “Who sent for water?”
-
-    """
-  expect_script(chapter, script, unknown: "lines 7, 15")
-}
-
-test "a conversation ends at a scene break or the next label" with scenarios {
-  chapter = """
-    [[talking: Ada, Emeka]]
-
-    “Good night.”
-
-    * * *
-
-    “Morning,” said Ada.
-
-    “Is it?”
-
-    [[talking: Ada, Tunde]]
-
-    “Any bread?”
-
-    “None,” he said.
-
-    [[talking: anyone]]
-
-    “Then buy some.”
-    """
-  script = """
-    UNKNOWN  (line 3: nothing says who speaks)
-        “Good night.”
-
-    SCENE BREAK
-        * * *
-
-    ADA  (line 7: speech tag "said Ada")
-        “Morning,”
-    NARRATOR
-        said Ada.
-
-    UNKNOWN  (line 9: nothing says who speaks)
-        “Is it?”
-
-    ADA  (line 13: taking turns, counted from line 15)
-        “Any bread?”
-
-    TUNDE  (line 15: the only "he" of the two)
-        “None,”
-    NARRATOR
-        he said.
-
-    UNKNOWN  (line 19: nothing says who speaks)
-        “Then buy some.”
-
-    """
-  expect_script(chapter, script, unknown: "lines 3, 9, 19")
-}
-
-test "she is never the first-person narrator, and clues can disagree" with scenarios {
-  chapter = """
-    [[talking: I, Amaka]]
-
-    “You never laugh,” she said.
-
-    “I do.”
-
-    Amaka sighed. “Believe me, Amaka.”
-
-    “When?”
-
-    “Supper is ready,” he said.
-    """
-  script = """
-    AMAKA  (line 3: the only "she" of the two)
-        “You never laugh,”
-    NARRATOR
-        she said.
-
-    KAMBILI  (line 5: taking turns, counted from line 3)
-        “I do.”
-
-    NARRATOR
-        Amaka sighed.
-    UNKNOWN  (line 7: the clues disagree)
-        “Believe me, Amaka.”
-
-    UNKNOWN  (line 9: nothing says who speaks)
-        “When?”
-
-    UNKNOWN  (line 11: more than two people could be speaking)
-        “Supper is ready,”
-    NARRATOR
-        he said.
-
-    """
-  expect_script(
-    chapter,
-    script,
-    unknown: "lines 7, 9, 11",
-    cast_list: "Kambili (she): I\nAmaka (she)\nJaja (he)\n",
-  )
-}
-
 test "a conversation with no speech stops the run" with scenarios {
   with_tool(() => {
     chapter = "“Go,” said Ada.\n\n[[talking: Ada, Emeka]]\n\n* * *\n\n“No,” said Emeka.\n"
@@ -336,65 +147,4 @@ test "a conversation with no speech stops the run" with scenarios {
         + "nobody speaks between [[talking: …]] and the end of its conversation\n",
     }
   })
-}
-
-test "a label with one name and a label with two end each other" with scenarios {
-  chapter = """
-    [[talking: Ada, Emeka]]
-
-    “Call him,” said Ada.
-
-    “I will.”
-
-    [[talking: Emeka]]
-
-    “Good evening.”
-
-    “Yes, I can hold.”
-
-    [[talking: Ada, Emeka]]
-
-    “Well?”
-
-    “He is out,” he said.
-
-    [[talking: Tunde]]
-
-    “Food don ready.”
-
-    [[talking: anyone]]
-
-    “Later.”
-    """
-  script = """
-    ADA  (line 3: speech tag "said Ada")
-        “Call him,”
-    NARRATOR
-        said Ada.
-
-    EMEKA  (line 5: taking turns, counted from line 3)
-        “I will.”
-
-    EMEKA  (line 9: the only one talking)
-        “Good evening.”
-
-    EMEKA  (line 11: the only one talking)
-        “Yes, I can hold.”
-
-    ADA  (line 15: taking turns, counted from line 17)
-        “Well?”
-
-    EMEKA  (line 17: the only "he" of the two)
-        “He is out,”
-    NARRATOR
-        he said.
-
-    TUNDE  (line 21: the only one talking)
-        “Food don ready.”
-
-    UNKNOWN  (line 25: nothing says who speaks)
-        “Later.”
-
-    """
-  expect_script(chapter, script, unknown: "line 25")
 }

@@ -1,9 +1,11 @@
-// Where [[talking: …]] can stand, and what it can say.
+// Where [[talking: …]] can stand, what it can say, and how long it lasts.
 import sim
+import server/scenarios
 import ./cast
 import ./drawing { one_of }
 import ./input { Mistake }
 import ./layout
+import ./main { expect_script }
 import ./page
 import ./script
 
@@ -166,4 +168,117 @@ test "anyone is refused with no conversation to end" {
     "{label}\n\n“Go.”\n\n[[talking: anyone]]\n\n",
   )
   expect printed("{above}[[talking: anyone]]\n\n“Go.”") fails Mistake { line: 7, .. }
+}
+
+test "a conversation ends at a scene break or the next label" with scenarios {
+  chapter = """
+    [[talking: Ada, Emeka]]
+
+    “Good night.”
+
+    * * *
+
+    “Morning,” said Ada.
+
+    “Is it?”
+
+    [[talking: Ada, Tunde]]
+
+    “Any bread?”
+
+    “None,” he said.
+
+    [[talking: anyone]]
+
+    “Then buy some.”
+    """
+  script = """
+    UNKNOWN  (line 3: nothing says who speaks)
+        “Good night.”
+
+    SCENE BREAK
+        * * *
+
+    ADA  (line 7: speech tag "said Ada")
+        “Morning,”
+    NARRATOR
+        said Ada.
+
+    UNKNOWN  (line 9: nothing says who speaks)
+        “Is it?”
+
+    ADA  (line 13: taking turns, counted from line 15)
+        “Any bread?”
+
+    TUNDE  (line 15: the only "he" of the two)
+        “None,”
+    NARRATOR
+        he said.
+
+    UNKNOWN  (line 19: nothing says who speaks)
+        “Then buy some.”
+
+    """
+  expect_script(chapter, script, unknown: "lines 3, 9, 19")
+}
+
+test "a label with one name and a label with two end each other" with scenarios {
+  chapter = """
+    [[talking: Ada, Emeka]]
+
+    “Call him,” said Ada.
+
+    “I will.”
+
+    [[talking: Emeka]]
+
+    “Good evening.”
+
+    “Yes, I can hold.”
+
+    [[talking: Ada, Emeka]]
+
+    “Well?”
+
+    “He is out,” he said.
+
+    [[talking: Tunde]]
+
+    “Food don ready.”
+
+    [[talking: anyone]]
+
+    “Later.”
+    """
+  script = """
+    ADA  (line 3: speech tag "said Ada")
+        “Call him,”
+    NARRATOR
+        said Ada.
+
+    EMEKA  (line 5: taking turns, counted from line 3)
+        “I will.”
+
+    EMEKA  (line 9: the only one talking)
+        “Good evening.”
+
+    EMEKA  (line 11: the only one talking)
+        “Yes, I can hold.”
+
+    ADA  (line 15: taking turns, counted from line 17)
+        “Well?”
+
+    EMEKA  (line 17: the only "he" of the two)
+        “He is out,”
+    NARRATOR
+        he said.
+
+    TUNDE  (line 21: the only one talking)
+        “Food don ready.”
+
+    UNKNOWN  (line 25: nothing says who speaks)
+        “Later.”
+
+    """
+  expect_script(chapter, script, unknown: "line 25")
 }
