@@ -1,5 +1,7 @@
 // A name that addresses somebody, outside a conversation.
+import server/scenarios
 import ./drawing { one_of }
+import ./main { expect_script }
 import ./reading { adas_turn, last, last_voice, two_turns, voices }
 import ./script
 
@@ -97,4 +99,58 @@ test "when two are talking, a speech to one is the other's" {
 test "an answer to someone by name is from the only other person there" {
   expect voices(["Ada came home.", "“Late,” said Emeka.", "“Sorry, Chief.”"]) == "Emeka Ada"
   expect voices(["Emeka thought of Ada.", "“Sorry, Chief.”"]) == "unknown"
+}
+
+test "an address points to the only other person nearby, and a pronoun only within its scene"
+    with scenarios {
+  chapter = """
+    “Go,” said Ada.
+
+    “No,” said Emeka.
+
+    It rained.
+
+    “Listen, Ada.”
+
+    The lamp went out.
+
+    * * *
+
+    Ada came home.
+
+    “At last,” she said.
+    """
+  script = """
+    ADA  (line 1: speech tag "said Ada")
+        “Go,”
+    NARRATOR
+        said Ada.
+
+    EMEKA  (line 3: speech tag "said Emeka")
+        “No,”
+    NARRATOR
+        said Emeka.
+
+    NARRATOR
+        It rained.
+
+    EMEKA  (line 7: addresses Ada, and nobody else is nearby)
+        “Listen, Ada.”
+
+    NARRATOR
+        The lamp went out.
+
+    SCENE BREAK
+        * * *
+
+    NARRATOR
+        Ada came home.
+
+    ADA  (line 15: the only "she" nearby)
+        “At last,”
+    NARRATOR
+        she said.
+
+    """
+  expect_script(chapter, script)
 }

@@ -77,3 +77,8 @@ test "other paragraphs that begin with a number aren't" {
   )
   expect outline("One.\n\n{paragraph}\n\nTwo.") == ["One.", paragraph.replace("\n", " "), "Two."]
 }
+
+test "a number with only a quotation after it is a heading, unless that has a label" {
+  expect outline("One.\n\nThree. “Go!”\n\nTwo.") == ["One.", "/Three. “Go!”", "Two."]
+  expect outline("One.\n\nThree. [[Ada]] “Go!”\n\nTwo.") == ["One.", "Three. [[Ada]] “Go!”", "Two."]
+}

@@ -11,6 +11,17 @@ fn with_tool(scene: fn()) {
   )
 }
 
+const three = "Ada (she): Dr. Okafor\nEmeka (he): Chief\nTunde (he)\n"
+
+// Runs the command on a chapter, and checks all that it prints. `unknown` is the lines that it
+// lists.
+pub fn expect_script(chapter: Str, script: Str, unknown: Str = "", cast_list: Str = three) {
+  stderr = if unknown.is_empty() { "" } else { "who-says: the speaker is unknown on {unknown}\n" }
+  scenarios.run(main, autostart: false, files: [("cast", cast_list)], () => {
+    expect run_command("cast", input: chapter) == CommandResult { stdout: script, stderr }
+  })
+}
+
 test "prints the script of a file" with scenarios {
   expected = "NARRATOR\n    It rained.\n\nSCENE BREAK\n    ***\n\nNARRATOR\n    It stopped.\n"
   with_tool(() => {
@@ -127,17 +138,6 @@ test "lists just the unlabeled speeches that would have closed at an apostrophe"
   })
 }
 
-const three = "Ada (she): Dr. Okafor\nEmeka (he): Chief\nTunde (he)\n"
-
-// Runs the command on a chapter, and checks all that it prints. `unknown` is the lines that it
-// lists.
-pub fn expect_script(chapter: Str, script: Str, unknown: Str = "", cast_list: Str = three) {
-  stderr = if unknown.is_empty() { "" } else { "who-says: the speaker is unknown on {unknown}\n" }
-  scenarios.run(main, autostart: false, files: [("cast", cast_list)], () => {
-    expect run_command("cast", input: chapter) == CommandResult { stdout: script, stderr }
-  })
-}
-
 test "a conversation with no speech stops the run" with scenarios {
   with_tool(() => {
     chapter = "“Go,” said Ada.\n\n[[talking: Ada, Emeka]]\n\n* * *\n\n“No,” said Emeka.\n"
@@ -147,4 +147,72 @@ test "a conversation with no speech stops the run" with scenarios {
         + "nobody speaks between [[talking: …]] and the end of its conversation\n",
     }
   })
+}
+
+test "reads a file with a byte-order mark, CR LF, angle marks and accents" with scenarios {
+  cast_list = "# The family\nAdaeze Okafor (she): Ada, Dr. Okafor\nAdé (he)\n"
+  chapter =
+    "\u{feff}«Adé, come here,» said Dr. Okafor.\r\n\r\n«I am coming.»\r\n\r\n«Wait,» said Ade.\r\n"
+  script = """
+    ADAEZE OKAFOR  (line 1: speech tag "said Dr. Okafor")
+        «Adé, come here,»
+    NARRATOR
+        said Dr. Okafor.
+
+    ADÉ  (line 3: addressed by name in the turn on line 1)
+        «I am coming.»
+
+    UNKNOWN  (line 5: "said Ade" doesn't name one member of the cast)
+        «Wait,»
+    NARRATOR
+        said Ade.
+
+    """
+  scenarios.run(main, autostart: false, files: [("cast", cast_list), ("chapter", chapter)], () => {
+    expect run_command("cast chapter")
+      == CommandResult { stdout: script, stderr: "who-says: the speaker is unknown on line 5\n" }
+  })
+}
+
+test "with --paragraphs wrapped, a line that ends a sentence needn't end its paragraph"
+    with scenarios {
+  chapter = """
+    “Go,” said Ada.
+    “Now.”
+
+    “No,” said Emeka.
+    """
+  script = """
+    ADA  (line 1: speech tag "said Ada")
+        “Go,”
+    NARRATOR
+        said Ada.
+    ADA  (line 2: same paragraph as the speech on line 1)
+        “Now.”
+
+    EMEKA  (line 4: speech tag "said Emeka")
+        “No,”
+    NARRATOR
+        said Emeka.
+
+    """
+  with_tool(() => {
+    expect run_command("cast --paragraphs wrapped", input: chapter)
+      == CommandResult { stdout: script }
+  })
+}
+
+test "a label with a name that two characters share stops the run" with scenarios {
+  scenarios.run(
+    main,
+    autostart: false,
+    files: [("cast", "Ngozi (she): Mama\nPatience (she): Mama\n")],
+    () => {
+      expect run_command("cast", input: "It rained.\n\n[[Mama]] “Come in.”\n") == CommandResult {
+        exit_code: 1,
+        stderr: "who-says: standard input, line 3: "
+          + "[[Mama]] could be Ngozi or Patience; use the full name\n",
+      }
+    },
+  )
 }

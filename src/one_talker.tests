@@ -337,3 +337,34 @@ test "the only one talking doesn't get the line of somebody who breaks a silence
     """
   expect_script(chapter, script, unknown: "lines 3, 5, 7, 9")
 }
+
+test "the only one talking can give her own name, but isn't given a call to it" with scenarios {
+  chapter = """
+    [[talking: Ada]]
+
+    “Hello?”
+
+    “Ada, is that you?”
+
+    “It’s me, Ada.”
+
+    Emeka was silent. “Are you there?”
+    """
+  script = """
+    ADA  (line 3: the only one talking)
+        “Hello?”
+
+    UNKNOWN  (line 5: the clues point to Ada, whom it addresses)
+        “Ada, is that you?”
+
+    ADA  (line 7: the only one talking)
+        “It’s me, Ada.”
+
+    NARRATOR
+        Emeka was silent.
+    UNKNOWN  (line 9: the clues disagree)
+        “Are you there?”
+
+    """
+  expect_script(chapter, script, unknown: "lines 5, 9")
+}

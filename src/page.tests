@@ -1,6 +1,6 @@
 // The rules in NOTES.md, tried on the printed script of generated chapters.
 import ./input { Mistake }
-import ./reading { people, talking, voice_list }
+import ./reading { people, voice_list }
 
 // Chapters are made of these, so that marks, names and breaks meet in every order.
 table Scrap | text: Str {

@@ -1,4 +1,5 @@
-// What a new sentence with a verb of speaking says about the speech before it.
+// A new sentence with a verb of speaking is the tag of the speech before it, or only a possible
+// one.
 import sim
 import server/scenarios
 import ./drawing { one_of }
@@ -214,4 +215,30 @@ test "the sentence after a speech is a tag, or else only an action" with scenari
 
     """
   expect_script(chapter, script, unknown: "lines 1, 5, 13")
+}
+
+test "a possible tag that clashes with the paragraph's speaker leaves nothing to count from"
+    with scenarios {
+  chapter = """
+    [[talking: Ada, Emeka]]
+
+    “Go,” said Emeka. “Now.” Ada continued her work.
+
+    “Why?”
+    """
+  script = """
+    EMEKA  (line 3: speech tag "said Emeka")
+        “Go,”
+    NARRATOR
+        said Emeka.
+    UNKNOWN  (line 3: the clues disagree)
+        “Now.”
+    NARRATOR
+        Ada continued her work.
+
+    UNKNOWN  (line 5: nothing says who speaks)
+        “Why?”
+
+    """
+  expect_script(chapter, script, unknown: "lines 3, 5")
 }

@@ -189,3 +189,37 @@ test "a numbered title or a heading between ornaments is a scene break" with sce
     """
   expect_script(chapter, script, unknown: "lines 5, 13, 25")
 }
+
+test "a wider gap ends turn-taking" with scenarios {
+  chapter = """
+    “Go,” said Ada.
+
+    “No,” said Emeka.
+
+    “Why not?”
+
+
+    “Fresh fish!”
+    """
+  script = """
+    ADA  (line 1: speech tag "said Ada")
+        “Go,”
+    NARRATOR
+        said Ada.
+
+    EMEKA  (line 3: speech tag "said Emeka")
+        “No,”
+    NARRATOR
+        said Emeka.
+
+    ADA  (line 5: taking turns, after lines 1 and 3)
+        “Why not?”
+
+    SCENE BREAK
+
+    UNKNOWN  (line 8: nothing says who speaks)
+        “Fresh fish!”
+
+    """
+  expect_script(chapter, script, unknown: "line 8")
+}

@@ -229,3 +229,8 @@ test "a silence doesn't count as a turn in saying who is nearby" {
   expect last(["“One,” said Ada.", emeka, emeka, emeka, "“Go,” she said."])
     == "Ada: the only \"she\" nearby"
 }
+
+test "breaking a silence isn't a tag, though cutting in after one is" {
+  expect last(["Ada sat. “Amen,” Tunde broke the silence."]) == "Ada: action beside it, \"Ada sat\""
+  expect voices(["Ada sat. “Amen,” Tunde cut in after a silence."]) == "Tunde"
+}

@@ -216,3 +216,35 @@ test "a name or pronoun with any verb is a tag after a comma" with scenarios {
     """
   expect_script(chapter, script, unknown: "lines 9, 13")
 }
+
+test "a tag reaches past a colon and through emphasis, and called is none for a nickname"
+    with scenarios {
+  chapter = """
+    Ada said:
+
+    “Sit down.”
+
+    “*No,*” cut in Emeka.
+
+    Tunde called him “Professor.”
+    """
+  script = """
+    NARRATOR
+        Ada said:
+
+    ADA  (line 3: speech tag "Ada said")
+        “Sit down.”
+
+    EMEKA  (line 5: speech tag "cut in Emeka")
+        “*No,*”
+    NARRATOR
+        cut in Emeka.
+
+    NARRATOR
+        Tunde called him
+    UNKNOWN  (line 7: quoted in mid-sentence, so it may not be speech)
+        “Professor.”
+
+    """
+  expect_script(chapter, script, unknown: "line 7")
+}
