@@ -22,6 +22,52 @@ pub fn expect_script(chapter: Str, script: Str, unknown: Str = "", cast_list: St
   })
 }
 
+test "README.md's example runs as shown" with scenarios {
+  chapter = """
+    “Is there diesel?” asked Dr. Okafor.
+
+    “None,” said Emeka.
+
+    “Then we shall eat in the dark.”
+
+    The lamp went out.
+
+    “Who has the matches?”
+    """
+  script = """
+    ADA  (line 1: speech tag "asked Dr. Okafor")
+        “Is there diesel?”
+    NARRATOR
+        asked Dr. Okafor.
+
+    EMEKA  (line 3: speech tag "said Emeka")
+        “None,”
+    NARRATOR
+        said Emeka.
+
+    ADA  (line 5: taking turns, after lines 1 and 3)
+        “Then we shall eat in the dark.”
+
+    NARRATOR
+        The lamp went out.
+
+    EMEKA  (line 9: editor's label)
+        “Who has the matches?”
+
+    """
+  scenarios.run(
+    main,
+    autostart: false,
+    files: [("cast", "Ada (she): Dr. Okafor\nEmeka (he): Chief\n")],
+    () => {
+      expect run_command("cast", input: chapter).stderr
+        == "who-says: the speaker is unknown on line 9\n"
+      expect run_command("cast", input: chapter.replace("“Who", "[[Emeka]] “Who"))
+        == CommandResult { stdout: script }
+    },
+  )
+}
+
 test "prints the script of a file" with scenarios {
   expected = "NARRATOR\n    It rained.\n\nSCENE BREAK\n    ***\n\nNARRATOR\n    It stopped.\n"
   with_tool(() => {
