@@ -141,10 +141,6 @@ proof fn awaited_was_called(talk: Exchange, passages: [Passage], before: [Verdic
       and not nearby.follows_silence(passages, before.size) {
     nearby.is_awaited(passages, before, id, at)
   }
-
-  if talk.turns.size >= 1 {
-    turns_hold_who_is_present(talk.turns, passages, before, talk.turns.size - 1)
-  }
 }
 
 spec fn is_everyone(all: Company, passages: [Passage], before: [Verdict]) -> Bool {
