@@ -82,7 +82,6 @@ pub fn Reader.at_mark(edit self, at: Int, mark: Mark, cast: Cast) -> Found? {
 }
 
 fn Reader.opened_at(edit self, at: Int, mark: Mark, cast: Cast) -> Found? {
-  start = @done + @narration_before(at).size
   quoted = @quoted_from(at, mark.family, none, cast)
 
   // Nothing closes it, so it's an apostrophe, and so are the others like it in this paragraph.
@@ -94,7 +93,7 @@ fn Reader.opened_at(edit self, at: Int, mark: Mark, cast: Cast) -> Found? {
   }
 
   if unless_phrase(quoted, cast) is some(quotation) {
-    return @accept(Found { quotation, start, end: quoted.end })
+    return @accept(Found { quotation, start: @done + quoted.before.size, end: quoted.end })
   }
 
   @done = quoted.end
