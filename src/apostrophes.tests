@@ -156,6 +156,8 @@ test "an apostrophe after a comma opens nothing unless a mark closes it" {
   narration = "Ada said nothing, 'cause it was late."
   expect marked("{narration} 'Go.'\n\n'No.'") == "{narration} <'Go.'>\n\n<'No.'>"
   expect marked("{narration}\n\n'No.'") == "{narration}\n\n<'No.'>"
+  twice = "{narration} She sat, 'cause it was dark."
+  expect marked(twice) == twice
 }
 
 test "a clipped word or a year changes nobody's voice, whichever way its mark curls" (

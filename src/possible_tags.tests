@@ -128,8 +128,13 @@ test "a tag after a speech doesn't outrank somebody else's before it" {
 }
 
 test "a sentence that isn't about the speech isn't its tag" {
-  narration =
-    each("Ada said nothing.", "Ada thought about it.", "Ada began to cry.", "Ada laughed.")
+  narration = each(
+    "Ada said nothing.",
+    "Ada was calling.",
+    "Ada thought about it.",
+    "Ada began to cry.",
+    "Ada laughed.",
+  )
   expect not last(["“Go!” {narration}"]).contains("speech tag")
 }
 
